@@ -1,0 +1,43 @@
+# Notes
+
+## Open questions
+The brief doesn't settle these. Each says what the app does until someone decides otherwise.
+
+- **May the desk ring on while a senior person's reply time is running?** Yes. A junior person's yes is held, and can't be awarded until everyone ahead has declined or run out of time.
+- **Does a late yes count?** Yes, until the trip is awarded. Someone who ran out of time, or who declined, gets their place back by accepting.
+- **Who is senior when two people were hired on the same day?** The one with the lower employee number.
+- **What if a phone just rings?** Only a message starts someone's reply time, so send a text and log that. There's no way to skip a person who can't be reached.
+- **What if a reply time runs past the trip's report time?** It isn't shortened. The desk is warned, and the trip may go uncovered.
+- **Is rest needed between trips?** The app only stops overlaps. A trip may begin at the minute that another ends, so include any rest in its times. The app doesn't know anyone's regular roster.
+
+## Rules that always hold
+Who may do what:
+- A **supervisor** keeps the crew list, the fleet, the reply time and the accounts, and rules on concerns. They can also do all that a scheduler does.
+- A **scheduler** opens and cancels trips, logs calls, awards trips and records a crew member's complaint. They can read the crew list and every trip's record.
+- A **crew member** who has been invited sees their own calls and concerns, and who got each trip in their position. They can question an award. They never see anyone else's phone number, calls or concerns.
+- Anyone else sees nothing. Nobody can join without an invitation.
+
+Awards:
+- A trip is awarded only after every eligible senior person has declined or used up their reply time.
+- A trip only goes to someone who is eligible for it and has accepted it, and only before its report time.
+- A trip is never awarded twice, and an award is never changed.
+- Nobody holds two trips that overlap.
+- The same trip is never on the desk twice.
+
+Calls:
+- Nobody is rung while an eligible senior person is still to be rung.
+- A message gives the whole reply time that was in force when it was left.
+- The call log only grows. Each entry has who logged it and when, and nothing is added once the trip is awarded, canceled or under way.
+- A trip's details never change, and a trip is never deleted.
+
+The crew list and concerns:
+- Every change to a crew record is kept, with who made it and when. A crew member is never deleted.
+- No two crew members have the same employee number.
+- A concern is never deleted or reworded, and a ruling is final.
+
+## Other rules that a user would notice
+- Someone is eligible for a trip if they work in its position, are volunteering, are qualified on its aircraft through the day that it ends, and hold no trip that overlaps it.
+- Each position has its own seniority list. A trip's call list leaves out other positions, and people who have left.
+- All times are in UTC.
+- A trip is one seat. For a second seat in the same position, add a suffix to its number, as in 4102-B.
+- To change a trip, or to cover it again when its crew member drops out, cancel it and open it again. The calls start over.
