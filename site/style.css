@@ -29,3 +29,26 @@ input.code { text-transform: uppercase }
 .door > aside strong { font-size: clamp(1.6rem, 3.5vw, 2.8rem); line-height: 1.1; letter-spacing: -0.02em }
 .door > aside p { max-width: 28rem; font-size: 1.1rem; color: #cfdcf5 }
 @media (max-width: 48rem) { .door { grid-template: auto 1fr / 1fr } }
+
+/* Records and forms */
+.field-pairs { display: grid; grid-template-columns: repeat(auto-fit, minmax(13rem, 1fr)); gap: 1rem }
+.qualification { display: flex; flex-wrap: wrap; align-items: center; gap: 0.25rem 0.75rem; min-height: 2.25rem }
+.qualification > label { flex: 1 }
+.qualification > input { width: auto }
+.facts { display: flex; flex-wrap: wrap; gap: 1rem 2.5rem }
+.facts dt { font-size: 0.8rem; font-weight: 400; color: var(--muted-foreground) }
+.facts dd { margin: 0.15rem 0 0; font-weight: 500; --gap: 0.35rem }
+
+/* A timeline, with the newest entry first */
+.log { list-style: none; margin: 0; padding: 0 }
+.log > li { position: relative; margin: 0; padding: 0 0 1rem 1.25rem; overflow-wrap: anywhere }
+.log > li::before {
+  content: ""; position: absolute; inset: 0.5rem auto -0.5rem 0.25rem; border-left: 1px solid var(--border);
+}
+.log > li:last-child::before { content: none }
+.log > li::after {
+  content: ""; position: absolute; left: 0; top: 0.45rem; width: 0.55rem; height: 0.55rem;
+  border-radius: 50%; background: var(--muted-foreground);
+}
+.log p { margin: 0 }
+.log small { color: var(--muted-foreground) }

@@ -1,6 +1,10 @@
 // Who may do what. Queries and mutations ask these functions, and don't test the user themselves.
 import calls
+import server/private_rows
+import ../share/crew_terms { Phone }
+import ./crew_member { CrewMember }
 import ./roles { Role }
+import ./state { State }
 
 pub type Duty = work_the_desk | supervise
 
@@ -18,4 +22,17 @@ pub fn permit(rank: Int, duty: Duty) {
     :work_the_desk => "Only the crew desk can do that."
     :supervise => "Only a supervisor can do that."
   })
+}
+
+pub fn crew_member(db: State, rank: Int, id: Str, duty: Duty) -> CrewMember {
+  permit(rank, duty)
+  db.crew.get(id) else fail calls.not_found("There's no such crew member.")
+}
+
+pub fn phone(db: State, rank: Int, crew_id: Str) -> Phone {
+  claim if succeeds { rank >= Role.scheduler.rank() }
+
+  permit(rank, :work_the_desk)
+  stored = db.phones.get(crew_id) else panic("every crew member has a phone")
+  stored.read(private_rows.read_as(crew_id)) else panic("a phone is saved under its owner")
 }

@@ -1,7 +1,8 @@
 import server/access_test { Customer }
-import server/scenarios { anonymous }
+import server/scenarios { TestClient, anonymous }
 import server/two_worlds
 import ./account { joined, signed_in }
+import ./crew { revise, supervisor_with_fleet, volunteer }
 import ./main { play }
 import ./people { invited }
 
@@ -10,7 +11,7 @@ import ./people { invited }
 // something, list that here.
 test "each route keeps users apart" with scenarios {
   set_time_limit(5m)
-  access_test.run(play, set_up_users, [
+  access_test.run(play_with_fleet, set_up_users, [
     :shared("/_calls/account/join"),
     :shared("/_calls/reset/*"),
   ])
@@ -34,7 +35,16 @@ test "only a supervisor can tell what someone's email address is" with scenarios
 
 // Each lists what a role may use after `except`, so that a route that's added later is refused too.
 const for_everyone = "/_calls/account/* /_calls/reset/* /_calls/session /_calls/sign_out"
-const for_schedulers = "/_calls/fleet/list"
+const for_schedulers = """
+  /_calls/fleet/list /_calls/crew/list /_calls/crew/details /_calls/crew_history/list
+  """
+
+fn play_with_fleet(scene: fn()) {
+  play(() => {
+    _ = supervisor_with_fleet()
+    scene()
+  })
+}
 
 // This is called twice, on one server. If the test can't make an export work, it prints a line to
 // add here, and a release waits for that.
@@ -43,6 +53,7 @@ fn set_up_users(name: Str) -> Customer {
   expect signed_out.post("/_calls/sign_out", "").status() == 204
   ((scheduler, _), (leaver, leaver_id)) =
     (invited("desk-{name}", :scheduler), invited("left-{name}", :scheduler))
+  set_up_desk(supervisor, name)
   Customer {
     people: [crew],
     staff: [copy supervisor, copy scheduler],  // They may see every crew member's data.
@@ -53,4 +64,11 @@ fn set_up_users(name: Str) -> Customer {
     ],
     leavers: [(leaver, supervisor.new_call(Server.people.set_disabled(leaver_id, true)))],
   }
+}
+
+// Makes one working call of each export whose arguments the test couldn't make up.
+fn set_up_desk(supervisor: TestClient, name: Str) {
+  is_first = name == access_test.names[0]
+  id = supervisor.send(Server.crew.add(volunteer(name, if is_first { 1 } else { 2 }, "2001-06-01")))
+  revise(supervisor, id, record => { record.hired.day = 2 })
 }

@@ -24,5 +24,12 @@ export mutation add(edit db: State, edit tx: Tx, aircraft: Code) {
 
 export mutation remove(edit db: State, edit tx: Tx, aircraft: Code) {
   access.permit(tx.role, :supervise)
+  for member in db.crew.all().values() {
+    if member.record.availability is not :left
+        and member.record.qualification(aircraft) is not none {
+      fail calls.invalid("{member.record.name} is still qualified on the {aircraft}.")
+    }
+  }
+
   db.fleet.remove(aircraft)
 }

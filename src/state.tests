@@ -1,5 +1,7 @@
 // These tests break each rule in `State.rules` on purpose. The mutations never do, so nothing else
 // would notice if a rule were weakened or removed.
+import ./crew { volunteer }
+import ./crew_member { Revision }
 
 const noon = Moment.from_seconds(1_803_902_400)  // on March 1, 2027
 
@@ -19,8 +21,38 @@ test "only a supervisor names someone else" {
     == "only a supervisor names someone else"
 }
 
-test "only a supervisor changes the fleet" {
-  expect broken_by(:supervisor, State {}, db => db.fleet.put("A320", stamp())) is none
-  expect broken_by(:scheduler, State {}, db => db.fleet.put("A320", stamp()))
-    == "only a supervisor changes the fleet"
+fn crew_row(name: Str, number: Int, hired: Str) -> CrewMember {
+  record = volunteer(name, number, hired).record
+  CrewMember { record, history: [Revision { record, stamp: stamp() }] }
+}
+
+fn add_to_a_list(edit db: State, list: Str) {
+  match list {
+    "fleet" => db.fleet.put("A320", stamp())
+    "phones" => db.phones.put("ann", Private<Phone>("ann", "555 0100"))
+    else => db.crew.put("ann", crew_row("Ann", 100, "2001-06-01"))
+  }
+}
+
+test "only a supervisor keeps the lists" {
+  list = each("fleet", "phones", "crew")
+  expect broken_by(:supervisor, State {}, db => add_to_a_list(edit db, list)) is none
+  expect broken_by(:scheduler, State {}, db => add_to_a_list(edit db, list))
+    == "only a supervisor keeps the lists"
+}
+
+test "every change to a crew record is kept" {
+  var before = State {}, ann = crew_row("Ann", 100, "2001-06-01")
+  before.crew.put("ann", ann)
+  rule = "every change to a crew record is kept"
+  expect broken_by(:supervisor, before, db => db.crew.remove("ann")) == rule
+
+  ann.record.availability = :on_leave
+  expect broken_by(:supervisor, before, db => db.crew.put("ann", ann)) == rule
+  ann.history.push(Revision { record: ann.record, stamp: Stamp { by: "someone else", at: noon } })
+  expect broken_by(:supervisor, before, db => db.crew.put("ann", ann)) == rule
+  ann.history[1].stamp = stamp()
+  expect broken_by(:supervisor, before, db => db.crew.put("ann", ann)) is none
+  _ = ann.history.remove(0)
+  expect broken_by(:supervisor, before, db => db.crew.put("ann", ann)) == rule
 }

@@ -4,6 +4,9 @@ import calls { CallError }
 import site
 import ./layout { Door, Layout }
 import ./account_screen
+import ./crew_forms
+import ./crew_list_screen
+import ./crew_member_screen
 import ./home_screen
 import ./people_screen
 import ./reset_screens

@@ -34,6 +34,9 @@ pub view Shell(children: view()) in Layout {
     <header>
       <a class="brand" href="/"><Icon name={icons.phone_outgoing}/>"Proper Order"</a>
       <nav>
+        if @me.works_the_desk {
+          <a href="/crew" aria-current={current("crew")}><Icon name={icons.users}/>"Crew"</a>
+        }
         if @me.supervises {
           <a href="/settings" aria-current={current("settings")}>
             <Icon name={icons.settings}/>"Settings"

@@ -1,0 +1,84 @@
+// The crew list, which supervisors keep and schedulers read.
+import calls { Edit }
+import time
+import server/backend { Tx, User }
+import server/private_rows { Private }
+import ../share/crew_terms { Phone, Record }
+import ./access
+import ./crew_member { CrewMember, Revision }
+import ./stamp { Stamp }
+import ./state { State }
+
+pub data Details { record: Record, phone: Phone }
+
+// `rank` counts from 1 within their position. Someone who has left has none.
+pub data Listed { key id: Text, rank: Int?, record: Record, phone: Text }
+
+// Gives each position in turn, with its most senior member first.
+export query list(user: User, db: State) -> List<Listed> {
+  access.permit(user.role, :work_the_desk)
+  var everyone = db.crew.all().map(row => (row.key(), row.read(member => copy member.record)))
+  everyone.sort_by(((_, record)) => {
+    (record.availability is :left, Int(record.position), record.seniority())
+  })
+
+  var listed = List<Listed>(), counts = Map<Int, Int>()
+  for (id, record) in everyone {
+    edit count = counts.get_or_insert(Int(record.position), 0)
+    count += 1
+    rank = if record.availability is :left { none } else { some(count) }
+    listed.push(Listed { id, rank, record, phone: access.phone(db, user.role, id) })
+  }
+
+  listed
+}
+
+export query details(user: User, db: State, id: Text) -> Details {
+  Details {
+    record: access.crew_member(db, user.role, id, :work_the_desk).record,
+    phone: access.phone(db, user.role, id),
+  }
+}
+
+export mutation add(edit db: State, edit tx: Tx, details: Details) -> Text {
+  access.permit(tx.role, :supervise)
+  id = tx.new_id()
+  check_record(db, id, details.record, tx.now)
+  history: List<Revision> = [Revision { record: details.record, stamp: Stamp(tx) }]
+  db.crew.insert(id, CrewMember { record: details.record, history })
+  db.phones.put(id, Private(id, details.phone))
+  id
+}
+
+export mutation update(edit db: State, edit tx: Tx, id: Text, change: Edit<Details>) -> Details {
+  var member = access.crew_member(db, tx.role, id, :supervise)
+  saved = Details { record: member.record, phone: access.phone(db, tx.role, id) }
+  details = change.over(saved)
+  if details == saved { return details }
+
+  check_record(db, id, details.record, tx.now)
+  member.record = details.record
+  has_new_phone = details.phone != saved.phone
+  member.history.push(Revision { record: details.record, stamp: Stamp(tx), has_new_phone })
+  db.crew.put(id, member)
+  db.phones.put(id, Private(id, details.phone))
+  details
+}
+
+fn check_record(db: State, id: Str, record: Record, now: Moment) {
+  if db.crew.find(it => it.number, record.number) is some((other_id, other)) and other_id != id {
+    fail calls.invalid("{other.record.name} already has employee number {record.number}.")
+  }
+
+  if record.hired > time.date(now) { fail calls.invalid("The hire date can't be in the future.") }
+
+  for held in record.qualifications {
+    if not db.fleet.has(held.aircraft) {
+      fail calls.invalid("The {held.aircraft} isn't in the fleet, so take that qualification off.")
+    }
+
+    if record.qualifications.count(other => other.aircraft == held.aircraft) > 1 {
+      fail calls.invalid("The {held.aircraft} qualification is listed twice.")
+    }
+  }
+}

@@ -1,0 +1,104 @@
+import time
+import server/scenarios { TestClient }
+import ../share/crew_terms { Position, Qualification }
+import ./account { signed_in }
+import ./main { play }
+import ./people { invited }
+import ./fleet
+
+with scenarios
+
+pub fn day(text: Str) -> time.Date { time.Date.parse(text) else panic("not a date") }
+
+// A volunteer who is qualified on the A320.
+pub fn volunteer(name: Str, number: Int, hired: Str, position: Position = :captain) -> Details {
+  qualifications: List<Qualification> = [Qualification { aircraft: "A320" }]
+  Details {
+    record: Record { name, number, position, hired: day(hired), qualifications },
+    phone: "555 0{number}",
+  }
+}
+
+// Signs the supervisor in, and gives the airline two aircraft types.
+pub fn supervisor_with_fleet() -> TestClient {
+  supervisor = signed_in("admin")
+  for aircraft in ["A320", "E190"] { supervisor.send(Server.fleet.add(aircraft)) }
+  supervisor
+}
+
+pub fn revise(supervisor: TestClient, id: Str, make_edit: fn(edit Record)) {
+  was = supervisor.send(Server.crew.details(id))
+  var details = copy was
+  make_edit(edit details.record)
+  _ = supervisor.send(Server.crew.update(id, Edit.of(was, details)))
+}
+
+test "each position is ranked by hire date, and then by employee number" {
+  play(() => {
+    supervisor = supervisor_with_fleet()
+    ids = [
+      volunteer("Di", 100, "2015-06-01"),
+      volunteer("Pat", 101, "1990-01-01", position: :purser),
+      volunteer("Cy", 300, "2010-06-01"),
+      volunteer("Bo", 200, "2010-06-01"),
+      volunteer("Ann", 400, "2001-06-01"),
+    ].map(details => supervisor.send(Server.crew.add(details)))
+
+    revise(supervisor, ids[4], record => { record.availability = :left })
+    listed = supervisor.send(Server.crew.list())
+    expect listed.map(it => "{it.rank else 0} {it.record.name}")
+      == ["1 Bo", "2 Cy", "3 Di", "1 Pat", "0 Ann"]
+  })
+}
+
+test "a record that can't be right is refused, with the reason" {
+  play(() => {
+    supervisor = supervisor_with_fleet()
+    _ = supervisor.send(Server.crew.add(volunteer("Ann", 100, "2027-03-01")))
+    expect supervisor.send(Server.crew.add(volunteer("Bo", 100, "2001-06-01"))) fails e
+      and e.message == "Ann already has employee number 100."
+    expect supervisor.send(Server.crew.add(volunteer("Bo", 200, "2027-03-02"))) fails e
+      and e.message == "The hire date can't be in the future."
+
+    var bo = volunteer("Bo", 200, "2001-06-01")
+    bo.record.qualifications.push(Qualification { aircraft: "A320" })
+    expect supervisor.send(Server.crew.add(bo)) fails e and e.message.contains("listed twice")
+    bo.record.qualifications[1].aircraft = "B747"
+    expect supervisor.send(Server.crew.add(bo)) fails e and e.message.contains("isn't in the fleet")
+  })
+}
+
+test "an edit from a screen that's out of date doesn't undo another" {
+  play(() => {
+    supervisor = supervisor_with_fleet()
+    ann = volunteer("Ann", 100, "2001-06-01")
+    id = supervisor.send(Server.crew.add(ann))
+    revise(supervisor, id, record => { record.availability = :on_leave })
+    stale = Edit.of(ann, Details { ..ann, phone: "555 0199" })
+    expect supervisor.send(Server.crew.update(id, stale)) fails e and e.code == "changed_elsewhere"
+  })
+}
+
+test "a scheduler reads the crew list but can't change it, and crew can't read it" {
+  play(() => {
+    ann = volunteer("Ann", 100, "2001-06-01")
+    id = supervisor_with_fleet().send(Server.crew.add(ann))
+    ((sam, _), (cy, _)) = (invited("sam", :scheduler), invited("cy"))
+    expect sam.send(Server.crew.details(id)) == ann
+    expect sam.send(Server.crew.add(ann)) fails e and e.kind is :forbidden
+    expect sam.send(Server.crew.update(id, Edit.of(ann, ann))) fails e and e.kind is :forbidden
+    expect cy.send(Server.crew.details(id)) fails e and e.kind is :forbidden
+    expect cy.send(Server.crew.list()) fails e and e.message == "Only the crew desk can do that."
+  })
+}
+
+test "an aircraft stays in the fleet while anyone is qualified on it" {
+  play(() => {
+    supervisor = supervisor_with_fleet()
+    id = supervisor.send(Server.crew.add(volunteer("Ann", 100, "2001-06-01")))
+    expect supervisor.send(Server.fleet.remove("A320")) fails e
+      and e.message == "Ann is still qualified on the A320."
+    revise(supervisor, id, record => record.qualifications.clear())
+    supervisor.send(Server.fleet.remove("A320"))
+  })
+}

@@ -1,0 +1,49 @@
+// The changes to someone's record, in words.
+import server/backend { User }
+import ../share/crew_terms { Record }
+import ../share/utc
+import ./access
+import ./account
+import ./state { State }
+
+pub data Entry { at: Moment, by: Text, changes: List<Text> }
+
+// Gives the newest first.
+export query list(user: User, db: State, id: Text) -> List<Entry> {
+  history = access.crew_member(db, user.role, id, :work_the_desk).history
+  var entries = List<Entry>()
+  for i, revision in reverse history {
+    var changes: List<Text> = if i == 0 {
+      ["Added to the crew list"]
+    } else {
+      differences(history[i - 1].record, revision.record)
+    }
+
+    if revision.has_new_phone { changes.push("Phone number changed") }
+    entries.push(Entry {
+      at: revision.stamp.at,
+      by: account.name_of(db, revision.stamp.by),
+      changes,
+    })
+  }
+
+  entries
+}
+
+fn differences(was: Record, now: Record) -> List<Text> {
+  compared: List<(Text, Text, Text)> = [
+    ("Name", was.name, now.name),
+    ("Employee number", "{was.number}", "{now.number}"),
+    ("Position", was.position.label, now.position.label),
+    ("Hire date", utc.date(was.hired), utc.date(now.hired)),
+    ("Status", was.availability.label, now.availability.label),
+    ("Qualifications", qualifications(was), qualifications(now)),
+  ]
+
+  compared.filter(((_, from, to)) => from != to).map(((what, from, to)) => "{what}: {from} → {to}")
+}
+
+fn qualifications(record: Record) -> Text {
+  if record.qualifications.is_empty() { return "none" }
+  record.qualifications.map(held => held.label()).join(", ")
+}
