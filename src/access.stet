@@ -5,6 +5,7 @@ import ../share/crew_terms { Phone }
 import ./crew_member { CrewMember }
 import ./roles { Role }
 import ./state { State }
+import ./trip { Trip }
 
 pub type Duty = work_the_desk | supervise
 
@@ -35,4 +36,9 @@ pub fn phone(db: State, rank: Int, crew_id: Str) -> Phone {
   permit(rank, :work_the_desk)
   stored = db.phones.get(crew_id) else panic("every crew member has a phone")
   stored.read(private_rows.read_as(crew_id)) else panic("a phone is saved under its owner")
+}
+
+pub fn trip(db: State, rank: Int, id: Str) -> Trip {
+  permit(rank, :work_the_desk)
+  db.trips.get(id) else fail calls.not_found("There's no such trip.")
 }

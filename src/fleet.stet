@@ -31,5 +31,11 @@ export mutation remove(edit db: State, edit tx: Tx, aircraft: Code) {
     }
   }
 
+  for (_, trip) in db.trips_ending_after(tx.now) {
+    if trip.cancellation is none and trip.plan.aircraft == aircraft {
+      fail calls.invalid("Trip {trip.plan.number} is on the {aircraft}.")
+    }
+  }
+
   db.fleet.remove(aircraft)
 }

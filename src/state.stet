@@ -8,6 +8,7 @@ import ./access
 import ./crew_member { CrewIndexes, CrewMember }
 import ./roles { Role }
 import ./stamp { Stamp }
+import ./trip { Trip, TripIndexes }
 
 // A form shows the message that follows each `where`.
 pub type UserName = Text
@@ -18,9 +19,20 @@ pub type State {
   pub fleet: store.Table<Text, Stamp> = store.Table(),     // by aircraft code
   pub crew: store.Table<Text, CrewMember, store.InMemory, CrewIndexes> = store.Table(),
   pub phones: store.Table<Text, Private<Phone>> = store.Table(),  // by crew id
+  pub trips: store.Table<Text, Trip, store.InMemory, TripIndexes> = store.Table(),
 }
 
 pub State is store.Tables
+
+// Each comes with its id. This doesn't read older trips, so it stays quick as the years go by.
+pub fn State.trips_ending_after(self, moment: Moment) -> List<(Text, Trip)> {
+  @trips.all_by(it => it.ends).after(moment).to_list()
+}
+
+fn State.has_twin(self, id: Str, opened: Trip) -> Bool {
+  @trips_ending_after(opened.plan.starts)
+    .any(((other_id, other)) => { other_id != id and opened.is_same_seat(other) })
+}
 
 pub const database = saved_state.Database<State>.new()
 
@@ -41,7 +53,7 @@ pub State is saved_state.Stored {
   // This runs after every change, whichever mutation made it. If a rule is broken, nothing is
   // saved.
   fn rules(before: State, after: State, edit tx: saved_state.Tx) {
-    State { names, fleet, crew, phones } = after
+    State { names, fleet, crew, phones, trips } = after
     is_supervisor = access.may(tx.role, :supervise)
 
     only_own_name = names.all_changes(before.names, (member_id, _, _) => member_id == tx.user_id)
@@ -58,5 +70,20 @@ pub State is saved_state.Stored {
     })
 
     tx.guard_rule("every change to a crew record is kept", is_recorded)
+
+    same_trips = trips.all_changes(before.trips, (_, _, _) => false)
+    tx.guard_rule("only the desk changes a trip", same_trips or access.may(tx.role, :work_the_desk))
+
+    keeps_its_past = trips.all_changes(before.trips, (_, earlier, later) => {
+      trip.is_continued(earlier, later, stamp)
+    })
+
+    tx.guard_rule("a trip's record is never rewritten", keeps_its_past)
+
+    no_duplicates = trips.all_changes(before.trips, (id, earlier, later) => {
+      earlier is not none or not (later is some(opened) and after.has_twin(id, opened))
+    })
+
+    tx.guard_rule("the same trip is never on the desk twice", no_duplicates)
   }
 }

@@ -1,7 +1,9 @@
 // These tests break each rule in `State.rules` on purpose. The mutations never do, so nothing else
 // would notice if a rule were weakened or removed.
+import ../share/trip_terms { Plan }
 import ./crew { volunteer }
 import ./crew_member { Revision }
+import ./trip { Cancellation }
 
 const noon = Moment.from_seconds(1_803_902_400)  // on March 1, 2027
 
@@ -55,4 +57,38 @@ test "every change to a crew record is kept" {
   expect broken_by(:supervisor, before, db => db.crew.put("ann", ann)) is none
   _ = ann.history.remove(0)
   expect broken_by(:supervisor, before, db => db.crew.put("ann", ann)) == rule
+}
+
+// A captain's seat on an A320, between two numbers of hours after noon.
+fn trip_row(number: Str, from: Int, to: Int) -> Trip {
+  (starts, ends) = (noon + 1h * from, noon + 1h * to)
+  plan = Plan { number, route: "LHR–LIS", aircraft: "A320", position: :captain, starts, ends }
+  Trip { plan, opened: stamp() }
+}
+
+test "only the desk changes a trip" {
+  expect broken_by(:scheduler, State {}, db => db.trips.put("a", trip_row("101", 6, 9))) is none
+  expect broken_by(:crew, State {}, db => db.trips.put("a", trip_row("101", 6, 9)))
+    == "only the desk changes a trip"
+}
+
+test "a trip's record is never rewritten" {
+  var before = State {}
+  open = trip_row("101", 6, 9)
+  canceled = Trip { ..open, cancellation: Cancellation { reason: "Weather", stamp: stamp() } }
+  before.trips.put("open", open)
+  before.trips.put("canceled", canceled)
+  rule = "a trip's record is never rewritten"
+  expect broken_by(:scheduler, before, db => db.trips.put("open", canceled)) is none
+  expect broken_by(:supervisor, before, db => db.trips.put("open", trip_row("101", 6, 10))) == rule
+  expect broken_by(:supervisor, before, db => db.trips.put("canceled", open)) == rule
+  expect broken_by(:supervisor, before, db => db.trips.remove("open")) == rule
+}
+
+test "the same trip is never on the desk twice" {
+  var before = State {}
+  before.trips.put("a", trip_row("101", 6, 9))
+  expect broken_by(:scheduler, before, db => db.trips.put("b", trip_row("101", 9, 12))) is none
+  expect broken_by(:scheduler, before, db => db.trips.put("b", trip_row("101", 8, 12)))
+    == "the same trip is never on the desk twice"
 }

@@ -1,0 +1,38 @@
+// A trip as it's saved.
+import server/store
+import ../share/trip_terms { Plan, Reason, Status }
+import ./stamp { Stamp }
+
+pub data Cancellation { reason: Reason, stamp: Stamp }
+
+pub data Trip { plan: Plan, opened: Stamp, cancellation: Cancellation? = none }
+
+pub data TripIndexes { ends: store.Index<Moment> }
+
+pub TripIndexes is store.Indexes<Text, Trip> {
+  fn add_keys(edit self, _id: Text, trip: Trip) { @ends.add(trip.plan.ends) }
+}
+
+pub fn Trip.status(self, now: Moment) -> Status {
+  if @cancellation is not none { return :canceled }
+  if now < @plan.starts { :open } else { :uncovered }
+}
+
+// A flight number comes round every day, so it's only the same trip if the times overlap too.
+pub fn Trip.is_same_seat(self, other: Trip) -> Bool {
+  @cancellation is none
+    and other.cancellation is none
+    and @plan.number == other.plan.number
+    and @plan.position == other.plan.position
+    and @plan.overlaps(other.plan)
+}
+
+// Says whether a row went from `earlier` to `later` without rewriting its past.
+pub fn is_continued(earlier: Trip?, later: Trip?, stamp: Stamp) -> Bool {
+  trip = later else return false
+  was = earlier else return trip == Trip { plan: trip.plan, opened: stamp }
+  was.cancellation is none
+    and trip.plan == was.plan
+    and trip.opened == was.opened
+    and (trip.cancellation?.stamp else stamp) == stamp
+}
