@@ -1,8 +1,10 @@
 // A trip as it's saved.
 import server/store
-import ../share/trip_terms { Plan, Reason, Status }
+import ../share/call_terms { Outcome }
+import ../share/trip_terms { Note, Plan, Reason, Status }
 import ./stamp { Stamp }
 
+pub data Call { crew_id: Text, outcome: Outcome, note: Note = "", stamp: Stamp }
 pub data Cancellation { reason: Reason, stamp: Stamp }
 
 pub data Trip { plan: Plan, opened: Stamp, cancellation: Cancellation? = none }

@@ -1,0 +1,38 @@
+// Calls, and where each person stands on a trip's call list.
+import time
+import ./crew_terms { Availability }
+
+// `reset` takes back a mistaken entry, so that the person has to be rung again.
+pub type Outcome = message(reply_by: Moment) | declined | accepted | reset
+
+// Why someone isn't eligible for a trip. `booked` has the number of the trip that overlaps it.
+pub type Bar =
+  | other_position
+  | unavailable(Availability)
+  | not_qualified
+  | qualification_ends(time.Date)
+  | booked(Text)
+
+pub type Standing =
+  | to_ring
+  | waiting(until: Moment)
+  | accepted(at: Moment)
+  | declined(at: Moment)
+  | timed_out(message_at: Moment, until: Moment)
+  | barred(Bar)
+
+// Nobody junior can have the trip while this is true.
+pub fn Standing.holds_place(self) -> Bool { self is :to_ring | :waiting(_) | :accepted(_) }
+
+// One person on a call list.
+pub data Line { key id: Text, name: Text, number: Int, hired: time.Date, standing: Standing }
+
+// The most senior person has the lowest key.
+pub fn Line.seniority(self) -> (Int, Int) { (@hired.day_number(), @number) }
+
+// What the desk should do next. Each text is a crew member's id.
+pub type Step =
+  | ring(Text)
+  | wait(until: Moment, accepted_by: Text?)
+  | award(Text)
+  | nobody_left

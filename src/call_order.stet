@@ -1,0 +1,108 @@
+// Works out a trip's call list, and the next step. proper_order.stet says separately what makes
+// an award fair, and the claims here tie the two together.
+import time
+import ../share/call_terms { Bar, Line, Standing, Step }
+import ../share/crew_terms { Record }
+import ../share/trip_terms { Plan }
+import ./proper_order
+import ./trip { Call }
+
+// `booked_on` is the number of a trip that they hold, if it overlaps the one that's on offer.
+pub data Candidate { id: Text, record: Record, booked_on: Text? = none }
+
+// Returns why someone can't be offered a trip, or none if they can.
+pub fn bar(candidate: Candidate, plan: Plan) -> Bar? {
+  claim (result is none)
+    == (proper_order.is_fit_for(candidate.record, plan) and candidate.booked_on is none)
+
+  record = candidate.record
+  if record.position != plan.position { return :other_position }
+  if record.availability is not :volunteering { return :unavailable(record.availability) }
+  held = record.qualification(plan.aircraft) else return :not_qualified
+  if held.valid_through is some(last_day) and last_day < time.date(plan.ends) {
+    return :qualification_ends(last_day)
+  }
+
+  candidate.booked_on.map(number => :booked(number))
+}
+
+pub fn standing(candidate: Candidate, plan: Plan, calls: [Call], now: Moment) -> Standing {
+  spec is_eligible = proper_order.is_fit_for(candidate.record, plan) and candidate.booked_on is none
+  claim result.holds_place()
+    == (is_eligible and not proper_order.has_had_turn(calls, candidate.id, now))
+  claim (result is :accepted(_)) == (is_eligible and proper_order.has_accepted(calls, candidate.id))
+
+  if bar(candidate, plan) is some(reason) { return :barred(reason) }
+  latest = calls.last_where(call => call.crew_id == candidate.id) else return :to_ring
+  match latest.outcome {
+    :message(reply_by) if now < reply_by => :waiting(reply_by)
+    :message(reply_by) => :timed_out(latest.stamp.at, reply_by)
+    :declined => :declined(latest.stamp.at)
+    :accepted => :accepted(latest.stamp.at)
+    :reset => :to_ring
+  }
+}
+
+pub fn line(candidate: Candidate, plan: Plan, calls: [Call], now: Moment) -> Line {
+  Record { name, number, hired, .. } = candidate.record
+  Line { id: candidate.id, name, number, hired, standing: standing(candidate, plan, calls, now) }
+}
+
+// Lists those who work in the trip's position, with the most senior first.
+pub fn call_list(candidates: [Candidate], plan: Plan, calls: [Call], now: Moment) -> List<Line> {
+  claim every i in 1..result.size { result[i - 1].seniority() <= result[i].seniority() }
+
+  candidates
+    .filter(it => it.record.position == plan.position and it.record.availability is not :left)
+    .map(it => line(it, plan, calls, now))
+    .sorted_by(it => it.seniority())
+}
+
+pub fn next_step(lines: [Line]) -> Step {
+  // Only someone who has accepted gets the trip, and never ahead of anyone who holds their place.
+  claim if result is :award(id) {
+    any winner in lines {
+      winner.id == id and winner.standing is :accepted(_) and every other in lines {
+        if other.seniority() < winner.seniority() { not other.standing.holds_place() }
+      }
+    }
+  }
+
+  // Nobody is rung before a senior person who is still to be rung, or after one has said yes.
+  claim if result is :ring(id) {
+    any next in lines {
+      next.id == id and next.standing is :to_ring and every other in lines {
+        if other.seniority() < next.seniority() { other.standing is not :to_ring | :accepted(_) }
+      }
+    }
+  }
+
+  // The desk isn't stalled. It only waits for a reply that's due, and only gives up when it must.
+  claim if result is :wait(_, _) {
+    any other in lines { other.standing is :waiting(_) }
+  }
+
+  claim (result is :nobody_left) == (every other in lines { not other.standing.holds_place() })
+
+  first = most_senior(lines, standing => standing.holds_place()) else return :nobody_left
+  :waiting(first_until) = first.standing else {
+    return if first.standing is :accepted(_) { :award(first.id) } else { :ring(first.id) }
+  }
+
+  // The desk rings on while it waits, until somebody says yes.
+  next = most_senior(lines, standing => standing is :to_ring | :accepted(_))
+  if next is some(person) and person.standing is :to_ring { return :ring(person.id) }
+  :wait(last_deadline(lines, next) else first_until, next?.id)
+}
+
+fn most_senior(lines: [Line], is_wanted: pure fn(Standing) -> Bool) -> Line? {
+  lines.filter(it => is_wanted(it.standing)).min_by(it => it.seniority())
+}
+
+// Returns when the last reply time runs out, among those who are senior to `ahead_of`.
+fn last_deadline(lines: [Line], ahead_of: Line?) -> Moment? {
+  lines
+    .filter(it => not (ahead_of is some(limit) and it.seniority() > limit.seniority()))
+    .filter_map(it => if it.standing is :waiting(until) { some(until) } else { none })
+    .max()
+}

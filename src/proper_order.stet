@@ -1,0 +1,29 @@
+// What the brief means by a fair award, said as plainly as it can be. The store checks each award
+// against this. Keep it apart from call_order.stet, so that one slip can't change both.
+import time
+import ../share/crew_terms { Record }
+import ../share/trip_terms { Plan }
+import ./trip { Call }
+
+pub fn is_senior(one: Record, other: Record) -> Bool {
+  (hired, other_hired) = (one.hired.day_number(), other.hired.day_number())
+  hired < other_hired or (hired == other_hired and one.number < other.number)
+}
+
+// To be eligible, they also have to be free of any trip that overlaps this one.
+pub fn is_fit_for(record: Record, plan: Plan) -> Bool {
+  record.position == plan.position
+    and record.availability is :volunteering
+    and record.qualifications.first_where(it => it.aircraft == plan.aircraft) is some(held)
+    and (held.valid_through else time.date(plan.ends)) >= time.date(plan.ends)
+}
+
+// Says whether they have declined, or used up their reply time. Only their latest call counts.
+pub fn has_had_turn(calls: [Call], crew_id: Str, now: Moment) -> Bool {
+  latest = calls.last_where(call => call.crew_id == crew_id) else return false
+  latest.outcome is :declined or (latest.outcome is :message(reply_by) and reply_by <= now)
+}
+
+pub fn has_accepted(calls: [Call], crew_id: Str) -> Bool {
+  calls.last_where(call => call.crew_id == crew_id) is some(latest) and latest.outcome is :accepted
+}
