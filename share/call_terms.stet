@@ -2,7 +2,17 @@
 import time
 import ./crew_terms { Availability }
 
-// `reset` takes back a mistaken entry, so that the person has to be rung again.
+pub type ReplyMinutes = Int where 1 <= it <= 1440, "Choose from 1 to 1,440 minutes, which is a day."
+
+// What a scheduler can log. `reset` takes back a mistake, so that the person has to be rung again.
+pub table Entry | label: Str {
+  message       | "Left a message"
+  declined      | "Declined"
+  accepted      | "Accepted"
+  reset         | "Logged by mistake, so ring them again"
+}
+
+// An entry as it's saved.
 pub type Outcome = message(reply_by: Moment) | declined | accepted | reset
 
 // Why someone isn't eligible for a trip. `booked` has the number of the trip that overlaps it.
@@ -31,8 +41,4 @@ pub data Line { key id: Text, name: Text, number: Int, hired: time.Date, standin
 pub fn Line.seniority(self) -> (Int, Int) { (@hired.day_number(), @number) }
 
 // What the desk should do next. Each text is a crew member's id.
-pub type Step =
-  | ring(Text)
-  | wait(until: Moment, accepted_by: Text?)
-  | award(Text)
-  | nobody_left
+pub type Step = ring(Text) | wait(until: Moment, accepted_by: Text?) | award(Text) | nobody_left

@@ -3,7 +3,24 @@
 import time
 import ../share/crew_terms { Record }
 import ../share/trip_terms { Plan }
-import ./trip { Call }
+import ./state { State }
+import ./trip { Call, Trip }
+
+pub fn allows_call(db: State, trip: Trip, call: Call) -> Bool {
+  if call.outcome is :message(reply_by) and reply_by != call.stamp.at + 1m * db.reply_minutes {
+    return false
+  }
+
+  member = db.crew.get(call.crew_id) else return false
+  has_been_rung(trip.calls, call.crew_id)
+    or all_eligible_seniors(db, trip.plan, member.record, id => has_been_rung(trip.calls, id))
+}
+
+fn all_eligible_seniors(db: State, plan: Plan, junior: Record, holds: fn(Text) -> Bool) -> Bool {
+  db.crew.all().to_list().all(((id, member)) => {
+    not (is_senior(member.record, junior) and is_fit_for(member.record, plan)) or holds(id)
+  })
+}
 
 pub fn is_senior(one: Record, other: Record) -> Bool {
   (hired, other_hired) = (one.hired.day_number(), other.hired.day_number())
@@ -16,6 +33,10 @@ pub fn is_fit_for(record: Record, plan: Plan) -> Bool {
     and record.availability is :volunteering
     and record.qualifications.first_where(it => it.aircraft == plan.aircraft) is some(held)
     and (held.valid_through else time.date(plan.ends)) >= time.date(plan.ends)
+}
+
+pub fn has_been_rung(calls: [Call], crew_id: Str) -> Bool {
+  calls.last_where(call => call.crew_id == crew_id) is some(latest) and latest.outcome is not :reset
 }
 
 // Says whether they have declined, or used up their reply time. Only their latest call counts.

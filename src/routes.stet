@@ -3,10 +3,13 @@ import server/backend
 import server/http
 import ./account
 import ./account_mail
+import ./call_sheet
+import ./calling
 import ./crew
 import ./crew_history
 import ./fleet
 import ./people
+import ./reply_time
 import ./reset
 import ./state { database }
 import ./trips
@@ -21,10 +24,13 @@ pub fn config() -> http.Config {
 // A file's add_routes serves its queries and mutations.
 pub fn add(edit router: backend.Router) {
   account.add_routes(edit router)
+  call_sheet.add_routes(edit router)
+  calling.add_routes(edit router)
   crew.add_routes(edit router)
   crew_history.add_routes(edit router)
   fleet.add_routes(edit router)
   people.add_routes(edit router)
+  reply_time.add_routes(edit router)
   reset.add_routes(edit router)
   trips.add_routes(edit router)
   backend.add_sign_out(edit router, database)

@@ -3,9 +3,11 @@ import server/members
 import server/private_rows { Private }
 import server/saved_state
 import server/store
+import ../share/call_terms { ReplyMinutes }
 import ../share/crew_terms { Phone }
 import ./access
 import ./crew_member { CrewIndexes, CrewMember }
+import ./proper_order
 import ./roles { Role }
 import ./stamp { Stamp }
 import ./trip { Trip, TripIndexes }
@@ -20,6 +22,7 @@ pub type State {
   pub crew: store.Table<Text, CrewMember, store.InMemory, CrewIndexes> = store.Table(),
   pub phones: store.Table<Text, Private<Phone>> = store.Table(),  // by crew id
   pub trips: store.Table<Text, Trip, store.InMemory, TripIndexes> = store.Table(),
+  pub reply_minutes: ReplyMinutes = 15,
 }
 
 pub State is store.Tables
@@ -27,6 +30,10 @@ pub State is store.Tables
 // Each comes with its id. This doesn't read older trips, so it stays quick as the years go by.
 pub fn State.trips_ending_after(self, moment: Moment) -> List<(Text, Trip)> {
   @trips.all_by(it => it.ends).after(moment).to_list()
+}
+
+pub fn State.crew_name(self, id: Str) -> Text {
+  @crew.read(id, member => Text(member.record.name)) else panic("crew are never deleted")
 }
 
 fn State.has_twin(self, id: Str, opened: Trip) -> Bool {
@@ -53,7 +60,7 @@ pub State is saved_state.Stored {
   // This runs after every change, whichever mutation made it. If a rule is broken, nothing is
   // saved.
   fn rules(before: State, after: State, edit tx: saved_state.Tx) {
-    State { names, fleet, crew, phones, trips } = after
+    State { names, fleet, crew, phones, trips, reply_minutes } = after
     is_supervisor = access.may(tx.role, :supervise)
 
     only_own_name = names.all_changes(before.names, (member_id, _, _) => member_id == tx.user_id)
@@ -62,6 +69,7 @@ pub State is saved_state.Stored {
     same_lists = fleet.all_changes(before.fleet, (_, _, _) => false)
       and crew.all_changes(before.crew, (_, _, _) => false)
       and phones.all_changes(before.phones, (_, _, _) => false)
+      and reply_minutes == before.reply_minutes
     tx.guard_rule("only a supervisor keeps the lists", same_lists or is_supervisor)
 
     stamp = Stamp(tx)
@@ -85,5 +93,13 @@ pub State is saved_state.Stored {
     })
 
     tx.guard_rule("the same trip is never on the desk twice", no_duplicates)
+
+    called_in_order = trips.all_changes(before.trips, (_, earlier, later) => {
+      (some(was), some(trip)) = (earlier, later) else return true
+      if trip.calls.size == was.calls.size { return true }
+      trip.calls.last() is some(call) and proper_order.allows_call(before, was, call)
+    })
+
+    tx.guard_rule("people are rung in order, and given their whole reply time", called_in_order)
   }
 }

@@ -1,9 +1,10 @@
 // These tests break each rule in `State.rules` on purpose. The mutations never do, so nothing else
 // would notice if a rule were weakened or removed.
+import ../share/call_terms { Outcome }
 import ../share/trip_terms { Plan }
 import ./crew { volunteer }
 import ./crew_member { Revision }
-import ./trip { Cancellation }
+import ./trip { Call, Cancellation }
 
 const noon = Moment.from_seconds(1_803_902_400)  // on March 1, 2027
 
@@ -31,13 +32,14 @@ fn crew_row(name: Str, number: Int, hired: Str) -> CrewMember {
 fn add_to_a_list(edit db: State, list: Str) {
   match list {
     "fleet" => db.fleet.put("A320", stamp())
+    "reply time" => db.reply_minutes = 1
     "phones" => db.phones.put("ann", Private<Phone>("ann", "555 0100"))
     else => db.crew.put("ann", crew_row("Ann", 100, "2001-06-01"))
   }
 }
 
 test "only a supervisor keeps the lists" {
-  list = each("fleet", "phones", "crew")
+  list = each("fleet", "phones", "reply time", "crew")
   expect broken_by(:supervisor, State {}, db => add_to_a_list(edit db, list)) is none
   expect broken_by(:scheduler, State {}, db => add_to_a_list(edit db, list))
     == "only a supervisor keeps the lists"
@@ -91,4 +93,47 @@ test "the same trip is never on the desk twice" {
   expect broken_by(:scheduler, before, db => db.trips.put("b", trip_row("101", 9, 12))) is none
   expect broken_by(:scheduler, before, db => db.trips.put("b", trip_row("101", 8, 12)))
     == "the same trip is never on the desk twice"
+}
+
+// Ann is senior to Bo, and trip "a" is open.
+fn two_captains() -> State {
+  var db = State {}
+  db.crew.put("ann", crew_row("Ann", 200, "2001-06-01"))
+  db.crew.put("bo", crew_row("Bo", 100, "2010-06-01"))
+  db.trips.put("a", trip_row("101", 6, 9))
+  db
+}
+
+fn force_call(edit db: State, crew_id: Str, outcome: Outcome, trip_id: Str = "a") {
+  expect db.trips.update(trip_id, trip => trip.calls.push(Call {
+    crew_id,
+    outcome,
+    stamp: stamp(),
+  }))
+}
+
+test "people are rung in order, and given their whole reply time" {
+  var before = two_captains()
+  rule = "people are rung in order, and given their whole reply time"
+  expect broken_by(:scheduler, before, db => force_call(edit db, "bo", :accepted)) == rule
+  expect broken_by(:scheduler, before, db => force_call(edit db, "ann", :message(noon + 14m)))
+    == rule
+  force_call(edit before, "ann", :message(noon + 15m))
+  expect broken_by(:scheduler, before, db => force_call(edit db, "bo", :accepted)) is none
+}
+
+test "the call log only grows, and only while the trip is open" {
+  var before = two_captains()
+  force_call(edit before, "ann", :accepted)
+  before.trips.put("gone", trip_row("102", 0, 3))
+  rule = "a trip's record is never rewritten"
+  expect broken_by(
+    :supervisor,
+    before,
+    db => force_call(edit db, "ann", :declined, trip_id: "gone"),
+  ) == rule
+  expect broken_by(:supervisor, before, db => db.trips.put("a", trip_row("101", 6, 9))) == rule
+  expect broken_by(:supervisor, before, db => {
+    _ = db.trips.update("a", trip => { trip.calls[0].outcome = :declined })
+  }) == rule
 }

@@ -7,7 +7,12 @@ import ./stamp { Stamp }
 pub data Call { crew_id: Text, outcome: Outcome, note: Note = "", stamp: Stamp }
 pub data Cancellation { reason: Reason, stamp: Stamp }
 
-pub data Trip { plan: Plan, opened: Stamp, cancellation: Cancellation? = none }
+pub data Trip {
+  plan: Plan,
+  opened: Stamp,
+  calls: List<Call> = [],
+  cancellation: Cancellation? = none,
+}
 
 pub data TripIndexes { ends: store.Index<Moment> }
 
@@ -37,4 +42,12 @@ pub fn is_continued(earlier: Trip?, later: Trip?, stamp: Stamp) -> Bool {
     and trip.plan == was.plan
     and trip.opened == was.opened
     and (trip.cancellation?.stamp else stamp) == stamp
+    and (trip.calls == was.calls or adds_a_call(was, trip, stamp))
+}
+
+fn adds_a_call(was: Trip, trip: Trip, stamp: Stamp) -> Bool {
+  latest = trip.calls.last() else return false
+  was.status(stamp.at) is :open
+    and latest.stamp == stamp
+    and trip.calls[..trip.calls.size - 1] == was.calls
 }

@@ -1,0 +1,76 @@
+// All that the desk sees of one trip.
+import server/backend { Now, User }
+import ../share/call_terms { Entry, Line, Step }
+import ../share/trip_terms { Plan, Status }
+import ../share/wording
+import ./access
+import ./account
+import ./call_order
+import ./calling { Turn }
+import ./roster
+import ./stamp { Stamp }
+import ./state { State }
+import ./trip { Trip }
+
+pub data Row { key id: Text, line: Line, phone: Text, turn: Turn, choices: List<Entry> }
+
+// The call list of a trip that's still open.
+pub data Calling { step: Step, rows: List<Row>, reply_minutes: Int }
+
+pub data Event { at: Moment, by: Text, what: Text, note: Text = "" }
+
+// `log` is newest first. `now` is the server's time, so that a wrong clock on the scheduler's
+// computer can't mislead them.
+pub data Sheet {
+  id: Text,
+  plan: Plan,
+  status: Status,
+  calling: Calling?,
+  log: List<Event>,
+  now: Moment,
+}
+
+export query get(user: User, db: State, now: Now, id: Text) -> Sheet {
+  trip = access.trip(db, user.role, id)
+  status = trip.status(now)
+  Sheet {
+    id,
+    plan: trip.plan,
+    status,
+    calling: if status is :open { some(calling_for(db, user, id, trip, now)) } else { none },
+    log: log_of(db, trip),
+    now,
+  }
+}
+
+fn calling_for(db: State, user: User, trip_id: Str, trip: Trip, now: Moment) -> Calling {
+  lines = roster.call_list(db, trip, now)
+  step = call_order.next_step(lines)
+  rows = lines.map(line => Row {
+    id: line.id,
+    line,
+    phone: access.phone(db, user.role, line.id),
+    turn: calling.turn_of(trip_id, trip, line.id),
+    choices: calling.choices(line, step),
+  })
+
+  Calling { step, rows, reply_minutes: db.reply_minutes }
+}
+
+fn log_of(db: State, trip: Trip) -> List<Event> {
+  var events: List<Event> = [event(db, trip.opened, "Trip opened")]
+  for call in trip.calls {
+    what = "{db.crew_name(call.crew_id)}: {wording.outcome(call.outcome)}"
+    events.push(event(db, call.stamp, what, note: call.note))
+  }
+
+  if trip.cancellation is some(canceled) {
+    events.push(event(db, canceled.stamp, "Trip canceled", note: canceled.reason))
+  }
+
+  events.reversed()
+}
+
+pub fn event(db: State, stamp: Stamp, what: Str, note: Str = "") -> Event {
+  Event { at: stamp.at, by: account.name_of(db, stamp.by), what, note }
+}

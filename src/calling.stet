@@ -1,0 +1,77 @@
+// Logging what happened on the phone.
+import calls { Seen }
+import server/backend { Tx }
+import ../share/call_terms { Entry, Line, Outcome, Step }
+import ../share/trip_terms { Note }
+import ../share/utc
+import ../share/wording
+import ./access
+import ./call_order
+import ./roster
+import ./stamp { Stamp }
+import ./state { State }
+import ./trip { Call, Trip }
+
+// One person's place on one trip, as the scheduler saw it. The count tells them if a colleague has
+// logged a call for the same person meanwhile.
+pub data Turn { trip_id: Text, crew_id: Text, calls_logged: Int }
+
+pub fn turn_of(trip_id: Str, trip: Trip, crew_id: Str) -> Turn {
+  Turn { trip_id, crew_id, calls_logged: trip.calls.count(call => call.crew_id == crew_id) }
+}
+
+// What may be logged for someone now. The page offers just these.
+pub fn choices(line: Line, step: Step) -> List<Entry> {
+  match line.standing {
+    :to_ring if step == :ring(line.id) => [:message, :declined, :accepted]
+    :to_ring | :barred(_) => []
+    :waiting(_) | :timed_out(_, _) => [:declined, :accepted, :reset]
+    :declined(_) => [:accepted, :reset]
+    :accepted(_) => [:declined, :reset]
+  }
+}
+
+export mutation log(edit db: State, edit tx: Tx, seen: Seen<Turn>, entry: Entry, note: Note = "") {
+  Turn { trip_id, crew_id, .. } = seen.value
+  var trip = access.trip(db, tx.role, trip_id)
+  check_open(trip, tx.now)
+  lines = roster.call_list(db, trip, tx.now)
+  line = lines.first_where(it => it.id == crew_id)
+    else fail calls.invalid("That person isn't on this trip's call list.")
+  seen.check_unchanged(
+    turn_of(trip_id, trip, crew_id),
+    message: "Someone else has just logged a call for {line.name}. Check it, and then try again.",
+  )
+
+  step = call_order.next_step(lines)
+  if not choices(line, step).has(entry) { fail calls.invalid(why_not(line, step, lines, tx.now)) }
+  if entry is :reset and note.is_blank() {
+    fail calls.invalid("Say what the mistake was.", field: "note")
+  }
+
+  outcome = outcome_of(entry, reply_by: tx.now + 1m * db.reply_minutes)
+  trip.calls.push(Call { crew_id, outcome, note, stamp: Stamp(tx) })
+  db.trips.put(trip_id, trip)
+}
+
+table outcome_of(entry: Entry, reply_by: Moment) -> Outcome {
+  :message  | _ => :message(reply_by)
+  :declined | _ => :declined
+  :accepted | _ => :accepted
+  :reset    | _ => :reset
+}
+
+pub fn check_open(trip: Trip, now: Moment) {
+  if trip.cancellation is not none { fail calls.invalid("This trip has been canceled.") }
+  if now >= trip.plan.starts {
+    fail calls.invalid("It's too late, since this trip reported at {utc.soon(trip.plan.starts)}.")
+  }
+}
+
+fn why_not(line: Line, step: Step, lines: [Line], now: Moment) -> Text {
+  match line.standing {
+    :to_ring => "It isn't {line.name}'s turn. {wording.step(step, lines, now)}."
+    :barred(bar) => "{line.name} isn't eligible for this trip. {wording.bar(bar)}."
+    else => "That's already been logged for {line.name}."
+  }
+}
