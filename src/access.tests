@@ -3,10 +3,12 @@ import server/scenarios { TestClient, anonymous }
 import server/two_worlds
 import ../share/codes { Code }
 import ./account { joined, signed_in }
+import ./awards { give }
+import ./calling { log_call }
 import ./crew { revise, supervisor_with_fleet, volunteer }
 import ./main { play }
 import ./people { invited }
-import ./trips { call_off, tuesday_trip }
+import ./trips { tuesday_trip }
 
 // This fails if a user can see or change what's another's, or use what's only for staff. It finds
 // each export by itself, so keep it when you replace the example. If the app is meant to share
@@ -39,7 +41,8 @@ test "only a supervisor can tell what someone's email address is" with scenarios
 const for_everyone = "/_calls/account/* /_calls/reset/* /_calls/session /_calls/sign_out"
 const for_schedulers = """
   /_calls/fleet/list /_calls/crew/list /_calls/crew/details /_calls/crew_history/list
-  /_calls/trips/* /_calls/calling/* /_calls/call_sheet/* /_calls/reply_time/minutes
+  /_calls/awards/* /_calls/trips/* /_calls/calling/* /_calls/call_sheet/*
+  /_calls/reply_time/minutes
   """
 
 fn play_with_fleet(scene: fn()) {
@@ -75,5 +78,7 @@ fn set_up_desk(supervisor: TestClient, name: Str) {
   id = supervisor.send(Server.crew.add(volunteer(name, if is_first { 1 } else { 2 }, "2001-06-01")))
   revise(supervisor, id, record => { record.hired.day = 2 })
   trip = supervisor.send(Server.trips.open(tuesday_trip(Code.of(name) else never, 6, 14)))
-  call_off(supervisor, trip, :open)
+  log_call(supervisor, trip, id, :message)
+  log_call(supervisor, trip, id, :reset, note: "Wrong row")
+  give(supervisor, trip, id)
 }

@@ -17,6 +17,9 @@ pub data Row { key id: Text, line: Line, phone: Text, turn: Turn, choices: List<
 // The call list of a trip that's still open.
 pub data Calling { step: Step, rows: List<Row>, reply_minutes: Int }
 
+// The top of the call list, as it stood when the trip was awarded.
+pub data Awarded { winner: Line, skipped: List<Line>, at: Moment, by: Text }
+
 pub data Event { at: Moment, by: Text, what: Text, note: Text = "" }
 
 // `log` is newest first. `now` is the server's time, so that a wrong clock on the scheduler's
@@ -26,6 +29,7 @@ pub data Sheet {
   plan: Plan,
   status: Status,
   calling: Calling?,
+  award: Awarded?,
   log: List<Event>,
   now: Moment,
 }
@@ -38,6 +42,12 @@ export query get(user: User, db: State, now: Now, id: Text) -> Sheet {
     plan: trip.plan,
     status,
     calling: if status is :open { some(calling_for(db, user, id, trip, now)) } else { none },
+    award: trip.award.map(award => Awarded {
+      winner: award.winner,
+      skipped: award.skipped,
+      at: award.stamp.at,
+      by: account.name_of(db, award.stamp.by),
+    }),
     log: log_of(db, trip),
     now,
   }
@@ -62,6 +72,10 @@ fn log_of(db: State, trip: Trip) -> List<Event> {
   for call in trip.calls {
     what = "{db.crew_name(call.crew_id)}: {wording.outcome(call.outcome)}"
     events.push(event(db, call.stamp, what, note: call.note))
+  }
+
+  if trip.award is some(award) {
+    events.push(event(db, award.stamp, "Awarded to {award.winner.name}"))
   }
 
   if trip.cancellation is some(canceled) {

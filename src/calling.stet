@@ -6,6 +6,7 @@ import ../share/trip_terms { Note }
 import ../share/utc
 import ../share/wording
 import ./access
+import ./account
 import ./call_order
 import ./roster
 import ./stamp { Stamp }
@@ -34,10 +35,9 @@ pub fn choices(line: Line, step: Step) -> List<Entry> {
 export mutation log(edit db: State, edit tx: Tx, seen: Seen<Turn>, entry: Entry, note: Note = "") {
   Turn { trip_id, crew_id, .. } = seen.value
   var trip = access.trip(db, tx.role, trip_id)
-  check_open(trip, tx.now)
+  check_open(db, trip, tx.now)
   lines = roster.call_list(db, trip, tx.now)
-  line = lines.first_where(it => it.id == crew_id)
-    else fail calls.invalid("That person isn't on this trip's call list.")
+  line = line_of(lines, crew_id)
   seen.check_unchanged(
     turn_of(trip_id, trip, crew_id),
     message: "Someone else has just logged a call for {line.name}. Check it, and then try again.",
@@ -61,8 +61,18 @@ table outcome_of(entry: Entry, reply_by: Moment) -> Outcome {
   :reset    | _ => :reset
 }
 
-pub fn check_open(trip: Trip, now: Moment) {
+pub fn line_of(lines: [Line], crew_id: Str) -> Line {
+  lines.first_where(line => line.id == crew_id)
+    else fail calls.invalid("That person isn't on this trip's call list.")
+}
+
+pub fn check_open(db: State, trip: Trip, now: Moment) {
   if trip.cancellation is not none { fail calls.invalid("This trip has been canceled.") }
+  if trip.award is some(award) {
+    by = account.name_of(db, award.stamp.by)
+    fail calls.invalid("This trip has already been awarded to {award.winner.name}, by {by}.")
+  }
+
   if now >= trip.plan.starts {
     fail calls.invalid("It's too late, since this trip reported at {utc.soon(trip.plan.starts)}.")
   }

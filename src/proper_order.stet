@@ -6,6 +6,14 @@ import ../share/trip_terms { Plan }
 import ./state { State }
 import ./trip { Call, Trip }
 
+pub fn allows_award(db: State, trip: Trip, crew_id: Str, now: Moment) -> Bool {
+  winner = db.crew.get(crew_id) else return false
+  now < trip.plan.starts
+    and is_fit_for(winner.record, trip.plan)
+    and has_accepted(trip.calls, crew_id)
+    and all_eligible_seniors(db, trip.plan, winner.record, id => has_had_turn(trip.calls, id, now))
+}
+
 pub fn allows_call(db: State, trip: Trip, call: Call) -> Bool {
   if call.outcome is :message(reply_by) and reply_by != call.stamp.at + 1m * db.reply_minutes {
     return false
@@ -17,9 +25,24 @@ pub fn allows_call(db: State, trip: Trip, call: Call) -> Bool {
 }
 
 fn all_eligible_seniors(db: State, plan: Plan, junior: Record, holds: fn(Text) -> Bool) -> Bool {
+  clashes = db.trips_overlapping(plan)
   db.crew.all().to_list().all(((id, member)) => {
-    not (is_senior(member.record, junior) and is_fit_for(member.record, plan)) or holds(id)
+    not is_senior(member.record, junior)
+      or not is_fit_for(member.record, plan)
+      or clashes.any(((_, other)) => other.is_held_by(id))
+      or holds(id)
   })
+}
+
+pub fn is_double_booked(db: State, id: Str, trip: Trip) -> Bool {
+  award = trip.award else return false
+  trip.cancellation is none and db.trips_overlapping(trip.plan)
+    .any(((other_id, other)) => { other_id != id and other.is_held_by(award.winner.id) })
+}
+
+pub fn has_twin(db: State, id: Str, trip: Trip) -> Bool {
+  db.trips_overlapping(trip.plan)
+    .any(((other_id, other)) => { other_id != id and trip.is_same_seat(other) })
 }
 
 pub fn is_senior(one: Record, other: Record) -> Bool {

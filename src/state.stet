@@ -5,6 +5,7 @@ import server/saved_state
 import server/store
 import ../share/call_terms { ReplyMinutes }
 import ../share/crew_terms { Phone }
+import ../share/trip_terms { Plan }
 import ./access
 import ./crew_member { CrewIndexes, CrewMember }
 import ./proper_order
@@ -32,13 +33,12 @@ pub fn State.trips_ending_after(self, moment: Moment) -> List<(Text, Trip)> {
   @trips.all_by(it => it.ends).after(moment).to_list()
 }
 
-pub fn State.crew_name(self, id: Str) -> Text {
-  @crew.read(id, member => Text(member.record.name)) else panic("crew are never deleted")
+pub fn State.trips_overlapping(self, plan: Plan) -> List<(Text, Trip)> {
+  @trips_ending_after(plan.starts).filter(((_, other)) => other.plan.overlaps(plan))
 }
 
-fn State.has_twin(self, id: Str, opened: Trip) -> Bool {
-  @trips_ending_after(opened.plan.starts)
-    .any(((other_id, other)) => { other_id != id and opened.is_same_seat(other) })
+pub fn State.crew_name(self, id: Str) -> Text {
+  @crew.read(id, member => Text(member.record.name)) else panic("crew are never deleted")
 }
 
 pub const database = saved_state.Database<State>.new()
@@ -89,7 +89,8 @@ pub State is saved_state.Stored {
     tx.guard_rule("a trip's record is never rewritten", keeps_its_past)
 
     no_duplicates = trips.all_changes(before.trips, (id, earlier, later) => {
-      earlier is not none or not (later is some(opened) and after.has_twin(id, opened))
+      earlier is not none
+        or not (later is some(opened) and proper_order.has_twin(after, id, opened))
     })
 
     tx.guard_rule("the same trip is never on the desk twice", no_duplicates)
@@ -101,5 +102,24 @@ pub State is saved_state.Stored {
     })
 
     tx.guard_rule("people are rung in order, and given their whole reply time", called_in_order)
+
+    awarded_once = trips.all_changes(before.trips, (_, earlier, later) => {
+      earlier?.award is none or later?.award == earlier?.award
+    })
+
+    tx.guard_rule("a trip is never awarded twice", awarded_once)
+
+    awarded_in_order = trips.all_changes(before.trips, (_, earlier, later) => {
+      (some(was), some(award)) = (earlier, later?.award) else return true
+      was.award is not none or proper_order.allows_award(before, was, award.winner.id, stamp.at)
+    })
+
+    tx.guard_rule("nobody eligible and senior is passed over", awarded_in_order)
+
+    no_overlaps = trips.all_changes(before.trips, (id, _, later) => {
+      not (later is some(trip) and proper_order.is_double_booked(after, id, trip))
+    })
+
+    tx.guard_rule("nobody holds two trips that overlap", no_overlaps)
   }
 }

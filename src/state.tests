@@ -1,10 +1,11 @@
 // These tests break each rule in `State.rules` on purpose. The mutations never do, so nothing else
 // would notice if a rule were weakened or removed.
-import ../share/call_terms { Outcome }
+import ../share/call_terms { Line, Outcome }
+import ../share/crew_terms { Record }
 import ../share/trip_terms { Plan }
 import ./crew { volunteer }
 import ./crew_member { Revision }
-import ./trip { Call, Cancellation }
+import ./trip { Award, Call, Cancellation }
 
 const noon = Moment.from_seconds(1_803_902_400)  // on March 1, 2027
 
@@ -136,4 +137,56 @@ test "the call log only grows, and only while the trip is open" {
   expect broken_by(:supervisor, before, db => {
     _ = db.trips.update("a", trip => { trip.calls[0].outcome = :declined })
   }) == rule
+}
+
+fn force_award(edit db: State, crew_id: Str, trip_id: Str = "a") {
+  Record { name, number, hired, .. } = (db.crew.get(crew_id) else never).record
+  winner = Line { id: crew_id, name, number, hired, standing: :accepted(noon) }
+  expect db.trips.update(trip_id, trip => {
+    trip.award = Award { winner, skipped: [], stamp: stamp() }
+  })
+}
+
+fn rule_against_awarding_bo(anns_call: Outcome, bos_call: Outcome = :accepted) -> Text? {
+  var before = two_captains()
+  force_call(edit before, "ann", anns_call)
+  force_call(edit before, "bo", bos_call)
+  broken_by(:supervisor, before, db => force_award(edit db, "bo"))
+}
+
+test "nobody eligible and senior is passed over" {
+  rule = "nobody eligible and senior is passed over"
+  expect rule_against_awarding_bo(:declined) is none
+  expect rule_against_awarding_bo(:message(noon)) is none
+  expect rule_against_awarding_bo(:message(noon + 1ms)) == rule
+  expect rule_against_awarding_bo(:accepted) == rule
+  expect rule_against_awarding_bo(:reset) == rule
+  expect rule_against_awarding_bo(:declined, bos_call: :declined) == rule
+}
+
+test "a trip is never awarded twice" {
+  var before = two_captains()
+  force_award(edit before, "ann")
+  expect broken_by(:supervisor, before, db => force_award(edit db, "bo"))
+    == "a trip is never awarded twice"
+}
+
+test "nobody holds two trips that overlap" {
+  var before = two_captains()
+  before.trips.put("overlapping", trip_row("202", 8, 12))
+  before.trips.put("later", trip_row("303", 9, 12))
+  for trip_id in ["a", "overlapping", "later"] {
+    force_call(edit before, "ann", :accepted, trip_id: trip_id)
+  }
+
+  rule = "nobody holds two trips that overlap"
+  expect broken_by(:supervisor, before, db => {
+    force_award(edit db, "ann")
+    force_award(edit db, "ann", trip_id: "overlapping")
+  }) == rule
+
+  force_award(edit before, "ann")
+  expect broken_by(:supervisor, before, db => force_award(edit db, "ann", trip_id: "overlapping"))
+    == rule
+  expect broken_by(:supervisor, before, db => force_award(edit db, "ann", trip_id: "later")) is none
 }

@@ -1,16 +1,20 @@
 // A trip as it's saved.
 import server/store
-import ../share/call_terms { Outcome }
+import ../share/call_terms { Line, Outcome }
 import ../share/trip_terms { Note, Plan, Reason, Status }
 import ./stamp { Stamp }
 
 pub data Call { crew_id: Text, outcome: Outcome, note: Note = "", stamp: Stamp }
 pub data Cancellation { reason: Reason, stamp: Stamp }
 
+// The lines are as they stood at the award. `skipped` has everyone who was senior to the winner.
+pub data Award { winner: Line, skipped: List<Line>, stamp: Stamp }
+
 pub data Trip {
   plan: Plan,
   opened: Stamp,
   calls: List<Call> = [],
+  award: Award? = none,
   cancellation: Cancellation? = none,
 }
 
@@ -22,7 +26,12 @@ pub TripIndexes is store.Indexes<Text, Trip> {
 
 pub fn Trip.status(self, now: Moment) -> Status {
   if @cancellation is not none { return :canceled }
+  if @award is not none { return :covered }
   if now < @plan.starts { :open } else { :uncovered }
+}
+
+pub fn Trip.is_held_by(self, crew_id: Str) -> Bool {
+  @cancellation is none and @award is some(award) and award.winner.id == crew_id
 }
 
 // A flight number comes round every day, so it's only the same trip if the times overlap too.
@@ -42,6 +51,7 @@ pub fn is_continued(earlier: Trip?, later: Trip?, stamp: Stamp) -> Bool {
     and trip.plan == was.plan
     and trip.opened == was.opened
     and (trip.cancellation?.stamp else stamp) == stamp
+    and (trip.award == was.award or trip.award?.stamp == stamp)
     and (trip.calls == was.calls or adds_a_call(was, trip, stamp))
 }
 

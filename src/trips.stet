@@ -35,7 +35,7 @@ export mutation open(edit db: State, edit tx: Tx, form: NewTrip) -> Text {
   }
 
   trip = Trip { plan: plan_from(form, tx.now), opened: Stamp(tx) }
-  for (_, other) in db.trips_ending_after(trip.plan.starts) {
+  for (_, other) in db.trips_overlapping(trip.plan) {
     if trip.is_same_seat(other) {
       fail calls.invalid(
         "That trip is already on the desk, reporting {utc.soon(other.plan.starts)}. For a second seat, add a suffix such as -B.",
