@@ -6,22 +6,55 @@ import ../share/wording
 import ./access
 import ./call_order
 import ./calling
+import ./proper_order
 import ./roster
 import ./stamp { Stamp }
 import ./state { State }
-import ./trip { Award }
+import ./trip { Award, Trip }
 
 // The page names the person that it showed, so a screen that's behind can't award anyone else.
 export mutation award(edit db: State, edit tx: Tx, trip_id: Text, crew_id: Text) {
   var trip = access.trip(db, tx.role, trip_id)
   calling.check_open(db, trip, tx.now)
-  lines = roster.call_list(db, trip, tx.now)
+  trip.award = award_to(db, trip, crew_id, Stamp(tx))
+  db.trips.put(trip_id, trip)
+}
+
+fn award_to(db: State, trip: Trip, crew_id: Text, stamp: Stamp) -> Award {
+  proved require stamp.at < trip.plan.starts
+  claim if succeeds {
+    result.winner.id == crew_id
+      and result.stamp == stamp
+      and not db.is_booked(crew_id, trip.plan)
+      and proper_order.allows_award(db, trip, crew_id, stamp.at)
+  }
+
+  lines = roster.call_list(db, trip, stamp.at)
   winner = calling.line_of(lines, crew_id)
   if call_order.next_step(lines) != :award(crew_id) { fail calls.invalid(why_not(winner, lines)) }
 
+  prove every line in lines {
+    if line.seniority() < winner.seniority() { not line.standing.holds_place() }
+  }
+
+  spec record = (db.crew.row(crew_id) else never).record
+  prove winner.seniority() == record.seniority()
+  prove every line in lines {
+    if db.crew.row(line.id) is some(member) and proper_order.is_senior(member.record, record) {
+      line.seniority() < winner.seniority()
+    }
+  }
+
+  prove every id in proper_order.eligible_seniors(db, trip.plan, record) {
+    any line in lines { line.id == id }
+  }
+
+  prove every id in proper_order.eligible_seniors(db, trip.plan, record) {
+    proper_order.has_had_turn(trip.calls, id, stamp.at)
+  }
+
   skipped = lines.filter(line => line.seniority() < winner.seniority())
-  trip.award = Award { winner, skipped, stamp: Stamp(tx) }
-  db.trips.put(trip_id, trip)
+  Award { winner, skipped, stamp }
 }
 
 fn why_not(person: Line, lines: [Line]) -> Text {

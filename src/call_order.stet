@@ -28,6 +28,9 @@ pub fn bar(candidate: Candidate, plan: Plan) -> Bar? {
 
 pub fn standing(candidate: Candidate, plan: Plan, calls: [Call], now: Moment) -> Standing {
   spec is_eligible = proper_order.is_fit_for(candidate.record, plan) and candidate.booked_on is none
+  claim (result is :barred(_)) == not is_eligible
+  claim (result is :to_ring)
+    == (is_eligible and not proper_order.has_been_rung(calls, candidate.id))
   claim result.holds_place()
     == (is_eligible and not proper_order.has_had_turn(calls, candidate.id, now))
   claim (result is :accepted(_)) == (is_eligible and proper_order.has_accepted(calls, candidate.id))
@@ -51,6 +54,13 @@ pub fn line(candidate: Candidate, plan: Plan, calls: [Call], now: Moment) -> Lin
 // Lists those who work in the trip's position, with the most senior first.
 pub fn call_list(candidates: [Candidate], plan: Plan, calls: [Call], now: Moment) -> List<Line> {
   claim every i in 1..result.size { result[i - 1].seniority() <= result[i].seniority() }
+  claim every listed in result {
+    any it in candidates { listed == line(it, plan, calls, now) }
+  }
+
+  claim every it in candidates {
+    if proper_order.is_fit_for(it.record, plan) { result.has(line(it, plan, calls, now)) }
+  }
 
   candidates
     .filter(it => it.record.position == plan.position and it.record.availability is not :left)

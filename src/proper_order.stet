@@ -11,7 +11,7 @@ pub fn allows_award(db: State, trip: Trip, crew_id: Str, now: Moment) -> Bool {
   now < trip.plan.starts
     and is_fit_for(winner.record, trip.plan)
     and has_accepted(trip.calls, crew_id)
-    and all_eligible_seniors(db, trip.plan, winner.record, id => has_had_turn(trip.calls, id, now))
+    and eligible_seniors(db, trip.plan, winner.record).all(id => has_had_turn(trip.calls, id, now))
 }
 
 pub fn allows_call(db: State, trip: Trip, call: Call) -> Bool {
@@ -21,16 +21,29 @@ pub fn allows_call(db: State, trip: Trip, call: Call) -> Bool {
 
   member = db.crew.get(call.crew_id) else return false
   has_been_rung(trip.calls, call.crew_id)
-    or all_eligible_seniors(db, trip.plan, member.record, id => has_been_rung(trip.calls, id))
+    or eligible_seniors(db, trip.plan, member.record).all(id => has_been_rung(trip.calls, id))
 }
 
-fn all_eligible_seniors(db: State, plan: Plan, junior: Record, holds: fn(Text) -> Bool) -> Bool {
+spec fn is_eligible_senior(db: State, plan: Plan, junior: Record, id: Text) -> Bool {
+  db.crew.row(id) is some(member)
+    and is_senior(member.record, junior)
+    and is_fit_for(member.record, plan)
+    and not db.is_booked(id, plan)
+}
+
+// Returns their ids.
+pub fn eligible_seniors(db: State, plan: Plan, junior: Record) -> List<Text> {
+  claim every id in result { is_eligible_senior(db, plan, junior, id) }
+  claim every id: Text {
+    if is_eligible_senior(db, plan, junior, id) { result.has(id) }
+  }
+
   clashes = db.trips_overlapping(plan)
-  db.crew.all().to_list().all(((id, member)) => {
-    not is_senior(member.record, junior)
-      or not is_fit_for(member.record, plan)
-      or clashes.any(((_, other)) => other.is_held_by(id))
-      or holds(id)
+  db.crew.all().keys().filter(id => {
+    db.crew.get(id) is some(member)
+      and is_senior(member.record, junior)
+      and is_fit_for(member.record, plan)
+      and not clashes.any(((_, other)) => other.is_held_by(id))
   })
 }
 

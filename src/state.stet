@@ -8,8 +8,8 @@ import ../share/crew_terms { Phone }
 import ../share/trip_terms { Plan }
 import ./access
 import ./crew_member { CrewIndexes, CrewMember }
-import ./proper_order
 import ./roles { Role }
+import ./rules
 import ./stamp { Stamp }
 import ./trip { Trip, TripIndexes }
 
@@ -30,11 +30,27 @@ pub State is store.Tables
 
 // Each comes with its id. This doesn't read older trips, so it stays quick as the years go by.
 pub fn State.trips_ending_after(self, moment: Moment) -> List<(Text, Trip)> {
+  claim every (id, trip) in result { @trips.row(id) == trip }
+  claim every id: Text {
+    if @trips.row(id) is some(trip) and trip.plan.ends > moment { result.has((id, trip)) }
+  }
+
   @trips.all_by(it => it.ends).after(moment).to_list()
 }
 
 pub fn State.trips_overlapping(self, plan: Plan) -> List<(Text, Trip)> {
+  claim every (id, trip) in result { @trips.row(id) == trip and trip.plan.overlaps(plan) }
+  claim every id: Text {
+    if @trips.row(id) is some(trip) and trip.plan.overlaps(plan) { result.has((id, trip)) }
+  }
+
   @trips_ending_after(plan.starts).filter(((_, other)) => other.plan.overlaps(plan))
+}
+
+pub spec fn State.is_booked(self, crew_id: Str, plan: Plan) -> Bool {
+  any id: Text {
+    @trips.row(id) is some(trip) and trip.is_held_by(crew_id) and trip.plan.overlaps(plan)
+  }
 }
 
 pub fn State.crew_name(self, id: Str) -> Text {
@@ -57,69 +73,58 @@ pub State is saved_state.Stored {
   keeps_jobs = true
   staff_role = Role.supervisor.rank()  // The lowest rank for an export that takes `Staff`.
 
-  // This runs after every change, whichever mutation made it. If a rule is broken, nothing is
-  // saved.
+  // This runs after every change, and nothing is saved if a rule is broken. Each `proved require`
+  // has the prover show that no mutation can break its rule, including any that's added later.
   fn rules(before: State, after: State, edit tx: saved_state.Tx) {
-    State { names, fleet, crew, phones, trips, reply_minutes } = after
-    is_supervisor = access.may(tx.role, :supervise)
-
-    only_own_name = names.all_changes(before.names, (member_id, _, _) => member_id == tx.user_id)
-    tx.guard_rule("only a supervisor names someone else", only_own_name or is_supervisor)
-
-    same_lists = fleet.all_changes(before.fleet, (_, _, _) => false)
-      and crew.all_changes(before.crew, (_, _, _) => false)
-      and phones.all_changes(before.phones, (_, _, _) => false)
-      and reply_minutes == before.reply_minutes
-    tx.guard_rule("only a supervisor keeps the lists", same_lists or is_supervisor)
-
+    // A new table won't compile until it's listed here, as a reminder to give it a rule.
+    State { names: _, fleet: _, crew: _, phones: _, trips: _, reply_minutes: _ } = after
     stamp = Stamp(tx)
-    is_recorded = crew.all_changes(before.crew, (_, earlier, later) => {
-      crew_member.is_revised(earlier, later, stamp)
-    })
 
-    tx.guard_rule("every change to a crew record is kept", is_recorded)
+    awarded_once = tx.keeps_rule("a trip is never awarded twice", rules.awards_once(before, after))
+    proved require awarded_once
 
-    same_trips = trips.all_changes(before.trips, (_, _, _) => false)
-    tx.guard_rule("only the desk changes a trip", same_trips or access.may(tx.role, :work_the_desk))
+    awarded_in_order = tx.keeps_rule(
+      "nobody eligible and senior is passed over",
+      rules.awards_in_order(before, after, tx.now),
+    )
+    proved require awarded_in_order
 
-    keeps_its_past = trips.all_changes(before.trips, (_, earlier, later) => {
-      trip.is_continued(earlier, later, stamp)
-    })
+    no_overlaps =
+      tx.keeps_rule("nobody holds two trips that overlap", rules.books_nobody_twice(before, after))
+    proved require no_overlaps
 
-    tx.guard_rule("a trip's record is never rewritten", keeps_its_past)
+    trip_history = tx.keeps_rule(
+      "a trip's record is never rewritten",
+      rules.keeps_trip_history(before, after, stamp),
+    )
+    proved require trip_history
 
-    no_duplicates = trips.all_changes(before.trips, (id, earlier, later) => {
-      earlier is not none
-        or not (later is some(opened) and proper_order.has_twin(after, id, opened))
-    })
+    called_in_order = tx.keeps_rule(
+      "people are rung in order, and given their whole reply time",
+      rules.calls_in_order(before, after),
+    )
+    proved require called_in_order
 
-    tx.guard_rule("the same trip is never on the desk twice", no_duplicates)
+    no_twins =
+      tx.keeps_rule("the same trip is never on the desk twice", rules.opens_no_twin(before, after))
+    proved require no_twins
 
-    called_in_order = trips.all_changes(before.trips, (_, earlier, later) => {
-      (some(was), some(trip)) = (earlier, later) else return true
-      if trip.calls.size == was.calls.size { return true }
-      trip.calls.last() is some(call) and proper_order.allows_call(before, was, call)
-    })
+    crew_history = tx.keeps_rule(
+      "every change to a crew record is kept",
+      rules.keeps_crew_history(before, after, stamp),
+    )
+    proved require crew_history
 
-    tx.guard_rule("people are rung in order, and given their whole reply time", called_in_order)
+    desk_only = tx.keeps_rule(
+      "only the desk changes a trip",
+      access.may(tx.role, :work_the_desk) or rules.leaves_trips_alone(before, after),
+    )
+    proved require desk_only
 
-    awarded_once = trips.all_changes(before.trips, (_, earlier, later) => {
-      earlier?.award is none or later?.award == earlier?.award
-    })
-
-    tx.guard_rule("a trip is never awarded twice", awarded_once)
-
-    awarded_in_order = trips.all_changes(before.trips, (_, earlier, later) => {
-      (some(was), some(award)) = (earlier, later?.award) else return true
-      was.award is not none or proper_order.allows_award(before, was, award.winner.id, stamp.at)
-    })
-
-    tx.guard_rule("nobody eligible and senior is passed over", awarded_in_order)
-
-    no_overlaps = trips.all_changes(before.trips, (id, _, later) => {
-      not (later is some(trip) and proper_order.is_double_booked(after, id, trip))
-    })
-
-    tx.guard_rule("nobody holds two trips that overlap", no_overlaps)
+    supervisors_only = tx.keeps_rule(
+      "only a supervisor keeps the lists",
+      access.may(tx.role, :supervise) or rules.leaves_lists_alone(before, after, tx.user_id),
+    )
+    proved require supervisors_only
   }
 }

@@ -22,7 +22,7 @@ fn broken_by(role: Role, before: State, make_edit: fn(edit State)) -> Text? {
 test "only a supervisor names someone else" {
   expect broken_by(:supervisor, State {}, db => db.names.put("ann", "Ann")) is none
   expect broken_by(:scheduler, State {}, db => db.names.put("ann", "Ann"))
-    == "only a supervisor names someone else"
+    == "only a supervisor keeps the lists"
 }
 
 fn crew_row(name: Str, number: Int, hired: Str) -> CrewMember {

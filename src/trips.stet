@@ -35,13 +35,12 @@ export mutation open(edit db: State, edit tx: Tx, form: NewTrip) -> Text {
   }
 
   trip = Trip { plan: plan_from(form, tx.now), opened: Stamp(tx) }
-  for (_, other) in db.trips_overlapping(trip.plan) {
-    if trip.is_same_seat(other) {
-      fail calls.invalid(
-        "That trip is already on the desk, reporting {utc.soon(other.plan.starts)}. For a second seat, add a suffix such as -B.",
-        field: "number",
-      )
-    }
+  clashes = db.trips_overlapping(trip.plan)
+  if clashes.first_where(((_, other)) => trip.is_same_seat(other)) is some((_, other)) {
+    fail calls.invalid(
+      "That trip is already on the desk, reporting {utc.soon(other.plan.starts)}. For a second seat, add a suffix such as -B.",
+      field: "number",
+    )
   }
 
   id = tx.new_id()

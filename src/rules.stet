@@ -1,0 +1,65 @@
+// The tests behind `State.rules`. Each compares the state before a change with the state after it.
+import ./crew_member
+import ./proper_order
+import ./stamp { Stamp }
+import ./state { State }
+import ./trip
+
+// Says whether a change leaves alone all that only a supervisor may change.
+pub fn leaves_lists_alone(before: State, after: State, user_id: Str) -> Bool {
+  after.names.all_changes(before.names, (account_id, _, _) => account_id == user_id)
+    and after.fleet.all_changes(before.fleet, (_, _, _) => false)
+    and after.crew.all_changes(before.crew, (_, _, _) => false)
+    and after.phones.all_changes(before.phones, (_, _, _) => false)
+    and after.reply_minutes == before.reply_minutes
+}
+
+pub fn leaves_trips_alone(before: State, after: State) -> Bool {
+  after.trips.all_changes(before.trips, (_, _, _) => false)
+}
+
+pub fn keeps_crew_history(before: State, after: State, stamp: Stamp) -> Bool {
+  after.crew.all_changes(before.crew, (_, earlier, later) => {
+    crew_member.is_revised(earlier, later, stamp)
+  })
+}
+
+pub fn keeps_trip_history(before: State, after: State, stamp: Stamp) -> Bool {
+  after.trips.all_changes(before.trips, (_, earlier, later) => {
+    trip.is_continued(earlier, later, stamp)
+  })
+}
+
+pub fn opens_no_twin(before: State, after: State) -> Bool {
+  after.trips.all_changes(before.trips, (id, earlier, later) => {
+    (none, some(opened)) = (earlier, later) else return true
+    not proper_order.has_twin(after, id, opened)
+  })
+}
+
+pub fn calls_in_order(before: State, after: State) -> Bool {
+  after.trips.all_changes(before.trips, (_, earlier, later) => {
+    (some(was), some(changed)) = (earlier, later) else return true
+    if changed.calls.size == was.calls.size { return true }
+    changed.calls.last() is some(call) and proper_order.allows_call(before, was, call)
+  })
+}
+
+pub fn awards_once(before: State, after: State) -> Bool {
+  after.trips.all_changes(before.trips, (_, earlier, later) => {
+    earlier?.award is none or later?.award == earlier?.award
+  })
+}
+
+pub fn awards_in_order(before: State, after: State, now: Moment) -> Bool {
+  after.trips.all_changes(before.trips, (_, earlier, later) => {
+    (some(was), some(award)) = (earlier, later?.award) else return true
+    was.award is not none or proper_order.allows_award(before, was, award.winner.id, now)
+  })
+}
+
+pub fn books_nobody_twice(before: State, after: State) -> Bool {
+  after.trips.all_changes(before.trips, (id, _, later) => {
+    not (later is some(changed) and proper_order.is_double_booked(after, id, changed))
+  })
+}
