@@ -52,3 +52,33 @@ input.code { text-transform: uppercase }
 }
 .log p { margin: 0 }
 .log small { color: var(--muted-foreground) }
+
+/* Each kind of next step has a color, on the board and on a trip's own screen. */
+.quiet { --tone: var(--muted-foreground) }
+.to-ring { --tone: light-dark(#1d4e9e, #8fb4f5) }
+.to-wait { --tone: light-dark(#96560a, #f2b95c) }
+.to-award { --tone: light-dark(#15703c, #62d08f) }
+.trouble { --tone: light-dark(#b4231b, #f79089) }
+
+/* Flight strips */
+.strips { display: grid; gap: 0.5rem; list-style: none; margin: 0; padding: 0 }
+.strip {
+  position: relative; display: grid; grid-template-columns: 6rem 1fr 1fr; align-items: center;
+  gap: 0.4rem 1rem; margin: 0; padding: 0.75rem 1rem; overflow-wrap: anywhere;
+  background: var(--card); border: 1px solid var(--border); border-left: 4px solid var(--tone);
+  border-radius: var(--radius);
+}
+.strip:has(a.trip-number):hover { background: color-mix(in srgb, var(--tone) 6%, var(--card)) }
+.strip p { margin: 0 }
+.strip small { display: block; color: var(--muted-foreground) }
+.strip .when strong { font-size: 1.15rem; font-variant-numeric: tabular-nums }
+.strip .state > p:first-child { display: flex; align-items: center; gap: 0.5rem; font-weight: 600; color: var(--tone) }
+.strip.quiet .state > p:first-child { color: inherit; font-weight: 500 }
+.strip .state svg { flex: none; width: 1rem; height: 1rem }
+.strip .state > small { padding-left: 1.5rem }
+.trip-number { margin-right: 0.25rem; font-weight: 700; color: inherit; text-decoration: none }
+.strip a.trip-number::after { content: ""; position: absolute; inset: 0 }
+@media (max-width: 48rem) {
+  .strip { grid-template-columns: 5.25rem 1fr }
+  .strip .state { grid-column: 1 / -1 }
+}

@@ -38,11 +38,12 @@ test "only a supervisor can tell what someone's email address is" with scenarios
 }
 
 // Each lists what a role may use after `except`, so that a route that's added later is refused too.
-const for_everyone = "/_calls/account/* /_calls/reset/* /_calls/session /_calls/sign_out"
+const for_everyone = """
+  /_calls/account/* /_calls/reset/* /_calls/session /_calls/sign_out /_calls/home/get
+  """
 const for_schedulers = """
   /_calls/fleet/list /_calls/crew/list /_calls/crew/details /_calls/crew_history/list
   /_calls/awards/* /_calls/trips/* /_calls/calling/* /_calls/call_sheet/*
-  /_calls/reply_time/minutes
   """
 
 fn play_with_fleet(scene: fn()) {

@@ -6,7 +6,7 @@ import ./access
 import ./state { State }
 
 export query minutes(user: User, db: State) -> ReplyMinutes {
-  access.permit(user.role, :work_the_desk)
+  access.permit(user.role, :supervise)
   db.reply_minutes
 }
 

@@ -9,6 +9,7 @@ import ./calling
 import ./crew
 import ./crew_history
 import ./fleet
+import ./home
 import ./people
 import ./reply_time
 import ./reset
@@ -31,6 +32,7 @@ pub fn add(edit router: backend.Router) {
   crew.add_routes(edit router)
   crew_history.add_routes(edit router)
   fleet.add_routes(edit router)
+  home.add_routes(edit router)
   people.add_routes(edit router)
   reply_time.add_routes(edit router)
   reset.add_routes(edit router)

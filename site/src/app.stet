@@ -8,6 +8,7 @@ import ./crew_forms
 import ./crew_list_screen
 import ./crew_member_screen
 import ./home_screen
+import ./new_trip_screen
 import ./people_screen
 import ./reset_screens
 import ./settings_screen

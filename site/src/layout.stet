@@ -35,6 +35,7 @@ pub view Shell(children: view()) in Layout {
       <a class="brand" href="/"><Icon name={icons.phone_outgoing}/>"Proper Order"</a>
       <nav>
         if @me.works_the_desk {
+          <a href="/" aria-current={current("")}><Icon name={icons.headset}/>"Desk"</a>
           <a href="/crew" aria-current={current("crew")}><Icon name={icons.users}/>"Crew"</a>
         }
         if @me.supervises {

@@ -1,16 +1,47 @@
 // Where a supervisor sets up the desk.
+import editing { Draft }
 import icons { Icon }
+import widgets/toasts
+import ../../share/call_terms { ReplyMinutes }
 import ../../src/fleet
+import ../../src/reply_time
 import ./layout { Field, Shell }
 
 view SettingsScreen() at "/settings" in Shell {
+  live minutes = await Server.reply_time.minutes()
   live fleet = await Server.fleet.list()
 
   <title>"Settings"</title>
   <h1>"Settings"</h1>
   <div class="columns top">
+    <ReplyTimeCard minutes={@minutes}/>
     <FleetCard fleet={@fleet}/>
   </div>
+}
+
+view ReplyTimeCard(minutes: ReplyMinutes) {
+  var draft = Draft.of(minutes)
+
+  <section class="card stack">
+    <hgroup>
+      <h2>"Time to return a call"</h2>
+      <p>
+        "After a message, this is how long someone keeps their place. A change doesn't affect messages that have already been left."
+      </p>
+    </hgroup>
+    <form
+      class="row inline-form"
+      edits={edit @draft}
+      key={1}
+      on.submit={
+        await Server.reply_time.set(form)
+        toasts.show("The reply time has been saved.", kind: :success)
+      }
+    >
+      <Field label="Minutes" type="number" value={edit @draft} required/>
+      <button class="primary">"Save"</button>
+    </form>
+  </section>
 }
 
 view FleetCard(fleet: List<Text>) {

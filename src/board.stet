@@ -1,0 +1,70 @@
+// The desk's overview of the trips that aren't over yet.
+import ../share/call_terms { Line, Step }
+import ../share/trip_terms { Plan }
+import ../share/wording
+import ./call_order { Candidate }
+import ./roster
+import ./state { State }
+import ./trip { Award }
+
+// `advice` is the step in words, and `progress` says how far down the list the desk has got.
+pub data OpenTrip { key id: Text, plan: Plan, step: Step, advice: Text, progress: Text }
+
+// `problem` is set if the crew list now says that they can't fly it.
+pub data CoveredTrip { key id: Text, plan: Plan, crew_name: Text, problem: Text? }
+
+// It has reached its report time with no award.
+pub data MissedTrip { key id: Text, plan: Plan }
+
+// Each list has the earliest report time first.
+pub data Board {
+  now: Moment,
+  needs_setting_up: Bool,
+  open: List<OpenTrip> = [],
+  covered: List<CoveredTrip> = [],
+  missed: List<MissedTrip> = [],
+}
+
+pub fn at(db: State, now: Moment) -> Board {
+  var board = Board { now, needs_setting_up: db.fleet.size() == 0 or db.crew.size() == 0 }
+  for (id, trip) in db.trips_ending_after(now).sorted_by(((_, trip)) => trip.plan.starts) {
+    if trip.cancellation is not none { continue }
+    if trip.award is some(award) {
+      board.covered.push(covered(db, id, trip.plan, award))
+    } else if trip.status(now) is :open {
+      board.open.push(open(id, trip.plan, roster.call_list(db, trip, now), now))
+    } else {
+      board.missed.push(MissedTrip { id, plan: trip.plan })
+    }
+  }
+
+  board
+}
+
+fn open(id: Str, plan: Plan, lines: [Line], now: Moment) -> OpenTrip {
+  step = call_order.next_step(lines)
+  OpenTrip { id, plan, step, advice: wording.step(step, lines, now), progress: progress(lines) }
+}
+
+fn progress(lines: [Line]) -> Text {
+  counts: List<(Int, Text)> = [
+    (lines.count(line => line.standing is :declined(_)), "declined"),
+    (lines.count(line => line.standing is :timed_out(_, _)), "out of time"),
+    (lines.count(line => line.standing is :waiting(_)), "to reply"),
+    (lines.count(line => line.standing is :accepted(_)), "accepted"),
+    (lines.count(line => line.standing is :to_ring), "not rung"),
+  ]
+
+  parts = counts.filter(((count, _)) => count > 0).map(((count, what)) => "{count} {what}")
+  if parts.is_empty() { "Nobody is eligible" } else { parts.join(" · ") }
+}
+
+fn covered(db: State, id: Str, plan: Plan, award: Award) -> CoveredTrip {
+  holder = db.crew.get(award.winner.id) else panic("crew are never deleted")
+  var record = holder.record
+
+  // Coming off the volunteer list doesn't give back a trip that's already been taken.
+  if record.availability is :not_volunteering { record.availability = :volunteering }
+  bar = call_order.bar(Candidate { id: award.winner.id, record }, plan)
+  CoveredTrip { id, plan, crew_name: record.name, problem: bar.map(it => wording.bar(it)) }
+}
