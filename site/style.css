@@ -82,3 +82,50 @@ input.code { text-transform: uppercase }
   .strip { grid-template-columns: 5.25rem 1fr }
   .strip .state { grid-column: 1 / -1 }
 }
+
+/* A trip's screen */
+h1 .route { font-weight: 400; color: var(--muted-foreground) }
+.with-sidebar { display: grid; grid-template-columns: minmax(0, 1fr) 18rem; align-items: start; gap: 2rem }
+@media (max-width: 64rem) { .with-sidebar { grid-template-columns: minmax(0, 1fr) } }
+.next-step {
+  display: grid; gap: 0.75rem; padding: 1.25rem 1.5rem; overflow-wrap: anywhere;
+  background: color-mix(in srgb, var(--tone) 7%, var(--card));
+  border: 1px solid color-mix(in srgb, var(--tone) 35%, var(--card)); border-radius: var(--radius);
+}
+.next-step > *, .next-step h2 { margin: 0 }
+.next-step h2, .next-step .phone { font-size: 1.5rem; line-height: 1.2 }
+.next-step .who { display: flex; flex-wrap: wrap; justify-content: space-between; gap: 0.25rem 1rem }
+.next-step .phone { font-weight: 600; font-variant-numeric: tabular-nums; color: var(--tone); text-decoration: none }
+.eyebrow {
+  display: flex; align-items: center; gap: 0.4rem; color: var(--tone);
+  font-size: 0.75rem; font-weight: 700; letter-spacing: 0.06em; text-transform: uppercase;
+}
+.eyebrow svg { width: 1rem; height: 1rem }
+
+/* A call list */
+.ladder { list-style: none; margin: 0; padding: 0; border: 1px solid var(--border); border-radius: var(--radius); overflow: hidden }
+.ladder:empty { display: none }
+.ladder > li {
+  display: grid; grid-template-columns: 1.75rem minmax(0, 14rem) minmax(0, 1fr) auto; align-items: center;
+  gap: 0.25rem 0.75rem; margin: 0; padding: 0.6rem 0.9rem; background: var(--card);
+}
+.ladder > li + li { border-top: 1px solid var(--border) }
+.ladder > .marked { background: color-mix(in srgb, var(--tone) 7%, var(--card)) }
+.rank {
+  display: grid; place-items: center; height: 1.75rem; border-radius: 1rem;
+  font-size: 0.75rem; font-weight: 600; color: var(--muted-foreground); background: var(--muted);
+}
+.marked > .rank { color: var(--card); background: var(--tone) }
+.person a { font-weight: 600; color: inherit; text-decoration: none; overflow-wrap: anywhere }
+.person a:hover { text-decoration: underline }
+.person small { display: block; color: var(--muted-foreground) }
+.standing { display: flex; align-items: center; gap: 0.5rem; margin: 0; color: var(--tone) }
+.to-ring:not(.marked) > .standing { color: var(--muted-foreground) }
+.standing svg { flex: none; width: 1rem; height: 1rem }
+.ladder .actions { display: flex; align-items: center; gap: 0.5rem }
+@media (max-width: 48rem) {
+  .ladder > li { grid-template-columns: 1.75rem minmax(0, 1fr) auto }
+  .ladder .standing { grid-area: 2 / 2 / auto / -1 }
+  .ladder .actions { flex-direction: column; align-items: end; gap: 0.25rem }
+}
+.log q { display: block; font-style: italic }

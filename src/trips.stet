@@ -2,7 +2,7 @@
 // details that they were given.
 import calls { Seen }
 import time
-import server/backend { Tx }
+import server/backend { Tx, User }
 import ../share/codes { Code }
 import ../share/crew_terms { Position }
 import ../share/trip_terms { Note, Plan, Reason, Route, Status }
@@ -64,6 +64,12 @@ fn plan_from(form: NewTrip, now: Moment) -> Plan {
   }
 
   Plan { number: codes.tidy(form.number), route, aircraft, position, starts, ends, note }
+}
+
+// Gives the details that the form for a new trip starts from, when it's to replace an earlier one.
+export query like(user: User, db: State, id: Text?) -> Plan? {
+  access.permit(user.role, :work_the_desk)
+  access.trip(db, user.role, try id).plan
 }
 
 // The status is here so that nobody cancels a trip without knowing that it's just been awarded.

@@ -1,7 +1,7 @@
 // How a trip and its next step look, wherever they're listed.
 import icons { Icon }
 import ../../share/call_terms { Step }
-import ../../share/trip_terms { Plan }
+import ../../share/trip_terms { Plan, Status }
 import ../../share/utc
 
 // A row like a flight strip. Its children say where the trip stands.
@@ -39,4 +39,15 @@ pub view StepIcon(step: Step) {
     :award(_) => <Icon name={icons.badge_check}/>
     :nobody_left => <Icon name={icons.triangle_alert}/>
   }
+}
+
+pub view StatusBadge(status: Status) {
+  <span
+    class="badge"
+    class.primary={status is :open}
+    class.success={status is :covered}
+    class.danger={status is :uncovered}
+  >
+    {status.label}
+  </span>
 }

@@ -1,0 +1,102 @@
+// The card that tells a scheduler what to do next about a trip.
+import calls
+import icons { Icon }
+import widgets/dialog
+import ../../share/call_terms { Entry }
+import ../../share/trip_terms { Note }
+import ../../share/utc
+import ../../share/wording
+import ../../src/awards
+import ../../src/call_sheet { Calling, Row, Sheet }
+import ../../src/calling
+import ./trip_parts { StepIcon, tone_of }
+
+pub view NextStep(sheet: Sheet, calling: Calling) {
+  <div class="next-step {tone_of(calling.step)}">
+    <p class="eyebrow"><StepIcon step={calling.step}/>"Next step"</p>
+    match calling.step {
+      :ring(id) => <Ring
+        row={row_of(calling, id)}
+        sheet={sheet}
+        reply_minutes={calling.reply_minutes}
+      />
+      :award(id) => <Award row={row_of(calling, id)} sheet={sheet}/>
+      :wait(until, accepted_by) => {
+        <h2>"Wait until {utc.clock(until)}"</h2>
+        <p>"{wording.step(calling.step, calling.rows.map(row => row.line), sheet.now)}."</p>
+        if accepted_by is none {
+          <p class="muted">"Everyone who is eligible has been rung."</p>
+        }
+        if until >= sheet.plan.starts {
+          <p class="alert danger">
+            "That isn't before the report time. Keep trying to reach them."
+          </p>
+        }
+      }
+      :nobody_left => {
+        <h2>"Nobody is left to ring"</h2>
+        <p>
+          "No eligible volunteer wants this trip so far. A late yes still counts until the report time."
+        </p>
+      }
+    }
+  </div>
+}
+
+fn row_of(calling: Calling, id: Str) -> Row {
+  calling.rows.first_where(row => row.id == id) else panic("a step names someone on its list")
+}
+
+// A colleague's entry can put another person on this card while the scheduler is on the phone.
+// `deciding_on` then stops the next press, so that an answer isn't logged against the wrong name.
+view Ring(row: Row, sheet: Sheet, reply_minutes: Int) {
+  live decision = calls.deciding_on(row.turn)
+  var note: Note = ""
+
+  fn log(entry: Entry) {
+    await Server.calling.log(@decision.seen, entry, @note)
+    @note = ""
+  }
+
+  <div class="who">
+    <h2>"Ring {row.line.name}"</h2>
+    <a class="phone" href="tel:{row.phone}">{row.phone}</a>
+  </div>
+  <input
+    aria-label="Note on this call"
+    placeholder="Note on this call (optional)"
+    maxlength="500"
+    value={edit @note}
+  />
+  <div class="row">
+    <button on.click={await log(:message)}><Icon name={icons.voicemail}/>"Left a message"</button>
+    <button on.click={await log(:declined)}><Icon name={icons.x}/>"Declined"</button>
+    <button on.click={await log(:accepted)}><Icon name={icons.check}/>"Accepted"</button>
+    <small class="muted">
+      "A message gives them {reply_minutes.with_noun("minute", "minutes")}."
+    </small>
+  </div>
+  if sheet.now + 1m * reply_minutes >= sheet.plan.starts {
+    <p class="alert warning">"After a message, their reply time would run past the report time."</p>
+  }
+}
+
+view Award(row: Row, sheet: Sheet) {
+  fn award(crew_id: Text, name: Text) {
+    question = "Award trip {sheet.plan.number} to {name}?"
+    if await dialog.confirm(question, detail: "An award can't be changed.", accept: "Award") {
+      await Server.awards.award(sheet.id, crew_id)
+    }
+  }
+
+  <div class="who">
+    <h2>"Award it to {row.line.name}"</h2>
+    <a class="phone" href="tel:{row.phone}">{row.phone}</a>
+  </div>
+  <p>
+    "They've accepted, and every eligible senior person has declined or used up their reply time."
+  </p>
+  <div class="row">
+    <button class="primary" on.click={await award(row.id, row.line.name)}>"Award the trip"</button>
+  </div>
+}

@@ -1,0 +1,133 @@
+import test_tabs { css }
+import server/scenarios { becomes_true, wait }
+import ./awards { give }
+import ./calling { Desk, log_call, open_desk, step_of }
+import ./crew { revise, volunteer }
+import ./main { play }
+
+with scenarios, test_tabs
+
+test "a scheduler works down the list, waits out a message and awards the trip" {
+  play(() => {
+    Desk { supervisor, sam, trip, .. } = open_desk()
+    zed = supervisor.send(Server.crew.add(volunteer("Zed", 900, "1999-01-01")))
+    revise(supervisor, zed, record => record.qualifications.clear())
+    tab = sam.open_tab("/trips/{trip}")
+    expect tab.texts(css(".facts dd")) == ["Open", "Tue 2 Mar 06:00Z", "Tue 2 Mar 14:00Z", "21 h"]
+    expect tab.texts(css(".who > *")) == ["Ring Ann", "555 0300"]
+    tab.type("Note on this call", "At a wedding")
+    tab.click("Declined")
+    expect tab.texts(css(".who > *")) == ["Ring Bo", "555 0200"]
+      and tab.value("Note on this call") == ""
+    tab.click("Left a message")
+    tab.click("Accepted")
+    expect tab.is_visible("Wait until 09:15Z") and tab.is_visible("15 min left")
+    expect not tab.is_visible("Award the trip")
+
+    wait(15m + 5s)
+    tab.click("Award the trip")
+    tab.click("Award")
+    expect tab.texts(css(".ladder a")) == ["Zed", "Ann", "Bo", "Cy"]
+    expect tab.texts(css(".rank")) == ["1", "2", "3", "4"]
+    expect tab.texts(css(".standing")) == [
+      "Not qualified on this aircraft",
+      "Declined at 09:00Z",
+      "Message left at 09:00Z, and no reply by 09:15Z",
+      "Accepted at 09:00Z",
+    ]
+    expect tab.has_text(
+      css(".next-step"),
+      "Of 3 more senior people, 1 declined, 1 ran out of time, and 1 couldn't be offered it.",
+    )
+    expect tab.texts(css(".log p")) == [
+      "Awarded to Cy",
+      "Cy: Accepted",
+      "Bo: Message left, reply by 09:15Z",
+      "Ann: Declined",
+      "Trip opened",
+    ]
+    expect tab.texts(css(".log q")) == ["At a wedding"]
+  })
+}
+
+test "a senior person who rings back goes ahead of a junior who had accepted" {
+  play(() => {
+    Desk { sam, ann, bo, trip, .. } = open_desk()
+    log_call(sam, trip, ann, :message)
+    log_call(sam, trip, bo, :accepted)
+    tab = sam.open_tab("/trips/{trip}")
+    tab.click("Update Ann")
+    tab.click("Accepted")
+    tab.click("Log it")
+    expect tab.is_visible("Award it to Ann")
+  })
+}
+
+test "an answer isn't logged against the next person when a colleague moves the list on" {
+  play(() => {
+    Desk { supervisor, sam, ann, bo, trip, .. } = open_desk()
+    tab = sam.open_tab("/trips/{trip}")
+    log_call(supervisor, trip, ann, :message)
+    expect becomes_true(5s, () => tab.is_visible("Ring Bo"))
+    wait(2s)
+    tab.click("Declined")
+    expect step_of(sam, trip) == :ring(bo)
+    expect tab.has_text(css("body"), "changed")
+  })
+}
+
+test "a call is logged once, whatever the network does" {
+  play(() => {
+    Desk { sam, bo, trip, .. } = open_desk()
+    tab = sam.open_tab("/trips/{trip}")
+    tab.set_network(each(:lost_request(1), :lost_reply(1), :repeat(5s)))
+    tab.click("Declined")
+    wait(45s)
+    expect step_of(sam, trip) == :ring(bo)
+      and tab.texts(css(".log p")) == ["Ann: Declined", "Trip opened"]
+  })
+}
+
+test "the desk is warned when a reply time would run past the report time" {
+  play(() => {
+    Desk { sam, ann, bo, trip, .. } = open_desk()
+    wait(20h + 50m)
+    tab = sam.open_tab("/trips/{trip}")
+    expect tab.has_text(css(".alert"), "would run past the report time")
+    log_call(sam, trip, ann, :message)
+    log_call(sam, trip, bo, :accepted)
+    expect becomes_true(5s, () => tab.has_text(css(".alert"), "That isn't before the report time."))
+    wait(10m + 5s)
+    expect tab.is_visible("This trip reached its report time with no award.")
+  })
+}
+
+test "a long list is cut off below the next person, until it's asked for" {
+  play(() => {
+    Desk { supervisor, sam, trip, .. } = open_desk()
+    for number in 1..=5 {
+      _ = supervisor.send(Server.crew.add(volunteer("New", number, "2026-01-01")))
+    }
+
+    tab = sam.open_tab("/trips/{trip}")
+    expect tab.count(css(".rank")) == 5
+    tab.click("Show 3 more")
+    expect tab.count(css(".rank")) == 8
+  })
+}
+
+test "a trip whose crew member drops out is canceled, and opened again with a fresh list" {
+  play(() => {
+    Desk { sam, ann, trip, .. } = open_desk()
+    give(sam, trip, ann)
+    tab = sam.open_tab("/trips/{trip}")
+    tab.click("Cancel trip…")
+    expect tab.is_visible("Ann holds this trip. Remember to tell them.")
+    tab.type("Reason", "Ann is sick")
+    tab.click("Cancel the trip")
+    tab.click("Open it again")
+    tab.click("Open the trip")
+    expect tab.is_visible("101 LHR–LIS–LHR") and tab.is_visible("Ring Ann")
+    expect tab.texts(css(".facts dd"))[..3] == ["Open", "Tue 2 Mar 06:00Z", "Tue 2 Mar 14:00Z"]
+  })
+}
