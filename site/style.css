@@ -12,7 +12,9 @@
 fieldset[name=code] { display: contents }
 
 /* The frame */
-.brand svg { color: var(--primary-text) }
+.shell > header.dark { color: var(--foreground); background: #0b1c3a }
+.brand svg { color: #0b1c3a; background: #fbbf24 }
+main.flow > :is(.stack, .with-sidebar, .columns) { margin-top: 1.75rem }
 .columns.top { align-items: start }
 .form-card { max-width: 36rem }
 .inline-form { align-items: end }
@@ -60,6 +62,8 @@ input.code { text-transform: uppercase }
 .to-award { --tone: light-dark(#15703c, #62d08f) }
 .trouble { --tone: light-dark(#b4231b, #f79089) }
 
+.stats > :is(.to-ring, .to-wait, .to-award, .trouble) { border-top: 3px solid var(--tone) }
+
 /* Flight strips */
 .strips { display: grid; gap: 0.5rem; list-style: none; margin: 0; padding: 0 }
 .strip {
@@ -96,6 +100,9 @@ h1 .route { font-weight: 400; color: var(--muted-foreground) }
 .next-step h2, .next-step .phone { font-size: 1.5rem; line-height: 1.2 }
 .next-step .who { display: flex; flex-wrap: wrap; justify-content: space-between; gap: 0.25rem 1rem }
 .next-step .phone { font-weight: 600; font-variant-numeric: tabular-nums; color: var(--tone); text-decoration: none }
+.next-step button { min-height: 2.5rem; padding-inline: 1rem; font-weight: 600 }
+.next-step button:not(.primary) { background: var(--card); border: 1px solid var(--input) }
+.next-step button:not(.primary):hover { border-color: var(--tone); color: var(--tone) }
 .eyebrow {
   display: flex; align-items: center; gap: 0.4rem; color: var(--tone);
   font-size: 0.75rem; font-weight: 700; letter-spacing: 0.06em; text-transform: uppercase;

@@ -28,6 +28,7 @@ pub view CallList(calling: Calling, now: Moment) {
     for i, row in calling.rows[..@shown_count] {
       is_next = calling.step == :ring(row.id) or calling.step == :award(row.id)
       <Rung rank={i + 1} line={row.line} is_marked={is_next}>
+        if is_next { <span class="badge primary">"Next"</span> }
         if row.line.standing is :waiting(until) {
           <span class="badge warning">"{wording.time_left(until, now)} left"</span>
         }
@@ -36,7 +37,7 @@ pub view CallList(calling: Calling, now: Moment) {
     }
   </ol>
   if @shown_count < calling.rows.size {
-    <button class="ghost" on.click={@shows_everyone = true}>
+    <button on.click={@shows_everyone = true}>
       "Show {calling.rows.size - @shown_count} more"
     </button>
   }

@@ -78,7 +78,7 @@ view CancelButton(sheet: Sheet) {
   live decision = calls.deciding_on(ToCancel { id: sheet.id, status: sheet.status })
   var is_asking = false
 
-  <button class="ghost" on.click={@is_asking = true}>"Cancel trip…"</button>
+  <button on.click={@is_asking = true}>"Cancel trip…"</button>
   if @is_asking {
     <dialog.Dialog aria-label="Cancel this trip" on.close={@is_asking = false}>
       <form on.submit={await Server.trips.cancel(@decision.seen, form)}>
