@@ -136,3 +136,13 @@ h1 .route { font-weight: 400; color: var(--muted-foreground) }
   .ladder .actions { flex-direction: column; align-items: end; gap: 0.25rem }
 }
 .log q { display: block; font-style: italic }
+
+/* Concerns */
+.concern {
+  display: grid; gap: 0.6rem; padding: 0.9rem 1rem; overflow-wrap: anywhere; background: var(--card);
+  border: 1px solid var(--border); border-left: 4px solid var(--tone); border-radius: var(--radius);
+}
+.concern p { margin: 0 }
+.concern small { color: var(--muted-foreground) }
+.concern .finding { font-weight: 600; color: var(--tone) }
+.concern .ruling { padding-top: 0.6rem; border-top: 1px solid var(--border) }

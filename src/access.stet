@@ -1,6 +1,7 @@
 // Who may do what. Queries and mutations ask these functions, and don't test the user themselves.
 import calls
-import server/private_rows
+import server/backend { User }
+import server/private_rows { Private }
 import ../share/crew_terms { Phone }
 import ./crew_member { CrewMember }
 import ./roles { Role }
@@ -41,4 +42,12 @@ pub fn phone(db: State, rank: Int, crew_id: Str) -> Phone {
 pub fn trip(db: State, rank: Int, id: Str) -> Trip {
   permit(rank, :work_the_desk)
   db.trips.get(id) else fail calls.not_found("There's no such trip.")
+}
+
+// Opens a concern or a ruling.
+pub fn concern_row<T: Copy + Owned>(user: User, stored: Private<T>) -> T {
+  claim if succeeds { user.role >= Role.scheduler.rank() }
+
+  permit(user.role, :work_the_desk)
+  stored.read(private_rows.read_as(stored.owner)) else panic("that's its owner")
 }

@@ -1,12 +1,14 @@
 // All that the desk sees of one trip.
 import server/backend { Now, User }
 import ../share/call_terms { Entry, Line, Step }
+import ../share/concern_terms { Verdict }
 import ../share/trip_terms { Plan, Status }
 import ../share/wording
 import ./access
 import ./account
 import ./call_order
 import ./calling { Turn }
+import ./concerns
 import ./roster
 import ./stamp { Stamp }
 import ./state { State }
@@ -18,7 +20,15 @@ pub data Row { key id: Text, line: Line, phone: Text, turn: Turn, choices: List<
 pub data Calling { step: Step, rows: List<Row>, reply_minutes: Int }
 
 // The top of the call list, as it stood when the trip was awarded.
-pub data Awarded { winner: Line, skipped: List<Line>, at: Moment, by: Text }
+pub data Awarded {
+  winner: Line,
+  skipped: List<Line>,
+  at: Moment,
+  by: Text,
+  concerns: List<concerns.Shown>,
+  verdict: Verdict,
+  may_rule: Bool,
+}
 
 pub data Event { at: Moment, by: Text, what: Text, note: Text = "" }
 
@@ -42,12 +52,7 @@ export query get(user: User, db: State, now: Now, id: Text) -> Sheet {
     plan: trip.plan,
     status,
     calling: if status is :open { some(calling_for(db, user, id, trip, now)) } else { none },
-    award: trip.award.map(award => Awarded {
-      winner: award.winner,
-      skipped: award.skipped,
-      at: award.stamp.at,
-      by: account.name_of(db, award.stamp.by),
-    }),
+    award: awarded(db, user, id, trip),
     log: log_of(db, trip),
     now,
   }
@@ -65,6 +70,20 @@ fn calling_for(db: State, user: User, trip_id: Str, trip: Trip, now: Moment) -> 
   })
 
   Calling { step, rows, reply_minutes: db.reply_minutes }
+}
+
+fn awarded(db: State, user: User, trip_id: Str, trip: Trip) -> Awarded? {
+  award = try trip.award
+  raised = concerns.on_trip(db, user, trip_id)
+  Awarded {
+    winner: award.winner,
+    skipped: award.skipped,
+    at: award.stamp.at,
+    by: account.name_of(db, award.stamp.by),
+    concerns: raised,
+    verdict: concerns.verdict_of(raised),
+    may_rule: access.may(user.role, :supervise),
+  }
 }
 
 fn log_of(db: State, trip: Trip) -> List<Event> {
@@ -85,6 +104,6 @@ fn log_of(db: State, trip: Trip) -> List<Event> {
   events.reversed()
 }
 
-pub fn event(db: State, stamp: Stamp, what: Str, note: Str = "") -> Event {
+fn event(db: State, stamp: Stamp, what: Str, note: Str = "") -> Event {
   Event { at: stamp.at, by: account.name_of(db, stamp.by), what, note }
 }

@@ -6,6 +6,7 @@ import ./account_mail
 import ./awards
 import ./call_sheet
 import ./calling
+import ./concerns
 import ./crew
 import ./crew_history
 import ./fleet
@@ -29,6 +30,7 @@ pub fn add(edit router: backend.Router) {
   awards.add_routes(edit router)
   call_sheet.add_routes(edit router)
   calling.add_routes(edit router)
+  concerns.add_routes(edit router)
   crew.add_routes(edit router)
   crew_history.add_routes(edit router)
   fleet.add_routes(edit router)

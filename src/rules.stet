@@ -11,6 +11,7 @@ pub fn leaves_lists_alone(before: State, after: State, user_id: Str) -> Bool {
     and after.fleet.all_changes(before.fleet, (_, _, _) => false)
     and after.crew.all_changes(before.crew, (_, _, _) => false)
     and after.phones.all_changes(before.phones, (_, _, _) => false)
+    and after.rulings.all_changes(before.rulings, (_, _, _) => false)
     and after.reply_minutes == before.reply_minutes
 }
 
@@ -28,6 +29,11 @@ pub fn keeps_trip_history(before: State, after: State, stamp: Stamp) -> Bool {
   after.trips.all_changes(before.trips, (_, earlier, later) => {
     trip.is_continued(earlier, later, stamp)
   })
+}
+
+pub fn keeps_concerns(before: State, after: State) -> Bool {
+  after.concerns.all_old_rows(before.concerns, _ => false)
+    and after.rulings.all_old_rows(before.rulings, _ => false)
 }
 
 pub fn opens_no_twin(before: State, after: State) -> Bool {

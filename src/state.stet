@@ -7,6 +7,7 @@ import ../share/call_terms { ReplyMinutes }
 import ../share/crew_terms { Phone }
 import ../share/trip_terms { Plan }
 import ./access
+import ./concern { Concern, ConcernKey, Ruling }
 import ./crew_member { CrewIndexes, CrewMember }
 import ./roles { Role }
 import ./rules
@@ -23,6 +24,8 @@ pub type State {
   pub crew: store.Table<Text, CrewMember, store.InMemory, CrewIndexes> = store.Table(),
   pub phones: store.Table<Text, Private<Phone>> = store.Table(),  // by crew id
   pub trips: store.Table<Text, Trip, store.InMemory, TripIndexes> = store.Table(),
+  pub concerns: store.Table<ConcernKey, Private<Concern>> = store.Table(),
+  pub rulings: store.Table<ConcernKey, Private<Ruling>> = store.Table(),
   pub reply_minutes: ReplyMinutes = 15,
 }
 
@@ -77,7 +80,17 @@ pub State is saved_state.Stored {
   // has the prover show that no mutation can break its rule, including any that's added later.
   fn rules(before: State, after: State, edit tx: saved_state.Tx) {
     // A new table won't compile until it's listed here, as a reminder to give it a rule.
-    State { names: _, fleet: _, crew: _, phones: _, trips: _, reply_minutes: _ } = after
+    State {
+      names: _,
+      fleet: _,
+      crew: _,
+      phones: _,
+      trips: _,
+      concerns: _,
+      rulings: _,
+      reply_minutes: _,
+    } = after
+
     stamp = Stamp(tx)
 
     awarded_once = tx.keeps_rule("a trip is never awarded twice", rules.awards_once(before, after))
@@ -114,6 +127,10 @@ pub State is saved_state.Stored {
       rules.keeps_crew_history(before, after, stamp),
     )
     proved require crew_history
+
+    concerns_stay =
+      tx.keeps_rule("a concern or a ruling is never changed", rules.keeps_concerns(before, after))
+    proved require concerns_stay
 
     desk_only = tx.keeps_rule(
       "only the desk changes a trip",

@@ -1,6 +1,7 @@
 // These tests break each rule in `State.rules` on purpose. The mutations never do, so nothing else
 // would notice if a rule were weakened or removed.
 import ../share/call_terms { Line, Outcome }
+import ../share/concern_terms { Finding }
 import ../share/crew_terms { Record }
 import ../share/trip_terms { Plan }
 import ./crew { volunteer }
@@ -30,17 +31,22 @@ fn crew_row(name: Str, number: Int, hired: Str) -> CrewMember {
   CrewMember { record, history: [Revision { record, stamp: stamp() }] }
 }
 
+fn ruling(finding: Finding) -> Private<Ruling> {
+  Private("ann", Ruling { finding, reason: "Checked", stamp: stamp() })
+}
+
 fn add_to_a_list(edit db: State, list: Str) {
   match list {
     "fleet" => db.fleet.put("A320", stamp())
     "reply time" => db.reply_minutes = 1
+    "rulings" => db.rulings.put(("a", "ann", "1"), ruling(:passed_over))
     "phones" => db.phones.put("ann", Private<Phone>("ann", "555 0100"))
     else => db.crew.put("ann", crew_row("Ann", 100, "2001-06-01"))
   }
 }
 
 test "only a supervisor keeps the lists" {
-  list = each("fleet", "phones", "reply time", "crew")
+  list = each("fleet", "phones", "reply time", "rulings", "crew")
   expect broken_by(:supervisor, State {}, db => add_to_a_list(edit db, list)) is none
   expect broken_by(:scheduler, State {}, db => add_to_a_list(edit db, list))
     == "only a supervisor keeps the lists"
@@ -189,4 +195,14 @@ test "nobody holds two trips that overlap" {
   expect broken_by(:supervisor, before, db => force_award(edit db, "ann", trip_id: "overlapping"))
     == rule
   expect broken_by(:supervisor, before, db => force_award(edit db, "ann", trip_id: "later")) is none
+}
+
+test "a concern or a ruling is never changed" {
+  var before = State {}
+  key: ConcernKey = ("a", "ann", "1")
+  before.concerns.put(key, Private("ann", Concern { cause: :complaint("Why?"), stamp: stamp() }))
+  before.rulings.put(key, ruling(:passed_over))
+  rule = "a concern or a ruling is never changed"
+  expect broken_by(:supervisor, before, db => db.concerns.remove(key)) == rule
+  expect broken_by(:supervisor, before, db => db.rulings.put(key, ruling(:not_passed_over))) == rule
 }

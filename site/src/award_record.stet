@@ -1,21 +1,40 @@
 // Who got a trip, and why each more senior person didn't.
 import icons { Icon }
 import locale
+import ../../share/concern_terms { Verdict }
 import ../../share/utc
 import ../../src/call_sheet { Awarded }
 import ./call_list { Rung }
+import ./concern_parts { ConcernCard, RecordComplaintDialog, VerdictBadge }
 
-pub view AwardRecord(award: Awarded) {
-  <div class="next-step to-award">
+pub view AwardRecord(trip_id: Text, award: Awarded) {
+  var is_complaining = false
+
+  <div class="next-step {tone_of(award.verdict)}">
     <p class="eyebrow"><Icon name={icons.badge_check}/>"Awarded"</p>
-    <h2>{award.winner.name}</h2>
+    <div class="who">
+      <h2>{award.winner.name}</h2><div><VerdictBadge verdict={award.verdict}/></div>
+    </div>
     <p>"Awarded by {award.by} on {utc.full(award.at)}. {summary(award)}"</p>
   </div>
+  for concern in award.concerns {
+    <ConcernCard concern={concern} may_rule={award.may_rule}>{concern.crew_name}</ConcernCard>
+  }
   <h2>"The call list at the award"</h2>
   <ol class="ladder">
     for i, line in award.skipped { <Rung rank={i + 1} line={line} is_marked={false}/> }
     <Rung rank={award.skipped.size + 1} line={award.winner} is_marked={true}/>
   </ol>
+  <button on.click={@is_complaining = true}><Icon name={icons.flag}/>"Record a complaint"</button>
+  if @is_complaining {
+    <RecordComplaintDialog trip_id={trip_id} on.close={@is_complaining = false}/>
+  }
+}
+
+table tone_of(verdict: Verdict) -> Literal {
+  :in_order    => "to-award"
+  :to_review   => "to-wait"
+  :passed_over => "trouble"
 }
 
 fn summary(award: Awarded) -> Text {

@@ -50,10 +50,18 @@ pub view DeskBoard(board: Board) {
 
 view Totals(open: List<OpenTrip>) {
   <dl class="stats">
-    <div class="to-award"><dt>"Ready to award"</dt><dd>{open.count(trip => trip.step is :award(_))}</dd></div>
-    <div class="to-ring"><dt>"Someone to ring"</dt><dd>{open.count(trip => trip.step is :ring(_))}</dd></div>
-    <div class="to-wait"><dt>"Waiting for replies"</dt><dd>{open.count(trip => trip.step is :wait(_, _))}</dd></div>
-    <div class="trouble"><dt>"Nobody left"</dt><dd>{open.count(trip => trip.step is :nobody_left)}</dd></div>
+    <div class="to-award">
+      <dt>"Ready to award"</dt><dd>{open.count(trip => trip.step is :award(_))}</dd>
+    </div>
+    <div class="to-ring">
+      <dt>"Someone to ring"</dt><dd>{open.count(trip => trip.step is :ring(_))}</dd>
+    </div>
+    <div class="to-wait">
+      <dt>"Waiting for replies"</dt><dd>{open.count(trip => trip.step is :wait(_, _))}</dd>
+    </div>
+    <div class="trouble">
+      <dt>"Nobody left"</dt><dd>{open.count(trip => trip.step is :nobody_left)}</dd>
+    </div>
   </dl>
 }
 

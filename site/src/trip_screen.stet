@@ -39,7 +39,7 @@ view TripScreen(id: Text) at "/trips/{id}" in Shell {
         <NextStep sheet={@sheet} calling={calling}/>
         <CallList calling={calling} now={@sheet.now}/>
       }
-      if @sheet.award is some(award) { <AwardRecord award={award}/> }
+      if @sheet.award is some(award) { <AwardRecord trip_id={id} award={award}/> }
     </div>
     <Log events={@sheet.log}/>
   </div>

@@ -1,0 +1,25 @@
+// A concern is a doubt about whether someone was passed over for a trip.
+import ./trip_terms { Reason }
+
+pub type Cause = complaint(Reason)
+
+pub table Finding | label: Str {
+  passed_over     | "Passed over"
+  not_passed_over | "Not passed over"
+}
+
+// What an award's concerns add up to.
+pub table Verdict | label: Str {
+  in_order        | "In proper order"
+  to_review       | "To review"
+  passed_over     | "Someone passed over"
+}
+
+// Takes each concern's finding, which is none until a supervisor has ruled.
+pub fn verdict(findings: [Finding?]) -> Verdict {
+  // An award is never called proper while there's a doubt about it.
+  claim (result is :in_order) == every finding in findings { finding == :not_passed_over }
+
+  if findings.any(finding => finding == :passed_over) { return :passed_over }
+  if findings.any(finding => finding is none) { :to_review } else { :in_order }
+}

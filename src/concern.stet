@@ -1,0 +1,10 @@
+// A concern and its ruling, as they're saved. Both are private to the desk and the crew member.
+import ../share/concern_terms { Cause, Finding }
+import ../share/trip_terms { Reason }
+import ./stamp { Stamp }
+
+// The trip's id, the crew member's, and the concern's own.
+pub type ConcernKey = (Text, Text, Text)
+
+pub data Concern { cause: Cause, stamp: Stamp }
+pub data Ruling { finding: Finding, reason: Reason, stamp: Stamp }

@@ -1,0 +1,99 @@
+// Questioning an award, and ruling on it.
+import calls
+import server/backend { Tx, User }
+import server/private_rows { Private }
+import ../share/concern_terms { Cause, Finding, Verdict }
+import ../share/trip_terms { Reason }
+import ./access
+import ./account
+import ./concern { Concern, ConcernKey, Ruling }
+import ./stamp { Stamp }
+import ./state { State }
+
+pub data ShownRuling { finding: Finding, reason: Text, at: Moment, by: Text }
+
+pub data Shown {
+  key id: Text,
+  trip_id: Text,
+  crew_id: Text,
+  crew_name: Text,
+  cause: Cause,
+  at: Moment,
+  by: Text,
+  ruling: ShownRuling?,
+}
+
+pub fn shown(db: State, user: User, key: ConcernKey) -> Shown {
+  (trip_id, crew_id, id) = key
+  stored = db.concerns.get(key) else panic("a concern is never deleted")
+  Concern { cause, stamp } = access.concern_row(user, stored)
+  Shown {
+    id,
+    trip_id,
+    crew_id,
+    crew_name: db.crew_name(crew_id),
+    cause,
+    at: stamp.at,
+    by: account.name_of(db, stamp.by),
+    ruling: shown_ruling(db, user, key),
+  }
+}
+
+fn shown_ruling(db: State, user: User, key: ConcernKey) -> ShownRuling? {
+  Ruling { finding, reason, stamp } = access.concern_row(user, try db.rulings.get(key))
+  ShownRuling { finding, reason, at: stamp.at, by: account.name_of(db, stamp.by) }
+}
+
+pub fn on_trip(db: State, user: User, trip_id: Str) -> List<Shown> {
+  db.concerns.all().under(trip_id).keys().map(key => shown(db, user, key))
+}
+
+pub fn of_person(db: State, user: User, trip_id: Str, crew_id: Str) -> List<Shown> {
+  db.concerns.all().under((trip_id, crew_id)).keys().map(key => shown(db, user, key))
+}
+
+pub fn verdict_of(raised: [Shown]) -> Verdict {
+  concern_terms.verdict(raised.map(concern => concern.ruling?.finding))
+}
+
+pub fn raise(edit db: State, edit tx: Tx, trip_id: Str, crew_id: Str, cause: Cause) {
+  concern = Concern { cause, stamp: Stamp(tx) }
+  db.concerns.insert((trip_id, crew_id, tx.new_id()), Private(crew_id, concern))
+}
+
+export mutation complain(
+  user: User,
+  edit db: State,
+  edit tx: Tx,
+  trip_id: Text,
+  crew_id: Text,
+  reason: Reason,
+) {
+  name = access.crew_member(db, tx.role, crew_id, :work_the_desk).record.name
+  award = db.trips.get(trip_id)?.award else fail calls.invalid("That trip hasn't been awarded.")
+  if award.winner.id == crew_id { fail calls.invalid("{name} was awarded that trip.") }
+  if of_person(db, user, trip_id, crew_id).any(concern => concern.cause is :complaint(_)) {
+    fail calls.invalid("{name} has already questioned that award.")
+  }
+
+  raise(edit db, edit tx, trip_id, crew_id, :complaint(reason))
+}
+
+export mutation rule(
+  edit db: State,
+  edit tx: Tx,
+  trip_id: Text,
+  crew_id: Text,
+  id: Text,
+  finding: Finding,
+  reason: Reason,
+) {
+  access.permit(tx.role, :supervise)
+  key = (trip_id, crew_id, id)
+  if not db.concerns.has(key) { fail calls.not_found("There's no such concern.") }
+  if db.rulings.has(key) {
+    fail calls.invalid("This has already been ruled on, and that's final.")
+  }
+
+  db.rulings.insert(key, Private(crew_id, Ruling { finding, reason, stamp: Stamp(tx) }))
+}

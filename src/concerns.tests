@@ -1,0 +1,75 @@
+import test_tabs { css }
+import server/scenarios { TestClient }
+import ./awards { give }
+import ./call_sheet
+import ./calling { Desk, log_call, open_desk }
+import ./main { play }
+
+with scenarios
+
+// Ann is logged as declining, and Bo is awarded the trip.
+pub fn desk_after_award() -> Desk {
+  desk = open_desk()
+  log_call(desk.sam, desk.trip, desk.ann, :declined)
+  give(desk.sam, desk.trip, desk.bo)
+  desk
+}
+
+pub fn concerns_on(client: TestClient, trip: Str) -> List<Shown> {
+  client.send(Server.call_sheet.get(trip)).award?.concerns else panic("it hasn't been awarded")
+}
+
+pub fn decide(client: TestClient, concern: Shown, finding: Finding) {
+  client.send(
+    Server.concerns.rule(concern.trip_id, concern.crew_id, concern.id, finding, "Checked")
+  )
+}
+
+test "a scheduler records a complaint, and a supervisor upholds it" with test_tabs {
+  play(() => {
+    Desk { supervisor, sam, trip, .. } = desk_after_award()
+    desk = sam.open_tab("/trips/{trip}")
+    expect desk.is_visible("In proper order")
+    desk.click("Record a complaint")
+    desk.type("Who thinks that they were passed over?", "Ann (300)")
+    desk.type("What they said", "Nobody rang me")
+    desk.click("Send for review")
+    expect desk.is_visible("To review")
+      and desk.is_visible("Questioned the award: “Nobody rang me”")
+    expect not desk.is_visible("Rule on Ann")
+
+    office = supervisor.open_tab("/trips/{trip}")
+    office.click("Rule on Ann")
+    office.click("Passed over")
+    office.type("Reason, and any remedy", "No call on the phone bill")
+    office.click("Record the ruling")
+    expect office.is_visible("Someone passed over") and not office.is_visible("In proper order")
+    expect office.texts(css(".ruling p")) == ["Ruling: No call on the phone bill"]
+  })
+}
+
+test "only a supervisor rules, and only once" {
+  play(() => {
+    Desk { supervisor, sam, ann, trip, .. } = desk_after_award()
+    sam.send(Server.concerns.complain(trip, ann, "Nobody rang me"))
+    [concern] = concerns_on(sam, trip) else never
+    expect decide(sam, concern, :not_passed_over) fails e and e.kind is :forbidden
+    decide(supervisor, concern, :not_passed_over)
+    expect decide(supervisor, concern, :passed_over) fails e and e.message.contains("that's final")
+    expect sam.send(Server.call_sheet.get(trip)).award?.verdict == :in_order
+  })
+}
+
+test "a complaint is about an award that went to someone else, and is made once" {
+  play(() => {
+    Desk { sam, ann, bo, trip, .. } = open_desk()
+    expect sam.send(Server.concerns.complain(trip, bo, "Why?")) fails e
+      and e.message == "That trip hasn't been awarded."
+    give(sam, trip, ann)
+    expect sam.send(Server.concerns.complain(trip, ann, "Why?")) fails e
+      and e.message == "Ann was awarded that trip."
+    sam.send(Server.concerns.complain(trip, bo, "Why?"))
+    expect sam.send(Server.concerns.complain(trip, bo, "Why?")) fails e
+      and e.message == "Bo has already questioned that award."
+  })
+}
