@@ -41,3 +41,6 @@ The crew list and concerns:
 - All times are in UTC.
 - A trip is one seat. For a second seat in the same position, add a suffix to its number, as in 4102-B.
 - To change a trip, or to cover it again when its crew member drops out, cancel it and open it again. The calls start over.
+- An award goes to review by itself in two cases: the crew list was changed while the trip was open, or a change is later backdated to before the award, and the award would otherwise have had to wait for someone. A change that isn't backdated never affects an earlier award.
+- A backdated change says that the whole record, as it's saved then, has been true since the start of that day.
+- Each person can question an award once. A ruling that someone was passed over is put on record, and doesn't move the trip.

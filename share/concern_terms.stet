@@ -1,7 +1,8 @@
 // A concern is a doubt about whether someone was passed over for a trip.
 import ./trip_terms { Reason }
 
-pub type Cause = complaint(Reason)
+// The server raises the last two by itself, as src/audit.stet explains.
+pub type Cause = complaint(Reason) | changed_while_open | corrected
 
 pub table Finding | label: Str {
   passed_over     | "Passed over"

@@ -4,8 +4,10 @@ import server/backend { Tx }
 import ../share/call_terms { Line }
 import ../share/wording
 import ./access
+import ./audit
 import ./call_order
 import ./calling
+import ./concerns
 import ./proper_order
 import ./roster
 import ./stamp { Stamp }
@@ -17,7 +19,11 @@ export mutation award(edit db: State, edit tx: Tx, trip_id: Text, crew_id: Text)
   var trip = access.trip(db, tx.role, trip_id)
   calling.check_open(db, trip, tx.now)
   trip.award = award_to(db, trip, crew_id, Stamp(tx))
+  displaced = audit.displaced_while_open(db, trip)
   db.trips.put(trip_id, trip)
+  for id in displaced {
+    concerns.raise(edit db, edit tx, trip_id, id, :changed_while_open)
+  }
 }
 
 fn award_to(db: State, trip: Trip, crew_id: Text, stamp: Stamp) -> Award {

@@ -5,6 +5,8 @@ import server/backend { Tx, User }
 import server/private_rows { Private }
 import ../share/crew_terms { Phone, Record }
 import ./access
+import ./audit
+import ./concerns
 import ./crew_member { CrewMember, Revision }
 import ./stamp { Stamp }
 import ./state { State }
@@ -40,29 +42,57 @@ export query details(user: User, db: State, id: Text) -> Details {
   }
 }
 
-export mutation add(edit db: State, edit tx: Tx, details: Details) -> Text {
+// `true_since` is for someone who should have been on the list from an earlier day.
+export mutation add(
+  edit db: State,
+  edit tx: Tx,
+  details: Details,
+  true_since: time.Date? = none,
+) -> Text {
   access.permit(tx.role, :supervise)
   id = tx.new_id()
-  check_record(db, id, details.record, tx.now)
-  history: List<Revision> = [Revision { record: details.record, stamp: Stamp(tx) }]
-  db.crew.insert(id, CrewMember { record: details.record, history })
+  save(edit db, edit tx, id, Revision { record: details.record, stamp: Stamp(tx), true_since })
   db.phones.put(id, Private(id, details.phone))
   id
 }
 
-export mutation update(edit db: State, edit tx: Tx, id: Text, change: Edit<Details>) -> Details {
-  var member = access.crew_member(db, tx.role, id, :supervise)
-  saved = Details { record: member.record, phone: access.phone(db, tx.role, id) }
+// `true_since` is for an edit that mends a mistake.
+export mutation update(
+  edit db: State,
+  edit tx: Tx,
+  id: Text,
+  change: Edit<Details>,
+  true_since: time.Date? = none,
+) -> Details {
+  record = access.crew_member(db, tx.role, id, :supervise).record
+  saved = Details { record, phone: access.phone(db, tx.role, id) }
   details = change.over(saved)
-  if details == saved { return details }
+  if details == saved and true_since is none { return details }
 
-  check_record(db, id, details.record, tx.now)
-  member.record = details.record
   has_new_phone = details.phone != saved.phone
-  member.history.push(Revision { record: details.record, stamp: Stamp(tx), has_new_phone })
-  db.crew.put(id, member)
+  revision = Revision { record: details.record, stamp: Stamp(tx), true_since, has_new_phone }
+  save(edit db, edit tx, id, revision)
   db.phones.put(id, Private(id, details.phone))
   details
+}
+
+// Also raises a concern for each award that the revision newly shows to have missed someone.
+fn save(edit db: State, edit tx: Tx, id: Text, revision: Revision) {
+  check_record(db, id, revision.record, tx.now)
+  if revision.true_since is some(day) and day > time.date(tx.now) {
+    fail calls.invalid("A correction can't begin in the future.", field: "true_since")
+  }
+
+  since = revision.true_since?.start_of_day() else tx.now
+  known = Set.of(audit.misses_involving(db, id, since))
+  var history = db.crew.get(id)?.history else []
+  history.push(revision)
+  db.crew.put(id, CrewMember { record: revision.record, history })
+  for miss in audit.misses_involving(db, id, since) {
+    if not known.has(miss) {
+      concerns.raise(edit db, edit tx, miss.trip_id, miss.crew_id, :corrected)
+    }
+  }
 }
 
 fn check_record(db: State, id: Str, record: Record, now: Moment) {

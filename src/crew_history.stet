@@ -20,6 +20,7 @@ export query list(user: User, db: State, id: Text) -> List<Entry> {
     }
 
     if revision.has_new_phone { changes.push("Phone number changed") }
+    if revision.true_since is some(day) { changes.push("Backdated to {utc.date(day)}") }
     entries.push(Entry {
       at: revision.stamp.at,
       by: account.name_of(db, revision.stamp.by),

@@ -1,9 +1,17 @@
 // A crew member as they're saved. Their phone number is in a private table of its own.
+import time
 import server/store
 import ../share/crew_terms { Record }
 import ./stamp { Stamp }
 
-pub data Revision { record: Record, stamp: Stamp, has_new_phone: Bool = false }
+// `true_since` is set if the revision mends a mistake, and is the day that it should have been
+// made.
+pub data Revision {
+  record: Record,
+  stamp: Stamp,
+  true_since: time.Date? = none,
+  has_new_phone: Bool = false,
+}
 
 // `history` is oldest first, and ends with the revision that gave them `record`.
 pub data CrewMember { record: Record, history: List<Revision> }
@@ -12,6 +20,17 @@ pub data CrewIndexes { number: store.Index<Int> }
 
 pub CrewIndexes is store.Indexes<Text, CrewMember> {
   fn add_keys(edit self, _id: Text, member: CrewMember) { @number.add_unique(member.record.number) }
+}
+
+// What their record should have said at a moment, going by the corrections that were made later.
+pub fn CrewMember.true_record_at(self, moment: Moment) -> Record? {
+  @history.last_where(it => (it.true_since?.start_of_day() else it.stamp.at) <= moment)?.record
+}
+
+// The record that was saved at a moment, if there was one, and each that came after it.
+pub fn CrewMember.records_since(self, moment: Moment) -> List<Record> {
+  first = @history.find_last_where(it => it.stamp.at < moment) else 0
+  @history[first..].map(it => copy it.record)
 }
 
 // Says whether a row went from `earlier` to `later` by adding one revision, which has this stamp.

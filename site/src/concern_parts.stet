@@ -51,6 +51,8 @@ table tone_of(finding: Finding?) -> Literal {
 fn explanation(cause: Cause) -> Text {
   match cause {
     :complaint(reason) => "Questioned the award: “{reason}”"
+    :changed_while_open => "The crew list was changed while this trip was open. Without that change, the award would have had to wait for them."
+    :corrected => "The crew list was corrected after the award. On the corrected list, the award would have had to wait for them."
   }
 }
 

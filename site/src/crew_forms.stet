@@ -91,6 +91,17 @@ view CrewFields(edit draft: Draft<Details>, fleet: List<Text>) {
       <QualificationField draft={edit @draft} aircraft={aircraft}/>
     }
   </fieldset>
+  <div>
+    <Field
+      label="True since (optional)"
+      name="true_since"
+      type="date"
+      aria-describedby="backdating"
+    />
+    <small id="backdating" class="hint">
+      "If the list has been wrong, say since when. Every award from that day on is checked again, and any that missed someone goes to review."
+    </small>
+  </div>
 }
 
 view QualificationField(edit draft: Draft<Details>, aircraft: Text) {

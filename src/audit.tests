@@ -1,0 +1,125 @@
+import calls { Edit }
+import test_tabs { css }
+import server/scenarios { TestClient, wait }
+import ../share/crew_terms { Qualification }
+import ./awards { give }
+import ./calling { Desk, log_call, open_desk }
+import ./concerns { concerns_on, desk_after_award }
+import ./crew { day, revise, volunteer }
+import ./main { play }
+import ./trips { call_off, tuesday_trip }
+
+with scenarios
+
+fn doubts(client: TestClient, trip: Str) -> List<Text> {
+  concerns_on(client, trip).map(concern => match concern.cause {
+    :changed_while_open => "{concern.crew_name} changed"
+    :corrected => "{concern.crew_name} corrected"
+    :complaint(_) => "{concern.crew_name} complained"
+  })
+}
+
+// Edits a record, and says that it should have read that way since a day.
+pub fn correct(supervisor: TestClient, id: Str, since: Str, make_edit: fn(edit Record)) {
+  was = supervisor.send(Server.crew.details(id))
+  var details = copy was
+  make_edit(edit details.record)
+  _ = supervisor.send(Server.crew.update(id, Edit.of(was, details), day(since)))
+}
+
+test "taking a senior person off the list while a trip is open is flagged" {
+  play(() => {
+    Desk { supervisor, sam, ann, bo, trip, .. } = open_desk()
+    wait(1s)
+    revise(supervisor, ann, record => { record.availability = each(:on_leave, :left) })
+    wait(1s)
+    later = sam.send(Server.trips.open(tuesday_trip("202", 15, 20)))
+    for id in [trip, later] { give(sam, id, bo) }
+    expect doubts(sam, trip) == ["Ann changed"] and doubts(sam, later).is_empty()
+  })
+}
+
+test "moving the winner up the list while a trip is open is flagged, but not for one who declined" {
+  play(() => {
+    Desk { supervisor, sam, ann, cy, trip, .. } = open_desk()
+    log_call(sam, trip, ann, :declined)
+    revise(supervisor, cy, record => { record.hired = day("1990-01-01") })
+    give(sam, trip, cy)
+    expect doubts(sam, trip) == ["Bo changed"]
+  })
+}
+
+test "a new qualification only flags earlier awards if it's backdated to before them" {
+  play(() => {
+    Desk { supervisor, sam, ann, bo, .. } = open_desk()
+    revise(supervisor, ann, record => record.qualifications.clear())
+    wait(1s)
+    trip = sam.send(Server.trips.open(tuesday_trip("202", 15, 20)))
+    give(sam, trip, bo)
+    wait(48h)
+    revise(supervisor, ann, record => record.qualifications.push(Qualification {
+      aircraft: "A320",
+    }))
+
+    correct(supervisor, ann, "2027-03-02", _ => {})
+    expect doubts(sam, trip).is_empty()
+    for _ in 0..2 {
+      correct(supervisor, ann, "2027-03-01", _ => {})
+    }
+
+    expect doubts(sam, trip) == ["Ann corrected"]
+    expect correct(supervisor, ann, "2027-03-04", _ => {}) fails e and e.field == "true_since"
+  })
+}
+
+test "correcting the winner's hire date flags those who weren't rung" {
+  play(() => {
+    Desk { supervisor, sam, bo, trip, .. } = desk_after_award()
+    correct(supervisor, bo, "2020-01-01", record => { record.hired = day("2020-06-01") })
+    expect doubts(sam, trip) == ["Cy corrected"]
+  })
+}
+
+test "a correction goes by the trips that someone held at the time of the award" {
+  play(() => {
+    Desk { supervisor, sam, ann, bo, cy, trip } = open_desk()
+    first = sam.send(Server.trips.open(tuesday_trip("202", 7, 9)))
+    last = sam.send(Server.trips.open(tuesday_trip("303", 10, 12)))
+    give(sam, first, ann)
+    log_call(sam, trip, bo, :declined)
+    give(sam, trip, cy)
+    give(sam, last, ann)
+    wait(1s)
+    call_off(sam, trip, :covered)
+
+    // Cy was free at the first award, and held an overlapping trip at the last.
+    correct(supervisor, cy, "2027-01-01", record => { record.hired = day("1990-01-01") })
+    expect doubts(sam, first) == ["Cy corrected"] and doubts(sam, last).is_empty()
+  })
+}
+
+test "adding someone who was left off the list flags the trips that they missed" {
+  play(() => {
+    Desk { supervisor, sam, trip, .. } = desk_after_award()
+    wait(1s)
+    _ = supervisor.send(Server.crew.add(volunteer("New", 800, "1999-01-01")))
+    _ = supervisor.send(Server.crew.add(volunteer("Zed", 900, "1999-01-01"), day("2027-02-01")))
+    expect doubts(sam, trip) == ["Zed corrected"]
+  })
+}
+
+test "a supervisor backdates an edit on the form, and the trip says why it's in doubt"
+    with test_tabs {
+  play(() => {
+    Desk { supervisor, cy, trip, .. } = desk_after_award()
+    tab = supervisor.open_tab("/crew/{cy}/edit")
+    tab.type("Hire date", "2009-06-01")
+    tab.type("True since (optional)", "2027-01-01")
+    tab.click("Save")
+    expect tab.texts(css(".log p"))[..2]
+      == ["Hire date: 1 Jun 2019 → 1 Jun 2009", "Backdated to 1 Jan 2027"]
+    tab.visit("/trips/{trip}")
+    expect tab.is_visible("To review") and tab.texts(css(".concern strong")) == ["Cy"]
+    expect tab.has_text(css(".concern"), "The crew list was corrected after the award.")
+  })
+}
