@@ -15,6 +15,11 @@ fieldset[name=code] { display: contents }
 .shell > header.dark { color: var(--foreground); background: #0b1c3a }
 .brand svg { color: #0b1c3a; background: #fbbf24 }
 main.flow > :is(.stack, .with-sidebar, .columns) { margin-top: 1.75rem }
+nav a { position: relative }
+.badge.count { color: #0b1c3a; background: #fbbf24; font-weight: 700 }
+@media (max-width: 48rem) { .badge.count { position: absolute; top: 0; left: 58% } }
+.month-picker { flex-wrap: nowrap }
+.month-picker strong { min-width: 8.5rem; text-align: center }
 .columns.top { align-items: start }
 .form-card { max-width: 36rem }
 .inline-form { align-items: end }

@@ -44,7 +44,7 @@ const for_everyone = """
 const for_schedulers = """
   /_calls/fleet/list /_calls/crew/list /_calls/crew/details /_calls/crew_history/list
   /_calls/awards/* /_calls/trips/* /_calls/calling/* /_calls/call_sheet/*
-  /_calls/concerns/complain
+  /_calls/concerns/complain /_calls/archive/*
   """
 
 fn play_with_fleet(scene: fn()) {

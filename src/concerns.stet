@@ -52,6 +52,11 @@ pub fn of_person(db: State, user: User, trip_id: Str, crew_id: Str) -> List<Show
   db.concerns.all().under((trip_id, crew_id)).keys().map(key => shown(db, user, key))
 }
 
+// The concerns that have no ruling yet, in the order that their trips were opened.
+pub fn waiting(db: State) -> List<ConcernKey> {
+  db.concerns.all().keys().filter(key => not db.rulings.has(key))
+}
+
 pub fn verdict_of(raised: [Shown]) -> Verdict {
   concern_terms.verdict(raised.map(concern => concern.ruling?.finding))
 }

@@ -3,6 +3,7 @@ import server/backend
 import server/http
 import ./account
 import ./account_mail
+import ./archive
 import ./awards
 import ./call_sheet
 import ./calling
@@ -27,6 +28,7 @@ pub fn config() -> http.Config {
 // A file's add_routes serves its queries and mutations.
 pub fn add(edit router: backend.Router) {
   account.add_routes(edit router)
+  archive.add_routes(edit router)
   awards.add_routes(edit router)
   call_sheet.add_routes(edit router)
   calling.add_routes(edit router)

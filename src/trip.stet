@@ -18,10 +18,13 @@ pub data Trip {
   cancellation: Cancellation? = none,
 }
 
-pub data TripIndexes { ends: store.Index<Moment> }
+pub data TripIndexes { starts: store.Index<Moment>, ends: store.Index<Moment> }
 
 pub TripIndexes is store.Indexes<Text, Trip> {
-  fn add_keys(edit self, _id: Text, trip: Trip) { @ends.add(trip.plan.ends) }
+  fn add_keys(edit self, _id: Text, trip: Trip) {
+    @starts.add(trip.plan.starts)
+    @ends.add(trip.plan.ends)
+  }
 }
 
 pub fn Trip.status(self, now: Moment) -> Status {

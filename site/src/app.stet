@@ -7,6 +7,7 @@ import ./account_screen
 import ./crew_forms
 import ./crew_list_screen
 import ./crew_member_screen
+import ./fairness_screen
 import ./home_screen
 import ./new_trip_screen
 import ./people_screen
@@ -14,6 +15,7 @@ import ./reset_screens
 import ./settings_screen
 import ./sign_in { SignInForm }
 import ./trip_screen
+import ./trips_screen
 
 // The page's settings, which an ordinary app leaves as they are.
 const config = site.Config {}

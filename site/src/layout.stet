@@ -6,6 +6,7 @@ import widgets/dialog
 import widgets/menus
 import widgets/toasts
 import ../../src/account { Me }
+import ../../src/archive
 import ./sign_in { SignInAgain }
 
 const app_name = "Called in Proper Order"
@@ -36,6 +37,8 @@ pub view Shell(children: view()) in Layout {
       <nav>
         if @me.works_the_desk {
           <a href="/" aria-current={current("")}><Icon name={icons.headset}/>"Desk"</a>
+          <a href="/trips" aria-current={current("trips")}><Icon name={icons.plane}/>"Trips"</a>
+          <FairnessLink/>
           <a href="/crew" aria-current={current("crew")}><Icon name={icons.users}/>"Crew"</a>
         }
         if @me.supervises {
@@ -55,6 +58,18 @@ pub view Shell(children: view()) in Layout {
 
 fn current(section: Str) -> Literal? {
   if (router.segments().first() else "") == section { "page" } else { none }
+}
+
+view FairnessLink() {
+  live waiting = Server.archive.waiting_count()
+
+  <a href="/fairness" aria-current={current("fairness")}>
+    <Icon name={icons.scale}/>
+    "Fairness"
+    if @waiting is some(count) and count > 0 {
+      <span class="badge count" title="Waiting for a ruling">{count}</span>
+    }
+  </a>
 }
 
 view AccountMenu(me: Me) {
