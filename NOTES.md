@@ -14,7 +14,7 @@ The brief doesn't settle these. Each says what the app does until someone decide
 Who may do what:
 - A **supervisor** keeps the crew list, the fleet, the reply time and the accounts, and rules on concerns. They can also do all that a scheduler does.
 - A **scheduler** opens and cancels trips, logs calls, awards trips and records a crew member's complaint. They can read the crew list and every trip's record.
-- A **crew member** who has been invited sees their own calls and concerns, and who got each trip in their position. They can question an award. They never see anyone else's phone number, calls or concerns.
+- A **crew member** who has been invited sees their own record, calls and concerns, and who got each trip that they were rung or skipped for. They can question those awards. They never see the desk's notes, or anyone else's phone number, calls or concerns.
 - Anyone else sees nothing. Nobody can join without an invitation.
 
 Awards:

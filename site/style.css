@@ -85,7 +85,9 @@ input.code { text-transform: uppercase }
 .strip .state > p:first-child { display: flex; align-items: center; gap: 0.5rem; font-weight: 600; color: var(--tone) }
 .strip.quiet .state > p:first-child { color: inherit; font-weight: 500 }
 .strip .state svg { flex: none; width: 1rem; height: 1rem }
-.strip .state > small { padding-left: 1.5rem }
+.strip .state > p:has(svg) + small { padding-left: 1.5rem }
+.strip .state > :is(button, .concern) { margin-top: 0.5rem }
+.strip .state > .reason { font-size: inherit; color: inherit }
 .trip-number { margin-right: 0.25rem; font-weight: 700; color: inherit; text-decoration: none }
 .strip a.trip-number::after { content: ""; position: absolute; inset: 0 }
 @media (max-width: 48rem) {

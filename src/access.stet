@@ -2,7 +2,7 @@
 import calls
 import server/backend { User }
 import server/private_rows { Private }
-import ../share/crew_terms { Phone }
+import ../share/crew_terms { Phone, Record }
 import ./crew_member { CrewMember }
 import ./roles { Role }
 import ./state { State }
@@ -44,10 +44,35 @@ pub fn trip(db: State, rank: Int, id: Str) -> Trip {
   db.trips.get(id) else fail calls.not_found("There's no such trip.")
 }
 
-// Opens a concern or a ruling.
-pub fn concern_row<T: Copy + Owned>(user: User, stored: Private<T>) -> T {
-  claim if succeeds { user.role >= Role.scheduler.rank() }
+// Lets in the desk, and the crew member themselves.
+fn permit_about(db: State, user: User, crew_id: Str) {
+  if not may(user.role, :work_the_desk) and db.crew_accounts.get(user.id) != crew_id {
+    fail calls.forbidden("That's another crew member's record.")
+  }
+}
 
-  permit(user.role, :work_the_desk)
+pub fn own_record(db: State, user: User, crew_id: Str) -> Record {
+  permit_about(db, user, crew_id)
+  db.crew.get(crew_id)?.record else fail calls.not_found("There's no such crew member.")
+}
+
+// Opens a concern or a ruling.
+pub fn concern_row<T: Copy + Owned>(db: State, user: User, stored: Private<T>) -> T {
+  claim if succeeds {
+    user.role >= Role.scheduler.rank() or db.crew_accounts.row(user.id) == stored.owner
+  }
+
+  permit_about(db, user, stored.owner)
   stored.read(private_rows.read_as(stored.owner)) else panic("that's its owner")
+}
+
+// The desk can record anyone's complaint, but a crew member can only question a trip that they see.
+pub fn trip_to_question(db: State, user: User, trip_id: Str, crew_id: Str) -> Trip {
+  _ = own_record(db, user, crew_id)
+  if db.trips.get(trip_id) is some(found)
+      and (may(user.role, :work_the_desk) or db.involves(trip_id, found, crew_id)) {
+    return found
+  }
+
+  fail calls.not_found("There's no such trip.")
 }

@@ -1,14 +1,18 @@
+import calls { Edit, Seen }
 import server/access_test { Customer }
-import server/scenarios { TestClient, anonymous }
+import server/scenarios { TestClient, anonymous, wait }
 import server/two_worlds
 import ../share/codes { Code }
+import ../share/crew_terms { Position }
 import ./account { joined, signed_in }
 import ./awards { give }
-import ./calling { log_call }
+import ./calling { Desk, log_call, open_desk, row_for }
 import ./crew { revise, supervisor_with_fleet, volunteer }
 import ./main { play }
+import ./own_calls { crew_account }
 import ./people { invited }
-import ./trips { tuesday_trip }
+import ./trips { NewTrip, tuesday_trip }
+import ./concerns
 
 // This fails if a user can see or change what's another's, or use what's only for staff. It finds
 // each export by itself, so keep it when you replace the example. If the app is meant to share
@@ -30,21 +34,56 @@ test "only a supervisor can tell what someone's email address is" with scenarios
     (admin, (bo, _)) = (signed_in("admin"), invited("bo"))
     _ = worlds.secretly_either(
       owner: admin,
-      outsiders: [bo, anonymous()],
+      outsiders: [copy bo, anonymous()],
       () => admin.post_call(Server.people.invite("Ann", "ann@example.com", :crew)),
       () => admin.post_call(Server.people.invite("Ann", "amy@example.com", :crew)),
     )
+
+    for outsider in [bo, anonymous()] { try_calls_with_strict_arguments(outsider, "id", "id") }
   })
+}
+
+test "a crew member can't tell what's been noted or complained of by anyone else" with scenarios {
+  set_time_limit(5m)
+  two_worlds.run(play, worlds => {
+    Desk { supervisor, sam, ann, bo, cy, trip } = open_desk()
+    outsiders = [crew_account(supervisor, bo, "bo"), anonymous()]
+    turn = Seen.of(row_for(sam, trip, ann).turn)
+    _ = worlds.secretly_either(
+      owner: sam,
+      outsiders: outsiders,
+      () => sam.post_call(Server.calling.log(turn, :declined, "In hospital")),
+      () => sam.post_call(Server.calling.log(turn, :message, "At a wedding")),
+    )
+
+    wait(16m)
+    log_call(sam, trip, bo, :declined)
+    give(sam, trip, cy)
+    _ = worlds.secretly(owner: sam, outsiders: outsiders, () => {
+      sam.post_call(Server.concerns.complain(trip, ann, "Nobody rang me"))
+    })
+
+    for outsider in outsiders { try_calls_with_strict_arguments(outsider, ann, trip) }
+  })
+}
+
+// The two tests above can't make up arguments for these by themselves.
+fn try_calls_with_strict_arguments(outsider: TestClient, crew_id: Str, trip: Str) {
+  ann = volunteer("Ann", 300, "2001-06-01")
+  expect outsider.send(Server.crew.update(crew_id, Edit.of(ann, ann))) fails _
+  expect outsider.send(Server.trips.open(tuesday_trip("101", 6, 14))) fails _
+  expect outsider.send(Server.concerns.complain(trip, crew_id, "Why?")) fails _
 }
 
 // Each lists what a role may use after `except`, so that a route that's added later is refused too.
 const for_everyone = """
   /_calls/account/* /_calls/reset/* /_calls/session /_calls/sign_out /_calls/home/get
+  /_calls/own_calls/get /_calls/concerns/complain
   """
 const for_schedulers = """
   /_calls/fleet/list /_calls/crew/list /_calls/crew/details /_calls/crew_history/list
   /_calls/awards/* /_calls/trips/* /_calls/calling/* /_calls/call_sheet/*
-  /_calls/concerns/complain /_calls/archive/*
+  /_calls/archive/*
   """
 
 fn play_with_fleet(scene: fn()) {
@@ -54,16 +93,15 @@ fn play_with_fleet(scene: fn()) {
   })
 }
 
-// This is called twice, on one server. If the test can't make an export work, it prints a line to
-// add here, and a release waits for that.
+// This is called twice, on one server, and each customer is a crew member. If the test can't make
+// an export work, it prints a line to add here.
 fn set_up_users(name: Str) -> Customer {
-  (crew, signed_out, supervisor) = (joined(name), joined("old-{name}"), signed_in("admin"))
+  (signed_out, supervisor) = (joined("old-{name}"), signed_in("admin"))
   expect signed_out.post("/_calls/sign_out", "").status() == 204
   ((scheduler, _), (leaver, leaver_id)) =
     (invited("desk-{name}", :scheduler), invited("left-{name}", :scheduler))
-  set_up_desk(supervisor, name)
   Customer {
-    people: [crew],
+    people: [skipped_crew_member(supervisor, name)],
     staff: [copy supervisor, copy scheduler],  // They may see every crew member's data.
     staff_only: ["/_calls/* except {for_everyone}"],
     refused: [
@@ -74,13 +112,29 @@ fn set_up_users(name: Str) -> Customer {
   }
 }
 
-// Makes one working call of each export whose arguments the test couldn't make up.
-fn set_up_desk(supervisor: TestClient, name: Str) {
-  is_first = name == access_test.names[0]
-  id = supervisor.send(Server.crew.add(volunteer(name, if is_first { 1 } else { 2 }, "2001-06-01")))
-  revise(supervisor, id, record => { record.hired.day = 2 })
-  trip = supervisor.send(Server.trips.open(tuesday_trip(Code.of(name) else never, 6, 14)))
-  log_call(supervisor, trip, id, :message)
-  log_call(supervisor, trip, id, :reset, note: "Wrong row")
-  give(supervisor, trip, id)
+// Has a crew member decline a trip, which goes to a junior, and returns their client.
+fn skipped_crew_member(supervisor: TestClient, name: Str) -> TestClient {
+  (number, position) = if name == access_test.names[0] {
+    (1, Position.captain)
+  } else {
+    (3, Position.purser)
+  }
+
+  details = volunteer(name, number, "2001-06-01", position: position)
+  senior = supervisor.send(Server.crew.add(details))
+  crew = crew_account(supervisor, senior, name)
+  juniors = volunteer("junior-{name}", number + 1, "2010-06-01", position: position)
+  junior = supervisor.send(Server.crew.add(juniors))
+  revise(supervisor, senior, record => { record.hired.day = 2 })
+
+  seat = tuesday_trip(Code.of(name) else never, 6, 14)
+  trips =
+    Position.all.map(it => supervisor.send(Server.trips.open(NewTrip { ..seat, position: it })))
+  trip = trips[Int(position)]
+  log_call(supervisor, trip, senior, :message)
+  log_call(supervisor, trip, senior, :reset, note: "Wrong row")
+  log_call(supervisor, trip, senior, :declined)
+  give(supervisor, trip, junior)
+  crew.send(Server.concerns.complain(trip, senior, "Nobody rang me"))
+  crew
 }

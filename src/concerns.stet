@@ -9,6 +9,7 @@ import ./account
 import ./concern { Concern, ConcernKey, Ruling }
 import ./stamp { Stamp }
 import ./state { State }
+import ./trip { Trip }
 
 pub data ShownRuling { finding: Finding, reason: Text, at: Moment, by: Text }
 
@@ -26,7 +27,7 @@ pub data Shown {
 pub fn shown(db: State, user: User, key: ConcernKey) -> Shown {
   (trip_id, crew_id, id) = key
   stored = db.concerns.get(key) else panic("a concern is never deleted")
-  Concern { cause, stamp } = access.concern_row(user, stored)
+  Concern { cause, stamp } = access.concern_row(db, user, stored)
   Shown {
     id,
     trip_id,
@@ -40,7 +41,7 @@ pub fn shown(db: State, user: User, key: ConcernKey) -> Shown {
 }
 
 fn shown_ruling(db: State, user: User, key: ConcernKey) -> ShownRuling? {
-  Ruling { finding, reason, stamp } = access.concern_row(user, try db.rulings.get(key))
+  Ruling { finding, reason, stamp } = access.concern_row(db, user, try db.rulings.get(key))
   ShownRuling { finding, reason, at: stamp.at, by: account.name_of(db, stamp.by) }
 }
 
@@ -74,14 +75,21 @@ export mutation complain(
   crew_id: Text,
   reason: Reason,
 ) {
-  name = access.crew_member(db, tx.role, crew_id, :work_the_desk).record.name
-  award = db.trips.get(trip_id)?.award else fail calls.invalid("That trip hasn't been awarded.")
-  if award.winner.id == crew_id { fail calls.invalid("{name} was awarded that trip.") }
-  if of_person(db, user, trip_id, crew_id).any(concern => concern.cause is :complaint(_)) {
-    fail calls.invalid("{name} has already questioned that award.")
+  trip = access.trip_to_question(db, user, trip_id, crew_id)
+  raised = of_person(db, user, trip_id, crew_id)
+  if complaint_refusal(db, trip, crew_id, raised) is some(why) { fail calls.invalid(why) }
+  raise(edit db, edit tx, trip_id, crew_id, :complaint(reason))
+}
+
+// `raised` has the concerns that there already are about this person and trip.
+pub fn complaint_refusal(db: State, trip: Trip, crew_id: Str, raised: [Shown]) -> Text? {
+  award = trip.award else return "That trip hasn't been awarded."
+  if award.winner.id == crew_id { return "{db.crew_name(crew_id)} was awarded that trip." }
+  if raised.any(concern => concern.cause is :complaint(_)) {
+    return "{db.crew_name(crew_id)} has already questioned that award."
   }
 
-  raise(edit db, edit tx, trip_id, crew_id, :complaint(reason))
+  none
 }
 
 export mutation rule(

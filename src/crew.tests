@@ -88,6 +88,7 @@ test "a scheduler reads the crew list but can't change it, and crew can't read i
     expect sam.send(Server.crew.add(ann)) fails e and e.kind is :forbidden
     expect sam.send(Server.crew.update(id, Edit.of(ann, ann))) fails e and e.kind is :forbidden
     expect cy.send(Server.crew.details(id)) fails e and e.kind is :forbidden
+    expect cy.send(Server.crew.add(ann)) fails e and e.kind is :forbidden
     expect cy.send(Server.crew.list()) fails e and e.message == "Only the crew desk can do that."
   })
 }

@@ -50,7 +50,7 @@ test "each edit is listed with what changed" {
     tab.click("A320")
     tab.click("E190")
     tab.click("Save")
-    expect tab.texts(css(".facts dd")) == ["1 Jun 2010", "On leave", "555 0777", "E190"]
+    expect tab.texts(css(".facts dd")) == ["1 Jun 2010", "On leave", "E190", "555 0777"]
     expect tab.texts(css(".log p")) == [
       "Status: Volunteering → On leave",
       "Qualifications: A320 → E190",

@@ -6,6 +6,7 @@
 import server/backend { After, Staff, Tx }
 import server/members
 import server/password_reset
+import ./access
 import ./account
 import ./account { UserName }
 import ./account_mail
@@ -55,20 +56,42 @@ export mutation invite(_: Staff, name: UserName, email: Text, role: Role) -> Aft
   After(Invitation { name, email, role })
 }
 
+// The same for someone on the crew list, whose account then shows them their own calls.
+export mutation invite_crew(_: Staff, crew_id: Text, email: Text) -> After<CrewInvitation, ()> {
+  account_mail.check_can_send()
+  After(CrewInvitation { crew_id, email })
+}
+
 data Invitation { name: UserName, email: Text, role: Role }
+data CrewInvitation { crew_id: Text, email: Text }
 
 Invitation is backend.Change {
   fn save(self, staff: Staff, edit db: State, edit tx: Tx) {
-    member = password_reset.invite(edit tx, @email, members.as_staff(staff), database)
-    members.set_role(edit tx, member.id, @role.rank(), members.as_staff(staff), database)
-    db.names.put(member.id, @name)
+    id = add_account(staff, edit tx, @email, @role)
+    db.names.put(id, @name)
   }
+}
+
+CrewInvitation is backend.Change {
+  fn save(self, staff: Staff, edit db: State, edit tx: Tx) {
+    member = access.crew_member(db, tx.role, @crew_id, :supervise)
+    id = add_account(staff, edit tx, @email, :crew)
+    db.names.put(id, member.record.name)
+    db.crew_accounts.put(id, @crew_id)
+  }
+}
+
+fn add_account(staff: Staff, edit tx: Tx, email: Str, role: Role) -> Text {
+  member = password_reset.invite(edit tx, email, members.as_staff(staff), database)
+  members.set_role(edit tx, member.id, role.rank(), members.as_staff(staff), database)
+  member.id
 }
 
 // Removes someone who hasn't accepted, which ends their link and frees their address.
 export mutation withdraw(staff: Staff, edit db: State, edit tx: Tx, id: Text) {
   members.withdraw_invitation(edit tx, id, members.as_staff(staff), database)
   db.names.remove(id)
+  db.crew_accounts.remove(id)
 }
 
 export mutation set_role(staff: Staff, edit _db: State, edit tx: Tx, id: Text, role: Role) {

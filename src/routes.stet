@@ -12,6 +12,7 @@ import ./crew
 import ./crew_history
 import ./fleet
 import ./home
+import ./own_calls
 import ./people
 import ./reply_time
 import ./reset
@@ -37,6 +38,7 @@ pub fn add(edit router: backend.Router) {
   crew_history.add_routes(edit router)
   fleet.add_routes(edit router)
   home.add_routes(edit router)
+  own_calls.add_routes(edit router)
   people.add_routes(edit router)
   reply_time.add_routes(edit router)
   reset.add_routes(edit router)

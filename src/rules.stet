@@ -10,6 +10,7 @@ pub fn leaves_lists_alone(before: State, after: State, user_id: Str) -> Bool {
   after.names.all_changes(before.names, (account_id, _, _) => account_id == user_id)
     and after.fleet.all_changes(before.fleet, (_, _, _) => false)
     and after.crew.all_changes(before.crew, (_, _, _) => false)
+    and after.crew_accounts.all_changes(before.crew_accounts, (_, _, _) => false)
     and after.phones.all_changes(before.phones, (_, _, _) => false)
     and after.rulings.all_changes(before.rulings, (_, _, _) => false)
     and after.reply_minutes == before.reply_minutes

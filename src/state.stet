@@ -22,6 +22,7 @@ pub type State {
   pub names: store.Table<Text, UserName> = store.Table(),  // by account id
   pub fleet: store.Table<Text, Stamp> = store.Table(),     // by aircraft code
   pub crew: store.Table<Text, CrewMember, store.InMemory, CrewIndexes> = store.Table(),
+  pub crew_accounts: store.Table<Text, Text> = store.Table(),     // crew ids, by account id
   pub phones: store.Table<Text, Private<Phone>> = store.Table(),  // by crew id
   pub trips: store.Table<Text, Trip, store.InMemory, TripIndexes> = store.Table(),
   pub concerns: store.Table<ConcernKey, Private<Concern>> = store.Table(),
@@ -56,6 +57,13 @@ pub spec fn State.is_booked(self, crew_id: Str, plan: Plan) -> Bool {
   }
 }
 
+// Says whether someone was rung or skipped for a trip, or may have been passed over for it.
+pub fn State.involves(self, trip_id: Str, trip: Trip, crew_id: Str) -> Bool {
+  trip.calls.any(call => call.crew_id == crew_id)
+    or (trip.award is some(award) and award.skipped.any(line => line.id == crew_id))
+    or @concerns.count_under((trip_id, crew_id)) > 0
+}
+
 pub fn State.crew_name(self, id: Str) -> Text {
   @crew.read(id, member => Text(member.record.name)) else panic("crew are never deleted")
 }
@@ -84,6 +92,7 @@ pub State is saved_state.Stored {
       names: _,
       fleet: _,
       crew: _,
+      crew_accounts: _,
       phones: _,
       trips: _,
       concerns: _,

@@ -40,13 +40,14 @@ fn add_to_a_list(edit db: State, list: Str) {
     "fleet" => db.fleet.put("A320", stamp())
     "reply time" => db.reply_minutes = 1
     "rulings" => db.rulings.put(("a", "ann", "1"), ruling(:passed_over))
+    "accounts" => db.crew_accounts.put("sam", "ann")
     "phones" => db.phones.put("ann", Private<Phone>("ann", "555 0100"))
     else => db.crew.put("ann", crew_row("Ann", 100, "2001-06-01"))
   }
 }
 
 test "only a supervisor keeps the lists" {
-  list = each("fleet", "phones", "reply time", "rulings", "crew")
+  list = each("fleet", "accounts", "phones", "reply time", "rulings", "crew")
   expect broken_by(:supervisor, State {}, db => add_to_a_list(edit db, list)) is none
   expect broken_by(:scheduler, State {}, db => add_to_a_list(edit db, list))
     == "only a supervisor keeps the lists"

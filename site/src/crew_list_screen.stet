@@ -8,6 +8,7 @@ import ../../share/utc
 import ../../src/account
 import ../../src/crew { Listed }
 import ./layout { Shell }
+import ./record_facts { AvailabilityStatus }
 
 data CrewRow {
   id: Text,
@@ -85,14 +86,4 @@ view CrewListScreen() at "/crew" in Shell {
       }
     }
   </DataTable>
-}
-
-pub view AvailabilityStatus(availability: Availability) {
-  <span
-    class="status"
-    class.success={availability is :volunteering}
-    class.warning={availability is :on_leave}
-  >
-    {availability.label}
-  </span>
 }

@@ -1,16 +1,22 @@
 // One crew member's record, and how it has changed.
 import icons { Icon }
+import widgets/dialog
+import widgets/toasts
 import ../../share/utc
 import ../../src/account
-import ../../src/crew { Details }
+import ../../src/crew
 import ../../src/crew_history { Entry }
-import ./crew_list_screen { AvailabilityStatus }
-import ./layout { Shell }
+import ../../src/own_calls
+import ../../src/people
+import ./layout { Field, Shell }
+import ./own_trips { OwnTrips }
+import ./record_facts { RecordFacts }
 
 view CrewMemberScreen(id: Text) at "/crew/{id}" in Shell {
   live me = await Server.account.me()
   live details = await Server.crew.details(id)
   live history = await Server.crew_history.list(id)
+  live calls = await Server.own_calls.get(id)
   live record = @details.record
 
   <title>{@record.name}</title>
@@ -20,34 +26,51 @@ view CrewMemberScreen(id: Text) at "/crew/{id}" in Shell {
       <p>"{@record.position.label} · Employee no. {@record.number}"</p>
     </hgroup>
     if @me.supervises {
-      <a class="button" href="/crew/{id}/edit"><Icon name={icons.pencil}/>"Edit"</a>
+      <div class="row">
+        <InviteButton crew_id={id} name={@record.name}/>
+        <a class="button" href="/crew/{id}/edit"><Icon name={icons.pencil}/>"Edit"</a>
+      </div>
     }
   </header>
-  <Facts details={@details}/>
-  <div class="columns top">
+  <dl class="facts card">
+    <RecordFacts record={@record}/>
+    <div><dt>"Phone"</dt><dd>{@details.phone}</dd></div>
+  </dl>
+  <div class="with-sidebar">
+    <div class="stack">
+      <h2>"Trips they were rung or skipped for"</h2><OwnTrips own={@calls} is_for_desk={true}/>
+    </div>
     <History entries={@history}/>
   </div>
 }
 
-view Facts(details: Details) {
-  record = details.record
+view InviteButton(crew_id: Text, name: Text) {
+  var is_open = false
 
-  <dl class="facts card">
-    <div><dt>"Hired"</dt><dd>{utc.date(record.hired)}</dd></div>
-    <div><dt>"Status"</dt><dd><AvailabilityStatus availability={record.availability}/></dd></div>
-    <div><dt>"Phone"</dt><dd>{details.phone}</dd></div>
-    <div>
-      <dt>"Qualified on"</dt>
-      <dd class="row">
-        if record.qualifications.is_empty() { "Nothing yet" }
-        for held in record.qualifications { <span class="badge">{held.label()}</span> }
-      </dd>
-    </div>
-  </dl>
+  <button on.click={@is_open = true}><Icon name={icons.mail}/>"Invite to sign in"</button>
+  if @is_open {
+    <dialog.Dialog aria-label="Invite to sign in" on.close={@is_open = false}>
+      <form
+        on.submit={
+          await Server.people.invite_crew(crew_id, form)
+          @is_open = false
+          toasts.show("The invitation is on its way.", kind: :success)
+        }
+      >
+        <h2>"Invite {name}"</h2>
+        <p class="muted">"They'll see their own calls, and can question an award."</p>
+        <Field label="Their email" name="email" type="email" required autofocus autocomplete="off"/>
+        <footer>
+          <button type="button" on.click={@is_open = false}>"Close"</button>
+          <button class="primary">"Send the invitation"</button>
+        </footer>
+      </form>
+    </dialog.Dialog>
+  }
 }
 
 view History(entries: List<Entry>) {
-  <section>
+  <aside class="stack">
     <h2>"Changes to this record"</h2>
     <ol class="log">
       for i, entry in entries key i {
@@ -57,5 +80,5 @@ view History(entries: List<Entry>) {
         </li>
       }
     </ol>
-  </section>
+  </aside>
 }

@@ -40,6 +40,8 @@ pub view Shell(children: view()) in Layout {
           <a href="/trips" aria-current={current("trips")}><Icon name={icons.plane}/>"Trips"</a>
           <FairnessLink/>
           <a href="/crew" aria-current={current("crew")}><Icon name={icons.users}/>"Crew"</a>
+        } else {
+          <a href="/" aria-current={current("")}><Icon name={icons.phone}/>"Your calls"</a>
         }
         if @me.supervises {
           <a href="/settings" aria-current={current("settings")}>

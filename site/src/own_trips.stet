@@ -1,0 +1,92 @@
+// One crew member's calls, as they see them, and as the desk does on their record.
+import icons { Icon }
+import widgets/dialog
+import ../../share/utc
+import ../../share/wording
+import ../../src/concerns
+import ../../src/own_calls { OwnCalls, OwnTrip }
+import ./concern_parts { ConcernCard }
+import ./record_facts { RecordFacts }
+import ./trip_parts { Strip }
+
+pub view MyCalls(own: OwnCalls) {
+  record = own.record
+
+  <title>"Your calls"</title>
+  <hgroup>
+    <h1>"Your calls"</h1>
+    <p>
+      "The trips that you were rung or skipped for in the last {own.days} days. All times are UTC."
+    </p>
+  </hgroup>
+  <dl class="facts card">
+    <div><dt>"On the list as"</dt><dd>"{record.name}, {record.position.label}"</dd></div>
+    <RecordFacts record={record}/>
+  </dl>
+  <div class="stack"><OwnTrips own={own} is_for_desk={false}/></div>
+}
+
+pub view OwnTrips(own: OwnCalls, is_for_desk: Bool) {
+  if own.trips.is_empty() { <p class="empty">"No calls in the last {own.days} days."</p> }
+  <ul class="strips">
+    for trip in own.trips {
+      <Strip
+        plan={trip.plan}
+        href={if is_for_desk { "/trips/{trip.id}" } else { none }}
+        tone={tone_of(trip)}
+      >
+        <p>
+          {headline(trip, if is_for_desk { own.record.name } else { "you" })}
+        </p>
+        if trip.standing is some(standing) {
+          <small class="reason">{wording.standing(standing)}</small>
+        }
+        if not is_for_desk {
+          for i, call in trip.calls key i {
+            <small class="logged">
+              "{call.by} logged on {utc.soon(call.at)}: {wording.outcome(call.outcome)}"
+            </small>
+          }
+          if trip.may_complain { <QuestionButton trip={trip} crew_id={own.crew_id}/> }
+          for concern in trip.concerns {
+            <ConcernCard concern={concern} may_rule={false}>"Review"</ConcernCard>
+          }
+        }
+      </Strip>
+    }
+  </ul>
+}
+
+fn headline(trip: OwnTrip, their_name: Str) -> Text {
+  match trip.status {
+    :open => "Still open"
+    :covered => "Awarded to {if trip.is_theirs { their_name } else { trip.awarded_to else never }}"
+    :uncovered | :canceled => trip.status.label
+  }
+}
+
+fn tone_of(trip: OwnTrip) -> Literal {
+  if trip.is_theirs { "to-award" } else if trip.status is :open { "to-wait" } else { "quiet" }
+}
+
+view QuestionButton(trip: OwnTrip, crew_id: Text) {
+  var is_open = false
+
+  <button class="small" aria-label="Question {trip.plan.number}" on.click={@is_open = true}>
+    <Icon name={icons.flag}/>
+    "Question this award"
+  </button>
+  if @is_open {
+    <dialog.Dialog aria-label="Question this award" on.close={@is_open = false}>
+      <form on.submit={await Server.concerns.complain(trip.id, crew_id, form)}>
+        <h2>"Were you passed over for {trip.plan.number}?"</h2>
+        <p class="muted">"A supervisor will look into it, and their ruling will appear here."</p>
+        <label>"What happened?" <textarea name="reason" required autofocus></textarea></label>
+        <footer>
+          <button type="button" on.click={@is_open = false}>"Close"</button>
+          <button class="primary">"Send for review"</button>
+        </footer>
+      </form>
+    </dialog.Dialog>
+  }
+}

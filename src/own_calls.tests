@@ -1,0 +1,82 @@
+import test_tabs { css }
+import server/scenarios { TestClient, anonymous, becomes_true, checkpoint }
+import ./account { mailed_code, signed_in }
+import ./awards { give }
+import ./calling { Desk, log_call, open_desk }
+import ./concerns { concerns_on, decide, desk_after_award }
+import ./main { play }
+import ./people { invited }
+import ./reset
+import ./trips { tuesday_trip }
+import ./call_sheet
+
+with scenarios
+
+// Returns a crew member who has been invited to sign in, and has.
+pub fn crew_account(supervisor: TestClient, crew_id: Str, name: Str) -> TestClient {
+  since = checkpoint()
+  supervisor.send(Server.people.invite_crew(crew_id, "{name}@example.com"))
+  anonymous().send(Server.reset.set_password(mailed_code(name, since), "a-password"))
+  signed_in(name)
+}
+
+test "a crew member is invited, sees why they didn't get a trip, and questions it" with test_tabs {
+  play(() => {
+    Desk { supervisor, sam, ann, trip, .. } = desk_after_award()
+    (office, since) = (supervisor.open_tab("/crew/{ann}"), checkpoint())
+    expect office.texts(css(".state p, .reason")) == ["Awarded to Bo", "Declined at 09:00Z"]
+    office.click("Invite to sign in")
+    office.type("Their email", "ann@example.com")
+    office.click("Send the invitation")
+    anonymous().send(Server.reset.set_password(mailed_code("ann", since), "a-password"))
+
+    tab = signed_in("ann").open_tab("/")
+    expect tab.texts(css("nav a")) == ["Your calls"]
+    expect tab.texts(css(".facts dd")) == ["Ann, Captain", "1 Jun 2001", "Volunteering", "A320"]
+    expect tab.texts(css(".state p, .state small"))
+      == ["Awarded to Bo", "Declined at 09:00Z", "sam logged on Mon 1 Mar 09:00Z: Declined"]
+    tab.click("Question 101")
+    tab.type("What happened?", "Nobody rang me")
+    tab.click("Send for review")
+    expect tab.is_visible("Waiting for a supervisor") and not tab.is_visible("Question 101")
+    decide(supervisor, concerns_on(sam, trip)[0], :passed_over)
+    expect becomes_true(5s, () => tab.is_visible("Passed over"))
+  })
+}
+
+test "a crew member sees the trips that they hold or are being rung for, and no others"
+    with test_tabs {
+  play(() => {
+    Desk { supervisor, sam, ann, bo, .. } = desk_after_award()
+    give(sam, sam.send(Server.trips.open(tuesday_trip("202", 15, 17))), ann)
+    open = sam.send(Server.trips.open(tuesday_trip("303", 16, 20)))
+    log_call(sam, open, bo, :message)
+    tab = crew_account(supervisor, bo, "bo").open_tab("/")
+    expect tab.texts(css(".trip-number")) == ["303", "101"]
+    expect tab.texts(css(".state p")) == ["Still open", "Awarded to you"]
+    expect tab.texts(css(".reason"))[0] == "Message left, and has until 09:15Z to reply"
+    expect not tab.is_visible("Question 101") and not tab.is_visible("Question 303")
+  })
+}
+
+test "a crew member can't read or act as anyone else, or work the desk" {
+  play(() => {
+    Desk { supervisor, ann, cy, trip, .. } = desk_after_award()
+    for outsider in [crew_account(supervisor, cy, "cy"), invited("stranger").0] {
+      expect outsider.send(Server.own_calls.get(ann)) fails e and e.kind is :forbidden
+      expect outsider.send(Server.concerns.complain(trip, ann, "Why?")) fails e
+        and e.kind is :forbidden
+      expect outsider.send(Server.concerns.complain(trip, cy, "Why?")) fails _
+      expect outsider.send(Server.call_sheet.get(trip)) fails e and e.kind is :forbidden
+      expect outsider.send(Server.awards.award(trip, cy)) fails e and e.kind is :forbidden
+    }
+  })
+}
+
+test "an address that already has an account can't be tied to a crew member" {
+  play(() => {
+    Desk { supervisor, ann, .. } = open_desk()
+    expect supervisor.send(Server.people.invite_crew(ann, "sam@example.com")) fails e
+      and e.message.contains("already has an account")
+  })
+}
