@@ -1,4 +1,4 @@
-import test_tabs { open_tab }
+import test_tabs { css, open_tab }
 import server/scenarios { TestClient, anonymous, checkpoint }
 import ./account { mailed_code, signed_in }
 import ./main { play }
@@ -23,6 +23,7 @@ test "a supervisor invites another, demotes them, and disables them" with scenar
   play(() => {
     (office, since) = (signed_in("admin").open_tab("/settings"), checkpoint())
     office.click("People")
+    office.click("Invite someone")
     office.type("Their name", "ann")
     office.type("Their email", "ann@example.com")
     office.type("Their role", "supervisor")
@@ -31,9 +32,11 @@ test "a supervisor invites another, demotes them, and disables them" with scenar
 
     ann = signed_in("ann")
     expect ann.send(Server.people.list()).size == 2
-    office.click("Make ann@example.com scheduler")
+    office.click("Change ann@example.com")
+    office.click("Make scheduler")
     expect ann.send(Server.people.list()) fails e and e.kind is :forbidden
-    office.click("Disable ann@example.com")
+    office.click("Change ann@example.com")
+    office.click("Disable")
     expect ann.send(Server.people.list()) fails e and e.kind is :signed_out
   })
 }
@@ -55,5 +58,20 @@ test "a supervisor can disable another, even the first, but not themselves" with
     ann.send(Server.people.set_disabled(id_of(ann, "admin"), true))
     expect first.send(Server.people.list()) fails e and e.kind is :signed_out
     expect ann.send(Server.people.set_disabled(ann_id, true)) fails e and e.kind is :forbidden
+  })
+}
+
+test "the first supervisor gives themselves a name, but can't change their own role"
+    with scenarios, test_tabs {
+  play(() => {
+    _ = invited("sam", :scheduler)
+    office = signed_in("admin").open_tab("/people")
+    office.click("Change admin@example.com")
+    expect not office.is_visible("Disable") and not office.is_visible("Make scheduler")
+    office.click("Rename…")
+    office.type("Their name", "Vera")
+    office.click("Save")
+    expect office.texts(css("tbody td, tbody th")).chunks(5).map(cells => cells[..4].join("|"))
+      == ["Vera|admin@example.com|Supervisor|Active", "sam|sam@example.com|Scheduler|Active"]
   })
 }
