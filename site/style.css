@@ -39,6 +39,7 @@ input.code { text-transform: uppercase }
 
 /* Records and forms */
 .field-pairs { display: grid; grid-template-columns: repeat(auto-fit, minmax(13rem, 1fr)); gap: 1rem }
+textarea.pasted { min-height: 14rem; max-height: 60dvh; white-space: pre; tab-size: 18 }
 .hint { display: block; margin-top: 0.35rem; color: var(--muted-foreground) }
 .qualification { display: flex; flex-wrap: wrap; align-items: center; gap: 0.25rem 0.75rem; min-height: 2.25rem }
 .qualification > label { flex: 1 }

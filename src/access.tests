@@ -13,6 +13,7 @@ import ./own_calls { crew_account }
 import ./people { invited }
 import ./trips { NewTrip, tuesday_trip }
 import ./concerns
+import ./crew_import
 
 // This fails if a user can see or change what's another's, or use what's only for staff. It finds
 // each export by itself, so keep it when you replace the example. If the app is meant to share
@@ -71,6 +72,7 @@ test "a crew member can't tell what's been noted or complained of by anyone else
 fn try_calls_with_strict_arguments(outsider: TestClient, crew_id: Str, trip: Str) {
   ann = volunteer("Ann", 300, "2001-06-01")
   expect outsider.send(Server.crew.update(crew_id, Edit.of(ann, ann))) fails _
+  expect outsider.send(Server.crew_import.add_rows("Ann\t300\tCaptain\t2001-06-01\t555\t")) fails _
   expect outsider.send(Server.trips.open(tuesday_trip("101", 6, 14))) fails _
   expect outsider.send(Server.concerns.complain(trip, crew_id, "Why?")) fails _
 }
@@ -126,6 +128,10 @@ fn skipped_crew_member(supervisor: TestClient, name: Str) -> TestClient {
   juniors = volunteer("junior-{name}", number + 1, "2010-06-01", position: position)
   junior = supervisor.send(Server.crew.add(juniors))
   revise(supervisor, senior, record => { record.hired.day = 2 })
+
+  _ = supervisor.send(
+    Server.crew_import.add_rows("new-{name}\t1{number}\tPurser\t2026-01-01\t555\t")
+  )
 
   seat = tuesday_trip(Code.of(name) else never, 6, 14)
   trips =

@@ -3,13 +3,14 @@
 // doubt.
 import ../share/crew_terms { Record }
 import ../share/trip_terms { Plan }
+import ./concern { Miss }
 import ./proper_order
 import ./state { State }
 import ./trip { Trip }
 
 // Returns those who would have come before the winner on some version of the crew list since the
 // trip was opened.
-pub fn displaced_while_open(db: State, trip: Trip) -> List<Text> {
+pub fn displaced_while_open(db: State, trip_id: Text, trip: Trip) -> List<Miss> {
   award = trip.award else return []
   winner = db.crew.get(award.winner.id) else panic("crew are never deleted")
   winners_records = winner.records_since(trip.opened.at)
@@ -19,11 +20,9 @@ pub fn displaced_while_open(db: State, trip: Trip) -> List<Text> {
       winners_records.any(winners => was_owed(trip, id, record, winners, bookings))
     })
 
-    if is_displaced { some(id) } else { none }
+    if is_displaced { some(Miss { trip_id, crew_id: id }) } else { none }
   })
 }
-
-pub data Miss { trip_id: Text, crew_id: Text }
 
 // Goes over the awards since a moment again, knowing all that's now known about one crew member.
 // They may have been passed over, or have been awarded a trip ahead of someone who was senior.

@@ -19,11 +19,9 @@ export mutation award(edit db: State, edit tx: Tx, trip_id: Text, crew_id: Text)
   var trip = access.trip(db, tx.role, trip_id)
   calling.check_open(db, trip, tx.now)
   trip.award = award_to(db, trip, crew_id, Stamp(tx))
-  displaced = audit.displaced_while_open(db, trip)
+  displaced = audit.displaced_while_open(db, trip_id, trip)
   db.trips.put(trip_id, trip)
-  for id in displaced {
-    concerns.raise(edit db, edit tx, trip_id, id, :changed_while_open)
-  }
+  concerns.raise(edit db, edit tx, displaced, :changed_while_open)
 }
 
 fn award_to(db: State, trip: Trip, crew_id: Text, stamp: Stamp) -> Award {

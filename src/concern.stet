@@ -6,5 +6,8 @@ import ./stamp { Stamp }
 // The trip's id, the crew member's, and the concern's own.
 pub type ConcernKey = (Text, Text, Text)
 
+// Someone who may have been passed over for a trip.
+pub data Miss { trip_id: Text, crew_id: Text }
+
 pub data Concern { cause: Cause, stamp: Stamp }
 pub data Ruling { finding: Finding, reason: Reason, stamp: Stamp }

@@ -6,7 +6,7 @@ import ../share/concern_terms { Cause, Finding, Verdict }
 import ../share/trip_terms { Reason }
 import ./access
 import ./account
-import ./concern { Concern, ConcernKey, Ruling }
+import ./concern { Concern, ConcernKey, Miss, Ruling }
 import ./stamp { Stamp }
 import ./state { State }
 import ./trip { Trip }
@@ -62,9 +62,16 @@ pub fn verdict_of(raised: [Shown]) -> Verdict {
   concern_terms.verdict(raised.map(concern => concern.ruling?.finding))
 }
 
-pub fn raise(edit db: State, edit tx: Tx, trip_id: Str, crew_id: Str, cause: Cause) {
-  concern = Concern { cause, stamp: Stamp(tx) }
-  db.concerns.insert((trip_id, crew_id, tx.new_id()), Private(crew_id, concern))
+pub fn raise(edit db: State, edit tx: Tx, misses: [Miss], cause: Cause) {
+  for miss in misses {
+    invariant every key: ConcernKey {
+      (old db).concerns.row(key) is none
+        or identical(db.concerns.row(key), (old db).concerns.row(key))
+    }
+
+    concern = Private(miss.crew_id, Concern { cause, stamp: Stamp(tx) })
+    db.concerns.insert((miss.trip_id, miss.crew_id, tx.new_id()), concern)
+  }
 }
 
 export mutation complain(
@@ -78,7 +85,7 @@ export mutation complain(
   trip = access.trip_to_question(db, user, trip_id, crew_id)
   raised = of_person(db, user, trip_id, crew_id)
   if complaint_refusal(db, trip, crew_id, raised) is some(why) { fail calls.invalid(why) }
-  raise(edit db, edit tx, trip_id, crew_id, :complaint(reason))
+  raise(edit db, edit tx, [Miss { trip_id, crew_id }], :complaint(reason))
 }
 
 // `raised` has the concerns that there already are about this person and trip.

@@ -88,14 +88,11 @@ fn save(edit db: State, edit tx: Tx, id: Text, revision: Revision) {
   var history = db.crew.get(id)?.history else []
   history.push(revision)
   db.crew.put(id, CrewMember { record: revision.record, history })
-  for miss in audit.misses_involving(db, id, since) {
-    if not known.has(miss) {
-      concerns.raise(edit db, edit tx, miss.trip_id, miss.crew_id, :corrected)
-    }
-  }
+  found = audit.misses_involving(db, id, since).filter(miss => not known.has(miss))
+  concerns.raise(edit db, edit tx, found, :corrected)
 }
 
-fn check_record(db: State, id: Str, record: Record, now: Moment) {
+pub fn check_record(db: State, id: Str, record: Record, now: Moment) {
   if db.crew.find(it => it.number, record.number) is some((other_id, other)) and other_id != id {
     fail calls.invalid("{other.record.name} already has employee number {record.number}.")
   }

@@ -10,6 +10,7 @@ import ./calling
 import ./concerns
 import ./crew
 import ./crew_history
+import ./crew_import
 import ./fleet
 import ./home
 import ./own_calls
@@ -36,6 +37,7 @@ pub fn add(edit router: backend.Router) {
   concerns.add_routes(edit router)
   crew.add_routes(edit router)
   crew_history.add_routes(edit router)
+  crew_import.add_routes(edit router)
   fleet.add_routes(edit router)
   home.add_routes(edit router)
   own_calls.add_routes(edit router)

@@ -5,6 +5,7 @@ import site
 import ./layout { Door, Layout }
 import ./account_screen
 import ./crew_forms
+import ./crew_import_screen
 import ./crew_list_screen
 import ./crew_member_screen
 import ./fairness_screen

@@ -101,6 +101,7 @@ pub view RecordComplaintDialog(trip_id: Text, on.close) {
   <dialog.Dialog aria-label="Record a complaint" on.close={on.close()}>
     <form
       on.submit={
+        // allow(unchecked-edit): This only adds a concern, and its options replace nothing.
         await Server.concerns.complain(trip_id, form)
         on.close()
       }

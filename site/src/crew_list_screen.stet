@@ -70,9 +70,12 @@ view CrewListScreen() at "/crew" in Shell {
       </p>
     </hgroup>
     if @me.supervises {
-      <a class="button primary" href="/crew/new">
-        <Icon name={icons.user_plus}/>"Add a crew member"
-      </a>
+      <div class="row">
+        <a class="button" href="/crew/import"><Icon name={icons.clipboard_paste}/>"Paste a list"</a>
+        <a class="button primary" href="/crew/new">
+          <Icon name={icons.user_plus}/>"Add a crew member"
+        </a>
+      </div>
     }
   </header>
   <DataTable table={@table} label="Crew" empty="Nobody is on the crew list yet.">

@@ -19,6 +19,7 @@ view NewTripScreen(like: Text? = none) at "/trips/new" in Shell {
     class="card form-card"
     key={like else ""}
     on.submit={
+      // allow(unchecked-edit): An earlier trip only suggests the details of a new one.
       id = await Server.trips.open(form)
       form.reset()
       router.push("/trips/{id}")
