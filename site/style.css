@@ -12,7 +12,12 @@
 fieldset[name=code] { display: contents }
 
 /* The frame */
-.shell > header.dark { color: var(--foreground); background: #0b1c3a }
+.shell > header.dark { --background: #0b1c3a; --muted-foreground: #b4c2dc; color: var(--foreground); background: #0b1c3a }
+.shell > header nav a[aria-current] { color: white }
+.shell > header nav a[aria-current] svg { color: #fbbf24 }
+.brand { white-space: nowrap }
+@media (min-width: 48rem) { .shell > header nav a:is([aria-current], :hover) { background: #ffffff1f } }
+@media (min-width: 48rem) and (max-width: 62rem) { .shell > header :is(nav svg, .wide-only) { display: none } }
 .brand svg { color: #0b1c3a; background: #fbbf24 }
 main.flow > :is(.stack, .with-sidebar, .columns) { margin-top: 1.75rem }
 nav a { position: relative }
@@ -22,7 +27,8 @@ nav a { position: relative }
 .month-picker strong { min-width: 8.5rem; text-align: center }
 .columns.top { align-items: start }
 .form-card { max-width: 36rem }
-.inline-form { align-items: end }
+.inline-form > button { align-self: end }
+.next-step + .stats { margin-top: 1.75rem }
 input.code { text-transform: uppercase }
 
 /* The screens before signing in */
@@ -40,6 +46,7 @@ input.code { text-transform: uppercase }
 /* Records and forms */
 .field-pairs { display: grid; grid-template-columns: repeat(auto-fit, minmax(13rem, 1fr)); gap: 1rem }
 textarea.pasted { min-height: 14rem; max-height: 60dvh; white-space: pre; tab-size: 18 }
+.picker { display: grid; gap: 0.35rem }
 .hint { display: block; margin-top: 0.35rem; color: var(--muted-foreground) }
 .qualification { display: flex; flex-wrap: wrap; align-items: center; gap: 0.25rem 0.75rem; min-height: 2.25rem }
 .qualification > label { flex: 1 }
@@ -69,22 +76,23 @@ textarea.pasted { min-height: 14rem; max-height: 60dvh; white-space: pre; tab-si
 .to-award { --tone: light-dark(#15703c, #62d08f) }
 .trouble { --tone: light-dark(#b4231b, #f79089) }
 
-.stats > :is(.to-ring, .to-wait, .to-award, .trouble) { border-top: 3px solid var(--tone) }
+.stats > :is(.quiet, .to-ring, .to-wait, .to-award, .trouble) { border-top: 3px solid var(--tone) }
 
 /* Flight strips */
 .strips { display: grid; gap: 0.5rem; list-style: none; margin: 0; padding: 0 }
 .strip {
-  position: relative; display: grid; grid-template-columns: 6rem 1fr 1fr; align-items: center;
+  position: relative; display: grid; grid-template-columns: 6rem 1fr 1fr; align-items: start;
   gap: 0.4rem 1rem; margin: 0; padding: 0.75rem 1rem; overflow-wrap: anywhere;
   background: var(--card); border: 1px solid var(--border); border-left: 4px solid var(--tone);
   border-radius: var(--radius);
 }
 .strip:has(a.trip-number):hover { background: color-mix(in srgb, var(--tone) 6%, var(--card)) }
+.strip .state { align-self: center }
 .strip p { margin: 0 }
 .strip small { display: block; color: var(--muted-foreground) }
 .strip .when strong { font-size: 1.15rem; font-variant-numeric: tabular-nums }
 .strip .state > p:first-child { display: flex; align-items: center; gap: 0.5rem; font-weight: 600; color: var(--tone) }
-.strip.quiet .state > p:first-child { color: inherit; font-weight: 500 }
+.strip.quiet .state > p:first-child { color: inherit }
 .strip .state svg { flex: none; width: 1rem; height: 1rem }
 .strip .state > p:has(svg) + small { padding-left: 1.5rem }
 .strip .state > :is(button, .concern) { margin-top: 0.5rem }
@@ -112,6 +120,7 @@ h1 .route { font-weight: 400; color: var(--muted-foreground) }
 .next-step button { min-height: 2.5rem; padding-inline: 1rem; font-weight: 600 }
 .next-step button:not(.primary) { background: var(--card); border: 1px solid var(--input) }
 .next-step button:not(.primary):hover { border-color: var(--tone); color: var(--tone) }
+.next-step .badge { font-weight: 600; color: var(--card); background: var(--tone) }
 .eyebrow {
   display: flex; align-items: center; gap: 0.4rem; color: var(--tone);
   font-size: 0.75rem; font-weight: 700; letter-spacing: 0.06em; text-transform: uppercase;
@@ -153,5 +162,5 @@ h1 .route { font-weight: 400; color: var(--muted-foreground) }
 }
 .concern p { margin: 0 }
 .concern small { color: var(--muted-foreground) }
-.concern .finding { font-weight: 600; color: var(--tone) }
+.finding { font-weight: 600; color: var(--tone) }
 .concern .ruling { padding-top: 0.6rem; border-top: 1px solid var(--border) }

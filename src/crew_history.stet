@@ -32,19 +32,22 @@ export query list(user: User, db: State, id: Text) -> List<Entry> {
 }
 
 fn differences(was: Record, now: Record) -> List<Text> {
-  compared: List<(Text, Text, Text)> = [
+  var compared: List<(Text, Text, Text)> = [
     ("Name", was.name, now.name),
     ("Employee number", "{was.number}", "{now.number}"),
     ("Position", was.position.label, now.position.label),
     ("Hire date", utc.date(was.hired), utc.date(now.hired)),
     ("Status", was.availability.label, now.availability.label),
-    ("Qualifications", qualifications(was), qualifications(now)),
   ]
+
+  for aircraft in Set.of((was.qualifications + now.qualifications).map(held => held.aircraft)) {
+    compared.push((aircraft, qualification(was, aircraft), qualification(now, aircraft)))
+  }
 
   compared.filter(((_, from, to)) => from != to).map(((what, from, to)) => "{what}: {from} → {to}")
 }
 
-fn qualifications(record: Record) -> Text {
-  if record.qualifications.is_empty() { return "none" }
-  record.qualifications.map(held => held.label()).join(", ")
+fn qualification(record: Record, aircraft: Str) -> Text {
+  held = record.qualification(aircraft) else return "not qualified"
+  held.valid_through.map(day => "qualified through {utc.date(day)}") else "qualified"
 }

@@ -53,7 +53,8 @@ test "each edit is listed with what changed" {
     expect tab.texts(css(".facts dd")) == ["1 Jun 2010", "On leave", "E190", "555 0777"]
     expect tab.texts(css(".log p")) == [
       "Status: Volunteering → On leave",
-      "Qualifications: A320 → E190",
+      "A320: qualified → not qualified",
+      "E190: not qualified → qualified",
       "Phone number changed",
       "Added to the crew list",
     ]

@@ -23,9 +23,7 @@ pub view ConcernCard(concern: Shown, may_rule: Bool, children: view()) {
   <div class="concern {tone_of(concern.ruling?.finding)}">
     <div class="row">
       <strong>children()</strong>
-      <span class="finding end">
-        {concern.ruling?.finding.label else "Waiting for a supervisor"}
-      </span>
+      <span class="end"><FindingText concern={concern}/></span>
     </div>
     <div>
       <p>{explanation(concern.cause)}</p>
@@ -40,6 +38,12 @@ pub view ConcernCard(concern: Shown, may_rule: Bool, children: view()) {
       <RuleButton concern={concern}/>
     }
   </div>
+}
+
+pub view FindingText(concern: Shown) {
+  finding = concern.ruling?.finding
+
+  <span class="finding {tone_of(finding)}">{finding?.label else "Waiting for a supervisor"}</span>
 }
 
 table tone_of(finding: Finding?) -> Literal {
@@ -107,14 +111,17 @@ pub view RecordComplaintDialog(trip_id: Text, on.close) {
       }
     >
       <h2>"Record a complaint"</h2>
-      <label for="complainant">"Who thinks that they were passed over?"</label>
-      <combobox.SearchableSelect
-        id="complainant"
-        name="crew_id"
-        options={@options}
-        on.search={@typed = value}
-        required
-      />
+      <div class="picker">
+        <label for="complainant">"Who thinks that they were passed over?"</label>
+        <combobox.SearchableSelect
+          id="complainant"
+          name="crew_id"
+          placeholder="Type a name"
+          options={@options}
+          on.search={@typed = value}
+          required
+        />
+      </div>
       <label>"What they said" <textarea name="reason" required></textarea></label>
       <footer>
         <button type="button" on.click={on.close()}>"Close"</button>

@@ -24,8 +24,8 @@ view NewCrewMemberScreen() at "/crew/new" in Shell {
   >
     <CrewFields draft={edit @draft} fleet={@fleet}/>
     <footer>
-      <button class="primary">"Add to the list"</button>
       <button type="button" on.click={router.push("/crew")}>"Cancel"</button>
+      <button class="primary">"Add to the list"</button>
     </footer>
   </form>
 }
@@ -52,8 +52,8 @@ view EditCrewMemberScreen(id: Text) at "/crew/{id}/edit" in Shell {
   >
     <CrewFields draft={edit @draft} fleet={@fleet + @retired}/>
     <footer>
-      <button class="primary">"Save"</button>
       <button type="button" on.click={router.push("/crew/{id}")}>"Cancel"</button>
+      <button class="primary">"Save"</button>
     </footer>
   </form>
 }

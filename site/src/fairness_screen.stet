@@ -59,7 +59,7 @@ view Answer(verdicts: List<Verdict>, month: time.YearMonth) {
     </p>
   </div>
   <dl class="stats">
-    <div><dt>"Awards"</dt><dd>{verdicts.size}</dd></div>
+    <div class="quiet"><dt>"Awards"</dt><dd>{verdicts.size}</dd></div>
     <div class="to-award">
       <dt>"In proper order"</dt><dd>{verdicts.count(verdict => verdict is :in_order)}</dd>
     </div>

@@ -93,7 +93,7 @@ pub view Door(children: view()) {
       <Icon name={icons.phone_outgoing}/>
       <strong>{app_name}</strong>
       <p>
-        "Uncovered trips, offered by seniority, with a record that shows nobody was passed over."
+        "Uncovered trips, offered by seniority, with a record that shows whether anyone was passed over."
       </p>
     </aside>
     <main class="stack">children()</main>

@@ -93,8 +93,8 @@ view NewTripScreen(like: Text? = none) at "/trips/new" in Shell {
       <textarea name="note" value={@earlier?.note else ""}></textarea>
     </label>
     <footer>
-      <button class="primary">"Open the trip"</button>
       <button type="button" on.click={router.push("/")}>"Cancel"</button>
+      <button class="primary">"Open the trip"</button>
     </footer>
   </form>
 }

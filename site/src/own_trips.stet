@@ -5,7 +5,7 @@ import ../../share/utc
 import ../../share/wording
 import ../../src/concerns
 import ../../src/own_calls { OwnCalls, OwnTrip }
-import ./concern_parts { ConcernCard }
+import ./concern_parts { ConcernCard, FindingText }
 import ./record_facts { RecordFacts }
 import ./trip_parts { Strip }
 
@@ -41,7 +41,11 @@ pub view OwnTrips(own: OwnCalls, is_for_desk: Bool) {
         if trip.standing is some(standing) {
           <small class="reason">{wording.standing(standing)}</small>
         }
-        if not is_for_desk {
+        if is_for_desk {
+          for concern in trip.concerns {
+            <small>"Review: " <FindingText concern={concern}/></small>
+          }
+        } else {
           for i, call in trip.calls key i {
             <small class="logged">
               "{call.by} logged on {utc.soon(call.at)}: {wording.outcome(call.outcome)}"
