@@ -33,6 +33,7 @@ pub data Person {
   role: Role,
   is_invited: Bool,
   is_disabled: Bool,
+  is_on_crew_list: Bool,
   may_change: Bool,
 }
 
@@ -44,6 +45,7 @@ export query list(staff: Staff) -> List<Person> {
     role: roles.with_rank(member.role),
     is_invited: member.invited,
     is_disabled: member.disabled,
+    is_on_crew_list: database.state().crew_accounts.has(member.id),
     may_change: member.id != staff.id,
   })
 }
@@ -101,7 +103,11 @@ export mutation rename(_: Staff, edit db: State, id: Text, change: Edit<UserName
   name
 }
 
-export mutation set_role(staff: Staff, edit _db: State, edit tx: Tx, id: Text, role: Role) {
+export mutation set_role(staff: Staff, edit db: State, edit tx: Tx, id: Text, role: Role) {
+  if role is :crew and not db.crew_accounts.has(id) {
+    fail calls.invalid("That account isn't for anyone on the crew list, so disable it instead.")
+  }
+
   members.set_role(edit tx, id, role.rank(), members.as_staff(staff), database)
 }
 

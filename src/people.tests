@@ -75,3 +75,11 @@ test "the first supervisor gives themselves a name, but can't change their own r
       == ["Vera|admin@example.com|Supervisor|Active", "sam|sam@example.com|Scheduler|Active"]
   })
 }
+
+test "a scheduler who isn't on the crew list can't be made a crew member" with scenarios {
+  play(() => {
+    (_, id) = invited("sam", :scheduler)
+    expect signed_in("admin").send(Server.people.set_role(id, :crew)) fails e
+      and e.message.contains("isn't for anyone on the crew list")
+  })
+}

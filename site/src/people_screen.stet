@@ -77,7 +77,7 @@ view Actions(person: Person) {
     view label() { <Icon name={icons.ellipsis}/> }
     <menus.MenuItem on.click={@is_renaming = true}>"Rename…"</menus.MenuItem>
     if person.may_change {
-      for role in Role.all.filter(it => it != person.role) key role {
+      for role in other_roles(person) key role {
         <menus.MenuItem on.click={await Server.people.set_role(person.id, role)}>
           "Make {title_of(role).lower_ascii()}"
         </menus.MenuItem>
@@ -97,6 +97,10 @@ view Actions(person: Person) {
   if @is_renaming {
     <RenameDialog person={person} on.close={@is_renaming = false}/>
   }
+}
+
+fn other_roles(person: Person) -> List<Role> {
+  Role.all.filter(role => role != person.role and (role is not :crew or person.is_on_crew_list))
 }
 
 view RenameDialog(person: Person, on.close) {
