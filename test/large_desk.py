@@ -1,0 +1,83 @@
+#!/usr/bin/env python3
+"""Runs the built server with a large airline's crew list, and two schedulers working at once."""
+import datetime, http.client, json, os, subprocess, tempfile, time
+from concurrent.futures import ThreadPoolExecutor
+
+CREW, TRIPS = 2000, 40
+PORT = int(os.environ["PORT"])
+headers = {"Content-Type": "application/json"}
+slowest = {}
+
+
+def post(name, **arguments):
+    began = time.monotonic()
+    connection = http.client.HTTPConnection("127.0.0.1", PORT, timeout=60)
+    connection.request("POST", f"/_calls/{name}", json.dumps(arguments), headers)
+    reply = connection.getresponse()
+    body = json.loads(reply.read() or "null")
+    connection.close()
+    slowest[name] = max(slowest.get(name, 0), time.monotonic() - began)
+    if cookie := reply.getheader("Set-Cookie"):
+        headers["Cookie"] = cookie.split(";")[0]
+    return reply.status, body
+
+
+def call(name, /, **arguments):
+    status, body = post(name, **arguments)
+    assert status in (200, 204), (name, status, body)
+    return body
+
+
+def sign_in():
+    for _ in range(300):
+        try:
+            return call("account/sign_in", email="admin@example.com", password="a-long-password")
+        except ConnectionRefusedError:
+            time.sleep(0.1)
+    raise SystemExit("the server didn't start")
+
+
+def open_trip(number):
+    day = str(datetime.date.today() + datetime.timedelta(days=3))
+    return call("trips/open", form=dict(
+        number=str(number), route="LHR-LIS", aircraft="A320", position="captain",
+        start_day=day, start_time="06:00", end_day=day, end_time="14:00"))
+
+
+def cover(trip):
+    """Has the first free captain accept, and awards the trip from two desks at once."""
+    rows = call("call_sheet/get", id=trip)["calling"]["rows"]
+    first = next(row for row in rows if row["choices"])
+    call("calling/log", seen=first["turn"], entry="accepted")
+    with ThreadPoolExecutor(2) as desks:
+        replies = desks.map(lambda _: post("awards/award", trip_id=trip, crew_id=first["id"]), "ab")
+        assert sorted(status for status, _ in replies) == [200, 400]
+    return first["line"]["name"]
+
+
+def work_the_desk():
+    sign_in()
+    call("fleet/add", aircraft="A320")
+    rows = [f"Captain {n}\t{n}\tCaptain\t2001-06-01\t555 0100\tA320" for n in range(CREW, 0, -1)]
+    assert call("crew_import/add_rows", rows="\n".join(rows)) == CREW
+    assert len(call("crew/list")) == CREW
+    trips = [open_trip(number) for number in range(TRIPS)]
+    call("home/get")
+
+    # The trips all overlap, so each has to go to the next captain down.
+    assert [cover(trip) for trip in trips] == [f"Captain {n + 1}" for n in range(TRIPS)]
+
+
+with tempfile.TemporaryDirectory() as folder:
+    settings = dict(DATA=f"{folder}/data", ADMIN_EMAIL="admin@example.com",
+                    ADMIN_PASSWORD="a-long-password")
+    server = subprocess.Popen([os.environ["PROGRAM"]], env=os.environ | settings,
+                              stdout=subprocess.DEVNULL, stderr=subprocess.DEVNULL)
+    try:
+        work_the_desk()
+    finally:
+        server.terminate()
+        server.wait()
+
+for name, seconds in slowest.items():
+    print(f"{name}: {seconds * 1000:.0f} ms at most")
