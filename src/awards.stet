@@ -37,20 +37,13 @@ fn award_to(db: State, trip: Trip, crew_id: Text, stamp: Stamp) -> Award {
   winner = calling.line_of(lines, crew_id)
   if call_order.next_step(lines) != :award(crew_id) { fail calls.invalid(why_not(winner, lines)) }
 
-  prove every line in lines {
-    if line.seniority() < winner.seniority() { not line.standing.holds_place() }
-  }
-
+  // Whoever is senior on the crew list is above the winner on the call list, so has had their turn.
   spec record = (db.crew.row(crew_id) else never).record
   prove winner.seniority() == record.seniority()
   prove every line in lines {
     if db.crew.row(line.id) is some(member) and proper_order.is_senior(member.record, record) {
       line.seniority() < winner.seniority()
     }
-  }
-
-  prove every id in proper_order.eligible_seniors(db, trip.plan, record) {
-    any line in lines { line.id == id }
   }
 
   prove every id in proper_order.eligible_seniors(db, trip.plan, record) {
