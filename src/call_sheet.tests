@@ -1,9 +1,11 @@
+import calls { Edit }
 import test_tabs { css }
 import server/scenarios { becomes_true, wait }
 import ./awards { give }
 import ./calling { Desk, log_call, open_desk, step_of }
 import ./crew { revise, volunteer }
 import ./main { play }
+import ./reply_time
 
 with scenarios, test_tabs
 
@@ -129,5 +131,34 @@ test "a trip whose crew member drops out is canceled, and opened again with a fr
     tab.click("Open the trip")
     expect tab.is_visible("101 LHR–LIS–LHR") and tab.is_visible("Ring Ann")
     expect tab.texts(css(".facts dd"))[..3] == ["Open", "Tue 2 Mar 06:00Z", "Tue 2 Mar 14:00Z"]
+  })
+}
+
+test "the list marks who is next, and shows what each place rests on" {
+  play(() => {
+    Desk { supervisor, sam, ann, trip, .. } = open_desk()
+    _ = supervisor.send(Server.reply_time.set(Edit.of(15, 25)))
+    log_call(sam, trip, ann, :declined)
+    tab = sam.open_tab("/trips/{trip}")
+    expect tab.texts(css(".marked a")) == ["Bo"]
+      and tab.is_visible("A message gives them 25 minutes.")
+    expect tab.texts(css(".person small"))
+      == ["Hired 1 Jun 2001 · No. 300", "Hired 1 Jun 2010 · No. 200", "Hired 1 Jun 2019 · No. 100"]
+  })
+}
+
+test "an award says who made it, and counts each reason for a skip" {
+  play(() => {
+    Desk { supervisor, sam, ann, bo, cy, trip } = open_desk()
+    zed = supervisor.send(Server.crew.add(volunteer("Zed", 900, "2026-01-01")))
+    for (id, entry) in [(ann, Entry.declined), (bo, Entry.message), (cy, Entry.declined)] {
+      log_call(sam, trip, id, entry)
+    }
+
+    wait(20m)
+    give(sam, trip, zed)
+    expect supervisor.open_tab("/trips/{trip}").is_visible(
+      "Awarded by sam on 1 Mar 2027 09:20Z. Of 3 more senior people, 2 declined and 1 ran out of time."
+    )
   })
 }

@@ -60,6 +60,8 @@ test "each edit is listed with what changed" {
     ]
     expect tab.texts(css(".log small"))[0] == "1 Mar 2027 09:00Z · Supervisor"
 
+    tab.click("Crew")
+    expect tab.has_text(css("hgroup"), "0 volunteers")
     expect not invited("sam", :scheduler).0.open_tab("/crew/{id}").is_visible("Edit")
   })
 }

@@ -1,5 +1,5 @@
 import test_tabs { css }
-import server/scenarios { TestClient, anonymous, becomes_true, checkpoint }
+import server/scenarios { TestClient, anonymous, becomes_true, checkpoint, wait }
 import ./account { mailed_code, signed_in }
 import ./awards { give }
 import ./calling { Desk, log_call, open_desk }
@@ -41,6 +41,8 @@ test "a crew member is invited, sees why they didn't get a trip, and questions i
     expect tab.is_visible("Waiting for a supervisor") and not tab.is_visible("Question 101")
     decide(supervisor, concerns_on(sam, trip)[0], :passed_over)
     expect becomes_true(5s, () => tab.is_visible("Passed over"))
+    office.reload()
+    expect office.is_visible("Review: Passed over")
   })
 }
 
@@ -78,5 +80,15 @@ test "an address that already has an account can't be tied to a crew member" {
     Desk { supervisor, ann, .. } = open_desk()
     expect supervisor.send(Server.people.invite_crew(ann, "sam@example.com")) fails e
       and e.message.contains("already has an account")
+  })
+}
+
+test "a trip stays among someone's calls for 60 days after it ends" {
+  play(() => {
+    Desk { ann, .. } = desk_after_award()
+    wait(24h * 61)
+    expect signed_in("sam").send(Server.own_calls.get(ann)).trips.size == 1
+    wait(6h)
+    expect signed_in("sam").send(Server.own_calls.get(ann)).trips.is_empty()
   })
 }
