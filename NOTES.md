@@ -9,6 +9,7 @@ The brief doesn't settle these. Each says what the app does until someone decide
 - **What if a phone just rings?** Only a message starts someone's reply time, so send a text and log that. There's no way to skip a person who can't be reached.
 - **What if a reply time runs past the trip's report time?** It isn't shortened. The desk is warned, and the trip may go uncovered.
 - **Is rest needed between trips?** The app only stops overlaps. A trip may begin at the minute that another ends, so include any rest in its times. The app doesn't know anyone's regular roster.
+- **May a supervisor rule on a concern that their own edit caused?** Yes, since a small desk may have only one. The edit and the ruling both carry their name.
 
 ## Rules that always hold
 Who may do what:
@@ -31,7 +32,7 @@ Calls:
 - A trip's details never change, and a trip is never deleted.
 
 The crew list and concerns:
-- Every change to a crew record is kept, with who made it and when. A crew member is never deleted.
+- Every change to a crew record is kept, with who made it and when, though an old phone number isn't. A crew member is never deleted.
 - No two crew members have the same employee number.
 - A concern is never deleted or reworded, and a ruling is final.
 
@@ -44,3 +45,10 @@ The crew list and concerns:
 - An award goes to review by itself in two cases: the crew list was changed while the trip was open, or a change is later backdated to before the award, and the award would otherwise have had to wait for someone. A change that isn't backdated never affects an earlier award.
 - A backdated change says that the whole record, as it's saved then, has been true since the start of that day.
 - Each person can question an award once. A ruling that someone was passed over is put on record, and doesn't move the trip.
+- The reply time starts as 15 minutes, and can be from a minute to a day.
+- A call that was logged by mistake is taken back with a note. It stays in the log, and the person has to be rung again.
+- A trip lasts at most 31 days, and can be canceled until it ends.
+- An award stands if its crew member later goes on leave or loses the qualification. The board warns the desk.
+- An aircraft type stays in the fleet while a current crew member is qualified on it, or a trip that isn't over needs it.
+- A pasted crew list adds everyone or nobody, and never changes someone who is already listed.
+- A crew member's calls are listed for 60 days after a trip ends. The desk can record a complaint about an older one.
