@@ -38,6 +38,7 @@ export mutation join(
   if not anyone_may_join { fail calls.forbidden("You need an invitation to join.") }
   account_mail.check_can_send()
   backend.sign_up_with_code(edit session, email, password, code, database, (draft, user) => {
+    if not anyone_may_join { panic("they were refused above") }
     draft.state.names.insert(user.id, name)
   })
 }

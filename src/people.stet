@@ -22,7 +22,10 @@ pub fn add_first_supervisor() {
     "ADMIN_PASSWORD",
     database,
     Role.supervisor.rank(),
-    (draft, supervisor) => { draft.state.names.insert(supervisor.id, "Supervisor") },
+    (draft, supervisor) => {
+      if not access.may(draft.tx.role, :supervise) { panic("this change is made with their role") }
+      draft.state.names.insert(supervisor.id, "Supervisor")
+    },
   )
 }
 

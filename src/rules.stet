@@ -6,8 +6,8 @@ import ./state { State }
 import ./trip
 
 // Says whether a change leaves alone all that only a supervisor may change.
-pub fn leaves_lists_alone(before: State, after: State, user_id: Str) -> Bool {
-  after.names.all_changes(before.names, (account_id, _, _) => account_id == user_id)
+pub fn leaves_lists_alone(before: State, after: State) -> Bool {
+  after.names.all_changes(before.names, (_, _, _) => false)
     and after.fleet.all_changes(before.fleet, (_, _, _) => false)
     and after.crew.all_changes(before.crew, (_, _, _) => false)
     and after.crew_accounts.all_changes(before.crew_accounts, (_, _, _) => false)

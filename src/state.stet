@@ -149,7 +149,7 @@ pub State is saved_state.Stored {
 
     supervisors_only = tx.keeps_rule(
       "only a supervisor keeps the lists",
-      access.may(tx.role, :supervise) or rules.leaves_lists_alone(before, after, tx.user_id),
+      access.may(tx.role, :supervise) or rules.leaves_lists_alone(before, after),
     )
     proved require supervisors_only
   }

@@ -26,6 +26,16 @@ test "only a supervisor names someone else" {
     == "only a supervisor keeps the lists"
 }
 
+test "only a supervisor can set, change or remove their own name" {
+  var named = State {}
+  named.names.put("sam", "Sam")
+  (role, rule) = (each(Role.crew, Role.scheduler), "only a supervisor keeps the lists")
+  expect broken_by(:supervisor, named, db => db.names.put("sam", "Vera")) is none
+  expect broken_by(role, named, db => db.names.put("sam", "Vera")) == rule
+  expect broken_by(role, named, db => db.names.remove("sam")) == rule
+  expect broken_by(role, State {}, db => db.names.put("sam", "Vera")) == rule
+}
+
 fn crew_row(name: Str, number: Int, hired: Str) -> CrewMember {
   record = volunteer(name, number, hired).record
   CrewMember { record, history: [Revision { record, stamp: stamp() }] }
