@@ -8,6 +8,7 @@ import ./audit
 import ./call_order
 import ./calling
 import ./concerns
+import ./evidence
 import ./proper_order
 import ./roster
 import ./stamp { Stamp }
@@ -33,6 +34,8 @@ fn award_to(db: State, trip: Trip, crew_id: Text, stamp: Stamp) -> Award {
       and proper_order.allows_award(db, trip, crew_id, stamp.at)
   }
 
+  claim if succeeds { evidence.is_true(db, trip, result) }
+
   lines = roster.call_list(db, trip, stamp.at)
   winner = calling.line_of(lines, crew_id)
   if call_order.next_step(lines) != :award(crew_id) { fail calls.invalid(why_not(winner, lines)) }
@@ -50,8 +53,31 @@ fn award_to(db: State, trip: Trip, crew_id: Text, stamp: Stamp) -> Award {
     proper_order.has_had_turn(trip.calls, id, stamp.at)
   }
 
-  skipped = lines.filter(line => line.seniority() < winner.seniority())
-  Award { winner, skipped, stamp }
+  skipped = lines_above(lines, winner)
+  prove every id: Text {
+    if db.crew.row(id) is some(member) {
+      (any line in skipped { line.id == id })
+        == (evidence.is_listed(member.record, trip.plan)
+          and proper_order.is_senior(member.record, record))
+    }
+  }
+
+  made = Award { winner, skipped, stamp }
+  prove evidence.has_true_lines(db, trip, made)
+  prove evidence.has_just_the_seniors(db, trip, made)
+  made
+}
+
+fn lines_above(lines: [Line], winner: Line) -> List<Line> {
+  proved require evidence.is_ranked(lines)
+  claim every line in result { lines.has(line) and line.seniority() < winner.seniority() }
+  claim every line in lines {
+    if line.seniority() < winner.seniority() { result.has(line) }
+  }
+
+  claim evidence.is_ranked(result)
+
+  lines.filter(line => line.seniority() < winner.seniority())
 }
 
 fn why_not(person: Line, lines: [Line]) -> Text {

@@ -4,6 +4,7 @@ import time
 import ../share/call_terms { Bar, Line, Standing, Step }
 import ../share/crew_terms { Record }
 import ../share/trip_terms { Plan }
+import ./evidence
 import ./proper_order
 import ./trip { Call }
 
@@ -34,6 +35,11 @@ pub fn standing(candidate: Candidate, plan: Plan, calls: [Call], now: Moment) ->
   claim result.holds_place()
     == (is_eligible and not proper_order.has_had_turn(calls, candidate.id, now))
   claim (result is :accepted(_)) == (is_eligible and proper_order.has_accepted(calls, candidate.id))
+  claim match result {
+    :barred(:booked(number)) => candidate.booked_on == number
+    :barred(reason) => evidence.is_on_record(reason, candidate.record, plan)
+    else => evidence.is_in_log(result, calls, candidate.id, now)
+  }
 
   if bar(candidate, plan) is some(reason) { return :barred(reason) }
   latest = calls.last_where(call => call.crew_id == candidate.id) else return :to_ring
@@ -53,13 +59,19 @@ pub fn line(candidate: Candidate, plan: Plan, calls: [Call], now: Moment) -> Lin
 
 // Lists those who work in the trip's position, with the most senior first.
 pub fn call_list(candidates: [Candidate], plan: Plan, calls: [Call], now: Moment) -> List<Line> {
-  claim every i in 1..result.size { result[i - 1].seniority() <= result[i].seniority() }
+  claim every j in 0..result.size {
+    every i in 0..j { result[i].seniority() <= result[j].seniority() }
+  }
+
+  claim if candidates.all_distinct(it => it.id) { result.all_distinct(it => it.id) }
   claim every listed in result {
-    any it in candidates { listed == line(it, plan, calls, now) }
+    any it in candidates {
+      evidence.is_listed(it.record, plan) and listed == line(it, plan, calls, now)
+    }
   }
 
   claim every it in candidates {
-    if proper_order.is_fit_for(it.record, plan) { result.has(line(it, plan, calls, now)) }
+    if evidence.is_listed(it.record, plan) { result.has(line(it, plan, calls, now)) }
   }
 
   candidates

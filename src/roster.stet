@@ -2,18 +2,25 @@
 import ../share/call_terms { Line }
 import ../share/trip_terms { Plan }
 import ./call_order { Candidate }
+import ./evidence
 import ./proper_order
 import ./state { State }
 import ./trip { Trip }
 
 pub fn call_list(db: State, trip: Trip, now: Moment) -> List<Line> {
-  // Each line tells the truth about its crew member, and nobody who could fly the trip is left out.
+  // Each line tells the truth about its crew member.
   claim every line in result { is_true_of(line, db, trip, now) }
-  claim every id: Text {
-    if db.crew.row(id) is some(member) and proper_order.is_fit_for(member.record, trip.plan) {
-      any line in result { line.id == id }
-    }
+  claim every line in result {
+    evidence.is_true_line(line, db, trip, db.trips_overlapping(trip.plan), now)
   }
+
+  // Everyone who works in the trip's position is there once, by seniority, and nobody else is.
+  claim every id: Text {
+    (db.crew.row(id) is some(member) and evidence.is_listed(member.record, trip.plan))
+      == any line in result { line.id == id }
+  }
+
+  claim evidence.is_ranked(result)
 
   call_order.call_list(candidates(db, trip.plan), trip.plan, trip.calls, now)
 }
@@ -40,6 +47,14 @@ fn candidates(db: State, plan: Plan) -> List<Candidate> {
   claim every id: Text {
     if db.crew.row(id) is not none {
       any it in result { it.id == id }
+    }
+  }
+
+  claim result.all_distinct(it => it.id)
+  claim every it in result {
+    if it.booked_on is some(number) {
+      db.trips_overlapping(plan)
+        .any(((_, other)) => other.is_held_by(it.id) and other.plan.number == number)
     }
   }
 

@@ -1,5 +1,6 @@
 // The tests behind `State.rules`. Each compares the state before a change with the state after it.
 import ./crew_member
+import ./evidence
 import ./proper_order
 import ./stamp { Stamp }
 import ./state { State }
@@ -62,6 +63,13 @@ pub fn awards_in_order(before: State, after: State, now: Moment) -> Bool {
   after.trips.all_changes(before.trips, (_, earlier, later) => {
     (some(was), some(award)) = (earlier, later?.award) else return true
     was.award is not none or proper_order.allows_award(before, was, award.winner.id, now)
+  })
+}
+
+pub fn saves_true_evidence(before: State, after: State) -> Bool {
+  after.trips.all_changes(before.trips, (_, earlier, later) => {
+    (some(was), some(award)) = (earlier, later?.award) else return true
+    was.award is not none or evidence.is_true(before, was, award)
   })
 }
 

@@ -115,6 +115,12 @@ pub State is saved_state.Stored {
       tx.keeps_rule("nobody holds two trips that overlap", rules.books_nobody_twice(before, after))
     proved require no_overlaps
 
+    true_evidence = tx.keeps_rule(
+      "an award lists every senior person, with the true reason",
+      rules.saves_true_evidence(before, after),
+    )
+    proved require true_evidence
+
     trip_history = tx.keeps_rule(
       "a trip's record is never rewritten",
       rules.keeps_trip_history(before, after, stamp),

@@ -1,10 +1,10 @@
 // These tests break each rule in `State.rules` on purpose. The mutations never do, so nothing else
 // would notice if a rule were weakened or removed.
-import ../share/call_terms { Line, Outcome }
+import ../share/call_terms { Line, Outcome, Standing }
 import ../share/concern_terms { Finding }
 import ../share/crew_terms { Record }
 import ../share/trip_terms { Plan }
-import ./crew { volunteer }
+import ./crew { day, volunteer }
 import ./crew_member { Revision }
 import ./trip { Award, Call, Cancellation }
 
@@ -156,19 +156,26 @@ test "the call log only grows, and only while the trip is open" {
   }) == rule
 }
 
-fn force_award(edit db: State, crew_id: Str, trip_id: Str = "a") {
+fn line_for(db: State, crew_id: Str, standing: Standing) -> Line {
   Record { name, number, hired, .. } = (db.crew.get(crew_id) else never).record
-  winner = Line { id: crew_id, name, number, hired, standing: :accepted(noon) }
-  expect db.trips.update(trip_id, trip => {
-    trip.award = Award { winner, skipped: [], stamp: stamp() }
-  })
+  Line { id: crew_id, name, number, hired, standing }
+}
+
+fn force_award(edit db: State, crew_id: Str, trip_id: Str = "a", skipped: [Line] = []) {
+  award = Award { winner: line_for(db, crew_id, :accepted(noon)), skipped, stamp: stamp() }
+  expect db.trips.update(trip_id, trip => { trip.award = award })
 }
 
 fn rule_against_awarding_bo(anns_call: Outcome, bos_call: Outcome = :accepted) -> Text? {
   var before = two_captains()
   force_call(edit before, "ann", anns_call)
   force_call(edit before, "bo", bos_call)
-  broken_by(:supervisor, before, db => force_award(edit db, "bo"))
+  ann = line_for(
+    before,
+    "ann",
+    if anns_call is :message(by) { :timed_out(noon, by) } else { :declined(noon) },
+  )
+  broken_by(:supervisor, before, db => force_award(edit db, "bo", skipped: [ann]))
 }
 
 test "nobody eligible and senior is passed over" {
@@ -179,6 +186,101 @@ test "nobody eligible and senior is passed over" {
   expect rule_against_awarding_bo(:accepted) == rule
   expect rule_against_awarding_bo(:reset) == rule
   expect rule_against_awarding_bo(:declined, bos_call: :declined) == rule
+}
+
+const true_evidence = "an award lists every senior person, with the true reason"
+
+fn rule_against_skipping(before: State, skipped: [Line]) -> Text? {
+  broken_by(:scheduler, before, db => force_award(edit db, "bo", skipped: skipped))
+}
+
+fn force_edit(edit db: State, crew_id: Str, make_edit: fn(edit Record)) {
+  expect db.crew.update(crew_id, member => make_edit(edit member.record))
+}
+
+test "an award's list has each senior person once, in order, and nobody else" {
+  var db = two_captains()
+  db.crew.put("al", crew_row("Al", 199, "2001-06-01"))
+  db.crew.put("cy", crew_row("Cy", 101, "2010-06-01"))
+  db.crew.put("gone", crew_row("Gus", 1, "1990-06-01"))
+  force_edit(edit db, "gone", record => { record.availability = :left })
+  for id in ["al", "ann", "cy"] { force_call(edit db, id, :declined) }
+  force_call(edit db, "bo", :accepted)
+  [al, ann, cy] = ["al", "ann", "cy"].map(id => line_for(db, id, :declined(noon))) else never
+  expect rule_against_skipping(db, [al, ann]) is none
+
+  wrong_lists: List<List<Line>> = [
+    [],
+    [al],
+    [ann, al],
+    [al, ann, ann],
+    [al, ann, cy],
+    [al, ann, Line { ..ann, id: "nobody" }],
+    [line_for(db, "gone", :barred(:unavailable(:left))), al, ann],
+    [al, Line { ..ann, name: "Amy" }],
+    [al, Line { ..ann, number: 201 }],
+    [al, Line { ..ann, hired: day("2001-06-02") }],
+  ]
+
+  for skipped in wrong_lists { expect rule_against_skipping(db, skipped) == true_evidence }
+}
+
+// Makes it true that Ann can be skipped for this reason, and for no other.
+fn give_ann_reason(edit db: State, reason: Standing) {
+  match reason {
+    :declined(_) => force_call(edit db, "ann", :declined)
+    :timed_out(_, until) => force_call(edit db, "ann", :message(until))
+    :barred(:unavailable(status)) => force_edit(edit db, "ann", it => { it.availability = status })
+    :barred(:not_qualified) => force_edit(edit db, "ann", it => it.qualifications.clear())
+    :barred(:qualification_ends(last_day)) =>
+      force_edit(edit db, "ann", it => { it.qualifications[0].valid_through = last_day })
+    :barred(:booked(number)) => {
+      db.trips.put("held", trip_row(number, 8, 12))
+      force_award(edit db, "ann", trip_id: "held")
+    }
+    else => panic("that's no reason to skip her")
+  }
+}
+
+test "an award's list gives the true reason for a skip, and no other" {
+  reasons: List<Standing> = [
+    :declined(noon),
+    :timed_out(noon, noon),
+    :timed_out(noon, noon - 1m),
+    :barred(:unavailable(:on_leave)),
+    :barred(:unavailable(:not_volunteering)),
+    :barred(:not_qualified),
+    :barred(:qualification_ends(day("2027-02-27"))),
+    :barred(:qualification_ends(day("2027-02-28"))),
+    :barred(:booked("202")),
+    :barred(:booked("303")),
+  ]
+  never_true: List<Standing> = [
+    :to_ring,
+    :waiting(noon),
+    :accepted(noon),
+    :declined(noon - 1m),
+    :timed_out(noon - 1m, noon),
+    :barred(:other_position),
+    :barred(:unavailable(:volunteering)),
+  ]
+
+  for truth in reasons {
+    var db = two_captains()
+    give_ann_reason(edit db, truth)
+    force_call(edit db, "bo", :accepted)
+    for given in reasons + never_true {
+      broken = rule_against_skipping(db, [line_for(db, "ann", given)])
+      if given == truth { expect broken is none } else { expect broken == true_evidence }
+    }
+  }
+}
+
+test "an award says truly when its winner accepted" {
+  var before = two_captains()
+  force_call(edit before, "ann", :accepted)
+  expect before.trips.update("a", trip => { trip.calls[0].stamp.at = noon - 1m })
+  expect broken_by(:scheduler, before, db => force_award(edit db, "ann")) == true_evidence
 }
 
 test "a trip is never awarded twice" {

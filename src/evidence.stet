@@ -1,0 +1,103 @@
+// The list that's saved with an award is the desk's evidence in a dispute. This says what makes it
+// true, and the store checks each award against that. Like proper_order.stet, keep it apart from
+// call_order.stet.
+import time
+import ../share/call_terms { Bar, Line, Standing }
+import ../share/crew_terms { Record }
+import ../share/trip_terms { Plan }
+import ./proper_order
+import ./state { State }
+import ./trip { Award, Call, Trip }
+
+// `db` and `trip` are as they were just before the award.
+pub fn is_true(db: State, trip: Trip, award: Award) -> Bool {
+  has_just_the_seniors(db, trip, award)
+    and has_each_once_in_order(award.skipped)
+    and has_true_lines(db, trip, award)
+}
+
+pub fn has_just_the_seniors(db: State, trip: Trip, award: Award) -> Bool {
+  winner = db.crew.get(award.winner.id) else return false
+  skipped = Set.of(award.skipped.map(line => copy line.id))
+  db.crew.all().to_list().all(((id, member)) => {
+    skipped.has(id)
+      == (is_listed(member.record, trip.plan)
+        and proper_order.is_senior(member.record, winner.record))
+  })
+}
+
+pub fn is_listed(record: Record, plan: Plan) -> Bool {
+  record.position == plan.position and record.availability is not :left
+}
+
+// Nobody is on the list twice, or below someone who is junior to them.
+pub spec fn is_ranked(lines: [Line]) -> Bool {
+  lines.all_distinct(line => line.id) and every j in 0..lines.size {
+    every i in 0..j { lines[i].seniority() <= lines[j].seniority() }
+  }
+}
+
+fn has_each_once_in_order(lines: [Line]) -> Bool {
+  claim if is_ranked(lines) { result }
+
+  Set.of(lines.map(line => copy line.id)).size == lines.size
+    and every i in 1..lines.size { lines[i - 1].seniority() <= lines[i].seniority() }
+}
+
+pub fn has_true_lines(db: State, trip: Trip, award: Award) -> Bool {
+  clashes = db.trips_overlapping(trip.plan)
+  is_true_line(award.winner, db, trip, clashes, award.stamp.at)
+    and award.skipped.all(line => is_true_line(line, db, trip, clashes, award.stamp.at))
+}
+
+// `clashes` has the trips that overlap this one.
+pub fn is_true_line(
+  line: Line,
+  db: State,
+  trip: Trip,
+  clashes: [(Text, Trip)],
+  now: Moment,
+) -> Bool {
+  member = db.crew.get(line.id) else return false
+  record = member.record
+  if line.name != record.name or line.number != record.number or line.hired != record.hired {
+    return false
+  }
+
+  match line.standing {
+    :barred(:booked(number)) =>
+      clashes.any(((_, other)) => other.is_held_by(line.id) and other.plan.number == number)
+    :barred(bar) => is_on_record(bar, record, trip.plan)
+    else => proper_order.is_fit_for(record, trip.plan)
+      and not clashes.any(((_, other)) => other.is_held_by(line.id))
+      and is_in_log(line.standing, trip.calls, line.id, now)
+  }
+}
+
+// Says whether someone's record bears out the reason that they weren't offered a trip.
+pub fn is_on_record(bar: Bar, record: Record, plan: Plan) -> Bool {
+  match bar {
+    :other_position => record.position != plan.position
+    :unavailable(status) => status == record.availability and status is not :volunteering
+    :not_qualified => record.qualifications.all(held => held.aircraft != plan.aircraft)
+    :qualification_ends(day) => day < time.date(plan.ends)
+      and record.qualifications.any(
+        held => held.aircraft == plan.aircraft and held.valid_through == day
+      )
+    :booked(_) => false
+  }
+}
+
+// Says whether someone's latest call bears out their standing, with its times.
+pub fn is_in_log(standing: Standing, calls: [Call], crew_id: Str, now: Moment) -> Bool {
+  latest = calls.last_where(call => call.crew_id == crew_id) else return standing is :to_ring
+  match standing {
+    :to_ring => latest.outcome is :reset
+    :waiting(until) => latest.outcome == :message(until) and now < until
+    :accepted(at) => latest.outcome is :accepted and at == latest.stamp.at
+    :declined(at) => latest.outcome is :declined and at == latest.stamp.at
+    :timed_out(at, until) =>
+      latest.outcome == :message(until) and at == latest.stamp.at and until <= now
+    :barred(_) => false
+  }
+}
