@@ -1,6 +1,6 @@
 // Who may do what. Queries and mutations ask these functions, and don't test the user themselves.
 import calls
-import server/backend { User }
+import server/backend { Tx, User }
 import server/private_rows { Private }
 import ../share/crew_terms { Phone, Record }
 import ./crew_member { CrewMember }
@@ -45,14 +45,14 @@ pub fn trip(db: State, rank: Int, id: Str) -> Trip {
 }
 
 // Lets in the desk, and the crew member themselves.
-fn permit_about(db: State, user: User, crew_id: Str) {
-  if not may(user.role, :work_the_desk) and db.crew_accounts.get(user.id) != crew_id {
+fn permit_about(db: State, account_id: Str, rank: Int, crew_id: Str) {
+  if not may(rank, :work_the_desk) and db.crew_accounts.get(account_id) != crew_id {
     fail calls.forbidden("That's another crew member's record.")
   }
 }
 
 pub fn own_record(db: State, user: User, crew_id: Str) -> Record {
-  permit_about(db, user, crew_id)
+  permit_about(db, user.id, user.role, crew_id)
   db.crew.get(crew_id)?.record else fail calls.not_found("There's no such crew member.")
 }
 
@@ -62,15 +62,16 @@ pub fn concern_row<T: Copy + Owned>(db: State, user: User, stored: Private<T>) -
     user.role >= Role.scheduler.rank() or db.crew_accounts.row(user.id) == stored.owner
   }
 
-  permit_about(db, user, stored.owner)
+  permit_about(db, user.id, user.role, stored.owner)
   stored.read(private_rows.read_as(stored.owner)) else panic("that's its owner")
 }
 
 // The desk can record anyone's complaint, but a crew member can only question a trip that they see.
-pub fn trip_to_question(db: State, user: User, trip_id: Str, crew_id: Str) -> Trip {
-  _ = own_record(db, user, crew_id)
+pub fn trip_to_question(db: State, tx: Tx, trip_id: Str, crew_id: Str) -> Trip {
+  permit_about(db, tx.user_id, tx.role, crew_id)
+  if not db.crew.has(crew_id) { fail calls.not_found("There's no such crew member.") }
   if db.trips.get(trip_id) is some(found)
-      and (may(user.role, :work_the_desk) or db.involves(trip_id, found, crew_id)) {
+      and (may(tx.role, :work_the_desk) or db.involves(trip_id, found, crew_id)) {
     return found
   }
 

@@ -11,6 +11,12 @@ import ./trip { Trip }
 // Returns those who would have come before the winner on some version of the crew list since the
 // trip was opened.
 pub fn displaced_while_open(db: State, trip_id: Text, trip: Trip) -> List<Miss> {
+  claim every miss in result {
+    miss.trip_id == trip_id
+      and db.crew.row(miss.crew_id) is not none
+      and trip.award?.winner.id != miss.crew_id
+  }
+
   award = trip.award else return []
   winner = db.crew.get(award.winner.id) else panic("crew are never deleted")
   winners_records = winner.records_since(trip.opened.at)
@@ -27,6 +33,12 @@ pub fn displaced_while_open(db: State, trip_id: Text, trip: Trip) -> List<Miss> 
 // Goes over the awards since a moment again, knowing all that's now known about one crew member.
 // They may have been passed over, or have been awarded a trip ahead of someone who was senior.
 pub fn misses_involving(db: State, crew_id: Text, since: Moment) -> List<Miss> {
+  claim every miss in result {
+    db.crew.row(miss.crew_id) is not none
+      and db.trips.row(miss.trip_id)?.award is some(award)
+      and award.winner.id != miss.crew_id
+  }
+
   trips = db.trips_ending_after(since)
   (crew, bookings) = (db.crew.all().to_map(), bookings_in(trips))
   var misses = List<Miss>()

@@ -63,15 +63,21 @@ pub fn verdict_of(raised: [Shown]) -> Verdict {
 }
 
 pub fn raise(edit db: State, edit tx: Tx, misses: [Miss], cause: Cause) {
+  raised = Concern { cause, stamp: Stamp(tx) }
   for miss in misses {
     invariant every key: ConcernKey {
-      (old db).concerns.row(key) is none
-        or identical(db.concerns.row(key), (old db).concerns.row(key))
+      identical(db.concerns.row(key), (old db).concerns.row(key))
+        or (old db).concerns.row(key) is none
+          and identical(db.concerns.row(key), some(Private(key.1, raised)))
+          and misses.has(Miss { trip_id: key.0, crew_id: key.1 })
     }
 
-    concern = Private(miss.crew_id, Concern { cause, stamp: Stamp(tx) })
-    db.concerns.insert((miss.trip_id, miss.crew_id, tx.new_id()), concern)
+    add(edit db, edit tx, miss, raised)
   }
+}
+
+fn add(edit db: State, edit tx: Tx, miss: Miss, raised: Concern) {
+  db.concerns.insert((miss.trip_id, miss.crew_id, tx.new_id()), Private(miss.crew_id, raised))
 }
 
 export mutation complain(
@@ -82,10 +88,11 @@ export mutation complain(
   crew_id: Text,
   reason: Reason,
 ) {
-  trip = access.trip_to_question(db, user, trip_id, crew_id)
+  trip = access.trip_to_question(db, tx, trip_id, crew_id)
   raised = of_person(db, user, trip_id, crew_id)
   if complaint_refusal(db, trip, crew_id, raised) is some(why) { fail calls.invalid(why) }
-  raise(edit db, edit tx, [Miss { trip_id, crew_id }], :complaint(reason))
+  complaint = Concern { cause: :complaint(reason), stamp: Stamp(tx) }
+  add(edit db, edit tx, Miss { trip_id, crew_id }, complaint)
 }
 
 // `raised` has the concerns that there already are about this person and trip.

@@ -1,3 +1,4 @@
+import tasks
 import test_tabs { css }
 import server/scenarios { TestClient }
 import ./awards { give }
@@ -71,5 +72,27 @@ test "a complaint is about an award that went to someone else, and is made once"
     sam.send(Server.concerns.complain(trip, bo, "Why?"))
     expect sam.send(Server.concerns.complain(trip, bo, "Why?")) fails e
       and e.message == "Bo has already questioned that award."
+  })
+}
+
+test "two desks record the same complaint at once, and then rule at once, and one of each stands" {
+  play(() => {
+    Desk { supervisor, sam, ann, trip, .. } = desk_after_award()
+    simulate(only: [], () => {
+      desks = [copy supervisor, copy sam]
+      complaints =
+        tasks.map_index(2, i => desks[i].post_call(Server.concerns.complain(trip, ann, "Why?")))
+      expect complaints.count(reply => reply.status() == 200) == 1
+      expect complaints.count(reply => reply.contains("already questioned")) == 1
+
+      [concern] = concerns_on(sam, trip) else panic("there should be just one")
+      rulings = tasks.map_index(2, i => {
+        supervisor.post_call(Server.concerns.rule(trip, ann, concern.id, Finding.all[i], "Checked"))
+      })
+
+      first = rulings.find_where(reply => reply.status() == 200) else panic("one should stand")
+      expect rulings[1 - first].contains("that's final")
+      expect concerns_on(sam, trip)[0].ruling?.finding == Finding.all[first]
+    })
   })
 }

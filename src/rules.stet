@@ -33,11 +33,6 @@ pub fn keeps_trip_history(before: State, after: State, stamp: Stamp) -> Bool {
   })
 }
 
-pub fn keeps_concerns(before: State, after: State) -> Bool {
-  after.concerns.all_old_rows(before.concerns, _ => false)
-    and after.rulings.all_old_rows(before.rulings, _ => false)
-}
-
 pub fn opens_no_twin(before: State, after: State) -> Bool {
   after.trips.all_changes(before.trips, (id, earlier, later) => {
     (none, some(opened)) = (earlier, later) else return true

@@ -8,6 +8,7 @@ import ../share/crew_terms { Phone }
 import ../share/trip_terms { Plan }
 import ./access
 import ./concern { Concern, ConcernKey, Ruling }
+import ./concern_rules
 import ./crew_member { CrewIndexes, CrewMember }
 import ./roles { Role }
 import ./rules
@@ -143,9 +144,35 @@ pub State is saved_state.Stored {
     )
     proved require crew_history
 
-    concerns_stay =
-      tx.keeps_rule("a concern or a ruling is never changed", rules.keeps_concerns(before, after))
+    concerns_stay = tx.keeps_rule(
+      "a concern or a ruling is never changed",
+      concern_rules.keeps_old_ones(before, after),
+    )
     proved require concerns_stay
+
+    concerns_fit = tx.keeps_rule(
+      "a concern is about an award that went to someone else",
+      concern_rules.are_about_lost_trips(before, after),
+    )
+    proved require concerns_fit
+
+    raised_by_right = tx.keeps_rule(
+      "a concern is raised by someone who may, in their own name",
+      concern_rules.are_raised_by_right(before, after, stamp, tx.role),
+    )
+    proved require raised_by_right
+
+    questioned_once = tx.keeps_rule(
+      "each person questions an award once",
+      concern_rules.repeats_no_complaint(before, after),
+    )
+    proved require questioned_once
+
+    rulings_fit = tx.keeps_rule(
+      "a ruling answers a concern, in its maker's name",
+      concern_rules.rulings_answer_concerns(before, after, stamp),
+    )
+    proved require rulings_fit
 
     desk_only = tx.keeps_rule(
       "only the desk changes a trip",

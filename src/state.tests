@@ -8,12 +8,12 @@ import ./crew { day, volunteer }
 import ./crew_member { Revision }
 import ./trip { Award, Call, Cancellation }
 
-const noon = Moment.from_seconds(1_803_902_400)  // on March 1, 2027
+pub const noon = Moment.from_seconds(1_803_902_400)  // on March 1, 2027
 
-fn stamp() -> Stamp { Stamp { by: "sam", at: noon } }
+pub fn stamp() -> Stamp { Stamp { by: "sam", at: noon } }
 
 // Returns the rule that Sam would break by making this edit at noon, if there is one.
-fn broken_by(role: Role, before: State, make_edit: fn(edit State)) -> Text? {
+pub fn broken_by(role: Role, before: State, make_edit: fn(edit State)) -> Text? {
   var after = copy before, tx = saved_state.fake_tx("sam", noon, role.rank())
   make_edit(edit after)
   saved_state.run_rules(before, after, edit tx)
@@ -36,7 +36,7 @@ test "only a supervisor can set, change or remove their own name" {
   expect broken_by(role, State {}, db => db.names.put("sam", "Vera")) == rule
 }
 
-fn crew_row(name: Str, number: Int, hired: Str) -> CrewMember {
+pub fn crew_row(name: Str, number: Int, hired: Str) -> CrewMember {
   record = volunteer(name, number, hired).record
   CrewMember { record, history: [Revision { record, stamp: stamp() }] }
 }
@@ -58,8 +58,14 @@ fn add_to_a_list(edit db: State, list: Str) {
 
 test "only a supervisor keeps the lists" {
   list = each("fleet", "accounts", "phones", "reply time", "rulings", "crew")
-  expect broken_by(:supervisor, State {}, db => add_to_a_list(edit db, list)) is none
-  expect broken_by(:scheduler, State {}, db => add_to_a_list(edit db, list))
+  var before = State {}
+  before.concerns.put(("a", "ann", "1"), Private("ann", Concern {
+    cause: :corrected,
+    stamp: stamp(),
+  }))
+
+  expect broken_by(:supervisor, before, db => add_to_a_list(edit db, list)) is none
+  expect broken_by(:scheduler, before, db => add_to_a_list(edit db, list))
     == "only a supervisor keeps the lists"
 }
 
@@ -80,7 +86,7 @@ test "every change to a crew record is kept" {
 }
 
 // A captain's seat on an A320, between two numbers of hours after noon.
-fn trip_row(number: Str, from: Int, to: Int) -> Trip {
+pub fn trip_row(number: Str, from: Int, to: Int) -> Trip {
   (starts, ends) = (noon + 1h * from, noon + 1h * to)
   plan = Plan { number, route: "LHR–LIS", aircraft: "A320", position: :captain, starts, ends }
   Trip { plan, opened: stamp() }
@@ -114,7 +120,7 @@ test "the same trip is never on the desk twice" {
 }
 
 // Ann is senior to Bo, and trip "a" is open.
-fn two_captains() -> State {
+pub fn two_captains() -> State {
   var db = State {}
   db.crew.put("ann", crew_row("Ann", 200, "2001-06-01"))
   db.crew.put("bo", crew_row("Bo", 100, "2010-06-01"))
@@ -122,7 +128,7 @@ fn two_captains() -> State {
   db
 }
 
-fn force_call(edit db: State, crew_id: Str, outcome: Outcome, trip_id: Str = "a") {
+pub fn force_call(edit db: State, crew_id: Str, outcome: Outcome, trip_id: Str = "a") {
   expect db.trips.update(trip_id, trip => trip.calls.push(Call {
     crew_id,
     outcome,
@@ -156,12 +162,12 @@ test "the call log only grows, and only while the trip is open" {
   }) == rule
 }
 
-fn line_for(db: State, crew_id: Str, standing: Standing) -> Line {
+pub fn line_for(db: State, crew_id: Str, standing: Standing) -> Line {
   Record { name, number, hired, .. } = (db.crew.get(crew_id) else never).record
   Line { id: crew_id, name, number, hired, standing }
 }
 
-fn force_award(edit db: State, crew_id: Str, trip_id: Str = "a", skipped: [Line] = []) {
+pub fn force_award(edit db: State, crew_id: Str, trip_id: Str = "a", skipped: [Line] = []) {
   award = Award { winner: line_for(db, crew_id, :accepted(noon)), skipped, stamp: stamp() }
   expect db.trips.update(trip_id, trip => { trip.award = award })
 }

@@ -1,0 +1,69 @@
+// The tests behind `State.rules` for concerns and rulings. They look inside private rows, so
+// main.stet lets nothing else call them.
+import server/private_rows { Private }
+import ./access
+import ./concern { Concern, ConcernKey }
+import ./stamp { Stamp }
+import ./state { State }
+
+pub fn keeps_old_ones(before: State, after: State) -> Bool {
+  after.concerns.all_old_rows(before.concerns, _ => false)
+    and after.rulings.all_old_rows(before.rulings, _ => false)
+}
+
+pub fn are_about_lost_trips(before: State, after: State) -> Bool {
+  after.concerns.all_changes(before.concerns, (key, _, _) => {
+    (trip_id, crew_id, _) = key
+    after.crew.has(crew_id)
+      and after.trips.read(
+        trip_id,
+        trip => trip.award is some(award) and award.winner.id != crew_id,
+      ) == true
+  })
+}
+
+// `stamp` and `rank` are those of whoever made the change.
+pub fn are_raised_by_right(before: State, after: State, stamp: Stamp, rank: Int) -> Bool {
+  after.concerns.all_changes(before.concerns, (key, _, stored) => {
+    (trip_id, crew_id, _) = key
+    raised = opened(key, stored) else return false
+    raised.stamp == stamp and match raised.cause {
+      :complaint(_) =>
+        access.may(rank, :work_the_desk) or is_their_own(before, stamp.by, trip_id, crew_id)
+      :changed_while_open => access.may(rank, :work_the_desk)
+      :corrected => access.may(rank, :supervise)
+    }
+  })
+}
+
+// Says whether an account is this crew member's, and the trip is one that they can see.
+fn is_their_own(db: State, account_id: Str, trip_id: Str, crew_id: Str) -> Bool {
+  db.crew_accounts.get(account_id) == crew_id
+    and db.trips.get(trip_id) is some(trip)
+    and db.involves(trip_id, trip, crew_id)
+}
+
+pub fn repeats_no_complaint(before: State, after: State) -> Bool {
+  after.concerns.all_changes(before.concerns, (key, _, stored) => {
+    not is_complaint(key, stored)
+      or after.concerns.all().under((key.0, key.1)).keys().all(other => {
+        other == key or not is_complaint(other, after.concerns.get(other))
+      })
+  })
+}
+
+fn is_complaint(key: ConcernKey, stored: Private<Concern>?) -> Bool {
+  opened(key, stored)?.cause is some(:complaint(_))
+}
+
+pub fn rulings_answer_concerns(before: State, after: State, stamp: Stamp) -> Bool {
+  after.rulings.all_changes(before.rulings, (key, _, stored) => {
+    before.concerns.has(key) and opened(key, stored)?.stamp == stamp
+  })
+}
+
+// Returns none unless the row belongs to the crew member in its key.
+fn opened<T: Copy + Owned>(key: ConcernKey, stored: Private<T>?) -> T? {
+  row = try stored
+  copy try row.read(private_rows.read_as(key.1))
+}
