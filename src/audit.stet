@@ -6,7 +6,7 @@ import ../share/trip_terms { Plan }
 import ./concern { Miss }
 import ./proper_order
 import ./state { State }
-import ./trip { Trip }
+import ./trip { Award, Trip }
 
 // Returns those who would have come before the winner on some version of the crew list since the
 // trip was opened.
@@ -20,11 +20,11 @@ pub fn displaced_while_open(db: State, trip_id: Text, trip: Trip) -> List<Miss> 
   award = trip.award else return []
   winner = db.crew.get(award.winner.id) else panic("crew are never deleted")
   winners_records = winner.records_since(trip.opened.at)
-  bookings = bookings_in(db.trips_overlapping(trip.plan))
+  clashes = db.trips_overlapping(trip.plan)
   db.crew.all().to_list().filter_map(((id, member)) => {
     is_displaced = member.records_since(trip.opened.at).any(record => {
-      winners_records.any(winners => was_owed(trip, id, record, winners, bookings))
-    })
+      winners_records.any(winners => was_owed(trip, id, record, winners))
+    }) and not clashes.any(((_, other)) => other.is_held_by(id))
 
     if is_displaced { some(Miss { trip_id, crew_id: id }) } else { none }
   })
@@ -40,7 +40,7 @@ pub fn misses_involving(db: State, crew_id: Text, since: Moment) -> List<Miss> {
   }
 
   trips = db.trips_ending_after(since)
-  (crew, bookings) = (db.crew.all().to_map(), bookings_in(trips))
+  crew = db.crew.all().to_map()
   var misses = List<Miss>()
   for (trip_id, trip) in trips {
     award = trip.award else continue
@@ -49,7 +49,7 @@ pub fn misses_involving(db: State, crew_id: Text, since: Moment) -> List<Miss> {
     suspects: List<Text> = if award.winner.id == crew_id { crew.keys() } else { [crew_id] }
     for id in suspects {
       record = crew.get(id)?.true_record_at(award.stamp.at) else continue
-      if was_owed(trip, id, record, winners, bookings) {
+      if was_owed(trip, id, record, winners) and not was_booked(id, trip.plan, award, trips) {
         misses.push(Miss { trip_id, crew_id: id })
       }
     }
@@ -58,29 +58,24 @@ pub fn misses_involving(db: State, crew_id: Text, since: Moment) -> List<Miss> {
   misses
 }
 
-// Says whether the award should have waited for someone, had these been their record and the
-// winner's.
-fn was_owed(trip: Trip, id: Text, record: Record, winners: Record, bookings: [Booking]) -> Bool {
+// Says whether the award should have waited for someone who was free, had these been their record
+// and the winner's.
+fn was_owed(trip: Trip, id: Text, record: Record, winners: Record) -> Bool {
   award = trip.award else return false
   id != award.winner.id
     and proper_order.is_senior(record, winners)
     and proper_order.is_fit_for(record, trip.plan)
     and not proper_order.has_had_turn(trip.calls, id, award.stamp.at)
-    and not bookings.any(it => it.crew_id == id and it.stood_in_the_way(trip.plan, award.stamp.at))
 }
 
-// Someone held this trip from its award until it was canceled, if it was.
-data Booking { crew_id: Text, plan: Plan, from: Moment, until: Moment? }
-
-fn Booking.stood_in_the_way(self, plan: Plan, moment: Moment) -> Bool {
-  @plan.overlaps(plan) and @from <= moment and not (@until is some(canceled) and canceled <= moment)
+// Equal stamps don't say which award came first, so then only the award's own list is believed.
+fn was_booked(id: Text, plan: Plan, award: Award, trips: [(Text, Trip)]) -> Bool {
+  award.skipped.any(line => line.id == id and line.standing is :barred(:booked(_)))
+    or trips.any(((_, other)) => other.plan.overlaps(plan) and was_held(other, id, award.stamp.at))
 }
 
-fn bookings_in(trips: [(Text, Trip)]) -> List<Booking> {
-  trips.filter_map(((_, trip)) => trip.award.map(award => Booking {
-    crew_id: award.winner.id,
-    plan: trip.plan,
-    from: award.stamp.at,
-    until: trip.cancellation?.stamp.at,
-  }))
+fn was_held(trip: Trip, id: Text, moment: Moment) -> Bool {
+  award = trip.award else return false
+  if trip.cancellation is some(canceled) and canceled.stamp.at <= moment { return false }
+  award.winner.id == id and award.stamp.at < moment
 }

@@ -1,13 +1,15 @@
 import calls { Edit }
 import test_tabs { css }
-import server/scenarios { TestClient, wait }
+import server/scenarios { TestClient, move_clock, wait }
 import ../share/crew_terms { Qualification }
 import ./awards { give }
 import ./calling { Desk, log_call, open_desk }
 import ./concerns { concerns_on, desk_after_award }
 import ./crew { day, revise, volunteer }
+import ./crew_import
+import ./fleet
 import ./main { play }
-import ./trips { call_off, tuesday_trip }
+import ./trips { NewTrip, call_off, tuesday_trip }
 
 with scenarios
 
@@ -105,6 +107,79 @@ test "adding someone who was left off the list flags the trips that they missed"
     _ = supervisor.send(Server.crew.add(volunteer("New", 800, "1999-01-01")))
     _ = supervisor.send(Server.crew.add(volunteer("Zed", 900, "1999-01-01"), day("2027-02-01")))
     expect doubts(sam, trip) == ["Zed corrected"]
+  })
+}
+
+// The store's time stands still through a small step back, so what follows gets equal stamps.
+fn stop_the_clock(supervisor: TestClient) {
+  wait(1s)
+  supervisor.send(Server.fleet.add("B737"))
+  move_clock(-30s)
+}
+
+// Ann isn't qualified, and wasn't when the trip was opened.
+fn desk_without_ann() -> Desk {
+  var desk = open_desk()
+  revise(desk.supervisor, desk.ann, record => record.qualifications.clear())
+  wait(1s)
+  desk.trip = desk.sam.send(Server.trips.open(tuesday_trip("202", 15, 20)))
+  desk
+}
+
+fn qualify(edit record: Record) { record.qualifications = [Qualification { aircraft: "A320" }] }
+
+test "an edit just after an award isn't flagged until it's backdated, whatever the clock says" {
+  play(() => {
+    Desk { supervisor, sam, ann, bo, trip, .. } = desk_without_ann()
+    stop_the_clock(supervisor)
+    give(sam, trip, bo)
+    move_clock(each(0s, -5m))
+    revise(supervisor, ann, qualify)
+    expect doubts(sam, trip).is_empty()
+    wait(1h)
+    correct(supervisor, ann, "2027-03-01", _ => {})
+    expect doubts(sam, trip) == ["Ann corrected"]
+  })
+}
+
+test "someone who is pasted in as a trip is awarded is flagged once they're backdated" {
+  play(() => {
+    Desk { supervisor, sam, ann, trip, .. } = open_desk()
+    stop_the_clock(supervisor)
+    give(sam, trip, ann)
+    _ = supervisor.send(Server.crew_import.add_rows("Zed\t900\tCaptain\t1999-01-01\t555\tA320"))
+    wait(1h)
+    correct(supervisor, supervisor.send(Server.crew.list())[0].id, "2027-03-01", _ => {})
+    expect doubts(sam, trip) == ["Zed corrected"]
+  })
+}
+
+test "a trip that someone got just after an award doesn't excuse passing them over" {
+  play(() => {
+    Desk { supervisor, sam, ann, bo, trip, .. } = desk_without_ann()
+    revise(supervisor, ann, record => record.qualifications.push(Qualification {
+      aircraft: "E190",
+    }))
+
+    other = sam.send(Server.trips.open(NewTrip { ..tuesday_trip("303", 15, 20), aircraft: "E190" }))
+    stop_the_clock(supervisor)
+    give(sam, trip, bo)
+    give(sam, other, ann)
+    correct(supervisor, ann, "2027-03-01", qualify)
+    expect doubts(sam, trip) == ["Ann corrected"]
+  })
+}
+
+test "someone who was skipped for holding another trip isn't flagged, whatever the clock says" {
+  play(() => {
+    Desk { supervisor, sam, ann, bo, trip, .. } = open_desk()
+    stop_the_clock(supervisor)
+    give(sam, sam.send(Server.trips.open(tuesday_trip("202", 7, 9))), ann)
+    move_clock(each(0s, -5m))
+    give(sam, trip, bo)
+    expect doubts(sam, trip).is_empty()
+    correct(supervisor, ann, "2027-03-01", _ => {})
+    expect doubts(sam, trip).is_empty()
   })
 }
 

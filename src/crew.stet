@@ -76,20 +76,30 @@ export mutation update(
   details
 }
 
-// Also raises a concern for each award that the revision newly shows to have missed someone.
+// A backdated revision also raises a concern for each award that it newly shows to have missed
+// someone.
 fn save(edit db: State, edit tx: Tx, id: Text, revision: Revision) {
   check_record(db, id, revision.record, tx.now)
   if revision.true_since is some(day) and day > time.date(tx.now) {
     fail calls.invalid("A correction can't begin in the future.", field: "true_since")
   }
 
-  since = revision.true_since?.start_of_day() else tx.now
+  since = revision.true_since?.start_of_day() else return add_revision(edit db, id, revision)
   known = Set.of(audit.misses_involving(db, id, since))
+  add_revision(edit db, id, revision)
+
+  // A miss can be known and not yet raised, if an edit's stamp was no later than the award's.
+  found = audit.misses_involving(db, id, since).filter(miss => {
+    not known.has(miss) or db.concerns.count_under((miss.trip_id, miss.crew_id)) == 0
+  })
+
+  concerns.raise(edit db, edit tx, found, :corrected)
+}
+
+fn add_revision(edit db: State, id: Text, revision: Revision) {
   var history = db.crew.get(id)?.history else []
   history.push(revision)
   db.crew.put(id, CrewMember { record: revision.record, history })
-  found = audit.misses_involving(db, id, since).filter(miss => not known.has(miss))
-  concerns.raise(edit db, edit tx, found, :corrected)
 }
 
 pub fn check_record(db: State, id: Str, record: Record, now: Moment) {
