@@ -4,58 +4,126 @@
 import ../share/crew_terms { Record }
 import ../share/trip_terms { Plan }
 import ./concern { Miss }
+import ./crew_member { CrewMember }
+import ./doubt
 import ./proper_order
 import ./state { State }
 import ./trip { Award, Trip }
 
-// Returns those who would have come before the winner on some version of the crew list since the
-// trip was opened.
+// Returns those who would have come before the winner, going by any record that either has had
+// since the trip was opened.
 pub fn displaced_while_open(db: State, trip_id: Text, trip: Trip) -> List<Miss> {
   claim every miss in result {
-    miss.trip_id == trip_id
-      and db.crew.row(miss.crew_id) is not none
-      and trip.award?.winner.id != miss.crew_id
+    miss.trip_id == trip_id and doubt.is_displaced(db, trip, miss.crew_id)
+  }
+
+  claim every id: Text {
+    if doubt.is_displaced(db, trip, id) { result.has(Miss { trip_id, crew_id: id }) }
   }
 
   award = trip.award else return []
   winner = db.crew.get(award.winner.id) else panic("crew are never deleted")
-  winners_records = winner.records_since(trip.opened.at)
   clashes = db.trips_overlapping(trip.plan)
-  db.crew.all().to_list().filter_map(((id, member)) => {
-    is_displaced = member.records_since(trip.opened.at).any(record => {
-      winners_records.any(winners => was_owed(trip, id, record, winners))
-    }) and not clashes.any(((_, other)) => other.is_held_by(id))
+  db.crew.all()
+    .to_list()
+    .filter(((id, member)) => {
+      was_ever_owed(trip, id, member, winner)
+        and not clashes.any(((_, other)) => other.is_held_by(id))
+    })
+    .map(((id, _)) => Miss { trip_id, crew_id: id })
+}
 
-    if is_displaced { some(Miss { trip_id, crew_id: id }) } else { none }
-  })
+fn was_ever_owed(trip: Trip, id: Text, member: CrewMember, winner: CrewMember) -> Bool {
+  claim result == any i in 0..member.history.size {
+    member.is_in_force_since(i, trip.opened.at) and any j in 0..winner.history.size {
+      winner.is_in_force_since(j, trip.opened.at)
+        and doubt.comes_first(trip, id, member.history[i].record, winner.history[j].record)
+    }
+  }
+
+  (first, winners_first) =
+    (member.first_in_force(trip.opened.at), winner.first_in_force(trip.opened.at))
+  any i in first..member.history.size {
+    any j in winners_first..winner.history.size {
+      was_owed(trip, id, member.history[i].record, winner.history[j].record)
+    }
+  }
 }
 
 // Goes over the awards since a moment again, knowing all that's now known about one crew member.
 // They may have been passed over, or have been awarded a trip ahead of someone who was senior.
 pub fn misses_involving(db: State, crew_id: Text, since: Moment) -> List<Miss> {
-  claim every miss in result {
-    db.crew.row(miss.crew_id) is not none
-      and db.trips.row(miss.trip_id)?.award is some(award)
-      and award.winner.id != miss.crew_id
+  claim every miss: Miss {
+    result.has(miss) == doubt.is_miss_involving(db, miss, crew_id, since)
   }
 
   trips = db.trips_ending_after(since)
-  crew = db.crew.all().to_map()
   var misses = List<Miss>()
-  for (trip_id, trip) in trips {
-    award = trip.award else continue
-    if award.stamp.at < since { continue }
-    winners = crew.get(award.winner.id)?.true_record_at(award.stamp.at) else continue
-    suspects: List<Text> = if award.winner.id == crew_id { crew.keys() } else { [crew_id] }
-    for id in suspects {
-      record = crew.get(id)?.true_record_at(award.stamp.at) else continue
-      if was_owed(trip, id, record, winners) and not was_booked(id, trip.plan, award, trips) {
-        misses.push(Miss { trip_id, crew_id: id })
+  for done, (trip_id, trip) in trips {
+    invariant every miss in misses { doubt.is_miss_involving(db, miss, crew_id, since) }
+    invariant every i in 0..done {
+      every miss: Miss {
+        if miss.trip_id == trips[i].0 and doubt.is_miss_involving(db, miss, crew_id, since) {
+          misses.has(miss)
+        }
       }
     }
+
+    award = trip.award else continue
+    if not (since <= award.stamp.at < trip.plan.starts) { continue }
+    suspects: List<Text> = if award.winner.id == crew_id { db.crew.all().keys() } else { [crew_id] }
+    misses.append(missed_among(db, trip_id, trip, suspects, trips))
   }
 
   misses
+}
+
+fn missed_among(
+  db: State,
+  trip_id: Text,
+  trip: Trip,
+  suspects: [Text],
+  recent: [(Text, Trip)],
+) -> List<Miss> {
+  proved require db.trips.row(trip_id) == trip and has_every_clash(recent, db, trip.plan)
+  claim every miss in result {
+    miss.trip_id == trip_id
+      and suspects.has(miss.crew_id)
+      and doubt.is_missed(db, trip_id, miss.crew_id)
+  }
+
+  claim every id in suspects {
+    if doubt.is_missed(db, trip_id, id) { result.has(Miss { trip_id, crew_id: id }) }
+  }
+
+  var misses = List<Miss>()
+  for done, id in suspects {
+    invariant every miss in misses {
+      miss.trip_id == trip_id
+        and suspects.has(miss.crew_id)
+        and doubt.is_missed(db, trip_id, miss.crew_id)
+    }
+
+    invariant every i in 0..done {
+      if doubt.is_missed(db, trip_id, suspects[i]) {
+        misses.has(Miss { trip_id, crew_id: suspects[i] })
+      }
+    }
+
+    if is_missed(db, trip_id, trip, id, recent) { misses.push(Miss { trip_id, crew_id: id }) }
+  }
+
+  misses
+}
+
+fn is_missed(db: State, trip_id: Text, trip: Trip, id: Text, recent: [(Text, Trip)]) -> Bool {
+  proved require db.trips.row(trip_id) == trip and has_every_clash(recent, db, trip.plan)
+  claim result == doubt.is_missed(db, trip_id, id)
+
+  award = trip.award else return false
+  record = db.crew.get(id)?.true_record_at(award.stamp.at) else return false
+  winners = db.crew.get(award.winner.id)?.true_record_at(award.stamp.at) else return false
+  was_owed(trip, id, record, winners) and not was_booked(db, trip, award, id, recent)
 }
 
 // Says whether the award should have waited for someone who was free, had these been their record
@@ -69,13 +137,24 @@ fn was_owed(trip: Trip, id: Text, record: Record, winners: Record) -> Bool {
 }
 
 // Equal stamps don't say which award came first, so then only the award's own list is believed.
-fn was_booked(id: Text, plan: Plan, award: Award, trips: [(Text, Trip)]) -> Bool {
+fn was_booked(db: State, trip: Trip, award: Award, id: Text, recent: [(Text, Trip)]) -> Bool {
+  proved require has_every_clash(recent, db, trip.plan)
+  claim result == doubt.was_booked(db, trip, award, id)
+
   award.skipped.any(line => line.id == id and line.standing is :barred(:booked(_)))
-    or trips.any(((_, other)) => other.plan.overlaps(plan) and was_held(other, id, award.stamp.at))
+    or recent.any(
+      ((_, other)) => other.plan.overlaps(trip.plan) and was_held(other, id, award.stamp.at)
+    )
 }
 
 fn was_held(trip: Trip, id: Text, moment: Moment) -> Bool {
   award = trip.award else return false
   if trip.cancellation is some(canceled) and canceled.stamp.at <= moment { return false }
   award.winner.id == id and award.stamp.at < moment
+}
+
+spec fn has_every_clash(trips: [(Text, Trip)], db: State, plan: Plan) -> Bool {
+  (every (id, trip) in trips { db.trips.row(id) == trip }) and every id: Text {
+    if db.trips.row(id) is some(trip) and trip.plan.overlaps(plan) { trips.has((id, trip)) }
+  }
 }

@@ -3,6 +3,7 @@
 import server/private_rows { Private }
 import ./access
 import ./concern { Concern, ConcernKey }
+import ./doubt
 import ./stamp { Stamp }
 import ./state { State }
 
@@ -44,6 +45,8 @@ fn is_their_own(db: State, account_id: Str, trip_id: Str, crew_id: Str) -> Bool 
 }
 
 pub fn repeats_no_complaint(before: State, after: State) -> Bool {
+  claim if (any stamp: Stamp { doubt.adds_no_complaint(before, after, stamp) }) { result }
+
   after.concerns.all_changes(before.concerns, (key, _, stored) => {
     not is_complaint(key, stored)
       or after.concerns.all().under((key.0, key.1)).keys().all(other => {

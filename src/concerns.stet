@@ -7,6 +7,7 @@ import ../share/trip_terms { Reason }
 import ./access
 import ./account
 import ./concern { Concern, ConcernKey, Miss, Ruling }
+import ./doubt
 import ./stamp { Stamp }
 import ./state { State }
 import ./trip { Trip }
@@ -62,15 +63,29 @@ pub fn verdict_of(raised: [Shown]) -> Verdict {
   concern_terms.verdict(raised.map(concern => concern.ruling?.finding))
 }
 
+// For the doubts that the server raises by itself.
 pub fn raise(edit db: State, edit tx: Tx, misses: [Miss], cause: Cause) {
+  proved require cause is not :complaint(_)
+  claim doubt.adds_no_complaint(old db, db, Stamp(tx))
+  claim every key: ConcernKey {
+    identical(db.concerns.row(key), (old db).concerns.row(key))
+      or doubt.is_added(old db, db, key, Concern { cause, stamp: Stamp(tx) })
+        and misses.has(Miss { trip_id: key.0, crew_id: key.1 })
+  }
+
+  claim every miss in misses {
+    doubt.is_raised(old db, db, miss, Concern { cause, stamp: Stamp(tx) })
+  }
+
   raised = Concern { cause, stamp: Stamp(tx) }
-  for miss in misses {
+  for done, miss in misses {
     invariant every key: ConcernKey {
       identical(db.concerns.row(key), (old db).concerns.row(key))
-        or (old db).concerns.row(key) is none
-          and identical(db.concerns.row(key), some(Private(key.1, raised)))
+        or doubt.is_added(old db, db, key, raised)
           and misses.has(Miss { trip_id: key.0, crew_id: key.1 })
     }
+
+    invariant every i in 0..done { doubt.is_raised(old db, db, misses[i], raised) }
 
     add(edit db, edit tx, miss, raised)
   }

@@ -6,8 +6,10 @@ import server/private_rows { Private }
 import ../share/crew_terms { Phone, Record }
 import ./access
 import ./audit
+import ./concern { ConcernKey, Concern, Miss }
 import ./concerns
 import ./crew_member { CrewMember, Revision }
+import ./doubt
 import ./stamp { Stamp }
 import ./state { State }
 
@@ -51,8 +53,8 @@ export mutation add(
 ) -> Text {
   access.permit(tx.role, :supervise)
   id = tx.new_id()
-  save(edit db, edit tx, id, Revision { record: details.record, stamp: Stamp(tx), true_since })
-  db.phones.put(id, Private(id, details.phone))
+  revision = Revision { record: details.record, stamp: Stamp(tx), true_since }
+  save(edit db, edit tx, id, revision, details.phone)
   id
 }
 
@@ -71,35 +73,67 @@ export mutation update(
 
   has_new_phone = details.phone != saved.phone
   revision = Revision { record: details.record, stamp: Stamp(tx), true_since, has_new_phone }
-  save(edit db, edit tx, id, revision)
-  db.phones.put(id, Private(id, details.phone))
+  save(edit db, edit tx, id, revision, details.phone)
   details
 }
 
 // A backdated revision also raises a concern for each award that it newly shows to have missed
 // someone.
-fn save(edit db: State, edit tx: Tx, id: Text, revision: Revision) {
+fn save(edit db: State, edit tx: Tx, id: Text, revision: Revision, phone: Phone) {
+  claim if succeeds { doubt.flags_the_missed(old db, db, Stamp(tx)) }
+  claim if succeeds { doubt.flags_the_displaced(old db, db, Stamp(tx)) }
+  claim if succeeds { doubt.adds_no_complaint(old db, db, Stamp(tx)) }
+
+  // The rest is what the other rules' proofs need.
+  claim identical(db, State { ..old db, crew: db.crew, phones: db.phones, concerns: db.concerns })
+  claim Stamp(tx) == Stamp(old tx) and tx.role == (old tx).role
+  claim db.crew.differs_only_at((old db).crew, id)
+  claim if succeeds {
+    crew_member.is_revised((old db).crew.row(id), db.crew.row(id), revision.stamp)
+  }
+
+  claim every key: ConcernKey {
+    identical(db.concerns.row(key), (old db).concerns.row(key))
+      or db.crew.row(key.1) is not none
+        and db.trips.row(key.0)?.award is some(award)
+        and award.winner.id != key.1
+  }
+
   check_record(db, id, revision.record, tx.now)
   if revision.true_since is some(day) and day > time.date(tx.now) {
     fail calls.invalid("A correction can't begin in the future.", field: "true_since")
   }
 
-  since = revision.true_since?.start_of_day() else return add_revision(edit db, id, revision)
-  known = Set.of(audit.misses_involving(db, id, since))
-  add_revision(edit db, id, revision)
-
-  // A miss can be known and not yet raised, if an edit's stamp was no later than the award's.
-  found = audit.misses_involving(db, id, since).filter(miss => {
-    not known.has(miss) or db.concerns.count_under((miss.trip_id, miss.crew_id)) == 0
-  })
-
+  found = add_revision(edit db, id, revision, phone)
+  spec revised = db
   concerns.raise(edit db, edit tx, found, :corrected)
+  prove every miss: Miss {
+    doubt.comes_to_light(old db, db, miss) == doubt.comes_to_light(old db, revised, miss)
+  }
 }
 
-fn add_revision(edit db: State, id: Text, revision: Revision) {
+// Returns the misses that it brings to light.
+fn add_revision(edit db: State, id: Text, revision: Revision, phone: Phone) -> List<Miss> {
+  claim every miss: Miss { result.has(miss) == doubt.comes_to_light(old db, db, miss) }
+
+  claim db.crew.differs_only_at((old db).crew, id)
+  claim crew_member.is_revised((old db).crew.row(id), db.crew.row(id), revision.stamp)
+
+  since = revision.true_since?.start_of_day()
+  known = Set.of(misses_since(db, id, since))
   var history = db.crew.get(id)?.history else []
   history.push(revision)
   db.crew.put(id, CrewMember { record: revision.record, history })
+  db.phones.put(id, Private(id, phone))
+
+  // A miss can be known and not yet raised, if an edit's stamp was no later than the award's.
+  misses_since(db, id, since).filter(miss => {
+    not known.has(miss) or db.concerns.count_under((miss.trip_id, miss.crew_id)) == 0
+  })
+}
+
+fn misses_since(db: State, id: Text, since: Moment?) -> List<Miss> {
+  audit.misses_involving(db, id, since else return [])
 }
 
 pub fn check_record(db: State, id: Str, record: Record, now: Moment) {

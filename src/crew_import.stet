@@ -21,6 +21,7 @@ export mutation add_rows(edit db: State, edit tx: Tx, rows: Text) -> Int {
       identical(db.crew.row(id), (old db).crew.row(id))
         or crew_member.is_revised((old db).crew.row(id), db.crew.row(id), Stamp(tx))
           and (old db).crew.row(id) is none
+          and db.crew.row(id)?.history.last()?.true_since is none
     }
 
     is_heading = i == 0 and (cells.first() else "").trim().equals_no_case_ascii("name")

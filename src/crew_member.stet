@@ -27,10 +27,16 @@ pub fn CrewMember.true_record_at(self, moment: Moment) -> Record? {
   @history.last_where(it => (it.true_since?.start_of_day() else it.stamp.at) <= moment)?.record
 }
 
-// The record that was saved at a moment, if there was one, and each that came after it.
-pub fn CrewMember.records_since(self, moment: Moment) -> List<Record> {
-  first = @history.find_last_where(it => it.stamp.at < moment) else 0
-  @history[first..].map(it => copy it.record)
+// Says whether a revision was still their latest at a moment, or was made after it.
+pub spec fn CrewMember.is_in_force_since(self, index: Int, moment: Moment) -> Bool {
+  every later in 0..@history.size { later <= index or @history[later].stamp.at >= moment }
+}
+
+// Returns where those revisions begin in `history`.
+pub fn CrewMember.first_in_force(self, moment: Moment) -> Size {
+  claim every i in 0..@history.size { (i >= result) == @is_in_force_since(i, moment) }
+
+  @history.find_last_where(it => it.stamp.at < moment) else 0
 }
 
 // Says whether a row went from `earlier` to `later` by adding one revision, which has this stamp.

@@ -10,6 +10,7 @@ import ./access
 import ./concern { Concern, ConcernKey, Ruling }
 import ./concern_rules
 import ./crew_member { CrewIndexes, CrewMember }
+import ./doubt
 import ./roles { Role }
 import ./rules
 import ./stamp { Stamp }
@@ -185,5 +186,10 @@ pub State is saved_state.Stored {
       access.may(tx.role, :supervise) or rules.leaves_lists_alone(before, after),
     )
     proved require supervisors_only
+
+    // This is only proved, since checking it would do the whole audit again.
+    if not tx.skips_proof {
+      proved require doubt.flags_the_displaced(before, after, stamp)
+    }
   }
 }

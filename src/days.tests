@@ -1,0 +1,245 @@
+// Plays generated days on the mutations and on the model in plain_desk.tests, which says by itself
+// what should be taken, refused and flagged. With no server, the time can be exact.
+import calls { Edit, Seen }
+import error
+import random
+import time
+import server/saved_state { Tx }
+import ../share/call_terms { Entry, ReplyMinutes }
+import ../share/crew_terms { Availability, Position, Qualification, Record }
+import ./awards
+import ./call_order
+import ./calling
+import ./crew { Details, day }
+import ./fleet
+import ./plain_desk { Facts, PlainDesk, Seat, crew_size, hour, minute, whole_day }
+import ./reply_time
+import ./roles { Role }
+import ./roster
+import ./state { State }
+import ./trip { Trip }
+import ./trips { NewTrip, ToCancel }
+
+const aircraft_types: [Str; 2] = ["A320", "E190"]
+const no_expiry = 99
+
+fn moment(ms: Int) -> Moment { day("2027-03-01").start_of_day() + Duration.from_ms(ms) }
+fn date(days: Int) -> time.Date { time.date(moment(days * whole_day)) }
+
+fn position(is_captain: Bool) -> Position {
+  if is_captain { :captain } else { :purser }
+}
+
+fn details(facts: Facts) -> Details {
+  var record = Record {
+    name: "No. {facts.number}",
+    number: facts.number,
+    position: position(facts.is_captain),
+    hired: day("{facts.year_hired}-06-01"),
+    availability: facts.availability,
+  }
+
+  for i, aircraft in aircraft_types {
+    last_day = facts.last_days[i] else continue
+    valid_through = if last_day == no_expiry { none } else { some(date(last_day)) }
+    record.qualifications.push(Qualification { aircraft, valid_through })
+  }
+
+  Details { record, phone: "555 0100" }
+}
+
+data Game {
+  dice: random.Rng,
+  db: State = State {},
+  model: PlainDesk = PlainDesk {},
+  crew_ids: List<Text> = [],
+  trip_ids: List<Text> = [],
+}
+
+fn Game.below(edit self, limit: Int) -> Int { @dice.below(limit) }
+fn Game.pick<T: Copy + Owned>(edit self, choices: [T]) -> T { choices[@below(choices.size)] }
+fn Game.saved(self, trip: Int) -> Trip { @db.trips.get(@trip_ids[trip]) else never }
+
+// Returns false if the change is refused. One that's taken has to keep the rules, and takes 1 ms.
+fn Game.attempt(
+  edit self,
+  change: fn(edit State, edit Tx) fails calls.CallError | error.Error,
+) -> Bool {
+  var after = copy @db, tx = saved_state.fake_tx("vera", moment(@model.now), Role.supervisor.rank())
+  change(edit after, edit tx) catch refusal {
+    expect refusal is calls.CallError(problem) and problem.kind is :invalid
+    return false
+  }
+
+  saved_state.run_rules(@db, after, edit tx)
+  expect tx.broken_rule.map(error => "{error.text()}") is none
+  @db = after
+  @model.now += 1
+  true
+}
+
+// Hire dates often tie, and qualifications end around the days that the trips do.
+fn Game.any_facts(edit self, person: Int) -> Facts {
+  last_days: [Int?; 8] = [none, 2, 3, 4, no_expiry, no_expiry, no_expiry, no_expiry]
+  Facts {
+    year_hired: 2001 + @below(3),
+    number: 10 * @below(9) + person + 1,
+    is_captain: @below(8) > 0,
+    availability: if @below(3) > 0 { :volunteering } else { @pick(Availability.all) },
+    last_days: [@pick(last_days), @pick(last_days)],
+  }
+}
+
+fn Game.set_up(edit self) {
+  for aircraft in aircraft_types {
+    expect @attempt((edit db, edit tx) => fleet.add(edit db, edit tx, aircraft))
+  }
+
+  for person in 0..crew_size {
+    facts = @any_facts(person)
+    var id = ""
+    expect @attempt((edit db, edit tx) => { id = crew.add(edit db, edit tx, details(facts)) })
+    @crew_ids.push(id)
+    @model.crew.push(facts)
+  }
+}
+
+// Trips overlap, or meet end to end, on either side of a midnight.
+fn Game.open_trip(edit self) {
+  starts = 3 * whole_day + @below(10) * 4 * hour
+  ends = starts + (1 + @below(2)) * 4 * hour
+  seat = Seat { aircraft: @below(2), is_captain: @below(8) > 0, starts, ends }
+  form = NewTrip {
+    number: "{@trip_ids.size}",
+    route: "LHR–LIS",
+    aircraft: aircraft_types[seat.aircraft],
+    position: position(seat.is_captain),
+    start_day: time.date(moment(starts)),
+    start_time: time.time_of_day(moment(starts)),
+    end_day: time.date(moment(ends)),
+    end_time: time.time_of_day(moment(ends)),
+  }
+
+  var id = ""
+  is_taken = @attempt((edit db, edit tx) => { id = trips.open(edit db, edit tx, form) })
+  if not is_taken {
+    expect @model.now >= starts
+    return
+  }
+
+  @trip_ids.push(id)
+  @model.open(seat)
+}
+
+fn Game.ring_round(edit self, trip: Int) {
+  for person in 0..crew_size {
+    entry = @pick([Entry.message, :message, :message, :declined, :accepted, :reset])
+    turn = Seen.of(calling.turn_of(@trip_ids[trip], @saved(trip), @crew_ids[person]))
+    is_proper = @model.log(trip, person, entry)
+    expect @attempt((edit db, edit tx) => calling.log(edit db, edit tx, turn, entry, "why"))
+      == is_proper
+  }
+}
+
+fn Game.try_awards(edit self, trip: Int) {
+  for person in 0..crew_size {
+    (trip_id, crew_id) = (copy @trip_ids[trip], copy @crew_ids[person])
+    is_due = @model.award(trip, person)
+    expect @attempt((edit db, edit tx) => awards.award(edit db, edit tx, trip_id, crew_id))
+      == is_due
+  }
+}
+
+fn Game.cancel(edit self, trip: Int) {
+  seen = Seen.of(ToCancel { id: @trip_ids[trip], status: @saved(trip).status(moment(@model.now)) })
+  is_proper = not @model.trips[trip].is_canceled and @model.now < @model.trips[trip].seat.ends
+  expect @attempt((edit db, edit tx) => trips.cancel(edit db, edit tx, seen, "Fog")) == is_proper
+  if is_proper { @model.trips[trip].is_canceled = true }
+}
+
+fn Game.revise(edit self) {
+  person = @below(crew_size)
+  (id, facts) = (copy @crew_ids[person], @any_facts(person))
+  since = if @below(2) == 0 { none } else { some(@below(@model.now / whole_day + 1)) }
+  change = Edit.of(details(@model.crew[person]), details(facts))
+  expect @attempt((edit db, edit tx) => {
+    _ = crew.update(edit db, edit tx, id, change, since.map(days => date(days)))
+  })
+
+  @model.revise(person, facts, since)
+}
+
+fn Game.set_reply_time(edit self) {
+  minutes: ReplyMinutes = @pick([1, 2, 15, 90, 1440])
+  change = Edit<ReplyMinutes>.of(@db.reply_minutes, minutes)
+  expect @attempt((edit db, edit tx) => { _ = reply_time.set(edit db, edit tx, change) })
+  @model.reply_minutes = minutes
+}
+
+// Tries the awards just before a deadline, and again just as it comes.
+fn Game.wait_until(edit self, deadline: Int, trip: Int) {
+  for at in [deadline - 1, deadline][@below(2)..] {
+    @model.now = max(@model.now, at)
+    @compare(trip)
+    @try_awards(trip)
+  }
+}
+
+fn Game.compare(self, trip: Int) {
+  for person, part in @model.trips[trip].parts {
+    expect @db.concerns.count_under((@trip_ids[trip], @crew_ids[person])) == part.flags
+  }
+
+  if not @model.is_open(trip) { return }
+  lines = roster.call_list(@db, @saved(trip), moment(@model.now))
+  expect lines.filter(line => line.standing is not :barred(_)).map(line => copy line.id)
+    == @model.queue(trip).map(person => copy @crew_ids[person])
+
+  step = call_order.next_step(lines)
+  match (@model.due_to(trip), @model.next_to_ring(trip)) {
+    (some(person), _) => expect step == :award(@crew_ids[person])
+    (none, some(person)) => expect step == :ring(@crew_ids[person])
+    (none, none) => expect step is :wait(_, _) | :nobody_left
+  }
+}
+
+fn play_days(seed: Int) -> PlainDesk {
+  var game = Game { dice: random.new(seed) }
+  game.set_up()
+  game.open_trip()
+  for move in 0..100 {
+    trip = max(0, game.trip_ids.size - 1 - game.below(3))
+    deadlines = game.model.trips[trip].parts.map(part => part.deadline)
+    match game.below(24) {
+      0..=1 => game.open_trip()
+      2..=5 => game.revise()
+      6 => game.set_reply_time()
+      7 => game.cancel(game.below(game.trip_ids.size))
+      8..=10 => game.wait_until(game.pick(deadlines), trip)
+      11 if move > 80 => game.wait_until(game.model.trips[trip].seat.starts, trip)
+      11 => game.model.now += game.pick([minute, 9 * hour])
+      12..=13 => game.try_awards(trip)
+      else => game.ring_round(trip)
+    }
+
+    for compared in 0..game.trip_ids.size { game.compare(compared) }
+  }
+
+  game.model
+}
+
+test "calls, awards and doubts are just those of a plain model" (seed: Int) {
+  set_time_limit(5m)
+  _ = play_days(seed)
+}
+
+test "the generated days reach deadlines, clashes and doubts" {
+  set_time_limit(2m)
+  awarded = List
+    .filled_by(20, seed => play_days(seed))
+    .flat_map(desk => desk.trips.filter(trip => trip.winner is not none))
+  expect awarded.count(trip => trip.parts.any(part => part.deadline == trip.awarded_at)) >= 5
+  expect awarded.count(trip => trip.parts.any(part => part.was_booked)) >= 5
+  expect awarded.count(trip => trip.parts.any(part => part.flags > 0)) >= 5
+  expect awarded.count(trip => trip.parts.all(part => part.flags == 0)) >= 5
+}

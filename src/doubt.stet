@@ -1,0 +1,125 @@
+// Which awards a change to the crew list throws in doubt. Only proofs use this. Keep it apart from
+// audit.stet, which finds them, so that one slip can't change both.
+import server/private_rows { Private }
+import ../share/crew_terms { Record }
+import ./concern { Concern, ConcernKey, Miss }
+import ./crew_member { CrewMember }
+import ./proper_order
+import ./stamp { Stamp }
+import ./state { State }
+import ./trip { Award, Trip }
+
+// With these as their record and the winner's, the award would have had to wait for them, unless
+// they held another trip.
+pub spec fn comes_first(trip: Trip, id: Text, record: Record, winners: Record) -> Bool {
+  trip.award is some(award)
+    and id != award.winner.id
+    and proper_order.is_senior(record, winners)
+    and proper_order.is_fit_for(record, trip.plan)
+    and not proper_order.has_had_turn(trip.calls, id, award.stamp.at)
+}
+
+// They would have come first, but for some of the edits that were made while the trip was open.
+// `trip` has its award, and `db` is as it was just before that.
+pub spec fn is_displaced(db: State, trip: Trip, id: Text) -> Bool {
+  award = trip.award else return false
+  (some(member), some(winner)) = (db.crew.row(id), db.crew.row(award.winner.id)) else return false
+  not db.is_booked(id, trip.plan) and any i in 0..member.history.size {
+    member.is_in_force_since(i, trip.opened.at) and any j in 0..winner.history.size {
+      winner.is_in_force_since(j, trip.opened.at)
+        and comes_first(trip, id, member.history[i].record, winner.history[j].record)
+    }
+  }
+}
+
+// Going by all that the crew list now says of that time, the award should have waited for them.
+pub spec fn is_missed(db: State, trip_id: Text, id: Text) -> Bool {
+  opaque
+
+  trip = db.trips.row(trip_id) else return false
+  award = trip.award else return false
+  record = db.crew.row(id)?.true_record_at(award.stamp.at) else return false
+  winners = db.crew.row(award.winner.id)?.true_record_at(award.stamp.at) else return false
+  comes_first(trip, id, record, winners) and not was_booked(db, trip, award, id)
+}
+
+pub spec fn was_booked(db: State, trip: Trip, award: Award, id: Text) -> Bool {
+  (any line in award.skipped { line.id == id and line.standing is :barred(:booked(_)) })
+    or any other_id: Text {
+      db.trips.row(other_id) is some(other)
+        and other.plan.overlaps(trip.plan)
+        and other.award is some(held)
+        and held.winner.id == id
+        and held.stamp.at < award.stamp.at
+        and not (other.cancellation is some(canceled) and canceled.stamp.at <= award.stamp.at)
+    }
+}
+
+// The trip was awarded at this moment or later. Every award is made before its report time.
+pub spec fn is_awarded_since(db: State, trip_id: Text, since: Moment) -> Bool {
+  db.trips.row(trip_id) is some(trip)
+    and trip.award is some(award)
+    and since <= award.stamp.at < trip.plan.starts
+}
+
+pub spec fn is_miss_involving(db: State, miss: Miss, crew_id: Text, since: Moment) -> Bool {
+  is_missed(db, miss.trip_id, miss.crew_id)
+    and is_awarded_since(db, miss.trip_id, since)
+    and (miss.crew_id == crew_id or db.trips.row(miss.trip_id)?.award?.winner.id == crew_id)
+}
+
+// A change that awards a trip flags each person who was displaced, and nothing else flags them so.
+pub spec fn flags_the_displaced(before: State, after: State, stamp: Stamp) -> Bool {
+  every miss: Miss {
+    is_raised(before, after, miss, Concern { cause: :changed_while_open, stamp })
+      == (before.trips.row(miss.trip_id)?.award is none
+        and after.trips.row(miss.trip_id) is some(trip)
+        and is_displaced(before, trip, miss.crew_id))
+  }
+}
+
+// Backdating someone's record, or the winner's, flags each miss that comes to light. Nothing else
+// flags one as corrected.
+pub spec fn flags_the_missed(before: State, after: State, stamp: Stamp) -> Bool {
+  every miss: Miss {
+    is_raised(before, after, miss, Concern { cause: :corrected, stamp })
+      == comes_to_light(before, after, miss)
+  }
+}
+
+pub spec fn comes_to_light(before: State, after: State, miss: Miss) -> Bool {
+  trip = after.trips.row(miss.trip_id) else return false
+  award = trip.award else return false
+  (is_backdated(before.crew.row(miss.crew_id), after.crew.row(miss.crew_id), award)
+      or is_backdated(before.crew.row(award.winner.id), after.crew.row(award.winner.id), award))
+    and award.stamp.at < trip.plan.starts
+    and is_missed(after, miss.trip_id, miss.crew_id)
+    and (not is_missed(before, miss.trip_id, miss.crew_id)
+      or before.concerns.count_under((miss.trip_id, miss.crew_id)) == 0)
+}
+
+// Their row has just been given a revision that reaches back to this award.
+spec fn is_backdated(earlier: CrewMember?, later: CrewMember?, award: Award) -> Bool {
+  member = later else return false
+  day = member.history.last()?.true_since else return false
+  not identical(earlier, later) and day.start_of_day() <= award.stamp.at
+}
+
+pub spec fn is_raised(before: State, after: State, miss: Miss, raised: Concern) -> Bool {
+  any key: ConcernKey {
+    key.0 == miss.trip_id and key.1 == miss.crew_id and is_added(before, after, key, raised)
+  }
+}
+
+pub spec fn is_added(before: State, after: State, key: ConcernKey, raised: Concern) -> Bool {
+  before.concerns.row(key) is none
+    and identical(after.concerns.row(key), some(Private(key.1, raised)))
+}
+
+pub spec fn adds_no_complaint(before: State, after: State, stamp: Stamp) -> Bool {
+  every key: ConcernKey {
+    identical(after.concerns.row(key), before.concerns.row(key))
+      or is_added(before, after, key, Concern { cause: :changed_while_open, stamp })
+      or is_added(before, after, key, Concern { cause: :corrected, stamp })
+  }
+}

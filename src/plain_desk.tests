@@ -1,0 +1,159 @@
+// A plain model of the desk, written from NOTES.md, for days.tests. It shares no logic with the
+// server. People and trips are numbered, and times are milliseconds since the first day began.
+import ../share/call_terms { Entry }
+import ../share/crew_terms { Availability }
+
+pub const minute = 60_000
+pub const hour = 60 * minute
+pub const whole_day = 24 * hour
+pub const crew_size = 5
+
+// `last_days` has the last day that they're qualified on each aircraft type, if they are at all.
+pub data Facts {
+  year_hired: Int,
+  number: Int,
+  is_captain: Bool,
+  availability: Availability,
+  last_days: [Int?; 2],
+}
+
+pub data Seat { aircraft: Int, is_captain: Bool, starts: Int, ends: Int }
+
+fn Facts.outranks(self, other: Facts) -> Bool {
+  (@year_hired, @number) < (other.year_hired, other.number)
+}
+
+fn Facts.suits(self, seat: Seat) -> Bool {
+  @is_captain == seat.is_captain
+    and @availability is :volunteering
+    and (@last_days[seat.aircraft] else -1) >= seat.ends / whole_day
+}
+
+// One person's part in one trip. `versions` has each record that they've had since it was opened.
+// `at_award` is what their record said at the award, or has since been corrected to say.
+pub data Part {
+  entry: Entry = :reset,
+  deadline: Int = 0,
+  versions: List<Facts>,
+  at_award: Facts,
+  was_booked: Bool = false,
+  flags: Int = 0,
+}
+
+fn Part.has_passed(self, now: Int) -> Bool {
+  @entry is :declined or (@entry is :message and now >= @deadline)
+}
+
+pub data PlainTrip {
+  seat: Seat,
+  parts: List<Part>,
+  winner: Int? = none,
+  awarded_at: Int = 0,
+  is_canceled: Bool = false,
+}
+
+fn PlainTrip.has_missed(self, person: Int) -> Bool {
+  winner = @winner else return false
+  part = @parts[person]
+  part.at_award.outranks(@parts[winner].at_award)
+    and part.at_award.suits(@seat)
+    and not part.was_booked
+    and not part.has_passed(@awarded_at)
+}
+
+pub data PlainDesk {
+  crew: List<Facts> = [],
+  trips: List<PlainTrip> = [],
+  reply_minutes: Int = 15,
+  now: Int = 0,
+}
+
+pub fn PlainDesk.is_open(self, trip: Int) -> Bool {
+  it = @trips[trip]
+  it.winner is none and not it.is_canceled and @now < it.seat.starts
+}
+
+fn PlainDesk.is_booked(self, trip: Int, person: Int) -> Bool {
+  seat = @trips[trip].seat
+  @trips.any(other => {
+    is_apart = other.seat.ends <= seat.starts or seat.ends <= other.seat.starts
+    other.winner == person and not other.is_canceled and not is_apart
+  })
+}
+
+// Those who are eligible for an open trip, with the most senior first.
+pub fn PlainDesk.queue(self, trip: Int) -> List<Int> {
+  if not @is_open(trip) { return [] }
+  List
+    .filled_by(crew_size, person => Int(person))
+    .filter(person => @crew[person].suits(@trips[trip].seat) and not @is_booked(trip, person))
+    .sorted_by(person => (@crew[person].year_hired, @crew[person].number))
+}
+
+pub fn PlainDesk.next_to_ring(self, trip: Int) -> Int? {
+  parts = @trips[trip].parts
+  first = try @queue(trip).first_where(person => parts[person].entry is :reset | :accepted)
+  if parts[first].entry is :reset { some(first) } else { none }
+}
+
+pub fn PlainDesk.due_to(self, trip: Int) -> Int? {
+  parts = @trips[trip].parts
+  first = try @queue(trip).first_where(person => not parts[person].has_passed(@now))
+  if parts[first].entry is :accepted { some(first) } else { none }
+}
+
+pub fn PlainDesk.open(edit self, seat: Seat) {
+  parts = @crew.map(facts => Part { versions: [facts], at_award: facts })
+  @trips.push(PlainTrip { seat, parts })
+}
+
+// Returns false if the entry should be refused.
+pub fn PlainDesk.log(edit self, trip: Int, person: Int, entry: Entry) -> Bool {
+  earlier = @trips[trip].parts[person].entry
+  is_proper = if earlier is :reset {
+    @next_to_ring(trip) == person
+  } else {
+    @queue(trip).has(person) and entry is not :message
+  }
+
+  if not is_proper or entry == earlier { return false }
+  @trips[trip].parts[person].entry = entry
+  @trips[trip].parts[person].deadline = @now + @reply_minutes * minute
+  true
+}
+
+// Returns false if the award should be refused.
+pub fn PlainDesk.award(edit self, trip: Int, winner: Int) -> Bool {
+  if @due_to(trip) != winner { return false }
+  var awarded = @trips[trip]
+  winners = copy awarded.parts[winner].versions
+  seat = awarded.seat
+  for person in 0..crew_size {
+    edit part = awarded.parts[person]
+    part.at_award = @crew[person]
+    part.was_booked = @is_booked(trip, person)
+    if person == winner or part.was_booked or part.has_passed(@now) { continue }
+    if part.versions.any(it => it.suits(seat) and winners.any(other => it.outranks(other))) {
+      part.flags += 1
+    }
+  }
+
+  awarded.winner = winner
+  awarded.awarded_at = @now
+  @trips[trip] = awarded
+  true
+}
+
+pub fn PlainDesk.revise(edit self, person: Int, facts: Facts, since_day: Int?) {
+  @crew[person] = facts
+  for edit trip in @trips {
+    trip.parts[person].versions.push(facts)
+    if since_day is some(day) and day * whole_day <= trip.awarded_at {
+      earlier = copy trip
+      trip.parts[person].at_award = facts
+      for other in 0..crew_size {
+        if trip.has_missed(other) and not earlier.has_missed(other) { trip.parts[other].flags += 1 }
+      }
+    }
+  }
+}
