@@ -7,12 +7,12 @@ import ../share/crew_terms { Position }
 import ./account { joined, signed_in }
 import ./awards { give }
 import ./calling { Desk, log_call, open_desk, row_for }
-import ./crew { revise, supervisor_with_fleet, volunteer }
+import ./crew { Details, revise, supervisor_with_fleet, volunteer }
 import ./main { play }
 import ./own_calls { crew_account }
 import ./people { invited }
-import ./trips { NewTrip, tuesday_trip }
-import ./concerns
+import ./trips { NewTrip, ToCancel, tuesday_trip }
+import ./concerns { concerns_on, desk_after_award }
 import ./crew_import
 
 // This fails if a user can see or change what's another's, or use what's only for staff. It finds
@@ -68,7 +68,64 @@ test "a crew member can't tell what's been noted or complained of by anyone else
   })
 }
 
-// The two tests above can't make up arguments for these by themselves.
+test "a crew member can't tell what anyone else's phone number is" with scenarios {
+  set_time_limit(5m)
+  two_worlds.run(play, worlds => {
+    Desk { supervisor, ann, bo, trip, .. } = desk_after_award()
+    outsiders = [crew_account(supervisor, bo, "bo"), anonymous()]
+    was = supervisor.send(Server.crew.details(ann))
+    (local, abroad) =
+      (Details { ..was, phone: "555 0111" }, Details { ..was, phone: "+44 7700 900123" })
+    _ = worlds.secretly_either(
+      owner: supervisor,
+      outsiders: outsiders,
+      () => supervisor.post_call(Server.crew.update(ann, Edit.of(was, local))),
+      () => supervisor.post_call(Server.crew.update(ann, Edit.of(was, abroad))),
+    )
+
+    for outsider in outsiders { try_calls_with_strict_arguments(outsider, ann, trip) }
+  })
+}
+
+test "a crew member can't tell that anyone else's concern has been ruled on" with scenarios {
+  set_time_limit(5m)
+  two_worlds.run(play, worlds => {
+    Desk { supervisor, sam, ann, bo, cy, trip } = open_desk()
+    outsiders = [crew_account(supervisor, bo, "bo"), anonymous()]
+    for senior in [ann, bo] { log_call(sam, trip, senior, :declined) }
+    give(sam, trip, cy)
+    for senior in [ann, bo] {
+      sam.send(Server.concerns.complain(trip, senior, "Nobody rang me"))
+    }
+
+    anns = concerns_on(sam, trip).first_where(concern => concern.crew_id == ann)?.id else never
+    _ = worlds.secretly(owner: supervisor, outsiders: outsiders, () => {
+      supervisor.post_call(Server.concerns.rule(trip, ann, anns, :passed_over, "Pay her for it"))
+    })
+
+    for outsider in outsiders { try_calls_with_strict_arguments(outsider, ann, trip) }
+  })
+}
+
+test "crew can't tell why a trip was canceled, whether they held it or were skipped"
+    with scenarios {
+  set_time_limit(5m)
+  two_worlds.run(play, worlds => {
+    Desk { supervisor, sam, ann, bo, trip, .. } = desk_after_award()
+    outsiders = [crew_account(supervisor, ann, "ann"), crew_account(supervisor, bo, "bo")]
+    seen = Seen.of(ToCancel { id: trip, status: :covered })
+    _ = worlds.secretly_either(
+      owner: sam,
+      outsiders: outsiders,
+      () => sam.post_call(Server.trips.cancel(seen, "Bo failed a medical")),
+      () => sam.post_call(Server.trips.cancel(seen, "Fog")),
+    )
+
+    for outsider in outsiders { try_calls_with_strict_arguments(outsider, bo, trip) }
+  })
+}
+
+// The tests above can't make up arguments for these by themselves.
 fn try_calls_with_strict_arguments(outsider: TestClient, crew_id: Str, trip: Str) {
   ann = volunteer("Ann", 300, "2001-06-01")
   expect outsider.send(Server.crew.update(crew_id, Edit.of(ann, ann))) fails _
