@@ -20,6 +20,7 @@ pub table Verdict | label: Str {
 pub fn verdict(findings: [Finding?]) -> Verdict {
   // An award is never called proper while there's a doubt about it.
   claim (result is :in_order) == every finding in findings { finding == :not_passed_over }
+  claim (result is :passed_over) == any finding in findings { finding == :passed_over }
 
   if findings.any(finding => finding == :passed_over) { return :passed_over }
   if findings.any(finding => finding is none) { :to_review } else { :in_order }

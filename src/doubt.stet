@@ -123,3 +123,21 @@ pub spec fn adds_no_complaint(before: State, after: State, stamp: Stamp) -> Bool
       or is_added(before, after, key, Concern { cause: :corrected, stamp })
   }
 }
+
+// The desk isn't accused for nothing. If an award was in order, and neither person's record was
+// edited while the trip was open, then it doesn't flag them.
+pub proof fn no_edit_no_doubt(db: State, trip: Trip, id: Text) {
+  require trip.award is some(award)
+    and proper_order.allows_award(db, trip, award.winner.id, award.stamp.at)
+    and is_settled_by(db.crew.row(award.winner.id), trip.opened.at)
+  require is_settled_by(db.crew.row(id), trip.opened.at)
+
+  claim not is_displaced(db, trip, id)
+}
+
+pub spec fn is_settled_by(row: CrewMember?, moment: Moment) -> Bool {
+  row is some(member)
+    and member.history.last() is some(latest)
+    and latest.record == member.record
+    and latest.stamp.at < moment
+}
