@@ -37,10 +37,10 @@ def sign_in():
     raise SystemExit("the server didn't start")
 
 
-def open_trip(number):
+def open_trip(number, aircraft="A320"):
     day = str(datetime.date.today() + datetime.timedelta(days=3))
     return call("trips/open", form=dict(
-        number=str(number), route="LHR-LIS", aircraft="A320", position="captain",
+        number=str(number), route="LHR-LIS", aircraft=aircraft, position="captain",
         start_day=day, start_time="06:00", end_day=day, end_time="14:00"))
 
 
@@ -66,6 +66,22 @@ def work_the_desk():
 
     # The trips all overlap, so each has to go to the next captain down.
     assert [cover(trip) for trip in trips] == [f"Captain {n + 1}" for n in range(TRIPS)]
+    assert call("archive/waiting_count") == 0
+
+    # A senior captain who was left off the list missed every trip.
+    details = call("crew/details", id=call("crew/list")[0]["id"])
+    details["record"] |= dict(name="Zed", number=CREW + 1, hired="1990-01-01")
+    call("crew/add", details=details, true_since="2020-01-01")
+    assert call("archive/waiting_count") == TRIPS
+
+    # Only the newest captain flies the E190, so that award's list has everyone else.
+    call("fleet/add", aircraft="E190")
+    details["record"] |= dict(name="New", number=CREW + 2, hired="2020-01-01",
+                              qualifications=[dict(aircraft="E190")])
+    call("crew/add", details=details)
+    trip = open_trip(TRIPS, aircraft="E190")
+    assert cover(trip) == "New"
+    assert len(call("call_sheet/get", id=trip)["award"]["skipped"]) == CREW + 1
 
 
 with tempfile.TemporaryDirectory() as folder:
