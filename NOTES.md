@@ -10,17 +10,20 @@ The brief doesn't settle these. Each says what the app does until someone decide
 - **What if a reply time runs past the trip's report time?** It isn't shortened. The desk is warned, and the trip may go uncovered.
 - **Is rest needed between trips?** The app only stops overlaps. A trip may begin at the minute that another ends, so include any rest in its times. The app doesn't know anyone's regular roster.
 - **May a supervisor rule on a concern that their own edit caused?** Yes, since a small desk may have only one. The edit and the ruling both carry their name.
+- **Should an award go to review if an edit only changes whether its winner was eligible?** It doesn't. Qualifying or adding a senior person while a trip is open, or backdating the loss of a winner's qualification, may cost a junior the trip, but nobody senior was passed over. The desk can record the junior's complaint.
 
 ## Rules that always hold
 Who may do what:
 - A **supervisor** keeps the crew list, the fleet, the reply time and the accounts, and rules on concerns. They can also do all that a scheduler does.
 - A **scheduler** opens and cancels trips, logs calls, awards trips and records a crew member's complaint. They can read the crew list and every trip's record.
-- A **crew member** who has been invited sees their own record, calls and concerns, and who got each trip that they were rung or skipped for. They can question those awards. They never see the desk's notes, or anyone else's phone number, calls or concerns.
+- A **crew member** who has been invited sees their own record, calls and concerns, and who got each trip that they were rung or skipped for. They can question those awards. They never see the desk's notes on calls, why a trip was canceled, or anyone else's phone number, calls or concerns.
+- Only a supervisor changes the name on an account, even their own, since the logs show it.
 - Anyone else sees nothing. Nobody can join without an invitation.
 
 Awards:
 - A trip is awarded only after every eligible senior person has declined or used up their reply time.
 - A trip only goes to someone who is eligible for it and has accepted it, and only before its report time.
+- The list that's saved with an award has every senior person on the call list, with the true reason for each skip.
 - A trip is never awarded twice, and an award is never changed.
 - Nobody holds two trips that overlap.
 - The same trip is never on the desk twice.
@@ -34,7 +37,8 @@ Calls:
 The crew list and concerns:
 - Every change to a crew record is kept, with who made it and when, though an old phone number isn't. A crew member is never deleted.
 - No two crew members have the same employee number.
-- A concern is never deleted or reworded, and a ruling is final.
+- A concern is never deleted or reworded, and a ruling is final. Each has who made it and when.
+- A concern is about an award that went to someone else, and each person can question an award once.
 
 ## Other rules that a user would notice
 - Someone is eligible for a trip if they work in its position, are volunteering, are qualified on its aircraft through the day that it ends, and hold no trip that overlaps it.
@@ -43,8 +47,10 @@ The crew list and concerns:
 - A trip is one seat. For a second seat in the same position, add a suffix to its number, as in 4102-B.
 - To change a trip, or to cover it again when its crew member drops out, cancel it and open it again. The calls start over.
 - An award goes to review by itself in two cases: the crew list was changed while the trip was open, or a change is later backdated to before the award, and the award would otherwise have had to wait for someone. A change that isn't backdated never affects an earlier award.
+- For a change while a trip was open, each record that someone had in that time is compared with each that the winner had, even if the two never stood together.
+- When a correction rechecks an award, someone who held an overlapping trip at the time isn't flagged. If both awards have the same millisecond, that goes by the award's saved list.
 - A backdated change says that the whole record, as it's saved then, has been true since the start of that day.
-- Each person can question an award once. A ruling that someone was passed over is put on record, and doesn't move the trip.
+- A ruling that someone was passed over is put on record, and doesn't move the trip.
 - The reply time starts as 15 minutes, and can be from a minute to a day.
 - A call that was logged by mistake is taken back with a note. It stays in the log, and the person has to be rung again.
 - A trip lasts at most 31 days, and can be canceled until it ends.

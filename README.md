@@ -22,25 +22,35 @@ Sign in at http://127.0.0.1:8081, add your aircraft types in Settings, and then 
 ## What's proved, and what's tested
 These are proved for every change that the server can make, and are checked again as each is saved:
 - A trip is only awarded before its report time, to an eligible person who has accepted it, once every eligible senior person has declined or used up their reply time.
+- The list that's saved with an award has every senior person in that position who hasn't left, once and in order, and nobody else. Each reason in it, with its times, was true at the award.
 - A trip is never awarded twice, and nobody holds two trips that overlap.
 - Nobody gets a first call while an eligible senior person is still to be rung, and a message gives the whole reply time.
 - Two trips with the same number and position never overlap, unless one has been canceled.
 - A trip's details and its logged calls are never changed or deleted, and nor is a concern or a ruling. Every version of a crew record is kept, apart from old phone numbers.
-- Only the desk changes a trip. Only a supervisor changes the crew list, the fleet or the reply time, or makes a ruling.
+- A concern is about an award that went to someone else, and each person questions an award once. Only the desk can raise one for another person, and crew only for a trip that they can see. A concern or a ruling carries the name of whoever made it, and a ruling answers a concern.
+- Only the desk changes a trip. Only a supervisor changes the crew list, the fleet, the reply time or an account's name, even their own, or makes a ruling.
 
-It's also proved that a call list is in order of seniority, and leaves out nobody who is eligible.
+These are proved too, and aren't checked again:
+- Whichever change awards a trip, it flags each person who would have come first but for edits to the crew list while the trip was open, and nobody else.
+- Backdating a record flags each award since that day which newly turns out to have missed that person, or to have gone to them ahead of someone senior. It flags no award that was in order. NOTES.md says which edits count, and src/doubt.stet says it exactly.
+- A call list has everyone in the trip's position who hasn't left, once and by seniority, and each line's reason is true.
+- Given an award's concerns, it's only called proper if every one has been dismissed, and an upheld one always shows. Gathering and counting them is only tested.
+- Crew are refused each of the desk's queries that src/privacy.stet lists, and the board, and anyone else's page of calls.
 
-The proofs are about what's been entered. They can't show that a logged call really took place, which is why crew can question an award. They also rely on Stet's store, and on the short definitions in src/proper_order.stet and src/trip.stet, such as who is senior and who holds a trip.
+The proofs are about what's been entered. They can't show that a logged call really took place, which is why crew can question an award. They cover this version's changes, and not rows that an earlier one saved. Which edits came before an award goes by their saved times, so setting the server's clock back can hide a doubt or raise a false one. The proofs also rely on Stet's store, and on the short definitions in src/proper_order.stet, evidence.stet, doubt.stet, trip.stet and crew_member.stet, such as who is senior, who holds a trip and what a backdated record says of the past. Which trips a crew member can see is `State.involves`, which the rule and the code share.
+
+That no two crew members have the same employee number isn't proved, but the store checks it at each change.
 
 The rest is only tested, including:
-- That an award which is due goes through. Generated days at the desk are compared with a plain model.
-- The reason that's shown for each skip, the list that's saved with an award, and finding the awards that a change to the crew list throws in doubt.
-- That crew can't learn each other's phone numbers, calls or complaints. Phone numbers and concerns are private rows, which only two functions with proved checks can open, but that each query asks for the right user is only tested.
-- Every screen, and what happens with two schedulers at once, a screen that's behind, a lost reply or a crash. test/large_desk.py runs the built server with 2,000 crew.
+- That a proper call, a due award or a fair complaint goes through. Generated days compare calls, awards and flags with a plain model, while hire dates, qualifications and the reply time change, and time lands on the deadlines.
+- That a crew member's own page, or a refusal, gives nothing else away. Scenes are played twice, with another phone number, call, note, complaint, ruling, email address or reason for canceling, and every reply is compared. Phone numbers, concerns and rulings are also private rows, which only the store's rules and two functions with proved checks can open.
+- Inviting people, and changing their roles.
+- Every screen and the wording of each reason, and what happens with two schedulers at once, a screen that's behind, a lost reply or a crash. test/large_desk.py runs the built server with 2,000 crew.
 
 ## Finding your way
 - src/state.stet has what's saved and its rules, and src/access.stet says who may do what.
-- src/call_order.stet works out a call list. src/proper_order.stet says separately what a fair award is, and src/audit.stet rechecks past awards.
+- src/call_order.stet works out a call list. src/proper_order.stet says separately what a fair award is, and src/evidence.stet what its saved list has to say.
+- src/audit.stet finds the awards that are in doubt, and src/doubt.stet says separately which those are.
 - site/ is the page, which starts in site/src/app.stet. share/ has the terms and the wording that both sides use.
 
 The crew, trips and accounts tables are extra/data_table. A call list and the board don't use it, or extra/sortable, since their order is the rule and mustn't be sorted, filtered or dragged. A countdown doesn't use widgets/relative_time, since it has to follow the server's clock and not the device's. Qualifications are checkboxes and not a MultiSelect, since each has a date.
