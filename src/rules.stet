@@ -57,7 +57,12 @@ pub fn awards_once(before: State, after: State) -> Bool {
 pub fn awards_in_order(before: State, after: State, now: Moment) -> Bool {
   after.trips.all_changes(before.trips, (_, earlier, later) => {
     (some(was), some(award)) = (earlier, later?.award) else return true
-    was.award is not none or proper_order.allows_award(before, was, award.winner.id, now)
+    if was.award is not none { return true }
+
+    // It's judged by the calls and the crew list before the change, so those have to stay.
+    later?.calls == was.calls
+      and after.crew.all_changes(before.crew, (_, _, _) => false)
+      and proper_order.allows_award(before, was, award.winner.id, now)
   })
 }
 

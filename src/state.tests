@@ -194,6 +194,22 @@ test "nobody eligible and senior is passed over" {
   expect rule_against_awarding_bo(:declined, bos_call: :declined) == rule
 }
 
+test "an award can't be saved along with a call or a record that would have stopped it" {
+  var before = two_captains()
+  force_call(edit before, "ann", :accepted)
+  rule = "nobody eligible and senior is passed over"
+  expect broken_by(:supervisor, before, db => force_award(edit db, "ann")) is none
+  expect broken_by(:supervisor, before, db => {
+    force_call(edit db, "ann", :declined)
+    force_award(edit db, "ann")
+  }) == rule
+
+  expect broken_by(:supervisor, before, db => {
+    db.crew.put("zed", crew_row("Zed", 900, "1999-01-01"))
+    force_award(edit db, "ann")
+  }) == rule
+}
+
 const true_evidence = "an award lists every senior person, with the true reason"
 
 fn rule_against_skipping(before: State, skipped: [Line]) -> Text? {
