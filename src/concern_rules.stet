@@ -55,6 +55,10 @@ pub fn repeats_no_complaint(before: State, after: State) -> Bool {
   })
 }
 
+pub spec fn has_complaint_at(db: State, key: ConcernKey) -> Bool {
+  is_complaint(key, db.concerns.row(key))
+}
+
 fn is_complaint(key: ConcernKey, stored: Private<Concern>?) -> Bool {
   opened(key, stored)?.cause is some(:complaint(_))
 }

@@ -7,6 +7,7 @@ import ../share/trip_terms { Reason }
 import ./access
 import ./account
 import ./concern { Concern, ConcernKey, Miss, Ruling }
+import ./concern_rules
 import ./doubt
 import ./stamp { Stamp }
 import ./state { State }
@@ -26,6 +27,8 @@ pub data Shown {
 }
 
 pub fn shown(db: State, user: User, key: ConcernKey) -> Shown {
+  claim if succeeds and concern_rules.has_complaint_at(db, key) { result.cause is :complaint(_) }
+
   (trip_id, crew_id, id) = key
   stored = db.concerns.get(key) else panic("a concern is never deleted")
   Concern { cause, stamp } = access.concern_row(db, user, stored)
@@ -51,6 +54,14 @@ pub fn on_trip(db: State, user: User, trip_id: Str) -> List<Shown> {
 }
 
 pub fn of_person(db: State, user: User, trip_id: Str, crew_id: Str) -> List<Shown> {
+  claim if succeeds {
+    every key: ConcernKey {
+      if key.0 == trip_id and key.1 == crew_id and concern_rules.has_complaint_at(db, key) {
+        any concern in result { concern.cause is :complaint(_) }
+      }
+    }
+  }
+
   db.concerns.all().under((trip_id, crew_id)).keys().map(key => shown(db, user, key))
 }
 
@@ -106,6 +117,12 @@ export mutation complain(
   trip = access.trip_to_question(db, tx, trip_id, crew_id)
   raised = of_person(db, user, trip_id, crew_id)
   if complaint_refusal(db, trip, crew_id, raised) is some(why) { fail calls.invalid(why) }
+
+  // So this is their first complaint about the trip.
+  prove every key: ConcernKey {
+    if key.0 == trip_id and key.1 == crew_id { not concern_rules.has_complaint_at(db, key) }
+  }
+
   complaint = Concern { cause: :complaint(reason), stamp: Stamp(tx) }
   add(edit db, edit tx, Miss { trip_id, crew_id }, complaint)
 }
