@@ -110,6 +110,30 @@ test "adding someone who was left off the list flags the trips that they missed"
   })
 }
 
+test "correcting a hire date flags someone who was passed over, even if they've since gone" {
+  play(() => {
+    Desk { supervisor, sam, cy, trip, .. } = desk_after_award()
+    wait(1h)
+    revise(supervisor, cy, record => { record.availability = each(:on_leave, :left) })
+    correct(supervisor, cy, "2009-06-01", record => { record.hired = day("2009-06-01") })
+    expect doubts(sam, trip) == ["Cy corrected"]
+  })
+}
+
+test "correcting a name or a phone number doesn't backdate a qualification that came later" {
+  play(() => {
+    Desk { supervisor, sam, ann, bo, trip, .. } = desk_without_ann()
+    give(sam, trip, bo)
+    wait(1h)
+    revise(supervisor, ann, qualify)
+    was = supervisor.send(Server.crew.details(ann))
+    var details = copy was
+    if each(true, false) { details.record.name = "Anne" } else { details.phone = "555 0111" }
+    _ = supervisor.send(Server.crew.update(ann, Edit.of(was, details), day("2027-01-01")))
+    expect doubts(sam, trip).is_empty()
+  })
+}
+
 // The store's time stands still through a small step back, so what follows gets equal stamps.
 fn stop_the_clock(supervisor: TestClient) {
   wait(1s)
