@@ -49,7 +49,7 @@ The crew list and concerns:
 - An award goes to review by itself in two cases: the crew list was changed while the trip was open, or a change is later backdated to before the award, and the award would otherwise have had to wait for someone. A change that isn't backdated never affects an earlier award.
 - For a change while a trip was open, each record that someone had in that time is compared with each that the winner had, even if the two never stood together.
 - When a correction rechecks an award, someone who held an overlapping trip at the time isn't flagged. If both awards have the same millisecond, that goes by the award's saved list.
-- A backdated change says that the whole record, as it's saved then, has been true since the start of that day.
+- A backdated edit says that the details that it changes have been true since the start of that day, and leaves the rest of the past alone. Adding someone with a date, or saving them with a date and no change, backdates their whole record.
 - A ruling that someone was passed over is put on record, and doesn't move the trip.
 - The reply time starts as 15 minutes, and can be from a minute to a day.
 - A call that was logged by mistake is taken back with a note. It stays in the log, and the person has to be rung again.

@@ -24,7 +24,34 @@ pub CrewIndexes is store.Indexes<Text, CrewMember> {
 
 // What their record should have said at a moment, going by the corrections that were made later.
 pub fn CrewMember.true_record_at(self, moment: Moment) -> Record? {
-  @history.last_where(it => (it.true_since?.start_of_day() else it.stamp.at) <= moment)?.record
+  latest = @history.find_last_where(it => it.stamp.at <= moment)
+  var record = latest.map(i => @history[i].record)
+  for i in (latest else 0)..@history.size {
+    revision = @history[i]
+    if not (revision.true_since is some(day) and day.start_of_day() <= moment) { continue }
+
+    // Adding someone, or saving them with no change, vouches for their whole record.
+    if i == 0 or (revision.record == @history[i - 1].record and not revision.has_new_phone) {
+      record = revision.record
+    } else if edit record is some(past) {
+      repeat_edit(edit past, @history[i - 1].record, revision.record)
+    }
+  }
+
+  record
+}
+
+// Gives an older record just the details that differ between `was` and `now`.
+fn repeat_edit(edit past: Record, was: Record, now: Record) {
+  // A new field won't compile until it's listed here.
+  Record { name, number, position, hired, availability, qualifications } = now
+  if name != was.name { past.name = name }
+  if number != was.number { past.number = number }
+  if position != was.position { past.position = position }
+  if hired != was.hired { past.hired = hired }
+  if availability != was.availability { past.availability = availability }
+  past.qualifications.retain(it => was.qualification(it.aircraft) == now.qualification(it.aircraft))
+  past.qualifications.append(qualifications.filter(it => was.qualification(it.aircraft) != it))
 }
 
 // Says whether a revision was still their latest at a moment, or was made after it.

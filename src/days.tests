@@ -104,9 +104,10 @@ fn Game.set_up(edit self) {
   }
 }
 
-// Trips overlap, or meet end to end, on either side of a midnight.
+// Trips overlap, or meet end to end, on either side of a midnight. Half start with the one before.
 fn Game.open_trip(edit self) {
-  starts = 3 * whole_day + @below(10) * 4 * hour
+  drawn = 3 * whole_day + @below(10) * 4 * hour
+  starts = @pick([drawn, @model.trips.last()?.seat.starts else drawn])
   ends = starts + (1 + @below(2)) * 4 * hour
   seat = Seat { aircraft: @below(2), is_captain: @below(8) > 0, starts, ends }
   form = NewTrip {
@@ -133,7 +134,7 @@ fn Game.open_trip(edit self) {
 
 fn Game.ring_round(edit self, trip: Int) {
   for person in 0..crew_size {
-    entry = @pick([Entry.message, :message, :message, :declined, :accepted, :reset])
+    entry = @pick([Entry.message, :message, :message, :declined, :accepted, :accepted, :reset])
     turn = Seen.of(calling.turn_of(@trip_ids[trip], @saved(trip), @crew_ids[person]))
     is_proper = @model.log(trip, person, entry)
     expect @attempt((edit db, edit tx) => calling.log(edit db, edit tx, turn, entry, "why"))
@@ -159,8 +160,14 @@ fn Game.cancel(edit self, trip: Int) {
 
 fn Game.revise(edit self) {
   person = @below(crew_size)
-  (id, facts) = (copy @crew_ids[person], @any_facts(person))
+  id = copy @crew_ids[person]
   since = if @below(2) == 0 { none } else { some(@below(@model.now / whole_day + 1)) }
+  facts = if since is not none and @below(4) == 0 {
+    copy @model.crew[person]
+  } else {
+    @any_facts(person)
+  }
+
   change = Edit.of(details(@model.crew[person]), details(facts))
   expect @attempt((edit db, edit tx) => {
     _ = crew.update(edit db, edit tx, id, change, since.map(days => date(days)))
@@ -207,7 +214,7 @@ fn play_days(seed: Int) -> PlainDesk {
   var game = Game { dice: random.new(seed) }
   game.set_up()
   game.open_trip()
-  for move in 0..100 {
+  for move in 0..150 {
     trip = max(0, game.trip_ids.size - 1 - game.below(3))
     deadlines = game.model.trips[trip].parts.map(part => part.deadline)
     match game.below(24) {
@@ -216,9 +223,9 @@ fn play_days(seed: Int) -> PlainDesk {
       6 => game.set_reply_time()
       7 => game.cancel(game.below(game.trip_ids.size))
       8..=10 => game.wait_until(game.pick(deadlines), trip)
-      11 if move > 80 => game.wait_until(game.model.trips[trip].seat.starts, trip)
+      11 if move > 130 => game.wait_until(game.model.trips[trip].seat.starts, trip)
       11 => game.model.now += game.pick([minute, 9 * hour])
-      12..=13 => game.try_awards(trip)
+      12..=14 => game.try_awards(trip)
       else => game.ring_round(trip)
     }
 

@@ -144,13 +144,31 @@ pub fn PlainDesk.award(edit self, trip: Int, winner: Int) -> Bool {
   true
 }
 
+fn Facts.corrected(self, was: Facts, now: Facts) -> Facts {
+  if was == now { return now }
+  Facts {
+    year_hired: either(@year_hired, was.year_hired, now.year_hired),
+    number: either(@number, was.number, now.number),
+    is_captain: either(@is_captain, was.is_captain, now.is_captain),
+    availability: either(@availability, was.availability, now.availability),
+    last_days: [
+      either(@last_days[0], was.last_days[0], now.last_days[0]),
+      either(@last_days[1], was.last_days[1], now.last_days[1]),
+    ],
+  }
+}
+
+fn either<T: Copy + Owned + Equal>(past: T, was: T, now: T) -> T {
+  if was == now { past } else { now }
+}
+
 pub fn PlainDesk.revise(edit self, person: Int, facts: Facts, since_day: Int?) {
-  @crew[person] = facts
+  was = replace(edit @crew[person], facts)
   for edit trip in @trips {
     trip.parts[person].versions.push(facts)
     if since_day is some(day) and day * whole_day <= trip.awarded_at {
       earlier = copy trip
-      trip.parts[person].at_award = facts
+      trip.parts[person].at_award = earlier.parts[person].at_award.corrected(was, facts)
       for other in 0..crew_size {
         if trip.has_missed(other) and not earlier.has_missed(other) { trip.parts[other].flags += 1 }
       }
