@@ -3,6 +3,7 @@ import test_tabs { css }
 import server/scenarios { becomes_true, wait }
 import ./awards { give }
 import ./calling { Desk, log_call, open_desk, step_of }
+import ./concerns { concerns_on }
 import ./crew { revise, volunteer }
 import ./main { play }
 import ./reply_time
@@ -62,6 +63,22 @@ test "a senior person who rings back goes ahead of a junior who had accepted" {
     tab.click("Accepted")
     tab.click("Log it")
     expect tab.is_visible("Award it to Ann")
+  })
+}
+
+test "a yes is logged even if an edit has since made them ineligible, and the award is flagged" {
+  play(() => {
+    Desk { supervisor, sam, ann, bo, trip, .. } = open_desk()
+    log_call(sam, trip, ann, :message)
+    revise(supervisor, ann, record => { record.availability = each(:on_leave, :left) })
+    tab = sam.open_tab("/trips/{trip}")
+    tab.click("Update Ann")
+    tab.click(css("dialog label", text: "Accepted"))
+    tab.click("Log it")
+    expect tab.texts(css(".log p"))[0] == "Ann: Accepted" and tab.is_visible("Ring Bo")
+    wait(16m)
+    give(sam, trip, bo)
+    expect concerns_on(sam, trip).map(concern => copy concern.crew_name) == ["Ann"]
   })
 }
 

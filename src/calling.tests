@@ -1,6 +1,7 @@
 import calls { Edit }
 import server/scenarios { TestClient, kill, start, wait }
 import ../share/trip_terms { Note }
+import ./awards { give }
 import ./call_sheet { Row }
 import ./crew { revise, supervisor_with_fleet, volunteer }
 import ./main { play }
@@ -97,6 +98,18 @@ test "a mistake is taken back with a reason, and stays in the log" {
     expect step_of(sam, trip) == :ring(ann)
     expect sam.send(Server.call_sheet.get(trip)).log.map(event => event.what)
       == ["Ann: Last entry taken back, to be rung again", "Ann: Declined", "Trip opened"]
+  })
+}
+
+test "someone who has taken an overlapping trip can still withdraw their yes" {
+  play(() => {
+    Desk { sam, ann, bo, trip, .. } = open_desk()
+    other = sam.send(Server.trips.open(tuesday_trip("202", 7, 9)))
+    log_call(sam, trip, ann, :accepted)
+    give(sam, other, ann)
+    log_call(sam, trip, ann, :declined)
+    call_off(sam, other, :covered)
+    expect step_of(sam, trip) == :ring(bo)
   })
 }
 
