@@ -113,7 +113,8 @@ pub fn PlainDesk.log(edit self, trip: Int, person: Int, entry: Entry) -> Bool {
   is_proper = if earlier is :reset {
     @next_to_ring(trip) == person
   } else {
-    @queue(trip).has(person) and entry is not :message
+    // Whoever has been rung can be heard, whatever has happened to their record since.
+    @is_open(trip) and entry is not :message
   }
 
   if not is_proper or entry == earlier { return false }
