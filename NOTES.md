@@ -52,6 +52,7 @@ The crew list and concerns:
 - A backdated edit says that the details that it changes have been true since the start of that day, and leaves the rest of the past alone. Adding someone with a date, or saving them with a date and no change, backdates their whole record.
 - A ruling that someone was passed over is put on record, and doesn't move the trip.
 - The reply time starts as 15 minutes, and can be from a minute to a day.
+- Once someone has been rung, their answer can be logged or taken back even if they're no longer eligible, or have come off the trip's list. A yes doesn't make them eligible. It stands if they become so again, and sends the award to review if an edit kept them from the trip.
 - A call that was logged by mistake is taken back with a note. It stays in the log, and the person has to be rung again.
 - A trip lasts at most 31 days, and can be canceled until it ends.
 - An award stands if its crew member later goes on leave or loses the qualification. The board warns the desk.

@@ -16,8 +16,8 @@ import ./trip { Trip }
 
 pub data Row { key id: Text, line: Line, phone: Text, turn: Turn, choices: List<Entry> }
 
-// The call list of a trip that's still open.
-pub data Calling { step: Step, rows: List<Row>, reply_minutes: Int }
+// The call list of a trip that's still open. `dropped` has those who came off it after being rung.
+pub data Calling { step: Step, rows: List<Row>, dropped: List<Row>, reply_minutes: Int }
 
 // The top of the call list, as it stood when the trip was awarded.
 pub data Awarded {
@@ -61,15 +61,29 @@ export query get(user: User, db: State, now: Now, id: Text) -> Sheet {
 fn calling_for(db: State, user: User, trip_id: Str, trip: Trip, now: Moment) -> Calling {
   lines = roster.call_list(db, trip, now)
   step = call_order.next_step(lines)
-  rows = lines.map(line => Row {
+  Calling {
+    step,
+    rows: rows_of(db, user, trip_id, trip, lines, step),
+    dropped: rows_of(db, user, trip_id, trip, roster.dropped(db, trip, now), step),
+    reply_minutes: db.reply_minutes,
+  }
+}
+
+fn rows_of(
+  db: State,
+  user: User,
+  trip_id: Str,
+  trip: Trip,
+  lines: [Line],
+  step: Step,
+) -> List<Row> {
+  lines.map(line => Row {
     id: line.id,
     line,
     phone: access.phone(db, user.role, line.id),
     turn: calling.turn_of(trip_id, trip, line.id),
-    choices: calling.choices(line, step),
+    choices: calling.choices(trip, line.id, step),
   })
-
-  Calling { step, rows, reply_minutes: db.reply_minutes }
 }
 
 fn awarded(db: State, user: User, trip_id: Str, trip: Trip) -> Awarded? {

@@ -8,6 +8,7 @@ import ../share/wording
 import ./access
 import ./account
 import ./call_order
+import ./proper_order
 import ./roster
 import ./stamp { Stamp }
 import ./state { State }
@@ -21,14 +22,18 @@ pub fn turn_of(trip_id: Str, trip: Trip, crew_id: Str) -> Turn {
   Turn { trip_id, crew_id, calls_logged: trip.calls.count(call => call.crew_id == crew_id) }
 }
 
-// What may be logged for someone now. The page offers just these.
-pub fn choices(line: Line, step: Step) -> List<Entry> {
-  match line.standing {
-    :to_ring if step == :ring(line.id) => [:message, :declined, :accepted]
-    :to_ring | :barred(_) => []
-    :waiting(_) | :timed_out(_, _) => [:declined, :accepted, :reset]
-    :declined(_) => [:accepted, :reset]
-    :accepted(_) => [:declined, :reset]
+// What may be logged for someone now. The page offers just these. Once they've been rung, their
+// answer is taken even if they're no longer eligible, since the audit goes by it.
+pub fn choices(trip: Trip, crew_id: Text, step: Step) -> List<Entry> {
+  claim result.is_empty()
+    == not (proper_order.has_been_rung(trip.calls, crew_id) or step == :ring(crew_id))
+
+  match trip.calls.last_where(call => call.crew_id == crew_id)?.outcome else :reset {
+    :reset if step == :ring(crew_id) => [:message, :declined, :accepted]
+    :reset => []
+    :message(_) => [:declined, :accepted, :reset]
+    :declined => [:accepted, :reset]
+    :accepted => [:declined, :reset]
   }
 }
 
@@ -37,14 +42,17 @@ export mutation log(edit db: State, edit tx: Tx, seen: Seen<Turn>, entry: Entry,
   var trip = access.trip(db, tx.role, trip_id)
   check_open(db, trip, tx.now)
   lines = roster.call_list(db, trip, tx.now)
-  line = line_of(lines, crew_id)
+  line = line_of(lines + roster.dropped(db, trip, tx.now), crew_id)
   seen.check_unchanged(
     turn_of(trip_id, trip, crew_id),
     message: "Someone else has just logged a call for {line.name}. Check it, and then try again.",
   )
 
   step = call_order.next_step(lines)
-  if not choices(line, step).has(entry) { fail calls.invalid(why_not(line, step, lines, tx.now)) }
+  if not choices(trip, crew_id, step).has(entry) {
+    fail calls.invalid(why_not(line, step, lines, tx.now))
+  }
+
   if entry is :reset and note.is_blank() {
     fail calls.invalid("Say what the mistake was.", field: "note")
   }

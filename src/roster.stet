@@ -25,6 +25,27 @@ pub fn call_list(db: State, trip: Trip, now: Moment) -> List<Line> {
   call_order.call_list(candidates(db, trip.plan), trip.plan, trip.calls, now)
 }
 
+// Those who were rung for a trip, and have since left the airline or moved to another position.
+pub fn dropped(db: State, trip: Trip, now: Moment) -> List<Line> {
+  claim every line in result {
+    db.crew.row(line.id) is not none and proper_order.has_been_rung(trip.calls, line.id)
+  }
+
+  var lines = List<Line>()
+  for id in Set.of(trip.calls.map(call => copy call.crew_id)) {
+    invariant every line in lines {
+      db.crew.row(line.id) is not none and proper_order.has_been_rung(trip.calls, line.id)
+    }
+
+    record = db.crew.get(id)?.record else panic("crew are never deleted")
+    if not evidence.is_listed(record, trip.plan) and proper_order.has_been_rung(trip.calls, id) {
+      lines.push(call_order.line(Candidate { id, record }, trip.plan, trip.calls, now))
+    }
+  }
+
+  lines
+}
+
 pub spec fn is_true_of(line: Line, db: State, trip: Trip, now: Moment) -> Bool {
   member = db.crew.row(line.id) else return false
   is_eligible =

@@ -32,7 +32,7 @@ pub view CallList(calling: Calling, now: Moment) {
         if row.line.standing is :waiting(until) {
           <span class="badge warning">"{wording.time_left(until, now)} left"</span>
         }
-        if row.line.standing is not :to_ring | :barred(_) { <ReplyButton row={row}/> }
+        if row.choices.has(:reset) { <ReplyButton row={row}/> }
       </Rung>
     }
   </ol>
@@ -41,11 +41,19 @@ pub view CallList(calling: Calling, now: Moment) {
       "Show {calling.rows.size - @shown_count} more"
     </button>
   }
+  if not calling.dropped.is_empty() {
+    <h2>"Rung earlier, and no longer on this list"</h2>
+    <ul class="ladder">
+      for row in calling.dropped {
+        <Rung rank={none} line={row.line} is_marked={false}><ReplyButton row={row}/></Rung>
+      }
+    </ul>
+  }
 }
 
-pub view Rung(rank: Int, line: Line, is_marked: Bool, children: view()) {
+pub view Rung(rank: Int?, line: Line, is_marked: Bool, children: view()) {
   <li class={tone_of(line.standing)} class.marked={is_marked}>
-    <span class="rank">{rank}</span>
+    <span class="rank">{rank.map(place => "{place}") else "–"}</span>
     <div class="person">
       <a href="/crew/{line.id}">{line.name}</a>
       <small>"Hired {utc.date(line.hired)} · No. {line.number}"</small>
