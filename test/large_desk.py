@@ -1,9 +1,9 @@
 #!/usr/bin/env python3
-"""Runs the built server with a large airline's crew list, and two schedulers working at once."""
+"""Runs the built server with a large airline's crew list and history, and two schedulers at once."""
 import datetime, http.client, json, os, subprocess, tempfile, time
 from concurrent.futures import ThreadPoolExecutor
 
-CREW, TRIPS = 2000, 40
+CREW, TRIPS, LONG_AWARDS = 2000, 40, 1200
 PORT = int(os.environ["PORT"])
 headers = {"Content-Type": "application/json"}
 slowest = {}
@@ -37,8 +37,8 @@ def sign_in():
     raise SystemExit("the server didn't start")
 
 
-def open_trip(number, aircraft="A320"):
-    day = str(datetime.date.today() + datetime.timedelta(days=3))
+def open_trip(number, aircraft="A320", days_ahead=3):
+    day = str(datetime.date.today() + datetime.timedelta(days=days_ahead))
     return call("trips/open", form=dict(
         number=str(number), route="LHR-LIS", aircraft=aircraft, position="captain",
         start_day=day, start_time="06:00", end_day=day, end_time="14:00"))
@@ -84,6 +84,28 @@ def work_the_desk():
     assert len(call("call_sheet/get", id=trip)["award"]["skipped"]) == CREW + 1
 
 
+def keep_a_long_history():
+    """Saves more lists than one request has the memory to copy.
+
+    That's as many lines as eight months of 20 awards a day, each of which skips 500 people. The
+    trips are all still to come, since the clock can't be moved here.
+    """
+    everyone = call("crew/list")
+    senior, newest = everyone[0]["id"], everyone[-1]["id"]
+    for n in range(LONG_AWARDS):
+        trip = open_trip(n, aircraft="E190", days_ahead=4 + n)
+        turn = dict(trip_id=trip, crew_id=newest, calls_logged=0)
+        call("calling/log", seen=turn, entry="accepted")
+        call("awards/award", trip_id=trip, crew_id=newest)
+
+    # A senior captain was qualified all along, so missed these and the one before them.
+    was = call("crew/details", id=senior)
+    both = [dict(aircraft="A320"), dict(aircraft="E190")]
+    now = was | dict(record=was["record"] | dict(qualifications=both))
+    call("crew/update", id=senior, change=dict(was=was, now=now), true_since="2020-01-01")
+    assert call("archive/waiting_count") == TRIPS + 1 + LONG_AWARDS
+
+
 with tempfile.TemporaryDirectory() as folder:
     settings = dict(DATA=f"{folder}/data", ADMIN_EMAIL="admin@example.com",
                     ADMIN_PASSWORD="a-long-password")
@@ -91,6 +113,7 @@ with tempfile.TemporaryDirectory() as folder:
                               stdout=subprocess.DEVNULL, stderr=subprocess.DEVNULL)
     try:
         work_the_desk()
+        keep_a_long_history()
     finally:
         server.terminate()
         server.wait()
