@@ -98,6 +98,17 @@ def keep_a_long_history():
         call("calling/log", seen=turn, entry="accepted")
         call("awards/award", trip_id=trip, crew_id=newest)
 
+    # Everything that looks through the trips still has to work.
+    assert len(call("home/get")["desk"]["covered"]) == TRIPS + 1 + LONG_AWARDS
+    assert len(call("own_calls/get", crew_id=senior)["trips"]) == TRIPS + 1 + LONG_AWARDS
+    call("archive/trips")
+    call("archive/fairness")
+    call("fleet/add", aircraft="B737")
+    call("fleet/remove", aircraft="B737")
+    earliest = open_trip(0, days_ahead=2)
+    assert cover(earliest) == "Zed"
+    call("trips/cancel", seen=dict(id=earliest, status="covered"), reason="Fog")
+
     # A senior captain was qualified all along, so missed these and the one before them.
     was = call("crew/details", id=senior)
     both = [dict(aircraft="A320"), dict(aircraft="E190")]
