@@ -2,7 +2,6 @@
 // list, or a logged call, is wrong. This finds the awards that a change to the list throws in
 // doubt.
 import ../share/crew_terms { Record }
-import ../share/trip_terms { Plan }
 import ./concern { Miss }
 import ./crew_member { CrewMember }
 import ./doubt
@@ -57,35 +56,30 @@ pub fn misses_involving(db: State, crew_id: Text, since: Moment) -> List<Miss> {
     result.has(miss) == doubt.is_miss_involving(db, miss, crew_id, since)
   }
 
-  trips = db.trips_ending_after(since)
+  trip_ids = db.trip_ids_ending_after(since)
   var misses = List<Miss>()
-  for done, (trip_id, trip) in trips {
+  for done, trip_id in trip_ids {
     invariant every miss in misses { doubt.is_miss_involving(db, miss, crew_id, since) }
     invariant every i in 0..done {
       every miss: Miss {
-        if miss.trip_id == trips[i].0 and doubt.is_miss_involving(db, miss, crew_id, since) {
+        if miss.trip_id == trip_ids[i] and doubt.is_miss_involving(db, miss, crew_id, since) {
           misses.has(miss)
         }
       }
     }
 
+    trip = db.trip(trip_id)
     award = trip.award else continue
     if not (since <= award.stamp.at < trip.plan.starts) { continue }
     suspects: List<Text> = if award.winner.id == crew_id { db.crew.all().keys() } else { [crew_id] }
-    misses.append(missed_among(db, trip_id, trip, suspects, trips))
+    misses.append(missed_among(db, trip_id, trip, suspects))
   }
 
   misses
 }
 
-fn missed_among(
-  db: State,
-  trip_id: Text,
-  trip: Trip,
-  suspects: [Text],
-  recent: [(Text, Trip)],
-) -> List<Miss> {
-  proved require db.trips.row(trip_id) == trip and has_every_clash(recent, db, trip.plan)
+fn missed_among(db: State, trip_id: Text, trip: Trip, suspects: [Text]) -> List<Miss> {
+  proved require db.trips.row(trip_id) == trip
   claim every miss in result {
     miss.trip_id == trip_id
       and suspects.has(miss.crew_id)
@@ -110,20 +104,20 @@ fn missed_among(
       }
     }
 
-    if is_missed(db, trip_id, trip, id, recent) { misses.push(Miss { trip_id, crew_id: id }) }
+    if is_missed(db, trip_id, trip, id) { misses.push(Miss { trip_id, crew_id: id }) }
   }
 
   misses
 }
 
-fn is_missed(db: State, trip_id: Text, trip: Trip, id: Text, recent: [(Text, Trip)]) -> Bool {
-  proved require db.trips.row(trip_id) == trip and has_every_clash(recent, db, trip.plan)
+fn is_missed(db: State, trip_id: Text, trip: Trip, id: Text) -> Bool {
+  proved require db.trips.row(trip_id) == trip
   claim result == doubt.is_missed(db, trip_id, id)
 
   award = trip.award else return false
   record = db.crew.get(id)?.true_record_at(award.stamp.at) else return false
   winners = db.crew.get(award.winner.id)?.true_record_at(award.stamp.at) else return false
-  was_owed(trip, id, record, winners) and not was_booked(db, trip, award, id, recent)
+  was_owed(trip, id, record, winners) and not was_booked(db, trip, award, id)
 }
 
 // Says whether the award should have waited for someone who was free, had these been their record
@@ -137,24 +131,20 @@ fn was_owed(trip: Trip, id: Text, record: Record, winners: Record) -> Bool {
 }
 
 // Equal stamps don't say which award came first, so then only the award's own list is believed.
-fn was_booked(db: State, trip: Trip, award: Award, id: Text, recent: [(Text, Trip)]) -> Bool {
-  proved require has_every_clash(recent, db, trip.plan)
+fn was_booked(db: State, trip: Trip, award: Award, id: Text) -> Bool {
   claim result == doubt.was_booked(db, trip, award, id)
 
   award.skipped.any(line => line.id == id and line.standing is :barred(:booked(_)))
-    or recent.any(
-      ((_, other)) => other.plan.overlaps(trip.plan) and was_held(other, id, award.stamp.at)
-    )
+    or db.trips.all_with_key(it => it.winner, id).keys().any(other_id => {
+      db.trips.read(
+        other_id,
+        other => other.plan.overlaps(trip.plan) and was_held(other, id, award.stamp.at),
+      ) == true
+    })
 }
 
 fn was_held(trip: Trip, id: Text, moment: Moment) -> Bool {
   award = trip.award else return false
   if trip.cancellation is some(canceled) and canceled.stamp.at <= moment { return false }
   award.winner.id == id and award.stamp.at < moment
-}
-
-spec fn has_every_clash(trips: [(Text, Trip)], db: State, plan: Plan) -> Bool {
-  (every (id, trip) in trips { db.trips.row(id) == trip }) and every id: Text {
-    if db.trips.row(id) is some(trip) and trip.plan.overlaps(plan) { trips.has((id, trip)) }
-  }
 }

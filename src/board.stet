@@ -27,7 +27,8 @@ pub data Board {
 
 pub fn at(db: State, now: Moment) -> Board {
   var board = Board { now, needs_setting_up: db.fleet.size() == 0 or db.crew.size() == 0 }
-  for (id, trip) in db.trips_ending_after(now).sorted_by(((_, trip)) => trip.plan.starts) {
+  for id in db.trip_ids_ending_after(now) {
+    trip = db.trip(id)
     if trip.cancellation is not none { continue }
     if trip.award is some(award) {
       board.covered.push(covered(db, id, trip.plan, award))
@@ -38,6 +39,9 @@ pub fn at(db: State, now: Moment) -> Board {
     }
   }
 
+  board.open.sort_by(trip => trip.plan.starts)
+  board.covered.sort_by(trip => trip.plan.starts)
+  board.missed.sort_by(trip => trip.plan.starts)
   board
 }
 

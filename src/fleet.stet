@@ -31,7 +31,8 @@ export mutation remove(edit db: State, edit tx: Tx, aircraft: Code) {
     }
   }
 
-  for (_, trip) in db.trips_ending_after(tx.now) {
+  for id in db.trip_ids_ending_after(tx.now) {
+    trip = db.trip(id)
     if trip.cancellation is none and trip.plan.aircraft == aircraft {
       fail calls.invalid("Trip {trip.plan.number} is on the {aircraft}.")
     }

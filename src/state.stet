@@ -34,15 +34,16 @@ pub type State {
 
 pub State is store.Tables
 
-// Each comes with its id. This doesn't read older trips, so it stays quick as the years go by.
-pub fn State.trips_ending_after(self, moment: Moment) -> List<(Text, Trip)> {
-  claim every (id, trip) in result { @trips.row(id) == trip }
+// This gives ids, since a request hasn't the memory to copy many awards' lists at once.
+pub fn State.trip_ids_ending_after(self, moment: Moment) -> List<Text> {
   claim every id: Text {
-    if @trips.row(id) is some(trip) and trip.plan.ends > moment { result.has((id, trip)) }
+    if @trips.row(id) is some(trip) and trip.plan.ends > moment { result.has(id) }
   }
 
-  @trips.all_by(it => it.ends).after(moment).to_list()
+  @trips.all_by(it => it.ends).after(moment).keys()
 }
+
+pub fn State.trip(self, id: Str) -> Trip { @trips.get(id) else panic("a trip is never deleted") }
 
 pub fn State.trips_overlapping(self, plan: Plan) -> List<(Text, Trip)> {
   claim every (id, trip) in result { @trips.row(id) == trip and trip.plan.overlaps(plan) }
@@ -50,7 +51,9 @@ pub fn State.trips_overlapping(self, plan: Plan) -> List<(Text, Trip)> {
     if @trips.row(id) is some(trip) and trip.plan.overlaps(plan) { result.has((id, trip)) }
   }
 
-  @trips_ending_after(plan.starts).filter(((_, other)) => other.plan.overlaps(plan))
+  @trip_ids_ending_after(plan.starts)
+    .filter(id => @trips.read(id, other => other.plan.overlaps(plan)) == true)
+    .map(id => (id, @trip(id)))
 }
 
 pub spec fn State.is_booked(self, crew_id: Str, plan: Plan) -> Bool {

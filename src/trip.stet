@@ -18,12 +18,17 @@ pub data Trip {
   cancellation: Cancellation? = none,
 }
 
-pub data TripIndexes { starts: store.Index<Moment>, ends: store.Index<Moment> }
+pub data TripIndexes {
+  starts: store.Index<Moment>,
+  ends: store.Index<Moment>,
+  winner: store.Index<Text>,
+}
 
 pub TripIndexes is store.Indexes<Text, Trip> {
   fn add_keys(edit self, _id: Text, trip: Trip) {
     @starts.add(trip.plan.starts)
     @ends.add(trip.plan.ends)
+    if trip.award is some(award) { @winner.add(award.winner.id) }
   }
 }
 
