@@ -6,7 +6,9 @@ import ./calling { Desk, log_call, open_desk, step_of }
 import ./concerns { concerns_on }
 import ./crew { revise, volunteer }
 import ./main { play }
+import ./own_calls { crew_account }
 import ./reply_time
+import ./trips { tuesday_trip }
 
 with scenarios, test_tabs
 
@@ -118,6 +120,33 @@ test "the desk is warned when a reply time would run past the report time" {
     expect becomes_true(5s, () => tab.has_text(css(".alert"), "That isn't before the report time."))
     wait(10m + 5s)
     expect tab.is_visible("This trip reached its report time with no award.")
+  })
+}
+
+test "a time that's on another day says which" {
+  play(() => {
+    Desk { supervisor, sam, ann, bo, .. } = open_desk()
+    _ = supervisor.send(Server.reply_time.set(Edit.of(15, 1440)))
+    trip = sam.send(Server.trips.open(tuesday_trip("202", 15, 20)))
+    log_call(sam, trip, ann, :message)
+    log_call(sam, trip, bo, :accepted)
+    wait(1h)
+    tab = sam.open_tab("/trips/{trip}")
+    expect tab.texts(css(".next-step h2")) == ["Wait until Tue 2 Mar 09:00Z"]
+    expect tab.texts(css(".standing"))[..2]
+      == ["Message left, and has until Tue 2 Mar 09:00Z to reply", "Accepted at 09:00Z"]
+    expect tab.texts(css(".log p"))[1] == "Ann: Message left, reply by Tue 2 Mar 09:00Z"
+    expect crew_account(supervisor, ann, "ann").open_tab("/").texts(css(".reason"))
+      == ["Message left, and has until Tue 2 Mar 09:00Z to reply"]
+
+    // An award's list is read against the day of the award, however long ago that was.
+    wait(24h)
+    sam.send(Server.awards.award(trip, bo))
+    wait(48h)
+    expect sam.open_tab("/trips/{trip}").texts(css(".standing")) == [
+      "Message left at Mon 1 Mar 09:00Z, and no reply by 09:00Z",
+      "Accepted at Mon 1 Mar 09:00Z",
+    ]
   })
 }
 
