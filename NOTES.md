@@ -43,7 +43,7 @@ The crew list and concerns:
 ## Other rules that a user would notice
 - Someone is eligible for a trip if they work in its position, are volunteering, are qualified on its aircraft through the day that it ends, and hold no trip that overlaps it.
 - Each position has its own seniority list. A trip's call list leaves out other positions, and people who have left.
-- All times are in UTC.
+- All times are in UTC. A call's times name their day unless it's today, or on an award's list the day of the award, or in a log the day of the entry.
 - A trip is one seat. For a second seat in the same position, add a suffix to its number, as in 4102-B.
 - To change a trip, or to cover it again when its crew member drops out, cancel it and open it again. The calls start over.
 - An award goes to review by itself in two cases: the crew list was changed while the trip was open, or a change is later backdated to before the award, and the award would otherwise have had to wait for someone. A change that isn't backdated never affects an earlier award.

@@ -12,21 +12,21 @@ pub fn bar(reason: Bar) -> Text {
   }
 }
 
-pub fn standing(status: Standing) -> Text {
+pub fn standing(status: Standing, as_of: Moment) -> Text {
   match status {
     :to_ring => "Not rung yet"
-    :waiting(until) => "Message left, and has until {utc.clock(until)} to reply"
-    :accepted(at) => "Accepted at {utc.clock(at)}"
-    :declined(at) => "Declined at {utc.clock(at)}"
-    :timed_out(message_at, until) =>
-      "Message left at {utc.clock(message_at)}, and no reply by {utc.clock(until)}"
+    :waiting(until) => "Message left, and has until {utc.brief(until, as_of)} to reply"
+    :accepted(at) => "Accepted at {utc.brief(at, as_of)}"
+    :declined(at) => "Declined at {utc.brief(at, as_of)}"
+    :timed_out(left_at, until) =>
+      "Message left at {utc.brief(left_at, as_of)}, and no reply by {utc.brief(until, as_of)}"
     :barred(reason) => bar(reason)
   }
 }
 
-pub fn outcome(logged: Outcome) -> Text {
+pub fn outcome(logged: Outcome, as_of: Moment) -> Text {
   match logged {
-    :message(reply_by) => "Message left, reply by {utc.clock(reply_by)}"
+    :message(reply_by) => "Message left, reply by {utc.brief(reply_by, as_of)}"
     :declined => "Declined"
     :accepted => "Accepted"
     :reset => "Last entry taken back, to be rung again"

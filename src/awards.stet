@@ -38,7 +38,9 @@ fn award_to(db: State, trip: Trip, crew_id: Text, stamp: Stamp) -> Award {
 
   lines = roster.call_list(db, trip, stamp.at)
   winner = calling.line_of(lines, crew_id)
-  if call_order.next_step(lines) != :award(crew_id) { fail calls.invalid(why_not(winner, lines)) }
+  if call_order.next_step(lines) != :award(crew_id) {
+    fail calls.invalid(why_not(winner, lines, stamp.at))
+  }
 
   // Whoever is senior on the crew list is above the winner on the call list, so has had their turn.
   spec record = (db.crew.row(crew_id) else never).record
@@ -80,12 +82,13 @@ fn lines_above(lines: [Line], winner: Line) -> List<Line> {
   lines.filter(line => line.seniority() < winner.seniority())
 }
 
-fn why_not(person: Line, lines: [Line]) -> Text {
+fn why_not(person: Line, lines: [Line], now: Moment) -> Text {
   match person.standing {
     :barred(bar) => "{person.name} isn't eligible for this trip. {wording.bar(bar)}."
     :accepted(_) => {
       first = lines.first_where(line => line.standing.holds_place()) else panic("they hold one")
-      "{first.name} is senior to {person.name}, and comes first. {wording.standing(first.standing)}."
+      standing = wording.standing(first.standing, now)
+      "{first.name} is senior to {person.name}, and comes first. {standing}."
     }
     else => "{person.name} hasn't accepted this trip."
   }

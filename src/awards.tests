@@ -27,7 +27,7 @@ test "a trip waits for each senior person, and then records why they were skippe
     sam.send(Server.awards.award(trip, cy))
 
     award = sam.send(Server.call_sheet.get(trip)).award else panic("it's been awarded")
-    expect award.skipped.map(line => "{line.name}: {wording.standing(line.standing)}")
+    expect award.skipped.map(line => "{line.name}: {wording.standing(line.standing, award.at)}")
       == ["Ann: Declined at 09:00Z", "Bo: Message left at 09:00Z, and no reply by 09:15Z"]
   })
 }

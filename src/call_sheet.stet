@@ -103,7 +103,7 @@ fn awarded(db: State, user: User, trip_id: Str, trip: Trip) -> Awarded? {
 fn log_of(db: State, trip: Trip) -> List<Event> {
   var events: List<Event> = [event(db, trip.opened, "Trip opened")]
   for call in trip.calls {
-    what = "{db.crew_name(call.crew_id)}: {wording.outcome(call.outcome)}"
+    what = "{db.crew_name(call.crew_id)}: {wording.outcome(call.outcome, call.stamp.at)}"
     events.push(event(db, call.stamp, what, note: call.note))
   }
 

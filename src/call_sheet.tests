@@ -136,8 +136,10 @@ test "a time that's on another day says which" {
     expect tab.texts(css(".standing"))[..2]
       == ["Message left, and has until Tue 2 Mar 09:00Z to reply", "Accepted at 09:00Z"]
     expect tab.texts(css(".log p"))[1] == "Ann: Message left, reply by Tue 2 Mar 09:00Z"
-    expect crew_account(supervisor, ann, "ann").open_tab("/").texts(css(".reason"))
-      == ["Message left, and has until Tue 2 Mar 09:00Z to reply"]
+    anns = crew_account(supervisor, ann, "ann").open_tab("/")
+    expect anns.texts(css(".reason")) == ["Message left, and has until Tue 2 Mar 09:00Z to reply"]
+    tab.close()
+    anns.close()
 
     // An award's list is read against the day of the award, however long ago that was.
     wait(24h)

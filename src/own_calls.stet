@@ -1,5 +1,6 @@
 // The trips that one crew member was rung or skipped for. They can read this themselves, so it has
 // nobody else's calls, and none of the desk's notes.
+import time
 import server/backend { Now, User }
 import ../share/call_terms { Outcome, Standing }
 import ../share/crew_terms { Record }
@@ -26,8 +27,15 @@ pub data OwnTrip {
   may_complain: Bool,
 }
 
-// `trips` has the latest first, and leaves out those that ended over `days` ago.
-pub data OwnCalls { crew_id: Text, record: Record, days: Int, trips: List<OwnTrip> }
+// `trips` has the latest first, and leaves out those that ended over `days` ago. This has the date
+// and not the time, which would tell crew whenever the desk saved anything.
+pub data OwnCalls {
+  crew_id: Text,
+  record: Record,
+  days: Int,
+  trips: List<OwnTrip>,
+  today: time.Date,
+}
 
 const days_shown = 60
 
@@ -44,7 +52,7 @@ pub fn calls_of(db: State, user: User, crew_id: Str, now: Moment) -> OwnCalls {
     }
   }
 
-  OwnCalls { crew_id, record, days: days_shown, trips }
+  OwnCalls { crew_id, record, days: days_shown, trips, today: time.date(now) }
 }
 
 fn own_trip(db: State, user: User, id: Text, trip: Trip, crew_id: Str, now: Moment) -> OwnTrip {

@@ -22,8 +22,10 @@ pub view AwardRecord(trip_id: Text, award: Awarded) {
   }
   <h2>"The call list at the award"</h2>
   <ol class="ladder">
-    for i, line in award.skipped { <Rung rank={i + 1} line={line} is_marked={false}/> }
-    <Rung rank={award.skipped.size + 1} line={award.winner} is_marked={true}/>
+    for i, line in award.skipped {
+      <Rung rank={i + 1} line={line} as_of={award.at} is_marked={false}/>
+    }
+    <Rung rank={award.skipped.size + 1} line={award.winner} as_of={award.at} is_marked={true}/>
   </ol>
   <button on.click={@is_complaining = true}><Icon name={icons.flag}/>"Record a complaint"</button>
   if @is_complaining {

@@ -27,12 +27,12 @@ pub view CallList(calling: Calling, now: Moment) {
   <ol class="ladder">
     for i, row in calling.rows[..@shown_count] {
       is_next = calling.step == :ring(row.id) or calling.step == :award(row.id)
-      <Rung rank={i + 1} line={row.line} is_marked={is_next}>
+      <Rung rank={i + 1} line={row.line} as_of={now} is_marked={is_next}>
         if is_next { <span class="badge primary">"Next"</span> }
         if row.line.standing is :waiting(until) {
           <span class="badge warning">"{wording.time_left(until, now)} left"</span>
         }
-        if row.choices.has(:reset) { <ReplyButton row={row}/> }
+        if row.choices.has(:reset) { <ReplyButton row={row} now={now}/> }
       </Rung>
     }
   </ol>
@@ -45,13 +45,15 @@ pub view CallList(calling: Calling, now: Moment) {
     <h2>"Rung earlier, and no longer on this list"</h2>
     <ul class="ladder">
       for row in calling.dropped {
-        <Rung rank={none} line={row.line} is_marked={false}><ReplyButton row={row}/></Rung>
+        <Rung rank={none} line={row.line} as_of={now} is_marked={false}>
+          <ReplyButton row={row} now={now}/>
+        </Rung>
       }
     </ul>
   }
 }
 
-pub view Rung(rank: Int?, line: Line, is_marked: Bool, children: view()) {
+pub view Rung(rank: Int?, line: Line, as_of: Moment, is_marked: Bool, children: view()) {
   <li class={tone_of(line.standing)} class.marked={is_marked}>
     <span class="rank">{rank.map(place => "{place}") else "–"}</span>
     <div class="person">
@@ -59,7 +61,7 @@ pub view Rung(rank: Int?, line: Line, is_marked: Bool, children: view()) {
       <small>"Hired {utc.date(line.hired)} · No. {line.number}"</small>
     </div>
     <p class="standing">
-      <StandingIcon standing={line.standing}/>{wording.standing(line.standing)}
+      <StandingIcon standing={line.standing}/>{wording.standing(line.standing, as_of)}
     </p>
     <div class="actions">children()</div>
   </li>
@@ -84,7 +86,7 @@ view StandingIcon(standing: Standing) {
 }
 
 // For someone who rings back or changes their mind, or whose call was logged wrongly.
-view ReplyButton(row: Row) {
+view ReplyButton(row: Row, now: Moment) {
   live decision = calls.deciding_on(row.turn)
   var is_open = false
 
@@ -102,7 +104,8 @@ view ReplyButton(row: Row) {
         <hgroup>
           <h2>{row.line.name}</h2>
           <p>
-            <a href="tel:{row.phone}">{row.phone}</a> " · {wording.standing(row.line.standing)}"
+            <a href="tel:{row.phone}">{row.phone}</a>
+            " · {wording.standing(row.line.standing, now)}"
           </p>
         </hgroup>
         <fieldset name="entry">

@@ -22,7 +22,7 @@ pub view NextStep(sheet: Sheet, calling: Calling) {
       />
       :award(id) => <Award row={row_of(calling, id)} sheet={sheet}/>
       :wait(until, accepted_by) => {
-        <h2>"Wait until {utc.clock(until)}"</h2>
+        <h2>"Wait until {utc.brief(until, sheet.now)}"</h2>
         <p>"{wording.step(calling.step, calling.rows.map(row => row.line), sheet.now)}."</p>
         if accepted_by is none {
           <p class="muted">"Everyone who is eligible has been rung."</p>

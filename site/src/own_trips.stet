@@ -39,7 +39,7 @@ pub view OwnTrips(own: OwnCalls, is_for_desk: Bool) {
           {headline(trip, if is_for_desk { own.record.name } else { "you" })}
         </p>
         if trip.standing is some(standing) {
-          <small class="reason">{wording.standing(standing)}</small>
+          <small class="reason">{wording.standing(standing, own.today.start_of_day())}</small>
         }
         if is_for_desk {
           for concern in trip.concerns {
@@ -48,7 +48,7 @@ pub view OwnTrips(own: OwnCalls, is_for_desk: Bool) {
         } else {
           for i, call in trip.calls key i {
             <small class="logged">
-              "{call.by} logged on {utc.soon(call.at)}: {wording.outcome(call.outcome)}"
+              "{call.by} logged on {utc.soon(call.at)}: {wording.outcome(call.outcome, call.at)}"
             </small>
           }
           if trip.may_complain { <QuestionButton trip={trip} crew_id={own.crew_id}/> }

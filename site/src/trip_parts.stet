@@ -8,7 +8,8 @@ import ../../share/utc
 pub view Strip(plan: Plan, children: view(), href: Href? = none, tone: Literal = "quiet") {
   <li class="strip {tone}">
     <div class="when">
-      <strong>{utc.clock(plan.starts)}</strong><small>{utc.weekday(plan.starts)}</small>
+      <strong>{utc.brief(plan.starts, plan.starts)}</strong>
+      <small>{utc.weekday(plan.starts)}</small>
     </div>
     <div class="what">
       <p>
