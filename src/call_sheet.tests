@@ -97,6 +97,24 @@ test "an answer isn't logged against the next person when a colleague moves the 
   })
 }
 
+test "a note about one person isn't saved with the next one's call" {
+  play(() => {
+    Desk { supervisor, sam, ann, trip, .. } = open_desk()
+    tab = sam.open_tab("/trips/{trip}")
+    tab.type("Note on this call", "In hospital")
+    log_call(supervisor, trip, ann, :message)
+    expect becomes_true(5s, () => tab.is_visible("Ring Bo"))
+
+    // The first press is stopped, since the card has changed.
+    for _ in 0..2 {
+      wait(2s)
+      tab.click("Declined")
+    }
+
+    expect tab.texts(css(".log p"))[0] == "Bo: Declined" and tab.count(css(".log q")) == 0
+  })
+}
+
 test "a call is logged once, whatever the network does" {
   play(() => {
     Desk { sam, bo, trip, .. } = open_desk()
