@@ -115,6 +115,32 @@ test "a note about one person isn't saved with the next one's call" {
   })
 }
 
+type Interruption = call | leave | senior_added | other_award | late_yes | taken_back | hire_date
+
+test "whatever happens during a call, its note stays with that person, and isn't lost" {
+  play(() => {
+    Desk { supervisor, sam, ann, bo, cy, trip } = open_desk()
+    log_call(sam, trip, ann, :message)
+    other = sam.send(Server.trips.open(tuesday_trip("202", 7, 9)))
+    log_call(sam, other, ann, :declined)
+    tab = sam.open_tab("/trips/{trip}")
+    tab.type("Note on this call", "In hospital")
+    match each(Interruption.all) {
+      :call => log_call(supervisor, trip, bo, :message)
+      :leave => revise(supervisor, bo, record => { record.availability = :on_leave })
+      :senior_added => _ = supervisor.send(Server.crew.add(volunteer("Zed", 900, "1999-01-01")))
+      :other_award => give(supervisor, other, bo)
+      :late_yes => log_call(supervisor, trip, ann, :accepted)
+      :taken_back => log_call(supervisor, trip, ann, :reset, note: "Wrong row")
+      :hire_date => revise(supervisor, cy, record => { record.hired.year = 2005 })
+    }
+
+    expect becomes_true(5s, () => not tab.is_visible("Ring Bo"))
+    expect not tab.is_visible("Note on this call") or tab.value("Note on this call") == ""
+    expect tab.has_text(css("body"), "In hospital")
+  })
+}
+
 test "a call is logged once, whatever the network does" {
   play(() => {
     Desk { sam, bo, trip, .. } = open_desk()
