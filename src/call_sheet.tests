@@ -24,6 +24,8 @@ test "a scheduler works down the list, waits out a message and awards the trip" 
     tab.click("Declined")
     expect tab.texts(css(".who > *")) == ["Ring Bo", "555 0200"]
       and tab.value("Note on this call") == ""
+    expect tab.screen().split_text("At a wedding").size == 2  // Only the log has it.
+    expect tab.is_focused("Declined")
     tab.click("Left a message")
     tab.click("Accepted")
     expect tab.is_visible("Wait until 09:15Z") and tab.is_visible("15 min left")

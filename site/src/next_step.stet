@@ -47,15 +47,19 @@ fn row_of(calling: Calling, id: Str) -> Row {
   calling.rows.first_where(row => row.id == id) else panic("a step names someone on its list")
 }
 
+// It's typed about one person, and only ever saved with their call.
+data TypedNote { crew_id: Text, name: Text, text: Note }
+
 // A colleague's entry can put another person on this card while the scheduler is on the phone.
 // `deciding_on` then stops the next press, so that an answer isn't logged against the wrong name.
 view Ring(row: Row, sheet: Sheet, reply_minutes: Int) {
   live decision = calls.deciding_on(row.turn)
-  var note: Note = ""
+  var typed: TypedNote? = none
+  live note: Note = if @typed is some(typed) and typed.crew_id == row.id { typed.text } else { "" }
 
   fn log(entry: Entry) {
     await Server.calling.log(@decision.seen, entry, @note)
-    @note = ""
+    @typed = none
   }
 
   <div class="who">
@@ -66,8 +70,12 @@ view Ring(row: Row, sheet: Sheet, reply_minutes: Int) {
     aria-label="Note on this call"
     placeholder="Note on this call (optional)"
     maxlength="500"
-    value={edit @note}
+    value={@note}
+    on.input={@typed = TypedNote { crew_id: row.id, name: row.line.name, text: value }}
   />
+  if @typed is some(typed) and typed.crew_id != row.id and not typed.text.is_blank() {
+    <p class="alert warning">"Your note about {typed.name} wasn't saved: “{typed.text}”"</p>
+  }
   <div class="row">
     <button on.click={await log(:message)}><Icon name={icons.voicemail}/>"Left a message"</button>
     <button on.click={await log(:declined)}><Icon name={icons.x}/>"Declined"</button>
