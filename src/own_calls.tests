@@ -83,6 +83,16 @@ test "an address that already has an account can't be tied to a crew member" {
   })
 }
 
+test "an address that was invited as crew by mistake, and then to the desk, can't become them" {
+  play(() => {
+    Desk { supervisor, ann, .. } = open_desk()
+    supervisor.send(Server.people.invite_crew(ann, "xavier@example.com"))
+    (_, id) = invited("xavier", :scheduler)
+    expect supervisor.send(Server.people.set_role(id, :crew)) fails e
+      and e.message.contains("isn't for anyone on the crew list")
+  })
+}
+
 test "a trip stays among someone's calls for 60 days after it ends" {
   play(() => {
     Desk { ann, .. } = desk_after_award()
