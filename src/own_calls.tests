@@ -7,6 +7,7 @@ import ./concerns { concerns_on, decide, desk_after_award }
 import ./main { play }
 import ./people { invited }
 import ./reset
+import ./roles { Role }
 import ./trips { tuesday_trip }
 import ./call_sheet
 
@@ -90,6 +91,30 @@ test "an address that was invited as crew by mistake, and then to the desk, can'
     (_, id) = invited("xavier", :scheduler)
     expect supervisor.send(Server.people.set_role(id, :crew)) fails e
       and e.message.contains("isn't for anyone on the crew list")
+  })
+}
+
+test "an account has just what its latest invitation gave it" {
+  play(() => {
+    Desk { supervisor, ann, bo, .. } = open_desk()
+    invitations: List<(Text, Role, Text?)> = [
+      ("Ann", :crew, ann),
+      ("Bo", :crew, bo),
+      ("Xavier", :scheduler, none),
+      ("Yara", :supervisor, none),
+    ]
+
+    for _ in 0..2 {
+      (name, role, crew_id) = invitations[each(0..invitations.size)]
+      match crew_id {
+        some(id) => supervisor.send(Server.people.invite_crew(id, "x@example.com"))
+        none => supervisor.send(Server.people.invite(name, "x@example.com", role))
+      }
+
+      listed = supervisor.send(Server.people.list()).filter(it => it.email == "x@example.com")
+      expect listed.map(it => (copy it.name, it.role, it.is_on_crew_list))
+        == [(name, role, crew_id is not none)]
+    }
   })
 }
 
