@@ -57,5 +57,6 @@ The crew list and concerns:
 - A trip lasts at most 31 days, and can be canceled until it ends.
 - An award stands if its crew member later goes on leave or loses the qualification. The board warns the desk.
 - An aircraft type stays in the fleet while a current crew member is qualified on it, or a trip that isn't over needs it.
+- Inviting an address again before it has accepted replaces the first invitation, with its name, its role and its tie to a crew record.
 - A pasted crew list adds everyone or nobody, and never changes someone who is already listed.
 - A crew member's calls are listed for 60 days after a trip ends. The desk can record a complaint about an older one.

@@ -74,6 +74,7 @@ Invitation is backend.Change {
   fn save(self, staff: Staff, edit db: State, edit tx: Tx) {
     id = add_account(staff, edit tx, @email, @role)
     db.names.put(id, @name)
+    db.crew_accounts.remove(id)  // This may replace an invitation from someone's crew record.
   }
 }
 
