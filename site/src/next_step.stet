@@ -73,9 +73,6 @@ view Ring(row: Row, sheet: Sheet, reply_minutes: Int) {
     value={@note}
     on.input={@typed = TypedNote { crew_id: row.id, name: row.line.name, text: value }}
   />
-  if @typed is some(typed) and typed.crew_id != row.id and not typed.text.is_blank() {
-    <p class="alert warning">"Your note about {typed.name} wasn't saved: “{typed.text}”"</p>
-  }
   <div class="row">
     <button on.click={await log(:message)}><Icon name={icons.voicemail}/>"Left a message"</button>
     <button on.click={await log(:declined)}><Icon name={icons.x}/>"Declined"</button>
@@ -84,6 +81,9 @@ view Ring(row: Row, sheet: Sheet, reply_minutes: Int) {
       "A message gives them {reply_minutes.with_noun("minute", "minutes")}."
     </small>
   </div>
+  if @typed is some(typed) and typed.crew_id != row.id and not typed.text.is_blank() {
+    <p class="alert warning">"Your note about {typed.name} wasn't saved: “{typed.text}”"</p>
+  }
   if sheet.now + 1m * reply_minutes >= sheet.plan.starts {
     <p class="alert warning">"After a message, their reply time would run past the report time."</p>
   }
