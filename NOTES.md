@@ -11,6 +11,13 @@ The brief doesn't settle these. Each says what the app does until someone decide
 - **Is rest needed between trips?** The app only stops overlaps. A trip may begin at the minute that another ends, so include any rest in its times. The app doesn't know anyone's regular roster.
 - **May a supervisor rule on a concern that their own edit caused?** Yes, since a small desk may have only one. The edit and the ruling both carry their name.
 - **Should an award go to review if an edit only changes whether its winner was eligible?** It doesn't. Qualifying or adding a senior person while a trip is open, or backdating the loss of a winner's qualification, may cost a junior the trip, but nobody senior was passed over. The desk can record the junior's complaint.
+- **Should disabling a supervisor withdraw the invitations that they sent?** It doesn't. One who had invited a spare address of their own can use it to come back as a supervisor, for up to a week. Look for "Invited" in People. Withdrawing them would also end their honest invitations.
+- **May someone on the desk who is also on the crew list act in their own case?** Yes. They can log calls and award themselves a trip, and a supervisor can dismiss a concern about it. Each step carries their name.
+- **Should an edit made while a trip was open still count if the trip is canceled and opened again?** It doesn't. Putting a senior person on leave and then reopening the trip raises no doubt, even if they had accepted. They can still question the award.
+- **Should correcting a phone number send awards to review?** It doesn't, even if that person ran out of time on messages that were left at the wrong number.
+- **Does a yes lapse when someone takes an overlapping trip?** No. If that trip is canceled, their earlier yes comes back, unless the desk has logged that they withdrew it.
+- **Does a complaint that the desk records use up that person's one question?** Yes, even if the desk picked the wrong name or the wrong words.
+- **How early can a hire date be?** There's no limit, so a year that's mistyped as 0009 puts someone at the top of the list.
 
 ## Rules that always hold
 Who may do what:

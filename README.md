@@ -32,20 +32,21 @@ These are proved for every change that the server can make, and are checked agai
 
 These are proved too, and aren't checked again:
 - Whichever change awards a trip, it flags each person who would have come first but for edits to the crew list while the trip was open, and nobody else.
-- Backdating a record flags each award since that day which newly turns out to have missed that person, or to have gone to them ahead of someone senior. It flags no award that was in order. That's proved of `save` in src/crew.stet, which is the only code that backdates, and not of a mutation that went round it. NOTES.md says which edits count, and src/doubt.stet says it exactly.
+- Backdating a record flags each award since that day which newly turns out to have missed that person, or to have gone to them ahead of someone senior. It flags no award that was in order. That's proved of `save` in src/crew.stet, which is the only code that backdates, and not of a mutation that went round it. NOTES.md says which edits count, and src/doubt.stet says it exactly. Working out what a record should have said at the time is only tested.
 - A call list has everyone in the trip's position who hasn't left, once and by seniority, and each line's reason is true.
 - Given an award's concerns, it's only called proper if every one has been dismissed, and an upheld one always shows. Gathering and counting them is only tested.
 - Crew are refused each of the desk's queries that src/privacy.stet lists, and the board, and anyone else's page of calls.
 
-The proofs are about what's been entered. They can't show that a logged call really took place, which is why crew can question an award. They cover this version's changes, and not rows that an earlier one saved. Which edits came before an award goes by their saved times, so setting the server's clock back can hide a doubt or raise a false one. The proofs also rely on Stet's store, and on the short definitions in src/proper_order.stet, evidence.stet, doubt.stet, trip.stet and crew_member.stet, such as who is senior, who holds a trip and what a backdated record says of the past. Which trips a crew member can see is `State.involves`, which the rule and the code share.
+The proofs are about what's been entered. They can't show that a logged call really took place, or that every answer was logged, which is why crew can question an award. They cover this version's changes, and not rows that an earlier one saved. Which edits came before an award goes by their saved times, so setting the server's clock back can hide a doubt or raise a false one. The proofs also rely on Stet's store, and on the short definitions in src/proper_order.stet, evidence.stet, doubt.stet, trip.stet and crew_member.stet, such as who is senior and who holds a trip. Which trips a crew member can see is `State.involves`, which the rule and the code share.
 
 That no two crew members have the same employee number isn't proved, but the store checks it at each change.
 
 The rest is only tested, including:
-- That a proper call, a due award or a fair complaint goes through. Generated days compare calls, awards and flags with a plain model, while hire dates, qualifications and the reply time change, and time lands on the deadlines.
+- That a proper call, a late answer, a due award or a fair complaint goes through. Generated days compare calls, awards and flags with a plain model, while hire dates, qualifications and the reply time change, and time lands on the deadlines.
+- That a backdated edit changes just its own details in the past. Generated histories have some edits entered late, and each day has to read as if they'd been on time.
 - That a crew member's own page, or a refusal, gives nothing else away. Scenes are played twice, with another phone number, call, note, complaint, ruling, email address or reason for canceling, and every reply is compared. Phone numbers, concerns and rulings are also private rows, which only the store's rules and two functions with proved checks can open.
 - Inviting people, and changing their roles.
-- Every screen and the wording of each reason, and what happens with two schedulers at once, a screen that's behind, a lost reply or a crash. test/large_desk.py runs the built server with 2,000 crew.
+- Every screen and the wording of each reason, and what happens with two schedulers at once, a screen that's behind, a lost reply or a crash. test/large_desk.py runs the built server with 2,000 crew, and 1,200 awards that each skip them all.
 
 ## Finding your way
 - src/state.stet has what's saved and its rules, and src/access.stet says who may do what.
@@ -64,3 +65,5 @@ For a hosting service, run `stet release --verify --target x86_64-linux-gnu` and
 - DATA is the folder that it saves in, which has to be on a disk that lasts. After the first start, set DATA_THERE=1, so that it won't start empty if that disk is missing. Back it up with `out/backup --from FOLDER --to NEW_FOLDER`, and never with cp.
 - ADMIN_EMAIL and ADMIN_PASSWORD add a supervisor. Use an address that's yours, since its mail can reset the password. If no supervisor can sign in, a new address adds another.
 - SMTP is the mail relay's HOST:PORT, and SMTP_LOGIN is user:password@HOST if it needs a login. MAIL_FROM is the sender's address, and SITE_URL is where a mail's links lead.
+
+Every trip stays in memory, and an award that skips 500 people takes about 100 KB. At 20 of those a day that's 700 MB a year, and the server needs twice what it holds.
