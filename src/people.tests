@@ -1,5 +1,7 @@
+import random
+import tasks
 import test_tabs { css, open_tab }
-import server/scenarios { TestClient, anonymous, checkpoint, wait }
+import server/scenarios { TestClient, anonymous, checkpoint, kill, start, wait }
 import ./account { mailed_code, signed_in }
 import ./calling { Desk, open_desk }
 import ./main { play }
@@ -15,7 +17,7 @@ pub fn invited(name: Str, role: Role = :crew) -> (TestClient, Text) {
   (signed_in(name), id_of(admin, name))
 }
 
-pub fn id_of(staff: TestClient, name: Str) -> Text {
+fn id_of(staff: TestClient, name: Str) -> Text {
   everyone = staff.send(Server.people.list())
   copy (everyone.first_where(it => it.email == "{name}@example.com") else panic("not listed")).id
 }
@@ -160,5 +162,99 @@ test "an invitation belongs to whoever sent it last" with scenarios {
     expect still_invited(first) == ["kept@example.com"]
     accept(code)
     expect signed_in("kept").send(Server.account.me()).role == role
+  })
+}
+
+// The first sender is the admin, who removes and restores the others.
+const senders: [Str; 3] = ["admin", "vic", "wes"]
+
+data Sender { id: Text, client: TestClient, is_disabled: Bool = false, is_demoted: Bool = false }
+data Guest { name: Text, sender: Int, code: Text, has_accepted: Bool = false }
+
+test "whatever the supervisors do, just the invitations of those who stayed can be used" (seed: Int)
+    with scenarios {
+  set_time_limit(3m)
+  play(() => {
+    Desk { supervisor: admin, ann, .. } = open_desk()
+    for name in senders[1..] { _ = invited(name, :supervisor) }
+    var desk = senders.map(name => Sender { id: id_of(admin, name), client: signed_in(name) })
+    var dice = random.new(seed), guests = List<Guest>(), dead_codes = List<Text>()
+    for _ in 0..30 {
+      (name, by, other) = (copy "guest{dice.below(5)}", dice.below(3), 1 + dice.below(2))
+      at = guests.find_where(it => it.name == name)
+      is_pending = at is some(i) and not guests[i].has_accepted
+      match dice.below(12) {
+        0..=5
+            if (at is none or is_pending) and not (desk[by].is_disabled or desk[by].is_demoted) => {
+          code = match Role.all[dice.below(3)] {
+            :crew => send_crew_invitation(desk[by].client, name, ann)
+            role => send_invitation(desk[by].client, name, role)
+          }
+
+          if at is some(i) { dead_codes.push(guests.remove(i).code) }
+          guests.push(Guest { name, sender: by, code })
+        }
+        6 if is_pending => {
+          edit guest = guests[at else never]
+          accept(guest.code)
+          guest.has_accepted = true
+        }
+        7 if is_pending => {
+          admin.send(Server.people.withdraw(id_of(admin, name)))
+          dead_codes.push(guests.remove(at else never).code)
+        }
+        8..=9 => {
+          edit sender = desk[other]
+          sender.is_disabled = dice.below(2) == 0
+          set_supervising(admin, sender.id, not sender.is_disabled, by_role: false)
+          if not sender.is_disabled { sender.client = signed_in(senders[other]) }
+        }
+        10 => {
+          edit sender = desk[other]
+          sender.is_demoted = dice.below(2) == 0
+          set_supervising(admin, sender.id, not sender.is_demoted, by_role: true)
+        }
+        11 => {
+          kill()
+          start([])
+        }
+        else => {}
+      }
+
+      for i in reverse 0..guests.size {
+        sender = desk[guests[i].sender]
+        if not guests[i].has_accepted and (sender.is_disabled or sender.is_demoted) {
+          dead_codes.push(guests.remove(i).code)
+        }
+      }
+
+      listed = admin.send(Server.people.list()).filter(it => it.email.starts_with("guest"))
+      expect listed.map(it => (copy it.email, it.is_invited)).sorted()
+        == guests.map(it => ("{it.name}@example.com", not it.has_accepted)).sorted()
+    }
+
+    for code in dead_codes { expect accept(code) fails _ }
+    for guest in guests {
+      if not guest.has_accepted { accept(guest.code) }
+      _ = signed_in(guest.name).send(Server.account.me())
+    }
+  })
+}
+
+test "an invitation that's sent or used as its sender is removed doesn't stay open" with scenarios {
+  play(() => {
+    ((vic, vic_id), admin) = (invited("vic", :supervisor), signed_in("admin"))
+    code = send_invitation(vic, "early", :supervisor)
+    simulate(only: [], () => {
+      [removal, _, acceptance] = tasks.map_index(3, i => match i {
+        0 => admin.post_call(Server.people.set_disabled(vic_id, true))
+        1 => vic.post_call(Server.people.invite("late", "late@example.com", :supervisor))
+        else => anonymous().post_call(Server.reset.set_password(code, "a-password"))
+      }) else never
+
+      expect removal.status() == 200 and still_invited(admin).is_empty()
+      expect admin.send(Server.people.list()).any(it => it.email == "early@example.com")
+        == (acceptance.status() == 200)
+    })
   })
 }
