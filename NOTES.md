@@ -11,7 +11,6 @@ The brief doesn't settle these. Each says what the app does until someone decide
 - **Is rest needed between trips?** The app only stops overlaps. A trip may begin at the minute that another ends, so include any rest in its times. The app doesn't know anyone's regular roster.
 - **May a supervisor rule on a concern that their own edit caused?** Yes, since a small desk may have only one. The edit and the ruling both carry their name.
 - **Should an award go to review if an edit only changes whether its winner was eligible?** It doesn't. Qualifying or adding a senior person while a trip is open, or backdating the loss of a winner's qualification, may cost a junior the trip, but nobody senior was passed over. The desk can record the junior's complaint.
-- **Should disabling a supervisor withdraw the invitations that they sent?** It doesn't. One who had invited a spare address of their own can use it to come back as a supervisor, for up to a week. Look for "Invited" in People. Withdrawing them would also end their honest invitations.
 - **May someone on the desk who is also on the crew list act in their own case?** Yes. They can log calls and award themselves a trip, and a supervisor can dismiss a concern about it. Each step carries their name.
 - **Should an edit made while a trip was open still count if the trip is canceled and opened again?** It doesn't. Putting a senior person on leave and then reopening the trip raises no doubt, even if they had accepted. They can still question the award.
 - **Should correcting a phone number send awards to review?** It doesn't, even if that person ran out of time on messages that were left at the wrong number.
@@ -26,6 +25,7 @@ Who may do what:
 - A **crew member** who has been invited sees their own record, calls and concerns, and who got each trip that they were rung or skipped for. They can question those awards. They never see the desk's notes on calls, why a trip was canceled, or anyone else's phone number, calls or concerns.
 - Only a supervisor changes the name on an account, even their own, since the logs show it.
 - Anyone else sees nothing. Nobody can join without an invitation.
+- No invitation outlives its sender's time as a supervisor, apart from those that were sent before senders were saved.
 
 Awards:
 - A trip is awarded only after every eligible senior person has declined or used up their reply time.
@@ -64,6 +64,6 @@ The crew list and concerns:
 - A trip lasts at most 31 days, and can be canceled until it ends.
 - An award stands if its crew member later goes on leave or loses the qualification. The board warns the desk.
 - An aircraft type stays in the fleet while a current crew member is qualified on it, or a trip that isn't over needs it.
-- Inviting an address again before it has accepted replaces the first invitation, with its name, its role and its tie to a crew record.
+- Inviting an address again before it has accepted replaces the first invitation, with its name, its role and its tie to a crew record. It belongs to whoever sent it last.
 - A pasted crew list adds everyone or nobody, and never changes someone who is already listed.
 - A crew member's calls are listed for 60 days after a trip ends. The desk can record a complaint about an older one.

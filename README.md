@@ -15,6 +15,8 @@ It's written in Stet. Its tests and `stet run --watch` need Node 22.15 or later.
 
 Sign in at http://127.0.0.1:8081, add your aircraft types in Settings, and then type or paste in the crew list. Invite schedulers from People, and a crew member from their record. `stet run` prints the invitations in place of mailing them. With no settings the server starts, but nobody can sign in. Any supervisor can demote or disable another.
 
+That withdraws every invitation of theirs that hasn't been accepted, whatever its role, and restoring them doesn't bring it back. Accounts that were accepted stay. So do invitations from before the app saved who sent each one, unless they've been sent again since. So after removing a supervisor, look through People for any account or invitation that shouldn't be there.
+
     stet prove             # proves the claims
     stet test --scripts    # runs the tests, and tries the built server
     stet accept            # records the saved types, after they change
@@ -39,13 +41,13 @@ These are proved too, and aren't checked again:
 
 The proofs are about what's been entered. They can't show that a logged call really took place, or that every answer was logged, which is why crew can question an award. They cover this version's changes, and not rows that an earlier one saved. Which edits came before an award goes by their saved times, so setting the server's clock back can hide a doubt or raise a false one. The proofs also rely on Stet's store, and on the short definitions in src/proper_order.stet, evidence.stet, doubt.stet, trip.stet and crew_member.stet, such as who is senior and who holds a trip. Which trips a crew member can see is `State.involves`, which the rule and the code share.
 
-That no two crew members have the same employee number isn't proved, but the store checks it at each change.
+Two rules aren't proved, but the store checks them at each change: no two crew members have the same employee number, and no invitation whose sender was saved outlives their time as a supervisor.
 
 The rest is only tested, including:
 - That a proper call, a late answer, a due award or a fair complaint goes through. Generated days compare calls, awards and flags with a plain model, while hire dates, qualifications and the reply time change, and time lands on the deadlines.
 - That a backdated edit changes just its own details in the past. Generated histories have some edits entered late, and each day has to read as if they'd been on time.
 - That a crew member's own page, or a refusal, gives nothing else away. Scenes are played twice, with another phone number, call, note, complaint, ruling, email address or reason for canceling, and every reply is compared. Phone numbers, concerns and rulings are also private rows, which only the store's rules and two functions with proved checks can open.
-- Inviting people, and changing their roles.
+- Inviting people, saving who did, and changing their roles. Generated scenes compare the links that work with a plain list, while supervisors are removed and restored.
 - Every screen and the wording of each reason, and what happens with two schedulers at once, a screen that's behind, a lost reply or a crash. test/large_desk.py runs the built server with 2,000 crew, and 1,200 awards that each skip them all.
 
 ## Finding your way

@@ -72,7 +72,7 @@ data CrewInvitation { crew_id: Text, email: Text }
 
 Invitation is backend.Change {
   fn save(self, staff: Staff, edit db: State, edit tx: Tx) {
-    id = add_account(staff, edit tx, @email, @role)
+    id = add_account(staff, edit db, edit tx, @email, @role)
     db.names.put(id, @name)
     db.crew_accounts.remove(id)  // This may replace an invitation from someone's crew record.
   }
@@ -81,15 +81,16 @@ Invitation is backend.Change {
 CrewInvitation is backend.Change {
   fn save(self, staff: Staff, edit db: State, edit tx: Tx) {
     member = access.crew_member(db, tx.role, @crew_id, :supervise)
-    id = add_account(staff, edit tx, @email, :crew)
+    id = add_account(staff, edit db, edit tx, @email, :crew)
     db.names.put(id, member.record.name)
     db.crew_accounts.put(id, @crew_id)
   }
 }
 
-fn add_account(staff: Staff, edit tx: Tx, email: Str, role: Role) -> Text {
+fn add_account(staff: Staff, edit db: State, edit tx: Tx, email: Str, role: Role) -> Text {
   member = password_reset.invite(edit tx, email, members.as_staff(staff), database)
   members.set_role(edit tx, member.id, role.rank(), members.as_staff(staff), database)
+  db.inviters.put(member.id, tx.user_id)
   member.id
 }
 
@@ -98,6 +99,16 @@ export mutation withdraw(staff: Staff, edit db: State, edit tx: Tx, id: Text) {
   members.withdraw_invitation(edit tx, id, members.as_staff(staff), database)
   db.names.remove(id)
   db.crew_accounts.remove(id)
+  db.inviters.remove(id)
+}
+
+// Otherwise a supervisor who is removed could come back through a spare address.
+fn withdraw_all_from(staff: Staff, edit db: State, edit tx: Tx, sender_id: Str) {
+  for (id, inviter) in db.inviters.all().to_list() {
+    if inviter == sender_id and tx.members.get(id)?.invited == true {
+      withdraw(staff, edit db, edit tx, id)
+    }
+  }
 }
 
 // The logs show this name, so people can't change their own unless they supervise.
@@ -113,18 +124,20 @@ export mutation set_role(staff: Staff, edit db: State, edit tx: Tx, id: Text, ro
   }
 
   members.set_role(edit tx, id, role.rank(), members.as_staff(staff), database)
+  if not access.may(role.rank(), :supervise) { withdraw_all_from(staff, edit db, edit tx, id) }
 }
 
 // For someone who has left. They're signed out and can't sign in, and their rows stay.
 export mutation set_disabled(
   staff: Staff,
-  edit _db: State,
+  edit db: State,
   edit tx: Tx,
   id: Text,
   is_disabled: Bool,
 ) {
   if is_disabled {
     members.disable(edit tx, id, members.as_staff(staff), database)
+    withdraw_all_from(staff, edit db, edit tx, id)
   } else {
     members.enable(edit tx, id, members.as_staff(staff), database)
   }

@@ -1,4 +1,6 @@
 // The tests behind `State.rules`. Each compares the state before a change with the state after it.
+import server/members { Members }
+import ./access
 import ./crew_member
 import ./evidence
 import ./proper_order
@@ -9,12 +11,20 @@ import ./trip
 // Says whether a change leaves alone all that only a supervisor may change.
 pub fn leaves_lists_alone(before: State, after: State) -> Bool {
   after.names.all_changes(before.names, (_, _, _) => false)
+    and after.inviters.all_changes(before.inviters, (_, _, _) => false)
     and after.fleet.all_changes(before.fleet, (_, _, _) => false)
     and after.crew.all_changes(before.crew, (_, _, _) => false)
     and after.crew_accounts.all_changes(before.crew_accounts, (_, _, _) => false)
     and after.phones.all_changes(before.phones, (_, _, _) => false)
     and after.rulings.all_changes(before.rulings, (_, _, _) => false)
     and after.reply_minutes == before.reply_minutes
+}
+
+pub fn leaves_no_stray_invitation(after: State, accounts: Members) -> Bool {
+  after.inviters.all().to_list().all(((id, inviter)) => {
+    if accounts.get(id)?.invited != true { return true }
+    accounts.get(inviter) is some(sender) and access.may(sender.role, :supervise) and not sender.disabled
+  })
 }
 
 pub fn leaves_trips_alone(before: State, after: State) -> Bool {

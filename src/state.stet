@@ -22,6 +22,7 @@ pub type UserName = Text
 
 pub type State {
   pub names: store.Table<Text, UserName> = store.Table(),  // by account id
+  pub inviters: store.Table<Text, Text> = store.Table(),   // who last invited each account
   pub fleet: store.Table<Text, Stamp> = store.Table(),     // by aircraft code
   pub crew: store.Table<Text, CrewMember, store.InMemory, CrewIndexes> = store.Table(),
   pub crew_accounts: store.Table<Text, Text> = store.Table(),     // crew ids, by account id
@@ -95,6 +96,7 @@ pub State is saved_state.Stored {
     // A new table won't compile until it's listed here, as a reminder to give it a rule.
     State {
       names: _,
+      inviters: _,
       fleet: _,
       crew: _,
       crew_accounts: _,
@@ -189,6 +191,12 @@ pub State is saved_state.Stored {
       access.may(tx.role, :supervise) or rules.leaves_lists_alone(before, after),
     )
     proved require supervisors_only
+
+    // This is only checked, since a proof can't see what a change does to the accounts.
+    tx.guard_rule(
+      "no invitation outlives its sender's time as a supervisor",
+      rules.leaves_no_stray_invitation(after, tx.members),
+    )
 
     // This is only proved, since checking it would do the whole audit again.
     if not tx.skips_proof {

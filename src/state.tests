@@ -36,6 +36,27 @@ test "only a supervisor can set, change or remove their own name" {
   expect broken_by(role, State {}, db => db.names.put("sam", "Vera")) == rule
 }
 
+test "no invitation outlives its sender's time as a supervisor, if its sender is known" {
+  var db = State {}, tx = saved_state.fake_tx("sam", noon, Role.supervisor.rank())
+  [vic, guest] = ["vic@example.com", "guest@example.com"].map(
+    name => members.add_account(edit tx, name, members.no_password(), database).id
+  ) else never
+  (role, is_disabled, is_known) = (Role.all[each(0..3)], each(false, true), each(false, true))
+  members.set_role(edit tx, vic, role.rank(), members.allowed_by_app(), database)
+  if is_disabled {
+    members.disable(edit tx, vic, members.allowed_by_app(), database)
+  }
+
+  if is_known { db.inviters.put(guest, vic) }
+  saved_state.run_rules(db, db, edit tx)
+  if is_known and (is_disabled or role is not :supervisor) {
+    expect tx.broken_rule.map(error => "{error.text()}")
+      == "no invitation outlives its sender's time as a supervisor"
+  } else {
+    expect tx.broken_rule is none
+  }
+}
+
 pub fn crew_row(name: Str, number: Int, hired: Str) -> CrewMember {
   record = volunteer(name, number, hired).record
   CrewMember { record, history: [Revision { record, stamp: stamp() }] }
@@ -51,13 +72,14 @@ fn add_to_a_list(edit db: State, list: Str) {
     "reply time" => db.reply_minutes = 1
     "rulings" => db.rulings.put(("a", "ann", "1"), ruling(:passed_over))
     "accounts" => db.crew_accounts.put("sam", "ann")
+    "inviters" => db.inviters.put("ann", "sam")
     "phones" => db.phones.put("ann", Private<Phone>("ann", "555 0100"))
     else => db.crew.put("ann", crew_row("Ann", 100, "2001-06-01"))
   }
 }
 
 test "only a supervisor keeps the lists" {
-  list = each("fleet", "accounts", "phones", "reply time", "rulings", "crew")
+  list = each("fleet", "accounts", "inviters", "phones", "reply time", "rulings", "crew")
   var before = State {}
   before.concerns.put(("a", "ann", "1"), Private("ann", Concern {
     cause: :corrected,
