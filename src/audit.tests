@@ -10,6 +10,7 @@ import ./crew_import
 import ./fleet
 import ./main { play }
 import ./trips { NewTrip, call_off, tuesday_trip }
+import ./call_sheet
 
 with scenarios
 
@@ -48,6 +49,55 @@ test "moving the winner up the list while a trip is open is flagged, but not for
     revise(supervisor, cy, record => { record.hired = day("1990-01-01") })
     give(sam, trip, cy)
     expect doubts(sam, trip) == ["Bo changed"]
+  })
+}
+
+fn put_on_leave(supervisor: TestClient, id: Str) {
+  wait(1s)
+  revise(supervisor, id, record => { record.availability = :on_leave })
+  wait(1s)
+}
+
+test "an edit still counts when its trip is canceled and opened again, however often" {
+  play(() => {
+    Desk { supervisor, sam, ann, bo, trip, .. } = open_desk()
+    log_call(sam, trip, ann, :accepted)
+    var reopened = trip
+    leave_begins = each(0..4)
+    for i, hours in [(7, 15), (8, 16)] {
+      if leave_begins == 2 * i { put_on_leave(supervisor, ann) }
+      call_off(sam, reopened, :open)
+      if leave_begins == 2 * i + 1 { put_on_leave(supervisor, ann) }
+      reopened = sam.send(Server.trips.open(tuesday_trip("101", hours.0, hours.1)))
+    }
+
+    give(sam, reopened, bo)
+    expect doubts(sam, reopened) == ["Ann changed"]
+    expect sam.send(Server.call_sheet.get(reopened)).award?.verdict == :to_review
+  })
+}
+
+test "edits count from the new opening if the trip that's replaced had been awarded" {
+  play(() => {
+    Desk { supervisor, sam, ann, bo, trip, .. } = open_desk()
+    give(sam, trip, ann)
+    put_on_leave(supervisor, ann)
+    call_off(sam, trip, :covered)
+    reopened = sam.send(Server.trips.open(tuesday_trip("101", 6, 14)))
+    give(sam, reopened, bo)
+    expect sam.send(Server.call_sheet.get(reopened)).award?.verdict == :in_order
+  })
+}
+
+test "a refusal of a canceled trip doesn't count for the one that replaces it" {
+  play(() => {
+    Desk { supervisor, sam, ann, bo, trip, .. } = open_desk()
+    log_call(sam, trip, ann, :declined)
+    put_on_leave(supervisor, ann)
+    call_off(sam, trip, :open)
+    reopened = sam.send(Server.trips.open(tuesday_trip("101", 6, 14)))
+    give(sam, reopened, bo)
+    expect doubts(sam, reopened) == ["Ann changed"]
   })
 }
 
