@@ -109,9 +109,32 @@ fn Game.open_trip(edit self) {
   drawn = 3 * whole_day + @below(10) * 4 * hour
   starts = @pick([drawn, @model.trips.last()?.seat.starts else drawn])
   ends = starts + (1 + @below(2)) * 4 * hour
-  seat = Seat { aircraft: @below(2), is_captain: @below(8) > 0, starts, ends }
+  @open(Seat {
+    number: @trip_ids.size,
+    aircraft: @below(2),
+    is_captain: @below(8) > 0,
+    starts,
+    ends,
+  })
+}
+
+// The new trip may have slid clear of the old one or onto another, or be in another position.
+fn Game.reopen(edit self, trip: Int) {
+  @cancel(trip)
+  if @below(2) == 0 { @revise() }
+  var seat = copy @model.trips[trip].seat
+  slide = @pick([0, 0, 0, 2, -2, 4, -4, 8]) * hour
+  seat.starts += slide
+  seat.ends += slide + @pick([0, 0, 4]) * hour
+  if @below(8) == 0 { seat.is_captain = not seat.is_captain }
+  if @below(8) == 0 { seat.aircraft = 1 - seat.aircraft }
+  @open(seat)
+}
+
+fn Game.open(edit self, seat: Seat) {
+  Seat { starts, ends, .. } = seat
   form = NewTrip {
-    number: "{@trip_ids.size}",
+    number: "{seat.number}",
     route: "LHR–LIS",
     aircraft: aircraft_types[seat.aircraft],
     position: position(seat.is_captain),
@@ -122,14 +145,9 @@ fn Game.open_trip(edit self) {
   }
 
   var id = ""
-  is_taken = @attempt((edit db, edit tx) => { id = trips.open(edit db, edit tx, form) })
-  if not is_taken {
-    expect @model.now >= starts
-    return
-  }
-
-  @trip_ids.push(id)
-  @model.open(seat)
+  is_proper = @model.open(seat)
+  expect @attempt((edit db, edit tx) => { id = trips.open(edit db, edit tx, form) }) == is_proper
+  if is_proper { @trip_ids.push(id) }
 }
 
 fn Game.ring_round(edit self, trip: Int) {
@@ -153,9 +171,8 @@ fn Game.try_awards(edit self, trip: Int) {
 
 fn Game.cancel(edit self, trip: Int) {
   seen = Seen.of(ToCancel { id: @trip_ids[trip], status: @saved(trip).status(moment(@model.now)) })
-  is_proper = not @model.trips[trip].is_canceled and @model.now < @model.trips[trip].seat.ends
+  is_proper = @model.cancel(trip)
   expect @attempt((edit db, edit tx) => trips.cancel(edit db, edit tx, seen, "Fog")) == is_proper
-  if is_proper { @model.trips[trip].is_canceled = true }
 }
 
 fn Game.revise(edit self) {
@@ -217,7 +234,7 @@ fn play_days(seed: Int) -> PlainDesk {
   for move in 0..150 {
     trip = max(0, game.trip_ids.size - 1 - game.below(3))
     deadlines = game.model.trips[trip].parts.map(part => part.deadline)
-    match game.below(24) {
+    match game.below(26) {
       0..=1 => game.open_trip()
       2..=5 => game.revise()
       6 => game.set_reply_time()
@@ -226,6 +243,7 @@ fn play_days(seed: Int) -> PlainDesk {
       11 if move > 130 => game.wait_until(game.model.trips[trip].seat.starts, trip)
       11 => game.model.now += game.pick([minute, 9 * hour])
       12..=14 => game.try_awards(trip)
+      15..=16 => game.reopen(trip)
       else => game.ring_round(trip)
     }
 
@@ -248,5 +266,6 @@ test "the generated days reach deadlines, clashes and doubts" {
   expect awarded.count(trip => trip.parts.any(part => part.deadline == trip.awarded_at)) >= 5
   expect awarded.count(trip => trip.parts.any(part => part.was_booked)) >= 5
   expect awarded.count(trip => trip.parts.any(part => part.flags > 0)) >= 5
+  expect awarded.count(trip => trip.replaces is not none) >= 5
   expect awarded.count(trip => trip.parts.all(part => part.flags == 0)) >= 5
 }

@@ -17,7 +17,13 @@ pub data Facts {
   last_days: [Int?; 2],
 }
 
-pub data Seat { aircraft: Int, is_captain: Bool, starts: Int, ends: Int }
+pub data Seat { number: Int, aircraft: Int, is_captain: Bool, starts: Int, ends: Int }
+
+fn Seat.is_apart(self, other: Seat) -> Bool { other.ends <= @starts or @ends <= other.starts }
+
+fn Seat.is_like(self, other: Seat) -> Bool {
+  @number == other.number and @is_captain == other.is_captain and not @is_apart(other)
+}
 
 fn Facts.outranks(self, other: Facts) -> Bool {
   (@year_hired, @number) < (other.year_hired, other.number)
@@ -29,7 +35,8 @@ fn Facts.suits(self, seat: Seat) -> Bool {
     and (@last_days[seat.aircraft] else -1) >= seat.ends / whole_day
 }
 
-// One person's part in one trip. `versions` has each record that they've had since it was opened.
+// One person's part in one trip. `versions` has each record that they've had since edits began
+// to count against it.
 // `at_award` is what their record said at the award, or has since been corrected to say.
 pub data Part {
   entry: Entry = :reset,
@@ -50,6 +57,7 @@ pub data PlainTrip {
   winner: Int? = none,
   awarded_at: Int = 0,
   is_canceled: Bool = false,
+  replaces: Int? = none,
 }
 
 fn PlainTrip.has_missed(self, person: Int) -> Bool {
@@ -61,9 +69,11 @@ fn PlainTrip.has_missed(self, person: Int) -> Bool {
     and not part.has_passed(@awarded_at)
 }
 
+// `canceled` is in the order that they were canceled.
 pub data PlainDesk {
   crew: List<Facts> = [],
   trips: List<PlainTrip> = [],
+  canceled: List<Int> = [],
   reply_minutes: Int = 15,
   now: Int = 0,
 }
@@ -75,10 +85,7 @@ pub fn PlainDesk.is_open(self, trip: Int) -> Bool {
 
 fn PlainDesk.is_booked(self, trip: Int, person: Int) -> Bool {
   seat = @trips[trip].seat
-  @trips.any(other => {
-    is_apart = other.seat.ends <= seat.starts or seat.ends <= other.seat.starts
-    other.winner == person and not other.is_canceled and not is_apart
-  })
+  @trips.any(other => other.winner == person and not other.is_canceled and not seat.is_apart(other.seat))
 }
 
 // Those who are eligible for an open trip, with the most senior first.
@@ -102,9 +109,28 @@ pub fn PlainDesk.due_to(self, trip: Int) -> Int? {
   if parts[first].entry is :accepted { some(first) } else { none }
 }
 
-pub fn PlainDesk.open(edit self, seat: Seat) {
-  parts = @crew.map(facts => Part { versions: [facts], at_award: facts })
-  @trips.push(PlainTrip { seat, parts })
+// Returns false if the trip should be refused.
+pub fn PlainDesk.open(edit self, seat: Seat) -> Bool {
+  if @now >= seat.starts or @trips.any(it => not it.is_canceled and it.seat.is_like(seat)) {
+    return false
+  }
+
+  var parts = @crew.map(facts => Part { versions: [facts], at_award: facts })
+  replaces = @canceled.last_where(trip => @trips[trip].seat.is_like(seat))
+  if replaces is some(trip) and @trips[trip].winner is none {
+    for person in 0..crew_size { parts[person].versions = @trips[trip].parts[person].versions }
+  }
+
+  @trips.push(PlainTrip { seat, parts, replaces })
+  true
+}
+
+// Returns false if that should be refused.
+pub fn PlainDesk.cancel(edit self, trip: Int) -> Bool {
+  if @trips[trip].is_canceled or @now >= @trips[trip].seat.ends { return false }
+  @trips[trip].is_canceled = true
+  @canceled.push(trip)
+  true
 }
 
 // Returns false if the entry should be refused.
