@@ -12,7 +12,6 @@ The brief doesn't settle these. Each says what the app does until someone decide
 - **May a supervisor rule on a concern that their own edit caused?** Yes, since a small desk may have only one. The edit and the ruling both carry their name.
 - **Should an award go to review if an edit only changes whether its winner was eligible?** It doesn't. Qualifying or adding a senior person while a trip is open, or backdating the loss of a winner's qualification, may cost a junior the trip, but nobody senior was passed over. The desk can record the junior's complaint.
 - **May someone on the desk who is also on the crew list act in their own case?** Yes. They can log calls and award themselves a trip, and a supervisor can dismiss a concern about it. Each step carries their name.
-- **Should an edit made while a trip was open still count if the trip is canceled and opened again?** It doesn't. Putting a senior person on leave and then reopening the trip raises no doubt, even if they had accepted. They can still question the award.
 - **Should correcting a phone number send awards to review?** It doesn't, even if that person ran out of time on messages that were left at the wrong number.
 - **Does a yes lapse when someone takes an overlapping trip?** No. If that trip is canceled, their earlier yes comes back, unless the desk has logged that they withdrew it.
 - **Does a complaint that the desk records use up that person's one question?** Yes, even if the desk picked the wrong name or the wrong words.
@@ -52,7 +51,8 @@ The crew list and concerns:
 - Each position has its own seniority list. A trip's call list leaves out other positions, and people who have left.
 - All times are in UTC. A call's times name their day unless it's today, or on an award's list the day of the award, or in a log the day of the entry.
 - A trip is one seat. For a second seat in the same position, add a suffix to its number, as in 4102-B.
-- To change a trip, or to cover it again when its crew member drops out, cancel it and open it again. The calls start over.
+- To change a trip, or to cover it again when its crew member drops out, cancel it and open it again. The calls start over, and only the new trip's answers count.
+- A new trip replaces the most recently canceled one that has its number and position and overlaps it. If that one was never awarded, the new one counts as open from when the old one did, with no break, and its log says so. If it was awarded, the new one counts as open from its own opening.
 - An award goes to review by itself in two cases: the crew list was changed while the trip was open, or a change is later backdated to before the award, and the award would otherwise have had to wait for someone. A change that isn't backdated never affects an earlier award.
 - For a change while a trip was open, each record that someone had in that time is compared with each that the winner had, even if the two never stood together.
 - When a correction rechecks an award, someone who held an overlapping trip at the time isn't flagged. If both awards have the same millisecond, that goes by the award's saved list.

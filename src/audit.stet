@@ -10,7 +10,7 @@ import ./state { State }
 import ./trip { Award, Trip }
 
 // Returns those who would have come before the winner, going by any record that either has had
-// since the trip was opened.
+// since edits began to count against the trip.
 pub fn displaced_while_open(db: State, trip_id: Text, trip: Trip) -> List<Miss> {
   claim every miss in result {
     miss.trip_id == trip_id and doubt.is_displaced(db, trip, miss.crew_id)
@@ -34,14 +34,14 @@ pub fn displaced_while_open(db: State, trip_id: Text, trip: Trip) -> List<Miss> 
 
 fn was_ever_owed(trip: Trip, id: Text, member: CrewMember, winner: CrewMember) -> Bool {
   claim result == any i in 0..member.history.size {
-    member.is_in_force_since(i, trip.opened.at) and any j in 0..winner.history.size {
-      winner.is_in_force_since(j, trip.opened.at)
+    member.is_in_force_since(i, trip.edits_count_from()) and any j in 0..winner.history.size {
+      winner.is_in_force_since(j, trip.edits_count_from())
         and doubt.comes_first(trip, id, member.history[i].record, winner.history[j].record)
     }
   }
 
   (first, winners_first) =
-    (member.first_in_force(trip.opened.at), winner.first_in_force(trip.opened.at))
+    (member.first_in_force(trip.edits_count_from()), winner.first_in_force(trip.edits_count_from()))
   any i in first..member.history.size {
     any j in winners_first..winner.history.size {
       was_owed(trip, id, member.history[i].record, winner.history[j].record)

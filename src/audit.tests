@@ -73,7 +73,10 @@ test "an edit still counts when its trip is canceled and opened again, however o
 
     give(sam, reopened, bo)
     expect doubts(sam, reopened) == ["Ann changed"]
-    expect sam.send(Server.call_sheet.get(reopened)).award?.verdict == :to_review
+    sheet = sam.send(Server.call_sheet.get(reopened))
+    expect sheet.award?.verdict == :to_review
+    expect sheet.log.last()?.note
+      == "It replaces a canceled trip, so it counts as open since 1 Mar 2027 09:00Z."
   })
 }
 
@@ -241,6 +244,27 @@ test "a trip that someone got just after an award doesn't excuse passing them ov
     give(sam, other, ann)
     correct(supervisor, ann, "2027-03-01", qualify)
     expect doubts(sam, trip) == ["Ann corrected"]
+  })
+}
+
+test "a trip replaces the later of two that were canceled in the same millisecond" {
+  play(() => {
+    Desk { supervisor, sam, ann, bo, cy, trip } = open_desk()
+    give(sam, trip, ann)
+    call_off(sam, trip, :covered)
+    wait(1s)
+    first = sam.send(Server.trips.open(tuesday_trip("101", 6, 14)))
+    put_on_leave(supervisor, ann)
+    is_awarded = each(false, true)
+    stop_the_clock(supervisor)
+    call_off(sam, first, :open)
+    second = sam.send(Server.trips.open(tuesday_trip("101", 6, each(13, 15))))
+    if is_awarded { give(sam, second, bo) }
+    call_off(sam, second, if is_awarded { :covered } else { :open })
+    third = sam.send(Server.trips.open(tuesday_trip("101", 6, 14)))
+    log_call(sam, third, bo, :declined)
+    give(sam, third, cy)
+    expect doubts(sam, third).size == if is_awarded { 0 } else { 1 }
   })
 }
 

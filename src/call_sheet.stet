@@ -3,6 +3,7 @@ import server/backend { Now, User }
 import ../share/call_terms { Entry, Line, Step }
 import ../share/concern_terms { Verdict }
 import ../share/trip_terms { Plan, Status }
+import ../share/utc
 import ../share/wording
 import ./access
 import ./account
@@ -101,7 +102,7 @@ fn awarded(db: State, user: User, trip_id: Str, trip: Trip) -> Awarded? {
 }
 
 fn log_of(db: State, trip: Trip) -> List<Event> {
-  var events: List<Event> = [event(db, trip.opened, "Trip opened")]
+  var events: List<Event> = [event(db, trip.opened, "Trip opened", note: opening_note(trip))]
   for call in trip.calls {
     what = "{db.crew_name(call.crew_id)}: {wording.outcome(call.outcome, call.stamp.at)}"
     events.push(event(db, call.stamp, what, note: call.note))
@@ -116,6 +117,12 @@ fn log_of(db: State, trip: Trip) -> List<Event> {
   }
 
   events.reversed()
+}
+
+// This explains a doubt about an edit that's older than the trip.
+fn opening_note(trip: Trip) -> Text {
+  since = trip.first_opened else return ""
+  "It replaces a canceled trip, so it counts as open since {utc.full(since)}."
 }
 
 fn event(db: State, stamp: Stamp, what: Str, note: Str = "") -> Event {

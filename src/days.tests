@@ -231,7 +231,7 @@ fn play_days(seed: Int) -> PlainDesk {
   var game = Game { dice: random.new(seed) }
   game.set_up()
   game.open_trip()
-  for move in 0..150 {
+  for move in 0..190 {
     trip = max(0, game.trip_ids.size - 1 - game.below(3))
     deadlines = game.model.trips[trip].parts.map(part => part.deadline)
     match game.below(26) {
@@ -240,7 +240,7 @@ fn play_days(seed: Int) -> PlainDesk {
       6 => game.set_reply_time()
       7 => game.cancel(game.below(game.trip_ids.size))
       8..=10 => game.wait_until(game.pick(deadlines), trip)
-      11 if move > 130 => game.wait_until(game.model.trips[trip].seat.starts, trip)
+      11 if move > 170 => game.wait_until(game.model.trips[trip].seat.starts, trip)
       11 => game.model.now += game.pick([minute, 9 * hour])
       12..=14 => game.try_awards(trip)
       15..=16 => game.reopen(trip)

@@ -2,6 +2,7 @@
 // audit.stet, which finds them, so that one slip can't change both.
 import server/private_rows { Private }
 import ../share/crew_terms { Record }
+import ../share/trip_terms { Plan }
 import ./concern { Concern, ConcernKey, Miss }
 import ./crew_member { CrewMember }
 import ./proper_order
@@ -19,14 +20,50 @@ pub spec fn comes_first(trip: Trip, id: Text, record: Record, winners: Record) -
     and not proper_order.has_had_turn(trip.calls, id, award.stamp.at)
 }
 
-// They would have come first, but for some of the edits that were made while the trip was open.
+// Edits count against a new trip from when they did for the one that it replaces, unless that was
+// awarded. Otherwise they count from its opening.
+pub spec fn carries_edits_over(before: State, after: State) -> Bool {
+  every id: Text {
+    if before.trips.row(id) is none and after.trips.row(id) is some(trip) {
+      counts_from_the_right_time(before, trip)
+    }
+  }
+}
+
+spec fn counts_from_the_right_time(db: State, trip: Trip) -> Bool {
+  if every id: Text { canceled_at(db, id, trip.plan) is none } {
+    return trip.edits_count_from() == trip.opened.at
+  }
+
+  any id: Text {
+    is_replaced(db, id, trip.plan)
+      and db.trips.row(id) is some(replaced)
+      and trip.edits_count_from()
+        == if replaced.award is none { replaced.edits_count_from() } else { trip.opened.at }
+  }
+}
+
+pub spec fn is_replaced(db: State, id: Text, plan: Plan) -> Bool {
+  canceled_at(db, id, plan) is some(latest) and every other_id: Text {
+    if canceled_at(db, other_id, plan) is some(at) { at <= latest }
+  }
+}
+
+// When a trip was canceled, if it has this plan's number and position, and overlaps it.
+spec fn canceled_at(db: State, id: Text, plan: Plan) -> Moment? {
+  trip = db.trips.row(id) else return none
+  if trip.plan.number != plan.number or trip.plan.position != plan.position { return none }
+  if trip.plan.overlaps(plan) { trip.cancellation?.stamp.at } else { none }
+}
+
+// They would have come first, but for some of the edits that count against the trip.
 // `trip` has its award, and `db` is as it was just before that.
 pub spec fn is_displaced(db: State, trip: Trip, id: Text) -> Bool {
   award = trip.award else return false
   (some(member), some(winner)) = (db.crew.row(id), db.crew.row(award.winner.id)) else return false
   not db.is_booked(id, trip.plan) and any i in 0..member.history.size {
-    member.is_in_force_since(i, trip.opened.at) and any j in 0..winner.history.size {
-      winner.is_in_force_since(j, trip.opened.at)
+    member.is_in_force_since(i, trip.edits_count_from()) and any j in 0..winner.history.size {
+      winner.is_in_force_since(j, trip.edits_count_from())
         and comes_first(trip, id, member.history[i].record, winner.history[j].record)
     }
   }
@@ -125,12 +162,12 @@ pub spec fn adds_no_complaint(before: State, after: State, stamp: Stamp) -> Bool
 }
 
 // The desk isn't accused for nothing. If an award was in order, and neither person's record was
-// edited while the trip was open, then it doesn't flag them.
+// edited since edits began to count against it, then it doesn't flag them.
 pub proof fn no_edit_no_doubt(db: State, trip: Trip, id: Text) {
   require trip.award is some(award)
     and proper_order.allows_award(db, trip, award.winner.id, award.stamp.at)
-    and is_settled_by(db.crew.row(award.winner.id), trip.opened.at)
-  require is_settled_by(db.crew.row(id), trip.opened.at)
+    and is_settled_by(db.crew.row(award.winner.id), trip.edits_count_from())
+  require is_settled_by(db.crew.row(id), trip.edits_count_from())
 
   claim not is_displaced(db, trip, id)
 }

@@ -85,7 +85,9 @@ pub fn PlainDesk.is_open(self, trip: Int) -> Bool {
 
 fn PlainDesk.is_booked(self, trip: Int, person: Int) -> Bool {
   seat = @trips[trip].seat
-  @trips.any(other => other.winner == person and not other.is_canceled and not seat.is_apart(other.seat))
+  @trips.any(
+    other => other.winner == person and not other.is_canceled and not seat.is_apart(other.seat)
+  )
 }
 
 // Those who are eligible for an open trip, with the most senior first.

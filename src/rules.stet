@@ -23,7 +23,9 @@ pub fn leaves_lists_alone(before: State, after: State) -> Bool {
 pub fn leaves_no_stray_invitation(after: State, accounts: Members) -> Bool {
   after.inviters.all().to_list().all(((id, inviter)) => {
     if accounts.get(id)?.invited != true { return true }
-    accounts.get(inviter) is some(sender) and access.may(sender.role, :supervise) and not sender.disabled
+    accounts.get(inviter) is some(sender)
+      and access.may(sender.role, :supervise)
+      and not sender.disabled
   })
 }
 

@@ -198,8 +198,9 @@ pub State is saved_state.Stored {
       rules.leaves_no_stray_invitation(after, tx.members),
     )
 
-    // This is only proved, since checking it would do the whole audit again.
+    // These are only proved, since checking them would do the whole audit again.
     if not tx.skips_proof {
+      proved require doubt.carries_edits_over(before, after)
       proved require doubt.flags_the_displaced(before, after, stamp)
     }
   }

@@ -131,6 +131,10 @@ test "a trip's record is never rewritten" {
   expect broken_by(:supervisor, before, db => db.trips.put("open", trip_row("101", 6, 10))) == rule
   expect broken_by(:supervisor, before, db => db.trips.put("canceled", open)) == rule
   expect broken_by(:supervisor, before, db => db.trips.remove("open")) == rule
+  expect broken_by(:supervisor, before, db => db.trips.put("open", Trip {
+    ..open,
+    first_opened: noon + 1h,
+  })) == rule
 }
 
 test "the same trip is never on the desk twice" {

@@ -10,9 +10,11 @@ pub data Cancellation { reason: Reason, stamp: Stamp }
 // The lines are as they stood at the award. `skipped` has everyone who was senior to the winner.
 pub data Award { winner: Line, skipped: List<Line>, stamp: Stamp }
 
+// `first_opened` is set if it carries on from a trip that was canceled without being awarded.
 pub data Trip {
   plan: Plan,
   opened: Stamp,
+  first_opened: Moment? = none,
   calls: List<Call> = [],
   award: Award? = none,
   cancellation: Cancellation? = none,
@@ -38,26 +40,31 @@ pub fn Trip.status(self, now: Moment) -> Status {
   if now < @plan.starts { :open } else { :uncovered }
 }
 
+// Edits to the crew list from this moment on can throw its award in doubt.
+pub fn Trip.edits_count_from(self) -> Moment { @first_opened else @opened.at }
+
 pub fn Trip.is_held_by(self, crew_id: Str) -> Bool {
   @cancellation is none and @award is some(award) and award.winner.id == crew_id
 }
 
 // A flight number comes round every day, so it's only the same trip if the times overlap too.
+pub fn is_same_trip(one: Plan, other: Plan) -> Bool {
+  one.number == other.number and one.position == other.position and one.overlaps(other)
+}
+
 pub fn Trip.is_same_seat(self, other: Trip) -> Bool {
-  @cancellation is none
-    and other.cancellation is none
-    and @plan.number == other.plan.number
-    and @plan.position == other.plan.position
-    and @plan.overlaps(other.plan)
+  @cancellation is none and other.cancellation is none and is_same_trip(@plan, other.plan)
 }
 
 // Says whether a row went from `earlier` to `later` without rewriting its past.
 pub fn is_continued(earlier: Trip?, later: Trip?, stamp: Stamp) -> Bool {
   trip = later else return false
-  was = earlier else return trip == Trip { plan: trip.plan, opened: stamp }
+  was = earlier
+    else return trip == Trip { plan: trip.plan, opened: stamp, first_opened: trip.first_opened }
   was.cancellation is none
     and trip.plan == was.plan
     and trip.opened == was.opened
+    and trip.first_opened == was.first_opened
     and (trip.cancellation?.stamp else stamp) == stamp
     and (trip.award == was.award or trip.award?.stamp == stamp)
     and (trip.calls == was.calls or adds_a_call(was, trip, stamp))

@@ -8,9 +8,10 @@ import ../share/crew_terms { Position }
 import ../share/trip_terms { Note, Plan, Reason, Route, Status }
 import ../share/utc
 import ./access
+import ./doubt
 import ./stamp { Stamp }
 import ./state { State }
-import ./trip { Cancellation, Trip }
+import ./trip { Cancellation, Trip, is_same_trip }
 
 // The times are in UTC.
 pub data NewTrip {
@@ -34,7 +35,7 @@ export mutation open(edit db: State, edit tx: Tx, form: NewTrip) -> Text {
     fail calls.invalid("That aircraft isn't in the fleet.", field: "aircraft")
   }
 
-  trip = Trip { plan: plan_from(form, tx.now), opened: Stamp(tx) }
+  var trip = Trip { plan: plan_from(form, tx.now), opened: Stamp(tx) }
   clashes = db.trips_overlapping(trip.plan)
   if clashes.first_where(((_, other)) => trip.is_same_seat(other)) is some((_, other)) {
     fail calls.invalid(
@@ -43,9 +44,21 @@ export mutation open(edit db: State, edit tx: Tx, form: NewTrip) -> Text {
     )
   }
 
+  if last_canceled(trip.plan, clashes) is some((replaced_id, replaced)) {
+    prove doubt.is_replaced(db, replaced_id, trip.plan)
+    if replaced.award is none { trip.first_opened = replaced.edits_count_from() }
+  }
+
   id = tx.new_id()
   db.trips.insert(id, trip)
   id
+}
+
+// If two were canceled in the same millisecond, the ids say which was opened later.
+fn last_canceled(plan: Plan, clashes: [(Text, Trip)]) -> (Text, Trip)? {
+  clashes
+    .filter(((_, other)) => other.cancellation is not none and is_same_trip(plan, other.plan))
+    .max_by(((id, other)) => ((other.cancellation else never).stamp.at, copy id))
 }
 
 fn plan_from(form: NewTrip, now: Moment) -> Plan {
