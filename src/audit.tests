@@ -11,6 +11,7 @@ import ./fleet
 import ./main { play }
 import ./trips { NewTrip, call_off, tuesday_trip }
 import ./call_sheet
+import ./own_calls
 
 with scenarios
 
@@ -294,5 +295,80 @@ test "a supervisor backdates an edit on the form, and the trip says why it's in 
     tab.visit("/trips/{trip}")
     expect tab.is_visible("To review") and tab.texts(css(".concern strong")) == ["Cy"]
     expect tab.has_text(css(".concern"), "The crew list was corrected after the award.")
+  })
+}
+
+fn disqualify(edit record: Record) { record.qualifications.clear() }
+
+test "an award goes to review if its winner turns out not to have been eligible" with test_tabs {
+  play(() => {
+    Desk { supervisor, sam, ann, trip, .. } = open_desk()
+    give(sam, trip, ann)
+    correct(supervisor, ann, "2027-02-28", disqualify)
+    correct(supervisor, ann, "2027-02-28", _ => {})
+    tab = supervisor.open_tab("/trips/{trip}")
+    expect tab.is_visible("To review") and tab.texts(css(".concern strong")) == ["Bo"]
+    expect tab.has_text(css(".concern"), "the winner turned out not to be eligible")
+    expect sam.send(Server.own_calls.get(ann)).trips[0].is_theirs
+  })
+}
+
+fn doubted(client: TestClient, trip: Str) -> List<Text> {
+  concerns_on(client, trip).map(concern => copy concern.crew_name)
+}
+
+test "someone who held an overlapping trip didn't lose out to an ineligible winner" {
+  play(() => {
+    Desk { supervisor, sam, ann, bo, trip, .. } = open_desk()
+    other = sam.send(Server.trips.open(tuesday_trip("202", 7, 9)))
+    log_call(sam, other, ann, :declined)
+    give(sam, other, bo)
+    wait(1s)
+    give(sam, trip, ann)
+    correct(supervisor, ann, "2027-02-28", disqualify)
+    expect doubted(sam, trip) == ["Cy"] and doubted(sam, other).is_empty()
+  })
+}
+
+test "an ineligible winner raises nothing if nobody else could have had the trip" {
+  play(() => {
+    Desk { supervisor, sam, ann, bo, cy, .. } = open_desk()
+    for junior in [bo, cy] { put_on_leave(supervisor, junior) }
+    trip = sam.send(Server.trips.open(tuesday_trip("202", 15, 20)))
+    give(sam, trip, ann)
+    correct(supervisor, ann, "2027-02-28", disqualify)
+    expect sam.send(Server.call_sheet.get(trip)).award?.verdict == :in_order
+  })
+}
+
+test "a winner's loss of a qualification only counts once it's backdated, whatever the clock says" {
+  play(() => {
+    Desk { supervisor, sam, ann, trip, .. } = open_desk()
+    stop_the_clock(supervisor)
+    give(sam, trip, ann)
+    move_clock(each(1m, 0s, -5m))
+    revise(supervisor, ann, disqualify)
+    wait(1h)
+    correct(supervisor, ann, "2027-02-28", record => { record.name = "Anne" })
+    expect sam.send(Server.call_sheet.get(trip)).award?.verdict == :in_order
+    correct(supervisor, ann, "2027-02-28", _ => {})
+    expect doubted(sam, trip) == ["Bo"]
+  })
+}
+
+test "an edit that makes the winner both junior and ineligible flags each person once"
+    with test_tabs {
+  play(() => {
+    Desk { supervisor, sam, ann, trip, .. } = open_desk()
+    give(sam, trip, ann)
+    correct(supervisor, ann, "2027-02-28", record => {
+      record.hired = day("2020-06-01")
+      record.availability = :on_leave
+    })
+
+    expect doubted(sam, trip).sorted() == ["Bo", "Cy"]
+    cards = supervisor.open_tab("/trips/{trip}").texts(css(".concern"))
+    expect cards.filter(it => it.contains("not to be eligible")).map(it => it.starts_with("Bo"))
+      == [true]
   })
 }
