@@ -267,5 +267,6 @@ test "the generated days reach deadlines, clashes and doubts" {
   expect awarded.count(trip => trip.parts.any(part => part.was_booked)) >= 5
   expect awarded.count(trip => trip.parts.any(part => part.flags > 0)) >= 5
   expect awarded.count(trip => trip.replaces is not none) >= 5
+  expect awarded.count(trip => trip.has_loser) >= 5
   expect awarded.count(trip => trip.parts.all(part => part.flags == 0)) >= 5
 }

@@ -58,6 +58,7 @@ pub data PlainTrip {
   awarded_at: Int = 0,
   is_canceled: Bool = false,
   replaces: Int? = none,
+  has_loser: Bool = false,
 }
 
 fn PlainTrip.has_missed(self, person: Int) -> Bool {
@@ -67,6 +68,22 @@ fn PlainTrip.has_missed(self, person: Int) -> Bool {
     and part.at_award.suits(@seat)
     and not part.was_booked
     and not part.has_passed(@awarded_at)
+}
+
+fn PlainTrip.has_unfit_winner(self) -> Bool {
+  @winner is some(winner) and not @parts[winner].at_award.suits(@seat)
+}
+
+// Who would have been at the head of the queue, had the winner not been in it.
+fn PlainTrip.runner_up(self) -> Int? {
+  var best: Int? = none
+  for person, part in @parts {
+    if person == @winner or not part.at_award.suits(@seat) { continue }
+    if part.was_booked or part.has_passed(@awarded_at) { continue }
+    if not (best is some(other) and @parts[other].at_award.outranks(part.at_award)) { best = person }
+  }
+
+  best
 }
 
 // `canceled` is in the order that they were canceled.
@@ -198,8 +215,10 @@ pub fn PlainDesk.revise(edit self, person: Int, facts: Facts, since_day: Int?) {
     if since_day is some(day) and day * whole_day <= trip.awarded_at {
       earlier = copy trip
       trip.parts[person].at_award = earlier.parts[person].at_award.corrected(was, facts)
+      loser = if trip.has_unfit_winner() and not earlier.has_unfit_winner() { trip.runner_up() } else { none }
+      if loser is not none { trip.has_loser = true }
       for other in 0..crew_size {
-        if trip.has_missed(other) and not earlier.has_missed(other) { trip.parts[other].flags += 1 }
+        if other == loser or (trip.has_missed(other) and not earlier.has_missed(other)) { trip.parts[other].flags += 1 }
       }
     }
   }
