@@ -10,7 +10,6 @@ The brief doesn't settle these. Each says what the app does until someone decide
 - **What if a reply time runs past the trip's report time?** It isn't shortened. The desk is warned, and the trip may go uncovered.
 - **Is rest needed between trips?** The app only stops overlaps. A trip may begin at the minute that another ends, so include any rest in its times. The app doesn't know anyone's regular roster.
 - **May a supervisor rule on a concern that their own edit caused?** Yes, since a small desk may have only one. The edit and the ruling both carry their name.
-- **Should an award go to review if an edit only changes whether its winner was eligible?** It doesn't. Qualifying or adding a senior person while a trip is open, or backdating the loss of a winner's qualification, may cost a junior the trip, but nobody senior was passed over. The desk can record the junior's complaint.
 - **May someone on the desk who is also on the crew list act in their own case?** Yes. They can log calls and award themselves a trip, and a supervisor can dismiss a concern about it. Each step carries their name.
 - **Should correcting a phone number send awards to review?** It doesn't, even if that person ran out of time on messages that were left at the wrong number.
 - **Does a yes lapse when someone takes an overlapping trip?** No. If that trip is canceled, their earlier yes comes back, unless the desk has logged that they withdrew it.
@@ -53,7 +52,10 @@ The crew list and concerns:
 - A trip is one seat. For a second seat in the same position, add a suffix to its number, as in 4102-B.
 - To change a trip, or to cover it again when its crew member drops out, cancel it and open it again. The calls start over, and only the new trip's answers count.
 - A new trip replaces the most recently canceled one that has its number and position and overlaps it. If that one was never awarded, the new one counts as open from when the old one did, with no break, and its log says so. If it was awarded, the new one counts as open from its own opening.
-- An award goes to review by itself in two cases: the crew list was changed while the trip was open, or a change is later backdated to before the award, and the award would otherwise have had to wait for someone. A change that isn't backdated never affects an earlier award.
+- An award goes to review by itself if the crew list was changed while the trip was open, or a change is later backdated to before the award, and the award would otherwise have had to wait for someone. A change that isn't backdated never affects an earlier award, and nothing rechecks old awards by itself.
+- It also does if a backdated edit to the winner's record newly shows that they weren't eligible at the award. The concern is for the most senior other person who, on the corrected records, was eligible then and had neither declined nor run out of time, whether or not they'd been rung. If there's no such person, nothing is raised. The trip doesn't move.
+- One edit raises at most one concern for a person and a trip. If it makes the winner both ineligible and junior to that person, the concern says that the winner wasn't eligible.
+- Adding or qualifying a senior person while a trip is open flags nothing, though it may cost a junior the trip. The desk can record the junior's complaint.
 - For a change while a trip was open, each record that someone had in that time is compared with each that the winner had, even if the two never stood together.
 - When a correction rechecks an award, someone who held an overlapping trip at the time isn't flagged. If both awards have the same millisecond, that goes by the award's saved list.
 - A backdated edit says that the details that it changes have been true since the start of that day, and leaves the rest of the past alone. Adding someone with a date, or saving them with a date and no change, backdates their whole record.

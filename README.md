@@ -35,7 +35,7 @@ These are proved for every change that the server can make, and are checked agai
 These are proved too, and aren't checked again:
 - Whichever change awards a trip, it flags each person who would have come first but for edits to the crew list while the trip was open, and nobody else.
 - A trip that replaces a canceled one counts as open from when that one did, unless that one was awarded. Reopening a trip under another number isn't noticed, and nor is reopening it at times that don't overlap the old ones.
-- Backdating a record flags each award since that day which newly turns out to have missed that person, or to have gone to them ahead of someone senior. It flags no award that was in order. That's proved of `save` in src/crew.stet, which is the only code that backdates, and not of a mutation that went round it. NOTES.md says which edits count, and src/doubt.stet says it exactly. Working out what a record should have said at the time is only tested.
+- Backdating a record flags each award since that day which newly turns out to have missed that person, or to have gone to them ahead of someone senior. If it newly shows that they weren't eligible for a trip that they won, it flags the most senior person who could have had it instead. It flags nothing else. That's proved of `save` in src/crew.stet, which is the only code that backdates, and not of a mutation that went round it. NOTES.md says which edits count, and src/doubt.stet says it exactly. Working out what a record should have said at the time is only tested.
 - A call list has everyone in the trip's position who hasn't left, once and by seniority, and each line's reason is true.
 - Given an award's concerns, it's only called proper if every one has been dismissed, and an upheld one always shows. Gathering and counting them is only tested.
 - Crew are refused each of the desk's queries that src/privacy.stet lists, and the board, and anyone else's page of calls.

@@ -1,8 +1,8 @@
 // A concern is a doubt about whether someone was passed over for a trip.
 import ./trip_terms { Reason }
 
-// The server raises the last two by itself, as src/audit.stet explains.
-pub type Cause = complaint(Reason) | changed_while_open | corrected
+// The server raises all but the first by itself, as src/audit.stet explains.
+pub type Cause = complaint(Reason) | changed_while_open | corrected | winner_ineligible
 
 pub table Finding | label: Str {
   passed_over     | "Passed over"

@@ -19,6 +19,7 @@ fn doubts(client: TestClient, trip: Str) -> List<Text> {
   concerns_on(client, trip).map(concern => match concern.cause {
     :changed_while_open => "{concern.crew_name} changed"
     :corrected => "{concern.crew_name} corrected"
+    :winner_ineligible => "{concern.crew_name} lost out"
     :complaint(_) => "{concern.crew_name} complained"
   })
 }
@@ -313,10 +314,6 @@ test "an award goes to review if its winner turns out not to have been eligible"
   })
 }
 
-fn doubted(client: TestClient, trip: Str) -> List<Text> {
-  concerns_on(client, trip).map(concern => copy concern.crew_name)
-}
-
 test "someone who held an overlapping trip didn't lose out to an ineligible winner" {
   play(() => {
     Desk { supervisor, sam, ann, bo, trip, .. } = open_desk()
@@ -326,7 +323,7 @@ test "someone who held an overlapping trip didn't lose out to an ineligible winn
     wait(1s)
     give(sam, trip, ann)
     correct(supervisor, ann, "2027-02-28", disqualify)
-    expect doubted(sam, trip) == ["Cy"] and doubted(sam, other).is_empty()
+    expect doubts(sam, trip) == ["Cy lost out"] and doubts(sam, other).is_empty()
   })
 }
 
@@ -352,12 +349,11 @@ test "a winner's loss of a qualification only counts once it's backdated, whatev
     correct(supervisor, ann, "2027-02-28", record => { record.name = "Anne" })
     expect sam.send(Server.call_sheet.get(trip)).award?.verdict == :in_order
     correct(supervisor, ann, "2027-02-28", _ => {})
-    expect doubted(sam, trip) == ["Bo"]
+    expect doubts(sam, trip) == ["Bo lost out"]
   })
 }
 
-test "an edit that makes the winner both junior and ineligible flags each person once"
-    with test_tabs {
+test "an edit that makes the winner both junior and ineligible flags each person once" {
   play(() => {
     Desk { supervisor, sam, ann, trip, .. } = open_desk()
     give(sam, trip, ann)
@@ -366,9 +362,6 @@ test "an edit that makes the winner both junior and ineligible flags each person
       record.availability = :on_leave
     })
 
-    expect doubted(sam, trip).sorted() == ["Bo", "Cy"]
-    cards = supervisor.open_tab("/trips/{trip}").texts(css(".concern"))
-    expect cards.filter(it => it.contains("not to be eligible")).map(it => it.starts_with("Bo"))
-      == [true]
+    expect doubts(sam, trip).sorted() == ["Bo lost out", "Cy corrected"]
   })
 }

@@ -60,7 +60,7 @@ test "a complaint can't be passed off as the server's own doubt" {
   var before = after_award()
   before.crew_accounts.put("sam", "ann")
   row = Private("ann", Concern {
-    cause: each(Cause.changed_while_open, Cause.corrected),
+    cause: each(Cause.changed_while_open, Cause.corrected, Cause.winner_ineligible),
     stamp: stamp(),
   })
 

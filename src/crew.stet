@@ -78,9 +78,10 @@ export mutation update(
 }
 
 // A backdated revision also raises a concern for each award that it newly shows to have missed
-// someone.
+// someone, or to have gone to someone who wasn't eligible.
 fn save(edit db: State, edit tx: Tx, id: Text, revision: Revision, phone: Phone) {
   claim if succeeds { doubt.flags_the_missed(old db, db, Stamp(tx)) }
+  claim if succeeds { doubt.flags_the_runners_up(old db, db, Stamp(tx)) }
   claim if succeeds { doubt.flags_the_displaced(old db, db, Stamp(tx)) }
   claim if succeeds { doubt.adds_no_complaint(old db, db, Stamp(tx)) }
 
@@ -106,34 +107,88 @@ fn save(edit db: State, edit tx: Tx, id: Text, revision: Revision, phone: Phone)
 
   found = add_revision(edit db, id, revision, phone)
   spec revised = db
-  concerns.raise(edit db, edit tx, found, :corrected)
+  prove every miss in found.runners_up {
+    db.crew.row(miss.crew_id) is not none
+      and db.trips.row(miss.trip_id)?.award is some(award)
+      and award.winner.id != miss.crew_id
+  }
+
+  raise_each_once(edit db, edit tx, found)
   prove every miss: Miss {
     doubt.comes_to_light(old db, db, miss) == doubt.comes_to_light(old db, revised, miss)
+      and doubt.has_lost_out(old db, db, miss) == doubt.has_lost_out(old db, revised, miss)
   }
 }
 
-// Returns the misses that it brings to light.
-fn add_revision(edit db: State, id: Text, revision: Revision, phone: Phone) -> List<Miss> {
-  claim every miss: Miss { result.has(miss) == doubt.comes_to_light(old db, db, miss) }
+// What a revision brings to light. Someone may be in both lists.
+data Found { missed: List<Miss>, runners_up: List<Miss> }
+
+fn raise_each_once(edit db: State, edit tx: Tx, found: Found) {
+  spec stamp = Stamp(old tx)
+  claim identical(db, State { ..old db, concerns: db.concerns }) and Stamp(tx) == stamp
+  claim every key: ConcernKey {
+    miss = Miss { trip_id: key.0, crew_id: key.1 }
+    identical(db.concerns.row(key), (old db).concerns.row(key))
+      or doubt.is_added(old db, db, key, Concern { cause: :winner_ineligible, stamp })
+        and found.runners_up.has(miss)
+      or doubt.is_added(old db, db, key, Concern { cause: :corrected, stamp })
+        and found.missed.has(miss)
+  }
+
+  claim every miss: Miss {
+    doubt.is_raised(old db, db, miss, Concern { cause: :winner_ineligible, stamp })
+      == found.runners_up.has(miss)
+  }
+
+  claim every miss: Miss {
+    doubt.is_raised(old db, db, miss, Concern { cause: :corrected, stamp })
+      == (found.missed.has(miss) and not found.runners_up.has(miss))
+  }
+
+  claim every miss: Miss {
+    not doubt.is_raised(old db, db, miss, Concern { cause: :changed_while_open, stamp })
+  }
+
+  flagged = Set.of(found.runners_up)
+  concerns.raise(edit db, edit tx, found.runners_up, :winner_ineligible)
+  concerns.raise(edit db, edit tx, found.missed.filter(miss => not flagged.has(miss)), :corrected)
+}
+
+fn add_revision(edit db: State, id: Text, revision: Revision, phone: Phone) -> Found {
+  claim every miss: Miss {
+    result.missed.has(miss) == doubt.comes_to_light(old db, db, miss)
+  }
+
+  claim every miss: Miss {
+    result.runners_up.has(miss) == doubt.has_lost_out(old db, db, miss)
+  }
 
   claim db.crew.differs_only_at((old db).crew, id)
   claim crew_member.is_revised((old db).crew.row(id), db.crew.row(id), revision.stamp)
 
   since = revision.true_since?.start_of_day()
   known = Set.of(misses_since(db, id, since))
+  known_wins = Set.of(wrongly_won_since(db, id, since))
   var history = db.crew.get(id)?.history else []
   history.push(revision)
   db.crew.put(id, CrewMember { record: revision.record, history })
   db.phones.put(id, Private(id, phone))
 
   // A miss can be known and not yet raised, if an edit's stamp was no later than the award's.
-  misses_since(db, id, since).filter(miss => {
+  missed = misses_since(db, id, since).filter(miss => {
     not known.has(miss) or db.concerns.count_under((miss.trip_id, miss.crew_id)) == 0
   })
+
+  new_wins = wrongly_won_since(db, id, since).filter(trip_id => not known_wins.has(trip_id))
+  Found { missed, runners_up: audit.runners_up(db, new_wins) }
 }
 
 fn misses_since(db: State, id: Text, since: Moment?) -> List<Miss> {
   audit.misses_involving(db, id, since else return [])
+}
+
+fn wrongly_won_since(db: State, id: Text, since: Moment?) -> List<Text> {
+  audit.wrongly_won(db, id, since else return [])
 }
 
 pub fn check_record(db: State, id: Str, record: Record, now: Moment) {

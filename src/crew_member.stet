@@ -2,6 +2,8 @@
 import time
 import server/store
 import ../share/crew_terms { Record }
+import ../share/trip_terms { Plan }
+import ./proper_order
 import ./stamp { Stamp }
 
 // `true_since` is set if the revision mends a mistake, and is the day that it should have been
@@ -24,7 +26,20 @@ pub CrewIndexes is store.Indexes<Text, CrewMember> {
 
 // What their record should have said at a moment, going by the corrections that were made later.
 pub fn CrewMember.true_record_at(self, moment: Moment) -> Record? {
-  latest = @history.find_last_where(it => it.stamp.at <= moment)
+  @corrected(@history.find_last_where(it => it.stamp.at <= moment), moment)
+}
+
+// The same, at the moment that they were awarded a trip. They were fit for it then, so a revision
+// that says otherwise came later, even if its stamp doesn't show that.
+pub fn CrewMember.true_record_at_win(self, plan: Plan, moment: Moment) -> Record? {
+  latest = @history.find_last_where(
+    it => it.stamp.at <= moment and proper_order.is_fit_for(it.record, plan)
+  )
+  @corrected(latest, moment)
+}
+
+// `latest` is the revision that was in force at the moment.
+fn CrewMember.corrected(self, latest: Size?, moment: Moment) -> Record? {
   var record = latest.map(i => @history[i].record)
   for i in (latest else 0)..@history.size {
     revision = @history[i]

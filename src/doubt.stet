@@ -92,6 +92,42 @@ pub spec fn was_booked(db: State, trip: Trip, award: Award, id: Text) -> Bool {
     }
 }
 
+// Going by all that the crew list now says of that time, its winner wasn't eligible.
+pub spec fn has_ineligible_winner(db: State, trip_id: Text) -> Bool {
+  opaque
+
+  trip = db.trips.row(trip_id) else return false
+  award = trip.award else return false
+  db.crew.row(award.winner.id)?.true_record_at_win(trip.plan, award.stamp.at) is some(record)
+    and not proper_order.is_fit_for(record, trip.plan)
+}
+
+// They're the most senior of those who could have had the trip in place of its winner. Backdating
+// can give two people the same hire date and number, and then their ids decide.
+pub spec fn is_runner_up(db: State, trip_id: Text, id: Text) -> Bool {
+  opaque
+
+  trip = db.trips.row(trip_id) else return false
+  record = contender(db, trip, id) else return false
+  every other_id: Text {
+    if contender(db, trip, other_id) is some(other) {
+      proper_order.is_senior(record, other)
+        or (not proper_order.is_senior(other, record) and id <= other_id)
+    }
+  }
+}
+
+// Their record at the award, if they were eligible and had neither declined nor run out of time.
+pub spec fn contender(db: State, trip: Trip, id: Text) -> Record? {
+  award = trip.award else return none
+  record = db.crew.row(id)?.true_record_at(award.stamp.at) else return none
+  could_have_had_it = id != award.winner.id
+    and proper_order.is_fit_for(record, trip.plan)
+    and not was_booked(db, trip, award, id)
+    and not proper_order.has_had_turn(trip.calls, id, award.stamp.at)
+  if could_have_had_it { some(record) } else { none }
+}
+
 // The trip was awarded at this moment or later. Every award is made before its report time.
 pub spec fn is_awarded_since(db: State, trip_id: Text, since: Moment) -> Bool {
   db.trips.row(trip_id) is some(trip)
@@ -116,12 +152,31 @@ pub spec fn flags_the_displaced(before: State, after: State, stamp: Stamp) -> Bo
 }
 
 // Backdating someone's record, or the winner's, flags each miss that comes to light. Nothing else
-// flags one as corrected.
+// flags one as corrected, and nobody is flagged both here and as a runner-up.
 pub spec fn flags_the_missed(before: State, after: State, stamp: Stamp) -> Bool {
   every miss: Miss {
     is_raised(before, after, miss, Concern { cause: :corrected, stamp })
-      == comes_to_light(before, after, miss)
+      == (comes_to_light(before, after, miss) and not has_lost_out(before, after, miss))
   }
+}
+
+// Backdating that newly shows a winner not to have been eligible flags the runner-up, and nothing
+// else flags anyone so.
+pub spec fn flags_the_runners_up(before: State, after: State, stamp: Stamp) -> Bool {
+  every miss: Miss {
+    is_raised(before, after, miss, Concern { cause: :winner_ineligible, stamp })
+      == has_lost_out(before, after, miss)
+  }
+}
+
+pub spec fn has_lost_out(before: State, after: State, miss: Miss) -> Bool {
+  trip = after.trips.row(miss.trip_id) else return false
+  award = trip.award else return false
+  is_backdated(before.crew.row(award.winner.id), after.crew.row(award.winner.id), award)
+    and award.stamp.at < trip.plan.starts
+    and has_ineligible_winner(after, miss.trip_id)
+    and not has_ineligible_winner(before, miss.trip_id)
+    and is_runner_up(after, miss.trip_id, miss.crew_id)
 }
 
 pub spec fn comes_to_light(before: State, after: State, miss: Miss) -> Bool {
@@ -158,6 +213,7 @@ pub spec fn adds_no_complaint(before: State, after: State, stamp: Stamp) -> Bool
     identical(after.concerns.row(key), before.concerns.row(key))
       or is_added(before, after, key, Concern { cause: :changed_while_open, stamp })
       or is_added(before, after, key, Concern { cause: :corrected, stamp })
+      or is_added(before, after, key, Concern { cause: :winner_ineligible, stamp })
   }
 }
 

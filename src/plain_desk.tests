@@ -80,7 +80,9 @@ fn PlainTrip.runner_up(self) -> Int? {
   for person, part in @parts {
     if person == @winner or not part.at_award.suits(@seat) { continue }
     if part.was_booked or part.has_passed(@awarded_at) { continue }
-    if not (best is some(other) and @parts[other].at_award.outranks(part.at_award)) { best = person }
+    if not (best is some(other) and @parts[other].at_award.outranks(part.at_award)) {
+      best = person
+    }
   }
 
   best
@@ -215,10 +217,17 @@ pub fn PlainDesk.revise(edit self, person: Int, facts: Facts, since_day: Int?) {
     if since_day is some(day) and day * whole_day <= trip.awarded_at {
       earlier = copy trip
       trip.parts[person].at_award = earlier.parts[person].at_award.corrected(was, facts)
-      loser = if trip.has_unfit_winner() and not earlier.has_unfit_winner() { trip.runner_up() } else { none }
+      loser = if trip.has_unfit_winner() and not earlier.has_unfit_winner() {
+        trip.runner_up()
+      } else {
+        none
+      }
+
       if loser is not none { trip.has_loser = true }
       for other in 0..crew_size {
-        if other == loser or (trip.has_missed(other) and not earlier.has_missed(other)) { trip.parts[other].flags += 1 }
+        if other == loser or (trip.has_missed(other) and not earlier.has_missed(other)) {
+          trip.parts[other].flags += 1
+        }
       }
     }
   }

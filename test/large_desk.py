@@ -116,6 +116,12 @@ def keep_a_long_history():
     call("crew/update", id=senior, change=dict(was=was, now=now), true_since="2020-01-01")
     assert call("archive/waiting_count") == TRIPS + 1 + LONG_AWARDS
 
+    # The captain who won those never was, so the senior one lost out on each.
+    was = call("crew/details", id=newest)
+    now = was | dict(record=was["record"] | dict(qualifications=[]))
+    call("crew/update", id=newest, change=dict(was=was, now=now), true_since="2020-01-01")
+    assert call("archive/waiting_count") == TRIPS + 2 * (1 + LONG_AWARDS)
+
 
 with tempfile.TemporaryDirectory() as folder:
     settings = dict(DATA=f"{folder}/data", ADMIN_EMAIL="admin@example.com",

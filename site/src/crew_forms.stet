@@ -99,7 +99,7 @@ view CrewFields(edit draft: Draft<Details>, fleet: List<Text>) {
       aria-describedby="backdating"
     />
     <small id="backdating" class="hint">
-      "If the list has been wrong, say since when. That backdates what you've changed here, or the whole record if you've changed nothing. Every award from that day on is checked again, and any that missed someone goes to review."
+      "If the list has been wrong, say since when. That backdates what you've changed here, or the whole record if you've changed nothing. Every award from that day on is checked again, and goes to review if it missed someone or its winner wasn't eligible."
     </small>
   </div>
 }
