@@ -5,6 +5,8 @@ import ./awards { give }
 import ./call_sheet
 import ./calling { Desk, log_call, open_desk }
 import ./main { play }
+import ./own_calls { crew_account }
+import ./people { id_of }
 
 with scenarios
 
@@ -94,5 +96,40 @@ test "two desks record the same complaint at once, and then rule at once, and on
       expect rulings[1 - first].contains("that's final")
       expect concerns_on(sam, trip)[0].ruling?.finding == Finding.all[first]
     })
+  })
+}
+
+// Gives a crew member an account, and makes it a supervisor's.
+fn promoted(supervisor: TestClient, crew_id: Str, name: Str) -> TestClient {
+  client = crew_account(supervisor, crew_id, name)
+  supervisor.send(Server.people.set_role(id_of(supervisor, name), :supervisor))
+  client
+}
+
+test "a supervisor doesn't rule on an award that they won, or on their own concern" with test_tabs {
+  play(() => {
+    Desk { supervisor, ann, bo, cy, trip, .. } = open_desk()
+    (as_ann, as_bo) = (promoted(supervisor, ann, "ann"), promoted(supervisor, bo, "bo"))
+    log_call(as_bo, trip, ann, :declined)
+    give(as_bo, trip, bo)
+    as_ann.send(Server.concerns.complain(trip, ann, "Nobody rang me"))
+    [concern] = concerns_on(supervisor, trip) else never
+    for party in [as_bo, as_ann] {
+      for finding in Finding.all {
+        expect decide(party, concern, finding) fails e and e.kind is :forbidden
+      }
+
+      for screen in ["/trips/{trip}", "/fairness"] {
+        tab = party.open_tab(screen)
+        expect tab.has_text(css(".concern"), "another supervisor has to rule")
+        expect not tab.is_visible("Rule on Ann")
+      }
+    }
+
+    expect supervisor.send(Server.call_sheet.get(trip)).award?.verdict == :to_review
+    other = each(supervisor, promoted(supervisor, cy, "cy"))
+    expect other.open_tab("/fairness").is_visible("Rule on Ann")
+    decide(other, concern, :not_passed_over)
+    expect supervisor.send(Server.call_sheet.get(trip)).award?.verdict == :in_order
   })
 }
