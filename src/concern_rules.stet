@@ -69,6 +69,14 @@ pub fn rulings_answer_concerns(before: State, after: State, stamp: Stamp) -> Boo
   })
 }
 
+pub fn rulings_are_impartial(before: State, after: State, account_id: Str) -> Bool {
+  judge = before.crew_accounts.get(account_id) else return true
+  after.rulings.all_changes(before.rulings, (key, _, _) => {
+    (trip_id, crew_id, _) = key
+    judge != crew_id and after.trips.read(trip_id, trip => trip.award?.winner.id == judge) != true
+  })
+}
+
 // Returns none unless the row belongs to the crew member in its key.
 fn opened<T: Copy + Owned>(key: ConcernKey, stored: Private<T>?) -> T? {
   row = try stored

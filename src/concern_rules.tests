@@ -103,3 +103,18 @@ test "a ruling answers a concern, in its maker's name" {
     ) == "a ruling answers a concern, in its maker's name"
   }
 }
+
+test "nobody rules on an award that they won, or on their own concern" {
+  var before = after_award()
+  before.concerns.put(("a", "ann", "1"), complaint("ann"))
+  row = Private("ann", Ruling { finding: :not_passed_over, reason: "Checked", stamp: stamp() })
+  for judge in ["ann", "bo", "cy"] {
+    before.crew_accounts.put("sam", judge)
+    broken = broken_by(:supervisor, before, db => db.rulings.put(("a", "ann", "1"), row))
+    if judge == "cy" {
+      expect broken is none
+    } else {
+      expect broken == "nobody rules on an award that they won, or on their own concern"
+    }
+  }
+}

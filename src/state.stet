@@ -180,6 +180,12 @@ pub State is saved_state.Stored {
     )
     proved require rulings_fit
 
+    impartial = tx.keeps_rule(
+      "nobody rules on an award that they won, or on their own concern",
+      concern_rules.rulings_are_impartial(before, after, stamp.by),
+    )
+    proved require impartial
+
     desk_only = tx.keeps_rule(
       "only the desk changes a trip",
       access.may(tx.role, :work_the_desk) or rules.leaves_trips_alone(before, after),
