@@ -10,7 +10,6 @@ The brief doesn't settle these. Each says what the app does until someone decide
 - **What if a reply time runs past the trip's report time?** It isn't shortened. The desk is warned, and the trip may go uncovered.
 - **Is rest needed between trips?** The app only stops overlaps. A trip may begin at the minute that another ends, so include any rest in its times. The app doesn't know anyone's regular roster.
 - **May a supervisor rule on a concern that their own edit caused?** Yes, since a small desk may have only one. The edit and the ruling both carry their name.
-- **May someone on the desk who is also on the crew list act in their own case?** Yes. They can log calls and award themselves a trip, and a supervisor can dismiss a concern about it. Each step carries their name.
 - **Should correcting a phone number send awards to review?** It doesn't, even if that person ran out of time on messages that were left at the wrong number.
 - **Does a yes lapse when someone takes an overlapping trip?** No. If that trip is canceled, their earlier yes comes back, unless the desk has logged that they withdrew it.
 - **Does a complaint that the desk records use up that person's one question?** Yes, even if the desk picked the wrong name or the wrong words.
@@ -43,6 +42,7 @@ The crew list and concerns:
 - Every change to a crew record is kept, with who made it and when, though an old phone number isn't. A crew member is never deleted.
 - No two crew members have the same employee number.
 - A concern is never deleted or reworded, and a ruling is final. Each has who made it and when.
+- Nobody rules on an award that they won, or on their own concern.
 - A concern is about an award that went to someone else, and each person can question an award once.
 
 ## Other rules that a user would notice
@@ -59,6 +59,7 @@ The crew list and concerns:
 - For a change while a trip was open, each record that someone had in that time is compared with each that the winner had, even if the two never stood together.
 - When a correction rechecks an award, someone who held an overlapping trip at the time isn't flagged. If both awards have the same millisecond, that goes by the award's saved list.
 - A backdated edit says that the details that it changes have been true since the start of that day, and leaves the rest of the past alone. Adding someone with a date, or saving them with a date and no change, backdates their whole record.
+- A supervisor whose account is tied to a crew record may log calls and make awards in their own case. Its concerns wait for another supervisor, even if there's none yet.
 - A ruling that someone was passed over is put on record, and doesn't move the trip.
 - The reply time starts as 15 minutes, and can be from a minute to a day.
 - Once someone has been rung, their answer can be logged or taken back even if they're no longer eligible, or have come off the trip's list. A yes doesn't make them eligible. It stands if they become so again, and sends the award to review if an edit kept them from the trip.

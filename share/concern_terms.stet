@@ -9,6 +9,8 @@ pub table Finding | label: Str {
   not_passed_over | "Not passed over"
 }
 
+pub const own_case = "This is your own case, so another supervisor has to rule on it."
+
 // What an award's concerns add up to.
 pub table Verdict | label: Str {
   in_order        | "In proper order"

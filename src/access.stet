@@ -66,6 +66,12 @@ pub fn concern_row<T: Copy + Owned>(db: State, user: User, stored: Private<T>) -
   stored.read(private_rows.read_as(stored.owner)) else panic("that's its owner")
 }
 
+// Says whether an account is that of a trip's winner, or of the person that a concern is for.
+pub fn is_party_to(db: State, account_id: Str, trip_id: Str, crew_id: Str) -> Bool {
+  own_id = db.crew_accounts.get(account_id) else return false
+  own_id == crew_id or db.trips.read(trip_id, trip => trip.award?.winner.id == own_id) == true
+}
+
 // The desk can record anyone's complaint, but a crew member can only question a trip that they see.
 pub fn trip_to_question(db: State, tx: Tx, trip_id: Str, crew_id: Str) -> Trip {
   permit_about(db, tx.user_id, tx.role, crew_id)

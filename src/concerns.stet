@@ -15,6 +15,7 @@ import ./trip { Trip }
 
 pub data ShownRuling { finding: Finding, reason: Text, at: Moment, by: Text }
 
+// `is_own_case` is set if the reader won the trip, or the concern is for them.
 pub data Shown {
   key id: Text,
   trip_id: Text,
@@ -24,6 +25,7 @@ pub data Shown {
   at: Moment,
   by: Text,
   ruling: ShownRuling?,
+  is_own_case: Bool,
 }
 
 pub fn shown(db: State, user: User, key: ConcernKey) -> Shown {
@@ -41,6 +43,7 @@ pub fn shown(db: State, user: User, key: ConcernKey) -> Shown {
     at: stamp.at,
     by: account.name_of(db, stamp.by),
     ruling: shown_ruling(db, user, key),
+    is_own_case: access.is_party_to(db, user.id, trip_id, crew_id),
   }
 }
 
@@ -152,6 +155,10 @@ export mutation rule(
   if not db.concerns.has(key) { fail calls.not_found("There's no such concern.") }
   if db.rulings.has(key) {
     fail calls.invalid("This has already been ruled on, and that's final.")
+  }
+
+  if access.is_party_to(db, tx.user_id, trip_id, crew_id) {
+    fail calls.forbidden(concern_terms.own_case)
   }
 
   db.rulings.insert(key, Private(crew_id, Ruling { finding, reason, stamp: Stamp(tx) }))

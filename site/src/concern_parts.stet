@@ -34,6 +34,8 @@ pub view ConcernCard(concern: Shown, may_rule: Bool, children: view()) {
         <p>"Ruling: {ruling.reason}"</p>
         <small>"{utc.full(ruling.at)} · {ruling.by}"</small>
       </div>
+    } else if may_rule and concern.is_own_case {
+      <p class="muted">{concern_terms.own_case}</p>
     } else if may_rule {
       <RuleButton concern={concern}/>
     }
