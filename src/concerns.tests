@@ -133,3 +133,41 @@ test "a supervisor doesn't rule on an award that they won, or on their own conce
     expect supervisor.send(Server.call_sheet.get(trip)).award?.verdict == :in_order
   })
 }
+
+test "a crew member questions an award once, and the desk records one complaint, in either order"
+    with test_tabs {
+  play(() => {
+    Desk { supervisor, sam, ann, trip, .. } = desk_after_award()
+    as_ann = crew_account(supervisor, ann, "ann")
+    is_desk_first = each(true, false)
+    if is_desk_first { sam.send(Server.concerns.complain(trip, ann, "Wrong words")) }
+    tab = as_ann.open_tab("/")
+    tab.click("Question 101")
+    tab.type("What happened?", "Nobody rang me")
+    tab.click("Send for review")
+    expect not tab.is_visible("Question 101")
+    if not is_desk_first { sam.send(Server.concerns.complain(trip, ann, "Wrong words")) }
+    for client in [as_ann, sam, supervisor] {
+      expect client.send(Server.concerns.complain(trip, ann, "Again")) fails e
+        and e.message == "Ann has already questioned that award."
+    }
+
+    [hers, desks] = concerns_on(sam, trip).sorted_by(it => it.by == "sam") else panic("not two")
+    expect hers.cause == :complaint("Nobody rang me") and desks.cause == :complaint("Wrong words")
+    decide(supervisor, desks, :not_passed_over)
+    expect sam.send(Server.call_sheet.get(trip)).award?.verdict == :to_review
+    decide(supervisor, hers, :not_passed_over)
+    expect sam.send(Server.call_sheet.get(trip)).award?.verdict == :in_order
+  })
+}
+
+test "a complaint is someone's own if it's from any account of theirs, whatever its role" {
+  play(() => {
+    Desk { supervisor, ann, cy, trip, .. } = desk_after_award()
+    (at_work, at_home) = (promoted(supervisor, ann, "ann"), crew_account(supervisor, ann, "home"))
+    promoted(supervisor, cy, "cy").send(Server.concerns.complain(trip, ann, "Why?"))
+    at_work.send(Server.concerns.complain(trip, ann, "Why?"))
+    expect at_home.send(Server.concerns.complain(trip, ann, "Why?")) fails e
+      and e.message.contains("already questioned")
+  })
+}
