@@ -55,6 +55,23 @@ pub fn repeats_no_complaint(before: State, after: State) -> Bool {
   })
 }
 
+// This is their account, they can see a trip that went to someone else, and they haven't questioned
+// it from any account of theirs.
+pub spec fn is_yet_to_be_heard(db: State, account_id: Text, trip_id: Text, crew_id: Text) -> Bool {
+  db.crew.row(crew_id) is not none
+    and is_their_own(db, account_id, trip_id, crew_id)
+    and db.trips.row(trip_id)?.award is some(award)
+    and award.winner.id != crew_id
+    and every key: ConcernKey {
+      if key.0 == trip_id and key.1 == crew_id and db.concerns.row(key) is some(stored) {
+        opened(key, stored) is some(raised)
+          and (raised.cause is not :complaint(_)
+            or db.crew_accounts.row(raised.stamp.by) != crew_id)
+          and (db.rulings.row(key)?.owner else crew_id) == crew_id
+      }
+    }
+}
+
 pub spec fn has_complaint_at(db: State, key: ConcernKey) -> Bool {
   is_complaint(key, db.concerns.row(key))
 }

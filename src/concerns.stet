@@ -117,6 +117,12 @@ export mutation complain(
   crew_id: Text,
   reason: Reason,
 ) {
+  // Nothing that anyone else has recorded stops someone from speaking for themselves.
+  claim if user.id == tx.user_id
+      and concern_rules.is_yet_to_be_heard(old db, user.id, trip_id, crew_id) {
+    succeeds
+  }
+
   trip = access.trip_to_question(db, tx, trip_id, crew_id)
   raised = of_person(db, user, trip_id, crew_id)
   if complaint_refusal(db, trip, crew_id, raised) is some(why) { fail calls.invalid(why) }
