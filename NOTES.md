@@ -12,7 +12,6 @@ The brief doesn't settle these. Each says what the app does until someone decide
 - **May a supervisor rule on a concern that their own edit caused?** Yes, since a small desk may have only one. The edit and the ruling both carry their name.
 - **Should correcting a phone number send awards to review?** It doesn't, even if that person ran out of time on messages that were left at the wrong number.
 - **Does a yes lapse when someone takes an overlapping trip?** No. If that trip is canceled, their earlier yes comes back, unless the desk has logged that they withdrew it.
-- **Does a complaint that the desk records use up that person's one question?** Yes, even if the desk picked the wrong name or the wrong words.
 - **How early can a hire date be?** There's no limit, so a year that's mistyped as 0009 puts someone at the top of the list.
 
 ## Rules that always hold
@@ -43,7 +42,8 @@ The crew list and concerns:
 - No two crew members have the same employee number.
 - A concern is never deleted or reworded, and a ruling is final. Each has who made it and when.
 - Nobody rules on an award that they won, or on their own concern.
-- A concern is about an award that went to someone else, and each person can question an award once.
+- A concern is about an award that went to someone else.
+- For each award, a person can make one complaint from their own account, and someone else can record one for them. Nothing that the desk records stops them from making theirs.
 
 ## Other rules that a user would notice
 - Someone is eligible for a trip if they work in its position, are volunteering, are qualified on its aircraft through the day that it ends, and hold no trip that overlaps it.
@@ -60,6 +60,7 @@ The crew list and concerns:
 - When a correction rechecks an award, someone who held an overlapping trip at the time isn't flagged. If both awards have the same millisecond, that goes by the award's saved list.
 - A backdated edit says that the details that it changes have been true since the start of that day, and leaves the rest of the past alone. Adding someone with a date, or saving them with a date and no change, backdates their whole record.
 - A supervisor whose account is tied to a crew record may log calls and make awards in their own case. Its concerns wait for another supervisor, even if there's none yet.
+- A complaint is someone's own if it came from any account that's tied to their crew record, whatever its role. Their own and the desk's can come in either order, and each gets its own ruling.
 - A ruling that someone was passed over is put on record, and doesn't move the trip.
 - The reply time starts as 15 minutes, and can be from a minute to a day.
 - Once someone has been rung, their answer can be logged or taken back even if they're no longer eligible, or have come off the trip's list. A yes doesn't make them eligible. It stands if they become so again, and sends the award to review if an edit kept them from the trip.

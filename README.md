@@ -29,7 +29,7 @@ These are proved for every change that the server can make, and are checked agai
 - Nobody gets a first call while an eligible senior person is still to be rung, and a message gives the whole reply time.
 - Two trips with the same number and position never overlap, unless one has been canceled.
 - A trip's details and its logged calls are never changed or deleted, and nor is a concern or a ruling. Every version of a crew record is kept, apart from old phone numbers.
-- A concern is about an award that went to someone else, and each person questions an award once. Only the desk can raise one for another person, and crew only for a trip that they can see. A concern or a ruling carries the name of whoever made it, and a ruling answers a concern.
+- A concern is about an award that went to someone else, and each person has at most two complaints about an award: one from their own account, and one that someone else recorded. Only the desk can raise one for another person, and crew only for a trip that they can see. A concern or a ruling carries the name of whoever made it, and a ruling answers a concern.
 - Nobody rules on an award that they won, or on their own concern. That goes by the crew record that their account is tied to, so a supervisor who is also crew has to be invited from their record, and then promoted.
 - Only the desk changes a trip. Only a supervisor changes the crew list, the fleet, the reply time or an account's name, even their own, or makes a ruling.
 
@@ -37,6 +37,7 @@ These are proved too, and aren't checked again:
 - Whichever change awards a trip, it flags each person who would have come first but for edits to the crew list while the trip was open, and nobody else.
 - A trip that replaces a canceled one counts as open from when that one did, unless that one was awarded. Reopening a trip under another number isn't noticed, and nor is reopening it at times that don't overlap the old ones.
 - Backdating a record flags each award since that day which newly turns out to have missed that person, or to have gone to them ahead of someone senior. If it newly shows that they weren't eligible for a trip that they won, it flags the most senior person who could have had it instead. It flags nothing else. That's proved of `save` in src/crew.stet, which is the only code that backdates, and not of a mutation that went round it. NOTES.md says which edits count, and src/doubt.stet says it exactly. Working out what a record should have said at the time is only tested.
+- A crew member who can see an award that went to someone else, and hasn't questioned it from an account of their own, is never refused, whatever the desk has recorded. That the page offers them the button is only tested.
 - A call list has everyone in the trip's position who hasn't left, once and by seniority, and each line's reason is true.
 - Given an award's concerns, it's only called proper if every one has been dismissed, and an upheld one always shows. Gathering and counting them is only tested.
 - Crew are refused each of the desk's queries that src/privacy.stet lists, and the board, and anyone else's page of calls.
@@ -46,7 +47,7 @@ The proofs are about what's been entered. They can't show that a logged call rea
 Two rules aren't proved, but the store checks them at each change: no two crew members have the same employee number, and no invitation whose sender was saved outlives their time as a supervisor.
 
 The rest is only tested, including:
-- That a proper call, a late answer, a due award or a fair complaint goes through. Generated days compare calls, awards and flags with a plain model, while hire dates, qualifications and the reply time change, and time lands on the deadlines.
+- That a proper call, a late answer, a due award, a fair ruling or a complaint that the desk records goes through. Generated days compare calls, awards and flags with a plain model, while hire dates, qualifications and the reply time change, and time lands on the deadlines.
 - That a backdated edit changes just its own details in the past. Generated histories have some edits entered late, and each day has to read as if they'd been on time.
 - That a crew member's own page, or a refusal, gives nothing else away. Scenes are played twice, with another phone number, call, note, complaint, ruling, email address or reason for canceling, and every reply is compared. Phone numbers, concerns and rulings are also private rows, which only the store's rules and two functions with proved checks can open.
 - Inviting people, saving who did, and changing their roles. Generated scenes compare the links that work with a plain list, while supervisors are removed and restored.

@@ -44,9 +44,13 @@ pub fn trip(db: State, rank: Int, id: Str) -> Trip {
   db.trips.get(id) else fail calls.not_found("There's no such trip.")
 }
 
+pub fn is_account_of(db: State, account_id: Str, crew_id: Str) -> Bool {
+  db.crew_accounts.get(account_id) == crew_id
+}
+
 // Lets in the desk, and the crew member themselves.
 fn permit_about(db: State, account_id: Str, rank: Int, crew_id: Str) {
-  if not may(rank, :work_the_desk) and db.crew_accounts.get(account_id) != crew_id {
+  if not may(rank, :work_the_desk) and not is_account_of(db, account_id, crew_id) {
     fail calls.forbidden("That's another crew member's record.")
   }
 }

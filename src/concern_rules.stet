@@ -48,10 +48,10 @@ pub fn repeats_no_complaint(before: State, after: State) -> Bool {
   claim if (any stamp: Stamp { doubt.adds_no_complaint(before, after, stamp) }) { result }
 
   after.concerns.all_changes(before.concerns, (key, _, stored) => {
-    not is_complaint(key, stored)
-      or after.concerns.all().under((key.0, key.1)).keys().all(other => {
-        other == key or not is_complaint(other, after.concerns.get(other))
-      })
+    kind = complaint_kind(after, key, stored) else return true
+    after.concerns.all().under((key.0, key.1)).keys().all(other => {
+      other == key or complaint_kind(after, other, after.concerns.get(other)) != kind
+    })
   })
 }
 
@@ -67,17 +67,20 @@ pub spec fn is_yet_to_be_heard(db: State, account_id: Text, trip_id: Text, crew_
         opened(key, stored) is some(raised)
           and (raised.cause is not :complaint(_)
             or db.crew_accounts.row(raised.stamp.by) != crew_id)
-          and (db.rulings.row(key)?.owner else crew_id) == crew_id
       }
     }
 }
 
-pub spec fn has_complaint_at(db: State, key: ConcernKey) -> Bool {
-  is_complaint(key, db.concerns.row(key))
+pub spec fn complaint_at(db: State, key: ConcernKey) -> Bool? {
+  complaint_kind(db, key, db.concerns.row(key))
 }
 
-fn is_complaint(key: ConcernKey, stored: Private<Concern>?) -> Bool {
-  opened(key, stored)?.cause is some(:complaint(_))
+// Returns whether a complaint came from an account of the person that it's for, or none if the
+// concern isn't a complaint.
+fn complaint_kind(db: State, key: ConcernKey, stored: Private<Concern>?) -> Bool? {
+  raised = try opened(key, stored)
+  if raised.cause is not :complaint(_) { return none }
+  db.crew_accounts.get(raised.stamp.by) == key.1
 }
 
 pub fn rulings_answer_concerns(before: State, after: State, stamp: Stamp) -> Bool {

@@ -67,9 +67,9 @@ test "a complaint can't be passed off as the server's own doubt" {
   expect broken_by(:crew, before, db => db.concerns.put(("a", "ann", "1"), row)) == by_right
 }
 
-test "each person questions an award once" {
+test "each person questions an award once, and the desk once for them" {
   var before = after_award()
-  rule = "each person questions an award once"
+  rule = "each person questions an award once, and the desk once for them"
   expect broken_by(:supervisor, before, db => {
     for id in ["1", "2"] { db.concerns.put(("a", "ann", id), complaint("ann")) }
   }) == rule
@@ -82,6 +82,15 @@ test "each person questions an award once" {
   before.concerns.put(("a", "cy", "2"), complaint("cy"))
   expect rule_against_complaint(:scheduler, before, "a", "ann") is none
   expect rule_against_complaint(:supervisor, before, "a", "cy") == rule
+}
+
+test "a complaint that's already saved counts by whose account it came from" {
+  var before = after_award()
+  (was_hers, is_hers) = (each(false, true), each(false, true))
+  before.concerns.put(("a", "ann", "1"), complaint("ann", made: Stamp { by: "vera", at: noon }))
+  before.crew_accounts.put("vera", if was_hers { "ann" } else { "cy" })
+  if is_hers { before.crew_accounts.put("sam", "ann") }
+  expect (rule_against_complaint(:scheduler, before, "a", "ann") is none) == (was_hers != is_hers)
 }
 
 test "a ruling answers a concern, in its maker's name" {

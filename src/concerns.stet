@@ -29,8 +29,6 @@ pub data Shown {
 }
 
 pub fn shown(db: State, user: User, key: ConcernKey) -> Shown {
-  claim if succeeds and concern_rules.has_complaint_at(db, key) { result.cause is :complaint(_) }
-
   (trip_id, crew_id, id) = key
   stored = db.concerns.get(key) else panic("a concern is never deleted")
   Concern { cause, stamp } = access.concern_row(db, user, stored)
@@ -57,14 +55,6 @@ pub fn on_trip(db: State, user: User, trip_id: Str) -> List<Shown> {
 }
 
 pub fn of_person(db: State, user: User, trip_id: Str, crew_id: Str) -> List<Shown> {
-  claim if succeeds {
-    every key: ConcernKey {
-      if key.0 == trip_id and key.1 == crew_id and concern_rules.has_complaint_at(db, key) {
-        any concern in result { concern.cause is :complaint(_) }
-      }
-    }
-  }
-
   db.concerns.all().under((trip_id, crew_id)).keys().map(key => shown(db, user, key))
 }
 
@@ -124,27 +114,63 @@ export mutation complain(
   }
 
   trip = access.trip_to_question(db, tx, trip_id, crew_id)
-  raised = of_person(db, user, trip_id, crew_id)
-  if complaint_refusal(db, trip, crew_id, raised) is some(why) { fail calls.invalid(why) }
-
-  // So this is their first complaint about the trip.
-  prove every key: ConcernKey {
-    if key.0 == trip_id and key.1 == crew_id { not concern_rules.has_complaint_at(db, key) }
+  is_first_hand = access.is_account_of(db, tx.user_id, crew_id)
+  if complaint_refusal(db, user, trip_id, trip, crew_id, is_first_hand) is some(why) {
+    fail calls.invalid(why)
   }
 
   complaint = Concern { cause: :complaint(reason), stamp: Stamp(tx) }
   add(edit db, edit tx, Miss { trip_id, crew_id }, complaint)
+
+  // So this is the only complaint of its kind.
+  prove every key: ConcernKey {
+    if identical(db.concerns.row(key), (old db).concerns.row(key)) {
+      if key.0 == trip_id and key.1 == crew_id {
+        concern_rules.complaint_at(db, key) != is_first_hand
+      }
+    } else {
+      key.0 == trip_id and key.1 == crew_id and concern_rules.complaint_at(db, key) == is_first_hand
+    }
+  }
 }
 
-// `raised` has the concerns that there already are about this person and trip.
-pub fn complaint_refusal(db: State, trip: Trip, crew_id: Str, raised: [Shown]) -> Text? {
+// Each person gets one complaint that's first hand, from an account of their own, and one that
+// isn't.
+pub fn complaint_refusal(
+  db: State,
+  user: User,
+  trip_id: Text,
+  trip: Trip,
+  crew_id: Text,
+  is_first_hand: Bool,
+) -> Text? {
   award = trip.award else return "That trip hasn't been awarded."
   if award.winner.id == crew_id { return "{db.crew_name(crew_id)} was awarded that trip." }
-  if raised.any(concern => concern.cause is :complaint(_)) {
+  if has_complaint(db, user, trip_id, crew_id, is_first_hand) {
     return "{db.crew_name(crew_id)} has already questioned that award."
   }
 
   none
+}
+
+fn has_complaint(db: State, user: User, trip_id: Text, crew_id: Text, is_first_hand: Bool) -> Bool {
+  claim if succeeds and not result {
+    every key: ConcernKey {
+      if key.0 == trip_id and key.1 == crew_id {
+        concern_rules.complaint_at(db, key) != is_first_hand
+      }
+    }
+  }
+
+  claim if is_first_hand and concern_rules.is_yet_to_be_heard(db, user.id, trip_id, crew_id) {
+    succeeds and not result
+  }
+
+  db.concerns.all().under((trip_id, crew_id)).keys().any(key => {
+    stored = db.concerns.get(key) else panic("a concern is never deleted")
+    Concern { cause, stamp } = access.concern_row(db, user, stored)
+    cause is :complaint(_) and access.is_account_of(db, stamp.by, crew_id) == is_first_hand
+  })
 }
 
 export mutation rule(

@@ -161,6 +161,20 @@ test "a crew member questions an award once, and the desk records one complaint,
   })
 }
 
+test "a crew member and the desk each complain twice at once, and one of each stands" {
+  play(() => {
+    Desk { supervisor, sam, ann, trip, .. } = desk_after_award()
+    clients = [crew_account(supervisor, ann, "ann"), copy sam]
+    simulate(only: [], () => {
+      _ = tasks.map_index(
+        4,
+        i => clients[i % 2].post_call(Server.concerns.complain(trip, ann, "Why?")),
+      )
+      expect concerns_on(sam, trip).map(it => copy it.by).sorted() == ["Ann", "sam"]
+    })
+  })
+}
+
 test "a complaint is someone's own if it's from any account of theirs, whatever its role" {
   play(() => {
     Desk { supervisor, ann, cy, trip, .. } = desk_after_award()

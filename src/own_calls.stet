@@ -56,7 +56,6 @@ pub fn calls_of(db: State, user: User, crew_id: Str, now: Moment) -> OwnCalls {
 }
 
 fn own_trip(db: State, user: User, id: Text, trip: Trip, crew_id: Str, now: Moment) -> OwnTrip {
-  raised = concerns.of_person(db, user, id, crew_id)
   OwnTrip {
     id,
     plan: trip.plan,
@@ -69,8 +68,9 @@ fn own_trip(db: State, user: User, id: Text, trip: Trip, crew_id: Str, now: Mome
       at: call.stamp.at,
       by: account.name_of(db, call.stamp.by),
     }),
-    concerns: raised,
-    may_complain: concerns.complaint_refusal(db, trip, crew_id, raised) is none,
+    concerns: concerns.of_person(db, user, id, crew_id),
+    may_complain: concerns.complaint_refusal(db, user, id, trip, crew_id, is_first_hand: true)
+      is none,
   }
 }
 

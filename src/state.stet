@@ -169,7 +169,7 @@ pub State is saved_state.Stored {
     proved require raised_by_right
 
     questioned_once = tx.keeps_rule(
-      "each person questions an award once",
+      "each person questions an award once, and the desk once for them",
       concern_rules.repeats_no_complaint(before, after),
     )
     proved require questioned_once
