@@ -5,6 +5,7 @@ import ./account { signed_in }
 import ./main { play }
 import ./people { invited }
 import ./fleet
+import ./crew_import
 
 with scenarios
 
@@ -65,6 +66,25 @@ test "a record that can't be right is refused, with the reason" {
     expect supervisor.send(Server.crew.add(bo)) fails e and e.message.contains("listed twice")
     bo.record.qualifications[1].aircraft = "B747"
     expect supervisor.send(Server.crew.add(bo)) fails e and e.message.contains("isn't in the fleet")
+  })
+}
+
+test "a hire date before 1950 is refused, whether it's added, edited or pasted" {
+  play(() => {
+    supervisor = supervisor_with_fleet()
+    ann = supervisor.send(Server.crew.add(volunteer("Ann", 100, "1950-01-01")))
+    why = "The hire date can't be before 1950. Check the year."
+    for hired in ["1949-12-31", "0009-05-17"] {
+      expect supervisor.send(Server.crew.add(volunteer("Bo", 200, hired))) fails e
+        and e.message == why
+      expect revise(supervisor, ann, record => { record.hired = day(hired) }) fails e
+        and e.message == why
+      rows = "Bo\t200\tCaptain\t2010-06-01\t555\t\nCy\t300\tCaptain\t{hired}\t555\t"
+      expect supervisor.send(Server.crew_import.add_rows(rows)) fails e
+        and e.message == "Row 2: {why} Nobody was added."
+    }
+
+    expect supervisor.send(Server.crew.list()).map(it => it.record.hired) == [day("1950-01-01")]
   })
 }
 
