@@ -39,6 +39,13 @@ pub fn keeps_crew_history(before: State, after: State, stamp: Stamp) -> Bool {
   })
 }
 
+// This isn't a `where` on the record, since older rows that break it still have to open.
+pub fn saves_no_early_hire(before: State, after: State) -> Bool {
+  after.crew.all_changes(before.crew, (_, _, later) => {
+    not (later is some(member) and member.record.hired.year < 1950)
+  })
+}
+
 pub fn keeps_trip_history(before: State, after: State, stamp: Stamp) -> Bool {
   after.trips.all_changes(before.trips, (_, earlier, later) => {
     trip.is_continued(earlier, later, stamp)

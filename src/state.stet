@@ -150,6 +150,10 @@ pub State is saved_state.Stored {
     )
     proved require crew_history
 
+    hired_since_1950 =
+      tx.keeps_rule("no hire date before 1950 is saved", rules.saves_no_early_hire(before, after))
+    proved require hired_since_1950
+
     concerns_stay = tx.keeps_rule(
       "a concern or a ruling is never changed",
       concern_rules.keeps_old_ones(before, after),
