@@ -12,7 +12,6 @@ The brief doesn't settle these. Each says what the app does until someone decide
 - **May a supervisor rule on a concern that their own edit caused?** Yes, since a small desk may have only one. The edit and the ruling both carry their name.
 - **Should correcting a phone number send awards to review?** It doesn't, even if that person ran out of time on messages that were left at the wrong number.
 - **Does a yes lapse when someone takes an overlapping trip?** No. If that trip is canceled, their earlier yes comes back, unless the desk has logged that they withdrew it.
-- **How early can a hire date be?** There's no limit, so a year that's mistyped as 0009 puts someone at the top of the list.
 
 ## Rules that always hold
 Who may do what:
@@ -40,6 +39,7 @@ Calls:
 The crew list and concerns:
 - Every change to a crew record is kept, with who made it and when, though an old phone number isn't. A crew member is never deleted.
 - No two crew members have the same employee number.
+- No hire date before 1950-01-01 is saved.
 - A concern is never deleted or reworded, and a ruling is final. Each has who made it and when.
 - Nobody rules on an award that they won, or on their own concern.
 - A concern is about an award that went to someone else.
@@ -69,5 +69,6 @@ The crew list and concerns:
 - An award stands if its crew member later goes on leave or loses the qualification. The board warns the desk.
 - An aircraft type stays in the fleet while a current crew member is qualified on it, or a trip that isn't over needs it.
 - Inviting an address again before it has accepted replaces the first invitation, with its name, its role and its tie to a crew record. It belongs to whoever sent it last.
+- A record that already has a hire date before 1950 still opens, and keeps its place. Any edit to it has to correct that date.
 - A pasted crew list adds everyone or nobody, and never changes someone who is already listed.
 - A crew member's calls are listed for 60 days after a trip ends. The desk can record a complaint about an older one.

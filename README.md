@@ -29,6 +29,7 @@ These are proved for every change that the server can make, and are checked agai
 - Nobody gets a first call while an eligible senior person is still to be rung, and a message gives the whole reply time.
 - Two trips with the same number and position never overlap, unless one has been canceled.
 - A trip's details and its logged calls are never changed or deleted, and nor is a concern or a ruling. Every version of a crew record is kept, apart from old phone numbers.
+- No crew record is saved with a hire date before 1950. One that an earlier version saved stays until it's corrected.
 - A concern is about an award that went to someone else, and each person has at most two complaints about an award: one from their own account, and one that someone else recorded. Only the desk can raise one for another person, and crew only for a trip that they can see. A concern or a ruling carries the name of whoever made it, and a ruling answers a concern.
 - Nobody rules on an award that they won, or on their own concern. That goes by the crew record that their account is tied to, so a supervisor who is also crew has to be invited from their record, and then promoted.
 - Only the desk changes a trip. Only a supervisor changes the crew list, the fleet, the reply time or an account's name, even their own, or makes a ruling.

@@ -93,6 +93,9 @@ fn save(edit db: State, edit tx: Tx, id: Text, revision: Revision, phone: Phone)
     crew_member.is_revised((old db).crew.row(id), db.crew.row(id), revision.stamp)
   }
 
+  claim if succeeds { db.crew.row(id)?.record == revision.record }
+  claim if succeeds { revision.record.hired.year >= earliest_hire_year }
+
   claim every key: ConcernKey {
     identical(db.concerns.row(key), (old db).concerns.row(key))
       or db.crew.row(key.1) is not none
@@ -165,6 +168,7 @@ fn add_revision(edit db: State, id: Text, revision: Revision, phone: Phone) -> F
 
   claim db.crew.differs_only_at((old db).crew, id)
   claim crew_member.is_revised((old db).crew.row(id), db.crew.row(id), revision.stamp)
+  claim db.crew.row(id)?.record == revision.record
 
   since = revision.true_since?.start_of_day()
   known = Set.of(misses_since(db, id, since))
@@ -191,12 +195,20 @@ fn wrongly_won_since(db: State, id: Text, since: Moment?) -> List<Text> {
   audit.wrongly_won(db, id, since else return [])
 }
 
+// An earlier one is a slip, and would put that person ahead of everyone.
+pub const earliest_hire_year = 1950
+
 pub fn check_record(db: State, id: Str, record: Record, now: Moment) {
+  claim if succeeds { record.hired.year >= earliest_hire_year }
+
   if db.crew.find(it => it.number, record.number) is some((other_id, other)) and other_id != id {
     fail calls.invalid("{other.record.name} already has employee number {record.number}.")
   }
 
   if record.hired > time.date(now) { fail calls.invalid("The hire date can't be in the future.") }
+  if record.hired.year < earliest_hire_year {
+    fail calls.invalid("The hire date can't be before {earliest_hire_year}. Check the year.")
+  }
 
   for held in record.qualifications {
     if not db.fleet.has(held.aircraft) {

@@ -24,6 +24,12 @@ export mutation add_rows(edit db: State, edit tx: Tx, rows: Text) -> Int {
           and db.crew.row(id)?.history.last()?.true_since is none
     }
 
+    invariant every id: Text {
+      if (old db).crew.row(id) is none and db.crew.row(id) is some(member) {
+        member.record.hired.year >= crew.earliest_hire_year
+      }
+    }
+
     is_heading = i == 0 and (cells.first() else "").trim().equals_no_case_ascii("name")
     if is_heading or cells.all(cell => cell.is_blank()) { continue }
     add_row(edit db, edit tx, cells) catch problem {
