@@ -150,6 +150,16 @@ test "a supervisor's invitations go when they're disabled or demoted, and don't 
   })
 }
 
+test "disabling an invitation doesn't keep it, or its sender, from being removed" with scenarios {
+  play(() => {
+    ((second, second_id), first) = (invited("vic", :supervisor), signed_in("admin"))
+    _ = send_invitation(second, "spare", :supervisor)
+    second.send(Server.people.set_disabled(id_of(second, "spare"), true))
+    set_supervising(first, second_id, false, by_role: each(false, true))
+    expect first.send(Server.people.list()).size == 2
+  })
+}
+
 test "an invitation belongs to whoever sent it last" with scenarios {
   play(() => {
     ((second, second_id), first) = (invited("vic", :supervisor), signed_in("admin"))
