@@ -59,7 +59,7 @@ fn explanation(cause: Cause) -> Text {
     :complaint(reason) => "Questioned the award: “{reason}”"
     :changed_while_open => "The crew list was changed while this trip was open. Without that change, the award would have had to wait for them."
     :corrected => "The crew list was corrected after the award. On the corrected list, the award would have had to wait for them."
-    :winner_ineligible => "After a correction to the crew list, the winner turned out not to be eligible. They were the most senior person who could have had the trip instead."
+    :winner_ineligible => "After a correction to the crew list, the winner turned out not to be eligible. This person was the most senior who could have had the trip instead."
   }
 }
 
