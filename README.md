@@ -36,7 +36,7 @@ These are proved for every change that the server can make, and are checked agai
 
 These are proved too, and aren't checked again:
 - Whichever change awards a trip, it flags each person who would have come first but for edits to the crew list while the trip was open, and nobody else.
-- A trip that replaces a canceled one counts as open from when that one did, unless that one was awarded. Reopening a trip under another number isn't noticed, and nor is reopening it at times that don't overlap the old ones.
+- A trip that replaces a canceled one counts as open from when that one did, unless that one was awarded. A trip that an earlier version opened counts from its own opening. Reopening a trip under another number isn't noticed, and nor is reopening it at times that don't overlap the old ones.
 - Backdating a record flags each award since that day which newly turns out to have missed that person, or to have gone to them ahead of someone senior. If it newly shows that they weren't eligible for a trip that they won, it flags the most senior person who could have had it instead. It flags nothing else. That's proved of `save` in src/crew.stet, which is the only code that backdates, and not of a mutation that went round it. NOTES.md says which edits count, and src/doubt.stet says it exactly. Working out what a record should have said at the time is only tested.
 - A crew member who can see an award that went to someone else, and hasn't questioned it from an account of their own, is never refused, whatever the desk has recorded. That the page offers them the button is only tested.
 - A call list has everyone in the trip's position who hasn't left, once and by seniority, and each line's reason is true.
@@ -48,7 +48,7 @@ The proofs are about what's been entered. They can't show that a logged call rea
 Two rules aren't proved, but the store checks them at each change: no two crew members have the same employee number, and no invitation whose sender was saved outlives their time as a supervisor.
 
 The rest is only tested, including:
-- That a proper call, a late answer, a due award, a fair ruling or a complaint that the desk records goes through. Generated days compare calls, awards and flags with a plain model, while hire dates, qualifications and the reply time change, and time lands on the deadlines.
+- That a proper call, a late answer, a due award, a fair ruling or a complaint that the desk records goes through. Generated days compare calls, awards and flags with a plain model, while hire dates, qualifications and the reply time change, trips are reopened, and time lands on the deadlines.
 - That a backdated edit changes just its own details in the past. Generated histories have some edits entered late, and each day has to read as if they'd been on time.
 - That a crew member's own page, or a refusal, gives nothing else away. Scenes are played twice, with another phone number, call, note, complaint, ruling, email address or reason for canceling, and every reply is compared. Phone numbers, concerns and rulings are also private rows, which only the store's rules and two functions with proved checks can open.
 - Inviting people, saving who did, and changing their roles. Generated scenes compare the links that work with a plain list, while supervisors are removed and restored.
@@ -71,5 +71,7 @@ For a hosting service, run `stet release --verify --target x86_64-linux-gnu` and
 - DATA is the folder that it saves in, which has to be on a disk that lasts. After the first start, set DATA_THERE=1, so that it won't start empty if that disk is missing. Back it up with `out/backup --from FOLDER --to NEW_FOLDER`, and never with cp.
 - ADMIN_EMAIL and ADMIN_PASSWORD add a supervisor. Use an address that's yours, since its mail can reset the password. If no supervisor can sign in, a new address adds another.
 - SMTP is the mail relay's HOST:PORT, and SMTP_LOGIN is user:password@HOST if it needs a login. MAIL_FROM is the sender's address, and SITE_URL is where a mail's links lead.
+
+An earlier version won't start on data that this one has saved, so take a backup before you upgrade.
 
 Every trip stays in memory, and an award that skips 500 people takes about 100 KB. At 20 of those a day that's 700 MB a year, and the server needs twice what it holds.
