@@ -1,16 +1,17 @@
 # Notes
 
 ## Open questions
-The brief doesn't settle these. Each says what the app does until someone decides otherwise.
+The brief and the tickets don't settle these. Each says what the app does until someone decides otherwise.
 
-- **Should the app guard against a supervisor's second account?** It can't tell whose an address is. A spare account that was accepted before they were removed stays. One that's tied to no crew record can rule on their case, and one that they invite from someone else's record can use that person's own complaint. People lists every account.
-- **Should a correction to someone else's record change who lost out to an ineligible winner?** It doesn't. That's settled when the winner's record is corrected, so if the person it names turns out to have been on leave too, or if there was nobody then, no new concern is raised. The desk can record a complaint.
+- **Should a backdated correction excuse an entry that someone else added while the trip was open?** The ticket says that corrections go by the entries that stood, and also that such an entry never costs a turn unnoticed. So if a correction shows that it's all that kept a senior person from the trip, they get a concern that mentions the roster, unless they already have one for that trip. In settling who lost out to an ineligible winner, it counts like any other entry.
+- **May a scheduler who is also crew mark themselves Away?** They may, if their account is tied to their crew record. They only read everyone else's roster.
+- **Can an entry that's already withdrawn be marked "Entered by mistake"?** It can't, since a withdrawal is final. The desk can record a complaint.
 
 ## Rules that always hold
 Who may do what:
-- A **supervisor** keeps the crew list, the fleet, the reply time and the accounts, and rules on concerns. They can also do all that a scheduler does.
-- A **scheduler** opens and cancels trips, logs calls, awards trips and records a crew member's complaint. They can read the crew list and every trip's record.
-- A **crew member** who has been invited sees their own record, calls and concerns, and who got each trip that they were rung or skipped for. They can question those awards. They never see the desk's notes on calls, why a trip was canceled, or anyone else's phone number, calls or concerns.
+- A **supervisor** keeps the crew list, the fleet, the reply time, the minimum rest and the accounts, adds and withdraws any roster entry, and rules on concerns. They can also do all that a scheduler does.
+- A **scheduler** opens and cancels trips, logs calls, awards trips and records a crew member's complaint. They can read the crew list, the rosters and every trip's record.
+- A **crew member** who has been invited sees their own record, roster, calls and concerns, and who got each trip that they were rung or skipped for. They can question those awards, add Away entries to their own roster, and withdraw the ones that they added. They never see the desk's notes on calls, why a trip was canceled, or anyone else's phone number, roster, calls or concerns.
 - Only a supervisor changes the name on an account, even their own, since the logs show it.
 - Anyone else sees nothing. Nobody can join without an invitation.
 - No invitation outlives its sender's time as a supervisor, apart from those that were sent before senders were saved.
@@ -21,13 +22,21 @@ Awards:
 - The list that's saved with an award has every senior person on the call list, with the true reason for each skip.
 - A trip is never awarded twice, and an award is never changed.
 - Nobody holds two trips that overlap.
+- Nobody is awarded a trip that clashes with their roster or leaves them short of rest, even with two schedulers at once.
+- An entry that someone else adds while a trip is open never costs a person their turn unnoticed.
 - The same trip is never on the desk twice.
 
 Calls:
 - Nobody is rung while an eligible senior person is still to be rung.
 - A message gives the whole reply time that was in force when it was left.
 - The call log only grows. Each entry has who logged it and when, and nothing is added once the trip is awarded, canceled or under way.
-- A trip's details never change, and a trip is never deleted.
+- A trip's details never change, and a trip is never deleted. That includes the minimum rest that was set when it was opened.
+
+Rosters:
+- An entry is Duty or Away, with a start and a later end, to the minute and at most 366 days apart.
+- An entry is never edited or deleted. It stands until it's withdrawn, and has who added and withdrew it, and when.
+- Only a supervisor marks an entry "Entered by mistake".
+- Adding an entry never affects an earlier award.
 
 The crew list and concerns:
 - Every change to a crew record is kept, with who made it and when, though an old phone number isn't. A crew member is never deleted.
@@ -39,26 +48,35 @@ The crew list and concerns:
 - For each award, a person can make one complaint from their own account, and someone else can record one for them. Nothing that the desk records stops them from making theirs.
 
 ## Other rules that a user would notice
-- Someone is eligible for a trip if they work in its position, are volunteering, are qualified on its aircraft through the day that it ends, and hold no trip that overlaps it.
+- Someone is eligible for a trip if they work in its position, are volunteering, are qualified on its aircraft through the day that it ends, and aren't ruled out by their roster or by a trip that they hold.
+- A standing entry or a held trip rules someone out if it overlaps the trip. A Duty or a held trip also does if it leaves less than the trip's rest before or after it, and between two trips the longer of their rests applies. Exactly the rest is enough, and Away needs none.
+- A call list gives one reason for a skip: their record, or else a held trip that overlaps, or else an entry that overlaps, or else too little rest. Within each it gives the one that starts first. Someone who stops being ruled out gets their place back, with any answer that they gave.
+- The minimum rest starts as 0, and is in whole hours up to 48. A trip that's opened again takes the rest that's set then, and one from before there was a setting has 0.
 - Each position has its own seniority list. A trip's call list leaves out other positions, and people who have left.
 - Of two people who were hired on the same day, the one with the lower employee number is senior.
 - The desk may ring on while a senior person's reply time is running. A junior person's yes is held, and can't be awarded until everyone ahead has declined or run out of time.
 - A late yes counts until the trip is awarded. Someone who ran out of time, or who declined, gets their place back by accepting.
 - Only a message starts someone's reply time, so if a phone just rings, send a text and log that. There's no way to skip a person who can't be reached.
 - A reply time that runs past the trip's report time isn't shortened. The desk is warned, and the trip may go uncovered.
-- The app only stops overlaps, and doesn't know anyone's regular roster. A trip may begin at the minute that another ends, so include any rest in its times.
+- Entries may overlap, or be in the past. A roster shows those that are current or coming first, by their start, and then those that are past or withdrawn, latest first.
+- A crew member's own Away entry is refused if it overlaps a trip that they hold, and they're told to ring the desk. A supervisor's entry is saved, and the board warns if it rules out a trip's holder.
+- A pasted roster has up to 10,000 rows, not counting blank ones or a heading. A bad row is named, and nothing is added. A row that repeats a standing entry or an earlier row is skipped.
 - A yes doesn't lapse when someone takes an overlapping trip. If that trip is canceled, their earlier yes comes back, unless the desk has logged that they withdrew it.
 - All times are in UTC. A call's times name their day unless it's today, or on an award's list the day of the award, or in a log the day of the entry.
 - A trip is one seat. For a second seat in the same position, add a suffix to its number, as in 4102-B.
 - To change a trip, or to cover it again when its crew member drops out, cancel it and open it again. The calls start over, and only the new trip's answers count.
 - A new trip replaces the most recently canceled one that has its number and position and overlaps it. If that one was never awarded, the new one counts as open from when the old one did, with no break, and its log says so. If it was awarded, the new one counts as open from its own opening.
 - An award goes to review by itself if the crew list was changed while the trip was open, or a change is later backdated to before the award, and the award would otherwise have had to wait for someone. A change that isn't backdated never affects an earlier award, and nothing rechecks old awards by itself.
-- It also does if a backdated edit to the winner's record newly shows that they weren't eligible at the award. The concern is for the most senior other person who, on the corrected records, was eligible then and had neither declined nor run out of time, whether or not they'd been rung. If there's no such person, nothing is raised. The trip doesn't move.
+- An entry that someone else added while the trip counted as open is like such an edit. If one rules a person out at the award, their one concern mentions the roster.
+- An entry that a person added from an account that's tied to their record, or that predates the opening, is a good reason to skip them. So is a trip that they hold, whether it overlaps or leaves too little rest. Someone who is ruled out that way at the award gets no automatic concern, whatever edits were made.
+- Withdrawing an entry leaves earlier awards alone, unless it's marked "Entered by mistake". Then it counts as never having been true, and each award that newly turns out to have missed that person goes to review. That includes one where it was the only good reason to skip them, and an entry or an edit from while the trip was open still ruled them out. The trip doesn't move.
+- An award also goes to review if a backdated edit to the winner's record newly shows that they weren't eligible at the award. The concern is for the most senior other person who, on the corrected records, was eligible then and had neither declined nor run out of time, whether or not they'd been rung. If there's no such person, nothing is raised. The trip doesn't move.
+- Who lost out is settled when the winner's record is corrected. A later correction to someone else's record or roster doesn't change it, so if the person that it names turns out to have been on leave too, or if there was nobody then, no new concern is raised. The desk can record a complaint.
 - One edit raises at most one concern for a person and a trip. If it makes the winner both ineligible and junior to that person, the concern says that the winner wasn't eligible.
 - Adding or qualifying a senior person while a trip is open flags nothing, though it may cost a junior the trip. The desk can record the junior's complaint.
 - Correcting a phone number sends no award to review, even if that person ran out of time on messages that were left at the wrong number.
 - For a change while a trip was open, each record that someone had in that time is compared with each that the winner had, even if the two never stood together.
-- When a correction rechecks an award, someone who held an overlapping trip at the time isn't flagged. If both awards have the same millisecond, that goes by the award's saved list.
+- A correction, including who lost out to an ineligible winner, goes by the entries and held trips that stood at the award, apart from entries that were mistakes. If two awards have the same millisecond, whether the other trip was held goes by the award's saved list.
 - A backdated edit says that the details that it changes have been true since the start of that day, and leaves the rest of the past alone. Adding someone with a date, or saving them with a date and no change, backdates their whole record.
 - A supervisor may rule on a concern that their own edit caused, unless it's their own case. The edit and the ruling both carry their name.
 - A supervisor whose account is tied to a crew record may log calls and make awards in their own case. Its concerns wait for another supervisor, even if there's none yet.
@@ -72,6 +90,7 @@ The crew list and concerns:
 - An aircraft type stays in the fleet while a current crew member is qualified on it, or a trip that isn't over needs it.
 - Inviting an address again before it has accepted replaces the first invitation, with its name, its role and its tie to a crew record. It belongs to whoever sent it last.
 - Disabling or demoting a supervisor withdraws each invitation of theirs that hasn't been accepted. Its address can be invited again.
+- The app doesn't guard against a supervisor's second account, since it can't tell whose an address is. A spare account that was accepted before they were removed stays. One that's tied to no crew record can rule on their case, and one that they invite from someone else's record can use that person's own complaint, and add Away entries that count as that person's own. People lists every account.
 - A record that already has a hire date before 1950 still opens, and keeps its place. Any edit to it has to correct that date.
 - A pasted crew list adds everyone or nobody, and never changes someone who is already listed.
 - A crew member's calls are listed for 60 days after a trip ends. The desk can record a complaint about an older one.
