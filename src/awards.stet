@@ -10,7 +10,7 @@ import ./calling
 import ./concerns
 import ./evidence
 import ./proper_order
-import ./roster
+import ./lineup
 import ./stamp { Stamp }
 import ./state { State }
 import ./trip { Award, Trip }
@@ -36,7 +36,7 @@ fn award_to(db: State, trip: Trip, crew_id: Text, stamp: Stamp) -> Award {
 
   claim if succeeds { evidence.is_true(db, trip, result) }
 
-  lines = roster.call_list(db, trip, stamp.at)
+  lines = lineup.call_list(db, trip, stamp.at)
   winner = calling.line_of(lines, crew_id)
   if call_order.next_step(lines) != :award(crew_id) {
     fail calls.invalid(why_not(winner, lines, stamp.at))

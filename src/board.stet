@@ -3,7 +3,7 @@ import ../share/call_terms { Line, Step }
 import ../share/trip_terms { Plan }
 import ../share/wording
 import ./call_order { Candidate }
-import ./roster
+import ./lineup
 import ./state { State }
 import ./trip { Award }
 
@@ -33,7 +33,7 @@ pub fn at(db: State, now: Moment) -> Board {
     if trip.award is some(award) {
       board.covered.push(covered(db, id, trip.plan, award))
     } else if trip.status(now) is :open {
-      board.open.push(open(id, trip.plan, roster.call_list(db, trip, now), now))
+      board.open.push(open(id, trip.plan, lineup.call_list(db, trip, now), now))
     } else {
       board.missed.push(MissedTrip { id, plan: trip.plan })
     }

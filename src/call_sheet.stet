@@ -10,7 +10,7 @@ import ./account
 import ./call_order
 import ./calling { Turn }
 import ./concerns
-import ./roster
+import ./lineup
 import ./stamp { Stamp }
 import ./state { State }
 import ./trip { Trip }
@@ -60,12 +60,12 @@ export query get(user: User, db: State, now: Now, id: Text) -> Sheet {
 }
 
 fn calling_for(db: State, user: User, trip_id: Str, trip: Trip, now: Moment) -> Calling {
-  lines = roster.call_list(db, trip, now)
+  lines = lineup.call_list(db, trip, now)
   step = call_order.next_step(lines)
   Calling {
     step,
     rows: rows_of(db, user, trip_id, trip, lines, step),
-    dropped: rows_of(db, user, trip_id, trip, roster.dropped(db, trip, now), step),
+    dropped: rows_of(db, user, trip_id, trip, lineup.dropped(db, trip, now), step),
     reply_minutes: db.reply_minutes,
   }
 }

@@ -9,7 +9,7 @@ import ./access
 import ./account
 import ./call_order
 import ./proper_order
-import ./roster
+import ./lineup
 import ./stamp { Stamp }
 import ./state { State }
 import ./trip { Call, Trip }
@@ -41,8 +41,8 @@ export mutation log(edit db: State, edit tx: Tx, seen: Seen<Turn>, entry: Entry,
   Turn { trip_id, crew_id, .. } = seen.value
   var trip = access.trip(db, tx.role, trip_id)
   check_open(db, trip, tx.now)
-  lines = roster.call_list(db, trip, tx.now)
-  line = line_of(lines + roster.dropped(db, trip, tx.now), crew_id)
+  lines = lineup.call_list(db, trip, tx.now)
+  line = line_of(lines + lineup.dropped(db, trip, tx.now), crew_id)
   seen.check_unchanged(
     turn_of(trip_id, trip, crew_id),
     message: "Someone else has just logged a call for {line.name}. Check it, and then try again.",

@@ -15,7 +15,7 @@ import ./fleet
 import ./plain_desk { Facts, PlainDesk, Seat, crew_size, hour, minute, whole_day }
 import ./reply_time
 import ./roles { Role }
-import ./roster
+import ./lineup
 import ./state { State }
 import ./trip { Trip }
 import ./trips { NewTrip, ToCancel }
@@ -215,7 +215,7 @@ fn Game.compare(self, trip: Int) {
   }
 
   if not @model.is_open(trip) { return }
-  lines = roster.call_list(@db, @saved(trip), moment(@model.now))
+  lines = lineup.call_list(@db, @saved(trip), moment(@model.now))
   expect lines.filter(line => line.standing is not :barred(_)).map(line => copy line.id)
     == @model.queue(trip).map(person => copy @crew_ids[person])
 

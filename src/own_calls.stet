@@ -8,7 +8,7 @@ import ../share/trip_terms { Plan, Status }
 import ./access
 import ./account
 import ./concerns { Shown }
-import ./roster
+import ./lineup
 import ./state { State }
 import ./trip { Trip }
 
@@ -81,5 +81,5 @@ fn standing_on(db: State, trip: Trip, crew_id: Str, now: Moment) -> Standing? {
   }
 
   if trip.status(now) is not :open { return none }
-  roster.call_list(db, trip, now).first_where(line => line.id == crew_id)?.standing
+  lineup.call_list(db, trip, now).first_where(line => line.id == crew_id)?.standing
 }
