@@ -3,8 +3,10 @@ import calls
 import server/backend { Tx, User }
 import server/private_rows { Private }
 import ../share/crew_terms { Phone, Record }
+import ../share/roster_terms { Kind }
 import ./crew_member { CrewMember }
 import ./roles { Role }
+import ./roster_entry { RosterEntry }
 import ./state { State }
 import ./trip { Trip }
 
@@ -58,6 +60,32 @@ fn permit_about(db: State, account_id: Str, rank: Int, crew_id: Str) {
 pub fn own_record(db: State, user: User, crew_id: Str) -> Record {
   permit_about(db, user.id, user.role, crew_id)
   db.crew.get(crew_id)?.record else fail calls.not_found("There's no such crew member.")
+}
+
+// Gives each entry with its id.
+pub fn roster(db: State, user: User, crew_id: Text) -> List<(Text, RosterEntry)> {
+  permit_about(db, user.id, user.role, crew_id)
+  db.entries.all_by(it => it.ends).under(crew_id).to_list()
+}
+
+pub fn may_add(db: State, account_id: Str, rank: Int, crew_id: Str, kind: Kind) -> Bool {
+  may(rank, :supervise) or (kind is :away and is_account_of(db, account_id, crew_id))
+}
+
+pub fn may_withdraw(db: State, account_id: Str, rank: Int, entry: RosterEntry) -> Bool {
+  may(rank, :supervise)
+    or (entry.is_own and may_add(db, account_id, rank, entry.crew_id, entry.span.kind))
+}
+
+pub fn entry_to_withdraw(db: State, tx: Tx, id: Str) -> RosterEntry {
+  if db.entries.get(id) is some(entry) {
+    if may_withdraw(db, tx.user_id, tx.role, entry) { return entry }
+    if may(tx.role, :work_the_desk) or is_account_of(db, tx.user_id, entry.crew_id) {
+      fail calls.forbidden("Only a supervisor can do that.")
+    }
+  }
+
+  fail calls.not_found("There's no such entry.")
 }
 
 // Opens a concern or a ruling.

@@ -11,6 +11,7 @@ import ./crew { Details, revise, supervisor_with_fleet, volunteer }
 import ./main { play }
 import ./own_calls { crew_account }
 import ./people { invited }
+import ./rosters { between }
 import ./trips { NewTrip, ToCancel, tuesday_trip }
 import ./concerns { concerns_on, desk_after_award }
 import ./crew_import
@@ -87,6 +88,22 @@ test "a crew member can't tell what anyone else's phone number is" with scenario
   })
 }
 
+test "a crew member can't tell what's on anyone else's roster" with scenarios {
+  set_time_limit(5m)
+  two_worlds.run(play, worlds => {
+    Desk { supervisor, ann, bo, trip, .. } = desk_after_award()
+    outsiders = [crew_account(supervisor, bo, "bo"), anonymous()]
+    _ = worlds.secretly_either(
+      owner: supervisor,
+      outsiders: outsiders,
+      () => supervisor.post_call(Server.rosters.add(ann, between(:duty, "Tue 10:00", "Tue 18:00"))),
+      () => supervisor.post_call(Server.rosters.add(ann, between(:away, "Thu 00:00", "Fri 00:00"))),
+    )
+
+    for outsider in outsiders { try_calls_with_strict_arguments(outsider, ann, trip) }
+  })
+}
+
 test "a crew member can't tell that anyone else's concern has been ruled on" with scenarios {
   set_time_limit(5m)
   two_worlds.run(play, worlds => {
@@ -132,12 +149,15 @@ fn try_calls_with_strict_arguments(outsider: TestClient, crew_id: Str, trip: Str
   expect outsider.send(Server.crew_import.add_rows("Ann\t300\tCaptain\t2001-06-01\t555\t")) fails _
   expect outsider.send(Server.trips.open(tuesday_trip("101", 6, 14))) fails _
   expect outsider.send(Server.concerns.complain(trip, crew_id, "Why?")) fails _
+  expect outsider.send(
+    Server.rosters.add(crew_id, between(:duty, "Tue 10:00", "Tue 18:00"))
+  ) fails _
 }
 
 // Each lists what a role may use after `except`, so that a route that's added later is refused too.
 const for_everyone = """
   /_calls/account/* /_calls/reset/* /_calls/session /_calls/sign_out /_calls/home/get
-  /_calls/own_calls/get /_calls/concerns/complain
+  /_calls/own_calls/get /_calls/concerns/complain /_calls/rosters/*
   """
 const for_schedulers = """
   /_calls/fleet/list /_calls/crew/list /_calls/crew/details /_calls/crew_history/list
@@ -199,5 +219,6 @@ fn skipped_crew_member(supervisor: TestClient, name: Str) -> TestClient {
   log_call(supervisor, trip, senior, :declined)
   give(supervisor, trip, junior)
   crew.send(Server.concerns.complain(trip, senior, "Nobody rang me"))
+  _ = crew.send(Server.rosters.add(senior, between(:away, "Thu 00:00", "Fri 00:00")))
   crew
 }

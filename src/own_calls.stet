@@ -1,5 +1,5 @@
-// The trips that one crew member was rung or skipped for. They can read this themselves, so it has
-// nobody else's calls, and none of the desk's notes.
+// One crew member's roster, and the trips that they were rung or skipped for. They can read this
+// themselves, so it has nobody else's calls, and none of the desk's notes.
 import time
 import server/backend { Now, User }
 import ../share/call_terms { Outcome, Standing }
@@ -9,6 +9,7 @@ import ./access
 import ./account
 import ./concerns { Shown }
 import ./lineup
+import ./rosters { Roster }
 import ./state { State }
 import ./trip { Trip }
 
@@ -32,6 +33,7 @@ pub data OwnTrip {
 pub data OwnCalls {
   crew_id: Text,
   record: Record,
+  roster: Roster,
   days: Int,
   trips: List<OwnTrip>,
   today: time.Date,
@@ -52,7 +54,8 @@ pub fn calls_of(db: State, user: User, crew_id: Str, now: Moment) -> OwnCalls {
     }
   }
 
-  OwnCalls { crew_id, record, days: days_shown, trips, today: time.date(now) }
+  roster = rosters.of_person(db, user, crew_id, now)
+  OwnCalls { crew_id, record, roster, days: days_shown, trips, today: time.date(now) }
 }
 
 fn own_trip(db: State, user: User, id: Text, trip: Trip, crew_id: Str, now: Moment) -> OwnTrip {

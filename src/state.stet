@@ -12,6 +12,8 @@ import ./concern_rules
 import ./crew_member { CrewIndexes, CrewMember }
 import ./doubt
 import ./roles { Role }
+import ./roster_entry { EntryIndexes, RosterEntry }
+import ./roster_rules
 import ./rules
 import ./stamp { Stamp }
 import ./trip { Trip, TripIndexes }
@@ -30,6 +32,8 @@ pub type State {
   pub trips: store.Table<Text, Trip, store.InMemory, TripIndexes> = store.Table(),
   pub concerns: store.Table<ConcernKey, Private<Concern>> = store.Table(),
   pub rulings: store.Table<ConcernKey, Private<Ruling>> = store.Table(),
+  pub entries: store.Table<Text, RosterEntry, store.InMemory, EntryIndexes> = store.Table(),
+  pub roster_version: Int = 0,  // which roster_entry.stet explains
   pub reply_minutes: ReplyMinutes = 15,
 }
 
@@ -55,6 +59,13 @@ pub fn State.trips_overlapping(self, plan: Plan) -> List<(Text, Trip)> {
   @trip_ids_ending_after(plan.starts)
     .filter(id => @trips.read(id, other => other.plan.overlaps(plan)) == true)
     .map(id => (id, @trip(id)))
+}
+
+// The trips that someone holds, and that end after a moment.
+pub fn State.plans_held_by(self, crew_id: Text, after: Moment) -> List<Plan> {
+  @trips.all_by(it => it.holder).under(crew_id).after((crew_id, after)).keys().map(id => {
+    @trips.read(id, trip => copy trip.plan) else panic("a trip is never deleted")
+  })
 }
 
 pub spec fn State.is_booked(self, crew_id: Str, plan: Plan) -> Bool {
@@ -104,6 +115,8 @@ pub State is saved_state.Stored {
       trips: _,
       concerns: _,
       rulings: _,
+      entries: _,
+      roster_version: _,
       reply_minutes: _,
     } = after
 
@@ -154,6 +167,12 @@ pub State is saved_state.Stored {
       tx.keeps_rule("no hire date before 1950 is saved", rules.saves_no_early_hire(before, after))
     proved require hired_since_1950
 
+    roster_history = tx.keeps_rule(
+      "a roster entry is never edited or deleted",
+      roster_rules.keeps_history(before, after, stamp),
+    )
+    proved require roster_history
+
     concerns_stay = tx.keeps_rule(
       "a concern or a ruling is never changed",
       concern_rules.keeps_old_ones(before, after),
@@ -201,6 +220,13 @@ pub State is saved_state.Stored {
       access.may(tx.role, :supervise) or rules.leaves_lists_alone(before, after),
     )
     proved require supervisors_only
+
+    own_time_away_only = tx.keeps_rule(
+      "only a supervisor changes a roster, apart from someone's own time away",
+      access.may(tx.role, :supervise)
+        or roster_rules.changes_only_own_time_away(before, after, stamp.by),
+    )
+    proved require own_time_away_only
 
     // This is only checked, since a proof can't see what a change does to the accounts.
     tx.guard_rule(

@@ -24,13 +24,16 @@ pub data TripIndexes {
   starts: store.Index<Moment>,
   ends: store.Index<Moment>,
   winner: store.Index<Text>,
+  holder: store.Index<(Text, Moment)>,
 }
 
 pub TripIndexes is store.Indexes<Text, Trip> {
   fn add_keys(edit self, _id: Text, trip: Trip) {
     @starts.add(trip.plan.starts)
     @ends.add(trip.plan.ends)
-    if trip.award is some(award) { @winner.add(award.winner.id) }
+    award = trip.award else return
+    @winner.add(award.winner.id)
+    if trip.cancellation is none { @holder.add((award.winner.id, trip.plan.ends)) }
   }
 }
 

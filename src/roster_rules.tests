@@ -1,0 +1,85 @@
+// Like state.tests, these break each rule on purpose.
+import ../share/roster_terms { Kind, Span }
+import ./roles { Role }
+import ./roster_entry { Withdrawal }
+import ./state { broken_by, noon, stamp, two_captains }
+
+// An entry for Ann, between two numbers of hours after noon.
+pub fn entry_row(kind: Kind, from: Int, to: Int) -> RosterEntry {
+  span = Span { kind, starts: noon + 1h * from, ends: noon + 1h * to }
+  RosterEntry { crew_id: "ann", span, added: stamp(), version: 1, is_own: false }
+}
+
+pub fn force_entry(edit db: State, entry: RosterEntry) {
+  db.roster_version += 1
+  db.entries.put("e", entry)
+}
+
+fn withdrawn(entry: RosterEntry) -> RosterEntry {
+  RosterEntry { ..entry, withdrawal: Withdrawal { stamp: stamp(), version: 2 } }
+}
+
+const history_kept = "a roster entry is never edited or deleted"
+
+test "a new entry stands, and says truly who added it and when" {
+  (before, entry) = (two_captains(), entry_row(:duty, 1, 2))
+  expect broken_by(:supervisor, before, db => force_entry(edit db, entry)) is none
+  expect broken_by(:supervisor, before, db => db.entries.put("e", RosterEntry {
+    ..entry,
+    version: 0,
+  })) == history_kept
+
+  forged = [
+    RosterEntry { ..entry, added: Stamp { by: "vera", at: noon } },
+    RosterEntry { ..entry, version: 0 },
+    RosterEntry { ..entry, is_own: true },
+    withdrawn(entry),
+  ]
+
+  for row in forged {
+    expect broken_by(:supervisor, before, db => force_entry(edit db, row)) == history_kept
+  }
+}
+
+test "all that can happen to an entry is to be withdrawn, once" {
+  var before = two_captains()
+  entry = entry_row(:duty, 1, 2)
+  force_entry(edit before, entry)
+  expect broken_by(:supervisor, before, db => force_entry(edit db, withdrawn(entry))) is none
+  expect broken_by(:supervisor, before, db => db.entries.remove("e")) == history_kept
+  expect broken_by(:supervisor, before, db => { db.roster_version = 0 }) == history_kept
+  forged = [
+    entry_row(:duty, 1, 3),
+    withdrawn(entry_row(:away, 1, 2)),
+    RosterEntry { ..entry, withdrawal: Withdrawal { stamp: stamp(), version: 1 } },
+    RosterEntry {
+      ..entry,
+      withdrawal: Withdrawal { stamp: Stamp { by: "vera", at: noon }, version: 2 },
+    },
+  ]
+
+  for row in forged {
+    expect broken_by(:supervisor, before, db => force_entry(edit db, row)) == history_kept
+  }
+
+  force_entry(edit before, withdrawn(entry))
+  expect broken_by(:supervisor, before, db => force_entry(edit db, entry)) == history_kept
+}
+
+test "only a supervisor changes a roster, apart from someone's own time away" {
+  var before = two_captains()
+  role = each(Role.crew, Role.scheduler)
+  rule = "only a supervisor changes a roster, apart from someone's own time away"
+  away = entry_row(:away, 1, 2)
+  expect broken_by(role, before, db => force_entry(edit db, away)) == rule
+
+  before.crew_accounts.put("sam", "ann")
+  own = RosterEntry { ..away, is_own: true }
+  own_duty = RosterEntry { ..entry_row(:duty, 1, 2), is_own: true }
+  expect broken_by(role, before, db => force_entry(edit db, own)) is none
+  expect broken_by(role, before, db => force_entry(edit db, own_duty)) == rule
+  force_entry(edit before, away)
+  expect broken_by(role, before, db => force_entry(edit db, withdrawn(away))) == rule
+  before.entries.put("e", own)
+  expect broken_by(role, before, db => force_entry(edit db, withdrawn(own))) is none
+}

@@ -1,0 +1,141 @@
+import tasks
+import server/scenarios { TestClient, wait }
+import ../share/utc
+import ./awards { give }
+import ./calling { Desk, open_desk }
+import ./crew { day }
+import ./main { play }
+import ./own_calls { crew_account }
+import ./people { id_of }
+import ./trips { call_off }
+
+with scenarios
+
+// Reads a time such as "Tue 06:00", in the week that a scene starts in.
+fn in_first_week(text: Str) -> (time.Date, time.TimeOfDay) {
+  days_on = ["Mon", "Tue", "Wed", "Thu", "Fri"].find(text[..3]) else never
+  (day("2027-03-0{days_on + 1}"), time.TimeOfDay.parse(text[4..]) else never)
+}
+
+pub fn between(kind: Kind, from: Str, to: Str) -> NewEntry {
+  ((start_day, start_time), (end_day, end_time)) = (in_first_week(from), in_first_week(to))
+  NewEntry { kind, start_day, start_time, end_day, end_time }
+}
+
+// Returns the entry's id.
+pub fn enter(client: TestClient, crew_id: Str, kind: Kind, from: Str, to: Str) -> Text {
+  client.send(Server.rosters.add(crew_id, between(kind, from, to)))
+}
+
+pub fn entries_of(client: TestClient, crew_id: Str) -> List<ShownEntry> {
+  client.send(Server.own_calls.get(crew_id)).roster.entries
+}
+
+test "current and coming entries are first, and each says who added and withdrew it" {
+  play(() => {
+    Desk { supervisor, sam, ann, bo, .. } = open_desk()
+    old = enter(supervisor, ann, :duty, "Mon 01:00", "Mon 02:00")
+    later = enter(supervisor, ann, :duty, "Wed 10:00", "Wed 18:00")
+    dropped = enter(supervisor, ann, :duty, "Tue 10:00", "Tue 18:00")
+    just_over = enter(supervisor, ann, :duty, "Mon 03:00", "Mon 09:00")
+    current = enter(crew_account(supervisor, ann, "ann"), ann, :away, "Mon 00:00", "Fri 00:00")
+    wait(1h)
+    supervisor.send(Server.rosters.withdraw(dropped))
+    expect supervisor.send(Server.rosters.withdraw(dropped)) fails e
+      and e.message == "This entry has already been withdrawn."
+
+    shown = entries_of(sam, ann)
+    expect shown.map(it => copy it.id) == [current, later, dropped, just_over, old]
+    expect shown[0].added.by == "Ann" and utc.soon(shown[0].added.at) == "Mon 1 Mar 09:00Z"
+    expect shown[2].withdrawn.map(it => "{it.by}, {utc.soon(it.at)}")
+      == "Supervisor, Mon 1 Mar 10:00Z"
+    expect entries_of(sam, bo).is_empty()
+  })
+}
+
+test "an entry whose times can't be right is refused, with the reason" {
+  play(() => {
+    Desk { supervisor, ann, .. } = open_desk()
+    year = NewEntry { ..between(:away, "Tue 06:00", "Tue 06:00"), end_day: day("2028-03-02") }
+    mistakes: List<(NewEntry, Text)> = [
+      (between(:duty, "Tue 06:00", "Tue 06:00"), "The end has to be after the start."),
+      (between(:duty, "Tue 06:00", "Tue 07:00:30"), "Give the times to the minute."),
+      (
+        NewEntry { ..year, end_time: in_first_week("Tue 06:01").1 },
+        "An entry can't last over 366 days.",
+      ),
+    ]
+
+    for (mistake, message) in mistakes {
+      expect supervisor.send(Server.rosters.add(ann, mistake)) fails e and e.message == message
+    }
+
+    expect supervisor.send(Server.rosters.add("nobody", year)) fails e and e.kind is :not_found
+    _ = supervisor.send(Server.rosters.add(ann, year))
+    expect entries_of(supervisor, ann).size == 1
+  })
+}
+
+test "someone can't mark themselves Away for a trip that they hold" {
+  play(() => {
+    Desk { supervisor, sam, ann, trip, .. } = open_desk()
+    give(sam, trip, ann)
+    her = crew_account(supervisor, ann, "ann")
+    expect enter(her, ann, :away, "Tue 00:00", "Wed 00:00") fails e
+      and e.message == "That overlaps trip 101, which you hold. Ring the desk."
+    expect enter(her, ann, :away, "Tue 13:59", "Wed 00:00") fails _
+    _ = enter(her, ann, :away, "Tue 14:00", "Wed 00:00")
+    _ = enter(her, ann, :away, "Tue 00:00", "Tue 06:00")
+    _ = enter(supervisor, ann, :away, "Tue 00:00", "Wed 00:00")
+    call_off(sam, trip, :covered)
+    _ = enter(her, ann, :away, "Tue 00:00", "Wed 00:00")
+  })
+}
+
+test "crew change only their own time away, schedulers only read, and other crew do neither" {
+  play(() => {
+    Desk { supervisor, sam, ann, bo, .. } = open_desk()
+    (her, him) = (crew_account(supervisor, ann, "ann"), crew_account(supervisor, bo, "bo"))
+    duty = enter(supervisor, ann, :duty, "Tue 12:00", "Tue 16:00")
+    leave = enter(supervisor, ann, :away, "Wed 00:00", "Thu 00:00")
+    own = enter(her, ann, :away, "Thu 00:00", "Fri 00:00")
+    expect enter(her, ann, :duty, "Tue 12:00", "Tue 16:00") fails e and e.kind is :forbidden
+    for id in [duty, leave] {
+      expect her.send(Server.rosters.withdraw(id)) fails e and e.kind is :forbidden
+    }
+
+    for other in [sam, him] {
+      expect enter(other, ann, :away, "Tue 12:00", "Tue 16:00") fails e and e.kind is :forbidden
+    }
+
+    expect sam.send(Server.rosters.withdraw(own)) fails e and e.kind is :forbidden
+    expect him.send(Server.rosters.withdraw(own)) fails e and e.kind is :not_found
+    expect entries_of(him, ann) fails e and e.kind is :forbidden
+    expect entries_of(sam, ann).map(it => it.may_withdraw) == [false, false, false]
+    expect entries_of(her, ann).map(it => it.may_withdraw) == [false, false, true]
+    her.send(Server.rosters.withdraw(own))
+  })
+}
+
+test "a scheduler who is also crew can mark only themselves Away" {
+  play(() => {
+    Desk { supervisor, ann, bo, .. } = open_desk()
+    her = crew_account(supervisor, ann, "ann")
+    supervisor.send(Server.people.set_role(id_of(supervisor, "ann"), :scheduler))
+    _ = enter(her, ann, :away, "Thu 00:00", "Fri 00:00")
+    expect enter(her, bo, :away, "Thu 00:00", "Fri 00:00") fails e and e.kind is :forbidden
+  })
+}
+
+test "two people withdraw one entry at once, and only one of them is recorded" {
+  play(() => {
+    Desk { supervisor, ann, .. } = open_desk()
+    clients = [copy supervisor, crew_account(supervisor, ann, "ann")]
+    id = enter(clients[1], ann, :away, "Thu 00:00", "Fri 00:00")
+    simulate(only: [], () => {
+      replies = tasks.map_index(2, i => clients[i].post_call(Server.rosters.withdraw(id)))
+      expect replies.count(reply => reply.status() == 200) == 1
+      expect replies.count(reply => reply.contains("already been withdrawn")) == 1
+    })
+  })
+}
