@@ -1,6 +1,18 @@
 // The sentences that explain a call list. None ends in a period, since most stand alone in a row.
+import time
 import ./call_terms { Bar, Line, Outcome, Standing, Step }
+import ./roster_terms { Span }
 import ./utc
+
+// An entry can last a year, so one that runs into another year names them both.
+pub fn span(entry: Span) -> Text {
+  Span { kind, starts, ends } = entry
+  if time.date(starts).year == time.date(ends).year {
+    "{kind.label} from {utc.soon(starts)} to {utc.soon(ends)}"
+  } else {
+    "{kind.label} from {utc.full(starts)} to {utc.full(ends)}"
+  }
+}
 
 pub fn bar(reason: Bar) -> Text {
   match reason {

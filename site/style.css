@@ -55,6 +55,11 @@ textarea.pasted { min-height: 14rem; max-height: 60dvh; white-space: pre; tab-si
 .facts dt { font-size: 0.8rem; font-weight: 400; color: var(--muted-foreground) }
 .facts dd { margin: 0.15rem 0 0; font-weight: 500; --gap: 0.35rem }
 
+/* A roster */
+#roster h2 { margin: 0 }
+#roster .withdrawn small { display: block }
+#roster tr:has(.withdrawn) { color: var(--muted-foreground) }
+
 /* A timeline, with the newest entry first */
 .log { list-style: none; margin: 0; padding: 0 }
 .log > li { position: relative; margin: 0; padding: 0 0 1rem 1.25rem; overflow-wrap: anywhere }

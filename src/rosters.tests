@@ -1,4 +1,5 @@
 import tasks
+import test_tabs { css }
 import server/scenarios { TestClient, wait }
 import ../share/utc
 import ./awards { give }
@@ -137,5 +138,73 @@ test "two people withdraw one entry at once, and only one of them is recorded" {
       expect replies.count(reply => reply.status() == 200) == 1
       expect replies.count(reply => reply.contains("already been withdrawn")) == 1
     })
+  })
+}
+
+const cells = "#roster tbody td, #roster tbody th"
+
+test "a supervisor adds and withdraws an entry on someone's record, which a scheduler reads"
+    with test_tabs {
+  play(() => {
+    Desk { supervisor, sam, ann, .. } = open_desk()
+    tab = supervisor.open_tab("/crew/{ann}")
+    expect tab.is_visible("Nothing is on the roster.")
+    tab.click("Add an entry")
+    tab.type("Start date", "2027-03-02")
+    tab.type("Start time (UTC)", "10:00")
+    tab.type("End date", "2027-03-02")
+    tab.click("Add it")
+    expect tab.is_visible("The end has to be after the start.")
+    tab.type("End time (UTC)", "18:00")
+    tab.click("Add it")
+
+    desk = sam.open_tab("/crew/{ann}")
+    expect desk.texts(css(cells)) == [
+      "Duty",
+      "2 Mar 2027 10:00Z",
+      "2 Mar 2027 18:00Z",
+      "1 Mar 2027 09:00Z · Supervisor",
+      "Stands",
+    ]
+    expect desk.count(css("#roster button")) == 0
+
+    wait(1h)
+    tab.click("Withdraw Duty from Tue 2 Mar 10:00Z to Tue 2 Mar 18:00Z")
+    tab.click("Withdraw it")
+    expect tab.has_text(css(".withdrawn"), "Withdrawn")
+    expect tab.texts(css(".withdrawn small")) == ["1 Mar 2027 10:00Z · Supervisor"]
+  })
+}
+
+test "a crew member adds time away on a phone, and can withdraw just that" with test_tabs {
+  play(() => {
+    Desk { supervisor, ann, .. } = open_desk()
+    _ = enter(supervisor, ann, :duty, "Mon 01:00", "Mon 08:00")
+    tab = crew_account(supervisor, ann, "ann").open_tab("/")
+    tab.resize(390, 800)
+    tab.click("Add time away")
+    expect tab.texts(css("option")) == ["Away"]
+    tab.type("Start date", "2027-12-31")
+    tab.type("End date", "2028-01-02")
+    tab.click("Add it")
+    expect tab.texts(css("#roster .status")) == ["Stands", "Over"]
+    expect tab.texts(css("#roster tbody button")) == ["Withdraw"]
+    tab.click("Withdraw Away from 31 Dec 2027 00:00Z to 2 Jan 2028 00:00Z")
+    tab.click("Withdraw it")
+    expect tab.texts(css(".withdrawn small")) == ["1 Mar 2027 09:00Z · Ann"]
+  })
+}
+
+test "a long roster is in pages, which keep its order" with test_tabs {
+  play(() => {
+    Desk { supervisor, ann, .. } = open_desk()
+    for hour in reverse 10..21 {
+      _ = enter(supervisor, ann, :duty, "Tue {hour}:00", "Tue 23:00")
+    }
+
+    tab = supervisor.open_tab("/crew/{ann}")
+    expect tab.count(css("#roster tbody tr")) == 10
+    tab.click("Next page")
+    expect tab.texts(css(cells))[..3] == ["Duty", "2 Mar 2027 20:00Z", "2 Mar 2027 23:00Z"]
   })
 }

@@ -11,6 +11,7 @@ import ../../src/people
 import ./layout { Field, Shell }
 import ./own_trips { OwnTrips }
 import ./record_facts { RecordFacts }
+import ./roster { RosterTable }
 
 view CrewMemberScreen(id: Text) at "/crew/{id}" in Shell {
   live me = await Server.account.me()
@@ -36,6 +37,7 @@ view CrewMemberScreen(id: Text) at "/crew/{id}" in Shell {
     <RecordFacts record={@record}/>
     <div><dt>"Phone"</dt><dd>{@details.phone}</dd></div>
   </dl>
+  <RosterTable crew_id={id} roster={@calls.roster}/>
   <div class="with-sidebar">
     <div class="stack">
       <h2>"Trips they were rung or skipped for"</h2><OwnTrips own={@calls} is_for_desk={true}/>
@@ -58,7 +60,7 @@ view InviteButton(crew_id: Text, name: Text) {
         }
       >
         <h2>"Invite {name}"</h2>
-        <p class="muted">"They'll see their own calls, and can question an award."</p>
+        <p class="muted">"They'll see their own roster and calls, and can question an award."</p>
         <Field label="Their email" name="email" type="email" required autofocus autocomplete="off"/>
         <footer>
           <button type="button" on.click={@is_open = false}>"Close"</button>

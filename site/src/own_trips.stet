@@ -7,6 +7,7 @@ import ../../src/concerns
 import ../../src/own_calls { OwnCalls, OwnTrip }
 import ./concern_parts { ConcernCard, FindingText }
 import ./record_facts { RecordFacts }
+import ./roster { RosterTable }
 import ./trip_parts { Strip }
 
 pub view MyCalls(own: OwnCalls) {
@@ -16,14 +17,15 @@ pub view MyCalls(own: OwnCalls) {
   <hgroup>
     <h1>"Your calls"</h1>
     <p>
-      "The trips that you were rung or skipped for in the last {own.days} days. All times are UTC."
+      "Your roster, and the trips that you were rung or skipped for in the last {own.days} days. All times are UTC."
     </p>
   </hgroup>
   <dl class="facts card">
     <div><dt>"On the list as"</dt><dd>"{record.name}, {record.position.label}"</dd></div>
     <RecordFacts record={record}/>
   </dl>
-  <div class="stack"><OwnTrips own={own} is_for_desk={false}/></div>
+  <RosterTable crew_id={own.crew_id} roster={own.roster}/>
+  <div class="stack"><h2>"Trips"</h2><OwnTrips own={own} is_for_desk={false}/></div>
 }
 
 pub view OwnTrips(own: OwnCalls, is_for_desk: Bool) {
