@@ -7,6 +7,7 @@ pub table Kind | label: Str {
 }
 
 pub const longest_span_days = 366
+pub const most_pasted_rows = 10_000
 
 // A stretch of time that someone is on duty or away.
 pub data Span { kind: Kind, starts: Moment, ends: Moment }

@@ -15,6 +15,7 @@ import ./rosters { between }
 import ./trips { NewTrip, ToCancel, tuesday_trip }
 import ./concerns { concerns_on, desk_after_award }
 import ./crew_import
+import ./roster_import
 
 // This fails if a user can see or change what's another's, or use what's only for staff. It finds
 // each export by itself, so keep it when you replace the example. If the app is meant to share
@@ -142,11 +143,14 @@ test "crew can't tell why a trip was canceled, whether they held it or were skip
   })
 }
 
+const pasted_duty = "Duty\t2027-03-05 06:00\t2027-03-05 14:00"
+
 // The tests above can't make up arguments for these by themselves.
 fn try_calls_with_strict_arguments(outsider: TestClient, crew_id: Str, trip: Str) {
   ann = volunteer("Ann", 300, "2001-06-01")
   expect outsider.send(Server.crew.update(crew_id, Edit.of(ann, ann))) fails _
   expect outsider.send(Server.crew_import.add_rows("Ann\t300\tCaptain\t2001-06-01\t555\t")) fails _
+  expect outsider.send(Server.roster_import.add_rows("300\t{pasted_duty}")) fails _
   expect outsider.send(Server.trips.open(tuesday_trip("101", 6, 14))) fails _
   expect outsider.send(Server.concerns.complain(trip, crew_id, "Why?")) fails _
   expect outsider.send(
@@ -210,6 +214,7 @@ fn skipped_crew_member(supervisor: TestClient, name: Str) -> TestClient {
     Server.crew_import.add_rows("new-{name}\t1{number}\tPurser\t2026-01-01\t555\t")
   )
 
+  _ = supervisor.send(Server.roster_import.add_rows("{number}\t{pasted_duty}"))
   seat = tuesday_trip(Code.of(name) else never, 6, 14)
   trips =
     Position.all.map(it => supervisor.send(Server.trips.open(NewTrip { ..seat, position: it })))

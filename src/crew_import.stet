@@ -67,7 +67,7 @@ fn read_row(cells: [Text]) -> Details {
   }
 }
 
-fn employee_number(cell: Str) -> EmployeeNumber? { EmployeeNumber.of(try cell.to_int()) }
+pub fn employee_number(cell: Str) -> EmployeeNumber? { EmployeeNumber.of(try cell.to_int()) }
 
 fn qualification(word: Str) -> Qualification {
   Qualification {
@@ -75,6 +75,6 @@ fn qualification(word: Str) -> Qualification {
   }
 }
 
-fn unreadable(cell: Str, wanted: Str) -> calls.CallError {
+pub fn unreadable(cell: Str, wanted: Str) -> calls.CallError {
   calls.invalid("“{cell.first_bytes(40)}” isn't {wanted}.")
 }

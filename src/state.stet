@@ -5,6 +5,7 @@ import server/saved_state
 import server/store
 import ../share/call_terms { ReplyMinutes }
 import ../share/crew_terms { Phone }
+import ../share/roster_terms { Span }
 import ../share/trip_terms { Plan }
 import ./access
 import ./concern { Concern, ConcernKey, Ruling }
@@ -66,6 +67,16 @@ pub fn State.plans_held_by(self, crew_id: Text, after: Moment) -> List<Plan> {
   @trips.all_by(it => it.holder).under(crew_id).after((crew_id, after)).keys().map(id => {
     @trips.read(id, trip => copy trip.plan) else panic("a trip is never deleted")
   })
+}
+
+// What stands on someone's roster, and ends after a moment.
+pub fn State.standing_spans(self, crew_id: Text, after: Moment) -> List<Span> {
+  @entries_of(crew_id, after).filter(entry => entry.stands()).map(entry => entry.span)
+}
+
+// These include the ones that have been withdrawn.
+pub fn State.entries_of(self, crew_id: Text, after: Moment) -> List<RosterEntry> {
+  @entries.all_by(it => it.ends).under(crew_id).after((crew_id, after)).values()
 }
 
 pub spec fn State.is_booked(self, crew_id: Str, plan: Plan) -> Bool {

@@ -13,6 +13,7 @@ import ./home_screen
 import ./new_trip_screen
 import ./people_screen
 import ./reset_screens
+import ./roster_import_screen
 import ./settings_screen
 import ./sign_in { SignInForm }
 import ./trip_screen

@@ -72,6 +72,7 @@ view CrewListScreen() at "/crew" in Shell {
     if @me.supervises {
       <div class="row">
         <a class="button" href="/crew/import"><Icon name={icons.clipboard_paste}/>"Paste a list"</a>
+        <a class="button" href="/crew/rosters"><Icon name={icons.calendar_days}/>"Paste rosters"</a>
         <a class="button primary" href="/crew/new">
           <Icon name={icons.user_plus}/>"Add a crew member"
         </a>
