@@ -9,7 +9,12 @@ pub type Note = Text where it.char_count() <= 500, "Keep the note to 500 charact
 pub type Reason = Text
   where not it.is_blank() and it.char_count() <= 500, "Say why, in up to 500 characters."
 
-// One seat on a trip. `starts` is the report time, and `ends` is the release.
+pub const most_rest_hours = 48
+
+pub type RestHours = Int where 0 <= it <= most_rest_hours, "Choose from 0 to 48 whole hours."
+
+// One seat on a trip. `starts` is the report time, and `ends` is the release. `rest_hours` is the
+// minimum that was set when it was opened.
 pub data Plan {
   number: Text,
   route: Route,
@@ -18,6 +23,7 @@ pub data Plan {
   starts: Moment,
   ends: Moment,
   note: Note = "",
+  rest_hours: RestHours = 0,
 } where starts < ends
 
 pub fn Plan.overlaps(self, other: Plan) -> Bool {

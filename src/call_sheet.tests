@@ -18,7 +18,8 @@ test "a scheduler works down the list, waits out a message and awards the trip" 
     zed = supervisor.send(Server.crew.add(volunteer("Zed", 900, "1999-01-01")))
     revise(supervisor, zed, record => record.qualifications.clear())
     tab = sam.open_tab("/trips/{trip}")
-    expect tab.texts(css(".facts dd")) == ["Open", "Tue 2 Mar 06:00Z", "Tue 2 Mar 14:00Z", "21 h"]
+    expect tab.texts(css(".facts dd"))
+      == ["Open", "Tue 2 Mar 06:00Z", "Tue 2 Mar 14:00Z", "0 hours", "21 h"]
     expect tab.texts(css(".who > *")) == ["Ring Ann", "555 0300"]
     tab.type("Note on this call", "At a wedding")
     tab.click("Declined")

@@ -10,6 +10,7 @@ import ./fleet
 import ./home
 import ./own_calls
 import ./reply_time
+import ./rest
 import ./state { State }
 import ./trips
 
@@ -26,6 +27,7 @@ pub type DeskQuery =
   | crew_history(Text)
   | fleet
   | reply_time
+  | rest
   | trip_like(Text?)
 
 pub fn desk_queries_are_refused(user: User, db: State, now: Now, asked: DeskQuery) -> Bool
@@ -48,6 +50,7 @@ fn ask(user: User, db: State, now: Now, asked: DeskQuery) {
     :crew_history(id) => _ = crew_history.list(user, db, id)
     :fleet => _ = fleet.list(user, db)
     :reply_time => _ = reply_time.minutes(user, db)
+    :rest => _ = rest.hours(user, db)
     :trip_like(id) => _ = trips.like(user, db, id)
   }
 }

@@ -17,6 +17,7 @@ import ./own_calls
 import ./people
 import ./reply_time
 import ./reset
+import ./rest
 import ./roster_import
 import ./rosters
 import ./state { database }
@@ -46,6 +47,7 @@ pub fn add(edit router: backend.Router) {
   people.add_routes(edit router)
   reply_time.add_routes(edit router)
   reset.add_routes(edit router)
+  rest.add_routes(edit router)
   roster_import.add_routes(edit router)
   rosters.add_routes(edit router)
   trips.add_routes(edit router)

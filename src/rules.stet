@@ -18,6 +18,7 @@ pub fn leaves_lists_alone(before: State, after: State) -> Bool {
     and after.phones.all_changes(before.phones, (_, _, _) => false)
     and after.rulings.all_changes(before.rulings, (_, _, _) => false)
     and after.reply_minutes == before.reply_minutes
+    and after.rest_hours == before.rest_hours
 }
 
 pub fn leaves_no_stray_invitation(after: State, accounts: Members) -> Bool {
@@ -56,6 +57,12 @@ pub fn opens_no_twin(before: State, after: State) -> Bool {
   after.trips.all_changes(before.trips, (id, earlier, later) => {
     (none, some(opened)) = (earlier, later) else return true
     not proper_order.has_twin(after, id, opened)
+  })
+}
+
+pub fn opens_with_the_rest(before: State, after: State) -> Bool {
+  after.trips.all_changes(before.trips, (_, earlier, later) => {
+    earlier is not none or later?.plan.rest_hours == before.rest_hours
   })
 }
 

@@ -6,7 +6,7 @@ import server/store
 import ../share/call_terms { ReplyMinutes }
 import ../share/crew_terms { Phone }
 import ../share/roster_terms { Span }
-import ../share/trip_terms { Plan }
+import ../share/trip_terms { Plan, RestHours }
 import ./access
 import ./concern { Concern, ConcernKey, Ruling }
 import ./concern_rules
@@ -36,6 +36,7 @@ pub type State {
   pub entries: store.Table<Text, RosterEntry, store.InMemory, EntryIndexes> = store.Table(),
   pub roster_version: Int = 0,  // which roster_entry.stet explains
   pub reply_minutes: ReplyMinutes = 15,
+  pub rest_hours: RestHours = 0,
 }
 
 pub State is store.Tables
@@ -129,6 +130,7 @@ pub State is saved_state.Stored {
       entries: _,
       roster_version: _,
       reply_minutes: _,
+      rest_hours: _,
     } = after
 
     stamp = Stamp(tx)
@@ -167,6 +169,12 @@ pub State is saved_state.Stored {
     no_twins =
       tx.keeps_rule("the same trip is never on the desk twice", rules.opens_no_twin(before, after))
     proved require no_twins
+
+    rest_as_set = tx.keeps_rule(
+      "a trip is opened with the rest that's set",
+      rules.opens_with_the_rest(before, after),
+    )
+    proved require rest_as_set
 
     crew_history = tx.keeps_rule(
       "every change to a crew record is kept",

@@ -71,6 +71,7 @@ fn add_to_a_list(edit db: State, list: Str) {
   match list {
     "fleet" => db.fleet.put("A320", stamp())
     "reply time" => db.reply_minutes = 1
+    "rest" => db.rest_hours = 1
     "rulings" => db.rulings.put(("a", "ann", "1"), ruling(:passed_over))
     "accounts" => db.crew_accounts.put("sam", "ann")
     "inviters" => db.inviters.put("ann", "sam")
@@ -80,7 +81,7 @@ fn add_to_a_list(edit db: State, list: Str) {
 }
 
 test "only a supervisor keeps the lists" {
-  list = each("fleet", "accounts", "inviters", "phones", "reply time", "rulings", "crew")
+  list = each("fleet", "accounts", "inviters", "phones", "reply time", "rest", "rulings", "crew")
   var before = State {}
   before.concerns.put(("a", "ann", "1"), Private("ann", Concern {
     cause: :corrected,
@@ -153,6 +154,17 @@ test "a trip's record is never rewritten" {
     ..open,
     first_opened: noon + 1h,
   })) == rule
+}
+
+test "a trip is opened with the rest that's set, and keeps it" {
+  var before = State { rest_hours: 10 }, trip = trip_row("101", 6, 9)
+  expect broken_by(:scheduler, before, db => db.trips.put("a", trip))
+    == "a trip is opened with the rest that's set"
+  trip.plan.rest_hours = 10
+  expect broken_by(:scheduler, before, db => db.trips.put("a", trip)) is none
+  before.trips.put("a", trip)
+  expect broken_by(:supervisor, before, db => db.trips.put("a", trip_row("101", 6, 9)))
+    == "a trip's record is never rewritten"
 }
 
 test "the same trip is never on the desk twice" {

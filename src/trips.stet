@@ -5,7 +5,7 @@ import time
 import server/backend { Tx, User }
 import ../share/codes { Code }
 import ../share/crew_terms { Position }
-import ../share/trip_terms { Note, Plan, Reason, Route, Status }
+import ../share/trip_terms { Note, Plan, Reason, RestHours, Route, Status }
 import ../share/utc
 import ./access
 import ./doubt
@@ -35,7 +35,7 @@ export mutation open(edit db: State, edit tx: Tx, form: NewTrip) -> Text {
     fail calls.invalid("That aircraft isn't in the fleet.", field: "aircraft")
   }
 
-  var trip = Trip { plan: plan_from(form, tx.now), opened: Stamp(tx) }
+  var trip = Trip { plan: plan_from(form, db.rest_hours, tx.now), opened: Stamp(tx) }
   clashes = db.trips_overlapping(trip.plan)
   if clashes.first_where(((_, other)) => trip.is_same_seat(other)) is some((_, other)) {
     fail calls.invalid(
@@ -61,7 +61,7 @@ fn last_canceled(plan: Plan, clashes: [(Text, Trip)]) -> (Text, Trip)? {
     .max_by(((id, other)) => ((other.cancellation else never).stamp.at, copy id))
 }
 
-fn plan_from(form: NewTrip, now: Moment) -> Plan {
+fn plan_from(form: NewTrip, rest_hours: RestHours, now: Moment) -> Plan {
   NewTrip { route, aircraft, position, note, .. } = form
   (starts, ends) = (form.start_day.at(form.start_time), form.end_day.at(form.end_time))
   if starts <= now {
@@ -76,7 +76,16 @@ fn plan_from(form: NewTrip, now: Moment) -> Plan {
     fail calls.invalid("A trip can't last over {longest_trip_days} days.", field: "end_day")
   }
 
-  Plan { number: codes.tidy(form.number), route, aircraft, position, starts, ends, note }
+  Plan {
+    number: codes.tidy(form.number),
+    route,
+    aircraft,
+    position,
+    starts,
+    ends,
+    note,
+    rest_hours,
+  }
 }
 
 // Gives the details that the form for a new trip starts from, when it's to replace an earlier one.

@@ -3,18 +3,21 @@ import editing { Draft }
 import icons { Icon }
 import widgets/toasts
 import ../../share/call_terms { ReplyMinutes }
+import ../../share/trip_terms { RestHours }
 import ../../src/fleet
 import ../../src/reply_time
+import ../../src/rest
 import ./layout { Field, Shell }
 
 view SettingsScreen() at "/settings" in Shell {
   live minutes = await Server.reply_time.minutes()
+  live hours = await Server.rest.hours()
   live fleet = await Server.fleet.list()
 
   <title>"Settings"</title>
   <h1>"Settings"</h1>
   <div class="columns top">
-    <ReplyTimeCard minutes={@minutes}/>
+    <div class="stack"><ReplyTimeCard minutes={@minutes}/><RestCard hours={@hours}/></div>
     <FleetCard fleet={@fleet}/>
   </div>
 }
@@ -40,6 +43,31 @@ view ReplyTimeCard(minutes: ReplyMinutes) {
     >
       <Field label="Minutes" type="number" value={edit @draft} required/>
       <button class="primary">"Save"</button>
+    </form>
+  </section>
+}
+
+view RestCard(hours: RestHours) {
+  var draft = Draft.of(hours)
+
+  <section class="card stack">
+    <hgroup>
+      <h2>"Minimum rest"</h2>
+      <p>
+        "This is how long someone needs between a trip and a Duty or another trip. A change doesn't affect trips that have already been opened."
+      </p>
+    </hgroup>
+    <form
+      class="row inline-form"
+      edits={edit @draft}
+      key={2}
+      on.submit={
+        await Server.rest.set(form)
+        toasts.show("The minimum rest has been saved.", kind: :success)
+      }
+    >
+      <Field label="Hours" type="number" value={edit @draft} required/>
+      <button class="primary">"Save the rest"</button>
     </form>
   </section>
 }

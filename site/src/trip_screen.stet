@@ -52,6 +52,7 @@ view Facts(sheet: Sheet) {
     <div><dt>"Status"</dt><dd><StatusBadge status={sheet.status}/></dd></div>
     <div><dt>"Report"</dt><dd>{utc.soon(plan.starts)}</dd></div>
     <div><dt>"Release"</dt><dd>{utc.soon(plan.ends)}</dd></div>
+    <div><dt>"Minimum rest"</dt><dd>{plan.rest_hours.with_noun("hour", "hours")}</dd></div>
     if sheet.status is :open {
       <div><dt>"Reports in"</dt><dd>{wording.time_left(plan.starts, sheet.now)}</dd></div>
     }
