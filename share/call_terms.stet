@@ -1,6 +1,7 @@
 // Calls, and where each person stands on a trip's call list.
 import time
 import ./crew_terms { Availability }
+import ./roster_terms { Span }
 
 pub type ReplyMinutes = Int where 1 <= it <= 1440, "Choose from 1 to 1,440 minutes, which is a day."
 
@@ -15,13 +16,17 @@ pub table Entry | label: Str {
 // An entry as it's saved.
 pub type Outcome = message(reply_by: Moment) | declined | accepted | reset
 
-// Why someone isn't eligible for a trip. `booked` has the number of the trip that overlaps it.
+// Why someone isn't eligible for a trip. Each text is the number of a trip that they hold. `booked`
+// and `rostered` overlap it, and the last two leave too little rest.
 pub type Bar =
   | other_position
   | unavailable(Availability)
   | not_qualified
   | qualification_ends(time.Date)
   | booked(Text)
+  | rostered(Span)
+  | near_duty(Span)
+  | near_trip(Text)
 
 pub type Standing =
   | to_ring

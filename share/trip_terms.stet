@@ -13,6 +13,10 @@ pub const most_rest_hours = 48
 
 pub type RestHours = Int where 0 <= it <= most_rest_hours, "Choose from 0 to 48 whole hours."
 
+// Whatever is over by the result can't leave anyone short of rest for a trip that reports at
+// `starts`.
+pub fn rested_by(starts: Moment) -> Moment { starts - 1h * most_rest_hours }
+
 // One seat on a trip. `starts` is the report time, and `ends` is the release. `rest_hours` is the
 // minimum that was set when it was opened.
 pub data Plan {

@@ -21,6 +21,9 @@ pub fn bar(reason: Bar) -> Text {
     :not_qualified => "Not qualified on this aircraft"
     :qualification_ends(day) => "Only qualified through {utc.date(day)}"
     :booked(number) => "Holds trip {number}, which overlaps"
+    :rostered(entry) => span(entry)
+    :near_duty(entry) => "Too little rest: {span(entry)}"
+    :near_trip(number) => "Too little rest: holds trip {number}"
   }
 }
 

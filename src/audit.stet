@@ -22,12 +22,10 @@ pub fn displaced_while_open(db: State, trip_id: Text, trip: Trip) -> List<Miss> 
 
   award = trip.award else return []
   winner = db.crew.get(award.winner.id) else panic("crew are never deleted")
-  clashes = db.trips_overlapping(trip.plan)
   db.crew.all()
     .to_list()
     .filter(((id, member)) => {
-      was_ever_owed(trip, id, member, winner)
-        and not clashes.any(((_, other)) => other.is_held_by(id))
+      was_ever_owed(trip, id, member, winner) and proper_order.is_free(db, id, trip.plan)
     })
     .map(((id, _)) => Miss { trip_id, crew_id: id })
 }

@@ -30,7 +30,7 @@ fn award_to(db: State, trip: Trip, crew_id: Text, stamp: Stamp) -> Award {
   claim if succeeds {
     result.winner.id == crew_id
       and result.stamp == stamp
-      and not db.is_booked(crew_id, trip.plan)
+      and not proper_order.is_ruled_out(db, crew_id, trip.plan)
       and proper_order.allows_award(db, trip, crew_id, stamp.at)
   }
 

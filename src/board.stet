@@ -1,6 +1,6 @@
 // The desk's overview of the trips that aren't over yet.
 import ../share/call_terms { Line, Step }
-import ../share/trip_terms { Plan }
+import ../share/trip_terms { Plan, rested_by }
 import ../share/wording
 import ./call_order { Candidate }
 import ./lineup
@@ -10,7 +10,7 @@ import ./trip { Award }
 // `advice` is the step in words, and `progress` says how far down the list the desk has got.
 pub data OpenTrip { key id: Text, plan: Plan, step: Step, advice: Text, progress: Text }
 
-// `problem` is set if the crew list now says that they can't fly it.
+// `problem` is set if the crew list or their roster now says that they can't fly it.
 pub data CoveredTrip { key id: Text, plan: Plan, crew_name: Text, problem: Text? }
 
 // It has reached its report time with no award.
@@ -27,13 +27,15 @@ pub data Board {
 
 pub fn at(db: State, now: Moment) -> Board {
   var board = Board { now, needs_setting_up: db.fleet.size() == 0 or db.crew.size() == 0 }
+  everyone = lineup.candidates(db, now)
   for id in db.trip_ids_ending_after(now) {
     trip = db.trip(id)
     if trip.cancellation is not none { continue }
     if trip.award is some(award) {
       board.covered.push(covered(db, id, trip.plan, award))
     } else if trip.status(now) is :open {
-      board.open.push(open(id, trip.plan, lineup.call_list(db, trip, now), now))
+      lines = lineup.call_list_among(db, everyone, now, trip, now)
+      board.open.push(open(id, trip.plan, lines, now))
     } else {
       board.missed.push(MissedTrip { id, plan: trip.plan })
     }
@@ -69,6 +71,7 @@ fn covered(db: State, id: Str, plan: Plan, award: Award) -> CoveredTrip {
 
   // Coming off the volunteer list doesn't give back a trip that's already been taken.
   if record.availability is :not_volunteering { record.availability = :volunteering }
-  bar = call_order.bar(Candidate { id: award.winner.id, record }, plan)
+  spans = db.standing_spans(award.winner.id, rested_by(plan.starts))
+  bar = call_order.bar(Candidate { id: award.winner.id, record, spans }, plan)
   CoveredTrip { id, plan, crew_name: record.name, problem: bar.map(it => wording.bar(it)) }
 }

@@ -3,18 +3,28 @@
 import time
 import ../share/call_terms { Bar, Line, Standing, Step }
 import ../share/crew_terms { Record }
+import ../share/roster_terms { Span }
 import ../share/trip_terms { Plan }
 import ./evidence
 import ./proper_order
 import ./trip { Call }
 
-// `booked_on` is the number of a trip that they hold, if it overlaps the one that's on offer.
-pub data Candidate { id: Text, record: Record, booked_on: Text? = none }
+// `spans` has what stands on their roster, and `held` has the trips that they hold.
+pub data Candidate { id: Text, record: Record, spans: List<Span> = [], held: List<Plan> = [] }
+
+pub spec fn Candidate.is_clear_for(self, plan: Plan) -> Bool {
+  (every span in @spans { not proper_order.rules_out(span, plan) })
+    and every held in @held { not proper_order.are_too_close(held, plan) }
+}
+
+spec fn Candidate.has_clash(self, reason: Bar, plan: Plan) -> Bool {
+  evidence.is_on_roster(reason, @spans, plan) or evidence.is_in_trips(reason, @held, plan)
+}
 
 // Returns why someone can't be offered a trip, or none if they can.
 pub fn bar(candidate: Candidate, plan: Plan) -> Bar? {
   claim (result is none)
-    == (proper_order.is_fit_for(candidate.record, plan) and candidate.booked_on is none)
+    == (proper_order.is_fit_for(candidate.record, plan) and candidate.is_clear_for(plan))
 
   record = candidate.record
   if record.position != plan.position { return :other_position }
@@ -24,11 +34,48 @@ pub fn bar(candidate: Candidate, plan: Plan) -> Bar? {
     return :qualification_ends(last_day)
   }
 
-  candidate.booked_on.map(number => :booked(number))
+  clash(candidate, plan)
+}
+
+// An overlap comes before too little rest, and otherwise whatever starts first does.
+fn clash(candidate: Candidate, plan: Plan) -> Bar? {
+  claim (result is none) == candidate.is_clear_for(plan)
+  claim if result is some(reason) { candidate.has_clash(reason, plan) }
+
+  if first_trip(candidate, it => it.overlaps(plan)) is some(trip) { return :booked(trip.number) }
+  if first_span(candidate, it => it.overlaps(plan)) is some(span) { return :rostered(span) }
+  duty = first_span(candidate, it => {
+    it.kind is :duty and gap(it.starts, it.ends, plan) < 1h * plan.rest_hours
+  })
+
+  trip = first_trip(candidate, it => {
+    gap(it.starts, it.ends, plan) < 1h * max(it.rest_hours, plan.rest_hours)
+  })
+
+  match (duty, trip) {
+    (some(span), some(held)) if span.starts < held.starts => :near_duty(span)
+    (_, some(held)) => :near_trip(held.number)
+    (some(span), none) => :near_duty(span)
+    (none, none) => none
+  }
+}
+
+fn first_span(candidate: Candidate, is_wanted: pure fn(Span) -> Bool) -> Span? {
+  candidate.spans.filter(is_wanted).min_by(span => span.starts)
+}
+
+fn first_trip(candidate: Candidate, is_wanted: pure fn(Plan) -> Bool) -> Plan? {
+  candidate.held.filter(is_wanted).min_by(held => held.starts)
+}
+
+// The time between a trip and something that comes before or after it.
+fn gap(starts: Moment, ends: Moment, plan: Plan) -> Duration {
+  max(plan.starts - ends, starts - plan.ends)
 }
 
 pub fn standing(candidate: Candidate, plan: Plan, calls: [Call], now: Moment) -> Standing {
-  spec is_eligible = proper_order.is_fit_for(candidate.record, plan) and candidate.booked_on is none
+  spec is_eligible =
+    proper_order.is_fit_for(candidate.record, plan) and candidate.is_clear_for(plan)
   claim (result is :barred(_)) == not is_eligible
   claim (result is :to_ring)
     == (is_eligible and not proper_order.has_been_rung(calls, candidate.id))
@@ -36,8 +83,8 @@ pub fn standing(candidate: Candidate, plan: Plan, calls: [Call], now: Moment) ->
     == (is_eligible and not proper_order.has_had_turn(calls, candidate.id, now))
   claim (result is :accepted(_)) == (is_eligible and proper_order.has_accepted(calls, candidate.id))
   claim match result {
-    :barred(:booked(number)) => candidate.booked_on == number
-    :barred(reason) => evidence.is_on_record(reason, candidate.record, plan)
+    :barred(reason) =>
+      evidence.is_on_record(reason, candidate.record, plan) or candidate.has_clash(reason, plan)
     else => evidence.is_in_log(result, calls, candidate.id, now)
   }
 

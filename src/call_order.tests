@@ -1,4 +1,5 @@
 import ../share/call_terms { Outcome }
+import ../share/roster_terms
 import ./crew { day, volunteer }
 import ./stamp { Stamp }
 
@@ -66,7 +67,7 @@ test "each way of being ineligible has its own reason" {
   var ann = candidate("Ann", 90, "2001-06-01")
   ann.record.qualifications[0].valid_through = day("2027-03-03")
   expect bar(ann, plan()) is none
-  ann.booked_on = "202"
+  ann.held = [Plan { ..plan(), number: "202" }]
   expect bar(ann, plan()) == :booked("202")
   ann.record.qualifications[0].valid_through = day("2027-03-02")
   expect bar(ann, plan()) == :qualification_ends(day("2027-03-02"))
@@ -76,6 +77,38 @@ test "each way of being ineligible has its own reason" {
   expect bar(ann, plan()) == :unavailable(:on_leave)
   ann.record.position = :purser
   expect bar(ann, plan()) == :other_position
+}
+
+// These begin and end some hours after the report time of `plan()`, which lasts 17.
+fn span(kind: roster_terms.Kind, from: Int, to: Int) -> Span {
+  Span { kind, starts: plan().starts + 1h * from, ends: plan().starts + 1h * to }
+}
+
+fn other_trip(number: Str, from: Int, to: Int) -> Plan {
+  Plan { ..plan(), number, starts: plan().starts + 1h * from, ends: plan().starts + 1h * to }
+}
+
+test "a held trip comes first, then an entry that overlaps, and then rest, each by its start" {
+  rested = Plan { ..plan(), rest_hours: 10 }
+  var ann = candidate("Ann", 90, "2001-06-01")
+  ann.spans = [span(:away, -30, 0), span(:duty, 27, 30), span(:duty, -20, -10)]
+  expect bar(ann, rested) is none
+  ann.spans.push(span(:duty, 26, 30))
+  expect bar(ann, rested) == :near_duty(span(:duty, 26, 30))
+  ann.held.push(other_trip("202", 18, 20))
+  expect bar(ann, rested) == :near_trip("202")
+  ann.spans.push(span(:duty, -3, -1))
+  expect bar(ann, rested) == :near_duty(span(:duty, -3, -1))
+  ann.held.push(other_trip("303", -9, -8))
+  expect bar(ann, rested) == :near_trip("303")
+  ann.spans.push(span(:duty, 5, 6))
+  expect bar(ann, rested) == :rostered(span(:duty, 5, 6))
+  ann.spans.push(span(:away, 4, 40))
+  expect bar(ann, rested) == :rostered(span(:away, 4, 40))
+  ann.held.push(other_trip("404", 16, 17))
+  expect bar(ann, rested) == :booked("404")
+  ann.record.availability = :on_leave
+  expect bar(ann, rested) == :unavailable(:on_leave)
 }
 
 test "the list has those who are skipped, but not other positions or those who have left" {

@@ -61,7 +61,7 @@ spec fn canceled_at(db: State, id: Text, plan: Plan) -> Moment? {
 pub spec fn is_displaced(db: State, trip: Trip, id: Text) -> Bool {
   award = trip.award else return false
   (some(member), some(winner)) = (db.crew.row(id), db.crew.row(award.winner.id)) else return false
-  not db.is_booked(id, trip.plan) and any i in 0..member.history.size {
+  not proper_order.is_ruled_out(db, id, trip.plan) and any i in 0..member.history.size {
     member.is_in_force_since(i, trip.edits_count_from()) and any j in 0..winner.history.size {
       winner.is_in_force_since(j, trip.edits_count_from())
         and comes_first(trip, id, member.history[i].record, winner.history[j].record)

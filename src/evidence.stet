@@ -4,7 +4,8 @@
 import time
 import ../share/call_terms { Bar, Line, Standing }
 import ../share/crew_terms { Record }
-import ../share/trip_terms { Plan }
+import ../share/roster_terms { Span }
+import ../share/trip_terms { Plan, rested_by }
 import ./proper_order
 import ./state { State }
 import ./trip { Award, Call, Trip }
@@ -45,31 +46,24 @@ fn has_each_once_in_order(lines: [Line]) -> Bool {
 }
 
 pub fn has_true_lines(db: State, trip: Trip, award: Award) -> Bool {
-  clashes = db.trips_overlapping(trip.plan)
-  is_true_line(award.winner, db, trip, clashes, award.stamp.at)
-    and award.skipped.all(line => is_true_line(line, db, trip, clashes, award.stamp.at))
+  is_true_line(award.winner, db, trip, award.stamp.at)
+    and award.skipped.all(line => is_true_line(line, db, trip, award.stamp.at))
 }
 
-// `clashes` has the trips that overlap this one.
-pub fn is_true_line(
-  line: Line,
-  db: State,
-  trip: Trip,
-  clashes: [(Text, Trip)],
-  now: Moment,
-) -> Bool {
+pub fn is_true_line(line: Line, db: State, trip: Trip, now: Moment) -> Bool {
   member = db.crew.get(line.id) else return false
   record = member.record
   if line.name != record.name or line.number != record.number or line.hired != record.hired {
     return false
   }
 
+  (plan, since) = (trip.plan, rested_by(trip.plan.starts))
   match line.standing {
-    :barred(:booked(number)) =>
-      clashes.any(((_, other)) => other.is_held_by(line.id) and other.plan.number == number)
-    :barred(bar) => is_on_record(bar, record, trip.plan)
-    else => proper_order.is_fit_for(record, trip.plan)
-      and not clashes.any(((_, other)) => other.is_held_by(line.id))
+    :barred(bar) => is_on_record(bar, record, plan)
+      or is_on_roster(bar, db.standing_spans(line.id, since), plan)
+      or is_in_trips(bar, db.plans_held_by(line.id, since), plan)
+    else => proper_order.is_fit_for(record, plan)
+      and proper_order.is_free(db, line.id, plan)
       and is_in_log(line.standing, trip.calls, line.id, now)
   }
 }
@@ -84,7 +78,28 @@ pub fn is_on_record(bar: Bar, record: Record, plan: Plan) -> Bool {
       and record.qualifications.any(
         held => held.aircraft == plan.aircraft and held.valid_through == day
       )
-    :booked(_) => false
+    :booked(_) | :rostered(_) | :near_duty(_) | :near_trip(_) => false
+  }
+}
+
+// The same, for what stands on their roster.
+pub fn is_on_roster(bar: Bar, spans: [Span], plan: Plan) -> Bool {
+  match bar {
+    :rostered(span) => spans.has(span) and span.overlaps(plan)
+    :near_duty(span) =>
+      spans.has(span) and proper_order.rules_out(span, plan) and not span.overlaps(plan)
+    else => false
+  }
+}
+
+// The same, for the trips that they hold.
+pub fn is_in_trips(bar: Bar, held: [Plan], plan: Plan) -> Bool {
+  match bar {
+    :booked(number) => held.any(it => it.number == number and it.overlaps(plan))
+    :near_trip(number) => held.any(it => {
+      it.number == number and proper_order.are_too_close(it, plan) and not it.overlaps(plan)
+    })
+    else => false
   }
 }
 

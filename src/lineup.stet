@@ -1,6 +1,8 @@
 // Feeds call_order.stet from what's saved.
 import ../share/call_terms { Line }
-import ../share/trip_terms { Plan }
+import ../share/roster_terms { Span }
+import ../share/trip_terms { Plan, rested_by }
+import ../share/crew_terms { Record }
 import ./call_order { Candidate }
 import ./evidence
 import ./proper_order
@@ -8,11 +10,23 @@ import ./state { State }
 import ./trip { Trip }
 
 pub fn call_list(db: State, trip: Trip, now: Moment) -> List<Line> {
+  from = trip.plan.starts
+  call_list_among(db, candidates(db, from), from, trip, now)
+}
+
+// The board gathers `everyone` once, for all the trips that report at `from` or later.
+pub fn call_list_among(
+  db: State,
+  everyone: [Candidate],
+  from: Moment,
+  trip: Trip,
+  now: Moment,
+) -> List<Line> {
+  proved require is_everyone(db, everyone, from) and from <= trip.plan.starts
+
   // Each line tells the truth about its crew member.
   claim every line in result { is_true_of(line, db, trip, now) }
-  claim every line in result {
-    evidence.is_true_line(line, db, trip, db.trips_overlapping(trip.plan), now)
-  }
+  claim every line in result { evidence.is_true_line(line, db, trip, now) }
 
   // Everyone who works in the trip's position is there once, by seniority, and nobody else is.
   claim every id: Text {
@@ -22,7 +36,16 @@ pub fn call_list(db: State, trip: Trip, now: Moment) -> List<Line> {
 
   claim evidence.is_ranked(result)
 
-  call_order.call_list(candidates(db, trip.plan), trip.plan, trip.calls, now)
+  call_order.call_list(everyone, trip.plan, trip.calls, now)
+}
+
+// One person's line, if they're on the trip's call list.
+pub fn line_of(db: State, trip: Trip, id: Text, now: Moment) -> Line? {
+  claim if result is some(line) { line.id == id and evidence.is_true_line(line, db, trip, now) }
+
+  record = db.crew.get(id)?.record else panic("crew are never deleted")
+  if not evidence.is_listed(record, trip.plan) { return none }
+  call_order.line(candidate(db, id, record, trip.plan.starts), trip.plan, trip.calls, now)
 }
 
 // Those who were rung for a trip, and have since left the airline or moved to another position.
@@ -48,8 +71,8 @@ pub fn dropped(db: State, trip: Trip, now: Moment) -> List<Line> {
 
 pub spec fn is_true_of(line: Line, db: State, trip: Trip, now: Moment) -> Bool {
   member = db.crew.row(line.id) else return false
-  is_eligible =
-    proper_order.is_fit_for(member.record, trip.plan) and not db.is_booked(line.id, trip.plan)
+  is_eligible = proper_order.is_fit_for(member.record, trip.plan)
+    and not proper_order.is_ruled_out(db, line.id, trip.plan)
   line.seniority() == member.record.seniority()
     and (line.standing is :barred(_)) == not is_eligible
     and if is_eligible {
@@ -59,30 +82,38 @@ pub spec fn is_true_of(line: Line, db: State, trip: Trip, now: Moment) -> Bool {
     }
 }
 
-fn candidates(db: State, plan: Plan) -> List<Candidate> {
-  claim every it in result {
-    db.crew.row(it.id)?.record == it.record
-      and (it.booked_on is not none) == db.is_booked(it.id, plan)
-  }
+// The whole crew list, with all that could rule anyone out of a trip that reports at `from` or
+// later.
+pub fn candidates(db: State, from: Moment) -> List<Candidate> {
+  claim is_everyone(db, result, from)
 
-  claim every id: Text {
-    if db.crew.row(id) is not none {
-      any it in result { it.id == id }
+  db.crew.all().to_list().map(((id, member)) => candidate(db, id, member.record, from))
+}
+
+fn candidate(db: State, id: Text, record: Record, from: Moment) -> Candidate {
+  claim result.id == id and result.record == record and is_up_to_date(db, result, from)
+
+  since = rested_by(from)
+  Candidate { id, record, spans: db.standing_spans(id, since), held: db.plans_held_by(id, since) }
+}
+
+pub spec fn is_everyone(db: State, everyone: [Candidate], from: Moment) -> Bool {
+  everyone.all_distinct(it => it.id)
+    and (every it in everyone {
+      db.crew.row(it.id)?.record == it.record and is_up_to_date(db, it, from)
+    })
+    and every id: Text {
+      if db.crew.row(id) is not none {
+        any it in everyone { it.id == id }
+      }
     }
-  }
+}
 
-  claim result.all_distinct(it => it.id)
-  claim every it in result {
-    if it.booked_on is some(number) {
-      db.trips_overlapping(plan)
-        .any(((_, other)) => other.is_held_by(it.id) and other.plan.number == number)
-    }
-  }
-
-  clashes = db.trips_overlapping(plan)
-  db.crew.all().to_list().map(((id, member)) => Candidate {
-    id,
-    record: member.record,
-    booked_on: clashes.first_where(((_, other)) => other.is_held_by(id))?.1.plan.number,
+spec fn is_up_to_date(db: State, it: Candidate, from: Moment) -> Bool {
+  (every span: Span {
+    it.spans.has(span) == (db.has_standing(it.id, span) and span.ends > rested_by(from))
   })
+    and every plan: Plan {
+      it.held.has(plan) == (db.holds(it.id, plan) and plan.ends > rested_by(from))
+    }
 }

@@ -84,5 +84,5 @@ fn standing_on(db: State, trip: Trip, crew_id: Str, now: Moment) -> Standing? {
   }
 
   if trip.status(now) is not :open { return none }
-  lineup.call_list(db, trip, now).first_where(line => line.id == crew_id)?.standing
+  lineup.line_of(db, trip, crew_id, now)?.standing
 }

@@ -2,7 +2,8 @@
 // against this. Keep it apart from call_order.stet, so that one slip can't change both.
 import time
 import ../share/crew_terms { Record }
-import ../share/trip_terms { Plan }
+import ../share/roster_terms { Span }
+import ../share/trip_terms { Plan, rested_by }
 import ./state { State }
 import ./trip { Call, Trip }
 
@@ -28,7 +29,7 @@ spec fn is_eligible_senior(db: State, plan: Plan, junior: Record, id: Text) -> B
   db.crew.row(id) is some(member)
     and is_senior(member.record, junior)
     and is_fit_for(member.record, plan)
-    and not db.is_booked(id, plan)
+    and not is_ruled_out(db, id, plan)
 }
 
 // Returns their ids.
@@ -38,13 +39,56 @@ pub fn eligible_seniors(db: State, plan: Plan, junior: Record) -> List<Text> {
     if is_eligible_senior(db, plan, junior, id) { result.has(id) }
   }
 
-  clashes = db.trips_overlapping(plan)
   db.crew.all().keys().filter(id => {
     db.crew.get(id) is some(member)
       and is_senior(member.record, junior)
       and is_fit_for(member.record, plan)
-      and not clashes.any(((_, other)) => other.is_held_by(id))
+      and is_free(db, id, plan)
   })
+}
+
+pub spec fn is_ruled_out(db: State, id: Text, plan: Plan) -> Bool {
+  is_booked(db, id, plan) or is_rostered(db, id, plan)
+}
+
+pub spec fn is_booked(db: State, id: Text, plan: Plan) -> Bool {
+  any held: Plan { db.holds(id, held) and are_too_close(held, plan) }
+}
+
+pub spec fn is_rostered(db: State, id: Text, plan: Plan) -> Bool {
+  any span: Span { db.has_standing(id, span) and rules_out(span, plan) }
+}
+
+pub fn is_free(db: State, id: Text, plan: Plan) -> Bool {
+  claim result == not is_ruled_out(db, id, plan)
+
+  since = rested_by(plan.starts)
+  not db.plans_held_by(id, since).any(held => are_too_close(held, plan))
+    and not db.standing_spans(id, since).any(span => rules_out(span, plan))
+}
+
+// The same, for a trip that they've just been awarded.
+pub fn is_free_apart_from_it(db: State, id: Text, plan: Plan) -> Bool {
+  claim result
+    == (not is_rostered(db, id, plan) and every held: Plan {
+      if db.holds(id, held) and held != plan { not are_too_close(held, plan) }
+    })
+
+  since = rested_by(plan.starts)
+  not db.plans_held_by(id, since).any(held => held != plan and are_too_close(held, plan))
+    and not db.standing_spans(id, since).any(span => rules_out(span, plan))
+}
+
+// An entry rules out a trip if it overlaps it, or for a Duty, the rest on either side of it.
+pub fn rules_out(span: Span, plan: Plan) -> Bool {
+  rest = if span.kind is :duty { 1h * plan.rest_hours } else { 0h }
+  span.starts < plan.ends + rest and plan.starts - rest < span.ends
+}
+
+// Between two trips, the longer of their rests applies.
+pub fn are_too_close(one: Plan, other: Plan) -> Bool {
+  rest = 1h * max(one.rest_hours, other.rest_hours)
+  one.starts < other.ends + rest and other.starts < one.ends + rest
 }
 
 pub fn is_double_booked(db: State, id: Str, trip: Trip) -> Bool {
@@ -63,7 +107,7 @@ pub fn is_senior(one: Record, other: Record) -> Bool {
   hired < other_hired or (hired == other_hired and one.number < other.number)
 }
 
-// To be eligible, they also have to be free of any trip that overlaps this one.
+// To be eligible, they also have to be free.
 pub fn is_fit_for(record: Record, plan: Plan) -> Bool {
   record.position == plan.position
     and record.availability is :volunteering

@@ -85,10 +85,21 @@ pub fn awards_in_order(before: State, after: State, now: Moment) -> Bool {
     (some(was), some(award)) = (earlier, later?.award) else return true
     if was.award is not none { return true }
 
-    // It's judged by the calls and the crew list before the change, so those have to stay.
+    // It's judged by the calls, the crew list and the rosters before the change, so those have to
+    // stay.
     later?.calls == was.calls
       and after.crew.all_changes(before.crew, (_, _, _) => false)
+      and after.entries.all_changes(before.entries, (_, _, _) => false)
       and proper_order.allows_award(before, was, award.winner.id, now)
+  })
+}
+
+// This goes by what's saved afterwards, so it also covers two awards in one change.
+pub fn awards_only_to_the_free(before: State, after: State) -> Bool {
+  after.trips.all_changes(before.trips, (_, earlier, later) => {
+    (none, some(trip)) = (earlier?.award, later) else return true
+    award = trip.award else return true
+    proper_order.is_free_apart_from_it(after, award.winner.id, trip.plan)
   })
 }
 

@@ -65,6 +65,10 @@ pub fn State.trips_overlapping(self, plan: Plan) -> List<(Text, Trip)> {
 
 // The trips that someone holds, and that end after a moment.
 pub fn State.plans_held_by(self, crew_id: Text, after: Moment) -> List<Plan> {
+  claim every plan: Plan {
+    result.has(plan) == (@holds(crew_id, plan) and plan.ends > after)
+  }
+
   @trips.all_by(it => it.holder).under(crew_id).after((crew_id, after)).keys().map(id => {
     @trips.read(id, trip => copy trip.plan) else panic("a trip is never deleted")
   })
@@ -72,17 +76,35 @@ pub fn State.plans_held_by(self, crew_id: Text, after: Moment) -> List<Plan> {
 
 // What stands on someone's roster, and ends after a moment.
 pub fn State.standing_spans(self, crew_id: Text, after: Moment) -> List<Span> {
+  claim every span: Span {
+    result.has(span) == (@has_standing(crew_id, span) and span.ends > after)
+  }
+
   @entries_of(crew_id, after).filter(entry => entry.stands()).map(entry => entry.span)
 }
 
 // These include the ones that have been withdrawn.
 pub fn State.entries_of(self, crew_id: Text, after: Moment) -> List<RosterEntry> {
+  claim every entry: RosterEntry {
+    result.has(entry) == (@has_entry(crew_id, entry) and entry.span.ends > after)
+  }
+
   @entries.all_by(it => it.ends).under(crew_id).after((crew_id, after)).values()
 }
 
-pub spec fn State.is_booked(self, crew_id: Str, plan: Plan) -> Bool {
+pub spec fn State.holds(self, crew_id: Str, plan: Plan) -> Bool {
   any id: Text {
-    @trips.row(id) is some(trip) and trip.is_held_by(crew_id) and trip.plan.overlaps(plan)
+    @trips.row(id) is some(trip) and trip.is_held_by(crew_id) and trip.plan == plan
+  }
+}
+
+pub spec fn State.has_entry(self, crew_id: Str, entry: RosterEntry) -> Bool {
+  entry.crew_id == crew_id and any id: Text { @entries.row(id) == entry }
+}
+
+pub spec fn State.has_standing(self, crew_id: Str, span: Span) -> Bool {
+  any entry: RosterEntry {
+    @has_entry(crew_id, entry) and entry.stands() and entry.span == span
   }
 }
 
@@ -147,6 +169,12 @@ pub State is saved_state.Stored {
     no_overlaps =
       tx.keeps_rule("nobody holds two trips that overlap", rules.books_nobody_twice(before, after))
     proved require no_overlaps
+
+    winner_is_free = tx.keeps_rule(
+      "nobody is awarded a trip that clashes with their roster or their rest",
+      rules.awards_only_to_the_free(before, after),
+    )
+    proved require winner_is_free
 
     true_evidence = tx.keeps_rule(
       "an award lists every senior person, with the true reason",

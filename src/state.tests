@@ -7,6 +7,7 @@ import ../share/crew_terms { Record }
 import ../share/trip_terms { Plan }
 import ./crew { day, volunteer }
 import ./crew_member { Revision }
+import ./roster_rules { entry_row, force_entry }
 import ./trip { Award, Call, Cancellation }
 
 pub const noon = Moment.from_seconds(1_803_902_400)  // on March 1, 2027
@@ -250,13 +251,18 @@ test "nobody eligible and senior is passed over" {
   expect rule_against_awarding_bo(:declined, bos_call: :declined) == rule
 }
 
-test "an award can't be saved along with a call or a record that would have stopped it" {
+test "an award can't be saved along with a call, an entry or a record that would have stopped it" {
   var before = two_captains()
   force_call(edit before, "ann", :accepted)
   rule = "nobody eligible and senior is passed over"
   expect broken_by(:supervisor, before, db => force_award(edit db, "ann")) is none
   expect broken_by(:supervisor, before, db => {
     force_call(edit db, "ann", :declined)
+    force_award(edit db, "ann")
+  }) == rule
+
+  expect broken_by(:supervisor, before, db => {
+    force_entry(edit db, entry_row(:away, 20, 30))
     force_award(edit db, "ann")
   }) == rule
 
@@ -303,6 +309,10 @@ test "an award's list has each senior person once, in order, and nobody else" {
   for skipped in wrong_lists { expect rule_against_skipping(db, skipped) == true_evidence }
 }
 
+fn with_rest(trip: Trip, rest_hours: RestHours) -> Trip {
+  Trip { ..trip, plan: Plan { ..trip.plan, rest_hours } }
+}
+
 // Makes it true that Ann can be skipped for this reason, and for no other.
 fn give_ann_reason(edit db: State, reason: Standing) {
   match reason {
@@ -315,6 +325,14 @@ fn give_ann_reason(edit db: State, reason: Standing) {
     :barred(:booked(number)) => {
       db.trips.put("held", trip_row(number, 8, 12))
       force_award(edit db, "ann", trip_id: "held")
+    }
+    :barred(:near_trip(number)) => {
+      db.trips.put("held", with_rest(trip_row(number, 10, 12), 2))
+      force_award(edit db, "ann", trip_id: "held")
+    }
+    :barred(:rostered(span) | :near_duty(span)) => {
+      db.trips.put("a", with_rest(db.trip("a"), 2))
+      force_entry(edit db, RosterEntry { ..entry_row(:duty, 0, 1), span })
     }
     else => panic("that's no reason to skip her")
   }
@@ -332,6 +350,11 @@ test "an award's list gives the true reason for a skip, and no other" {
     :barred(:qualification_ends(day("2027-02-28"))),
     :barred(:booked("202")),
     :barred(:booked("303")),
+    :barred(:near_trip("202")),
+    :barred(:near_trip("303")),
+    :barred(:rostered(entry_row(:duty, 8, 12).span)),
+    :barred(:rostered(entry_row(:away, 8, 12).span)),
+    :barred(:near_duty(entry_row(:duty, 10, 12).span)),
   ]
   never_true: List<Standing> = [
     :to_ring,
@@ -340,6 +363,8 @@ test "an award's list gives the true reason for a skip, and no other" {
     :declined(noon - 1m),
     :timed_out(noon - 1m, noon),
     :barred(:other_position),
+    :barred(:near_duty(entry_row(:duty, 8, 12).span)),
+    :barred(:rostered(entry_row(:duty, 10, 12).span)),
     :barred(:unavailable(:volunteering)),
   ]
 
@@ -386,6 +411,21 @@ test "nobody holds two trips that overlap" {
   expect broken_by(:supervisor, before, db => force_award(edit db, "ann", trip_id: "overlapping"))
     == rule
   expect broken_by(:supervisor, before, db => force_award(edit db, "ann", trip_id: "later")) is none
+}
+
+test "nobody is awarded a trip that clashes with their roster or their rest" {
+  var before = two_captains()
+  before.trips.put("later", with_rest(trip_row("202", 11, 12), 3))
+  for trip_id in ["a", "later"] { force_call(edit before, "ann", :accepted, trip_id: trip_id) }
+  rule = "nobody is awarded a trip that clashes with their roster or their rest"
+  expect broken_by(:scheduler, before, db => {
+    force_award(edit db, "ann")
+    force_award(edit db, "ann", trip_id: "later")
+  }) == rule
+
+  force_entry(edit before, each(entry_row(:duty, 14, 16), entry_row(:away, 11, 16)))
+  expect broken_by(:scheduler, before, db => force_award(edit db, "ann")) is none
+  expect broken_by(:scheduler, before, db => force_award(edit db, "ann", trip_id: "later")) == rule
 }
 
 test "a concern or a ruling is never changed" {
