@@ -4,6 +4,7 @@ import datetime, http.client, json, os, subprocess, tempfile, time
 from concurrent.futures import ThreadPoolExecutor
 
 CREW, TRIPS, LONG_AWARDS = 2000, 40, 1200
+PASTED_ROWS, OPEN_TRIPS = 10_000, 150
 PORT = int(os.environ["PORT"])
 headers = {"Content-Type": "application/json"}
 slowest = {}
@@ -55,12 +56,15 @@ def cover(trip):
     return first["line"]["name"]
 
 
-def work_the_desk():
+def hire_the_crew():
     sign_in()
     call("fleet/add", aircraft="A320")
     rows = [f"Captain {n}\t{n}\tCaptain\t2001-06-01\t555 0100\tA320" for n in range(CREW, 0, -1)]
     assert call("crew_import/add_rows", rows="\n".join(rows)) == CREW
     assert len(call("crew/list")) == CREW
+
+
+def work_the_desk():
     trips = [open_trip(number) for number in range(TRIPS)]
     call("home/get")
 
@@ -123,17 +127,60 @@ def keep_a_long_history():
     assert call("archive/waiting_count") == TRIPS + 2 * (1 + LONG_AWARDS)
 
 
-with tempfile.TemporaryDirectory() as folder:
-    settings = dict(DATA=f"{folder}/data", ADMIN_EMAIL="admin@example.com",
-                    ADMIN_PASSWORD="a-long-password")
-    server = subprocess.Popen([os.environ["PROGRAM"]], env=os.environ | settings,
-                              stdout=subprocess.DEVNULL, stderr=subprocess.DEVNULL)
-    try:
-        work_the_desk()
-        keep_a_long_history()
-    finally:
-        server.terminate()
-        server.wait()
+def paste(rows):
+    """Each row is an employee number, a kind, a day from today and two times."""
+    today = datetime.date.today()
+    lines = [f"{number}\t{kind}\t{day} {start}\t{day} {end}"
+             for number, kind, days_ahead, start, end in rows
+             for day in [today + datetime.timedelta(days=days_ahead)]]
+    return post("roster_import/add_rows", rows="\n".join(lines))
 
-for name, seconds in slowest.items():
-    print(f"{name}: {seconds * 1000:.0f} ms at most")
+
+def keep_rosters():
+    """Gives everyone 15 days of entries, and opens 150 trips on those days."""
+    call("rest/set", change=dict(was=0, now=10))
+
+    # Of those on duty, the odd numbers overlap each trip, and the even ones are short of rest.
+    # The last captain is only away in the evenings, so is free.
+    rows = [(n, "Duty", day, "10:00" if n % 2 else "20:00", "22:00") if n < CREW
+            else (n, "Away", day, "14:00", "22:00")
+            for day in range(3, 18) for n in range(1, CREW + 1)]
+    assert paste(rows[:PASTED_ROWS + 1])[0] == 400
+    for at in range(0, len(rows), PASTED_ROWS):
+        assert paste(rows[at:at + PASTED_ROWS]) == (200, dict(added=PASTED_ROWS, skipped=0))
+    assert paste(rows[:PASTED_ROWS]) == (200, dict(added=0, skipped=PASTED_ROWS))
+
+    trips = [open_trip(n, days_ahead=3 + n % 15) for n in range(OPEN_TRIPS)]
+    times = []
+    for _ in range(3):
+        began = time.monotonic()
+        board = call("home/get")["desk"]["open"]
+        times.append(time.monotonic() - began)
+        assert [trip["advice"] for trip in board] == [f"Ring Captain {CREW}"] * OPEN_TRIPS
+    assert min(times) < 1, times
+
+    assert [cover(trip) for trip in trips[:15]] == [f"Captain {CREW}"] * 15
+    assert call("archive/waiting_count") == 0
+
+
+def on_a_new_server(*steps):
+    with tempfile.TemporaryDirectory() as folder:
+        settings = dict(DATA=f"{folder}/data", ADMIN_EMAIL="admin@example.com",
+                        ADMIN_PASSWORD="a-long-password")
+        server = subprocess.Popen([os.environ["PROGRAM"]], env=os.environ | settings,
+                                  stdout=subprocess.DEVNULL, stderr=subprocess.DEVNULL)
+        try:
+            for step in steps:
+                step()
+        finally:
+            server.terminate()
+            server.wait()
+
+    for name, seconds in slowest.items():
+        print(f"{name}: {seconds * 1000:.0f} ms at most")
+    slowest.clear()
+    del headers["Cookie"]
+
+
+on_a_new_server(hire_the_crew, work_the_desk, keep_a_long_history)
+on_a_new_server(hire_the_crew, keep_rosters)
