@@ -9,5 +9,8 @@ pub type ConcernKey = (Text, Text, Text)
 // Someone who may have been passed over for a trip.
 pub data Miss { trip_id: Text, crew_id: Text }
 
+// A concern that the server is to raise by itself.
+pub data Flag { miss: Miss, cause: Cause }
+
 pub data Concern { cause: Cause, stamp: Stamp }
 pub data Ruling { finding: Finding, reason: Reason, stamp: Stamp }

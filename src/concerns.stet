@@ -6,7 +6,7 @@ import ../share/concern_terms { Cause, Finding, Verdict }
 import ../share/trip_terms { Reason }
 import ./access
 import ./account
-import ./concern { Concern, ConcernKey, Miss, Ruling }
+import ./concern { Concern, ConcernKey, Flag, Miss, Ruling }
 import ./concern_rules
 import ./doubt
 import ./stamp { Stamp }
@@ -68,30 +68,24 @@ pub fn verdict_of(raised: [Shown]) -> Verdict {
 }
 
 // For the doubts that the server raises by itself.
-pub fn raise(edit db: State, edit tx: Tx, misses: [Miss], cause: Cause) {
-  proved require cause is not :complaint(_)
-  claim doubt.adds_no_complaint(old db, db, Stamp(tx))
-  claim every key: ConcernKey {
-    identical(db.concerns.row(key), (old db).concerns.row(key))
-      or doubt.is_added(old db, db, key, Concern { cause, stamp: Stamp(tx) })
-        and misses.has(Miss { trip_id: key.0, crew_id: key.1 })
+pub fn raise(edit db: State, edit tx: Tx, flags: [Flag]) {
+  proved require every flag in flags { flag.cause is not :complaint(_) }
+  spec stamp = Stamp(old tx)
+  claim doubt.adds_no_complaint(old db, db, stamp)
+  claim doubt.adds_only(old db, db, flags, stamp)
+  claim every miss: Miss {
+    every cause: Cause {
+      doubt.is_raised(old db, db, miss, Concern { cause, stamp }) == flags.has(Flag { miss, cause })
+    }
   }
 
-  claim every miss in misses {
-    doubt.is_raised(old db, db, miss, Concern { cause, stamp: Stamp(tx) })
-  }
-
-  raised = Concern { cause, stamp: Stamp(tx) }
-  for done, miss in misses {
-    invariant every key: ConcernKey {
-      identical(db.concerns.row(key), (old db).concerns.row(key))
-        or doubt.is_added(old db, db, key, raised)
-          and misses.has(Miss { trip_id: key.0, crew_id: key.1 })
+  for done, flag in flags {
+    invariant doubt.adds_only(old db, db, flags, stamp)
+    invariant every i in 0..done {
+      doubt.is_raised(old db, db, flags[i].miss, Concern { cause: flags[i].cause, stamp })
     }
 
-    invariant every i in 0..done { doubt.is_raised(old db, db, misses[i], raised) }
-
-    add(edit db, edit tx, miss, raised)
+    add(edit db, edit tx, flag.miss, Concern { cause: flag.cause, stamp: Stamp(tx) })
   }
 }
 

@@ -6,7 +6,7 @@ import server/private_rows { Private }
 import ../share/crew_terms { Phone, Record }
 import ./access
 import ./audit
-import ./concern { ConcernKey, Concern, Miss }
+import ./concern { ConcernKey, Flag, Miss }
 import ./concerns
 import ./crew_member { CrewMember, Revision }
 import ./doubt
@@ -116,7 +116,7 @@ fn save(edit db: State, edit tx: Tx, id: Text, revision: Revision, phone: Phone)
       and award.winner.id != miss.crew_id
   }
 
-  raise_each_once(edit db, edit tx, found)
+  concerns.raise(edit db, edit tx, flag_each_once(found))
   prove every miss: Miss {
     doubt.comes_to_light(old db, db, miss) == doubt.comes_to_light(old db, revised, miss)
       and doubt.has_lost_out(old db, db, miss) == doubt.has_lost_out(old db, revised, miss)
@@ -126,35 +126,21 @@ fn save(edit db: State, edit tx: Tx, id: Text, revision: Revision, phone: Phone)
 // What a revision brings to light. Someone may be in both lists.
 data Found { missed: List<Miss>, runners_up: List<Miss> }
 
-fn raise_each_once(edit db: State, edit tx: Tx, found: Found) {
-  spec stamp = Stamp(old tx)
-  claim identical(db, State { ..old db, concerns: db.concerns }) and Stamp(tx) == stamp
-  claim every key: ConcernKey {
-    miss = Miss { trip_id: key.0, crew_id: key.1 }
-    identical(db.concerns.row(key), (old db).concerns.row(key))
-      or doubt.is_added(old db, db, key, Concern { cause: :winner_ineligible, stamp })
-        and found.runners_up.has(miss)
-      or doubt.is_added(old db, db, key, Concern { cause: :corrected, stamp })
-        and found.missed.has(miss)
-  }
-
-  claim every miss: Miss {
-    doubt.is_raised(old db, db, miss, Concern { cause: :winner_ineligible, stamp })
-      == found.runners_up.has(miss)
-  }
-
-  claim every miss: Miss {
-    doubt.is_raised(old db, db, miss, Concern { cause: :corrected, stamp })
-      == (found.missed.has(miss) and not found.runners_up.has(miss))
-  }
-
-  claim every miss: Miss {
-    not doubt.is_raised(old db, db, miss, Concern { cause: :changed_while_open, stamp })
+fn flag_each_once(found: Found) -> List<Flag> {
+  claim every flag: Flag {
+    result.has(flag)
+      == if found.runners_up.has(flag.miss) {
+        flag.cause is :winner_ineligible
+      } else {
+        found.missed.has(flag.miss) and flag.cause is :corrected
+      }
   }
 
   flagged = Set.of(found.runners_up)
-  concerns.raise(edit db, edit tx, found.runners_up, :winner_ineligible)
-  concerns.raise(edit db, edit tx, found.missed.filter(miss => not flagged.has(miss)), :corrected)
+  found.runners_up.map(miss => Flag { miss, cause: :winner_ineligible })
+    + found.missed
+      .filter(miss => not flagged.has(miss))
+      .map(miss => Flag { miss, cause: :corrected })
 }
 
 fn add_revision(edit db: State, id: Text, revision: Revision, phone: Phone) -> Found {

@@ -1,9 +1,10 @@
 // Which awards a change to the crew list throws in doubt. Only proofs use this. Keep it apart from
 // audit.stet, which finds them, so that one slip can't change both.
 import server/private_rows { Private }
+import ../share/concern_terms { Cause }
 import ../share/crew_terms { Record }
 import ../share/trip_terms { Plan }
-import ./concern { Concern, ConcernKey, Miss }
+import ./concern { Concern, ConcernKey, Flag, Miss }
 import ./crew_member { CrewMember }
 import ./proper_order
 import ./stamp { Stamp }
@@ -208,12 +209,20 @@ pub spec fn is_added(before: State, after: State, key: ConcernKey, raised: Conce
     and identical(after.concerns.row(key), some(Private(key.1, raised)))
 }
 
+pub spec fn adds_only(before: State, after: State, flags: [Flag], stamp: Stamp) -> Bool {
+  every key: ConcernKey {
+    identical(after.concerns.row(key), before.concerns.row(key)) or any flag in flags {
+      flag.miss == Miss { trip_id: key.0, crew_id: key.1 }
+        and is_added(before, after, key, Concern { cause: flag.cause, stamp })
+    }
+  }
+}
+
 pub spec fn adds_no_complaint(before: State, after: State, stamp: Stamp) -> Bool {
   every key: ConcernKey {
-    identical(after.concerns.row(key), before.concerns.row(key))
-      or is_added(before, after, key, Concern { cause: :changed_while_open, stamp })
-      or is_added(before, after, key, Concern { cause: :corrected, stamp })
-      or is_added(before, after, key, Concern { cause: :winner_ineligible, stamp })
+    identical(after.concerns.row(key), before.concerns.row(key)) or any cause: Cause {
+      cause is not :complaint(_) and is_added(before, after, key, Concern { cause, stamp })
+    }
   }
 }
 
