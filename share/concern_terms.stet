@@ -2,7 +2,12 @@
 import ./trip_terms { Reason }
 
 // The server raises all but the first by itself, as src/audit.stet explains.
-pub type Cause = complaint(Reason) | changed_while_open | corrected | winner_ineligible
+pub type Cause =
+  | complaint(Reason)
+  | changed_while_open
+  | corrected
+  | winner_ineligible
+  | rostered_while_open
 
 pub table Finding | label: Str {
   passed_over     | "Passed over"

@@ -1,33 +1,56 @@
-// An award always follows the crew list as it stands, so someone can only be passed over if the
-// list, or a logged call, is wrong. This finds the awards that a change to the list throws in
-// doubt.
+// An award always follows the crew list and the rosters as they stand, so someone can only be
+// passed over if one of those, or a logged call, is wrong. This finds the awards that a change to
+// them throws in doubt.
+import ../share/concern_terms { Cause }
 import ../share/crew_terms { Record }
-import ./concern { Miss }
+import ../share/trip_terms { rested_by }
+import ./concern { Flag, Miss }
 import ./crew_member { CrewMember }
 import ./doubt
 import ./proper_order
+import ./roster_entry { RosterEntry }
 import ./state { State }
 import ./trip { Award, Trip }
 
-// Returns those who would have come before the winner, going by any record that either has had
-// since edits began to count against the trip.
-pub fn displaced_while_open(db: State, trip_id: Text, trip: Trip) -> List<Miss> {
-  claim every miss in result {
-    miss.trip_id == trip_id and doubt.is_displaced(db, trip, miss.crew_id)
-  }
-
-  claim every id: Text {
-    if doubt.is_displaced(db, trip, id) { result.has(Miss { trip_id, crew_id: id }) }
+// Flags those who would have come before the winner, going by any record that either has had since
+// edits began to count against the trip, and without the entries that others have added since.
+pub fn displaced_while_open(db: State, trip_id: Text, trip: Trip) -> List<Flag> {
+  claim every flag: Flag {
+    result.has(flag)
+      == (flag.miss.trip_id == trip_id
+        and doubt.displacement(db, trip, flag.miss.crew_id) == flag.cause)
   }
 
   award = trip.award else return []
   winner = db.crew.get(award.winner.id) else panic("crew are never deleted")
-  db.crew.all()
-    .to_list()
-    .filter(((id, member)) => {
-      was_ever_owed(trip, id, member, winner) and proper_order.is_free(db, id, trip.plan)
+  db.crew.all().keys().filter_map(id => {
+    some(Flag {
+      miss: Miss { trip_id, crew_id: id },
+      cause: try displacement(db, trip, id, winner),
     })
-    .map(((id, _)) => Miss { trip_id, crew_id: id })
+  })
+}
+
+fn displacement(db: State, trip: Trip, id: Text, winner: CrewMember) -> Cause? {
+  proved require trip.award is some(award) and db.crew.row(award.winner.id) == winner
+  claim result == doubt.displacement(db, trip, id)
+
+  member = try db.crew.get(id)
+  if not was_ever_owed(trip, id, member, winner) { return none }
+  since = rested_by(trip.plan.starts)
+  if db.plans_held_by(id, since).any(held => proper_order.are_too_close(held, trip.plan)) {
+    return none
+  }
+
+  clashes = db.entries_of(id, since)
+    .filter(it => it.stands() and proper_order.rules_out(it.span, trip.plan))
+  if clashes.any(entry => not is_late(entry, trip)) { return none }
+  if clashes.is_empty() { :changed_while_open } else { :rostered_while_open }
+}
+
+// Says whether someone else added an entry once the trip counted as open.
+fn is_late(entry: RosterEntry, trip: Trip) -> Bool {
+  entry.version > trip.roster_version and not entry.is_own
 }
 
 fn was_ever_owed(trip: Trip, id: Text, member: CrewMember, winner: CrewMember) -> Bool {

@@ -15,9 +15,10 @@ import ./own_calls
 
 with scenarios
 
-fn doubts(client: TestClient, trip: Str) -> List<Text> {
+pub fn doubts(client: TestClient, trip: Str) -> List<Text> {
   concerns_on(client, trip).map(concern => match concern.cause {
     :changed_while_open => "{concern.crew_name} changed"
+    :rostered_while_open => "{concern.crew_name} rostered"
     :corrected => "{concern.crew_name} corrected"
     :winner_ineligible => "{concern.crew_name} lost out"
     :complaint(_) => "{concern.crew_name} complained"
@@ -54,7 +55,7 @@ test "moving the winner up the list while a trip is open is flagged, but not for
   })
 }
 
-fn put_on_leave(supervisor: TestClient, id: Str) {
+pub fn put_on_leave(supervisor: TestClient, id: Str) {
   wait(1s)
   revise(supervisor, id, record => { record.availability = :on_leave })
   wait(1s)
@@ -190,7 +191,7 @@ test "correcting a name or a phone number doesn't backdate a qualification that 
 }
 
 // The store's time stands still through a small step back, so what follows gets equal stamps.
-fn stop_the_clock(supervisor: TestClient) {
+pub fn stop_the_clock(supervisor: TestClient) {
   wait(1s)
   supervisor.send(Server.fleet.add("B737"))
   move_clock(-30s)

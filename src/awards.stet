@@ -7,7 +7,6 @@ import ./access
 import ./audit
 import ./call_order
 import ./calling
-import ./concern { Flag }
 import ./concerns
 import ./evidence
 import ./proper_order
@@ -23,7 +22,7 @@ export mutation award(edit db: State, edit tx: Tx, trip_id: Text, crew_id: Text)
   trip.award = award_to(db, trip, crew_id, Stamp(tx))
   displaced = audit.displaced_while_open(db, trip_id, trip)
   db.trips.put(trip_id, trip)
-  concerns.raise(edit db, edit tx, displaced.map(miss => Flag { miss, cause: :changed_while_open }))
+  concerns.raise(edit db, edit tx, displaced)
 }
 
 fn award_to(db: State, trip: Trip, crew_id: Text, stamp: Stamp) -> Award {

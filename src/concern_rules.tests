@@ -60,7 +60,9 @@ test "a complaint can't be passed off as the server's own doubt" {
   var before = after_award()
   before.crew_accounts.put("sam", "ann")
   row = Private("ann", Concern {
-    cause: each(Cause.changed_while_open, Cause.corrected, Cause.winner_ineligible),
+    cause: each(
+      Cause.changed_while_open, Cause.corrected, Cause.winner_ineligible, Cause.rostered_while_open,
+    ),
     stamp: stamp(),
   })
 

@@ -1,5 +1,5 @@
-// Which awards a change to the crew list throws in doubt. Only proofs use this. Keep it apart from
-// audit.stet, which finds them, so that one slip can't change both.
+// Which awards a change to the crew list or a roster throws in doubt. Only proofs use this. Keep it
+// apart from audit.stet, which finds them, so that one slip can't change both.
 import server/private_rows { Private }
 import ../share/concern_terms { Cause }
 import ../share/crew_terms { Record }
@@ -7,12 +7,13 @@ import ../share/trip_terms { Plan }
 import ./concern { Concern, ConcernKey, Flag, Miss }
 import ./crew_member { CrewMember }
 import ./proper_order
+import ./roster_entry { RosterEntry }
 import ./stamp { Stamp }
 import ./state { State }
 import ./trip { Award, Trip }
 
 // With these as their record and the winner's, the award would have had to wait for them, unless
-// they held another trip.
+// their roster or another trip ruled them out.
 pub spec fn comes_first(trip: Trip, id: Text, record: Record, winners: Record) -> Bool {
   trip.award is some(award)
     and id != award.winner.id
@@ -21,8 +22,8 @@ pub spec fn comes_first(trip: Trip, id: Text, record: Record, winners: Record) -
     and not proper_order.has_had_turn(trip.calls, id, award.stamp.at)
 }
 
-// Edits count against a new trip from when they did for the one that it replaces, unless that was
-// awarded. Otherwise they count from its opening.
+// Edits and entries count against a new trip from when they did for the one that it replaces,
+// unless that was awarded. Otherwise they count from its opening.
 pub spec fn carries_edits_over(before: State, after: State) -> Bool {
   every id: Text {
     if before.trips.row(id) is none and after.trips.row(id) is some(trip) {
@@ -33,16 +34,22 @@ pub spec fn carries_edits_over(before: State, after: State) -> Bool {
 
 spec fn counts_from_the_right_time(db: State, trip: Trip) -> Bool {
   if every id: Text { canceled_at(db, id, trip.plan) is none } {
-    return trip.edits_count_from() == trip.opened.at
+    return counts_from(trip) == (trip.opened.at, db.roster_version)
   }
 
   any id: Text {
     is_replaced(db, id, trip.plan)
       and db.trips.row(id) is some(replaced)
-      and trip.edits_count_from()
-        == if replaced.award is none { replaced.edits_count_from() } else { trip.opened.at }
+      and counts_from(trip)
+        == if replaced.award is none {
+          counts_from(replaced)
+        } else {
+          (trip.opened.at, db.roster_version)
+        }
   }
 }
+
+spec fn counts_from(trip: Trip) -> (Moment, Int) { (trip.edits_count_from(), trip.roster_version) }
 
 pub spec fn is_replaced(db: State, id: Text, plan: Plan) -> Bool {
   canceled_at(db, id, plan) is some(latest) and every other_id: Text {
@@ -57,12 +64,27 @@ spec fn canceled_at(db: State, id: Text, plan: Plan) -> Moment? {
   if trip.plan.overlaps(plan) { trip.cancellation?.stamp.at } else { none }
 }
 
-// They would have come first, but for some of the edits that count against the trip.
+// They added it themselves, or it was there before the trip began to count as open.
+pub spec fn is_good_reason(entry: RosterEntry, trip: Trip) -> Bool {
+  entry.is_own or entry.version <= trip.roster_version
+}
+
+// There's a good reason to skip them, as things stand.
+pub spec fn is_excused(db: State, trip: Trip, id: Text) -> Bool {
+  proper_order.is_booked(db, id, trip.plan) or any entry: RosterEntry {
+    db.has_entry(id, entry)
+      and entry.stands()
+      and proper_order.rules_out(entry.span, trip.plan)
+      and is_good_reason(entry, trip)
+  }
+}
+
+// They would have come first, but for some of the edits and entries that count against the trip.
 // `trip` has its award, and `db` is as it was just before that.
 pub spec fn is_displaced(db: State, trip: Trip, id: Text) -> Bool {
   award = trip.award else return false
   (some(member), some(winner)) = (db.crew.row(id), db.crew.row(award.winner.id)) else return false
-  not proper_order.is_ruled_out(db, id, trip.plan) and any i in 0..member.history.size {
+  not is_excused(db, trip, id) and any i in 0..member.history.size {
     member.is_in_force_since(i, trip.edits_count_from()) and any j in 0..winner.history.size {
       winner.is_in_force_since(j, trip.edits_count_from())
         and comes_first(trip, id, member.history[i].record, winner.history[j].record)
@@ -143,12 +165,29 @@ pub spec fn is_miss_involving(db: State, miss: Miss, crew_id: Text, since: Momen
 }
 
 // A change that awards a trip flags each person who was displaced, and nothing else flags them so.
+// The concern is about their roster if that rules them out, and otherwise about the crew list.
 pub spec fn flags_the_displaced(before: State, after: State, stamp: Stamp) -> Bool {
   every miss: Miss {
+    cause = cause_at_award(before, after, miss)
     is_raised(before, after, miss, Concern { cause: :changed_while_open, stamp })
-      == (before.trips.row(miss.trip_id)?.award is none
-        and after.trips.row(miss.trip_id) is some(trip)
-        and is_displaced(before, trip, miss.crew_id))
+        == (cause == :changed_while_open)
+      and is_raised(before, after, miss, Concern { cause: :rostered_while_open, stamp })
+        == (cause == :rostered_while_open)
+  }
+}
+
+spec fn cause_at_award(before: State, after: State, miss: Miss) -> Cause? {
+  if before.trips.row(miss.trip_id)?.award is not none { return none }
+  trip = after.trips.row(miss.trip_id) else return none
+  displacement(before, trip, miss.crew_id)
+}
+
+pub spec fn displacement(db: State, trip: Trip, id: Text) -> Cause? {
+  if not is_displaced(db, trip, id) { return none }
+  if proper_order.is_rostered(db, id, trip.plan) {
+    :rostered_while_open
+  } else {
+    :changed_while_open
   }
 }
 
@@ -226,15 +265,40 @@ pub spec fn adds_no_complaint(before: State, after: State, stamp: Stamp) -> Bool
   }
 }
 
-// The desk isn't accused for nothing. If an award was in order, and neither person's record was
-// edited since edits began to count against it, then it doesn't flag them.
+// The desk isn't accused for nothing. If an award was in order, neither person's record was edited
+// since edits began to count against it, and nobody else added to their roster, it doesn't flag
+// them.
 pub proof fn no_edit_no_doubt(db: State, trip: Trip, id: Text) {
   require trip.award is some(award)
     and proper_order.allows_award(db, trip, award.winner.id, award.stamp.at)
     and is_settled_by(db.crew.row(award.winner.id), trip.edits_count_from())
   require is_settled_by(db.crew.row(id), trip.edits_count_from())
+  require every entry: RosterEntry {
+    if db.has_entry(id, entry) { is_good_reason(entry, trip) }
+  }
 
   claim not is_displaced(db, trip, id)
+}
+
+// An entry never costs someone their turn unnoticed. `without` is the desk as it would be if nobody
+// else had added to their roster since the trip opened. If it would have had to wait for them, the
+// award flags them.
+pub proof fn no_turn_is_lost_unnoticed(db: State, without: State, trip: Trip, id: Text) {
+  require identical(without, State { ..db, entries: without.entries })
+  require every entry: RosterEntry {
+    without.has_entry(id, entry)
+      == (db.has_entry(id, entry) and (entry.is_own or entry.version <= trip.roster_version))
+  }
+
+  require trip.award is some(award)
+    and db.crew.row(award.winner.id) is some(winner)
+    and db.crew.row(id) is some(member)
+    and winner.history.last()?.record == winner.record
+    and member.history.last()?.record == member.record
+    and proper_order.eligible_seniors(without, trip.plan, winner.record).has(id)
+    and not proper_order.has_had_turn(trip.calls, id, award.stamp.at)
+
+  claim is_displaced(db, trip, id)
 }
 
 pub spec fn is_settled_by(row: CrewMember?, moment: Moment) -> Bool {

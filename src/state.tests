@@ -155,6 +155,11 @@ test "a trip's record is never rewritten" {
     ..open,
     first_opened: noon + 1h,
   })) == rule
+
+  expect broken_by(:supervisor, before, db => db.trips.put("open", Trip {
+    ..open,
+    roster_version: 1,
+  })) == rule
 }
 
 test "a trip is opened with the rest that's set, and keeps it" {

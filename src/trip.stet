@@ -11,6 +11,7 @@ pub data Cancellation { reason: Reason, stamp: Stamp }
 pub data Award { winner: Line, skipped: List<Line>, stamp: Stamp }
 
 // `first_opened` is set if it carries on from a trip that was canceled without being awarded.
+// `roster_version` is the one that was current when it began to count as open.
 pub data Trip {
   plan: Plan,
   opened: Stamp,
@@ -18,6 +19,7 @@ pub data Trip {
   calls: List<Call> = [],
   award: Award? = none,
   cancellation: Cancellation? = none,
+  roster_version: Int = 0,
 }
 
 pub data TripIndexes {
@@ -62,12 +64,16 @@ pub fn Trip.is_same_seat(self, other: Trip) -> Bool {
 // Says whether a row went from `earlier` to `later` without rewriting its past.
 pub fn is_continued(earlier: Trip?, later: Trip?, stamp: Stamp) -> Bool {
   trip = later else return false
-  was = earlier
-    else return trip == Trip { plan: trip.plan, opened: stamp, first_opened: trip.first_opened }
+  was = earlier else {
+    Trip { plan, first_opened, roster_version, .. } = trip
+    return trip == Trip { plan, opened: stamp, first_opened, roster_version }
+  }
+
   was.cancellation is none
     and trip.plan == was.plan
     and trip.opened == was.opened
     and trip.first_opened == was.first_opened
+    and trip.roster_version == was.roster_version
     and (trip.cancellation?.stamp else stamp) == stamp
     and (trip.award == was.award or trip.award?.stamp == stamp)
     and (trip.calls == was.calls or adds_a_call(was, trip, stamp))

@@ -35,7 +35,12 @@ export mutation open(edit db: State, edit tx: Tx, form: NewTrip) -> Text {
     fail calls.invalid("That aircraft isn't in the fleet.", field: "aircraft")
   }
 
-  var trip = Trip { plan: plan_from(form, db.rest_hours, tx.now), opened: Stamp(tx) }
+  var trip = Trip {
+    plan: plan_from(form, db.rest_hours, tx.now),
+    opened: Stamp(tx),
+    roster_version: db.roster_version,
+  }
+
   clashes = db.trips_overlapping(trip.plan)
   if clashes.first_where(((_, other)) => trip.is_same_seat(other)) is some((_, other)) {
     fail calls.invalid(
@@ -46,7 +51,10 @@ export mutation open(edit db: State, edit tx: Tx, form: NewTrip) -> Text {
 
   if last_canceled(trip.plan, clashes) is some((replaced_id, replaced)) {
     prove doubt.is_replaced(db, replaced_id, trip.plan)
-    if replaced.award is none { trip.first_opened = replaced.edits_count_from() }
+    if replaced.award is none {
+      trip.first_opened = replaced.edits_count_from()
+      trip.roster_version = replaced.roster_version
+    }
   }
 
   id = tx.new_id()

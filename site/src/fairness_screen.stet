@@ -55,7 +55,7 @@ view Answer(verdicts: List<Verdict>, month: time.YearMonth) {
       }
     </h2>
     <p class="muted">
-      "The desk can't award a trip out of order. An award comes up for review if a crew member questions it, or if a change to the crew list may have cost someone their turn."
+      "The desk can't award a trip out of order. An award comes up for review if a crew member questions it, or if a change to the crew list or a roster may have cost someone their turn."
     </p>
   </div>
   <dl class="stats">

@@ -1,0 +1,100 @@
+// Which awards a roster throws in doubt. audit.tests has those for the crew list.
+import test_tabs { css }
+import server/scenarios { move_clock }
+import ./audit { doubts, put_on_leave, stop_the_clock }
+import ./awards { give }
+import ./calling { Desk, log_call, open_desk }
+import ./lineup { open_trip_10, verdict_on }
+import ./main { play }
+import ./own_calls { crew_account }
+import ./rest { set_rest }
+import ./roster_import
+import ./rosters { enter }
+import ./trips { call_off, tuesday_trip }
+
+with scenarios
+
+test "someone who marks themselves Away while a trip is open isn't flagged, whatever else changed" {
+  play(() => {
+    Desk { supervisor, sam, ann, bo, trip, .. } = open_desk()
+    if each(false, true) {
+      _ = enter(supervisor, ann, :duty, "Tue 10:00", "Tue 18:00")
+      put_on_leave(supervisor, ann)
+    }
+
+    _ = enter(crew_account(supervisor, ann, "ann"), ann, :away, "Tue 00:00", "Wed 00:00")
+    give(sam, trip, bo)
+    expect verdict_on(sam, trip) == :in_order
+  })
+}
+
+test "an entry that a supervisor adds or pastes while a trip is open raises one concern"
+    with test_tabs {
+  play(() => {
+    Desk { supervisor, sam, ann, bo, trip, .. } = open_desk()
+    if each(false, true) {
+      _ = enter(supervisor, ann, :away, "Tue 00:00", "Wed 00:00")
+    } else {
+      _ = supervisor.send(
+        Server.roster_import.add_rows("300\tAway\t2027-03-02 00:00\t2027-03-03 00:00")
+      )
+    }
+
+    var awarded = trip
+    if each(false, true) { put_on_leave(supervisor, ann) }
+    if each(false, true) {
+      call_off(sam, trip, :open)
+      awarded = sam.send(Server.trips.open(tuesday_trip("101", 6, 14)))
+    }
+
+    give(sam, awarded, bo)
+    tab = sam.open_tab("/trips/{awarded}")
+    expect tab.is_visible("To review") and tab.texts(css(".concern strong")) == ["Ann"]
+    expect tab.has_text(
+      css(".concern"),
+      "Someone else added to their roster while this trip was open.",
+    )
+  })
+}
+
+test "an entry raises nothing for someone who had declined, or who is junior to the winner" {
+  play(() => {
+    Desk { supervisor, sam, ann, bo, cy, trip } = open_desk()
+    log_call(sam, trip, ann, :declined)
+    for id in [ann, cy] { _ = enter(supervisor, id, :away, "Tue 00:00", "Wed 00:00") }
+    give(sam, trip, bo)
+    expect verdict_on(sam, trip) == :in_order
+  })
+}
+
+test "an earlier entry, or too little rest from a trip, excuses a skip whatever edits were made" {
+  play(() => {
+    Desk { supervisor, sam, ann, bo, .. } = open_desk()
+    set_rest(supervisor, 10)
+    if each(false, true) {
+      _ = enter(supervisor, ann, :duty, "Tue 20:00", "Tue 22:00")
+    } else {
+      give(sam, sam.send(Server.trips.open(tuesday_trip("11", 20, 22))), ann)
+    }
+
+    trip = open_trip_10(sam)
+    put_on_leave(supervisor, ann)
+    _ = enter(supervisor, ann, :away, "Tue 00:00", "Tue 07:00")
+    give(sam, trip, bo)
+    expect verdict_on(sam, trip) == :in_order
+  })
+}
+
+test "whether an entry came before the opening doesn't depend on the clock" {
+  play(() => {
+    Desk { supervisor, sam, ann, bo, cy, .. } = open_desk()
+    stop_the_clock(supervisor)
+    _ = enter(supervisor, ann, :away, "Tue 00:00", "Wed 00:00")
+    move_clock(each(0s, -5m))
+    trip = open_trip_10(sam)
+    move_clock(each(0s, -5m))
+    _ = enter(supervisor, bo, :away, "Tue 00:00", "Wed 00:00")
+    give(sam, trip, cy)
+    expect doubts(sam, trip) == ["Bo rostered"]
+  })
+}
