@@ -8,6 +8,7 @@ pub type Cause =
   | corrected
   | winner_ineligible
   | rostered_while_open
+  | corrected_but_rostered
 
 pub table Finding | label: Str {
   passed_over     | "Passed over"

@@ -138,7 +138,7 @@ fn is_missed(db: State, trip_id: Text, trip: Trip, id: Text) -> Bool {
   award = trip.award else return false
   record = db.crew.get(id)?.true_record_at(award.stamp.at) else return false
   winners = db.crew.get(award.winner.id)?.true_record_at(award.stamp.at) else return false
-  was_owed(trip, id, record, winners) and not was_booked(db, trip, award, id)
+  was_owed(trip, id, record, winners) and not was_excused(db, trip, award, id)
 }
 
 // Says whether the award should have waited for someone who was free, had these been their record
@@ -201,9 +201,14 @@ fn runner_up(db: State, trip_id: Text) -> Miss? {
 
   prove every place in queue { place_in_queue(db, trip, place.1) == place }
 
-  // Finding out who was booked is the slow part, so it stops at the first who wasn't.
-  first = try queue.first_where(place => not was_booked(db, trip, award, place.1))
-  prove every place in queue { doubt.was_booked(db, trip, award, place.1) or first <= place }
+  // Finding out who was free is the slow part, so it stops at the first who was.
+  first = try queue.first_where(place => was_free(db, trip, award, place.1))
+  prove every place in queue {
+    doubt.was_booked(db, trip, award, place.1)
+      or doubt.had_entry(db, trip, award, place.1)
+      or first <= place
+  }
+
   prove doubt.contender(db, trip, first.1)?.seniority() == first.0
   prove every id: Text {
     if doubt.contender(db, trip, id) is some(record) { first <= (record.seniority(), id) }
@@ -217,7 +222,8 @@ fn runner_up(db: State, trip_id: Text) -> Miss? {
   Miss { trip_id, crew_id: first.1 }
 }
 
-// Returns a key to sort them by, if only the winner or another trip kept them from this one.
+// Returns a key to sort them by, if only the winner, their roster or another trip kept them from
+// this one.
 fn place_in_queue(db: State, trip: Trip, id: Text) -> ((Int, Int), Text)? {
   award = try trip.award
   record = try db.crew.get(id)?.true_record_at(award.stamp.at)
@@ -226,15 +232,53 @@ fn place_in_queue(db: State, trip: Trip, id: Text) -> ((Int, Int), Text)? {
   (record.seniority(), id)
 }
 
+fn was_free(db: State, trip: Trip, award: Award, id: Text) -> Bool {
+  not had_entry(db, trip, award, id) and not was_booked(db, trip, award, id)
+}
+
+fn was_excused(db: State, trip: Trip, award: Award, id: Text) -> Bool {
+  claim result == doubt.was_excused(db, trip, award, id)
+
+  db.any_entry(id, rested_by(trip.plan.starts), entry => {
+    counted_against(entry, trip, award) and not is_late(entry, trip)
+  }) or was_booked(db, trip, award, id)
+}
+
+// Says whether any entry ruled them out at the award, whoever added it.
+pub fn was_rostered(db: State, miss: Miss) -> Bool {
+  claim result == doubt.was_rostered(db, miss.trip_id, miss.crew_id)
+
+  db.trips.read(
+    miss.trip_id,
+    trip => trip.award is some(award) and had_entry(db, trip, award, miss.crew_id),
+  ) == true
+}
+
+fn had_entry(db: State, trip: Trip, award: Award, id: Text) -> Bool {
+  claim result == doubt.had_entry(db, trip, award, id)
+
+  db.any_entry(id, rested_by(trip.plan.starts), entry => counted_against(entry, trip, award))
+}
+
+fn counted_against(entry: RosterEntry, trip: Trip, award: Award) -> Bool {
+  if entry.version > award.roster_version { return false }
+  if entry.withdrawal is some(withdrawal) and withdrawal.version <= award.roster_version {
+    return false
+  }
+
+  proper_order.rules_out(entry.span, trip.plan)
+}
+
 // Equal stamps don't say which award came first, so then only the award's own list is believed.
 fn was_booked(db: State, trip: Trip, award: Award, id: Text) -> Bool {
   claim result == doubt.was_booked(db, trip, award, id)
 
-  award.skipped.any(line => line.id == id and line.standing is :barred(:booked(_)))
+  award.skipped.any(line => line.id == id and line.standing is :barred(:booked(_) | :near_trip(_)))
     or db.trips.all_with_key(it => it.winner, id).keys().any(other_id => {
       db.trips.read(
         other_id,
-        other => other.plan.overlaps(trip.plan) and was_held(other, id, award.stamp.at),
+        other => proper_order.are_too_close(other.plan, trip.plan)
+          and was_held(other, id, award.stamp.at),
       ) == true
     })
 }

@@ -20,6 +20,7 @@ pub fn doubts(client: TestClient, trip: Str) -> List<Text> {
     :changed_while_open => "{concern.crew_name} changed"
     :rostered_while_open => "{concern.crew_name} rostered"
     :corrected => "{concern.crew_name} corrected"
+    :corrected_but_rostered => "{concern.crew_name} corrected but rostered"
     :winner_ineligible => "{concern.crew_name} lost out"
     :complaint(_) => "{concern.crew_name} complained"
   })
@@ -198,7 +199,7 @@ pub fn stop_the_clock(supervisor: TestClient) {
 }
 
 // Ann isn't qualified, and wasn't when the trip was opened.
-fn desk_without_ann() -> Desk {
+pub fn desk_without_ann() -> Desk {
   var desk = open_desk()
   revise(desk.supervisor, desk.ann, record => record.qualifications.clear())
   wait(1s)
@@ -206,7 +207,7 @@ fn desk_without_ann() -> Desk {
   desk
 }
 
-fn qualify(edit record: Record) { record.qualifications = [Qualification { aircraft: "A320" }] }
+pub fn qualify(edit record: Record) { record.qualifications = [Qualification { aircraft: "A320" }] }
 
 test "an edit just after an award isn't flagged until it's backdated, whatever the clock says" {
   play(() => {
@@ -300,7 +301,7 @@ test "a supervisor backdates an edit on the form, and the trip says why it's in 
   })
 }
 
-fn disqualify(edit record: Record) { record.qualifications.clear() }
+pub fn disqualify(edit record: Record) { record.qualifications.clear() }
 
 test "an award goes to review if its winner turns out not to have been eligible" with test_tabs {
   play(() => {

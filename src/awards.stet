@@ -30,6 +30,7 @@ fn award_to(db: State, trip: Trip, crew_id: Text, stamp: Stamp) -> Award {
   claim if succeeds {
     result.winner.id == crew_id
       and result.stamp == stamp
+      and result.roster_version == db.roster_version
       and not proper_order.is_ruled_out(db, crew_id, trip.plan)
       and proper_order.allows_award(db, trip, crew_id, stamp.at)
   }
@@ -64,7 +65,7 @@ fn award_to(db: State, trip: Trip, crew_id: Text, stamp: Stamp) -> Award {
     }
   }
 
-  made = Award { winner, skipped, stamp }
+  made = Award { winner, skipped, stamp, roster_version: db.roster_version }
   prove evidence.has_true_lines(db, trip, made)
   prove evidence.has_just_the_seniors(db, trip, made)
   made

@@ -3,6 +3,7 @@ import calls { Edit }
 import time
 import server/backend { Tx, User }
 import server/private_rows { Private }
+import ../share/concern_terms { Cause }
 import ../share/crew_terms { Phone, Record }
 import ./access
 import ./audit
@@ -116,7 +117,7 @@ fn save(edit db: State, edit tx: Tx, id: Text, revision: Revision, phone: Phone)
       and award.winner.id != miss.crew_id
   }
 
-  concerns.raise(edit db, edit tx, flag_each_once(found))
+  concerns.raise(edit db, edit tx, flag_each_once(db, found))
   prove every miss: Miss {
     doubt.comes_to_light(old db, db, miss) == doubt.comes_to_light(old db, revised, miss)
       and doubt.has_lost_out(old db, db, miss) == doubt.has_lost_out(old db, revised, miss)
@@ -126,21 +127,28 @@ fn save(edit db: State, edit tx: Tx, id: Text, revision: Revision, phone: Phone)
 // What a revision brings to light. Someone may be in both lists.
 data Found { missed: List<Miss>, runners_up: List<Miss> }
 
-fn flag_each_once(found: Found) -> List<Flag> {
+fn flag_each_once(db: State, found: Found) -> List<Flag> {
   claim every flag: Flag {
     result.has(flag)
       == if found.runners_up.has(flag.miss) {
         flag.cause is :winner_ineligible
       } else {
-        found.missed.has(flag.miss) and flag.cause is :corrected
+        found.missed.has(flag.miss)
+          and flag.cause
+            == if doubt.was_rostered(db, flag.miss.trip_id, flag.miss.crew_id) {
+              Cause.corrected_but_rostered
+            } else {
+              Cause.corrected
+            }
       }
   }
 
   flagged = Set.of(found.runners_up)
   found.runners_up.map(miss => Flag { miss, cause: :winner_ineligible })
-    + found.missed
-      .filter(miss => not flagged.has(miss))
-      .map(miss => Flag { miss, cause: :corrected })
+    + found.missed.filter(miss => not flagged.has(miss)).map(miss => Flag {
+      miss,
+      cause: if audit.was_rostered(db, miss) { :corrected_but_rostered } else { :corrected },
+    })
 }
 
 fn add_revision(edit db: State, id: Text, revision: Revision, phone: Phone) -> Found {
@@ -165,8 +173,10 @@ fn add_revision(edit db: State, id: Text, revision: Revision, phone: Phone) -> F
   db.phones.put(id, Private(id, phone))
 
   // A miss can be known and not yet raised, if an edit's stamp was no later than the award's.
+  // One that an entry still explains is only raised so that the entry doesn't go unnoticed.
   missed = misses_since(db, id, since).filter(miss => {
-    not known.has(miss) or db.concerns.count_under((miss.trip_id, miss.crew_id)) == 0
+    db.concerns.count_under((miss.trip_id, miss.crew_id)) == 0
+      or not (known.has(miss) or audit.was_rostered(db, miss))
   })
 
   new_wins = wrongly_won_since(db, id, since).filter(trip_id => not known_wins.has(trip_id))

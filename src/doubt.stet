@@ -92,7 +92,8 @@ pub spec fn is_displaced(db: State, trip: Trip, id: Text) -> Bool {
   }
 }
 
-// Going by all that the crew list now says of that time, the award should have waited for them.
+// Going by all that's now known of that time, the award should have waited for them, unless someone
+// else had added to their roster while it was open.
 pub spec fn is_missed(db: State, trip_id: Text, id: Text) -> Bool {
   opaque
 
@@ -100,14 +101,42 @@ pub spec fn is_missed(db: State, trip_id: Text, id: Text) -> Bool {
   award = trip.award else return false
   record = db.crew.row(id)?.true_record_at(award.stamp.at) else return false
   winners = db.crew.row(award.winner.id)?.true_record_at(award.stamp.at) else return false
-  comes_first(trip, id, record, winners) and not was_booked(db, trip, award, id)
+  comes_first(trip, id, record, winners) and not was_excused(db, trip, award, id)
+}
+
+// An entry stood at the award, and ruled them out of the trip.
+pub spec fn counted_against(entry: RosterEntry, trip: Trip, award: Award) -> Bool {
+  entry.version <= award.roster_version
+    and not (entry.withdrawal is some(withdrawal) and withdrawal.version <= award.roster_version)
+    and proper_order.rules_out(entry.span, trip.plan)
+}
+
+pub spec fn was_rostered(db: State, trip_id: Text, id: Text) -> Bool {
+  db.trips.row(trip_id) is some(trip)
+    and trip.award is some(award)
+    and had_entry(db, trip, award, id)
+}
+
+pub spec fn had_entry(db: State, trip: Trip, award: Award, id: Text) -> Bool {
+  any entry: RosterEntry {
+    db.has_entry(id, entry) and counted_against(entry, trip, award)
+  }
+}
+
+// There was a good reason to skip them.
+pub spec fn was_excused(db: State, trip: Trip, award: Award, id: Text) -> Bool {
+  was_booked(db, trip, award, id) or any entry: RosterEntry {
+    db.has_entry(id, entry) and counted_against(entry, trip, award) and is_good_reason(entry, trip)
+  }
 }
 
 pub spec fn was_booked(db: State, trip: Trip, award: Award, id: Text) -> Bool {
-  (any line in award.skipped { line.id == id and line.standing is :barred(:booked(_)) })
+  (any line in award.skipped {
+    line.id == id and line.standing is :barred(:booked(_) | :near_trip(_))
+  })
     or any other_id: Text {
       db.trips.row(other_id) is some(other)
-        and other.plan.overlaps(trip.plan)
+        and proper_order.are_too_close(other.plan, trip.plan)
         and other.award is some(held)
         and held.winner.id == id
         and held.stamp.at < award.stamp.at
@@ -147,6 +176,7 @@ pub spec fn contender(db: State, trip: Trip, id: Text) -> Record? {
   could_have_had_it = id != award.winner.id
     and proper_order.is_fit_for(record, trip.plan)
     and not was_booked(db, trip, award, id)
+    and not had_entry(db, trip, award, id)
     and not proper_order.has_had_turn(trip.calls, id, award.stamp.at)
   if could_have_had_it { some(record) } else { none }
 }
@@ -195,8 +225,12 @@ pub spec fn displacement(db: State, trip: Trip, id: Text) -> Cause? {
 // flags one as corrected, and nobody is flagged both here and as a runner-up.
 pub spec fn flags_the_missed(before: State, after: State, stamp: Stamp) -> Bool {
   every miss: Miss {
+    is_due = comes_to_light(before, after, miss) and not has_lost_out(before, after, miss)
+    is_rostered = was_rostered(after, miss.trip_id, miss.crew_id)
     is_raised(before, after, miss, Concern { cause: :corrected, stamp })
-      == (comes_to_light(before, after, miss) and not has_lost_out(before, after, miss))
+        == (is_due and not is_rostered)
+      and is_raised(before, after, miss, Concern { cause: :corrected_but_rostered, stamp })
+        == (is_due and is_rostered)
   }
 }
 
@@ -226,8 +260,9 @@ pub spec fn comes_to_light(before: State, after: State, miss: Miss) -> Bool {
       or is_backdated(before.crew.row(award.winner.id), after.crew.row(award.winner.id), award))
     and award.stamp.at < trip.plan.starts
     and is_missed(after, miss.trip_id, miss.crew_id)
-    and (not is_missed(before, miss.trip_id, miss.crew_id)
-      or before.concerns.count_under((miss.trip_id, miss.crew_id)) == 0)
+    and (before.concerns.count_under((miss.trip_id, miss.crew_id)) == 0
+      or not (is_missed(before, miss.trip_id, miss.crew_id)
+        or was_rostered(after, miss.trip_id, miss.crew_id)))
 }
 
 // Their row has just been given a revision that reaches back to this award.

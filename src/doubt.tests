@@ -1,9 +1,12 @@
 // Which awards a roster throws in doubt. audit.tests has those for the crew list.
 import test_tabs { css }
-import server/scenarios { move_clock }
-import ./audit { doubts, put_on_leave, stop_the_clock }
+import server/scenarios { move_clock, wait }
+import ./audit {
+  correct, desk_without_ann, disqualify, doubts, put_on_leave, qualify, stop_the_clock,
+}
 import ./awards { give }
 import ./calling { Desk, log_call, open_desk }
+import ./crew { day }
 import ./lineup { open_trip_10, verdict_on }
 import ./main { play }
 import ./own_calls { crew_account }
@@ -96,5 +99,66 @@ test "whether an entry came before the opening doesn't depend on the clock" {
     _ = enter(supervisor, bo, :away, "Tue 00:00", "Wed 00:00")
     give(sam, trip, cy)
     expect doubts(sam, trip) == ["Bo rostered"]
+  })
+}
+
+test "someone who was Away at the award didn't lose out to an ineligible winner" {
+  play(() => {
+    Desk { supervisor, sam, ann, bo, cy, .. } = open_desk()
+    leave = enter(supervisor, bo, :away, "Tue 00:00", "Wed 00:00")
+    trip = open_trip_10(sam)
+    stop_the_clock(supervisor)
+    give(sam, trip, ann)
+    if each(false, true) { supervisor.send(Server.rosters.withdraw(leave)) }
+    _ = enter(supervisor, cy, :away, "Tue 00:00", "Wed 00:00")
+    correct(supervisor, ann, "2027-02-28", disqualify)
+    expect doubts(sam, trip) == ["Cy lost out"]
+  })
+}
+
+test "a correction goes by the entries that stood at the award" {
+  play(() => {
+    Desk { supervisor, sam, ann, bo, .. } = desk_without_ann()
+    duty = enter(supervisor, ann, :duty, "Tue 10:00", "Tue 18:00")
+    trip = open_trip_10(sam)
+    stood = each(false, true)
+    if not stood { supervisor.send(Server.rosters.withdraw(duty)) }
+    give(sam, trip, bo)
+    if stood { supervisor.send(Server.rosters.withdraw(duty)) }
+    correct(supervisor, ann, "2027-03-01", qualify)
+    expect doubts(sam, trip) == if stood { List<Text>() } else { ["Ann corrected"] }
+  })
+}
+
+test "a correction doesn't flag someone who was short of rest from a trip that they held then" {
+  play(() => {
+    Desk { supervisor, sam, ann, bo, cy, trip } = open_desk()
+    set_rest(supervisor, 10)
+    evening = sam.send(Server.trips.open(tuesday_trip("11", 20, 22)))
+    for senior in [ann, bo] { log_call(sam, evening, senior, :declined) }
+    give(sam, evening, cy)
+    wait(1s)
+    give(sam, trip, ann)
+    wait(1s)
+    call_off(sam, evening, :covered)
+    correct(supervisor, cy, "2027-01-01", record => { record.hired = day("1990-01-01") })
+    expect doubts(sam, trip).is_empty()
+  })
+}
+
+test "if a correction shows that only a late entry kept someone from a trip, they're flagged once"
+    with test_tabs {
+  play(() => {
+    Desk { supervisor, sam, ann, bo, trip, .. } = desk_without_ann()
+    _ = enter(supervisor, ann, :away, "Tue 00:00", "Wed 00:00")
+    give(sam, trip, bo)
+    expect doubts(sam, trip).is_empty()
+    for _ in 0..2 {
+      correct(supervisor, ann, "2027-03-01", disqualify)
+      correct(supervisor, ann, "2027-03-01", qualify)
+    }
+
+    expect doubts(sam, trip) == ["Ann corrected but rostered"]
+    expect sam.open_tab("/trips/{trip}").has_text(css(".concern"), "added to their roster")
   })
 }

@@ -12,7 +12,8 @@ import ./trip { Award, Call, Trip }
 
 // `db` and `trip` are as they were just before the award.
 pub fn is_true(db: State, trip: Trip, award: Award) -> Bool {
-  has_just_the_seniors(db, trip, award)
+  award.roster_version == db.roster_version
+    and has_just_the_seniors(db, trip, award)
     and has_each_once_in_order(award.skipped)
     and has_true_lines(db, trip, award)
 }

@@ -83,6 +83,24 @@ pub fn State.standing_spans(self, crew_id: Text, after: Moment) -> List<Span> {
   @entries_of(crew_id, after).filter(entry => entry.stands()).map(entry => entry.span)
 }
 
+// Says whether someone has such an entry, standing or not, among those that end after a moment.
+pub fn State.any_entry(
+  self,
+  crew_id: Text,
+  after: Moment,
+  is_wanted: pure fn(RosterEntry) -> Bool,
+) -> Bool {
+  claim result == any entry: RosterEntry {
+    @has_entry(crew_id, entry) and entry.span.ends > after and is_wanted(entry)
+  }
+
+  @entries
+    .all_by(it => it.ends)
+    .under(crew_id)
+    .after((crew_id, after))
+    .any(row => row.read(is_wanted))
+}
+
 // These include the ones that have been withdrawn.
 pub fn State.entries_of(self, crew_id: Text, after: Moment) -> List<RosterEntry> {
   claim every entry: RosterEntry {

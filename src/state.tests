@@ -230,7 +230,13 @@ pub fn line_for(db: State, crew_id: Str, standing: Standing) -> Line {
 }
 
 pub fn force_award(edit db: State, crew_id: Str, trip_id: Str = "a", skipped: [Line] = []) {
-  award = Award { winner: line_for(db, crew_id, :accepted(noon)), skipped, stamp: stamp() }
+  award = Award {
+    winner: line_for(db, crew_id, :accepted(noon)),
+    skipped,
+    stamp: stamp(),
+    roster_version: db.roster_version,
+  }
+
   expect db.trips.update(trip_id, trip => { trip.award = award })
 }
 
@@ -389,6 +395,18 @@ test "an award says truly when its winner accepted" {
   force_call(edit before, "ann", :accepted)
   expect before.trips.update("a", trip => { trip.calls[0].stamp.at = noon - 1m })
   expect broken_by(:scheduler, before, db => force_award(edit db, "ann")) == true_evidence
+}
+
+test "an award says truly which entries stood" {
+  var before = two_captains()
+  force_call(edit before, "ann", :accepted)
+  force_entry(edit before, entry_row(:away, 20, 30))
+  expect broken_by(:scheduler, before, db => {
+    force_award(edit db, "ann")
+    _ = db.trips.update("a", trip => {
+      if edit trip.award is some(award) { award.roster_version = 0 }
+    })
+  }) == true_evidence
 }
 
 test "a trip is never awarded twice" {

@@ -7,8 +7,9 @@ import ./stamp { Stamp }
 pub data Call { crew_id: Text, outcome: Outcome, note: Note = "", stamp: Stamp }
 pub data Cancellation { reason: Reason, stamp: Stamp }
 
-// The lines are as they stood at the award. `skipped` has everyone who was senior to the winner.
-pub data Award { winner: Line, skipped: List<Line>, stamp: Stamp }
+// The lines and the version are as they stood at the award. `skipped` has everyone who was senior
+// to the winner.
+pub data Award { winner: Line, skipped: List<Line>, stamp: Stamp, roster_version: Int = 0 }
 
 // `first_opened` is set if it carries on from a trip that was canceled without being awarded.
 // `roster_version` is the one that was current when it began to count as open.

@@ -60,6 +60,7 @@ fn explanation(cause: Cause) -> Text {
     :changed_while_open => "The crew list was changed while this trip was open. Without that change, the award would have had to wait for them."
     :rostered_while_open => "Someone else added to their roster while this trip was open. Without that, and any change to the crew list in that time, the award would have had to wait for them."
     :corrected => "The crew list was corrected after the award. On the corrected list, the award would have had to wait for them."
+    :corrected_but_rostered => "The crew list was corrected after the award. On the corrected list, the award would have had to wait for them, but for what someone else added to their roster while the trip was open."
     :winner_ineligible => "After a correction to the crew list, the winner turned out not to be eligible. This person was the most senior who could have had the trip instead."
   }
 }
