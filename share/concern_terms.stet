@@ -9,6 +9,7 @@ pub type Cause =
   | winner_ineligible
   | rostered_while_open
   | corrected_but_rostered
+  | mistaken_entry
 
 pub table Finding | label: Str {
   passed_over     | "Passed over"

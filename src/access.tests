@@ -225,5 +225,7 @@ fn skipped_crew_member(supervisor: TestClient, name: Str) -> TestClient {
   give(supervisor, trip, junior)
   crew.send(Server.concerns.complain(trip, senior, "Nobody rang me"))
   _ = crew.send(Server.rosters.add(senior, between(:away, "Thu 00:00", "Fri 00:00")))
+  slip = supervisor.send(Server.rosters.add(senior, between(:duty, "Wed 06:00", "Wed 14:00")))
+  supervisor.send(Server.rosters.withdraw(slip, true))
   crew
 }

@@ -151,6 +151,44 @@ fn was_owed(trip: Trip, id: Text, record: Record, winners: Record) -> Bool {
     and not proper_order.has_had_turn(trip.calls, id, award.stamp.at)
 }
 
+// Flags the awards that turn out to have missed someone, now that `db` has their entry as a
+// mistake. `entry` is as it was while it stood.
+pub fn missed_by_mistake(db: State, entry: RosterEntry) -> List<Flag> {
+  claim every flag: Flag {
+    result.has(flag)
+      == (flag.cause is :mistaken_entry
+        and flag.miss.crew_id == entry.crew_id
+        and db.trips.row(flag.miss.trip_id) is some(trip)
+        and doubt.is_exposed(db, trip, entry))
+  }
+
+  db.trip_ids_ending_after(rested_by(entry.span.starts))
+    .filter(trip_id => db.trips.read(trip_id, trip => is_exposed(db, trip, entry)) == true)
+    .map(trip_id => Flag { miss: Miss { trip_id, crew_id: entry.crew_id }, cause: :mistaken_entry })
+}
+
+fn is_exposed(db: State, trip: Trip, entry: RosterEntry) -> Bool {
+  claim result == doubt.is_exposed(db, trip, entry)
+
+  award = trip.award else return false
+  (id, from, at) = (copy entry.crew_id, trip.edits_count_from(), award.stamp.at)
+  if not counted_against(entry, trip, award) or was_excused(db, trip, award, id) { return false }
+  member = db.crew.get(id) else return false
+  winner = db.crew.get(award.winner.id) else return false
+  if is_late(entry, trip) {
+    record = member.true_record_at(at) else return false
+    winners = winner.true_record_at(at) else return false
+    return was_owed(trip, id, record, winners) and not had_entry(db, trip, award, id)
+  }
+
+  // This excused any change that was made while the trip was open, so those count now.
+  any i in 0..member.history.size {
+    member.true_revision(i, from, at) is some(record) and any j in 0..winner.history.size {
+      winner.true_revision(j, from, at) is some(winners) and was_owed(trip, id, record, winners)
+    }
+  }
+}
+
 // Returns the trips that someone has been awarded since a moment, and turns out not to have been
 // eligible for.
 pub fn wrongly_won(db: State, crew_id: Text, since: Moment) -> List<Text> {
@@ -262,7 +300,8 @@ fn had_entry(db: State, trip: Trip, award: Award, id: Text) -> Bool {
 
 fn counted_against(entry: RosterEntry, trip: Trip, award: Award) -> Bool {
   if entry.version > award.roster_version { return false }
-  if entry.withdrawal is some(withdrawal) and withdrawal.version <= award.roster_version {
+  if entry.withdrawal is some(withdrawal)
+      and (withdrawal.is_mistake or withdrawal.version <= award.roster_version) {
     return false
   }
 

@@ -21,6 +21,7 @@ pub fn doubts(client: TestClient, trip: Str) -> List<Text> {
     :rostered_while_open => "{concern.crew_name} rostered"
     :corrected => "{concern.crew_name} corrected"
     :corrected_but_rostered => "{concern.crew_name} corrected but rostered"
+    :mistaken_entry => "{concern.crew_name} mistaken"
     :winner_ineligible => "{concern.crew_name} lost out"
     :complaint(_) => "{concern.crew_name} complained"
   })

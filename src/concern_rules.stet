@@ -32,7 +32,8 @@ pub fn are_raised_by_right(before: State, after: State, stamp: Stamp, rank: Int)
       :complaint(_) =>
         access.may(rank, :work_the_desk) or is_their_own(before, stamp.by, trip_id, crew_id)
       :changed_while_open | :rostered_while_open => access.may(rank, :work_the_desk)
-      :corrected | :corrected_but_rostered | :winner_ineligible => access.may(rank, :supervise)
+      :corrected | :corrected_but_rostered | :winner_ineligible | :mistaken_entry =>
+        access.may(rank, :supervise)
     }
   })
 }

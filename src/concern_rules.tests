@@ -62,7 +62,7 @@ test "a complaint can't be passed off as the server's own doubt" {
   row = Private("ann", Concern {
     cause: each(
       Cause.changed_while_open, Cause.corrected, Cause.winner_ineligible, Cause.rostered_while_open,
-      Cause.corrected_but_rostered,
+      Cause.corrected_but_rostered, Cause.mistaken_entry,
     ),
     stamp: stamp(),
   })

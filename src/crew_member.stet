@@ -26,7 +26,8 @@ pub CrewIndexes is store.Indexes<Text, CrewMember> {
 
 // What their record should have said at a moment, going by the corrections that were made later.
 pub fn CrewMember.true_record_at(self, moment: Moment) -> Record? {
-  @corrected(@history.find_last_where(it => it.stamp.at <= moment), moment)
+  latest = @history.find_last_where(it => it.stamp.at <= moment)
+  @corrected(latest, latest else 0, moment)
 }
 
 // The same, at the moment that they were awarded a trip. They were fit for it then, so a revision
@@ -35,13 +36,21 @@ pub fn CrewMember.true_record_at_win(self, plan: Plan, moment: Moment) -> Record
   latest = @history.find_last_where(
     it => it.stamp.at <= moment and proper_order.is_fit_for(it.record, plan)
   )
-  @corrected(latest, moment)
+  @corrected(latest, latest else 0, moment)
 }
 
-// `latest` is the revision that was in force at the moment.
-fn CrewMember.corrected(self, latest: Size?, moment: Moment) -> Record? {
-  var record = latest.map(i => @history[i].record)
-  for i in (latest else 0)..@history.size {
+// What one revision should have said, going by the corrections that were made after `until`. This
+// is none unless it was in force at some time between the two moments.
+pub fn CrewMember.true_revision(self, index: Size, from: Moment, until: Moment) -> Record? {
+  latest = @history.find_last_where(it => it.stamp.at <= until) else return @true_record_at(until)
+  if index == latest { return @true_record_at(until) }
+  if @first_in_force(from) <= index < latest { @corrected(index, latest + 1, until) } else { none }
+}
+
+// Gives the revision `base` each correction from `first` on that reaches back to the moment.
+fn CrewMember.corrected(self, base: Size?, first: Int, moment: Moment) -> Record? {
+  var record = base.map(i => @history[i].record)
+  for i in first..@history.size {
     revision = @history[i]
     if not (revision.true_since is some(day) and day.start_of_day() <= moment) { continue }
 

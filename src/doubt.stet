@@ -104,10 +104,11 @@ pub spec fn is_missed(db: State, trip_id: Text, id: Text) -> Bool {
   comes_first(trip, id, record, winners) and not was_excused(db, trip, award, id)
 }
 
-// An entry stood at the award, and ruled them out of the trip.
+// An entry stood at the award, ruled them out of the trip, and hasn't turned out to be a mistake.
 pub spec fn counted_against(entry: RosterEntry, trip: Trip, award: Award) -> Bool {
   entry.version <= award.roster_version
-    and not (entry.withdrawal is some(withdrawal) and withdrawal.version <= award.roster_version)
+    and not (entry.withdrawal is some(withdrawal)
+      and (withdrawal.is_mistake or withdrawal.version <= award.roster_version))
     and proper_order.rules_out(entry.span, trip.plan)
 }
 
@@ -270,6 +271,47 @@ spec fn is_backdated(earlier: CrewMember?, later: CrewMember?, award: Award) -> 
   member = later else return false
   day = member.history.last()?.true_since else return false
   not identical(earlier, later) and day.start_of_day() <= award.stamp.at
+}
+
+// Withdrawing an entry as a mistake flags its crew member for each award that this exposes, and
+// withdrawing one flags nothing else.
+pub spec fn flags_the_mistaken(before: State, after: State, entry_id: Text, stamp: Stamp) -> Bool {
+  entry = before.entries.row(entry_id) else return false
+  every miss: Miss {
+    every cause: Cause {
+      is_raised(before, after, miss, Concern { cause, stamp })
+        == (cause is :mistaken_entry
+          and after.entries.row(entry_id)?.withdrawal?.is_mistake == true
+          and miss.crew_id == entry.crew_id
+          and after.trips.row(miss.trip_id) is some(trip)
+          and is_exposed(after, trip, entry))
+    }
+  }
+}
+
+// `entry` is as it was while it stood, and `db` has it as a mistake. If it was the last good reason
+// to skip them, the award is judged as it would have been without it. If it was late, the award was
+// judged so already, and all that's new is if nothing at all ruled them out.
+pub spec fn is_exposed(db: State, trip: Trip, entry: RosterEntry) -> Bool {
+  award = trip.award else return false
+  (id, from, at) = (entry.crew_id, trip.edits_count_from(), award.stamp.at)
+  (some(member), some(winner)) = (db.crew.row(id), db.crew.row(award.winner.id)) else return false
+  counted_against(entry, trip, award)
+    and not was_excused(db, trip, award, id)
+    and if is_good_reason(entry, trip) {
+      any i in 0..member.history.size {
+        any j in 0..winner.history.size {
+          member.true_revision(i, from, at) is some(record)
+            and winner.true_revision(j, from, at) is some(winners)
+            and comes_first(trip, id, record, winners)
+        }
+      }
+    } else {
+      not had_entry(db, trip, award, id)
+        and member.true_record_at(at) is some(record)
+        and winner.true_record_at(at) is some(winners)
+        and comes_first(trip, id, record, winners)
+    }
 }
 
 pub spec fn is_raised(before: State, after: State, miss: Miss, raised: Concern) -> Bool {

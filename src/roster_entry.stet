@@ -6,8 +6,8 @@ import server/store
 import ../share/roster_terms { Span }
 import ./stamp { Stamp }
 
-// `version` is the first without the entry.
-pub data Withdrawal { stamp: Stamp, version: Int }
+// `version` is the first without the entry. A mistake counts as never having been true.
+pub data Withdrawal { stamp: Stamp, version: Int, is_mistake: Bool = false }
 
 // `version` is the first with it. `is_own` is set if it came from an account of that crew member's.
 pub data RosterEntry {

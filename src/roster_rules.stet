@@ -27,12 +27,14 @@ fn is_withdrawn(was: RosterEntry, entry: RosterEntry, stamp: Stamp, version: Int
     and withdrawal.version == version
 }
 
-// Says whether a change only touches the Away entries that this account's crew member added.
+// Says whether a change only touches the Away entries that this account's crew member added,
+// and marks none as a mistake.
 pub fn changes_only_own_time_away(before: State, after: State, account_id: Str) -> Bool {
   after.entries.all_changes(before.entries, (_, _, later) => {
     later is some(entry)
       and before.crew_accounts.get(account_id) == entry.crew_id
       and entry.is_own
       and entry.span.kind is :away
+      and entry.withdrawal?.is_mistake != true
   })
 }

@@ -82,4 +82,9 @@ test "only a supervisor changes a roster, apart from someone's own time away" {
   expect broken_by(role, before, db => force_entry(edit db, withdrawn(away))) == rule
   before.entries.put("e", own)
   expect broken_by(role, before, db => force_entry(edit db, withdrawn(own))) is none
+  mistake = Withdrawal { stamp: stamp(), version: 2, is_mistake: true }
+  expect broken_by(role, before, db => force_entry(edit db, RosterEntry {
+    ..own,
+    withdrawal: mistake,
+  })) == rule
 }

@@ -5,6 +5,9 @@ import server/backend { Tx, User }
 import ../share/roster_terms { Kind, Span, longest_span_days }
 import ./access
 import ./account
+import ./audit
+import ./concerns
+import ./doubt
 import ./roster_entry { RosterEntry, Withdrawal }
 import ./stamp { Stamp }
 import ./state { State }
@@ -17,11 +20,12 @@ pub data ShownEntry {
   is_over: Bool,
   added: Signed,
   withdrawn: Signed?,
+  is_mistake: Bool,
   may_withdraw: Bool,
 }
 
 // `may_add` has the kinds of entry that the reader may add.
-pub data Roster { entries: List<ShownEntry>, may_add: List<Kind> }
+pub data Roster { entries: List<ShownEntry>, may_add: List<Kind>, may_mark_mistakes: Bool }
 
 // Those that are current or coming are first, with the soonest at the top. The rest are latest
 // first.
@@ -32,6 +36,7 @@ pub fn of_person(db: State, user: User, crew_id: Text, now: Moment) -> Roster {
     is_over: entry.span.ends <= now,
     added: signed(db, entry.added),
     withdrawn: entry.withdrawal.map(it => signed(db, it.stamp)),
+    is_mistake: entry.withdrawal?.is_mistake == true,
     may_withdraw: entry.stands() and access.may_withdraw(db, user.id, user.role, entry),
   })
 
@@ -41,6 +46,7 @@ pub fn of_person(db: State, user: User, crew_id: Text, now: Moment) -> Roster {
       if it.is_over or it.withdrawn is not none { (1, -from_now) } else { (0, from_now) }
     }),
     may_add: Kind.all.filter(kind => access.may_add(db, user.id, user.role, crew_id, kind)),
+    may_mark_mistakes: access.may(user.role, :supervise),
   }
 }
 
@@ -104,10 +110,19 @@ pub fn span_from(form: NewEntry) -> Span {
   Span { kind: form.kind, starts, ends }
 }
 
-export mutation withdraw(edit db: State, edit tx: Tx, id: Text) {
-  var entry = access.entry_to_withdraw(db, tx, id)
+// Only a mistake affects earlier awards.
+export mutation withdraw(edit db: State, edit tx: Tx, id: Text, is_mistake: Bool = false) {
+  claim if succeeds { doubt.flags_the_mistaken(old db, db, id, Stamp(tx)) }
+  claim if succeeds { db.entries.row(id)?.withdrawal?.is_mistake == is_mistake }
+  claim if not is_mistake { identical(db.concerns, (old db).concerns) }
+
+  entry = access.entry_to_withdraw(db, tx, id)
+  if is_mistake { access.permit(tx.role, :supervise) }
   if not entry.stands() { fail calls.invalid("This entry has already been withdrawn.") }
   db.roster_version += 1
-  entry.withdrawal = Withdrawal { stamp: Stamp(tx), version: db.roster_version }
-  db.entries.put(id, entry)
+  withdrawal = Withdrawal { stamp: Stamp(tx), version: db.roster_version, is_mistake }
+  db.entries.put(id, RosterEntry { ..entry, withdrawal })
+  if is_mistake {
+    concerns.raise(edit db, edit tx, audit.missed_by_mistake(db, entry))
+  }
 }

@@ -114,6 +114,7 @@ test "crew change only their own time away, schedulers only read, and other crew
     expect entries_of(him, ann) fails e and e.kind is :forbidden
     expect entries_of(sam, ann).map(it => it.may_withdraw) == [false, false, false]
     expect entries_of(her, ann).map(it => it.may_withdraw) == [false, false, true]
+    expect her.send(Server.rosters.withdraw(own, true)) fails e and e.kind is :forbidden
     her.send(Server.rosters.withdraw(own))
   })
 }
@@ -190,6 +191,7 @@ test "a crew member adds time away on a phone, and can withdraw just that" with 
     expect tab.texts(css("#roster .status")) == ["Stands", "Over"]
     expect tab.texts(css("#roster tbody button")) == ["Withdraw"]
     tab.click("Withdraw Away from 31 Dec 2027 00:00Z to 2 Jan 2028 00:00Z")
+    expect not tab.is_visible("Entered by mistake")
     tab.click("Withdraw it")
     expect tab.texts(css(".withdrawn small")) == ["1 Mar 2027 09:00Z · Ann"]
   })

@@ -61,6 +61,7 @@ fn explanation(cause: Cause) -> Text {
     :rostered_while_open => "Someone else added to their roster while this trip was open. Without that, and any change to the crew list in that time, the award would have had to wait for them."
     :corrected => "The crew list was corrected after the award. On the corrected list, the award would have had to wait for them."
     :corrected_but_rostered => "The crew list was corrected after the award. On the corrected list, the award would have had to wait for them, but for what someone else added to their roster while the trip was open."
+    :mistaken_entry => "An entry on their roster that ruled them out was entered by mistake. Without it, and any change that was made while the trip was open, the award would have had to wait for them."
     :winner_ineligible => "After a correction to the crew list, the winner turned out not to be eligible. This person was the most senior who could have had the trip instead."
   }
 }

@@ -56,7 +56,7 @@ pub view RosterTable(crew_id: Text, roster: Roster) {
       <data_table.Table table={@table} label="Roster">
         view cell(row, field) {
           if field == "status" and @entries.get(row.id) is some(entry) {
-            <EntryStatus entry={entry} key={row.id}/>
+            <EntryStatus entry={entry} may_mark_mistake={roster.may_mark_mistakes} key={row.id}/>
           } else {
             "{@table.cell_text(row, field)}"
           }
@@ -67,15 +67,21 @@ pub view RosterTable(crew_id: Text, roster: Roster) {
   </div>
 }
 
-view EntryStatus(entry: ShownEntry) {
+view EntryStatus(entry: ShownEntry, may_mark_mistake: Bool) {
   if entry.withdrawn is some(withdrawn) {
-    <div class="withdrawn">"Withdrawn" <small>{signature(withdrawn)}</small></div>
+    <div class="withdrawn">
+      {if entry.is_mistake { "Entered by mistake" } else { "Withdrawn" }} <small>
+        {signature(withdrawn)}
+      </small>
+    </div>
   } else {
     <div class="row">
       <span class="status" class.success={not entry.is_over}>
         {if entry.is_over { "Over" } else { "Stands" }}
       </span>
-      if entry.may_withdraw { <WithdrawButton entry={entry}/> }
+      if entry.may_withdraw {
+        <WithdrawButton entry={entry} may_mark_mistake={may_mark_mistake}/>
+      }
     </div>
   }
 }
@@ -117,8 +123,9 @@ view AddButton(crew_id: Text, kinds: List<Kind>) {
   }
 }
 
-view WithdrawButton(entry: ShownEntry) {
+view WithdrawButton(entry: ShownEntry, may_mark_mistake: Bool) {
   var is_open = false
+  var is_mistake = false
   live described = wording.span(entry.span)
 
   <button class="small" aria-label="Withdraw {@described}" on.click={@is_open = true}>
@@ -126,10 +133,18 @@ view WithdrawButton(entry: ShownEntry) {
   </button>
   if @is_open {
     <dialog.Dialog aria-label="Withdraw an entry" on.close={@is_open = false}>
-      <form on.submit={await Server.rosters.withdraw(entry.id)}>
+      <form on.submit={await Server.rosters.withdraw(entry.id, @is_mistake)}>
         <h2>"Withdraw this entry?"</h2>
         <p>"{@described}."</p>
         <p class="muted">"It stays on record, and no longer rules out any trip."</p>
+        if may_mark_mistake {
+          <div>
+            <label><input type="checkbox" checked={edit @is_mistake}/>"Entered by mistake"</label>
+            <small class="hint">
+              "It then counts as never having been true, and any award that missed them because of it goes to review. This can't be marked later."
+            </small>
+          </div>
+        }
         <footer>
           <button type="button" on.click={@is_open = false}>"Keep it"</button>
           <button class="danger">"Withdraw it"</button>
