@@ -225,6 +225,8 @@ fn skipped_crew_member(supervisor: TestClient, name: Str) -> TestClient {
   give(supervisor, trip, junior)
   crew.send(Server.concerns.complain(trip, senior, "Nobody rang me"))
   _ = crew.send(Server.rosters.add(senior, between(:away, "Thu 00:00", "Fri 00:00")))
+  dropped = crew.send(Server.rosters.add(senior, between(:away, "Wed 00:00", "Thu 00:00")))
+  crew.send(Server.rosters.withdraw(dropped))
   slip = supervisor.send(Server.rosters.add(senior, between(:duty, "Wed 06:00", "Wed 14:00")))
   supervisor.send(Server.rosters.withdraw(slip, true))
   crew

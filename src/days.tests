@@ -7,14 +7,17 @@ import time
 import server/saved_state { Tx }
 import ../share/call_terms { Entry, ReplyMinutes }
 import ../share/crew_terms { Availability, Position, Qualification, Record }
+import ../share/trip_terms { RestHours }
 import ./awards
 import ./call_order
 import ./calling
 import ./crew { Details, day }
 import ./fleet
-import ./plain_desk { Facts, PlainDesk, Seat, crew_size, hour, minute, whole_day }
+import ./plain_desk { Facts, PlainDesk, PlainEntry, Seat, crew_size, hour, minute, whole_day }
 import ./reply_time
+import ./rest
 import ./roles { Role }
+import ./rosters { NewEntry }
 import ./lineup
 import ./state { State }
 import ./trip { Trip }
@@ -54,6 +57,7 @@ data Game {
   model: PlainDesk = PlainDesk {},
   crew_ids: List<Text> = [],
   trip_ids: List<Text> = [],
+  entry_ids: List<Text> = [],
 }
 
 fn Game.below(edit self, limit: Int) -> Int { @dice.below(limit) }
@@ -64,8 +68,10 @@ fn Game.saved(self, trip: Int) -> Trip { @db.trips.get(@trip_ids[trip]) else nev
 fn Game.attempt(
   edit self,
   change: fn(edit State, edit Tx) fails calls.CallError | error.Error,
+  by: Str = "vera",
 ) -> Bool {
-  var after = copy @db, tx = saved_state.fake_tx("vera", moment(@model.now), Role.supervisor.rank())
+  role = if by == "vera" { Role.supervisor } else { Role.crew }
+  var after = copy @db, tx = saved_state.fake_tx(by, moment(@model.now), role.rank())
   change(edit after, edit tx) catch refusal {
     expect refusal is calls.CallError(problem) and problem.kind is :invalid
     return false
@@ -99,6 +105,7 @@ fn Game.set_up(edit self) {
     facts = @any_facts(person)
     var id = ""
     expect @attempt((edit db, edit tx) => { id = crew.add(edit db, edit tx, details(facts)) })
+    @db.crew_accounts.put("crew {person}", id)
     @crew_ids.push(id)
     @model.crew.push(facts)
   }
@@ -200,6 +207,57 @@ fn Game.set_reply_time(edit self) {
   @model.reply_minutes = minutes
 }
 
+fn Game.set_rest(edit self) {
+  hours: RestHours = @pick([0, 0, 0, 2, 4, 8, 48])
+  change = Edit<RestHours>.of(@db.rest_hours, hours)
+  expect @attempt((edit db, edit tx) => { _ = rest.set(edit db, edit tx, change) })
+  @model.rest = hours * hour
+}
+
+// Most are near a trip, and begin or end within a minute of where it or its rest might. Half are
+// for whoever is first in its queue.
+fn Game.enter(edit self, trip: Int) {
+  near = @model.trips[trip].seat.starts + @pick([-52, -8, -4, -2, 0, 0, 0, 0, 4, 8, 52]) * hour
+  starts = near + @pick([0, 0, -minute])
+  ends = near + @pick([2, 4]) * hour + @pick([0, 0, minute])
+  anyone = @below(crew_size)
+  (person, is_own) = (@pick([anyone, @model.queue(trip).first() else anyone]), @below(4) == 0)
+  is_duty = not is_own and @below(3) > 0
+  form = NewEntry {
+    kind: if is_duty { :duty } else { :away },
+    start_day: time.date(moment(starts)),
+    start_time: time.time_of_day(moment(starts)),
+    end_day: time.date(moment(ends)),
+    end_time: time.time_of_day(moment(ends)),
+  }
+
+  var id = ""
+  crew_id = copy @crew_ids[person]
+  is_proper = @model.enter(PlainEntry { person, is_duty, starts, ends, is_own })
+  expect is_proper == @attempt(
+    (edit db, edit tx) => { id = rosters.add(edit db, edit tx, crew_id, form) },
+    by: if is_own { "crew {person}" } else { "vera" },
+  )
+  if is_proper { @entry_ids.push(id) }
+}
+
+// Half are among those that ruled someone out at an award.
+fn Game.withdraw(edit self) {
+  if @entry_ids.is_empty() { return }
+  counted = @model.trips.flat_map(trip => trip.parts.flat_map(part => part.entries))
+  entry = if counted.is_empty() or @below(2) == 0 {
+    @below(@entry_ids.size)
+  } else {
+    @pick(counted)
+  }
+
+  is_mistake = @below(4) > 0
+  id = copy @entry_ids[entry]
+  is_proper = @model.withdraw(entry, is_mistake)
+  expect @attempt((edit db, edit tx) => rosters.withdraw(edit db, edit tx, id, is_mistake))
+    == is_proper
+}
+
 // Tries the awards just before a deadline, and again just as it comes.
 fn Game.wait_until(edit self, deadline: Int, trip: Int) {
   for at in [deadline - 1, deadline][@below(2)..] {
@@ -227,14 +285,15 @@ fn Game.compare(self, trip: Int) {
   }
 }
 
-fn play_days(seed: Int) -> PlainDesk {
+// Rosters rule so many people out that the deadlines are tried better without them.
+fn play_days(seed: Int, has_rosters: Bool = false) -> PlainDesk {
   var game = Game { dice: random.new(seed) }
   game.set_up()
   game.open_trip()
   for move in 0..190 {
     trip = max(0, game.trip_ids.size - 1 - game.below(3))
     deadlines = game.model.trips[trip].parts.map(part => part.deadline)
-    match game.below(26) {
+    match game.below(if has_rosters { 34 } else { 26 }) {
       0..=1 => game.open_trip()
       2..=5 => game.revise()
       6 => game.set_reply_time()
@@ -244,6 +303,9 @@ fn play_days(seed: Int) -> PlainDesk {
       11 => game.model.now += game.pick([minute, 9 * hour])
       12..=14 => game.try_awards(trip)
       15..=16 => game.reopen(trip)
+      26 => game.set_rest()
+      27..=30 => game.enter(trip)
+      31..=33 => game.withdraw()
       else => game.ring_round(trip)
     }
 
@@ -258,6 +320,11 @@ test "calls, awards and doubts are just those of a plain model" (seed: Int) {
   _ = play_days(seed)
 }
 
+test "they still are with rosters and rest" (seed: Int) {
+  set_time_limit(5m)
+  _ = play_days(seed, has_rosters: true)
+}
+
 test "the generated days reach deadlines, clashes and doubts" {
   set_time_limit(2m)
   awarded = List
@@ -269,4 +336,19 @@ test "the generated days reach deadlines, clashes and doubts" {
   expect awarded.count(trip => trip.replaces is not none) >= 5
   expect awarded.count(trip => trip.has_loser) >= 5
   expect awarded.count(trip => trip.parts.all(part => part.flags == 0)) >= 5
+}
+
+test "the generated rosters reach good reasons, late entries and mistakes" {
+  set_time_limit(2m)
+  awarded = List
+    .filled_by(40, seed => play_days(seed, has_rosters: true))
+    .flat_map(desk => desk.trips.filter(trip => trip.winner is not none))
+  for is_late in [false, true] {
+    expect awarded.count(
+      trip => trip.parts.any(part => part.entries.any(it => trip.late.has(it) == is_late))
+    ) >= 5
+  }
+
+  expect awarded.count(trip => trip.rest > 0 and trip.parts.any(part => part.was_booked)) >= 5
+  expect awarded.count(trip => trip.has_mistake) >= 5
 }

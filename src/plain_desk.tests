@@ -21,6 +21,20 @@ pub data Seat { number: Int, aircraft: Int, is_captain: Bool, starts: Int, ends:
 
 fn Seat.is_apart(self, other: Seat) -> Bool { other.ends <= @starts or @ends <= other.starts }
 
+// Says whether something leaves at least this much time before the seat, or after it.
+fn Seat.has_room(self, starts: Int, ends: Int, room: Int) -> Bool {
+  @starts - ends >= room or starts - @ends >= room
+}
+
+pub data PlainEntry {
+  person: Int,
+  is_duty: Bool,
+  starts: Int,
+  ends: Int,
+  is_own: Bool,
+  stands: Bool = true,
+}
+
 fn Seat.is_like(self, other: Seat) -> Bool {
   @number == other.number and @is_captain == other.is_captain and not @is_apart(other)
 }
@@ -37,12 +51,16 @@ fn Facts.suits(self, seat: Seat) -> Bool {
 
 // One person's part in one trip. `versions` has each record that they've had since edits began
 // to count against it.
-// `at_award` is what their record said at the award, or has since been corrected to say.
+// `at_award` is what their record said at the award, or has since been corrected to say, and
+// `while_open` is the same for the versions until then. `entries` are those that ruled them out at
+// the award, less any that have turned out to be mistakes.
 pub data Part {
   entry: Entry = :reset,
   deadline: Int = 0,
   versions: List<Facts>,
   at_award: Facts,
+  while_open: List<Facts> = [],
+  entries: List<Int> = [],
   was_booked: Bool = false,
   flags: Int = 0,
 }
@@ -51,22 +69,44 @@ fn Part.has_passed(self, now: Int) -> Bool {
   @entry is :declined or (@entry is :message and now >= @deadline)
 }
 
+// `late` has the entries that anyone has added for someone else since it began to count as open.
 pub data PlainTrip {
   seat: Seat,
+  rest: Int,
+  late: List<Int> = [],
   parts: List<Part>,
   winner: Int? = none,
   awarded_at: Int = 0,
   is_canceled: Bool = false,
   replaces: Int? = none,
   has_loser: Bool = false,
+  has_mistake: Bool = false,
+}
+
+fn PlainTrip.had_good_reason(self, person: Int) -> Bool {
+  @parts[person].was_booked or @parts[person].entries.any(entry => not @late.has(entry))
+}
+
+// It would have had to wait for them, but for the edits and entries while it was open.
+fn PlainTrip.has_displaced(self, person: Int) -> Bool {
+  winner = @winner else return false
+  part = @parts[person]
+  if person == winner or @had_good_reason(person) or part.has_passed(@awarded_at) { return false }
+  part.while_open.any(
+    it => it.suits(@seat) and @parts[winner].while_open.any(other => it.outranks(other))
+  )
 }
 
 fn PlainTrip.has_missed(self, person: Int) -> Bool {
+  @has_missed_but_for_late_entries(person) and @parts[person].entries.is_empty()
+}
+
+fn PlainTrip.has_missed_but_for_late_entries(self, person: Int) -> Bool {
   winner = @winner else return false
   part = @parts[person]
   part.at_award.outranks(@parts[winner].at_award)
     and part.at_award.suits(@seat)
-    and not part.was_booked
+    and not @had_good_reason(person)
     and not part.has_passed(@awarded_at)
 }
 
@@ -79,7 +119,7 @@ fn PlainTrip.runner_up(self) -> Int? {
   var best: Int? = none
   for person, part in @parts {
     if person == @winner or not part.at_award.suits(@seat) { continue }
-    if part.was_booked or part.has_passed(@awarded_at) { continue }
+    if part.was_booked or not part.entries.is_empty() or part.has_passed(@awarded_at) { continue }
     if not (best is some(other) and @parts[other].at_award.outranks(part.at_award)) {
       best = person
     }
@@ -93,7 +133,9 @@ pub data PlainDesk {
   crew: List<Facts> = [],
   trips: List<PlainTrip> = [],
   canceled: List<Int> = [],
+  entries: List<PlainEntry> = [],
   reply_minutes: Int = 15,
+  rest: Int = 0,
   now: Int = 0,
 }
 
@@ -102,11 +144,27 @@ pub fn PlainDesk.is_open(self, trip: Int) -> Bool {
   it.winner is none and not it.is_canceled and @now < it.seat.starts
 }
 
+fn PlainDesk.held_by(self, person: Int) -> List<PlainTrip> {
+  @trips.filter(trip => trip.winner == person and not trip.is_canceled)
+}
+
 fn PlainDesk.is_booked(self, trip: Int, person: Int) -> Bool {
-  seat = @trips[trip].seat
-  @trips.any(
-    other => other.winner == person and not other.is_canceled and not seat.is_apart(other.seat)
-  )
+  PlainTrip { seat, rest, .. } = @trips[trip]
+  @held_by(person)
+    .any(other => not seat.has_room(other.seat.starts, other.seat.ends, max(rest, other.rest)))
+}
+
+fn PlainDesk.entries_against(self, trip: Int, person: Int) -> List<Int> {
+  PlainTrip { seat, rest, .. } = @trips[trip]
+  var found = List<Int>()
+  for i, entry in @entries {
+    if entry.person != person or not entry.stands { continue }
+    if not seat.has_room(entry.starts, entry.ends, if entry.is_duty { rest } else { 0 }) {
+      found.push(i)
+    }
+  }
+
+  found
 }
 
 // Those who are eligible for an open trip, with the most senior first.
@@ -115,6 +173,7 @@ pub fn PlainDesk.queue(self, trip: Int) -> List<Int> {
   List
     .filled_by(crew_size, person => Int(person))
     .filter(person => @crew[person].suits(@trips[trip].seat) and not @is_booked(trip, person))
+    .filter(person => @entries_against(trip, person).is_empty())
     .sorted_by(person => (@crew[person].year_hired, @crew[person].number))
 }
 
@@ -137,12 +196,14 @@ pub fn PlainDesk.open(edit self, seat: Seat) -> Bool {
   }
 
   var parts = @crew.map(facts => Part { versions: [facts], at_award: facts })
+  var late = List<Int>()
   replaces = @canceled.last_where(trip => @trips[trip].seat.is_like(seat))
   if replaces is some(trip) and @trips[trip].winner is none {
     for person in 0..crew_size { parts[person].versions = @trips[trip].parts[person].versions }
+    late = @trips[trip].late
   }
 
-  @trips.push(PlainTrip { seat, parts, replaces })
+  @trips.push(PlainTrip { seat, rest: @rest, late, parts, replaces })
   true
 }
 
@@ -174,21 +235,54 @@ pub fn PlainDesk.log(edit self, trip: Int, person: Int, entry: Entry) -> Bool {
 pub fn PlainDesk.award(edit self, trip: Int, winner: Int) -> Bool {
   if @due_to(trip) != winner { return false }
   var awarded = @trips[trip]
-  winners = copy awarded.parts[winner].versions
-  seat = awarded.seat
-  for person in 0..crew_size {
-    edit part = awarded.parts[person]
+  awarded.winner = winner
+  awarded.awarded_at = @now
+  for person, edit part in awarded.parts {
     part.at_award = @crew[person]
+    part.while_open = part.versions
+    part.entries = @entries_against(trip, person)
     part.was_booked = @is_booked(trip, person)
-    if person == winner or part.was_booked or part.has_passed(@now) { continue }
-    if part.versions.any(it => it.suits(seat) and winners.any(other => it.outranks(other))) {
-      part.flags += 1
+  }
+
+  for person in 0..crew_size {
+    if awarded.has_displaced(person) { awarded.parts[person].flags += 1 }
+  }
+
+  @trips[trip] = awarded
+  true
+}
+
+// Returns false if the entry should be refused.
+pub fn PlainDesk.enter(edit self, entry: PlainEntry) -> Bool {
+  if entry.is_own
+      and @held_by(entry.person).any(it => not it.seat.has_room(entry.starts, entry.ends, 0)) {
+    return false
+  }
+
+  for edit trip in @trips {
+    if not entry.is_own { trip.late.push(@entries.size) }
+  }
+
+  @entries.push(entry)
+  true
+}
+
+// Returns false if that should be refused.
+pub fn PlainDesk.withdraw(edit self, entry: Int, is_mistake: Bool) -> Bool {
+  if not @entries[entry].stands { return false }
+  @entries[entry].stands = false
+  if not is_mistake { return true }
+  person = @entries[entry].person
+  for edit trip in @trips {
+    earlier = copy trip
+    trip.parts[person].entries.retain(it => it != entry)
+    if (trip.has_missed(person) and not earlier.has_missed(person))
+        or (trip.has_displaced(person) and not earlier.has_displaced(person)) {
+      trip.parts[person].flags += 1
+      trip.has_mistake = true
     }
   }
 
-  awarded.winner = winner
-  awarded.awarded_at = @now
-  @trips[trip] = awarded
   true
 }
 
@@ -217,6 +311,7 @@ pub fn PlainDesk.revise(edit self, person: Int, facts: Facts, since_day: Int?) {
     if since_day is some(day) and day * whole_day <= trip.awarded_at {
       earlier = copy trip
       trip.parts[person].at_award = earlier.parts[person].at_award.corrected(was, facts)
+      for edit version in trip.parts[person].while_open { version = version.corrected(was, facts) }
       loser = if trip.has_unfit_winner() and not earlier.has_unfit_winner() {
         trip.runner_up()
       } else {
@@ -225,7 +320,10 @@ pub fn PlainDesk.revise(edit self, person: Int, facts: Facts, since_day: Int?) {
 
       if loser is not none { trip.has_loser = true }
       for other in 0..crew_size {
-        if other == loser or (trip.has_missed(other) and not earlier.has_missed(other)) {
+        is_unnoticed = trip.has_missed_but_for_late_entries(other) and trip.parts[other].flags == 0
+        if other == loser
+            or is_unnoticed
+            or (trip.has_missed(other) and not earlier.has_missed(other)) {
           trip.parts[other].flags += 1
         }
       }
