@@ -15,10 +15,14 @@ import ./trip { Award, Trip }
 // Flags those who would have come before the winner, going by any record that either has had since
 // edits began to count against the trip, and without the entries that others have added since.
 pub fn displaced_while_open(db: State, trip_id: Text, trip: Trip) -> List<Flag> {
-  claim every flag: Flag {
-    result.has(flag)
-      == (flag.miss.trip_id == trip_id
-        and doubt.displacement(db, trip, flag.miss.crew_id) == flag.cause)
+  claim every flag in result {
+    flag.miss.trip_id == trip_id and doubt.displacement(db, trip, flag.miss.crew_id) == flag.cause
+  }
+
+  claim every id: Text {
+    if doubt.displacement(db, trip, id) is some(cause) {
+      result.has(Flag { miss: Miss { trip_id, crew_id: id }, cause })
+    }
   }
 
   award = trip.award else return []

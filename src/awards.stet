@@ -7,7 +7,9 @@ import ./access
 import ./audit
 import ./call_order
 import ./calling
+import ./concern { Concern, ConcernKey }
 import ./concerns
+import ./doubt
 import ./evidence
 import ./proper_order
 import ./lineup
@@ -23,6 +25,11 @@ export mutation award(edit db: State, edit tx: Tx, trip_id: Text, crew_id: Text)
   displaced = audit.displaced_while_open(db, trip_id, trip)
   db.trips.put(trip_id, trip)
   concerns.raise(edit db, edit tx, displaced)
+  prove every key: ConcernKey {
+    identical(db.concerns.row(key), (old db).concerns.row(key))
+      or doubt.is_added(old db, db, key, Concern { cause: :changed_while_open, stamp: Stamp(tx) })
+      or doubt.is_added(old db, db, key, Concern { cause: :rostered_while_open, stamp: Stamp(tx) })
+  }
 }
 
 fn award_to(db: State, trip: Trip, crew_id: Text, stamp: Stamp) -> Award {
@@ -36,6 +43,13 @@ fn award_to(db: State, trip: Trip, crew_id: Text, stamp: Stamp) -> Award {
   }
 
   claim if succeeds { evidence.is_true(db, trip, result) }
+  claim if succeeds {
+    every id: Text {
+      if db.trips.row(id) is some(other) and other.is_held_by(crew_id) {
+        not other.plan.overlaps(trip.plan)
+      }
+    }
+  }
 
   lines = lineup.call_list(db, trip, stamp.at)
   winner = calling.line_of(lines, crew_id)

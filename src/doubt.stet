@@ -214,6 +214,15 @@ spec fn cause_at_award(before: State, after: State, miss: Miss) -> Cause? {
 }
 
 pub spec fn displacement(db: State, trip: Trip, id: Text) -> Cause? {
+  opaque
+
+  claim if result is some(cause) {
+    cause is :changed_while_open | :rostered_while_open
+      and db.crew.row(id) is not none
+      and trip.award is some(award)
+      and award.winner.id != id
+  }
+
   if not is_displaced(db, trip, id) { return none }
   if proper_order.is_rostered(db, id, trip.plan) {
     :rostered_while_open

@@ -36,7 +36,43 @@ pub fn call_list_among(
 
   claim evidence.is_ranked(result)
 
+  prove every it in everyone {
+    is_true_of(call_order.line(it, trip.plan, trip.calls, now), db, trip, now)
+      and evidence.is_true_line(call_order.line(it, trip.plan, trip.calls, now), db, trip, now)
+  } by {
+    line_is_true(db, it, from, trip, now)
+  }
+
   call_order.call_list(everyone, trip.plan, trip.calls, now)
+}
+
+proof fn line_is_true(db: State, it: Candidate, from: Moment, trip: Trip, now: Moment) {
+  require db.crew.row(it.id)?.record == it.record and is_up_to_date(db, it, from)
+  require from <= trip.plan.starts
+
+  spec line = call_order.line(it, trip.plan, trip.calls, now)
+  claim is_true_of(line, db, trip, now)
+  claim evidence.is_true_line(line, db, trip, now)
+
+  prove it.is_clear_for(trip.plan) == not proper_order.is_ruled_out(db, it.id, trip.plan)
+  since = rested_by(trip.plan.starts)
+  prove every span in it.spans {
+    if proper_order.rules_out(span, trip.plan) { db.standing_spans(it.id, since).has(span) }
+  }
+
+  prove every held in it.held {
+    if proper_order.are_too_close(held, trip.plan) { db.plans_held_by(it.id, since).has(held) }
+  }
+
+  if line.standing is :barred(bar) {
+    prove if evidence.is_on_roster(bar, it.spans, trip.plan) {
+      evidence.is_on_roster(bar, db.standing_spans(it.id, since), trip.plan)
+    }
+
+    prove if evidence.is_in_trips(bar, it.held, trip.plan) {
+      evidence.is_in_trips(bar, db.plans_held_by(it.id, since), trip.plan)
+    }
+  }
 }
 
 // One person's line, if they're on the trip's call list.

@@ -69,9 +69,23 @@ pub fn State.plans_held_by(self, crew_id: Text, after: Moment) -> List<Plan> {
     result.has(plan) == (@holds(crew_id, plan) and plan.ends > after)
   }
 
-  @trips.all_by(it => it.holder).under(crew_id).after((crew_id, after)).keys().map(id => {
+  @held_trip_ids(crew_id, after).map(id => {
     @trips.read(id, trip => copy trip.plan) else panic("a trip is never deleted")
   })
+}
+
+fn State.held_trip_ids(self, crew_id: Text, after: Moment) -> List<Text> {
+  claim every id in result {
+    @trips.row(id) is some(trip) and trip.is_held_by(crew_id) and trip.plan.ends > after
+  }
+
+  claim every id: Text {
+    if @trips.row(id) is some(trip) and trip.is_held_by(crew_id) and trip.plan.ends > after {
+      result.has(id)
+    }
+  }
+
+  @trips.all_by(it => it.holder).under(crew_id).after((crew_id, after)).keys()
 }
 
 // What stands on someone's roster, and ends after a moment.
@@ -94,11 +108,7 @@ pub fn State.any_entry(
     @has_entry(crew_id, entry) and entry.span.ends > after and is_wanted(entry)
   }
 
-  @entries
-    .all_by(it => it.ends)
-    .under(crew_id)
-    .after((crew_id, after))
-    .any(row => row.read(is_wanted))
+  @entry_ids(crew_id, after).any(id => @entries.read(id, is_wanted) == true)
 }
 
 // These include the ones that have been withdrawn.
@@ -107,7 +117,21 @@ pub fn State.entries_of(self, crew_id: Text, after: Moment) -> List<RosterEntry>
     result.has(entry) == (@has_entry(crew_id, entry) and entry.span.ends > after)
   }
 
-  @entries.all_by(it => it.ends).under(crew_id).after((crew_id, after)).values()
+  @entry_ids(crew_id, after).map(id => @entries.get(id) else panic("an entry is never deleted"))
+}
+
+fn State.entry_ids(self, crew_id: Text, after: Moment) -> List<Text> {
+  claim every id in result {
+    @entries.row(id) is some(entry) and entry.crew_id == crew_id and entry.span.ends > after
+  }
+
+  claim every id: Text {
+    if @entries.row(id) is some(entry) and entry.crew_id == crew_id and entry.span.ends > after {
+      result.has(id)
+    }
+  }
+
+  @entries.all_by(it => it.ends).under(crew_id).after((crew_id, after)).keys()
 }
 
 pub spec fn State.holds(self, crew_id: Str, plan: Plan) -> Bool {
