@@ -64,6 +64,12 @@ pub fn own_record(db: State, user: User, crew_id: Str) -> Record {
 
 // Gives each entry with its id.
 pub fn roster(db: State, user: User, crew_id: Text) -> List<(Text, RosterEntry)> {
+  claim if succeeds {
+    every (_, entry) in result {
+      user.role >= Role.scheduler.rank() or db.crew_accounts.row(user.id) == entry.crew_id
+    }
+  }
+
   permit_about(db, user.id, user.role, crew_id)
   db.entries.all_by(it => it.ends).under(crew_id).to_list()
 }

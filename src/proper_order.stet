@@ -79,6 +79,25 @@ pub fn is_free_apart_from_it(db: State, id: Text, plan: Plan) -> Bool {
     and not db.standing_spans(id, since).any(span => rules_out(span, plan))
 }
 
+// Whoever passes that test is never in two places at once, and gets all the rest that each trip
+// promises. This doesn't go by the two definitions below, so that a slip in them would show.
+pub proof fn the_free_are_rested(db: State, id: Text, plan: Plan) {
+  require is_free_apart_from_it(db, id, plan)
+  claim every span: Span {
+    if db.has_standing(id, span) {
+      time_between = max(plan.starts - span.ends, span.starts - plan.ends)
+      time_between >= 0h and (span.kind is :away or time_between >= 1h * plan.rest_hours)
+    }
+  }
+
+  claim every held: Plan {
+    if db.holds(id, held) and held != plan {
+      time_between = max(plan.starts - held.ends, held.starts - plan.ends)
+      time_between >= 1h * plan.rest_hours and time_between >= 1h * held.rest_hours
+    }
+  }
+}
+
 // An entry rules out a trip if it overlaps it, or for a Duty, the rest on either side of it.
 pub fn rules_out(span: Span, plan: Plan) -> Bool {
   rest = if span.kind is :duty { 1h * plan.rest_hours } else { 0h }

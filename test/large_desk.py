@@ -162,6 +162,20 @@ def keep_rosters():
     assert [cover(trip) for trip in trips[:15]] == [f"Captain {CREW}"] * 15
     assert call("archive/waiting_count") == 0
 
+    # A correction to the winner goes over everyone's roster, and finds that nobody else was free.
+    everyone = call("crew/list")
+    senior, winner = everyone[0]["id"], everyone[-1]["id"]
+    was = call("crew/details", id=winner)
+    now = was | dict(record=was["record"] | dict(qualifications=[]))
+    call("crew/update", id=winner, change=dict(was=was, now=now), true_since="2020-01-01")
+    assert call("archive/waiting_count") == 0
+
+    # The senior captain's first Duty was a mistake, so they missed that day's trip.
+    entries = call("own_calls/get", crew_id=senior)["roster"]["entries"]
+    assert len(entries) == 15
+    call("rosters/withdraw", id=entries[0]["id"], is_mistake=True)
+    assert call("archive/waiting_count") == 1
+
 
 def on_a_new_server(*steps):
     with tempfile.TemporaryDirectory() as folder:
