@@ -241,6 +241,7 @@ pub spec fn flags_the_missed(before: State, after: State, stamp: Stamp) -> Bool 
         == (is_due and not is_rostered)
       and is_raised(before, after, miss, Concern { cause: :corrected_but_rostered, stamp })
         == (is_due and is_rostered)
+      and not is_raised(before, after, miss, Concern { cause: :mistaken_entry, stamp })
   }
 }
 
