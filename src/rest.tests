@@ -25,6 +25,10 @@ test "a supervisor sets the rest, and each trip shows the one that it was opened
     set_rest(supervisor, 1)
     expect sam.open_tab("/trips/{trip}").texts(css(".facts dd"))[3] == "0 hours"
     expect sam.open_tab("/trips/{later}").texts(css(".facts dd"))[3] == "48 hours"
+    expect sam.open_tab("/").texts(css(".what small")) == [
+      "Captain · A320 · until Tue 2 Mar 14:00Z",
+      "Captain · A320 · until Tue 2 Mar 20:00Z · 48 h rest",
+    ]
     expect sam.send(Server.rest.set(Edit.of(1, 0))) fails e and e.kind is :forbidden
   })
 }

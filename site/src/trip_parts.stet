@@ -20,7 +20,10 @@ pub view Strip(plan: Plan, children: view(), href: Href? = none, tone: Literal =
         }
         " {plan.route}"
       </p>
-      <small>"{plan.position.label} · {plan.aircraft} · until {utc.soon(plan.ends)}"</small>
+      <small>
+        "{plan.position.label} · {plan.aircraft} · until {utc.soon(plan.ends)}"
+        if plan.rest_hours > 0 { " · {plan.rest_hours} h rest" }
+      </small>
     </div>
     <div class="state">children()</div>
   </li>
