@@ -60,7 +60,7 @@ The crew list and concerns:
 - A reply time that runs past the trip's report time isn't shortened. The desk is warned, and the trip may go uncovered.
 - Entries may overlap, or be in the past. A roster shows those that are current or coming first, by their start, and then those that are past or withdrawn, latest first.
 - A crew member's own Away entry is refused if it overlaps a trip that they hold, and they're told to ring the desk. A supervisor's entry is saved, and the board warns if it rules out a trip's holder.
-- A pasted roster has up to 10,000 rows, not counting blank ones or a heading. A bad row is named, and nothing is added. A row that repeats a standing entry or an earlier row is skipped.
+- A pasted roster has up to 10,000 rows, not counting blank ones or a heading that begins "Employee number". A bad row is named, and nothing is added. A row that repeats a standing entry or an earlier row is skipped.
 - A yes doesn't lapse when someone takes an overlapping trip. If that trip is canceled, their earlier yes comes back, unless the desk has logged that they withdrew it.
 - All times are in UTC. A call's times name their day unless it's today, or on an award's list the day of the award, or in a log the day of the entry.
 - A trip is one seat. For a second seat in the same position, add a suffix to its number, as in 4102-B.
@@ -69,7 +69,7 @@ The crew list and concerns:
 - An award goes to review by itself if the crew list was changed while the trip was open, or a change is later backdated to before the award, and the award would otherwise have had to wait for someone. A change that isn't backdated never affects an earlier award, and nothing rechecks old awards by itself.
 - An entry that someone else added while the trip counted as open is like such an edit. If one rules a person out at the award, their one concern mentions the roster.
 - An entry that a person added from an account that's tied to their record, or that predates the opening, is a good reason to skip them. So is a trip that they hold, whether it overlaps or leaves too little rest. Someone who is ruled out that way at the award gets no automatic concern, whatever edits were made.
-- Withdrawing an entry leaves earlier awards alone, unless it's marked "Entered by mistake". Then it counts as never having been true, and each award that newly turns out to have missed that person goes to review. That includes one where it was the only good reason to skip them, and an entry or an edit from while the trip was open still ruled them out. The trip doesn't move.
+- Withdrawing an entry leaves earlier awards alone, unless it's marked "Entered by mistake". Then it counts as never having been true, and each award that newly turns out to have missed that person goes to review. That includes one where it was the only good reason to skip them, and an entry or an edit from while the trip was open still ruled them out. It raises a new concern even if the entry had already raised one. The trip doesn't move.
 - An award also goes to review if a backdated edit to the winner's record newly shows that they weren't eligible at the award. The concern is for the most senior other person who, on the corrected records, was eligible then and had neither declined nor run out of time, whether or not they'd been rung. If there's no such person, nothing is raised. The trip doesn't move.
 - Who lost out is settled when the winner's record is corrected. A later correction to someone else's record or roster doesn't change it, so if the person that it names turns out to have been on leave too, or if there was nobody then, no new concern is raised. The desk can record a complaint.
 - One edit raises at most one concern for a person and a trip. If it makes the winner both ineligible and junior to that person, the concern says that the winner wasn't eligible.

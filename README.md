@@ -3,17 +3,19 @@
 An airline crew desk's call list. When a trip lacks a crew member, it names the next volunteer to ring, by seniority, and says why each more senior person was skipped. It won't award the trip until they've all had their turn.
 
 - **Schedulers** open trips, log messages, refusals and acceptances, and make the awards. Each sees the others' work as it happens.
-- **Supervisors** also keep the crew list, the fleet, the reply time and the accounts.
-- **Crew members** can be invited to see their own calls, and to question an award.
+- **Supervisors** also keep the crew list, the rosters, the fleet, the reply time, the minimum rest and the accounts.
+- **Crew members** can be invited to see their own roster and calls, to mark themselves Away, and to question an award.
 
-The Fairness screen shows whether anyone was passed over. An award comes up for a supervisor's ruling if someone questions it, or if a change to the crew list may have cost someone their turn. NOTES.md has the rules, and the questions that the brief leaves open.
+Each crew member has a roster of Duty and Away entries. The call list skips anyone whose roster clashes with a trip, or who would be left short of rest.
+
+The Fairness screen shows whether anyone was passed over. An award comes up for a supervisor's ruling if someone questions it, or if a change to the crew list or a roster may have cost someone their turn. NOTES.md has the rules, and the questions that the brief leaves open.
 
 ## Starting it
 It's written in Stet. Its tests and `stet run --watch` need Node 22.15 or later.
 
     ADMIN_EMAIL=you@example.com ADMIN_PASSWORD=… stet run --watch
 
-Sign in at http://127.0.0.1:8081, add your aircraft types in Settings, and then type or paste in the crew list. Invite schedulers from People, and a crew member from their record. `stet run` prints the invitations in place of mailing them. With no settings the server starts, but nobody can sign in. Any supervisor can demote or disable another.
+Sign in at http://127.0.0.1:8081, add your aircraft types and the minimum rest in Settings, and then type or paste in the crew list. Paste the rosters from Crew, or add an entry on someone's record. Do that before opening trips, since an entry that someone else adds while a trip is open can send its award to review. Invite schedulers from People, and a crew member from their record. `stet run` prints the invitations in place of mailing them. With no settings the server starts, but nobody can sign in. Any supervisor can demote or disable another.
 
 That withdraws every invitation of theirs that hasn't been accepted, whatever its role, and restoring them doesn't bring it back. Accounts that were accepted stay. So do invitations from before the app saved who sent each one, unless they've been sent again since. So after removing a supervisor, look through People for any account or invitation that shouldn't be there.
 
@@ -26,41 +28,46 @@ These are proved for every change that the server can make, and are checked agai
 - A trip is only awarded before its report time, to an eligible person who has accepted it, once every eligible senior person has declined or used up their reply time.
 - The list that's saved with an award has every senior person in that position who hasn't left, once and in order, and nobody else. Each reason in it, with its times, was true at the award.
 - A trip is never awarded twice, and nobody holds two trips that overlap.
+- Nobody is awarded a trip that overlaps a standing entry of theirs, or that leaves less than its rest next to a standing Duty or a trip that they hold. Between two trips, the longer rest applies. A trip is opened with the rest that's set, and keeps it.
+- A roster entry is never edited or deleted, and is withdrawn at most once. It has who added and withdrew it, and when. Anyone but a supervisor can only add Away entries to their own roster and withdraw those, and can't mark one as a mistake.
 - Nobody gets a first call while an eligible senior person is still to be rung, and a message gives the whole reply time.
 - Two trips with the same number and position never overlap, unless one has been canceled.
 - A trip's details and its logged calls are never changed or deleted, and nor is a concern or a ruling. Every version of a crew record is kept, apart from old phone numbers.
 - No crew record is saved with a hire date before 1950. One that an earlier version saved stays until it's corrected.
 - A concern is about an award that went to someone else, and each person has at most two complaints about an award: one from their own account, and one that someone else recorded. Only the desk can raise one for another person, and crew only for a trip that they can see. A concern or a ruling carries the name of whoever made it, and a ruling answers a concern.
 - Nobody rules on an award that they won, or on their own concern. That goes by the crew record that their account is tied to, so a supervisor who is also crew has to be invited from their record, and then promoted.
-- Only the desk changes a trip. Only a supervisor changes the crew list, the fleet, the reply time or an account's name, even their own, or makes a ruling.
+- Only the desk changes a trip. Only a supervisor changes the crew list, the fleet, the reply time, the minimum rest or an account's name, even their own, or makes a ruling.
 
 These are proved too, and aren't checked again:
-- Whichever change awards a trip, it flags each person who would have come first but for edits to the crew list while the trip was open, and nobody else.
+- Whichever change awards a trip, it flags each person who would have come first but for edits to the crew list, and entries that someone else added, while the trip was open. It flags nobody else, so nobody who was ruled out by their own entry, an earlier one or a trip that they hold. The concern is about the roster just when an entry ruled them out. A trip that's never awarded raises no concern.
 - A trip that replaces a canceled one counts as open from when that one did, unless that one was awarded. A trip that an earlier version opened counts from its own opening. Reopening a trip under another number isn't noticed, and nor is reopening it at times that don't overlap the old ones.
-- Backdating a record flags each award since that day which newly turns out to have missed that person, or to have gone to them ahead of someone senior. If it newly shows that they weren't eligible for a trip that they won, it flags the most senior person who could have had it instead. It flags nothing else. That's proved of `save` in src/crew.stet, which is the only code that backdates, and not of a mutation that went round it. NOTES.md says which edits count, and src/doubt.stet says it exactly. Working out what a record should have said at the time is only tested.
+- Backdating a record flags each award since that day which newly turns out to have missed that person, or to have gone to them ahead of someone senior. If it newly shows that they weren't eligible for a trip that they won, it flags the most senior person who could have had it instead. Both go by the entries and held trips that stood at the award, except that an entry that someone else added while the trip was open doesn't excuse missing a senior person who has no concern yet. It flags nothing else. That's proved of `save` in src/crew.stet, which is the only code that backdates, and not of a mutation that went round it. NOTES.md says which edits count, and src/doubt.stet says it exactly. Working out what a record should have said at the time is only tested.
+- Withdrawing an entry raises nothing unless it's marked as a mistake. Then it flags that person for each award that newly turns out to have missed them, and flags nothing else. That's proved of `withdraw` in src/rosters.stet, and working out their past records is again only tested.
 - A crew member who can see an award that went to someone else, and hasn't questioned it from an account of their own, is never refused, whatever the desk has recorded. That the page offers them the button is only tested.
-- A call list has everyone in the trip's position who hasn't left, once and by seniority, and each line's reason is true.
+- A call list has everyone in the trip's position who hasn't left, once and by seniority, and each line's reason is true. Which reason it gives, when there are several, is only tested.
 - Given an award's concerns, it's only called proper if every one has been dismissed, and an upheld one always shows. Gathering and counting them is only tested.
-- Crew are refused each of the desk's queries that src/privacy.stet lists, and the board, and anyone else's page of calls.
+- Crew are refused each of the desk's queries that src/privacy.stet lists, and the board, and anyone else's page of calls, which has their roster. The function that reads a roster for a page gives crew only their own entries.
 
-The proofs are about what's been entered. They can't show that a logged call really took place, or that every answer was logged, which is why crew can question an award. They cover this version's changes, and not rows that an earlier one saved. Which edits came before an award goes by their saved times, so setting the server's clock back can hide a doubt or raise a false one. The proofs also rely on Stet's store, and on the short definitions in src/proper_order.stet, evidence.stet, doubt.stet, trip.stet and crew_member.stet, such as who is senior and who holds a trip. Which trips a crew member can see is `State.involves`, which the rule and the code share.
+The proofs are about what's been entered. They can't show that a logged call really took place, or that every answer was logged, which is why crew can question an award. They cover this version's changes, and not rows that an earlier one saved. Which edits came before an award goes by their saved times, so setting the server's clock back can hide a doubt or raise a false one. Entries don't depend on the clock, since each change to the rosters is numbered. The proofs also rely on Stet's store, and on the short definitions in src/proper_order.stet, evidence.stet, doubt.stet, trip.stet, roster_entry.stet and crew_member.stet, such as who is senior and who holds a trip. Which trips a crew member can see is `State.involves`, which the rule and the code share.
 
 Two rules aren't proved, but the store checks them at each change: no two crew members have the same employee number, and no invitation whose sender was saved outlives their time as a supervisor.
 
 The rest is only tested, including:
-- That a proper call, a late answer, a due award, a fair ruling or a complaint that the desk records goes through. Generated days compare calls, awards and flags with a plain model, while hire dates, qualifications and the reply time change, trips are reopened, and time lands on the deadlines.
+- That a proper call, a late answer, a due award, a fair ruling or a complaint that the desk records goes through. Generated days compare calls, awards and flags with a plain model, while hire dates, qualifications, the reply time and the rest change, entries are added and withdrawn, trips are reopened, and time lands on the deadlines.
+- Reading and skipping pasted rows, that an entry is to the minute, refusing someone's own Away entry over a trip that they hold, a roster's order, and the board's warning.
 - That a backdated edit changes just its own details in the past. Generated histories have some edits entered late, and each day has to read as if they'd been on time.
-- That a crew member's own page, or a refusal, gives nothing else away. Scenes are played twice, with another phone number, call, note, complaint, ruling, email address or reason for canceling, and every reply is compared. Phone numbers, concerns and rulings are also private rows, which only the store's rules and two functions with proved checks can open.
+- That a crew member's own page, or a refusal, gives nothing else away. Scenes are played twice, with another phone number, roster entry, call, note, complaint, ruling, email address or reason for canceling, and every reply is compared. Phone numbers, concerns and rulings are also private rows, which only the store's rules and two functions with proved checks can open.
 - Inviting people, saving who did, and changing their roles. Generated scenes compare the links that work with a plain list, while supervisors are removed and restored.
-- Every screen and the wording of each reason, and what happens with two schedulers at once, a screen that's behind, a lost reply or a crash. test/large_desk.py runs the built server with 2,000 crew, and 1,200 awards that each skip them all.
+- Every screen and the wording of each reason, and what happens with two schedulers at once, a screen that's behind, a lost reply or a crash. test/large_desk.py runs the built server with 2,000 crew, and 1,200 awards that each skip them all. It also pastes 30,000 roster rows, and has the board with 150 open trips answer within a second.
 
 ## Finding your way
 - src/state.stet has what's saved and its rules, and src/access.stet says who may do what.
 - src/call_order.stet works out a call list. src/proper_order.stet says separately what a fair award is, and src/evidence.stet what its saved list has to say.
+- src/rosters.stet keeps the rosters, and src/lineup.stet gathers what a call list needs from them and from the crew list.
 - src/audit.stet finds the awards that are in doubt, and src/doubt.stet says separately which those are.
 - site/ is the page, which starts in site/src/app.stet. share/ has the terms and the wording that both sides use.
 
-The crew, trips and accounts tables are extra/data_table. A call list and the board don't use it, or extra/sortable, since their order is the rule and mustn't be sorted, filtered or dragged. A countdown doesn't use widgets/relative_time, since it has to follow the server's clock and not the device's. Qualifications are checkboxes and not a MultiSelect, since each has a date.
+The crew, roster, trips and accounts tables are extra/data_table. A call list and the board don't use it, or extra/sortable, since their order is the rule and mustn't be sorted, filtered or dragged. A countdown doesn't use widgets/relative_time, since it has to follow the server's clock and not the device's. Qualifications are checkboxes and not a MultiSelect, since each has a date.
 
 ## Putting it online
 Stet's pages are experimental, and `stet doc KNOWN.pages` lists their known bugs.
@@ -75,3 +82,5 @@ For a hosting service, run `stet release --verify --target x86_64-linux-gnu` and
 An earlier version won't start on data that this one has saved, so take a backup before you upgrade.
 
 Every trip stays in memory, and an award that skips 500 people takes about 100 KB. At 20 of those a day that's 700 MB a year, and the server needs twice what it holds.
+
+Each call list reads every roster entry that's still to come. With 2,000 crew and 30,000 entries, the board or an award takes under 0.1 s. With 300,000, the board takes 0.4 s and an award 0.7 s.
