@@ -111,17 +111,21 @@ fn save(edit db: State, edit tx: Tx, id: Text, revision: Revision, phone: Phone)
 
   found = add_revision(edit db, id, revision, phone)
   spec revised = db
-  prove every miss in found.runners_up {
-    db.crew.row(miss.crew_id) is not none
-      and db.trips.row(miss.trip_id)?.award is some(award)
-      and award.winner.id != miss.crew_id
-  }
-
-  concerns.raise(edit db, edit tx, flag_each_once(db, found))
+  prove every miss in found.runners_up { is_lost_trip(db, miss) }
+  prove every miss in found.missed { is_lost_trip(db, miss) }
+  flags = flag_each_once(db, found)
+  prove every flag in flags { is_lost_trip(db, flag.miss) }
+  concerns.raise(edit db, edit tx, flags)
   prove every miss: Miss {
     doubt.comes_to_light(old db, db, miss) == doubt.comes_to_light(old db, revised, miss)
       and doubt.has_lost_out(old db, db, miss) == doubt.has_lost_out(old db, revised, miss)
   }
+}
+
+spec fn is_lost_trip(db: State, miss: Miss) -> Bool {
+  db.crew.row(miss.crew_id) is not none
+    and db.trips.row(miss.trip_id)?.award is some(award)
+    and award.winner.id != miss.crew_id
 }
 
 // What a revision brings to light. Someone may be in both lists.

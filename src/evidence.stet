@@ -19,6 +19,15 @@ pub fn is_true(db: State, trip: Trip, award: Award) -> Bool {
 }
 
 pub fn has_just_the_seniors(db: State, trip: Trip, award: Award) -> Bool {
+  claim result
+    == (db.crew.row(award.winner.id) is some(won) and every id: Text {
+      if db.crew.row(id) is some(member) {
+        (any line in award.skipped { line.id == id })
+          == (is_listed(member.record, trip.plan)
+            and proper_order.is_senior(member.record, won.record))
+      }
+    })
+
   winner = db.crew.get(award.winner.id) else return false
   skipped = Set.of(award.skipped.map(line => copy line.id))
   db.crew.all().to_list().all(((id, member)) => {
