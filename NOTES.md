@@ -3,14 +3,13 @@
 ## Open questions
 The brief and the tickets don't settle these. Each says what the app does until someone decides otherwise.
 
-- **Should a backdated correction excuse an entry that someone else added while the trip was open?** The ticket says that corrections go by the entries that stood, and also that such an entry never costs a turn unnoticed. So if a correction shows that it's all that kept a senior person from the trip, they get a concern that mentions the roster, unless they already have one for that trip. In settling who lost out to an ineligible winner, it counts like any other entry.
-- **May a scheduler who is also crew mark themselves Away?** They may, if their account is tied to their crew record. They only read everyone else's roster.
-- **Can an entry that's already withdrawn be marked "Entered by mistake"?** It can't, since a withdrawal is final. The desk can record a complaint.
+- **Should "Dismiss roster concerns" cover a supervisor's own case?** The ticket says every such concern, but nobody rules on an award that they won, or on their own concern. So those are left off their list, which says how many there are, and count as still waiting. If there are no others, they get no button.
+- **Is it a roster concern if the crew list was changed too while the trip was open?** It is, as long as someone else's entry ruled the person out at the award. They have just one concern then, which mentions the roster, so it's on the list.
 
 ## Rules that always hold
 Who may do what:
 - A **supervisor** keeps the crew list, the fleet, the reply time, the minimum rest and the accounts, adds and withdraws any roster entry, and rules on concerns. They can also do all that a scheduler does.
-- A **scheduler** opens and cancels trips, logs calls, awards trips and records a crew member's complaint. They can read the crew list, the rosters and every trip's record.
+- A **scheduler** opens and cancels trips, logs calls, awards trips and records a crew member's complaint. They can read the crew list, the rosters and every trip's record. If their account is tied to a crew record, they may also mark themselves Away.
 - A **crew member** who has been invited sees their own record, roster, calls and concerns, and who got each trip that they were rung or skipped for. They can question those awards, add Away entries to their own roster, and withdraw the ones that they added. They never see the desk's notes on calls, why a trip was canceled, or anyone else's phone number, roster, calls or concerns.
 - Only a supervisor changes the name on an account, even their own, since the logs show it.
 - Anyone else sees nothing. Nobody can join without an invitation.
@@ -35,7 +34,7 @@ Calls:
 Rosters:
 - An entry is Duty or Away, with a start and a later end, to the minute and at most 366 days apart.
 - An entry is never edited or deleted. It stands until it's withdrawn, and has who added and withdrew it, and when.
-- Only a supervisor marks an entry "Entered by mistake".
+- Only a supervisor marks an entry "Entered by mistake", and only as they withdraw it, since a withdrawal is final. After that, the desk can record a complaint.
 - Adding an entry never affects an earlier award.
 
 The crew list and concerns:
@@ -44,6 +43,8 @@ The crew list and concerns:
 - No hire date before 1950-01-01 is saved.
 - A concern is never deleted or reworded, and a ruling is final. Each has who made it and when.
 - Nobody rules on an award that they won, or on their own concern.
+- Dismissing in one go never dismisses a concern that the supervisor wasn't shown, or that they unticked.
+- It never touches a complaint, or any other concern that isn't a roster concern.
 - A concern is about an award that went to someone else.
 - For each award, a person can make one complaint from their own account, and someone else can record one for them. Nothing that the desk records stops them from making theirs.
 
@@ -77,10 +78,14 @@ The crew list and concerns:
 - Correcting a phone number sends no award to review, even if that person ran out of time on messages that were left at the wrong number.
 - For a change while a trip was open, each record that someone had in that time is compared with each that the winner had, even if the two never stood together.
 - A correction, including who lost out to an ineligible winner, goes by the entries and held trips that stood at the award, apart from entries that were mistakes. If two awards have the same millisecond, whether the other trip was held goes by the award's saved list.
+- A backdated correction doesn't excuse an entry that someone else added while the trip was open. If it shows that such an entry is all that kept a senior person from the trip, they get a concern that mentions the roster, unless they already have one for that trip. In settling who lost out to an ineligible winner, that entry counts like any other.
 - A backdated edit says that the details that it changes have been true since the start of that day, and leaves the rest of the past alone. Adding someone with a date, or saving them with a date and no change, backdates their whole record.
 - A supervisor may rule on a concern that their own edit caused, unless it's their own case. The edit and the ruling both carry their name.
 - A supervisor whose account is tied to a crew record may log calls and make awards in their own case. Its concerns wait for another supervisor, even if there's none yet.
 - A complaint is someone's own if it came from any account that's tied to their crew record, whatever its role. Their own and the desk's can come in either order, and each gets its own ruling.
+- A roster concern is one that an award raised because someone else added to a roster while the trip was open. One that a correction or a mistaken entry raised isn't, even if it mentions the roster.
+- "Dismiss roster concerns", on Fairness, lists the waiting ones from any month, all ticked. Confirming rules "Not passed over" on each that's ticked, with one reason, and each reads like any other ruling. A blank reason, or nothing ticked, is refused. With nothing to dismiss, there's no button.
+- That list stays as it was when it was opened. A concern that's raised since keeps waiting, and one that's ruled on since keeps that ruling. Afterwards the supervisor is told how many were dismissed, which may be none, and how many roster concerns are still waiting.
 - A ruling that someone was passed over is put on record, and doesn't move the trip.
 - The reply time starts as 15 minutes, and can be from a minute to a day.
 - Once someone has been rung, their answer can be logged or taken back even if they're no longer eligible, or have come off the trip's list. A yes doesn't make them eligible. It stands if they become so again, and sends the award to review if an edit kept them from the trip.
@@ -94,3 +99,5 @@ The crew list and concerns:
 - A record that already has a hire date before 1950 still opens, and keeps its place. Any edit to it has to correct that date.
 - A pasted crew list adds everyone or nobody, and never changes someone who is already listed.
 - A crew member's calls are listed for 60 days after a trip ends. The desk can record a complaint about an older one.
+- A crew member's own page has "Add time away" at the top, and their trips above their roster.
+- There and on their record, a reason that they couldn't be offered a trip begins with "Skipped:", even while the trip is open. An answer, or running out of time, doesn't.
