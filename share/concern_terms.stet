@@ -11,6 +11,10 @@ pub type Cause =
   | corrected_but_rostered
   | mistaken_entry
 
+// These are the ones that can be dismissed in one go. A correction's or a mistaken entry's isn't,
+// though it may mention the roster.
+pub fn Cause.is_roster_concern(self) -> Bool { self is :rostered_while_open }
+
 pub table Finding | label: Str {
   passed_over     | "Passed over"
   not_passed_over | "Not passed over"

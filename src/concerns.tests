@@ -100,7 +100,7 @@ test "two desks record the same complaint at once, and then rule at once, and on
 }
 
 // Gives a crew member an account, and makes it a supervisor's.
-fn promoted(supervisor: TestClient, crew_id: Str, name: Str) -> TestClient {
+pub fn promoted(supervisor: TestClient, crew_id: Str, name: Str) -> TestClient {
   client = crew_account(supervisor, crew_id, name)
   supervisor.send(Server.people.set_role(id_of(supervisor, name), :supervisor))
   client

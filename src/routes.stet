@@ -11,6 +11,7 @@ import ./concerns
 import ./crew
 import ./crew_history
 import ./crew_import
+import ./dismissal
 import ./fleet
 import ./home
 import ./own_calls
@@ -41,6 +42,7 @@ pub fn add(edit router: backend.Router) {
   crew.add_routes(edit router)
   crew_history.add_routes(edit router)
   crew_import.add_routes(edit router)
+  dismissal.add_routes(edit router)
   fleet.add_routes(edit router)
   home.add_routes(edit router)
   own_calls.add_routes(edit router)
