@@ -169,3 +169,4 @@ h1 .route { font-weight: 400; color: var(--muted-foreground) }
 .concern small { color: var(--muted-foreground) }
 .finding { font-weight: 600; color: var(--tone) }
 .concern .ruling { padding-top: 0.6rem; border-top: 1px solid var(--border) }
+#waiting > .row > h2 { margin: 0 }

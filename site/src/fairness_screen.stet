@@ -5,6 +5,7 @@ import ../../share/concern_terms { Verdict }
 import ../../share/utc
 import ../../src/archive { Case }
 import ./concern_parts { ConcernCard }
+import ./dismissal { DismissButton }
 import ./layout { Shell }
 import ./month_picker { MonthPicker, month_name }
 
@@ -18,7 +19,10 @@ view FairnessScreen(edit month: time.YearMonth? = none) at "/fairness" in Shell 
   </header>
   <Answer verdicts={@fairness.verdicts} month={@fairness.month}/>
   <div class="stack" id="waiting">
-    <h2>"Waiting for a ruling, from any month"</h2>
+    <div class="row">
+      <h2>"Waiting for a ruling, from any month"</h2>
+      if @fairness.may_rule { <DismissButton waiting={@fairness.waiting}/> }
+    </div>
     if @fairness.waiting.is_empty() { <p class="empty">"Nothing is waiting."</p> }
     for case in @fairness.waiting { <CaseCard case={case} may_rule={@fairness.may_rule}/> }
   </div>
