@@ -170,3 +170,6 @@ h1 .route { font-weight: 400; color: var(--muted-foreground) }
 .finding { font-weight: 600; color: var(--tone) }
 .concern .ruling { padding-top: 0.6rem; border-top: 1px solid var(--border) }
 #waiting > .row > h2 { margin: 0 }
+/* Fairness can have thousands of these. Past the first 200, only those near the screen are laid out.
+   A loop's row_height could drop a card while its ruling was being typed. */
+:is(#waiting, #ruled) > .concern:nth-child(n + 202) { content-visibility: auto; contain-intrinsic-height: auto 8rem }

@@ -5,6 +5,7 @@ from concurrent.futures import ThreadPoolExecutor
 
 CREW, TRIPS, LONG_AWARDS = 2000, 40, 1200
 PASTED_ROWS, OPEN_TRIPS = 10_000, 150
+LATE_SENIORS, LATE_TRIPS = 500, 10
 PORT = int(os.environ["PORT"])
 headers = {"Content-Type": "application/json"}
 slowest = {}
@@ -177,6 +178,24 @@ def keep_rosters():
     assert call("archive/waiting_count") == 1
 
 
+def paste_late():
+    """Pastes Duties for the senior captains while trips are open, so each award flags them all."""
+    days = range(3, 3 + LATE_TRIPS)
+    trips = [open_trip(day, days_ahead=day) for day in days]
+    rows = [(n, "Duty", day, "10:00", "18:00") for day in days for n in range(1, LATE_SENIORS + 1)]
+    assert paste(rows) == (200, dict(added=len(rows), skipped=0))
+    assert [cover(trip) for trip in trips] == [f"Captain {LATE_SENIORS + 1}"] * LATE_TRIPS
+
+
+def dismiss_in_one_go():
+    ticked = [case["id"] for case in call("archive/fairness")["waiting"]]
+    assert len(ticked) == LATE_SENIORS * LATE_TRIPS
+    tally = call("dismissal/dismiss", ticked=ticked, reason="🛫" * 500)  # the longest there can be
+    assert tally == dict(dismissed=len(ticked), waiting=0)
+    assert slowest["dismissal/dismiss"] < 2, slowest
+    assert call("archive/fairness")["waiting"] == []
+
+
 def on_a_new_server(*steps):
     with tempfile.TemporaryDirectory() as folder:
         settings = dict(DATA=f"{folder}/data", ADMIN_EMAIL="admin@example.com",
@@ -198,3 +217,4 @@ def on_a_new_server(*steps):
 
 on_a_new_server(hire_the_crew, work_the_desk, keep_a_long_history)
 on_a_new_server(hire_the_crew, keep_rosters)
+on_a_new_server(hire_the_crew, paste_late, dismiss_in_one_go)
