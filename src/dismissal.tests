@@ -17,7 +17,7 @@ import ./trips { NewTrip, call_off, tuesday_trip }
 
 with scenarios
 
-data Pasted { desk: Desk, ten: Text, eleven: Text }
+pub data Pasted { desk: Desk, ten: Text, eleven: Text }
 
 // Trips 10 and 11 are open, and Ann and Bo have since been given Duties that overlap both.
 fn after_paste() -> Pasted {
@@ -42,7 +42,7 @@ fn after_paste() -> Pasted {
 }
 
 // Cy is then awarded both.
-fn four_waiting() -> Pasted {
+pub fn four_waiting() -> Pasted {
   pasted = after_paste()
   for trip in [pasted.ten, pasted.eleven] { give(pasted.desk.sam, trip, pasted.desk.cy) }
   pasted

@@ -4,10 +4,12 @@ import ./account { mailed_code, signed_in }
 import ./awards { give }
 import ./calling { Desk, log_call, open_desk }
 import ./concerns { concerns_on, decide, desk_after_award }
+import ./dismissal { four_waiting }
 import ./main { play }
 import ./people { invited }
 import ./reset
 import ./roles { Role }
+import ./rosters { enter }
 import ./trips { tuesday_trip }
 import ./call_sheet
 
@@ -59,6 +61,23 @@ test "a crew member sees the trips that they hold or are being rung for, and no 
     expect tab.texts(css(".state p")) == ["Still open", "Awarded to you"]
     expect tab.texts(css(".reason"))[0] == "Message left, and has until 09:15Z to reply"
     expect not tab.is_visible("Question 101") and not tab.is_visible("Question 303")
+  })
+}
+
+test "on a phone, trips are above a long roster, and time away can be added without scrolling"
+    with test_tabs {
+  play(() => {
+    Desk { supervisor, ann, .. } = four_waiting().desk
+    for minute in 10..30 {
+      _ = enter(supervisor, ann, :duty, "Fri 06:{minute}", "Fri 14:00")
+    }
+
+    tab = crew_account(supervisor, ann, "ann").open_tab("/")
+    tab.resize(375, 667)
+    (button, trips) = (tab.bounding_box("Add time away"), tab.bounding_box(css(".strips")))
+    end_of_screen = tab.bounding_box(css("header nav")).y
+    expect 0.0 < button.y and button.y + button.height < end_of_screen <= 667.0
+    expect trips.y < end_of_screen and trips.y + trips.height < tab.bounding_box(css("#roster")).y
   })
 }
 

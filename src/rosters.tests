@@ -188,6 +188,7 @@ test "a crew member adds time away on a phone, and can withdraw just that" with 
     tab.type("Start date", "2027-12-31")
     tab.type("End date", "2028-01-02")
     tab.click("Add it")
+    expect tab.is_visible("That's on your roster.")
     expect tab.texts(css("#roster .status")) == ["Stands", "Over"]
     expect tab.texts(css("#roster tbody button")) == ["Withdraw"]
     tab.click("Withdraw Away from 31 Dec 2027 00:00Z to 2 Jan 2028 00:00Z")

@@ -11,7 +11,7 @@ import ../../src/people
 import ./layout { Field, Shell }
 import ./own_trips { OwnTrips }
 import ./record_facts { RecordFacts }
-import ./roster { RosterTable }
+import ./roster { AddButton, RosterTable }
 
 view CrewMemberScreen(id: Text) at "/crew/{id}" in Shell {
   live me = await Server.account.me()
@@ -37,7 +37,9 @@ view CrewMemberScreen(id: Text) at "/crew/{id}" in Shell {
     <RecordFacts record={@record}/>
     <div><dt>"Phone"</dt><dd>{@details.phone}</dd></div>
   </dl>
-  <RosterTable crew_id={id} roster={@calls.roster}/>
+  <RosterTable roster={@calls.roster}>
+    <AddButton crew_id={id} kinds={@calls.roster.may_add}/>
+  </RosterTable>
   <div class="with-sidebar">
     <div class="stack">
       <h2>"Trips they were rung or skipped for"</h2><OwnTrips own={@calls} is_for_desk={true}/>

@@ -1,31 +1,41 @@
 // One crew member's calls, as they see them, and as the desk does on their record.
 import icons { Icon }
 import widgets/dialog
+import widgets/toasts
 import ../../share/utc
 import ../../share/wording
 import ../../src/concerns
 import ../../src/own_calls { OwnCalls, OwnTrip }
 import ./concern_parts { ConcernCard, FindingText }
 import ./record_facts { RecordFacts }
-import ./roster { RosterTable }
+import ./roster { AddButton, RosterTable }
 import ./trip_parts { Strip }
 
 pub view MyCalls(own: OwnCalls) {
   record = own.record
 
   <title>"Your calls"</title>
-  <hgroup>
-    <h1>"Your calls"</h1>
-    <p>
-      "Your roster, and the trips that you were rung or skipped for in the last {own.days} days. All times are UTC."
-    </p>
-  </hgroup>
+  <header>
+    <hgroup>
+      <h1>"Your calls"</h1>
+      <p>
+        "The trips that you were rung or skipped for in the last {own.days} days, and your roster. All times are UTC."
+      </p>
+    </hgroup>
+
+    // The roster may be off the screen, so a toast says that it worked.
+    <AddButton
+      crew_id={own.crew_id}
+      kinds={own.roster.may_add}
+      on.add={toasts.show("That's on your roster.", kind: :success)}
+    />
+  </header>
   <dl class="facts card">
     <div><dt>"On the list as"</dt><dd>"{record.name}, {record.position.label}"</dd></div>
     <RecordFacts record={record}/>
   </dl>
-  <RosterTable crew_id={own.crew_id} roster={own.roster}/>
   <div class="stack"><h2>"Trips"</h2><OwnTrips own={own} is_for_desk={false}/></div>
+  <RosterTable roster={own.roster}/>
 }
 
 pub view OwnTrips(own: OwnCalls, is_for_desk: Bool) {

@@ -36,20 +36,18 @@ fn columns() -> List<data_table.Column> {
   ]
 }
 
-// This is short, so that their trips aren't far below it.
+// This is short, so that on their record their trips aren't far below it.
 const page_size = 10
 
-pub view RosterTable(crew_id: Text, roster: Roster) {
+// Its children go beside the heading.
+pub view RosterTable(roster: Roster, children: view() = view() {}) {
   var query = data_table.Query { page_size }
   live entries = Map.of(roster.entries, entry => (entry.id, entry))
   live rows = roster.entries.map(entry => row_for(entry))
   live table = data_table.table(@rows, row => row.id, columns(), @query, on.query: @query = value)
 
   <div class="stack" id="roster">
-    <div class="row">
-      <h2>"Roster"</h2>
-      if not roster.may_add.is_empty() { <AddButton crew_id={crew_id} kinds={roster.may_add}/> }
-    </div>
+    <div class="row"><h2>"Roster"</h2>children()</div>
     if roster.entries.is_empty() {
       <p class="empty">"Nothing is on the roster."</p>
     } else {
@@ -86,10 +84,11 @@ view EntryStatus(entry: ShownEntry, may_mark_mistake: Bool) {
   }
 }
 
-view AddButton(crew_id: Text, kinds: List<Kind>) {
+pub view AddButton(crew_id: Text, kinds: List<Kind>, on.add) {
   var is_open = false
   live title = if kinds.has(:duty) { "Add an entry" } else { "Add time away" }
 
+  if kinds.is_empty() { return }
   <button class="end" on.click={@is_open = true}><Icon name={icons.plus}/>{@title}</button>
   if @is_open {
     <dialog.Dialog aria-label="New entry" on.close={@is_open = false}>
@@ -98,6 +97,7 @@ view AddButton(crew_id: Text, kinds: List<Kind>) {
           _ = await Server.rosters.add(crew_id, form)
           form.reset()
           @is_open = false
+          on.add()
         }
       >
         <h2>{@title}</h2>
