@@ -42,7 +42,8 @@ test "the list skips those who are on duty or away, and says when" with test_tab
     give(sam, trip, cy)
     tab.reload()
     expect tab.is_visible("In proper order") and tab.texts(css(".standing"))[..2] == reasons
-    expect crew_account(supervisor, bo, "bo").open_tab("/").texts(css(".reason")) == reasons[1..]
+    expect crew_account(supervisor, bo, "bo").open_tab("/").texts(css(".reason"))
+      == ["Skipped: {reasons[1]}"]
   })
 }
 

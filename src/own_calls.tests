@@ -4,6 +4,7 @@ import ./account { mailed_code, signed_in }
 import ./awards { give }
 import ./calling { Desk, log_call, open_desk }
 import ./concerns { concerns_on, decide, desk_after_award }
+import ./crew { revise }
 import ./dismissal { four_waiting }
 import ./main { play }
 import ./people { invited }
@@ -78,6 +79,25 @@ test "on a phone, trips are above a long roster, and time away can be added with
     end_of_screen = tab.bounding_box(css("header nav")).y
     expect 0.0 < button.y and button.y + button.height < end_of_screen <= 667.0
     expect trips.y < end_of_screen and trips.y + trips.height < tab.bounding_box(css("#roster")).y
+  })
+}
+
+test "why someone couldn't be offered a trip begins with Skipped, on their page and their record"
+    with test_tabs {
+  play(() => {
+    Desk { supervisor, sam, ann, .. } = four_waiting().desk
+    log_call(sam, sam.send(Server.trips.open(tuesday_trip("12", 1, 5))), ann, :message)
+    revise(supervisor, ann, record => { record.availability = :on_leave })
+    for tab in [crew_account(supervisor, ann, "ann").open_tab("/"), sam.open_tab("/crew/{ann}")] {
+      expect tab.texts(css(".state > p, .reason")) == [
+        "Awarded to Cy",
+        "Skipped: Duty from Thu 4 Mar 10:00Z to Thu 4 Mar 18:00Z",
+        "Awarded to Cy",
+        "Skipped: Duty from Tue 2 Mar 10:00Z to Tue 2 Mar 18:00Z",
+        "Still open",
+        "Skipped: On leave",
+      ]
+    }
   })
 }
 

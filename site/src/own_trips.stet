@@ -2,6 +2,7 @@
 import icons { Icon }
 import widgets/dialog
 import widgets/toasts
+import ../../share/call_terms { Standing }
 import ../../share/utc
 import ../../share/wording
 import ../../src/concerns
@@ -51,7 +52,7 @@ pub view OwnTrips(own: OwnCalls, is_for_desk: Bool) {
           {headline(trip, if is_for_desk { own.record.name } else { "you" })}
         </p>
         if trip.standing is some(standing) {
-          <small class="reason">{wording.standing(standing, own.today.start_of_day())}</small>
+          <small class="reason">{reason(standing, own.today.start_of_day())}</small>
         }
         if is_for_desk {
           for concern in trip.concerns {
@@ -79,6 +80,12 @@ fn headline(trip: OwnTrip, their_name: Str) -> Text {
     :covered => "Awarded to {if trip.is_theirs { their_name } else { trip.awarded_to else never }}"
     :uncovered | :canceled => trip.status.label
   }
+}
+
+// This goes under the winner's name, where a bare "Duty from…" would read as the winner's.
+fn reason(standing: Standing, as_of: Moment) -> Text {
+  words = wording.standing(standing, as_of)
+  if standing is :barred(_) { "Skipped: {words}" } else { words }
 }
 
 fn tone_of(trip: OwnTrip) -> Literal {
