@@ -1,6 +1,7 @@
 // The tests behind `State.rules` for concerns and rulings. They look inside private rows, so
 // main.stet lets nothing else call them.
 import server/private_rows { Private }
+import ../share/concern_terms { Cause }
 import ./access
 import ./concern { Concern, ConcernKey }
 import ./doubt
@@ -70,6 +71,11 @@ pub spec fn is_yet_to_be_heard(db: State, account_id: Text, trip_id: Text, crew_
             or db.crew_accounts.row(raised.stamp.by) != crew_id)
       }
     }
+}
+
+pub spec fn cause_at(db: State, key: ConcernKey) -> Cause? {
+  stored = db.concerns.row(key) else return none
+  stored.read(private_rows.read_as(stored.owner))?.cause
 }
 
 pub spec fn complaint_at(db: State, key: ConcernKey) -> Bool? {

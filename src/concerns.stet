@@ -60,6 +60,10 @@ pub fn of_person(db: State, user: User, trip_id: Str, crew_id: Str) -> List<Show
 
 // The concerns that have no ruling yet, in the order that their trips were opened.
 pub fn waiting(db: State) -> List<ConcernKey> {
+  claim every key: ConcernKey {
+    result.has(key) == (db.concerns.row(key) is not none and db.rulings.row(key) is none)
+  }
+
   db.concerns.all().keys().filter(key => not db.rulings.has(key))
 }
 
