@@ -8,7 +8,7 @@ An airline crew desk's call list. When a trip lacks a crew member, it names the 
 
 Each crew member has a roster of Duty and Away entries. The call list skips anyone whose roster clashes with a trip, or who would be left short of rest.
 
-The Fairness screen shows whether anyone was passed over. An award comes up for a supervisor's ruling if someone questions it, or if a change to the crew list or a roster may have cost someone their turn. NOTES.md has the rules, and the questions that the brief leaves open.
+The Fairness screen shows whether anyone was passed over. An award comes up for a supervisor's ruling if someone questions it, or if a change to the crew list or a roster may have cost someone their turn. A supervisor can dismiss the concerns from a roster that was pasted while trips were open in one go, with one reason. NOTES.md has the rules, and the questions that the brief leaves open.
 
 ## Starting it
 It's written in Stet. Its tests and `stet run --watch` need Node 22.15 or later.
@@ -18,6 +18,8 @@ It's written in Stet. Its tests and `stet run --watch` need Node 22.15 or later.
 Sign in at http://127.0.0.1:8081, add your aircraft types and the minimum rest in Settings, and then type or paste in the crew list. Paste the rosters from Crew, or add an entry on someone's record. Do that before opening trips, since an entry that someone else adds while a trip is open can send its award to review. Invite schedulers from People, and a crew member from their record. `stet run` prints the invitations in place of mailing them. With no settings the server starts, but nobody can sign in. Any supervisor can demote or disable another.
 
 That withdraws every invitation of theirs that hasn't been accepted, whatever its role, and restoring them doesn't bring it back. Accounts that were accepted stay. So do invitations from before the app saved who sent each one, unless they've been sent again since. So after removing a supervisor, look through People for any account or invitation that shouldn't be there.
+
+Some of the page's tests need Chromium.
 
     stet prove             # proves the claims
     stet test --scripts    # runs the tests, and tries the built server
@@ -43,6 +45,7 @@ These are proved too, and aren't checked again:
 - A trip that replaces a canceled one counts as open from when that one did, unless that one was awarded. A trip that an earlier version opened counts from its own opening. Reopening a trip under another number isn't noticed, and nor is reopening it at times that don't overlap the old ones.
 - Backdating a record flags each award since that day which newly turns out to have missed that person, or to have gone to them ahead of someone senior. If it newly shows that they weren't eligible for a trip that they won, it flags the most senior person who could have had it instead. Both go by the entries and held trips that stood at the award, except that an entry that someone else added while the trip was open doesn't excuse missing a senior person who has no concern yet. It flags nothing else. That's proved of `save` in src/crew.stet, which is the only code that backdates, and not of a mutation that went round it. NOTES.md says which edits count, and src/doubt.stet says it exactly. Working out what a record should have said at the time is only tested.
 - Withdrawing an entry raises nothing unless it's marked as a mistake. Then it flags that person for each award that newly turns out to have missed them, and flags nothing else. That's proved of `withdraw` in src/rosters.stet, and working out their past records is again only tested.
+- Dismissing in one go only rules on the concerns that the request names, and only on those that an award raised over someone else's roster entry. So it never touches a complaint, or any other kind. Each of those that's waiting gets "Not passed over", with the reason, the supervisor's name and the time, unless it's their own case. A supervisor's request that names any concern is never refused, short of the size limits below. That the page names just the ones that it listed and that are still ticked is only tested, and so are the two counts.
 - A crew member who can see an award that went to someone else, and hasn't questioned it from an account of their own, is never refused, whatever the desk has recorded. That the page offers them the button is only tested.
 - A call list has everyone in the trip's position who hasn't left, once and by seniority, and each line's reason is true. Which reason it gives, when there are several, is only tested.
 - Given an award's concerns, it's only called proper if every one has been dismissed, and an upheld one always shows. Gathering and counting them is only tested.
@@ -58,16 +61,17 @@ The rest is only tested, including:
 - That a backdated edit changes just its own details in the past. Generated histories have some edits entered late, and each day has to read as if they'd been on time.
 - That a crew member's own page, or a refusal, gives nothing else away. Scenes are played twice, with another phone number, roster entry, call, note, complaint, ruling, email address or reason for canceling, and every reply is compared. Phone numbers, concerns and rulings are also private rows, which only the store's rules and two functions with proved checks can open.
 - Inviting people, saving who did, and changing their roles. Generated scenes compare the links that work with a plain list, while supervisors are removed and restored.
-- Every screen and the wording of each reason, and what happens with two schedulers at once, a screen that's behind, a lost reply or a crash. test/large_desk.py runs the built server with 2,000 crew, and 1,200 awards that each skip them all. It also pastes 30,000 roster rows, and has the board with 150 open trips answer within a second.
+- Every screen and the wording of each reason, and what happens with two schedulers at once, a screen that's behind, a lost reply or a crash. test/large_desk.py runs the built server with 2,000 crew, and 1,200 awards that each skip them all. It also pastes 30,000 roster rows, and has the board with 150 open trips answer within a second, and 5,000 concerns dismissed within two.
 
 ## Finding your way
 - src/state.stet has what's saved and its rules, and src/access.stet says who may do what.
 - src/call_order.stet works out a call list. src/proper_order.stet says separately what a fair award is, and src/evidence.stet what its saved list has to say.
 - src/rosters.stet keeps the rosters, and src/lineup.stet gathers what a call list needs from them and from the crew list.
 - src/audit.stet finds the awards that are in doubt, and src/doubt.stet says separately which those are.
+- src/concerns.stet has complaints and single rulings, and src/dismissal.stet dismisses many roster concerns at once.
 - site/ is the page, which starts in site/src/app.stet. share/ has the terms and the wording that both sides use.
 
-The crew, roster, trips and accounts tables are extra/data_table. A call list and the board don't use it, or extra/sortable, since their order is the rule and mustn't be sorted, filtered or dragged. A countdown doesn't use widgets/relative_time, since it has to follow the server's clock and not the device's. Qualifications are checkboxes and not a MultiSelect, since each has a date.
+The crew, roster, trips and accounts tables are extra/data_table, and so is the list of concerns to dismiss. A call list and the board don't use it, or extra/sortable, since their order is the rule and mustn't be sorted, filtered or dragged. A countdown doesn't use widgets/relative_time, since it has to follow the server's clock and not the device's. Qualifications are checkboxes and not a MultiSelect, since each has a date.
 
 ## Putting it online
 Stet's pages are experimental, and `stet doc KNOWN.pages` lists their known bugs.
@@ -84,3 +88,5 @@ An earlier version won't start on data that this one has saved, so take a backup
 Every trip stays in memory, and an award that skips 500 people takes about 100 KB. At 20 of those a day that's 700 MB a year, and the server needs twice what it holds.
 
 Each call list reads every roster entry that's still to come. With 2,000 crew and 30,000 entries, the board or an award takes under 0.1 s. With 300,000, the board takes 0.4 s and an award 0.7 s.
+
+Dismissing 5,000 concerns takes the server under 0.1 s, and the screen under a second in all. With 50,000 the screen takes 7 s. One request holds about 55,000, and one change to the store about 30,000 if the reason is 500 four-byte characters. Past that it's refused and nothing changes, so untick some.
