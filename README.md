@@ -40,18 +40,26 @@ These are proved for every change that the server can make, and are checked agai
 - Nobody rules on an award that they won, or on their own concern. That goes by the crew record that their account is tied to, so a supervisor who is also crew has to be invited from their record, and then promoted.
 - Only the desk changes a trip. Only a supervisor changes the crew list, the fleet, the reply time, the minimum rest or an account's name, even their own, or makes a ruling.
 
-These are proved too, and aren't checked again:
-- Whichever change awards a trip, it flags each person who would have come first but for edits to the crew list, and entries that someone else added, while the trip was open. It flags nobody else, so nobody who was ruled out by their own entry, an earlier one or a trip that they hold. The concern is about the roster just when an entry ruled them out. A trip that's never awarded raises no concern.
-- A trip that replaces a canceled one counts as open from when that one did, unless that one was awarded. A trip that an earlier version opened counts from its own opening. Reopening a trip under another number isn't noticed, and nor is reopening it at times that don't overlap the old ones.
-- Backdating a record flags each award since that day which newly turns out to have missed that person, or to have gone to them ahead of someone senior. If it newly shows that they weren't eligible for a trip that they won, it flags the most senior person who could have had it instead. Both go by the entries and held trips that stood at the award, except that an entry that someone else added while the trip was open doesn't excuse missing a senior person who has no concern yet. It flags nothing else. That's proved of `save` in src/crew.stet, which is the only code that backdates, and not of a mutation that went round it. NOTES.md says which edits count, and src/doubt.stet says it exactly. Working out what a record should have said at the time is only tested.
-- Withdrawing an entry raises nothing unless it's marked as a mistake. Then it flags that person for each award that newly turns out to have missed them, and flags nothing else. That's proved of `withdraw` in src/rosters.stet, and working out their past records is again only tested.
-- Dismissing in one go only rules on the concerns that the request names, and only on those that an award raised over someone else's roster entry. So it never touches a complaint, or any other kind. Each of those that's waiting gets "Not passed over", with the reason, the supervisor's name and the time, unless it's their own case. A supervisor's request that names any concern is never refused, short of the size limits below. That the page names just the ones that it listed and that are still ticked is only tested, and so are the two counts.
-- A crew member who can see an award that went to someone else, and hasn't questioned it from an account of their own, is never refused, whatever the desk has recorded. That the page offers them the button is only tested.
+These are proved too, and aren't checked again. To flag someone is to raise a concern for them, which sends the award to review.
+- An award flags each senior person that it would have had to wait for, but for what changed while the trip was open: an edit to their record or the winner's, or an entry that someone else added. The concern is about the roster if such an entry ruled them out, even if a record was edited too.
+- An award flags nobody else. So it doesn't flag someone who was ruled out by their own entry, an earlier entry or a trip that they hold. Nor does it flag a junior who lost the trip because a senior person was added or qualified while it was open. A trip that's never awarded raises no concern.
+- A trip that replaces a canceled one counts as open from when that one did, unless that one was awarded. It only replaces one that has the same number and position, and overlaps it. A trip that an earlier version opened counts from its own opening.
+- Backdating someone's record flags each award since that day which newly turns out to have missed them, or to have gone to them ahead of someone senior. If they turn out not to have been eligible for a trip that they won, it flags the most senior person who could have had it. It flags nothing else.
+- Backdating judges an award by the records, entries and held trips at the moment that it was made. So an edit from while the trip was open can still excuse a skip. An entry that someone else added in that time doesn't excuse missing a senior person, unless they already have a concern or a complaint for that trip.
+- Withdrawing an entry as a mistake flags that person for each award that newly turns out to have missed them. No withdrawal flags anything else.
+- Dismissing in one go only rules on the roster concerns that the request names, and never on a complaint or any other kind. Each of those that's waiting gets "Not passed over", with the reason, the supervisor's name and the time, unless it's their own case. A supervisor who names a concern and gives a valid reason is never refused, short of the size limits below. Three things are only tested: that the page names just what it listed and is still ticked, that no other concern is left out as their own case, and the two counts.
+- A crew member who can see an award that went to someone else can always question it once from their own account, whatever the desk has recorded. That the page offers them the button is only tested.
 - A call list has everyone in the trip's position who hasn't left, once and by seniority, and each line's reason is true. Which reason it gives, when there are several, is only tested.
-- Given an award's concerns, it's only called proper if every one has been dismissed, and an upheld one always shows. Gathering and counting them is only tested.
-- Crew are refused each of the desk's queries that src/privacy.stet lists, and the board, and anyone else's page of calls, which has their roster. The function that reads a roster for a page gives crew only their own entries.
+- An award is only called proper if all its concerns have been dismissed, and an upheld one always shows. Gathering and counting the concerns is only tested.
+- Crew are refused the board, each of the desk's queries that src/privacy.stet lists, and anyone else's page of calls and roster. The function that reads a roster for a page gives crew only their own entries.
 
-The proofs are about what's been entered. They can't show that a logged call really took place, or that every answer was logged, which is why crew can question an award. They cover this version's changes, and not rows that an earlier one saved. Which edits came before an award goes by their saved times, so setting the server's clock back can hide a doubt or raise a false one. Entries don't depend on the clock, since each change to the rosters is numbered. The proofs also rely on Stet's store, and on the short definitions in src/proper_order.stet, evidence.stet, doubt.stet, trip.stet, roster_entry.stet and crew_member.stet, such as who is senior and who holds a trip. Which trips a crew member can see is `State.involves`, which the rule and the code share.
+Where the proofs stop:
+- Backdating and mistaken entries both go by what a record should have said at the time. Working that out is only tested, and that includes which details a save backdates. REVIEWS.md has two cases where it goes wrong.
+- Those two are proved of `save` in src/crew.stet and `withdraw` in src/rosters.stet, which are the only code that does them. New code that went round those wouldn't be covered.
+- The proofs are about what's been entered. They can't show that a logged call really took place, or that every answer was logged, which is why crew can question an award.
+- They cover this version's changes, and not rows that an earlier one saved.
+- Which edits came before an award goes by their saved times, so setting the server's clock back can hide a doubt or raise a false one. Entries don't depend on the clock, since each change to the rosters is numbered.
+- They rely on Stet's store, and on the definitions in src/proper_order.stet, evidence.stet, doubt.stet, trip.stet, roster_entry.stet and crew_member.stet, such as who is senior and who holds a trip. Which trips a crew member can see is `State.involves`, which the rule and the code share.
 
 Two rules aren't proved, but the store checks them at each change: no two crew members have the same employee number, and no invitation whose sender was saved outlives their time as a supervisor.
 
