@@ -40,7 +40,7 @@ fn displacement(db: State, trip: Trip, id: Text, winner: CrewMember) -> Cause? {
   claim result == doubt.displacement(db, trip, id)
 
   member = try db.crew.get(id)
-  if not was_ever_owed(trip, id, member, winner) { return none }
+  if not was_ever_owed(db, trip, id, member, winner) { return none }
   since = rested_by(trip.plan.starts)
   if db.plans_held_by(id, since).any(held => proper_order.are_too_close(held, trip.plan)) {
     return none
@@ -57,11 +57,11 @@ fn is_late(entry: RosterEntry, trip: Trip) -> Bool {
   entry.version > trip.roster_version and not entry.is_own
 }
 
-fn was_ever_owed(trip: Trip, id: Text, member: CrewMember, winner: CrewMember) -> Bool {
+fn was_ever_owed(db: State, trip: Trip, id: Text, member: CrewMember, winner: CrewMember) -> Bool {
   claim result == any i in 0..member.history.size {
     member.is_in_force_since(i, trip.edits_count_from()) and any j in 0..winner.history.size {
       winner.is_in_force_since(j, trip.edits_count_from())
-        and doubt.comes_first(trip, id, member.history[i].record, winner.history[j].record)
+        and doubt.comes_first(db, trip, id, member.history[i].record, winner.history[j].record)
     }
   }
 

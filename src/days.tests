@@ -184,7 +184,6 @@ fn Game.cancel(edit self, trip: Int) {
 
 fn Game.revise(edit self) {
   person = @below(crew_size)
-  id = copy @crew_ids[person]
   since = if @below(2) == 0 { none } else { some(@below(@model.now / whole_day + 1)) }
   facts = if since is not none and @below(4) == 0 {
     copy @model.crew[person]
@@ -192,12 +191,16 @@ fn Game.revise(edit self) {
     @any_facts(person)
   }
 
+  @save(person, facts, since)
+}
+
+fn Game.save(edit self, person: Int, facts: Facts, since: Int?) {
+  id = copy @crew_ids[person]
   change = Edit.of(details(@model.crew[person]), details(facts))
+  @model.revise(person, facts, since)
   expect @attempt((edit db, edit tx) => {
     _ = crew.update(edit db, edit tx, id, change, since.map(days => date(days)))
   })
-
-  @model.revise(person, facts, since)
 }
 
 fn Game.set_reply_time(edit self) {
@@ -214,14 +217,19 @@ fn Game.set_rest(edit self) {
   @model.rest = hours * hour
 }
 
-// Most are near a trip, and begin or end within a minute of where it or its rest might. Half are
-// for whoever is first in its queue.
+// Half are for whoever is first in the trip's queue.
 fn Game.enter(edit self, trip: Int) {
+  anyone = @below(crew_size)
+  person = @pick([anyone, @model.queue(trip).first() else anyone])
+  @enter_for(trip, person)
+}
+
+// Most are near the trip, and begin or end within a minute of where it or its rest might.
+fn Game.enter_for(edit self, trip: Int, person: Int) {
   near = @model.trips[trip].seat.starts + @pick([-52, -8, -4, -2, 0, 0, 0, 0, 4, 8, 52]) * hour
   starts = near + @pick([0, 0, -minute])
   ends = near + @pick([2, 4]) * hour + @pick([0, 0, minute])
-  anyone = @below(crew_size)
-  (person, is_own) = (@pick([anyone, @model.queue(trip).first() else anyone]), @below(4) == 0)
+  is_own = @below(4) == 0
   is_duty = not is_own and @below(3) > 0
   form = NewEntry {
     kind: if is_duty { :duty } else { :away },
@@ -251,11 +259,35 @@ fn Game.withdraw(edit self) {
     @pick(counted)
   }
 
+  @withdraw_entry(entry)
+}
+
+fn Game.withdraw_entry(edit self, entry: Int) {
   is_mistake = @below(4) > 0
   id = copy @entry_ids[entry]
   is_proper = @model.withdraw(entry, is_mistake)
   expect @attempt((edit db, edit tx) => rosters.withdraw(edit db, edit tx, id, is_mistake))
     == is_proper
+}
+
+// Someone's record or roster changes just before their deadline or just as it comes, and the
+// change may be undone at once.
+fn Game.interrupt(edit self, trip: Int, has_rosters: Bool) {
+  waiting = @model.queue(trip).filter(it => @model.trips[trip].parts[it].entry is :message)
+  person = waiting.first() else return
+  deadline = @model.trips[trip].parts[person].deadline
+  @model.now = max(@model.now, deadline - @pick([0, 1, 1, 9]))
+  if has_rosters and @below(3) > 0 {
+    entries = @entry_ids.size
+    @enter_for(trip, person)
+    if @entry_ids.size > entries and @below(2) == 0 { @withdraw_entry(entries) }
+  } else {
+    was = copy @model.crew[person]
+    @save(person, Facts { ..was, availability: :on_leave }, none)
+    if @below(2) == 0 { @save(person, was, none) }
+  }
+
+  @wait_until(deadline, trip)
 }
 
 // Tries the awards just before a deadline, and again just as it comes.
@@ -293,7 +325,7 @@ fn play_days(seed: Int, has_rosters: Bool = false) -> PlainDesk {
   for move in 0..190 {
     trip = max(0, game.trip_ids.size - 1 - game.below(3))
     deadlines = game.model.trips[trip].parts.map(part => part.deadline)
-    match game.below(if has_rosters { 34 } else { 26 }) {
+    match game.below(if has_rosters { 37 } else { 29 }) {
       0..=1 => game.open_trip()
       2..=5 => game.revise()
       6 => game.set_reply_time()
@@ -303,9 +335,10 @@ fn play_days(seed: Int, has_rosters: Bool = false) -> PlainDesk {
       11 => game.model.now += game.pick([minute, 9 * hour])
       12..=14 => game.try_awards(trip)
       15..=16 => game.reopen(trip)
-      26 => game.set_rest()
-      27..=30 => game.enter(trip)
-      31..=33 => game.withdraw()
+      26..=28 => game.interrupt(trip, has_rosters)
+      29 => game.set_rest()
+      30..=33 => game.enter(trip)
+      34..=36 => game.withdraw()
       else => game.ring_round(trip)
     }
 
@@ -335,6 +368,7 @@ test "the generated days reach deadlines, clashes and doubts" {
   expect awarded.count(trip => trip.parts.any(part => part.flags > 0)) >= 5
   expect awarded.count(trip => trip.replaces is not none) >= 5
   expect awarded.count(trip => trip.has_loser) >= 5
+  expect awarded.count(trip => trip.parts.any(it => it.is_cut_short_by_edit and it.flags > 0)) >= 5
   expect awarded.count(trip => trip.parts.all(part => part.flags == 0)) >= 5
 }
 
@@ -351,4 +385,5 @@ test "the generated rosters reach good reasons, late entries and mistakes" {
 
   expect awarded.count(trip => trip.rest > 0 and trip.parts.any(part => part.was_booked)) >= 5
   expect awarded.count(trip => trip.has_mistake) >= 5
+  expect awarded.count(trip => trip.parts.any(it => it.is_cut_short_by_entry and it.flags > 0)) >= 5
 }

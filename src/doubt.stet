@@ -10,16 +10,53 @@ import ./proper_order
 import ./roster_entry { RosterEntry }
 import ./stamp { Stamp }
 import ./state { State }
-import ./trip { Award, Trip }
+import ./trip { Award, Call, Trip }
 
 // With these as their record and the winner's, the award would have had to wait for them, unless
 // their roster or another trip ruled them out.
-pub spec fn comes_first(trip: Trip, id: Text, record: Record, winners: Record) -> Bool {
+pub spec fn comes_first(db: State, trip: Trip, id: Text, record: Record, winners: Record) -> Bool {
   trip.award is some(award)
     and id != award.winner.id
     and proper_order.is_senior(record, winners)
     and proper_order.is_fit_for(record, trip.plan)
-    and not proper_order.has_had_turn(trip.calls, id, award.stamp.at)
+    and not had_fair_turn(db, trip, award, id)
+}
+
+// They declined, or had the whole of their reply time without being ruled out by anyone else.
+pub spec fn had_fair_turn(db: State, trip: Trip, award: Award, id: Text) -> Bool {
+  proper_order.has_had_turn(trip.calls, id, award.stamp.at)
+    and not was_cut_short_by_edit(db, trip, id)
+    and not was_cut_short_by_entry(db, trip, award, id)
+}
+
+// At some moment of their reply time, an edit from while the trip was open ruled them out. This goes
+// by what their record said then, and not by corrections, since that's what their page showed.
+pub spec fn was_cut_short_by_edit(db: State, trip: Trip, id: Text) -> Bool {
+  member = db.crew.row(id) else return false
+  call = trip.calls.last_where(it => it.crew_id == id) else return false
+  call.outcome is :message(reply_by) and any i in 1..member.history.size {
+    member.is_in_force_since(i - 1, trip.edits_count_from())
+      and not proper_order.is_fit_for(member.history[i].record, trip.plan)
+      and member.history[i].stamp.at < reply_by
+      and (i + 1 == member.history.size or member.history[i + 1].stamp.at > call.stamp.at)
+  }
+}
+
+// The same for someone else's entry, even one that has turned out to be a mistake.
+pub spec fn was_cut_short_by_entry(db: State, trip: Trip, award: Award, id: Text) -> Bool {
+  call = trip.calls.last_where(it => it.crew_id == id) else return false
+  call.outcome is :message(reply_by) and any entry: RosterEntry {
+    db.has_entry(id, entry)
+      and not is_good_reason(entry, trip)
+      and proper_order.rules_out(entry.span, trip.plan)
+      and entry.version <= award.roster_version
+      and entry.added.at < reply_by
+      and not was_withdrawn_before(entry, call)
+  }
+}
+
+spec fn was_withdrawn_before(entry: RosterEntry, call: Call) -> Bool {
+  entry.withdrawal is some(withdrawal) and withdrawal.stamp.at <= call.stamp.at
 }
 
 // Edits and entries count against a new trip from when they did for the one that it replaces,
@@ -87,7 +124,7 @@ pub spec fn is_displaced(db: State, trip: Trip, id: Text) -> Bool {
   not is_excused(db, trip, id) and any i in 0..member.history.size {
     member.is_in_force_since(i, trip.edits_count_from()) and any j in 0..winner.history.size {
       winner.is_in_force_since(j, trip.edits_count_from())
-        and comes_first(trip, id, member.history[i].record, winner.history[j].record)
+        and comes_first(db, trip, id, member.history[i].record, winner.history[j].record)
     }
   }
 }
@@ -101,7 +138,7 @@ pub spec fn is_missed(db: State, trip_id: Text, id: Text) -> Bool {
   award = trip.award else return false
   record = db.crew.row(id)?.true_record_at(award.stamp.at) else return false
   winners = db.crew.row(award.winner.id)?.true_record_at(award.stamp.at) else return false
-  comes_first(trip, id, record, winners) and not was_excused(db, trip, award, id)
+  comes_first(db, trip, id, record, winners) and not was_excused(db, trip, award, id)
 }
 
 // An entry stood at the award, ruled them out of the trip, and hasn't turned out to be a mistake.
@@ -115,7 +152,7 @@ pub spec fn counted_against(entry: RosterEntry, trip: Trip, award: Award) -> Boo
 pub spec fn was_rostered(db: State, trip_id: Text, id: Text) -> Bool {
   db.trips.row(trip_id) is some(trip)
     and trip.award is some(award)
-    and had_entry(db, trip, award, id)
+    and (had_entry(db, trip, award, id) or was_cut_short_by_entry(db, trip, award, id))
 }
 
 pub spec fn had_entry(db: State, trip: Trip, award: Award, id: Text) -> Bool {
@@ -170,7 +207,7 @@ pub spec fn is_runner_up(db: State, trip_id: Text, id: Text) -> Bool {
   }
 }
 
-// Their record at the award, if they were eligible and had neither declined nor run out of time.
+// Their record at the award, if they were eligible and hadn't had a fair turn.
 pub spec fn contender(db: State, trip: Trip, id: Text) -> Record? {
   award = trip.award else return none
   record = db.crew.row(id)?.true_record_at(award.stamp.at) else return none
@@ -178,7 +215,7 @@ pub spec fn contender(db: State, trip: Trip, id: Text) -> Record? {
     and proper_order.is_fit_for(record, trip.plan)
     and not was_booked(db, trip, award, id)
     and not had_entry(db, trip, award, id)
-    and not proper_order.has_had_turn(trip.calls, id, award.stamp.at)
+    and not had_fair_turn(db, trip, award, id)
   if could_have_had_it { some(record) } else { none }
 }
 
@@ -196,7 +233,8 @@ pub spec fn is_miss_involving(db: State, miss: Miss, crew_id: Text, since: Momen
 }
 
 // A change that awards a trip flags each person who was displaced, and nothing else flags them so.
-// The concern is about their roster if that rules them out, and otherwise about the crew list.
+// The concern is about their roster if that rules them out, or did in their reply time, and
+// otherwise about the crew list.
 pub spec fn flags_the_displaced(before: State, after: State, stamp: Stamp) -> Bool {
   every miss: Miss {
     cause = cause_at_award(before, after, miss)
@@ -223,8 +261,9 @@ pub spec fn displacement(db: State, trip: Trip, id: Text) -> Cause? {
       and award.winner.id != id
   }
 
+  made = trip.award else return none
   if not is_displaced(db, trip, id) { return none }
-  if proper_order.is_rostered(db, id, trip.plan) {
+  if proper_order.is_rostered(db, id, trip.plan) or was_cut_short_by_entry(db, trip, made, id) {
     :rostered_while_open
   } else {
     :changed_while_open
@@ -313,14 +352,14 @@ pub spec fn is_exposed(db: State, trip: Trip, entry: RosterEntry) -> Bool {
         any j in 0..winner.history.size {
           member.true_revision(i, from, at) is some(record)
             and winner.true_revision(j, from, at) is some(winners)
-            and comes_first(trip, id, record, winners)
+            and comes_first(db, trip, id, record, winners)
         }
       }
     } else {
       not had_entry(db, trip, award, id)
         and member.true_record_at(at) is some(record)
         and winner.true_record_at(at) is some(winners)
-        and comes_first(trip, id, record, winners)
+        and comes_first(db, trip, id, record, winners)
     }
 }
 

@@ -53,7 +53,8 @@ fn Facts.suits(self, seat: Seat) -> Bool {
 // to count against it.
 // `at_award` is what their record said at the award, or has since been corrected to say, and
 // `while_open` is the same for the versions until then. `entries` are those that ruled them out at
-// the award, less any that have turned out to be mistakes.
+// the award, less any that have turned out to be mistakes. The two `cut_short` fields are set as
+// someone else's change rules them out while their reply time is running.
 pub data Part {
   entry: Entry = :reset,
   deadline: Int = 0,
@@ -62,11 +63,19 @@ pub data Part {
   while_open: List<Facts> = [],
   entries: List<Int> = [],
   was_booked: Bool = false,
+  is_cut_short_by_edit: Bool = false,
+  is_cut_short_by_entry: Bool = false,
   flags: Int = 0,
 }
 
 fn Part.has_passed(self, now: Int) -> Bool {
   @entry is :declined or (@entry is :message and now >= @deadline)
+}
+
+fn Part.is_awaited(self, now: Int) -> Bool { @entry is :message and now < @deadline }
+
+fn Part.had_fair_turn(self, now: Int) -> Bool {
+  @has_passed(now) and not @is_cut_short_by_edit and not @is_cut_short_by_entry
 }
 
 // `late` has the entries that anyone has added for someone else since it began to count as open.
@@ -91,7 +100,7 @@ fn PlainTrip.had_good_reason(self, person: Int) -> Bool {
 fn PlainTrip.has_displaced(self, person: Int) -> Bool {
   winner = @winner else return false
   part = @parts[person]
-  if person == winner or @had_good_reason(person) or part.has_passed(@awarded_at) { return false }
+  if person == winner or @had_good_reason(person) or part.had_fair_turn(@awarded_at) { return false }
   part.while_open.any(
     it => it.suits(@seat) and @parts[winner].while_open.any(other => it.outranks(other))
   )
@@ -107,7 +116,7 @@ fn PlainTrip.has_missed_but_for_late_entries(self, person: Int) -> Bool {
   part.at_award.outranks(@parts[winner].at_award)
     and part.at_award.suits(@seat)
     and not @had_good_reason(person)
-    and not part.has_passed(@awarded_at)
+    and not part.had_fair_turn(@awarded_at)
 }
 
 fn PlainTrip.has_unfit_winner(self) -> Bool {
@@ -119,7 +128,7 @@ fn PlainTrip.runner_up(self) -> Int? {
   var best: Int? = none
   for person, part in @parts {
     if person == @winner or not part.at_award.suits(@seat) { continue }
-    if part.was_booked or not part.entries.is_empty() or part.has_passed(@awarded_at) { continue }
+    if part.was_booked or not part.entries.is_empty() or part.had_fair_turn(@awarded_at) { continue }
     if not (best is some(other) and @parts[other].at_award.outranks(part.at_award)) {
       best = person
     }
@@ -226,8 +235,11 @@ pub fn PlainDesk.log(edit self, trip: Int, person: Int, entry: Entry) -> Bool {
   }
 
   if not is_proper or entry == earlier { return false }
-  @trips[trip].parts[person].entry = entry
-  @trips[trip].parts[person].deadline = @now + @reply_minutes * minute
+  edit part = @trips[trip].parts[person]
+  part.entry = entry
+  part.deadline = @now + @reply_minutes * minute
+  part.is_cut_short_by_edit = false
+  part.is_cut_short_by_entry = false
   true
 }
 
@@ -259,11 +271,18 @@ pub fn PlainDesk.enter(edit self, entry: PlainEntry) -> Bool {
     return false
   }
 
-  for edit trip in @trips {
-    if not entry.is_own { trip.late.push(@entries.size) }
+  added = @entries.size
+  @entries.push(entry)
+  if entry.is_own { return true }
+  for trip in 0..@trips.size {
+    @trips[trip].late.push(added)
+    if @trips[trip].winner is none
+        and @trips[trip].parts[entry.person].is_awaited(@now)
+        and @entries_against(trip, entry.person).has(added) {
+      @trips[trip].parts[entry.person].is_cut_short_by_entry = true
+    }
   }
 
-  @entries.push(entry)
   true
 }
 
@@ -308,6 +327,10 @@ pub fn PlainDesk.revise(edit self, person: Int, facts: Facts, since_day: Int?) {
   was = replace(edit @crew[person], facts)
   for edit trip in @trips {
     trip.parts[person].versions.push(facts)
+    if trip.parts[person].is_awaited(@now) and not facts.suits(trip.seat) {
+      trip.parts[person].is_cut_short_by_edit = true
+    }
+
     if since_day is some(day) and day * whole_day <= trip.awarded_at {
       earlier = copy trip
       trip.parts[person].at_award = earlier.parts[person].at_award.corrected(was, facts)
@@ -321,9 +344,8 @@ pub fn PlainDesk.revise(edit self, person: Int, facts: Facts, since_day: Int?) {
       if loser is not none { trip.has_loser = true }
       for other in 0..crew_size {
         is_unnoticed = trip.has_missed_but_for_late_entries(other) and trip.parts[other].flags == 0
-        if other == loser
-            or is_unnoticed
-            or (trip.has_missed(other) and not earlier.has_missed(other)) {
+        is_new = trip.has_missed(other) and not earlier.has_missed(other)
+        if other == loser or is_unnoticed or (is_new and not trip.parts[other].is_cut_short_by_entry) {
           trip.parts[other].flags += 1
         }
       }
