@@ -23,6 +23,7 @@ Awards:
 - Nobody holds two trips that overlap.
 - Nobody is awarded a trip that clashes with their roster or leaves them short of rest, even with two schedulers at once.
 - An entry that someone else adds while a trip is open never costs a person their turn unnoticed.
+- Nobody loses their turn unnoticed because someone else's change ruled them out during their reply time.
 - The same trip is never on the desk twice.
 
 Calls:
@@ -68,17 +69,19 @@ The crew list and concerns:
 - To change a trip, or to cover it again when its crew member drops out, cancel it and open it again. The calls start over, and only the new trip's answers count.
 - A new trip replaces the most recently canceled one that has its number and position and overlaps it. If that one was never awarded, the new one counts as open from when the old one did, with no break, and its log says so. If it was awarded, the new one counts as open from its own opening.
 - An award goes to review by itself if the crew list was changed while the trip was open, or a change is later backdated to before the award, and the award would otherwise have had to wait for someone. A change that isn't backdated never affects an earlier award, and nothing rechecks old awards by itself.
-- An entry that someone else added while the trip counted as open is like such an edit. If one rules a person out at the award, their one concern mentions the roster.
+- An entry that someone else added while the trip counted as open is like such an edit.
+- Wherever concerns are worked out, running out of time doesn't count as a turn if such an edit or entry ruled the person out at any moment of that reply time. That's so even if it was undone, backdated away or marked as a mistake. Declining still counts, and so does a new message whose reply time runs undisturbed. Calls and awards go ahead regardless.
+- An award raises one concern for a person. It's a roster concern if such an entry ruled them out in their reply time or at the award, even if the crew list was changed too.
 - An entry that a person added from an account that's tied to their record, or that predates the opening, is a good reason to skip them. So is a trip that they hold, whether it overlaps or leaves too little rest. Someone who is ruled out that way at the award gets no automatic concern, whatever edits were made.
 - Withdrawing an entry leaves earlier awards alone, unless it's marked "Entered by mistake". Then it counts as never having been true, and each award that newly turns out to have missed that person goes to review. That includes one where it was the only good reason to skip them, and an entry or an edit from while the trip was open still ruled them out. It raises a new concern even if the entry had already raised one. The trip doesn't move.
-- An award also goes to review if a backdated edit to the winner's record newly shows that they weren't eligible at the award. The concern is for the most senior other person who, on the corrected records, was eligible then and had neither declined nor run out of time, whether or not they'd been rung. If there's no such person, nothing is raised. The trip doesn't move.
+- An award also goes to review if a backdated edit to the winner's record newly shows that they weren't eligible at the award. The concern is for the most senior other person who, on the corrected records, was eligible then and hadn't had their turn, whether or not they'd been rung. If there's no such person, nothing is raised. The trip doesn't move.
 - Who lost out is settled when the winner's record is corrected. A later correction to someone else's record or roster doesn't change it, so if the person that it names turns out to have been on leave too, or if there was nobody then, no new concern is raised. The desk can record a complaint.
 - One edit raises at most one concern for a person and a trip. If it makes the winner both ineligible and junior to that person, the concern says that the winner wasn't eligible.
 - Adding or qualifying a senior person while a trip is open flags nothing, though it may cost a junior the trip. The desk can record the junior's complaint.
 - Correcting a phone number sends no award to review, even if that person ran out of time on messages that were left at the wrong number.
 - For a change while a trip was open, each record that someone had in that time is compared with each that the winner had, even if the two never stood together.
 - A correction, including who lost out to an ineligible winner, goes by the entries and held trips that stood at the award, apart from entries that were mistakes. If two awards have the same millisecond, whether the other trip was held goes by the award's saved list.
-- A backdated correction doesn't excuse an entry that someone else added while the trip was open. If it shows that such an entry is all that kept a senior person from the trip, they get a concern that mentions the roster, unless they already have one for that trip. In settling who lost out to an ineligible winner, that entry counts like any other.
+- A backdated correction doesn't excuse an entry that someone else added while the trip was open. If it shows that such an entry is all that kept a senior person from the trip, in their reply time or at the award, they get a concern that mentions the roster, unless they already have one for that trip. In settling who lost out to an ineligible winner, that entry counts like any other.
 - A backdated edit says that the details that it changes have been true since the start of that day, and leaves the rest of the past alone. Adding someone with a date, or saving them with a date and no change, backdates their whole record.
 - A supervisor may rule on a concern that their own edit caused, unless it's their own case. The edit and the ruling both carry their name.
 - A supervisor whose account is tied to a crew record may log calls and make awards in their own case. Its concerns wait for another supervisor, even if there's none yet.

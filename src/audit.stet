@@ -10,7 +10,7 @@ import ./doubt
 import ./proper_order
 import ./roster_entry { RosterEntry }
 import ./state { State }
-import ./trip { Award, Trip }
+import ./trip { Award, Call, Trip }
 
 // Flags those who would have come before the winner, going by any record that either has had since
 // edits began to count against the trip, and without the entries that others have added since.
@@ -39,7 +39,7 @@ fn displacement(db: State, trip: Trip, id: Text, winner: CrewMember) -> Cause? {
   proved require trip.award is some(award) and db.crew.row(award.winner.id) == winner
   claim result == doubt.displacement(db, trip, id)
 
-  member = try db.crew.get(id)
+  (made, member) = (try trip.award, try db.crew.get(id))
   if not was_ever_owed(db, trip, id, member, winner) { return none }
   since = rested_by(trip.plan.starts)
   if db.plans_held_by(id, since).any(held => proper_order.are_too_close(held, trip.plan)) {
@@ -49,7 +49,11 @@ fn displacement(db: State, trip: Trip, id: Text, winner: CrewMember) -> Cause? {
   clashes = db.entries_of(id, since)
     .filter(it => it.stands() and proper_order.rules_out(it.span, trip.plan))
   if clashes.any(entry => not is_late(entry, trip)) { return none }
-  if clashes.is_empty() { :changed_while_open } else { :rostered_while_open }
+  if clashes.is_empty() and not was_cut_short_by_entry(db, trip, made, id) {
+    :changed_while_open
+  } else {
+    :rostered_while_open
+  }
 }
 
 // Says whether someone else added an entry once the trip counted as open.
@@ -69,7 +73,7 @@ fn was_ever_owed(db: State, trip: Trip, id: Text, member: CrewMember, winner: Cr
     (member.first_in_force(trip.edits_count_from()), winner.first_in_force(trip.edits_count_from()))
   any i in first..member.history.size {
     any j in winners_first..winner.history.size {
-      was_owed(trip, id, member.history[i].record, winner.history[j].record)
+      was_owed(db, trip, id, member.history[i].record, winner.history[j].record)
     }
   }
 }
@@ -142,17 +146,68 @@ fn is_missed(db: State, trip_id: Text, trip: Trip, id: Text) -> Bool {
   award = trip.award else return false
   record = db.crew.get(id)?.true_record_at(award.stamp.at) else return false
   winners = db.crew.get(award.winner.id)?.true_record_at(award.stamp.at) else return false
-  was_owed(trip, id, record, winners) and not was_excused(db, trip, award, id)
+  was_owed(db, trip, id, record, winners) and not was_excused(db, trip, award, id)
 }
 
 // Says whether the award should have waited for someone who was free, had these been their record
 // and the winner's.
-fn was_owed(trip: Trip, id: Text, record: Record, winners: Record) -> Bool {
+fn was_owed(db: State, trip: Trip, id: Text, record: Record, winners: Record) -> Bool {
   award = trip.award else return false
   id != award.winner.id
     and proper_order.is_senior(record, winners)
     and proper_order.is_fit_for(record, trip.plan)
-    and not proper_order.has_had_turn(trip.calls, id, award.stamp.at)
+    and not had_fair_turn(db, trip, award, id)
+}
+
+// Someone whose page said "Skipped" had no reason to ring back, so their running out of time lets
+// the award go ahead, but doesn't clear it.
+fn had_fair_turn(db: State, trip: Trip, award: Award, id: Text) -> Bool {
+  claim result == doubt.had_fair_turn(db, trip, award, id)
+
+  proper_order.has_had_turn(trip.calls, id, award.stamp.at)
+    and not was_cut_short_by_edit(db, trip, id)
+    and not was_cut_short_by_entry(db, trip, award, id)
+}
+
+fn was_cut_short_by_edit(db: State, trip: Trip, id: Text) -> Bool {
+  claim result == doubt.was_cut_short_by_edit(db, trip, id)
+
+  (message, reply_by) = unanswered_message(trip, id) else return false
+  db.crew.read(id, member => {
+    history = member.history
+    any i in member.first_in_force(trip.edits_count_from()) + 1..history.size {
+      is_undone_by_then = history.get(i + 1) is some(next) and next.stamp.at <= message.stamp.at
+      history[i].stamp.at < reply_by
+        and not is_undone_by_then
+        and not proper_order.is_fit_for(history[i].record, trip.plan)
+    }
+  }) == true
+}
+
+fn was_cut_short_by_entry(db: State, trip: Trip, award: Award, id: Text) -> Bool {
+  claim result == doubt.was_cut_short_by_entry(db, trip, award, id)
+
+  (message, reply_by) = unanswered_message(trip, id) else return false
+  db.any_entry(id, rested_by(trip.plan.starts), entry => {
+    is_late(entry, trip)
+      and entry.version <= award.roster_version
+      and entry.added.at < reply_by
+      and outlasted(entry, message)
+      and proper_order.rules_out(entry.span, trip.plan)
+  })
+}
+
+// Returns their latest call and its deadline, if it's a message.
+fn unanswered_message(trip: Trip, id: Text) -> (Call, Moment)? {
+  latest = try trip.calls.last_where(call => call.crew_id == id)
+  :message(reply_by) = latest.outcome else return none
+  (latest, reply_by)
+}
+
+fn outlasted(entry: RosterEntry, call: Call) -> Bool {
+  withdrawal = entry.withdrawal else return true
+  version = call.roster_version else return withdrawal.stamp.at > call.stamp.at
+  withdrawal.version > version
 }
 
 // Flags the awards that turn out to have missed someone, now that `db` has their entry as a
@@ -182,13 +237,13 @@ fn is_exposed(db: State, trip: Trip, entry: RosterEntry) -> Bool {
   if is_late(entry, trip) {
     record = member.true_record_at(at) else return false
     winners = winner.true_record_at(at) else return false
-    return was_owed(trip, id, record, winners) and not had_entry(db, trip, award, id)
+    return was_owed(db, trip, id, record, winners) and not had_entry(db, trip, award, id)
   }
 
   // This excused any change that was made while the trip was open, so those count now.
   any i in 0..member.history.size {
     member.true_revision(i, from, at) is some(record) and any j in 0..winner.history.size {
-      winner.true_revision(j, from, at) is some(winners) and was_owed(trip, id, record, winners)
+      winner.true_revision(j, from, at) is some(winners) and was_owed(db, trip, id, record, winners)
     }
   }
 }
@@ -270,7 +325,7 @@ fn place_in_queue(db: State, trip: Trip, id: Text) -> ((Int, Int), Text)? {
   award = try trip.award
   record = try db.crew.get(id)?.true_record_at(award.stamp.at)
   if id == award.winner.id or not proper_order.is_fit_for(record, trip.plan) { return none }
-  if proper_order.has_had_turn(trip.calls, id, award.stamp.at) { return none }
+  if had_fair_turn(db, trip, award, id) { return none }
   (record.seniority(), id)
 }
 
@@ -286,14 +341,15 @@ fn was_excused(db: State, trip: Trip, award: Award, id: Text) -> Bool {
   }) or was_booked(db, trip, award, id)
 }
 
-// Says whether any entry ruled them out at the award, whoever added it.
+// Says whether any entry ruled them out at the award, or a late one did in their reply time.
 pub fn was_rostered(db: State, miss: Miss) -> Bool {
   claim result == doubt.was_rostered(db, miss.trip_id, miss.crew_id)
 
-  db.trips.read(
-    miss.trip_id,
-    trip => trip.award is some(award) and had_entry(db, trip, award, miss.crew_id),
-  ) == true
+  db.trips.read(miss.trip_id, trip => {
+    award = trip.award else return false
+    had_entry(db, trip, award, miss.crew_id)
+      or was_cut_short_by_entry(db, trip, award, miss.crew_id)
+  }) == true
 }
 
 fn had_entry(db: State, trip: Trip, award: Award, id: Text) -> Bool {

@@ -58,7 +58,7 @@ export mutation log(edit db: State, edit tx: Tx, seen: Seen<Turn>, entry: Entry,
   }
 
   outcome = outcome_of(entry, reply_by: tx.now + 1m * db.reply_minutes)
-  trip.calls.push(Call { crew_id, outcome, note, stamp: Stamp(tx) })
+  trip.calls.push(Call { crew_id, outcome, note, stamp: Stamp(tx), roster_version: db.roster_version })
   db.trips.put(trip_id, trip)
 }
 

@@ -160,11 +160,15 @@ fn Game.open(edit self, seat: Seat) {
 fn Game.ring_round(edit self, trip: Int) {
   for person in 0..crew_size {
     entry = @pick([Entry.message, :message, :message, :declined, :accepted, :accepted, :reset])
-    turn = Seen.of(calling.turn_of(@trip_ids[trip], @saved(trip), @crew_ids[person]))
-    is_proper = @model.log(trip, person, entry)
-    expect @attempt((edit db, edit tx) => calling.log(edit db, edit tx, turn, entry, "why"))
-      == is_proper
+    @log(trip, person, entry)
   }
+}
+
+fn Game.log(edit self, trip: Int, person: Int, entry: Entry) {
+  turn = Seen.of(calling.turn_of(@trip_ids[trip], @saved(trip), @crew_ids[person]))
+  is_proper = @model.log(trip, person, entry)
+  expect @attempt((edit db, edit tx) => calling.log(edit db, edit tx, turn, entry, "why"))
+    == is_proper
 }
 
 fn Game.try_awards(edit self, trip: Int) {
@@ -270,11 +274,12 @@ fn Game.withdraw_entry(edit self, entry: Int) {
     == is_proper
 }
 
-// Someone's record or roster changes just before their deadline or just as it comes, and the
-// change may be undone at once.
+// Someone is left a message, and a junior accepts. Their record or roster then changes just before
+// their deadline or just as it comes, and the change may be undone at once.
 fn Game.interrupt(edit self, trip: Int, has_rosters: Bool) {
-  waiting = @model.queue(trip).filter(it => @model.trips[trip].parts[it].entry is :message)
-  person = waiting.first() else return
+  person = @model.next_to_ring(trip) else return
+  @log(trip, person, :message)
+  if @model.next_to_ring(trip) is some(junior) { @log(trip, junior, :accepted) }
   deadline = @model.trips[trip].parts[person].deadline
   @model.now = max(@model.now, deadline - @pick([0, 1, 1, 9]))
   if has_rosters and @below(3) > 0 {

@@ -29,8 +29,8 @@ pub spec fn had_fair_turn(db: State, trip: Trip, award: Award, id: Text) -> Bool
     and not was_cut_short_by_entry(db, trip, award, id)
 }
 
-// At some moment of their reply time, an edit from while the trip was open ruled them out. This goes
-// by what their record said then, and not by corrections, since that's what their page showed.
+// At some moment of their reply time, an edit from while the trip was open ruled them out. This
+// goes by what their record said then, and not by corrections, since that's what their page showed.
 pub spec fn was_cut_short_by_edit(db: State, trip: Trip, id: Text) -> Bool {
   member = db.crew.row(id) else return false
   call = trip.calls.last_where(it => it.crew_id == id) else return false
@@ -56,7 +56,12 @@ pub spec fn was_cut_short_by_entry(db: State, trip: Trip, award: Award, id: Text
 }
 
 spec fn was_withdrawn_before(entry: RosterEntry, call: Call) -> Bool {
-  entry.withdrawal is some(withdrawal) and withdrawal.stamp.at <= call.stamp.at
+  withdrawal = entry.withdrawal else return false
+  if call.roster_version is some(version) {
+    withdrawal.version <= version
+  } else {
+    withdrawal.stamp.at <= call.stamp.at
+  }
 }
 
 // Edits and entries count against a new trip from when they did for the one that it replaces,
@@ -425,6 +430,36 @@ pub proof fn no_turn_is_lost_unnoticed(db: State, without: State, trip: Trip, id
     and not proper_order.has_had_turn(trip.calls, id, award.stamp.at)
 
   claim is_displaced(db, trip, id)
+}
+
+// Nor does ruling them out during their reply time, however briefly. Say that the award would have
+// had to wait for them, had they still to be rung. If their page said "Skipped" at some moment of
+// that time, for an entry or an edit that wasn't their own doing, the award flags them.
+pub proof fn no_reply_time_is_lost_unnoticed(db: State, trip: Trip, id: Text, moment: Moment) {
+  require is_displaced(db, Trip { ..trip, calls: [] }, id)
+  require trip.award is some(award)
+    and db.crew.row(id) is some(member)
+    and trip.calls.last_where(it => it.crew_id == id) is some(call)
+    and call.outcome is :message(reply_by)
+    and call.stamp.at <= moment < reply_by
+    and (is_edited_out_at(member, trip, moment) or any entry: RosterEntry {
+      db.has_entry(id, entry)
+        and not entry.is_own
+        and trip.roster_version < entry.version <= award.roster_version
+        and proper_order.rules_out(entry.span, trip.plan)
+        and entry.added.at <= moment
+        and not (entry.withdrawal is some(withdrawal)
+          and (withdrawal.stamp.at <= moment
+            or call.roster_version is some(version) and withdrawal.version <= version))
+    })
+
+  claim is_displaced(db, trip, id)
+}
+
+spec fn is_edited_out_at(member: CrewMember, trip: Trip, moment: Moment) -> Bool {
+  member.history.find_last_where(it => it.stamp.at <= moment) is some(i)
+    and i > member.first_in_force(trip.edits_count_from())
+    and not proper_order.is_fit_for(member.history[i].record, trip.plan)
 }
 
 pub spec fn is_settled_by(row: CrewMember?, moment: Moment) -> Bool {

@@ -1,6 +1,7 @@
 // Running out of time isn't a turn for someone whose page said "Skipped" during their reply time.
 import calls { Edit }
 import test_tabs { css }
+import server/saved_state
 import server/scenarios { kill, move_clock, start, wait }
 import ./audit { correct, disqualify, doubts, qualify, stop_the_clock }
 import ./awards { give }
@@ -10,7 +11,13 @@ import ./crew { Details, day, revise }
 import ./lineup { verdict_on }
 import ./main { play }
 import ./own_calls { crew_account }
+import ./roles { Role }
+import ./roster_entry { Withdrawal }
+import ./roster_rules { entry_row, force_entry }
 import ./rosters { enter }
+import ./stamp { Stamp }
+import ./state { force_call, noon, two_captains }
+import ./trip { Call }
 
 with scenarios
 
@@ -196,4 +203,29 @@ test "whether an entry was withdrawn before the message doesn't depend on the cl
     give(sam, trip, bo)
     expect doubts(sam, trip) == if is_before { List<Text>() } else { ["Ann rostered"] }
   })
+}
+
+test "a message that an earlier version saved goes by the time of the withdrawal" {
+  var db = two_captains()
+  is_before = each(false, true)
+  force_entry(edit db, entry_row(:duty, 8, 12))
+  for key in db.entries.all().keys() {
+    stamp = Stamp { by: "vera", at: if is_before { noon - 20m } else { noon - 19m } }
+    _ = db.entries.update(key, entry => {
+      entry.added.at = stamp.at - 1s
+      entry.withdrawal = Withdrawal { stamp, version: entry.version + 1 }
+    })
+  }
+
+  message = Call {
+    crew_id: "ann",
+    outcome: :message(noon),
+    stamp: Stamp { by: "sam", at: noon - 20m },
+  }
+
+  _ = db.trips.update("a", trip => trip.calls.push(message))
+  force_call(edit db, "bo", :accepted)
+  var tx = saved_state.fake_tx("sam", noon, Role.scheduler.rank())
+  awards.award(edit db, edit tx, "a", "bo")
+  expect db.concerns.size() == if is_before { 0 } else { 1 }
 }

@@ -276,8 +276,7 @@ pub fn PlainDesk.enter(edit self, entry: PlainEntry) -> Bool {
   if entry.is_own { return true }
   for trip in 0..@trips.size {
     @trips[trip].late.push(added)
-    if @trips[trip].winner is none
-        and @trips[trip].parts[entry.person].is_awaited(@now)
+    if @trips[trip].parts[entry.person].is_awaited(@now)
         and @entries_against(trip, entry.person).has(added) {
       @trips[trip].parts[entry.person].is_cut_short_by_entry = true
     }

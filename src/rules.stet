@@ -70,7 +70,9 @@ pub fn calls_in_order(before: State, after: State) -> Bool {
   after.trips.all_changes(before.trips, (_, earlier, later) => {
     (some(was), some(changed)) = (earlier, later) else return true
     if changed.calls.size == was.calls.size { return true }
-    changed.calls.last() is some(call) and proper_order.allows_call(before, was, call)
+    changed.calls.last() is some(call)
+      and call.roster_version == before.roster_version
+      and proper_order.allows_call(before, was, call)
   })
 }
 

@@ -191,11 +191,8 @@ pub fn two_captains() -> State {
 }
 
 pub fn force_call(edit db: State, crew_id: Str, outcome: Outcome, trip_id: Str = "a") {
-  expect db.trips.update(trip_id, trip => trip.calls.push(Call {
-    crew_id,
-    outcome,
-    stamp: stamp(),
-  }))
+  call = Call { crew_id, outcome, stamp: stamp(), roster_version: db.roster_version }
+  expect db.trips.update(trip_id, trip => trip.calls.push(call))
 }
 
 test "people are rung in order, and given their whole reply time" {
@@ -204,6 +201,11 @@ test "people are rung in order, and given their whole reply time" {
   expect broken_by(:scheduler, before, db => force_call(edit db, "bo", :accepted)) == rule
   expect broken_by(:scheduler, before, db => force_call(edit db, "ann", :message(noon + 14m)))
     == rule
+  expect broken_by(:scheduler, before, db => {
+    force_call(edit db, "ann", :message(noon + 15m))
+    _ = db.trips.update("a", trip => { trip.calls[0].roster_version = 1 })
+  }) == rule
+
   force_call(edit before, "ann", :message(noon + 15m))
   expect broken_by(:scheduler, before, db => force_call(edit db, "bo", :accepted)) is none
 }

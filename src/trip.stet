@@ -4,7 +4,15 @@ import ../share/call_terms { Line, Outcome }
 import ../share/trip_terms { Note, Plan, Reason, Status }
 import ./stamp { Stamp }
 
-pub data Call { crew_id: Text, outcome: Outcome, note: Note = "", stamp: Stamp }
+// `roster_version` is the one that was current. A call from before that was saved has none.
+pub data Call {
+  crew_id: Text,
+  outcome: Outcome,
+  note: Note = "",
+  stamp: Stamp,
+  roster_version: Int? = none,
+}
+
 pub data Cancellation { reason: Reason, stamp: Stamp }
 
 // The lines and the version are as they stood at the award. `skipped` has everyone who was senior
