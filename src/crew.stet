@@ -67,6 +67,11 @@ export mutation update(
   change: Edit<Details>,
   true_since: time.Date? = none,
 ) -> Details {
+  // No save backdates the whole record without being asked to.
+  claim if succeeds and not identical(db.crew.row(id), (old db).crew.row(id)) {
+    db.crew.row(id) is some(member) and not member.backdates_whole_record(member.history.size - 1)
+  }
+
   record = access.crew_member(db, tx.role, id, :supervise).record
   saved = Details { record, phone: access.phone(db, tx.role, id) }
   details = change.over(saved)

@@ -54,8 +54,7 @@ fn CrewMember.corrected(self, base: Size?, first: Int, moment: Moment) -> Record
     revision = @history[i]
     if not (revision.true_since is some(day) and day.start_of_day() <= moment) { continue }
 
-    // Adding someone, or saving them with no change, vouches for their whole record.
-    if i == 0 or (revision.record == @history[i - 1].record and not revision.has_new_phone) {
+    if i == 0 or @backdates_whole_record(i) {
       record = revision.record
     } else if edit record is some(past) {
       repeat_edit(edit past, @history[i - 1].record, revision.record)
@@ -63,6 +62,15 @@ fn CrewMember.corrected(self, base: Size?, first: Int, moment: Moment) -> Record
   }
 
   record
+}
+
+// Says whether an edit vouches for all of their record, and not just for what it changed.
+pub fn CrewMember.backdates_whole_record(self, index: Size) -> Bool {
+  revision = @history[index]
+  index > 0
+    and revision.true_since is not none
+    and revision.record == @history[index - 1].record
+    and not revision.has_new_phone
 }
 
 // Gives an older record just the details that differ between `was` and `now`.
