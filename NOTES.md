@@ -40,6 +40,7 @@ Rosters:
 
 The crew list and concerns:
 - Every change to a crew record is kept, with who made it and when, though an old phone number isn't. A crew member is never deleted.
+- A save never backdates more, or less, than the supervisor asked for.
 - No two crew members have the same employee number.
 - No hire date before 1950-01-01 is saved.
 - A concern is never deleted or reworded, and a ruling is final. Each has who made it and when.
@@ -82,7 +83,9 @@ The crew list and concerns:
 - For a change while a trip was open, each record that someone had in that time is compared with each that the winner had, even if the two never stood together.
 - A correction, including who lost out to an ineligible winner, goes by the entries and held trips that stood at the award, apart from entries that were mistakes. If two awards have the same millisecond, whether the other trip was held goes by the award's saved list.
 - A backdated correction doesn't excuse an entry that someone else added while the trip was open. If it shows that such an entry is all that kept a senior person from the trip, in their reply time or at the award, they get a concern that mentions the roster, unless they already have one for that trip. In settling who lost out to an ineligible winner, that entry counts like any other.
-- A backdated edit says that the details that it changes have been true since the start of that day, and leaves the rest of the past alone. Adding someone with a date, or saving them with a date and no change, backdates their whole record.
+- A backdated edit says that the details that it changes have been true since the start of that day, and leaves the rest of the past alone. Adding someone with a date backdates their whole record.
+- So does ticking "Backdate the whole record" on the Edit form, whether or not the save changes anything. Their history then says "Whole record backdated to". A tick with no date is refused, and so is a date with no change and no tick. A new phone number counts as a change.
+- A save from before there was a box backdates the whole record if it had a date and no change, and their history says so.
 - A supervisor may rule on a concern that their own edit caused, unless it's their own case. The edit and the ruling both carry their name.
 - A supervisor whose account is tied to a crew record may log calls and make awards in their own case. Its concerns wait for another supervisor, even if there's none yet.
 - A complaint is someone's own if it came from any account that's tied to their crew record, whatever its role. Their own and the desk's can come in either order, and each gets its own ruling.

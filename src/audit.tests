@@ -35,6 +35,11 @@ pub fn correct(supervisor: TestClient, id: Str, since: Str, make_edit: fn(edit R
   _ = supervisor.send(Server.crew.update(id, Edit.of(was, details), day(since)))
 }
 
+pub fn backdate_whole(supervisor: TestClient, id: Str, since: Str) {
+  saved = supervisor.send(Server.crew.details(id))
+  _ = supervisor.send(Server.crew.update(id, Edit.of(saved, saved), day(since), true))
+}
+
 test "taking a senior person off the list while a trip is open is flagged" {
   play(() => {
     Desk { supervisor, sam, ann, bo, trip, .. } = open_desk()
@@ -121,14 +126,12 @@ test "a new qualification only flags earlier awards if it's backdated to before 
       aircraft: "A320",
     }))
 
-    correct(supervisor, ann, "2027-03-02", _ => {})
+    backdate_whole(supervisor, ann, "2027-03-02")
     expect doubts(sam, trip).is_empty()
-    for _ in 0..2 {
-      correct(supervisor, ann, "2027-03-01", _ => {})
-    }
+    for _ in 0..2 { backdate_whole(supervisor, ann, "2027-03-01") }
 
     expect doubts(sam, trip) == ["Ann corrected"]
-    expect correct(supervisor, ann, "2027-03-04", _ => {}) fails e and e.field == "true_since"
+    expect backdate_whole(supervisor, ann, "2027-03-04") fails e and e.field == "true_since"
   })
 }
 
@@ -219,7 +222,7 @@ test "an edit just after an award isn't flagged until it's backdated, whatever t
     revise(supervisor, ann, qualify)
     expect doubts(sam, trip).is_empty()
     wait(1h)
-    correct(supervisor, ann, "2027-03-01", _ => {})
+    backdate_whole(supervisor, ann, "2027-03-01")
     expect doubts(sam, trip) == ["Ann corrected"]
   })
 }
@@ -231,7 +234,7 @@ test "someone who is pasted in as a trip is awarded is flagged once they're back
     give(sam, trip, ann)
     _ = supervisor.send(Server.crew_import.add_rows("Zed\t900\tCaptain\t1999-01-01\t555\tA320"))
     wait(1h)
-    correct(supervisor, supervisor.send(Server.crew.list())[0].id, "2027-03-01", _ => {})
+    backdate_whole(supervisor, supervisor.send(Server.crew.list())[0].id, "2027-03-01")
     expect doubts(sam, trip) == ["Zed corrected"]
   })
 }
@@ -281,7 +284,7 @@ test "someone who was skipped for holding another trip isn't flagged, whatever t
     move_clock(each(0s, -5m))
     give(sam, trip, bo)
     expect doubts(sam, trip).is_empty()
-    correct(supervisor, ann, "2027-03-01", _ => {})
+    backdate_whole(supervisor, ann, "2027-03-01")
     expect doubts(sam, trip).is_empty()
   })
 }
@@ -309,7 +312,7 @@ test "an award goes to review if its winner turns out not to have been eligible"
     Desk { supervisor, sam, ann, trip, .. } = open_desk()
     give(sam, trip, ann)
     correct(supervisor, ann, "2027-02-28", disqualify)
-    correct(supervisor, ann, "2027-02-28", _ => {})
+    backdate_whole(supervisor, ann, "2027-02-28")
     tab = supervisor.open_tab("/trips/{trip}")
     expect tab.is_visible("To review") and tab.texts(css(".concern strong")) == ["Bo"]
     expect tab.has_text(css(".concern"), "the winner turned out not to be eligible")
@@ -351,7 +354,7 @@ test "a winner's loss of a qualification only counts once it's backdated, whatev
     wait(1h)
     correct(supervisor, ann, "2027-02-28", record => { record.name = "Anne" })
     expect sam.send(Server.call_sheet.get(trip)).award?.verdict == :in_order
-    correct(supervisor, ann, "2027-02-28", _ => {})
+    backdate_whole(supervisor, ann, "2027-02-28")
     expect doubts(sam, trip) == ["Bo lost out"]
   })
 }

@@ -14,7 +14,7 @@ with scenarios
 
 const date_field = "True since (optional)"
 const whole_box = "Backdate the whole record"
-const nothing_changed = "You haven't changed anything, so there's nothing to backdate."
+const nothing_changed = "This changes nothing, so there's nothing to backdate."
 
 fn history_of(client: TestClient, id: Str) -> List<Text> {
   client.send(Server.crew_history.list(id)).map(entry => entry.changes.join(", "))

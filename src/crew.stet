@@ -59,26 +59,55 @@ export mutation add(
   id
 }
 
-// `true_since` is for an edit that mends a mistake.
+// `true_since` is for an edit that mends a mistake. It backdates what the edit changes, or with
+// `is_whole` the whole record.
 export mutation update(
   edit db: State,
   edit tx: Tx,
   id: Text,
   change: Edit<Details>,
   true_since: time.Date? = none,
+  is_whole: Bool = false,
 ) -> Details {
-  // No save backdates the whole record without being asked to.
-  claim if succeeds and not identical(db.crew.row(id), (old db).crew.row(id)) {
-    db.crew.row(id) is some(member) and not member.backdates_whole_record(member.history.size - 1)
+  // A save is on record with the day and the reach that it was given, unless it asked for nothing.
+  spec asks_to_backdate = true_since is not none or is_whole
+  claim if succeeds
+      and (asks_to_backdate or not identical(db.crew.row(id), (old db).crew.row(id))) {
+    db.crew.row(id) is some(member)
+      and crew_member.is_revised((old db).crew.row(id), member, Stamp(tx))
+      and member.history.last()?.true_since == true_since
+      and member.backdates_whole_record(member.history.size - 1) == is_whole
   }
+
+  claim if succeeds and is_whole { true_since is not none }
 
   record = access.crew_member(db, tx.role, id, :supervise).record
   saved = Details { record, phone: access.phone(db, tx.role, id) }
   details = change.over(saved)
-  if details == saved and true_since is none { return details }
+  if is_whole and true_since is none {
+    fail calls.invalid(
+      "Say since when the whole record has been true, or untick the box.",
+      field: "true_since",
+    )
+  }
+
+  if details == saved and not is_whole {
+    if true_since is none { return saved }
+    fail calls.invalid(
+      "This changes nothing, so there's nothing to backdate. If it's a correction, it may have been saved already, so check their history.",
+      field: "true_since",
+    )
+  }
 
   has_new_phone = details.phone != saved.phone
-  revision = Revision { record: details.record, stamp: Stamp(tx), true_since, has_new_phone }
+  revision = Revision {
+    record: details.record,
+    stamp: Stamp(tx),
+    true_since,
+    has_new_phone,
+    is_whole,
+  }
+
   save(edit db, edit tx, id, revision, details.phone)
   details
 }
@@ -100,6 +129,7 @@ fn save(edit db: State, edit tx: Tx, id: Text, revision: Revision, phone: Phone)
   }
 
   claim if succeeds { db.crew.row(id)?.record == revision.record }
+  claim if succeeds { db.crew.row(id)?.history.last() == revision }
   claim if succeeds { revision.record.hired.year >= earliest_hire_year }
 
   claim every key: ConcernKey {
@@ -172,6 +202,7 @@ fn add_revision(edit db: State, id: Text, revision: Revision, phone: Phone) -> F
   claim db.crew.differs_only_at((old db).crew, id)
   claim crew_member.is_revised((old db).crew.row(id), db.crew.row(id), revision.stamp)
   claim db.crew.row(id)?.record == revision.record
+  claim db.crew.row(id)?.history.last() == revision
 
   since = revision.true_since?.start_of_day()
   known = Set.of(misses_since(db, id, since))

@@ -10,7 +10,8 @@ pub data Entry { at: Moment, by: Text, changes: List<Text> }
 
 // Gives the newest first.
 export query list(user: User, db: State, id: Text) -> List<Entry> {
-  history = access.crew_member(db, user.role, id, :work_the_desk).history
+  member = access.crew_member(db, user.role, id, :work_the_desk)
+  history = member.history
   var entries = List<Entry>()
   for i, revision in reverse history {
     var changes: List<Text> = if i == 0 {
@@ -20,7 +21,11 @@ export query list(user: User, db: State, id: Text) -> List<Entry> {
     }
 
     if revision.has_new_phone { changes.push("Phone number changed") }
-    if revision.true_since is some(day) { changes.push("Backdated to {utc.date(day)}") }
+    if revision.true_since is some(day) {
+      what = if member.backdates_whole_record(i) { "Whole record backdated" } else { "Backdated" }
+      changes.push("{what} to {utc.date(day)}")
+    }
+
     entries.push(Entry {
       at: revision.stamp.at,
       by: account.name_of(db, revision.stamp.by),

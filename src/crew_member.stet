@@ -7,12 +7,13 @@ import ./proper_order
 import ./stamp { Stamp }
 
 // `true_since` is set if the revision mends a mistake, and is the day that it should have been
-// made.
+// made. `is_whole` says whether an edit backdates the whole record. Older edits don't have it.
 pub data Revision {
   record: Record,
   stamp: Stamp,
   true_since: time.Date? = none,
   has_new_phone: Bool = false,
+  is_whole: Bool? = none,
 }
 
 // `history` is oldest first, and ends with the revision that gave them `record`.
@@ -54,6 +55,7 @@ fn CrewMember.corrected(self, base: Size?, first: Int, moment: Moment) -> Record
     revision = @history[i]
     if not (revision.true_since is some(day) and day.start_of_day() <= moment) { continue }
 
+    // Adding someone with a date backdates their whole record too.
     if i == 0 or @backdates_whole_record(i) {
       record = revision.record
     } else if edit record is some(past) {
@@ -67,6 +69,9 @@ fn CrewMember.corrected(self, base: Size?, first: Int, moment: Moment) -> Record
 // Says whether an edit vouches for all of their record, and not just for what it changed.
 pub fn CrewMember.backdates_whole_record(self, index: Size) -> Bool {
   revision = @history[index]
+  if revision.is_whole is some(is_whole) { return is_whole }
+
+  // Before there was a box to tick, a date with no change meant that.
   index > 0
     and revision.true_since is not none
     and revision.record == @history[index - 1].record

@@ -72,3 +72,19 @@ test "once late edits are backdated, the past reads as if each had been on time"
     expect member.true_record_at(noon(days)).map(tidied) == tidied(truth)
   }
 }
+
+test "an edit that an earlier version saved backdates the whole record if it changed nothing" {
+  (record, stamp) = (volunteer("Ann", 300, "2001-06-01").record, Stamp { by: "vera", at: noon(0) })
+  var member = CrewMember { record, history: [Revision { record, stamp }] }
+  enter(edit member, :availability, noon(5))
+  has_new_phone = each(false, true)
+  member.history.push(Revision {
+    record: member.record,
+    stamp: Stamp { ..stamp, at: noon(6) },
+    true_since: time.date(noon(2)),
+    has_new_phone,
+  })
+
+  expect member.true_record_at(noon(1)) == record
+  expect member.true_record_at(noon(2)) == if has_new_phone { record } else { member.record }
+}

@@ -195,15 +195,17 @@ fn Game.revise(edit self) {
     @any_facts(person)
   }
 
-  @save(person, facts, since)
+  odds = if facts == @model.crew[person] { 2 } else { 8 }
+  is_whole = @below(odds) == 0
+  @save(person, facts, since, is_whole)
 }
 
-fn Game.save(edit self, person: Int, facts: Facts, since: Int?) {
+fn Game.save(edit self, person: Int, facts: Facts, since: Int? = none, is_whole: Bool = false) {
   id = copy @crew_ids[person]
   change = Edit.of(details(@model.crew[person]), details(facts))
-  @model.revise(person, facts, since)
-  expect @attempt((edit db, edit tx) => {
-    _ = crew.update(edit db, edit tx, id, change, since.map(days => date(days)))
+  is_proper = @model.revise(person, facts, since, is_whole)
+  expect is_proper == @attempt((edit db, edit tx) => {
+    _ = crew.update(edit db, edit tx, id, change, since.map(days => date(days)), is_whole)
   })
 }
 
@@ -288,8 +290,8 @@ fn Game.interrupt(edit self, trip: Int, has_rosters: Bool) {
     if @entry_ids.size > entries and @below(2) == 0 { @withdraw_entry(entries) }
   } else {
     was = copy @model.crew[person]
-    @save(person, Facts { ..was, availability: :on_leave }, none)
-    if @below(2) == 0 { @save(person, was, none) }
+    @save(person, Facts { ..was, availability: :on_leave })
+    if @below(2) == 0 { @save(person, was) }
   }
 
   @wait_until(deadline, trip)

@@ -2,7 +2,8 @@
 import test_tabs { css }
 import server/scenarios { move_clock, wait }
 import ./audit {
-  correct, desk_without_ann, disqualify, doubts, put_on_leave, qualify, stop_the_clock,
+  backdate_whole, correct, desk_without_ann, disqualify, doubts, put_on_leave, qualify,
+  stop_the_clock,
 }
 import ./awards { give }
 import ./calling { Desk, log_call, open_desk }
@@ -154,10 +155,10 @@ test "if a correction shows that only a late entry kept someone from a trip, the
     _ = enter(supervisor, ann, :away, "Tue 00:00", "Wed 00:00")
     give(sam, trip, bo)
     expect doubts(sam, trip).is_empty()
-    for _ in 0..2 {
-      correct(supervisor, ann, "2027-03-01", disqualify)
-      correct(supervisor, ann, "2027-03-01", qualify)
-    }
+    backdate_whole(supervisor, ann, "2027-03-01")
+    correct(supervisor, ann, "2027-03-01", qualify)
+    correct(supervisor, ann, "2027-03-01", disqualify)
+    correct(supervisor, ann, "2027-03-01", qualify)
 
     expect doubts(sam, trip) == ["Ann corrected but rostered"]
     expect sam.open_tab("/trips/{trip}").has_text(css(".concern"), "added to their roster")

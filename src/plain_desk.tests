@@ -304,8 +304,8 @@ pub fn PlainDesk.withdraw(edit self, entry: Int, is_mistake: Bool) -> Bool {
   true
 }
 
-fn Facts.corrected(self, was: Facts, now: Facts) -> Facts {
-  if was == now { return now }
+fn Facts.corrected(self, was: Facts, now: Facts, is_whole: Bool) -> Facts {
+  if is_whole { return now }
   Facts {
     year_hired: either(@year_hired, was.year_hired, now.year_hired),
     number: either(@number, was.number, now.number),
@@ -322,7 +322,10 @@ fn either<T: Copy + Owned + Equal>(past: T, was: T, now: T) -> T {
   if was == now { past } else { now }
 }
 
-pub fn PlainDesk.revise(edit self, person: Int, facts: Facts, since_day: Int?) {
+// Returns false if the save should be refused.
+pub fn PlainDesk.revise(edit self, person: Int, facts: Facts, since_day: Int?, is_whole: Bool) -> Bool {
+  if since_day is none and is_whole { return false }
+  if since_day is not none and not is_whole and facts == @crew[person] { return false }
   was = replace(edit @crew[person], facts)
   for edit trip in @trips {
     trip.parts[person].versions.push(facts)
@@ -332,8 +335,8 @@ pub fn PlainDesk.revise(edit self, person: Int, facts: Facts, since_day: Int?) {
 
     if since_day is some(day) and day * whole_day <= trip.awarded_at {
       earlier = copy trip
-      trip.parts[person].at_award = earlier.parts[person].at_award.corrected(was, facts)
-      for edit version in trip.parts[person].while_open { version = version.corrected(was, facts) }
+      trip.parts[person].at_award = earlier.parts[person].at_award.corrected(was, facts, is_whole)
+      for edit version in trip.parts[person].while_open { version = version.corrected(was, facts, is_whole) }
       loser = if trip.has_unfit_winner() and not earlier.has_unfit_winner() {
         trip.runner_up()
       } else {
@@ -350,4 +353,6 @@ pub fn PlainDesk.revise(edit self, person: Int, facts: Facts, since_day: Int?) {
       }
     }
   }
+
+  true
 }

@@ -16,7 +16,7 @@ type Values = [Int; 8]
 type Changes = List<Detail> where it.size <= 2
 type DaysBack = Int where 0 <= it <= 4
 
-data Save { changes: Changes, days_back: DaysBack? }
+data Save { changes: Changes, days_back: DaysBack?, is_whole: Bool }
 
 type Saves = List<Save> where it.size <= 12
 
@@ -62,11 +62,16 @@ test "a save backdates just what it was asked to" (saves: Saves) {
     tx = saved_state.fake_tx("vera", noon(today), Role.supervisor.rank())
     change = Edit.of(details(was), details(values))
     date = since.map(it => time.date(noon(it)))
-    is_refused = crew.update(edit db, edit tx, id, change, date) fails _
+    is_refused = crew.update(edit db, edit tx, id, change, date, save.is_whole) fails _
+    expect is_refused
+      == if save.is_whole { since is none } else { since is not none and save.changes.is_empty() }
+    if is_refused { values = was }
 
     days.push(values)
     for edit row in days[(since else today)..] {
-      if edit row is some(past) {
+      if save.is_whole {
+        row = values
+      } else if edit row is some(past) {
         for detail in save.changes { past[Int(detail)] = values[Int(detail)] }
       }
     }
@@ -75,7 +80,5 @@ test "a save backdates just what it was asked to" (saves: Saves) {
     for i, row in days {
       expect member.true_record_at(noon(i)).map(tidied) == row.map(it => details(it).record)
     }
-
-    expect is_refused == (since is not none and save.changes.is_empty())
   }
 }

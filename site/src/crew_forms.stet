@@ -23,6 +23,9 @@ view NewCrewMemberScreen() at "/crew/new" in Shell {
     }
   >
     <CrewFields draft={edit @draft} fleet={@fleet}/>
+    <TrueSinceField>
+      "If they should have been on the list already, say since when. That backdates their whole record."
+    </TrueSinceField>
     <footer>
       <button type="button" on.click={router.push("/crew")}>"Cancel"</button>
       <button class="primary">"Add to the list"</button>
@@ -51,6 +54,17 @@ view EditCrewMemberScreen(id: Text) at "/crew/{id}/edit" in Shell {
     }
   >
     <CrewFields draft={edit @draft} fleet={@fleet + @retired}/>
+    <TrueSinceField>
+      "If the list has been wrong, say since when. That backdates only what you've changed here."
+    </TrueSinceField>
+    <div>
+      <label>
+        <input type="checkbox" name="is_whole" aria-describedby="whole"/>"Backdate the whole record"
+      </label>
+      <small id="whole" class="hint">
+        "Everything above then counts as true since that day, changed or not, including their status."
+      </small>
+    </div>
     <footer>
       <button type="button" on.click={router.push("/crew/{id}")}>"Cancel"</button>
       <button class="primary">"Save"</button>
@@ -91,6 +105,10 @@ view CrewFields(edit draft: Draft<Details>, fleet: List<Text>) {
       <QualificationField draft={edit @draft} aircraft={aircraft}/>
     }
   </fieldset>
+}
+
+// Its children say what the date backdates.
+view TrueSinceField(children: view()) {
   <div>
     <Field
       label="True since (optional)"
@@ -99,7 +117,8 @@ view CrewFields(edit draft: Draft<Details>, fleet: List<Text>) {
       aria-describedby="backdating"
     />
     <small id="backdating" class="hint">
-      "If the list has been wrong, say since when. That backdates what you've changed here, or the whole record if you've changed nothing. Every award from that day on is checked again, and goes to review if it missed someone or its winner wasn't eligible."
+      children()
+      " Every award from that day on is checked again, and goes to review if it missed someone or its winner wasn't eligible."
     </small>
   </div>
 }
