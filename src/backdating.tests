@@ -1,10 +1,11 @@
 // How much of a record a save backdates. audit.tests has which awards that throws in doubt.
 import test_tabs { BrowserTab, css }
 import server/scenarios { TestClient, wait }
-import ./audit { doubts, put_on_leave }
+import ../share/crew_terms { Qualification }
+import ./audit { desk_without_ann, doubts, put_on_leave }
 import ./awards { give }
 import ./calling { Desk, open_desk }
-import ./crew { volunteer }
+import ./crew { day, revise, volunteer }
 import ./crew_history
 import ./lineup { verdict_on }
 import ./main { play }
@@ -114,5 +115,36 @@ test "the box needs a date, and isn't on the form that adds someone" with test_t
     expect history_of(supervisor, ann) == ["Added to the crew list"]
     tab.visit("/crew/new")
     expect tab.is_visible(date_field) and not tab.is_visible(whole_box)
+  })
+}
+
+test "unticking a qualification and ticking it again changes nothing" with test_tabs {
+  play(() => {
+    Desk { supervisor, sam, ann, bo, trip, .. } = desk_without_ann()
+    give(sam, trip, bo)
+    wait(1h)
+    valid_through = each(none, some(day("2027-06-30")))
+    revise(supervisor, ann, record => {
+      record.qualifications = [
+        Qualification { aircraft: "A320", valid_through },
+        Qualification { aircraft: "E190" },
+      ]
+    })
+
+    (history, tab) = (history_of(sam, ann), supervisor.open_tab("/crew/{ann}"))
+    for (has_date, is_ticked) in [(false, false), (true, false), (false, true), (true, true)] {
+      expect history_of(sam, ann) == history and verdict_on(sam, trip) == :in_order
+      tab.click("Edit")
+      for _ in 0..2 { tab.click("A320") }
+      if has_date { tab.type(date_field, "2027-02-28") }
+      if is_ticked { tab.click(whole_box) }
+      tab.click("Save")
+      is_refused = tab.address() == "/crew/{ann}/edit"
+      expect is_refused == (has_date != is_ticked)
+      if is_refused { tab.click("Cancel") }
+    }
+
+    expect history_of(sam, ann)[0] == "Whole record backdated to 28 Feb 2027"
+    expect verdict_on(sam, trip) == :to_review and doubts(sam, trip) == ["Ann corrected"]
   })
 }
