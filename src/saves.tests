@@ -16,7 +16,8 @@ type Values = [Int; 8]
 type Changes = List<Detail> where it.size <= 2
 type DaysBack = Int where 0 <= it <= 4
 
-data Save { changes: Changes, days_back: DaysBack?, is_whole: Bool }
+// `is_reordered` ticks the qualifications in the other order, which means nothing.
+data Save { changes: Changes, is_reordered: Bool, days_back: DaysBack?, is_whole: Bool }
 
 type Saves = List<Save> where it.size <= 12
 
@@ -60,7 +61,10 @@ test "a save backdates just what it was asked to" (saves: Saves) {
     for detail in save.changes { values[Int(detail)] = (values[Int(detail)] + 1) % 3 }
     since = save.days_back.map(it => today - it)
     tx = saved_state.fake_tx("vera", noon(today), Role.supervisor.rank())
-    change = Edit.of(details(was), details(values))
+    saved = Details { ..details(was), record: (db.crew.get(id) else never).record }
+    var typed = details(values)
+    if save.is_reordered { typed.record.qualifications.reverse() }
+    (change, revisions) = (Edit.of(saved, typed), db.crew.get(id)?.history.size)
     date = since.map(it => time.date(noon(it)))
     is_refused = crew.update(edit db, edit tx, id, change, date, save.is_whole) fails _
     expect is_refused
@@ -77,6 +81,8 @@ test "a save backdates just what it was asked to" (saves: Saves) {
     }
 
     member = db.crew.get(id) else never
+    is_recorded = not is_refused and (save.is_whole or not save.changes.is_empty())
+    expect (member.history.size != revisions) == is_recorded
     for i, row in days {
       expect member.true_record_at(noon(i)).map(tidied) == row.map(it => details(it).record)
     }
