@@ -85,7 +85,8 @@ The crew list and concerns:
 - A backdated correction doesn't excuse an entry that someone else added while the trip was open. If it shows that such an entry is all that kept a senior person from the trip, in their reply time or at the award, they get a concern that mentions the roster, unless they already have one for that trip. In settling who lost out to an ineligible winner, that entry counts like any other.
 - A backdated edit says that the details that it changes have been true since the start of that day, and leaves the rest of the past alone. Adding someone with a date backdates their whole record.
 - So does ticking "Backdate the whole record" on the Edit form, whether or not the save changes anything. Their history then says "Whole record backdated to". A tick with no date is refused, and so is a date with no change and no tick. A new phone number counts as a change.
-- A save from before there was a box backdates the whole record if it had a date and no change, and their history says so.
+- Two records with the same qualifications and expiry dates are the same, in whatever order they were ticked. Ticking one again on the same form brings back its date.
+- A save from before there was a box backdates the whole record if it had a date and no change, and their history says so. One that only reordered the qualifications still backdates nothing, and reads just "Backdated to", so save it again with the box ticked.
 - A supervisor may rule on a concern that their own edit caused, unless it's their own case. The edit and the ruling both carry their name.
 - A supervisor whose account is tied to a crew record may log calls and make awards in their own case. Its concerns wait for another supervisor, even if there's none yet.
 - A complaint is someone's own if it came from any account that's tied to their crew record, whatever its role. Their own and the desk's can come in either order, and each gets its own ruling.

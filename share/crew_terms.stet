@@ -50,5 +50,13 @@ pub fn Record.qualification(self, aircraft: Str) -> Qualification? {
   @qualifications.first_where(held => held.aircraft == aircraft)
 }
 
+// The order in which the qualifications were ticked means nothing.
+pub fn Record.is_same_as(self, other: Record) -> Bool {
+  self == Record { ..other, qualifications: @qualifications }
+    and @qualifications.size == other.qualifications.size
+    and @qualifications.all(held => other.qualifications.has(held))
+    and other.qualifications.all(held => @qualifications.has(held))
+}
+
 // The most senior person has the lowest key.
 pub fn Record.seniority(self) -> (Int, Int) { (@hired.day_number(), @number) }

@@ -83,7 +83,8 @@ export mutation update(
 
   record = access.crew_member(db, tx.role, id, :supervise).record
   saved = Details { record, phone: access.phone(db, tx.role, id) }
-  details = change.over(saved)
+  var details = change.over(saved)
+  if details.record.is_same_as(saved.record) { details.record = saved.record }
   if is_whole and true_since is none {
     fail calls.invalid(
       "Say since when the whole record has been true, or untick the box.",

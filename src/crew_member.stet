@@ -71,7 +71,8 @@ pub fn CrewMember.backdates_whole_record(self, index: Size) -> Bool {
   revision = @history[index]
   if revision.is_whole is some(is_whole) { return is_whole }
 
-  // Before there was a box to tick, a date with no change meant that.
+  // Before there was a box to tick, a date with no change meant that. Reordered qualifications
+  // counted as a change then, so this compares exactly.
   index > 0
     and revision.true_since is not none
     and revision.record == @history[index - 1].record

@@ -126,11 +126,13 @@ view TrueSinceField(children: view()) {
 view QualificationField(edit draft: Draft<Details>, aircraft: Text) {
   live row = @draft.record.qualifications.find_where(held => held.aircraft.text() == aircraft)
 
+  // Ticking it again brings back its date.
+  var unticked = Qualification { aircraft }
+
   fn set_held(is_held: Bool) {
+    if @row is some(i) and @draft.record.qualifications[i].value() is some(held) { @unticked = held }
     @draft.record.qualifications.retain(held => held.aircraft.text() != aircraft)
-    if is_held {
-      @draft.record.qualifications.push(Draft.of(Qualification { aircraft }))
-    }
+    if is_held { @draft.record.qualifications.push(Draft.of(@unticked)) }
   }
 
   <div class="qualification">
