@@ -1,9 +1,12 @@
 // A press on the "Ring" card is only logged for someone whom the scheduler knew to be on it.
+import random
 import test_tabs { BrowserTab, css }
-import server/scenarios { becomes_true, wait }
+import server/scenarios { TestClient, becomes_true, wait }
 import ../share/call_terms { Entry }
-import ./calling { Desk, log_call, open_desk }
+import ./calling { Desk, Turn, log_call, open_desk, row_for, step_of }
+import ./crew { revise }
 import ./main { play }
+import ./call_sheet
 
 with scenarios, test_tabs
 
@@ -96,5 +99,61 @@ test "a press that a colleague's entries overtake is refused, and pressing again
       and tab.has_text(css("body"), "Someone else has just")
     tab.click("Declined")
     expect last_logged(tab) == "Bo: Declined"
+  })
+}
+
+fn turn_to_ring(client: TestClient, trip: Str) -> Turn? {
+  some(:ring(id)) = step_of(client, trip) else return none
+  row_for(client, trip, id).turn
+}
+
+fn log_size(client: TestClient, trip: Str) -> Int {
+  client.send(Server.call_sheet.get(trip)).log.size
+}
+
+test "a press is stopped just when someone else has changed the card since the last one" (
+  seed: Int,
+) {
+  set_time_limit(5m)
+  play(() => {
+    Desk { supervisor, sam, ann, bo, cy, trip } = open_desk()
+    tab = sam.open_tab("/trips/{trip}")
+    var dice = random.new(seed), is_due_a_stop = false
+    for _ in 0..25 {
+      was = turn_to_ring(sam, trip)
+      row = row_for(sam, trip, [ann, bo, cy][dice.below(3)])
+      entry = row.choices.get(dice.below(max(1, row.choices.size)))
+      var is_sams = true
+      match (dice.below(8), entry) {
+        (0..=2, _) if was is some(turn) => {
+          logged = log_size(sam, trip)
+          tab.click(Entry.all[dice.below(3)].label)
+          expect log_size(sam, trip) == if is_due_a_stop { logged } else { logged + 1 }
+          expect (row_for(sam, trip, turn.crew_id).turn == turn) == is_due_a_stop
+          is_due_a_stop = false
+        }
+        (0..=3, some(chosen)) if row.choices.has(:reset) => {
+          update(tab, row.line.name, chosen)
+
+          // The dialog has a check of its own, on just that person's calls.
+          if tab.is_visible("Log it") { tab.click("Log it") }
+        }
+        (4, some(chosen)) => log_call(sam, trip, row.id, chosen, note: "Why")
+        (_, some(chosen)) => {
+          log_call(supervisor, trip, row.id, chosen, note: "Why")
+          is_sams = false
+        }
+        (_, none) => {
+          revise(supervisor, row.id, it => {
+            it.availability = if it.availability is :on_leave { :volunteering } else { :on_leave }
+          })
+
+          is_sams = false
+        }
+      }
+
+      wait(2s)
+      if not is_sams and turn_to_ring(sam, trip) != was { is_due_a_stop = true }
+    }
   })
 }
