@@ -96,6 +96,7 @@ The crew list and concerns:
 - A ruling that someone was passed over is put on record, and doesn't move the trip.
 - The reply time starts as 15 minutes, and can be from a minute to a day.
 - Once someone has been rung, their answer can be logged or taken back even if they're no longer eligible, or have come off the trip's list. A yes doesn't make them eligible. It stands if they become so again, and sends the award to review if an edit kept them from the trip.
+- Once a scheduler's card has said to ring someone, a change to it that isn't from their own entries stops their next press on it, whatever it showed in between. They're told why, and pressing again goes through. The Update dialog stops once if that person's calls were changed from any other screen.
 - A call that was logged by mistake is taken back with a note. It stays in the log, and the person has to be rung again.
 - A trip lasts at most 31 days, and can be canceled until it ends.
 - An award stands if its crew member later goes on leave or loses the qualification. The board warns the desk.

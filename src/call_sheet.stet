@@ -18,7 +18,15 @@ import ./trip { Trip }
 pub data Row { key id: Text, line: Line, phone: Text, turn: Turn, choices: List<Entry> }
 
 // The call list of a trip that's still open. `dropped` has those who came off it after being rung.
-pub data Calling { step: Step, rows: List<Row>, dropped: List<Row>, reply_minutes: Int }
+// `own_calls` counts the entries that the reader has logged, and `other_calls` the rest.
+pub data Calling {
+  step: Step,
+  rows: List<Row>,
+  dropped: List<Row>,
+  reply_minutes: Int,
+  own_calls: Int,
+  other_calls: Int,
+}
 
 // The top of the call list, as it stood when the trip was awarded.
 pub data Awarded {
@@ -62,11 +70,14 @@ export query get(user: User, db: State, now: Now, id: Text) -> Sheet {
 fn calling_for(db: State, user: User, trip_id: Str, trip: Trip, now: Moment) -> Calling {
   lines = lineup.call_list(db, trip, now)
   step = call_order.next_step(lines)
+  own_calls = trip.calls.count(call => call.stamp.by == user.id)
   Calling {
     step,
     rows: rows_of(db, user, trip_id, trip, lines, step),
     dropped: rows_of(db, user, trip_id, trip, lineup.dropped(db, trip, now), step),
     reply_minutes: db.reply_minutes,
+    own_calls,
+    other_calls: trip.calls.size - own_calls,
   }
 }
 

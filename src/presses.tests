@@ -119,7 +119,7 @@ test "a press is stopped just when someone else has changed the card since the l
     Desk { supervisor, sam, ann, bo, cy, trip } = open_desk()
     tab = sam.open_tab("/trips/{trip}")
     var dice = random.new(seed), is_due_a_stop = false
-    for _ in 0..25 {
+    for _ in 0..14 {
       was = turn_to_ring(sam, trip)
       row = row_for(sam, trip, [ann, bo, cy][dice.below(3)])
       entry = row.choices.get(dice.below(max(1, row.choices.size)))

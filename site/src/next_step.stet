@@ -1,5 +1,5 @@
 // The card that tells a scheduler what to do next about a trip.
-import calls
+import calls { Seen }
 import icons { Icon }
 import widgets/dialog
 import ../../share/call_terms { Entry }
@@ -8,10 +8,48 @@ import ../../share/utc
 import ../../share/wording
 import ../../src/awards
 import ../../src/call_sheet { Calling, Row, Sheet }
-import ../../src/calling
+import ../../src/calling { Turn }
 import ./trip_parts { StepIcon, tone_of }
 
+// `turn` is whose it is, if the card says to ring someone.
+data Card { turn: Turn?, own_calls: Int, other_calls: Int }
+
+fn card_for(calling: Calling) -> Card {
+  turn = if calling.step is :ring(id) { some(row_of(calling, id).turn) } else { none }
+  Card { turn, own_calls: calling.own_calls, other_calls: calling.other_calls }
+}
+
+// Someone else can put another person on the card while the scheduler is on the phone. This notices,
+// so that an answer isn't logged against the wrong name. `calls.deciding_on` would also stop a
+// scheduler for their own entries. `last` is none until the card has said to ring someone.
+data Watch { last: Card? = none, has_changed: Bool = false }
+
+fn Watch.see(edit self, card: Card) {
+  if @last is some(was) {
+    is_own_doing = card.own_calls > was.own_calls and card.other_calls == was.other_calls
+    if card.turn != was.turn and not is_own_doing { @has_changed = true }
+  }
+
+  if @last is not none or card.turn is not none { @last = card }
+}
+
+// They've been told that this turn has passed, so its going from the card doesn't stop them again.
+fn Watch.excuse(edit self, turn: Turn) {
+  @has_changed = false
+  if @last?.turn == turn { @last = none }
+}
+
 pub view NextStep(sheet: Sheet, calling: Calling) {
+  // This is kept here, and not in `Ring`, so that it lasts through whatever the card shows.
+  var watch = Watch {}
+  live card = card_for(calling)
+
+  task follow {
+    restart on @card
+
+    @watch.see(@card)
+  }
+
   <div class="next-step {tone_of(calling.step)}">
     <p class="eyebrow"><StepIcon step={calling.step}/>"Next step"</p>
     match calling.step {
@@ -19,6 +57,7 @@ pub view NextStep(sheet: Sheet, calling: Calling) {
         row={row_of(calling, id)}
         sheet={sheet}
         reply_minutes={calling.reply_minutes}
+        watch={edit @watch}
       />
       :award(id) => <Award row={row_of(calling, id)} sheet={sheet}/>
       :wait(until, accepted_by) => {
@@ -50,15 +89,24 @@ fn row_of(calling: Calling, id: Str) -> Row {
 // It's typed about one person, and only ever saved with their call.
 data TypedNote { crew_id: Text, name: Text, text: Note }
 
-// A colleague's entry can put another person on this card while the scheduler is on the phone.
-// `deciding_on` then stops the next press, so that an answer isn't logged against the wrong name.
-view Ring(row: Row, sheet: Sheet, reply_minutes: Int) {
-  live decision = calls.deciding_on(row.turn)
+view Ring(row: Row, sheet: Sheet, reply_minutes: Int, edit watch: Watch) {
   var typed: TypedNote? = none
   live note: Note = if @typed is some(typed) and typed.crew_id == row.id { typed.text } else { "" }
 
   fn log(entry: Entry) {
-    await Server.calling.log(@decision.seen, entry, @note)
+    if @watch.has_changed {
+      @watch.has_changed = false
+      fail calls.invalid(
+        "That wasn't saved, because this card has changed, and is now for {row.line.name}. If that's who you rang, press again."
+      )
+    }
+
+    turn = copy row.turn
+    await Server.calling.log(Seen.of(turn), entry, @note) catch error {
+      if error.code == "changed_elsewhere" { @watch.excuse(turn) }
+      fail error
+    }
+
     @typed = none
   }
 
