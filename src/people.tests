@@ -12,9 +12,10 @@ import ./roles { Role }
 // Returns someone whom the admin has invited, and their account's id.
 pub fn invited(name: Str, role: Role = :crew) -> (TestClient, Text) {
   (admin, since) = (signed_in("admin"), checkpoint())
-  admin.send(Server.people.invite(name, "{name}@example.com", role))
-  anonymous().send(Server.reset.set_password(mailed_code(name, since), "a-password"))
-  (signed_in(name), id_of(admin, name))
+  user = name.lower_ascii()
+  admin.send(Server.people.invite(name, "{user}@example.com", role))
+  anonymous().send(Server.reset.set_password(mailed_code(user, since), "a-password"))
+  (signed_in(user), id_of(admin, user))
 }
 
 pub fn id_of(staff: TestClient, name: Str) -> Text {
