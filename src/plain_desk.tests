@@ -100,7 +100,10 @@ fn PlainTrip.had_good_reason(self, person: Int) -> Bool {
 fn PlainTrip.has_displaced(self, person: Int) -> Bool {
   winner = @winner else return false
   part = @parts[person]
-  if person == winner or @had_good_reason(person) or part.had_fair_turn(@awarded_at) { return false }
+  if person == winner or @had_good_reason(person) or part.had_fair_turn(@awarded_at) {
+    return false
+  }
+
   part.while_open.any(
     it => it.suits(@seat) and @parts[winner].while_open.any(other => it.outranks(other))
   )
@@ -128,7 +131,10 @@ fn PlainTrip.runner_up(self) -> Int? {
   var best: Int? = none
   for person, part in @parts {
     if person == @winner or not part.at_award.suits(@seat) { continue }
-    if part.was_booked or not part.entries.is_empty() or part.had_fair_turn(@awarded_at) { continue }
+    if part.was_booked or not part.entries.is_empty() or part.had_fair_turn(@awarded_at) {
+      continue
+    }
+
     if not (best is some(other) and @parts[other].at_award.outranks(part.at_award)) {
       best = person
     }
@@ -323,7 +329,13 @@ fn either<T: Copy + Owned + Equal>(past: T, was: T, now: T) -> T {
 }
 
 // Returns false if the save should be refused.
-pub fn PlainDesk.revise(edit self, person: Int, facts: Facts, since_day: Int?, is_whole: Bool) -> Bool {
+pub fn PlainDesk.revise(
+  edit self,
+  person: Int,
+  facts: Facts,
+  since_day: Int?,
+  is_whole: Bool,
+) -> Bool {
   if since_day is none and is_whole { return false }
   if since_day is not none and not is_whole and facts == @crew[person] { return false }
   was = replace(edit @crew[person], facts)
@@ -336,7 +348,10 @@ pub fn PlainDesk.revise(edit self, person: Int, facts: Facts, since_day: Int?, i
     if since_day is some(day) and day * whole_day <= trip.awarded_at {
       earlier = copy trip
       trip.parts[person].at_award = earlier.parts[person].at_award.corrected(was, facts, is_whole)
-      for edit version in trip.parts[person].while_open { version = version.corrected(was, facts, is_whole) }
+      for edit version in trip.parts[person].while_open {
+        version = version.corrected(was, facts, is_whole)
+      }
+
       loser = if trip.has_unfit_winner() and not earlier.has_unfit_winner() {
         trip.runner_up()
       } else {
@@ -347,7 +362,9 @@ pub fn PlainDesk.revise(edit self, person: Int, facts: Facts, since_day: Int?, i
       for other in 0..crew_size {
         is_unnoticed = trip.has_missed_but_for_late_entries(other) and trip.parts[other].flags == 0
         is_new = trip.has_missed(other) and not earlier.has_missed(other)
-        if other == loser or is_unnoticed or (is_new and not trip.parts[other].is_cut_short_by_entry) {
+        if other == loser
+            or is_unnoticed
+            or (is_new and not trip.parts[other].is_cut_short_by_entry) {
           trip.parts[other].flags += 1
         }
       }

@@ -130,7 +130,10 @@ view QualificationField(edit draft: Draft<Details>, aircraft: Text) {
   var unticked = Qualification { aircraft }
 
   fn set_held(is_held: Bool) {
-    if @row is some(i) and @draft.record.qualifications[i].value() is some(held) { @unticked = held }
+    if @row is some(i) and @draft.record.qualifications[i].value() is some(held) {
+      @unticked = held
+    }
+
     @draft.record.qualifications.retain(held => held.aircraft.text() != aircraft)
     if is_held { @draft.record.qualifications.push(Draft.of(@unticked)) }
   }

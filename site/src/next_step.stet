@@ -19,9 +19,9 @@ fn card_for(calling: Calling) -> Card {
   Card { turn, own_calls: calling.own_calls, other_calls: calling.other_calls }
 }
 
-// Someone else can put another person on the card while the scheduler is on the phone. This notices,
-// so that an answer isn't logged against the wrong name. `calls.deciding_on` would also stop a
-// scheduler for their own entries. `last` is none until the card has said to ring someone.
+// Someone else can put another person on the card while the scheduler is on the phone. This
+// notices, so that an answer isn't logged against the wrong name. `calls.deciding_on` would also
+// stop a scheduler for their own entries. `last` is none until the card has said to ring someone.
 data Watch { last: Card? = none, has_changed: Bool = false }
 
 fn Watch.see(edit self, card: Card) {
@@ -102,6 +102,8 @@ view Ring(row: Row, sheet: Sheet, reply_minutes: Int, edit watch: Watch) {
     }
 
     turn = copy row.turn
+
+    // allow(unchecked-edit): `Watch` has made the check that `deciding_on` would.
     await Server.calling.log(Seen.of(turn), entry, @note) catch error {
       if error.code == "changed_elsewhere" { @watch.excuse(turn) }
       fail error
