@@ -9,13 +9,11 @@ import ./state { database, State }
 
 pub type UserName = state.UserName
 
-pub fn name_of(db: State, user_id: Str) -> Text { db.names.get(user_id) else "" }
-
 pub data Me { name: Text, role: Role, works_the_desk: Bool, supervises: Bool }
 
 export query me(user: User, db: State) -> Me {
   Me {
-    name: name_of(db, user.id),
+    name: db.names.get(user.id) else "",
     role: roles.with_rank(user.role),
     works_the_desk: access.may(user.role, :work_the_desk),
     supervises: access.may(user.role, :supervise),

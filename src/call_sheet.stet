@@ -6,11 +6,11 @@ import ../share/trip_terms { Plan, Status }
 import ../share/utc
 import ../share/wording
 import ./access
-import ./account
 import ./call_order
 import ./calling { Turn }
 import ./concerns
 import ./lineup
+import ./names
 import ./stamp { Stamp }
 import ./state { State }
 import ./trip { Trip }
@@ -105,7 +105,7 @@ fn awarded(db: State, user: User, trip_id: Str, trip: Trip) -> Awarded? {
     winner: award.winner,
     skipped: award.skipped,
     at: award.stamp.at,
-    by: account.name_of(db, award.stamp.by),
+    by: names.who_did(db, award.stamp),
     concerns: raised,
     verdict: concerns.verdict_of(raised),
     may_rule: access.may(user.role, :supervise),
@@ -137,5 +137,5 @@ fn opening_note(trip: Trip) -> Text {
 }
 
 fn event(db: State, stamp: Stamp, what: Str, note: Str = "") -> Event {
-  Event { at: stamp.at, by: account.name_of(db, stamp.by), what, note }
+  Event { at: stamp.at, by: names.who_did(db, stamp), what, note }
 }

@@ -6,10 +6,10 @@ import ../share/trip_terms { Note }
 import ../share/utc
 import ../share/wording
 import ./access
-import ./account
 import ./call_order
 import ./proper_order
 import ./lineup
+import ./names
 import ./stamp { Stamp }
 import ./state { State }
 import ./trip { Call, Trip }
@@ -58,7 +58,14 @@ export mutation log(edit db: State, edit tx: Tx, seen: Seen<Turn>, entry: Entry,
   }
 
   outcome = outcome_of(entry, reply_by: tx.now + 1m * db.reply_minutes)
-  trip.calls.push(Call { crew_id, outcome, note, stamp: Stamp(tx), roster_version: db.roster_version })
+  trip.calls.push(Call {
+    crew_id,
+    outcome,
+    note,
+    stamp: Stamp(tx),
+    roster_version: db.roster_version,
+  })
+
   db.trips.put(trip_id, trip)
 }
 
@@ -77,7 +84,7 @@ pub fn line_of(lines: [Line], crew_id: Str) -> Line {
 pub fn check_open(db: State, trip: Trip, now: Moment) {
   if trip.cancellation is not none { fail calls.invalid("This trip has been canceled.") }
   if trip.award is some(award) {
-    by = account.name_of(db, award.stamp.by)
+    by = names.who_did(db, award.stamp)
     fail calls.invalid("This trip has already been awarded to {award.winner.name}, by {by}.")
   }
 

@@ -5,10 +5,10 @@ import server/private_rows { Private }
 import ../share/concern_terms { Cause, Finding, Verdict }
 import ../share/trip_terms { Reason }
 import ./access
-import ./account
 import ./concern { Concern, ConcernKey, Flag, Miss, Ruling }
 import ./concern_rules
 import ./doubt
+import ./names
 import ./stamp { Stamp }
 import ./state { State }
 import ./trip { Trip }
@@ -39,7 +39,7 @@ pub fn shown(db: State, user: User, key: ConcernKey) -> Shown {
     crew_name: db.crew_name(crew_id),
     cause,
     at: stamp.at,
-    by: account.name_of(db, stamp.by),
+    by: names.who_did(db, stamp),
     ruling: shown_ruling(db, user, key),
     is_own_case: access.is_party_to(db, user.id, trip_id, crew_id),
   }
@@ -47,7 +47,7 @@ pub fn shown(db: State, user: User, key: ConcernKey) -> Shown {
 
 fn shown_ruling(db: State, user: User, key: ConcernKey) -> ShownRuling? {
   Ruling { finding, reason, stamp } = access.concern_row(db, user, try db.rulings.get(key))
-  ShownRuling { finding, reason, at: stamp.at, by: account.name_of(db, stamp.by) }
+  ShownRuling { finding, reason, at: stamp.at, by: names.who_did(db, stamp) }
 }
 
 pub fn on_trip(db: State, user: User, trip_id: Str) -> List<Shown> {

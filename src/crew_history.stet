@@ -3,7 +3,7 @@ import server/backend { User }
 import ../share/crew_terms { Record }
 import ../share/utc
 import ./access
-import ./account
+import ./names
 import ./state { State }
 
 pub data Entry { at: Moment, by: Text, changes: List<Text> }
@@ -26,11 +26,7 @@ export query list(user: User, db: State, id: Text) -> List<Entry> {
       changes.push("{what} to {utc.date(day)}")
     }
 
-    entries.push(Entry {
-      at: revision.stamp.at,
-      by: account.name_of(db, revision.stamp.by),
-      changes,
-    })
+    entries.push(Entry { at: revision.stamp.at, by: names.who_did(db, revision.stamp), changes })
   }
 
   entries

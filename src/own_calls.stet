@@ -6,9 +6,9 @@ import ../share/call_terms { Outcome, Standing }
 import ../share/crew_terms { Record }
 import ../share/trip_terms { Plan, Status }
 import ./access
-import ./account
 import ./concerns { Shown }
 import ./lineup
+import ./names
 import ./rosters { Roster }
 import ./state { State }
 import ./trip { Trip }
@@ -69,7 +69,7 @@ fn own_trip(db: State, user: User, id: Text, trip: Trip, crew_id: Str, now: Mome
     calls: trip.calls.filter(call => call.crew_id == crew_id).map(call => OwnCall {
       outcome: call.outcome,
       at: call.stamp.at,
-      by: account.name_of(db, call.stamp.by),
+      by: names.who_did(db, call.stamp),
     }),
     concerns: concerns.of_person(db, user, id, crew_id),
     may_complain: concerns.complaint_refusal(db, user, id, trip, crew_id, is_first_hand: true)

@@ -4,10 +4,10 @@ import time
 import server/backend { Tx, User }
 import ../share/roster_terms { Kind, Span, longest_span_days }
 import ./access
-import ./account
 import ./audit
 import ./concerns
 import ./doubt
+import ./names
 import ./roster_entry { RosterEntry, Withdrawal }
 import ./stamp { Stamp }
 import ./state { State }
@@ -51,7 +51,7 @@ pub fn of_person(db: State, user: User, crew_id: Text, now: Moment) -> Roster {
 }
 
 fn signed(db: State, stamp: Stamp) -> Signed {
-  Signed { by: account.name_of(db, stamp.by), at: stamp.at }
+  Signed { by: names.who_did(db, stamp), at: stamp.at }
 }
 
 // The times are in UTC.

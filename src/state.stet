@@ -12,6 +12,7 @@ import ./concern { Concern, ConcernKey, Ruling }
 import ./concern_rules
 import ./crew_member { CrewIndexes, CrewMember }
 import ./doubt
+import ./names
 import ./roles { Role }
 import ./roster_entry { EntryIndexes, RosterEntry }
 import ./roster_rules
@@ -327,6 +328,7 @@ pub State is saved_state.Stored {
     if not tx.skips_proof {
       proved require doubt.carries_edits_over(before, after)
       proved require doubt.flags_the_displaced(before, after, stamp)
+      proved require names.hides_nobody(before, after)
     }
   }
 }
