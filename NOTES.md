@@ -12,6 +12,7 @@ Who may do what:
 - A **scheduler** opens and cancels trips, logs calls, awards trips and records a crew member's complaint. They can read the crew list, the rosters and every trip's record. If their account is tied to a crew record, they may also mark themselves Away.
 - A **crew member** who has been invited sees their own record, roster, calls and concerns, and who got each trip that they were rung or skipped for. They can question those awards, add Away entries to their own roster, and withdraw the ones that they added. They never see the desk's notes on calls, why a trip was canceled, or anyone else's phone number, roster, calls or concerns.
 - Only a supervisor changes the name on an account, even their own, since the logs show it.
+- No rename hides who did something.
 - Anyone else sees nothing. Nobody can join without an invitation.
 - No invitation outlives its sender's time as a supervisor, apart from those that were sent before senders were saved.
 
@@ -102,6 +103,9 @@ The crew list and concerns:
 - An award stands if its crew member later goes on leave or loses the qualification. The board warns the desk.
 - An aircraft type stays in the fleet while a current crew member is qualified on it, or a trip that isn't over needs it.
 - Inviting an address again before it has accepted replaces the first invitation, with its name, its role and its tie to a crew record. It belongs to whoever sent it last.
+- Wherever a screen says who did something, it has the name that they had then, and their present one if that differs, as in "Bo (now Robert)". What was saved before renames were kept has the name that the account had at the upgrade.
+- People lists each account's renames, with who made them and when. Inviting an address again under another name counts as one.
+- A rename to another account's name is refused, ignoring capitals and spaces at either end. That includes a disabled or invited account. An invitation may still share a name, as two crew members can, and a name that's been given up is free.
 - Disabling or demoting a supervisor withdraws each invitation of theirs that hasn't been accepted. Its address can be invited again.
 - The app doesn't guard against a supervisor's second account, since it can't tell whose an address is. A spare account that was accepted before they were removed stays. One that's tied to no crew record can rule on their case, and one that they invite from someone else's record can use that person's own complaint, and add Away entries that count as that person's own. People lists every account.
 - A record that already has a hire date before 1950 still opens, and keeps its place. Any edit to it has to correct that date.

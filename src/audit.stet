@@ -101,7 +101,14 @@ pub fn misses_involving(db: State, crew_id: Text, since: Moment) -> List<Miss> {
     award = trip.award else continue
     if not (since <= award.stamp.at < trip.plan.starts) { continue }
     suspects: List<Text> = if award.winner.id == crew_id { db.crew.all().keys() } else { [crew_id] }
-    misses.append(missed_among(db, trip_id, trip, suspects))
+    found = missed_among(db, trip_id, trip, suspects)
+    prove every miss: Miss {
+      if miss.trip_id == trip_id and doubt.is_miss_involving(db, miss, crew_id, since) {
+        suspects.has(miss.crew_id) and found.has(miss)
+      }
+    }
+
+    misses.append(found)
   }
 
   misses

@@ -21,14 +21,20 @@ import ./trip { Award, Trip }
 export mutation award(edit db: State, edit tx: Tx, trip_id: Text, crew_id: Text) {
   var trip = access.trip(db, tx.role, trip_id)
   calling.check_open(db, trip, tx.now)
-  trip.award = award_to(db, trip, crew_id, Stamp(tx))
+  trip.award = award_to(db, trip, crew_id, Stamp(db, tx))
   displaced = audit.displaced_while_open(db, trip_id, trip)
   db.trips.put(trip_id, trip)
   concerns.raise(edit db, edit tx, displaced)
   prove every key: ConcernKey {
     identical(db.concerns.row(key), (old db).concerns.row(key))
-      or doubt.is_added(old db, db, key, Concern { cause: :changed_while_open, stamp: Stamp(tx) })
-      or doubt.is_added(old db, db, key, Concern { cause: :rostered_while_open, stamp: Stamp(tx) })
+      or doubt.is_added(old db, db, key, Concern {
+        cause: :changed_while_open,
+        stamp: Stamp(db, tx),
+      })
+      or doubt.is_added(old db, db, key, Concern {
+        cause: :rostered_while_open,
+        stamp: Stamp(db, tx),
+      })
   }
 }
 

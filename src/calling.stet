@@ -62,7 +62,7 @@ export mutation log(edit db: State, edit tx: Tx, seen: Seen<Turn>, entry: Entry,
     crew_id,
     outcome,
     note,
-    stamp: Stamp(tx),
+    stamp: Stamp(db, tx),
     roster_version: db.roster_version,
   })
 

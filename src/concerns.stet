@@ -74,7 +74,7 @@ pub fn verdict_of(raised: [Shown]) -> Verdict {
 // For the doubts that the server raises by itself.
 pub fn raise(edit db: State, edit tx: Tx, flags: [Flag]) {
   proved require every flag in flags { flag.cause is not :complaint(_) }
-  spec stamp = Stamp(old tx)
+  spec stamp = Stamp(old db, old tx)
   claim doubt.adds_no_complaint(old db, db, stamp)
   claim doubt.adds_only(old db, db, flags, stamp)
   claim every miss: Miss {
@@ -89,7 +89,7 @@ pub fn raise(edit db: State, edit tx: Tx, flags: [Flag]) {
       doubt.is_raised(old db, db, flags[i].miss, Concern { cause: flags[i].cause, stamp })
     }
 
-    add(edit db, edit tx, flag.miss, Concern { cause: flag.cause, stamp: Stamp(tx) })
+    add(edit db, edit tx, flag.miss, Concern { cause: flag.cause, stamp: Stamp(db, tx) })
   }
 }
 
@@ -117,7 +117,7 @@ export mutation complain(
     fail calls.invalid(why)
   }
 
-  complaint = Concern { cause: :complaint(reason), stamp: Stamp(tx) }
+  complaint = Concern { cause: :complaint(reason), stamp: Stamp(db, tx) }
   add(edit db, edit tx, Miss { trip_id, crew_id }, complaint)
 
   // So this is the only complaint of its kind.
@@ -191,5 +191,5 @@ export mutation rule(
     fail calls.forbidden(concern_terms.own_case)
   }
 
-  db.rulings.insert(key, Private(crew_id, Ruling { finding, reason, stamp: Stamp(tx) }))
+  db.rulings.insert(key, Private(crew_id, Ruling { finding, reason, stamp: Stamp(db, tx) }))
 }

@@ -54,7 +54,7 @@ export mutation add(
 ) -> Text {
   access.permit(tx.role, :supervise)
   id = tx.new_id()
-  revision = Revision { record: details.record, stamp: Stamp(tx), true_since }
+  revision = Revision { record: details.record, stamp: Stamp(db, tx), true_since }
   save(edit db, edit tx, id, revision, details.phone)
   id
 }
@@ -74,7 +74,7 @@ export mutation update(
   claim if succeeds
       and (asks_to_backdate or not identical(db.crew.row(id), (old db).crew.row(id))) {
     db.crew.row(id) is some(member)
-      and crew_member.is_revised((old db).crew.row(id), member, Stamp(tx))
+      and crew_member.is_revised((old db).crew.row(id), member, Stamp(db, tx))
       and member.history.last()?.true_since == true_since
       and member.backdates_whole_record(member.history.size - 1) == is_whole
   }
@@ -103,7 +103,7 @@ export mutation update(
   has_new_phone = details.phone != saved.phone
   revision = Revision {
     record: details.record,
-    stamp: Stamp(tx),
+    stamp: Stamp(db, tx),
     true_since,
     has_new_phone,
     is_whole,
@@ -116,14 +116,14 @@ export mutation update(
 // A backdated revision also raises a concern for each award that it newly shows to have missed
 // someone, or to have gone to someone who wasn't eligible.
 fn save(edit db: State, edit tx: Tx, id: Text, revision: Revision, phone: Phone) {
-  claim if succeeds { doubt.flags_the_missed(old db, db, Stamp(tx)) }
-  claim if succeeds { doubt.flags_the_runners_up(old db, db, Stamp(tx)) }
-  claim if succeeds { doubt.flags_the_displaced(old db, db, Stamp(tx)) }
-  claim if succeeds { doubt.adds_no_complaint(old db, db, Stamp(tx)) }
+  claim if succeeds { doubt.flags_the_missed(old db, db, Stamp(db, tx)) }
+  claim if succeeds { doubt.flags_the_runners_up(old db, db, Stamp(db, tx)) }
+  claim if succeeds { doubt.flags_the_displaced(old db, db, Stamp(db, tx)) }
+  claim if succeeds { doubt.adds_no_complaint(old db, db, Stamp(db, tx)) }
 
   // The rest is what the other rules' proofs need.
   claim identical(db, State { ..old db, crew: db.crew, phones: db.phones, concerns: db.concerns })
-  claim Stamp(tx) == Stamp(old tx) and tx.role == (old tx).role
+  claim Stamp(db, tx) == Stamp(old db, old tx) and tx.role == (old tx).role
   claim db.crew.differs_only_at((old db).crew, id)
   claim if succeeds {
     crew_member.is_revised((old db).crew.row(id), db.crew.row(id), revision.stamp)

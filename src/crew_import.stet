@@ -19,7 +19,7 @@ export mutation add_rows(edit db: State, edit tx: Tx, rows: Text) -> Int {
   for i, cells in clipboard_text.read(rows) {
     invariant every id: Text {
       identical(db.crew.row(id), (old db).crew.row(id))
-        or crew_member.is_revised((old db).crew.row(id), db.crew.row(id), Stamp(tx))
+        or crew_member.is_revised((old db).crew.row(id), db.crew.row(id), Stamp(db, tx))
           and (old db).crew.row(id) is none
           and db.crew.row(id)?.history.last()?.true_since is none
     }
@@ -47,7 +47,7 @@ fn add_row(edit db: State, edit tx: Tx, cells: [Text]) {
   Details { record, phone } = read_row(cells)
   id = tx.new_id()
   crew.check_record(db, id, record, tx.now)
-  db.crew.insert(id, CrewMember { record, history: [Revision { record, stamp: Stamp(tx) }] })
+  db.crew.insert(id, CrewMember { record, history: [Revision { record, stamp: Stamp(db, tx) }] })
   db.phones.put(id, Private(id, phone))
 }
 

@@ -31,7 +31,7 @@ export mutation dismiss(
   }
 
   // Each ticked one that's waiting gets the ruling, unless it's the caller's own case.
-  spec dismissal = Ruling { finding: :not_passed_over, reason, stamp: Stamp(old tx) }
+  spec dismissal = Ruling { finding: :not_passed_over, reason, stamp: Stamp(old db, old tx) }
   claim if succeeds {
     every key: ConcernKey {
       if ticked.has(key.2)
@@ -56,7 +56,7 @@ export mutation dismiss(
     ids.has(key.2) and not access.is_party_to(db, tx.user_id, key.0, key.1)
   })
 
-  ruling = Ruling { finding: :not_passed_over, reason, stamp: Stamp(tx) }
+  ruling = Ruling { finding: :not_passed_over, reason, stamp: Stamp(db, tx) }
   for done, key in due {
     invariant every other: ConcernKey {
       if due[..done].has(other) {

@@ -19,7 +19,7 @@ export mutation add(edit db: State, edit tx: Tx, aircraft: Code) {
     fail calls.invalid("The {code} is already in the fleet.", field: "aircraft")
   }
 
-  db.fleet.insert(code, Stamp(tx))
+  db.fleet.insert(code, Stamp(db, tx))
 }
 
 export mutation remove(edit db: State, edit tx: Tx, aircraft: Code) {

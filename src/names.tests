@@ -143,3 +143,16 @@ test "two accounts that are renamed at once can't both take a name" {
     })
   })
 }
+
+test "an invitation may share a name, and one that's sent again under another is a rename" {
+  play(() => {
+    admin = signed_in("admin")
+    for name in [UserName.of("Pat") else never, "Supervisor", "Supervisor"] {
+      admin.send(Server.people.invite(name, "pat@example.com", :scheduler))
+    }
+
+    rename_account(admin, "pat", "Supervisor")  // This changes nothing.
+    renames = admin.send(Server.people.list()).flat_map(person => person.renames)
+    expect renames.map(it => "{it.from} → {it.to}") == ["Pat → Supervisor"]
+  })
+}

@@ -4,12 +4,14 @@
 // Nothing here sets a password or an address, since whoever can do that can sign in as anyone, and
 // read what's private to them. People choose their own passwords, by a link that's mailed to them.
 import calls { Edit }
+import unicode
 import server/backend { After, Staff, Tx }
 import server/members
 import server/password_reset
 import ./access
 import ./account { UserName }
 import ./account_mail
+import ./names
 import ./roles
 import ./roles { Role }
 import ./state { database, State }
@@ -29,6 +31,9 @@ pub fn add_first_supervisor() {
   )
 }
 
+pub data ShownRename { from: Text, to: Text, at: Moment, by: Text }
+
+// `renames` is newest first.
 pub data Person {
   key id: Text,
   name: UserName,
@@ -38,6 +43,7 @@ pub data Person {
   is_disabled: Bool,
   is_on_crew_list: Bool,
   may_change: Bool,
+  renames: List<ShownRename>,
 }
 
 export query list(staff: Staff) -> List<Person> {
@@ -50,6 +56,16 @@ export query list(staff: Staff) -> List<Person> {
     is_disabled: member.disabled,
     is_on_crew_list: database.state().crew_accounts.has(member.id),
     may_change: member.id != staff.id,
+    renames: renames_of(database.state(), member.id),
+  })
+}
+
+fn renames_of(db: State, id: Str) -> List<ShownRename> {
+  (db.renames.get(id) else []).reversed().map(it => ShownRename {
+    from: it.from,
+    to: it.to,
+    at: it.stamp.at,
+    by: names.who_did(db, it.stamp),
   })
 }
 
@@ -73,7 +89,7 @@ data CrewInvitation { crew_id: Text, email: Text }
 Invitation is backend.Change {
   fn save(self, staff: Staff, edit db: State, edit tx: Tx) {
     id = add_account(staff, edit db, edit tx, @email, @role)
-    db.names.put(id, @name)
+    names.set(edit db, tx, id, @name)
     db.crew_accounts.remove(id)  // This may replace an invitation from someone's crew record.
   }
 }
@@ -82,7 +98,7 @@ CrewInvitation is backend.Change {
   fn save(self, staff: Staff, edit db: State, edit tx: Tx) {
     member = access.crew_member(db, tx.role, @crew_id, :supervise)
     id = add_account(staff, edit db, edit tx, @email, :crew)
-    db.names.put(id, member.record.name)
+    names.set(edit db, tx, id, member.record.name)
     db.crew_accounts.put(id, @crew_id)
   }
 }
@@ -105,6 +121,10 @@ export mutation withdraw(staff: Staff, edit db: State, edit tx: Tx, id: Text) {
 // Otherwise a supervisor who is removed could come back through a spare address.
 fn withdraw_all_from(staff: Staff, edit db: State, edit tx: Tx, sender_id: Str) {
   for (id, inviter) in db.inviters.all().to_list() {
+    invariant every other: Text {
+      db.names.row(other) is none or db.names.row(other) == (old db).names.row(other)
+    }
+
     if inviter == sender_id and tx.members.get(id)?.invited == true {
       withdraw(staff, edit db, edit tx, id)
     }
@@ -112,9 +132,24 @@ fn withdraw_all_from(staff: Staff, edit db: State, edit tx: Tx, sender_id: Str) 
 }
 
 // The logs show this name, so people can't change their own unless they supervise.
-export mutation rename(_: Staff, edit db: State, id: Text, change: Edit<UserName>) -> UserName {
-  name = change.over(db.names.get(id) else fail calls.not_found("There's no such account."))
-  db.names.put(id, name)
+export mutation rename(
+  _: Staff,
+  edit db: State,
+  edit tx: Tx,
+  id: Text,
+  change: Edit<UserName>,
+) -> UserName {
+  was = db.names.get(id) else fail calls.not_found("There's no such account.")
+  name = change.over(was)
+  if name == was { return name }
+  key = unicode.name_key(name)
+  for (other_id, other) in db.names.all().to_list() {
+    if other_id != id and unicode.name_key(other) == key {
+      fail calls.invalid("Another account is already named {other}.")
+    }
+  }
+
+  names.set(edit db, tx, id, name)
   name
 }
 

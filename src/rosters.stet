@@ -85,7 +85,7 @@ pub fn insert(edit db: State, edit tx: Tx, crew_id: Text, span: Span) -> Text {
   db.entries.insert(id, RosterEntry {
     crew_id,
     span,
-    added: Stamp(tx),
+    added: Stamp(db, tx),
     version: db.roster_version,
     is_own: access.is_account_of(db, tx.user_id, crew_id),
   })
@@ -112,7 +112,7 @@ pub fn span_from(form: NewEntry) -> Span {
 
 // Only a mistake affects earlier awards.
 export mutation withdraw(edit db: State, edit tx: Tx, id: Text, is_mistake: Bool = false) {
-  claim if succeeds { doubt.flags_the_mistaken(old db, db, id, Stamp(tx)) }
+  claim if succeeds { doubt.flags_the_mistaken(old db, db, id, Stamp(db, tx)) }
   claim if succeeds { db.entries.row(id)?.withdrawal?.is_mistake == is_mistake }
   claim if not is_mistake { identical(db.concerns, (old db).concerns) }
 
@@ -120,7 +120,7 @@ export mutation withdraw(edit db: State, edit tx: Tx, id: Text, is_mistake: Bool
   if is_mistake { access.permit(tx.role, :supervise) }
   if not entry.stands() { fail calls.invalid("This entry has already been withdrawn.") }
   db.roster_version += 1
-  withdrawal = Withdrawal { stamp: Stamp(tx), version: db.roster_version, is_mistake }
+  withdrawal = Withdrawal { stamp: Stamp(db, tx), version: db.roster_version, is_mistake }
   db.entries.put(id, RosterEntry { ..entry, withdrawal })
   if is_mistake {
     concerns.raise(edit db, edit tx, audit.missed_by_mistake(db, entry))

@@ -3,6 +3,7 @@ import server/members { Members }
 import ./access
 import ./crew_member
 import ./evidence
+import ./names { Rename }
 import ./proper_order
 import ./stamp { Stamp }
 import ./state { State }
@@ -11,6 +12,7 @@ import ./trip
 // Says whether a change leaves alone all that only a supervisor may change.
 pub fn leaves_lists_alone(before: State, after: State) -> Bool {
   after.names.all_changes(before.names, (_, _, _) => false)
+    and after.renames.all_changes(before.renames, (_, _, _) => false)
     and after.inviters.all_changes(before.inviters, (_, _, _) => false)
     and after.fleet.all_changes(before.fleet, (_, _, _) => false)
     and after.crew.all_changes(before.crew, (_, _, _) => false)
@@ -19,6 +21,19 @@ pub fn leaves_lists_alone(before: State, after: State) -> Bool {
     and after.rulings.all_changes(before.rulings, (_, _, _) => false)
     and after.reply_minutes == before.reply_minutes
     and after.rest_hours == before.rest_hours
+}
+
+// A name only changes along with a true record of that, and those records never change otherwise.
+pub fn keeps_renames(before: State, after: State, stamp: Stamp) -> Bool {
+  after.renames.all_changes(before.renames, (id, _, _) => is_renamed(before, after, id, stamp))
+    and after.names.all_changes(before.names, (id, earlier, later) => {
+      earlier is none or later is none or earlier == later or is_renamed(before, after, id, stamp)
+    })
+}
+
+fn is_renamed(before: State, after: State, id: Text, stamp: Stamp) -> Bool {
+  (some(from), some(to)) = (before.names.get(id), after.names.get(id)) else return false
+  after.renames.get(id) == (before.renames.get(id) else []) + [Rename { from, to, stamp }]
 }
 
 pub fn leaves_no_stray_invitation(after: State, accounts: Members) -> Bool {

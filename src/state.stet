@@ -12,7 +12,7 @@ import ./concern { Concern, ConcernKey, Ruling }
 import ./concern_rules
 import ./crew_member { CrewIndexes, CrewMember }
 import ./doubt
-import ./names
+import ./names { Rename }
 import ./roles { Role }
 import ./roster_entry { EntryIndexes, RosterEntry }
 import ./roster_rules
@@ -25,9 +25,10 @@ pub type UserName = Text
   where not it.is_blank() and it.char_count() <= 100, "Enter a name of up to 100 characters."
 
 pub type State {
-  pub names: store.Table<Text, UserName> = store.Table(),  // by account id
-  pub inviters: store.Table<Text, Text> = store.Table(),   // who last invited each account
-  pub fleet: store.Table<Text, Stamp> = store.Table(),     // by aircraft code
+  pub names: store.Table<Text, UserName> = store.Table(),        // by account id
+  pub renames: store.Table<Text, List<Rename>> = store.Table(),  // by account id, oldest first
+  pub inviters: store.Table<Text, Text> = store.Table(),         // who last invited each account
+  pub fleet: store.Table<Text, Stamp> = store.Table(),           // by aircraft code
   pub crew: store.Table<Text, CrewMember, store.InMemory, CrewIndexes> = store.Table(),
   pub crew_accounts: store.Table<Text, Text> = store.Table(),     // crew ids, by account id
   pub phones: store.Table<Text, Private<Phone>> = store.Table(),  // by crew id
@@ -184,6 +185,7 @@ pub State is saved_state.Stored {
     // A new table won't compile until it's listed here, as a reminder to give it a rule.
     State {
       names: _,
+      renames: _,
       inviters: _,
       fleet: _,
       crew: _,
@@ -198,7 +200,7 @@ pub State is saved_state.Stored {
       rest_hours: _,
     } = after
 
-    stamp = Stamp(tx)
+    stamp = Stamp(before, tx)
 
     awarded_once = tx.keeps_rule("a trip is never awarded twice", rules.awards_once(before, after))
     proved require awarded_once
@@ -311,6 +313,10 @@ pub State is saved_state.Stored {
     )
     proved require supervisors_only
 
+    renames_kept =
+      tx.keeps_rule("every rename is kept on record", rules.keeps_renames(before, after, stamp))
+    proved require renames_kept
+
     own_time_away_only = tx.keeps_rule(
       "only a supervisor changes a roster, apart from someone's own time away",
       access.may(tx.role, :supervise)
@@ -324,7 +330,8 @@ pub State is saved_state.Stored {
       rules.leaves_no_stray_invitation(after, tx.members),
     )
 
-    // These are only proved, since checking them would do the whole audit again.
+    // These are only proved, since checking them would do the whole audit again, or read every
+    // stamp.
     if not tx.skips_proof {
       proved require doubt.carries_edits_over(before, after)
       proved require doubt.flags_the_displaced(before, after, stamp)

@@ -28,12 +28,48 @@ test "only a supervisor names someone else" {
     == "only a supervisor keeps the lists"
 }
 
+fn force_rename(
+  edit db: State,
+  rename: Rename = Rename { from: "Sam", to: "Vera", stamp: stamp() },
+) {
+  db.names.put("sam", "Vera")
+  db.renames.put("sam", [rename])
+}
+
+test "every rename is kept on record" {
+  var before = State {}
+  before.names.put("sam", "Sam")
+  rule = "every rename is kept on record"
+  expect broken_by(:supervisor, before, db => db.names.put("sam", "Vera")) == rule
+  true_one = Rename { from: "Sam", to: "Vera", stamp: stamp() }
+  for forged in [
+    Rename { ..true_one, from: "Bo" },
+    Rename { ..true_one, to: "Bo" },
+    Rename { ..true_one, stamp: Stamp { ..stamp(), by: "bo" } },
+    Rename { ..true_one, stamp: Stamp { ..stamp(), renames: 1 } },
+  ] {
+    expect broken_by(:supervisor, before, db => force_rename(edit db, forged)) == rule
+  }
+
+  force_rename(edit before)
+  expect broken_by(:supervisor, before, db => db.renames.remove("sam")) == rule
+}
+
+test "what's saved after a rename can't carry the name from before it" {
+  var before = State {}
+  force_rename(edit before)
+  for renames in 0..3 {
+    trip = Trip { ..trip_row("101", 6, 9), opened: Stamp { ..stamp(), renames } }
+    expect (broken_by(:scheduler, before, db => db.trips.put("a", trip)) is none) == (renames == 1)
+  }
+}
+
 test "only a supervisor can set, change or remove their own name" {
   var named = State {}
   named.names.put("sam", "Sam")
   (role, rule) = (each(Role.crew, Role.scheduler), "only a supervisor keeps the lists")
-  expect broken_by(:supervisor, named, db => db.names.put("sam", "Vera")) is none
-  expect broken_by(role, named, db => db.names.put("sam", "Vera")) == rule
+  expect broken_by(:supervisor, named, db => force_rename(edit db)) is none
+  expect broken_by(role, named, db => force_rename(edit db)) == rule
   expect broken_by(role, named, db => db.names.remove("sam")) == rule
   expect broken_by(role, State {}, db => db.names.put("sam", "Vera")) == rule
 }

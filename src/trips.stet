@@ -37,7 +37,7 @@ export mutation open(edit db: State, edit tx: Tx, form: NewTrip) -> Text {
 
   var trip = Trip {
     plan: plan_from(form, db.rest_hours, tx.now),
-    opened: Stamp(tx),
+    opened: Stamp(db, tx),
     roster_version: db.roster_version,
   }
 
@@ -114,6 +114,6 @@ export mutation cancel(edit db: State, edit tx: Tx, seen: Seen<ToCancel>, reason
   }
 
   seen.check_unchanged(ToCancel { id, status: trip.status(tx.now) })
-  trip.cancellation = Cancellation { reason, stamp: Stamp(tx) }
+  trip.cancellation = Cancellation { reason, stamp: Stamp(db, tx) }
   db.trips.put(id, trip)
 }

@@ -6,6 +6,7 @@ import icons { Icon }
 import extra/data_table
 import widgets/dialog
 import widgets/menus
+import ../../share/utc
 import ../../src/people { Person }
 import ../../src/roles { Role }
 import ./layout { Field, Shell }
@@ -67,7 +68,27 @@ view PeopleScreen() at "/people" in Shell {
       }
     }
   </data_table.DataTable>
+  <Renames everyone={@everyone}/>
   if @is_inviting { <InviteDialog on.close={@is_inviting = false}/> }
+}
+
+view Renames(everyone: List<Person>) {
+  live renames = everyone
+    .flat_map(person => person.renames.map(rename => (copy person.email, copy rename)))
+    .sorted_by(((_, rename)) => -rename.at.ms())
+
+  if @renames.is_empty() { return }
+  <div class="stack">
+    <h2>"Renames"</h2>
+    <ol class="log">
+      for i, (email, rename) in @renames key i {
+        <li>
+          <p>"{email}: {rename.from} → {rename.to}"</p>
+          <small>"{utc.full(rename.at)} · {rename.by}"</small>
+        </li>
+      }
+    </ol>
+  </div>
 }
 
 view Actions(person: Person) {
