@@ -5,6 +5,7 @@ import server/two_worlds
 import ../share/codes { Code }
 import ../share/crew_terms { Position }
 import ./account { joined, signed_in }
+import ./audit { backdate_whole }
 import ./awards { give }
 import ./calling { Desk, log_call, open_desk, row_for }
 import ./crew { Details, revise, supervisor_with_fleet, volunteer }
@@ -209,6 +210,7 @@ fn skipped_crew_member(supervisor: TestClient, name: Str) -> TestClient {
   juniors = volunteer("junior-{name}", number + 1, "2010-06-01", position: position)
   junior = supervisor.send(Server.crew.add(juniors))
   revise(supervisor, senior, record => { record.hired.day = 2 })
+  backdate_whole(supervisor, senior, "2027-03-01")
 
   _ = supervisor.send(
     Server.crew_import.add_rows("new-{name}\t1{number}\tPurser\t2026-01-01\t555\t")
