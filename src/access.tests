@@ -4,19 +4,20 @@ import server/scenarios { TestClient, anonymous, wait }
 import server/two_worlds
 import ../share/codes { Code }
 import ../share/crew_terms { Position }
-import ./account { joined, signed_in }
-import ./audit { backdate_whole }
-import ./awards { give }
-import ./calling { Desk, log_call, open_desk, row_for }
-import ./crew { Details, revise, supervisor_with_fleet, volunteer }
-import ./main { play }
-import ./own_calls { crew_account }
-import ./people { invited }
-import ./rosters { between }
-import ./trips { NewTrip, ToCancel, tuesday_trip }
-import ./concerns { concerns_on, desk_after_award }
+import ./account { joined }
+import ./calling
+import ./concerns
+import ./crew { Details }
 import ./crew_import
+import ./main { play }
+import ./people
 import ./roster_import
+import ./rosters
+import ./trips { NewTrip, ToCancel }
+import ./testing/accounts { crew_account, invited, signed_in }
+import ./testing/desks { Desk, desk_after_award, open_desk, supervisor_with_fleet }
+import ./testing/samples { between, tuesday_trip, volunteer }
+import ./testing/steps { backdate_whole, concerns_on, give, log_call, revise, row_for }
 
 // This fails if a user can see or change what's another's, or use what's only for staff. It finds
 // each export by itself, so keep it when you replace the example. If the app is meant to share

@@ -1,12 +1,12 @@
 import test_tabs { css }
 import server/scenarios
 import ../share/codes { Code }
-import ./awards { give }
-import ./calling { Desk, open_desk }
-import ./concerns { concerns_on, decide, desk_after_award }
-import ./crew { day }
+import ./concerns
 import ./main { play }
-import ./trips { NewTrip, call_off, tuesday_trip }
+import ./trips { NewTrip }
+import ./testing/desks { Desk, desk_after_award, open_desk }
+import ./testing/samples { day, tuesday_trip }
+import ./testing/steps { call_off, concerns_on, decide, give }
 
 with scenarios, test_tabs
 

@@ -1,44 +1,20 @@
 import calls { Edit }
 import test_tabs { css }
-import server/scenarios { TestClient, move_clock, wait }
+import server/scenarios { move_clock, wait }
 import ../share/crew_terms { Qualification }
-import ./awards { give }
-import ./calling { Desk, log_call, open_desk }
-import ./concerns { concerns_on, desk_after_award }
-import ./crew { day, revise, volunteer }
-import ./crew_import
-import ./fleet
-import ./main { play }
-import ./trips { NewTrip, call_off, tuesday_trip }
 import ./call_sheet
+import ./crew
+import ./crew_import
+import ./main { play }
 import ./own_calls
+import ./trips { NewTrip }
+import ./testing/desks { Desk, desk_after_award, desk_without_ann, open_desk }
+import ./testing/samples { day, disqualify, qualify, tuesday_trip, volunteer }
+import ./testing/steps {
+  backdate_whole, call_off, correct, doubts, give, log_call, put_on_leave, revise, stop_the_clock,
+}
 
 with scenarios
-
-pub fn doubts(client: TestClient, trip: Str) -> List<Text> {
-  concerns_on(client, trip).map(concern => match concern.cause {
-    :changed_while_open => "{concern.crew_name} changed"
-    :rostered_while_open => "{concern.crew_name} rostered"
-    :corrected => "{concern.crew_name} corrected"
-    :corrected_but_rostered => "{concern.crew_name} corrected but rostered"
-    :mistaken_entry => "{concern.crew_name} mistaken"
-    :winner_ineligible => "{concern.crew_name} lost out"
-    :complaint(_) => "{concern.crew_name} complained"
-  })
-}
-
-// Edits a record, and says that it should have read that way since a day.
-pub fn correct(supervisor: TestClient, id: Str, since: Str, make_edit: fn(edit Record)) {
-  was = supervisor.send(Server.crew.details(id))
-  var details = copy was
-  make_edit(edit details.record)
-  _ = supervisor.send(Server.crew.update(id, Edit.of(was, details), day(since)))
-}
-
-pub fn backdate_whole(supervisor: TestClient, id: Str, since: Str) {
-  saved = supervisor.send(Server.crew.details(id))
-  _ = supervisor.send(Server.crew.update(id, Edit.of(saved, saved), day(since), true))
-}
 
 test "taking a senior person off the list while a trip is open is flagged" {
   play(() => {
@@ -60,12 +36,6 @@ test "moving the winner up the list while a trip is open is flagged, but not for
     give(sam, trip, cy)
     expect doubts(sam, trip) == ["Bo changed"]
   })
-}
-
-pub fn put_on_leave(supervisor: TestClient, id: Str) {
-  wait(1s)
-  revise(supervisor, id, record => { record.availability = :on_leave })
-  wait(1s)
 }
 
 test "an edit still counts when its trip is canceled and opened again, however often" {
@@ -195,24 +165,6 @@ test "correcting a name or a phone number doesn't backdate a qualification that 
   })
 }
 
-// The store's time stands still through a small step back, so what follows gets equal stamps.
-pub fn stop_the_clock(supervisor: TestClient) {
-  wait(1s)
-  supervisor.send(Server.fleet.add("B737"))
-  move_clock(-30s)
-}
-
-// Ann isn't qualified, and wasn't when the trip was opened.
-pub fn desk_without_ann() -> Desk {
-  var desk = open_desk()
-  revise(desk.supervisor, desk.ann, record => record.qualifications.clear())
-  wait(1s)
-  desk.trip = desk.sam.send(Server.trips.open(tuesday_trip("202", 15, 20)))
-  desk
-}
-
-pub fn qualify(edit record: Record) { record.qualifications = [Qualification { aircraft: "A320" }] }
-
 test "an edit just after an award isn't flagged until it's backdated, whatever the clock says" {
   play(() => {
     Desk { supervisor, sam, ann, bo, trip, .. } = desk_without_ann()
@@ -304,8 +256,6 @@ test "a supervisor backdates an edit on the form, and the trip says why it's in 
     expect tab.has_text(css(".concern"), "The crew list was corrected after the award.")
   })
 }
-
-pub fn disqualify(edit record: Record) { record.qualifications.clear() }
 
 test "an award goes to review if its winner turns out not to have been eligible" with test_tabs {
   play(() => {

@@ -1,17 +1,14 @@
 import tasks
-import server/scenarios { TestClient, wait }
+import server/scenarios { wait }
 import ./call_sheet
-import ./calling { Desk, log_call, open_desk, row_for, step_of }
-import ./crew { revise, volunteer }
+import ./crew
 import ./main { play }
-import ./trips { call_off, tuesday_trip }
+import ./trips
+import ./testing/desks { Desk, open_desk }
+import ./testing/samples { tuesday_trip, volunteer }
+import ./testing/steps { call_off, give, log_call, revise, row_for, step_of }
 
 with scenarios
-
-pub fn give(client: TestClient, trip: Str, crew_id: Str) {
-  log_call(client, trip, crew_id, :accepted)
-  client.send(Server.awards.award(trip, crew_id))
-}
 
 test "a trip waits for each senior person, and then records why they were skipped" {
   play(() => {

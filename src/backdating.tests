@@ -2,14 +2,13 @@
 import test_tabs { BrowserTab, css }
 import server/scenarios { TestClient, wait }
 import ../share/crew_terms { Qualification }
-import ./audit { desk_without_ann, doubts, put_on_leave }
-import ./awards { give }
-import ./calling { Desk, open_desk }
-import ./crew { day, revise, volunteer }
+import ./crew
 import ./crew_history
-import ./lineup { verdict_on }
 import ./main { play }
-import ./people { invited }
+import ./testing/accounts { invited }
+import ./testing/desks { Desk, desk_without_ann, open_desk }
+import ./testing/samples { day, volunteer }
+import ./testing/steps { doubts, give, put_on_leave, revise, verdict_on }
 
 with scenarios
 

@@ -1,12 +1,12 @@
 import test_tabs { css }
 import server/scenarios { becomes_true, wait }
 import ../share/call_terms { Entry }
-import ./account { signed_in }
-import ./awards { give }
-import ./calling { Desk, log_call, open_desk }
-import ./crew { revise }
 import ./main { play }
-import ./trips { NewTrip, call_off, tuesday_trip }
+import ./trips { NewTrip }
+import ./testing/accounts { signed_in }
+import ./testing/desks { Desk, open_desk }
+import ./testing/samples { tuesday_trip }
+import ./testing/steps { call_off, give, log_call, revise }
 
 with scenarios, test_tabs
 

@@ -1,9 +1,7 @@
 import ../share/call_terms { Outcome }
 import ../share/roster_terms
-import ./crew { day, volunteer }
 import ./stamp { Stamp }
-
-const noon = Moment.from_seconds(1_803_902_400)  // on March 1, 2027
+import ./testing/samples { day, noon, volunteer }
 
 // It ends early on March 3.
 fn plan() -> Plan {

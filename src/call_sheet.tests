@@ -1,14 +1,15 @@
 import calls { Edit }
 import test_tabs { css }
 import server/scenarios { becomes_true, wait }
-import ./awards { give }
-import ./calling { Desk, log_call, open_desk, step_of }
-import ./concerns { concerns_on }
-import ./crew { revise, volunteer }
+import ./awards
+import ./crew
 import ./main { play }
-import ./own_calls { crew_account }
 import ./reply_time
-import ./trips { tuesday_trip }
+import ./trips
+import ./testing/accounts { crew_account }
+import ./testing/desks { Desk, open_desk }
+import ./testing/samples { tuesday_trip, volunteer }
+import ./testing/steps { concerns_on, give, log_call, revise, step_of }
 
 with scenarios, test_tabs
 

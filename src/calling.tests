@@ -1,40 +1,14 @@
 import calls { Edit }
-import server/scenarios { TestClient, kill, start, wait }
-import ../share/trip_terms { Note }
-import ./awards { give }
-import ./call_sheet { Row }
-import ./crew { revise, supervisor_with_fleet, volunteer }
+import server/scenarios { kill, start, wait }
+import ./call_sheet
 import ./main { play }
-import ./people { invited }
 import ./reply_time
-import ./trips { call_off, tuesday_trip }
+import ./trips
+import ./testing/desks { Desk, open_desk }
+import ./testing/samples { tuesday_trip }
+import ./testing/steps { call_off, give, log_call, revise, row_for, step_of }
 
 with scenarios
-
-// Sam is a scheduler. The captains are Ann, Bo and Cy, in order of seniority, and trip 101 is open.
-pub data Desk { supervisor: TestClient, sam: TestClient, ann: Text, bo: Text, cy: Text, trip: Text }
-
-pub fn open_desk() -> Desk {
-  (supervisor, (sam, _)) = (supervisor_with_fleet(), invited("sam", :scheduler))
-  cy = supervisor.send(Server.crew.add(volunteer("Cy", 100, "2019-06-01")))
-  ann = supervisor.send(Server.crew.add(volunteer("Ann", 300, "2001-06-01")))
-  bo = supervisor.send(Server.crew.add(volunteer("Bo", 200, "2010-06-01")))
-  trip = sam.send(Server.trips.open(tuesday_trip("101", 6, 14)))
-  Desk { supervisor, sam, ann, bo, cy, trip }
-}
-
-pub fn row_for(client: TestClient, trip: Str, crew_id: Str) -> Row {
-  calling = client.send(Server.call_sheet.get(trip)).calling else panic("the trip isn't open")
-  calling.rows.first_where(row => row.id == crew_id) else panic("not on the list")
-}
-
-pub fn log_call(client: TestClient, trip: Str, crew_id: Str, entry: Entry, note: Note = "") {
-  client.send(Server.calling.log(Seen.of(row_for(client, trip, crew_id).turn), entry, note))
-}
-
-pub fn step_of(client: TestClient, trip: Str) -> Step? {
-  client.send(Server.call_sheet.get(trip)).calling?.step
-}
 
 test "nobody is rung out of turn, or when they aren't eligible" {
   play(() => {

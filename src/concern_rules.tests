@@ -2,7 +2,10 @@
 import ../share/concern_terms { Cause }
 import ./concern { Ruling }
 import ./roles { Role }
-import ./state { broken_by, crew_row, force_award, force_call, noon, stamp, trip_row, two_captains }
+import ./testing/forged {
+  broken_by, crew_row, force_award, force_call, stamp, trip_row, two_captains,
+}
+import ./testing/samples { noon }
 
 // Ann declined trip "a", and Bo got it. Cy was never rung, and trip "b" is still open.
 fn after_award() -> State {

@@ -1,32 +1,13 @@
 import tasks
 import test_tabs { css }
-import server/scenarios { TestClient }
-import ./awards { give }
+import server/scenarios
 import ./call_sheet
-import ./calling { Desk, log_call, open_desk }
 import ./main { play }
-import ./own_calls { crew_account }
-import ./people { id_of }
+import ./testing/accounts { crew_account, promoted }
+import ./testing/desks { Desk, desk_after_award, open_desk }
+import ./testing/steps { concerns_on, decide, give, log_call }
 
 with scenarios
-
-// Ann is logged as declining, and Bo is awarded the trip.
-pub fn desk_after_award() -> Desk {
-  desk = open_desk()
-  log_call(desk.sam, desk.trip, desk.ann, :declined)
-  give(desk.sam, desk.trip, desk.bo)
-  desk
-}
-
-pub fn concerns_on(client: TestClient, trip: Str) -> List<Shown> {
-  client.send(Server.call_sheet.get(trip)).award?.concerns else panic("it hasn't been awarded")
-}
-
-pub fn decide(client: TestClient, concern: Shown, finding: Finding) {
-  client.send(
-    Server.concerns.rule(concern.trip_id, concern.crew_id, concern.id, finding, "Checked")
-  )
-}
 
 test "a scheduler records a complaint, and a supervisor upholds it" with test_tabs {
   play(() => {
@@ -97,13 +78,6 @@ test "two desks record the same complaint at once, and then rule at once, and on
       expect concerns_on(sam, trip)[0].ruling?.finding == Finding.all[first]
     })
   })
-}
-
-// Gives a crew member an account, and makes it a supervisor's.
-pub fn promoted(supervisor: TestClient, crew_id: Str, name: Str) -> TestClient {
-  client = crew_account(supervisor, crew_id, name)
-  supervisor.send(Server.people.set_role(id_of(supervisor, name), :supervisor))
-  client
 }
 
 test "a supervisor doesn't rule on an award that they won, or on their own concern" with test_tabs {

@@ -1,38 +1,14 @@
-import time
-import server/scenarios { TestClient }
-import ../share/crew_terms { Position, Qualification }
-import ./account { signed_in }
-import ./main { play }
-import ./people { invited }
-import ./fleet
+import server/scenarios
+import ../share/crew_terms { Qualification }
 import ./crew_import
+import ./fleet
+import ./main { play }
+import ./testing/accounts { invited }
+import ./testing/desks { supervisor_with_fleet }
+import ./testing/samples { day, volunteer }
+import ./testing/steps { revise }
 
 with scenarios
-
-pub fn day(text: Str) -> time.Date { time.Date.parse(text) else panic("not a date") }
-
-// A volunteer who is qualified on the A320.
-pub fn volunteer(name: Str, number: Int, hired: Str, position: Position = :captain) -> Details {
-  qualifications: List<Qualification> = [Qualification { aircraft: "A320" }]
-  Details {
-    record: Record { name, number, position, hired: day(hired), qualifications },
-    phone: "555 0{number}",
-  }
-}
-
-// Signs the supervisor in, and gives the airline two aircraft types.
-pub fn supervisor_with_fleet() -> TestClient {
-  supervisor = signed_in("admin")
-  for aircraft in ["A320", "E190"] { supervisor.send(Server.fleet.add(aircraft)) }
-  supervisor
-}
-
-pub fn revise(supervisor: TestClient, id: Str, make_edit: fn(edit Record)) {
-  was = supervisor.send(Server.crew.details(id))
-  var details = copy was
-  make_edit(edit details.record)
-  _ = supervisor.send(Server.crew.update(id, Edit.of(was, details)))
-}
 
 test "each position is ranked by hire date, and then by employee number" {
   play(() => {

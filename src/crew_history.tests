@@ -1,8 +1,10 @@
 import test_tabs { css }
 import server/scenarios
-import ./crew { supervisor_with_fleet, volunteer }
+import ./crew
 import ./main { play }
-import ./people { invited }
+import ./testing/accounts { invited }
+import ./testing/desks { supervisor_with_fleet }
+import ./testing/samples { volunteer }
 
 with scenarios, test_tabs
 

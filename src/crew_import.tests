@@ -1,7 +1,8 @@
 import test_tabs { css }
 import server/scenarios
-import ./crew { supervisor_with_fleet }
+import ./crew
 import ./main { play }
+import ./testing/desks { supervisor_with_fleet }
 
 with scenarios
 

@@ -1,5 +1,5 @@
 import ../share/crew_terms { Availability, Position, Qualification }
-import ./crew { day, volunteer }
+import ./testing/samples { day, volunteer }
 
 type Detail = name | number | position | hired | availability | a320 | e190 | phone
 

@@ -11,17 +11,18 @@ import ../share/trip_terms { RestHours }
 import ./awards
 import ./call_order
 import ./calling
-import ./crew { Details, day }
+import ./crew { Details }
 import ./fleet
+import ./lineup
 import ./plain_desk { Facts, PlainDesk, PlainEntry, Seat, crew_size, hour, minute, whole_day }
 import ./reply_time
 import ./rest
 import ./roles { Role }
 import ./rosters { NewEntry }
-import ./lineup
 import ./state { State }
 import ./trip { Trip }
 import ./trips { NewTrip, ToCancel }
+import ./testing/samples { day }
 
 const aircraft_types: [Str; 2] = ["A320", "E190"]
 const no_expiry = 99

@@ -2,51 +2,18 @@ import tasks
 import test_tabs { BrowserTab, css }
 import server/scenarios { TestClient, becomes_true, wait }
 import ./archive
-import ./audit { correct, doubts }
-import ./awards { give }
-import ./calling { Desk, open_desk }
-import ./concerns { Shown, concerns_on, decide, promoted }
-import ./crew { day, revise, volunteer }
-import ./lineup { verdict_on }
+import ./concerns { Shown }
+import ./crew
 import ./main { play }
-import ./own_calls { crew_account }
-import ./people { invited }
-import ./roster_import
-import ./rosters { enter, entries_of }
-import ./trips { NewTrip, call_off, tuesday_trip }
+import ./rosters
+import ./testing/accounts { crew_account, invited, promoted }
+import ./testing/desks { Desk, PastedDesk, after_paste, four_waiting }
+import ./testing/samples { day, volunteer }
+import ./testing/steps {
+  concerns_on, correct, decide, doubts, enter, entries_of, give, revise, verdict_on,
+}
 
 with scenarios
-
-pub data Pasted { desk: Desk, ten: Text, eleven: Text }
-
-// Trips 10 and 11 are open, and Ann and Bo have since been given Duties that overlap both.
-fn after_paste() -> Pasted {
-  desk = open_desk()
-  call_off(desk.sam, desk.trip, :open)
-  thursday = day("2027-03-04")
-  ten = desk.sam.send(Server.trips.open(tuesday_trip("10", 6, 14)))
-  eleven = desk.sam.send(Server.trips.open(NewTrip {
-    ..tuesday_trip("11", 6, 14),
-    start_day: thursday,
-    end_day: thursday,
-  }))
-
-  rows = """
-    300\tDuty\t2027-03-02 10:00\t2027-03-02 18:00
-    300\tDuty\t2027-03-04 10:00\t2027-03-04 18:00
-    200\tDuty\t2027-03-02 10:00\t2027-03-02 18:00
-    200\tDuty\t2027-03-04 10:00\t2027-03-04 18:00
-    """
-  _ = desk.supervisor.send(Server.roster_import.add_rows(rows))
-  Pasted { desk, ten, eleven }
-}
-
-// Cy is then awarded both.
-pub fn four_waiting() -> Pasted {
-  pasted = after_paste()
-  for trip in [pasted.ten, pasted.eleven] { give(pasted.desk.sam, trip, pasted.desk.cy) }
-  pasted
-}
 
 fn waiting_for(client: TestClient) -> List<Shown> {
   client.send(Server.archive.fairness(none)).waiting.map(case => copy case.concern)
@@ -78,7 +45,7 @@ test "only a supervisor dismisses, with something ticked and a reason that fits 
 
 test "a concern of any other kind is left waiting, even if its id is sent" {
   play(() => {
-    Pasted { desk, ten, .. } = after_paste()
+    PastedDesk { desk, ten, .. } = after_paste()
     Desk { supervisor, sam, ann, bo, cy, .. } = desk
     di = supervisor.send(Server.crew.add(volunteer("Di", 400, "2002-06-01")))
     ed = supervisor.send(Server.crew.add(volunteer("Ed", 500, "2020-06-01")))
@@ -121,7 +88,7 @@ test "a supervisor's own case is left waiting, even if its id is sent" {
 
 test "two supervisors dismiss at once while one concern is upheld, and each is ruled on once" {
   play(() => {
-    Pasted { desk, ten, eleven } = four_waiting()
+    PastedDesk { desk, ten, eleven } = four_waiting()
     judges = [copy desk.supervisor, invited("vera", :supervisor).0]
     listed = waiting_for(desk.sam)
     simulate(only: [], () => {
@@ -171,7 +138,7 @@ fn confirm(tab: BrowserTab, reason: Str = "Published roster") {
 
 test "one reason dismisses all four, and each reads like any other ruling" with test_tabs {
   play(() => {
-    Pasted { desk, ten, eleven } = four_waiting()
+    PastedDesk { desk, ten, eleven } = four_waiting()
     wait(1h)
     tab = open_list(desk.supervisor)
     expect listed_in(tab) == all_four and tab.count(css("dialog tbody input:checked")) == 4
@@ -194,7 +161,7 @@ test "one reason dismisses all four, and each reads like any other ruling" with 
 
 test "what's unticked keeps waiting, and is ticked when the list is next opened" with test_tabs {
   play(() => {
-    Pasted { desk, ten, eleven } = four_waiting()
+    PastedDesk { desk, ten, eleven } = four_waiting()
     tab = open_list(desk.supervisor)
     tab.click("Select {all_four[3]}")
     expect tab.is_visible("3 of 4 ticked.")
@@ -226,7 +193,7 @@ test "the list refuses a blank reason, and nothing ticked" with test_tabs {
 
 test "a complaint and a mistaken entry's concern aren't on the list" with test_tabs {
   play(() => {
-    Pasted { desk, ten, eleven } = four_waiting()
+    PastedDesk { desk, ten, eleven } = four_waiting()
     Desk { supervisor, sam, ann, bo, .. } = desk
     crew_account(supervisor, ann, "ann").send(Server.concerns.complain(ten, ann, "Why?"))
     supervisor.send(Server.rosters.withdraw(entries_of(sam, bo)[1].id, true))
@@ -244,7 +211,7 @@ test "a complaint and a mistaken entry's concern aren't on the list" with test_t
 
 test "a ruling that's made while the list is open stands, and the rest go through" with test_tabs {
   play(() => {
-    Pasted { desk, ten, .. } = four_waiting()
+    PastedDesk { desk, ten, .. } = four_waiting()
     (vera, _) = invited("vera", :supervisor)
     tab = open_list(desk.supervisor)
     decide(vera, waiting_for(vera)[0], :passed_over)
@@ -271,7 +238,7 @@ test "if they've all been ruled on meanwhile, it says that none was dismissed" w
 
 test "a concern that's raised after the list was opened keeps waiting" with test_tabs {
   play(() => {
-    Pasted { desk, ten, eleven } = after_paste()
+    PastedDesk { desk, ten, eleven } = after_paste()
     give(desk.sam, ten, desk.cy)
     tab = open_list(desk.supervisor)
     give(desk.sam, eleven, desk.cy)

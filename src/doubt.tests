@@ -1,21 +1,17 @@
 // Which awards a roster throws in doubt. audit.tests has those for the crew list.
 import test_tabs { css }
 import server/scenarios { move_clock, wait }
-import ./audit {
-  backdate_whole, correct, desk_without_ann, disqualify, doubts, put_on_leave, qualify,
-  stop_the_clock,
-}
-import ./awards { give }
-import ./calling { Desk, log_call, open_desk }
-import ./concerns { concerns_on, decide }
-import ./crew { day }
-import ./lineup { open_trip_10, verdict_on }
 import ./main { play }
-import ./own_calls { crew_account }
-import ./rest { set_rest }
 import ./roster_import
-import ./rosters { enter }
-import ./trips { call_off, tuesday_trip }
+import ./rosters
+import ./trips
+import ./testing/accounts { crew_account }
+import ./testing/desks { Desk, desk_without_ann, open_desk }
+import ./testing/samples { day, disqualify, qualify, tuesday_trip }
+import ./testing/steps {
+  backdate_whole, call_off, concerns_on, correct, decide, doubts, enter, give, log_call,
+  open_trip_10, put_on_leave, set_rest, stop_the_clock, verdict_on,
+}
 
 with scenarios
 

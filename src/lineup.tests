@@ -2,30 +2,21 @@
 import tasks
 import test_tabs { css }
 import server/scenarios { TestClient }
-import ../share/concern_terms { Verdict }
 import ../share/roster_terms { Kind }
 import ../share/wording
-import ./awards { give }
-import ./call_sheet
-import ./calling { Desk, log_call, open_desk, row_for, step_of }
-import ./crew { day }
-import ./main { play }
-import ./own_calls { crew_account }
-import ./rest { set_rest }
-import ./rosters { enter }
-import ./trips { NewTrip, call_off, tuesday_trip }
+import ./awards
 import ./home
+import ./main { play }
+import ./rosters
+import ./trips { NewTrip }
+import ./testing/accounts { crew_account }
+import ./testing/desks { Desk, open_desk }
+import ./testing/samples { between, day, tuesday_trip }
+import ./testing/steps {
+  call_off, enter, give, log_call, open_trip_10, row_for, set_rest, step_of, verdict_on,
+}
 
 with scenarios
-
-// Trip 10 is on Tuesday, from 06:00 to 14:00.
-pub fn open_trip_10(scheduler: TestClient) -> Text {
-  scheduler.send(Server.trips.open(tuesday_trip("10", 6, 14)))
-}
-
-pub fn verdict_on(client: TestClient, trip: Str) -> Verdict? {
-  client.send(Server.call_sheet.get(trip)).award?.verdict
-}
 
 test "the list skips those who are on duty or away, and says when" with test_tabs {
   play(() => {
@@ -138,8 +129,7 @@ test "if someone marks themselves Away as they're awarded the trip, only one goe
     simulate(only: [], () => {
       replies = tasks.map_index(2, i => match i {
         0 => sam.post_call(Server.awards.award(trip, ann))
-        else =>
-          her.post_call(Server.rosters.add(ann, rosters.between(:away, "Tue 00:00", "Wed 00:00")))
+        else => her.post_call(Server.rosters.add(ann, between(:away, "Tue 00:00", "Wed 00:00")))
       })
 
       expect replies.count(reply => reply.status() == 200) == 1

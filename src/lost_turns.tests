@@ -3,21 +3,22 @@ import calls { Edit }
 import test_tabs { css }
 import server/saved_state
 import server/scenarios { kill, move_clock, start, wait }
-import ./audit { correct, disqualify, doubts, qualify, stop_the_clock }
-import ./awards { give }
-import ./calling { Desk, log_call, open_desk }
-import ./concerns { concerns_on, decide }
-import ./crew { Details, day, revise }
-import ./lineup { verdict_on }
+import ./awards
+import ./crew { Details }
 import ./main { play }
-import ./own_calls { crew_account }
+import ./own_calls
 import ./roles { Role }
 import ./roster_entry { Withdrawal }
-import ./roster_rules { entry_row, force_entry }
-import ./rosters { enter }
+import ./rosters
 import ./stamp { Stamp }
-import ./state { force_call, noon, two_captains }
 import ./trip { Call }
+import ./testing/accounts { crew_account }
+import ./testing/desks { Desk, open_desk }
+import ./testing/forged { entry_row, force_call, force_entry, two_captains }
+import ./testing/samples { day, disqualify, noon, qualify }
+import ./testing/steps {
+  concerns_on, correct, decide, doubts, enter, give, log_call, revise, stop_the_clock, verdict_on,
+}
 
 with scenarios
 

@@ -2,19 +2,19 @@ import calls { Edit }
 import tasks
 import test_tabs { css }
 import server/scenarios { TestClient, kill, move_clock, start, wait }
-import ./account { UserName, signed_in }
-import ./audit { put_on_leave, stop_the_clock }
-import ./awards { give }
-import ./calling { Desk, log_call, open_desk }
-import ./concerns { concerns_on, decide }
-import ./crew_history
-import ./lineup { open_trip_10 }
-import ./main { play }
-import ./own_calls { crew_account }
-import ./people { id_of, invited }
-import ./rosters { enter, entries_of }
-import ./trips { call_off }
+import ./account { UserName }
+import ./awards
 import ./call_sheet
+import ./crew_history
+import ./main { play }
+import ./people
+import ./rosters
+import ./testing/accounts { crew_account, id_of, invited, signed_in }
+import ./testing/desks { Desk, open_desk }
+import ./testing/steps {
+  call_off, concerns_on, decide, enter, entries_of, give, log_call, open_trip_10, put_on_leave,
+  stop_the_clock,
+}
 
 with scenarios
 

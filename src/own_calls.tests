@@ -1,28 +1,19 @@
 import test_tabs { css }
-import server/scenarios { TestClient, anonymous, becomes_true, checkpoint, wait }
-import ./account { mailed_code, signed_in }
-import ./awards { give }
-import ./calling { Desk, log_call, open_desk }
-import ./concerns { concerns_on, decide, desk_after_award }
-import ./crew { revise }
-import ./dismissal { four_waiting }
+import server/scenarios { anonymous, becomes_true, checkpoint, wait }
+import ./awards
+import ./call_sheet
+import ./concerns
 import ./main { play }
-import ./people { invited }
+import ./people
 import ./reset
 import ./roles { Role }
-import ./rosters { enter }
-import ./trips { tuesday_trip }
-import ./call_sheet
+import ./trips
+import ./testing/accounts { crew_account, invited, mailed_code, signed_in }
+import ./testing/desks { Desk, desk_after_award, four_waiting, open_desk }
+import ./testing/samples { tuesday_trip }
+import ./testing/steps { concerns_on, decide, enter, give, log_call, revise }
 
 with scenarios
-
-// Returns a crew member who has been invited to sign in, and has.
-pub fn crew_account(supervisor: TestClient, crew_id: Str, name: Str) -> TestClient {
-  since = checkpoint()
-  supervisor.send(Server.people.invite_crew(crew_id, "{name}@example.com"))
-  anonymous().send(Server.reset.set_password(mailed_code(name, since), "a-password"))
-  signed_in(name)
-}
 
 test "a crew member is invited, sees why they didn't get a trip, and questions it" with test_tabs {
   play(() => {

@@ -1,27 +1,16 @@
 import random
 import tasks
-import test_tabs { css, open_tab }
+import test_tabs { css }
 import server/scenarios { TestClient, anonymous, checkpoint, kill, start, wait }
-import ./account { mailed_code, signed_in }
-import ./calling { Desk, open_desk }
+import ./account
 import ./main { play }
 import ./people
 import ./reset
 import ./roles { Role }
-
-// Returns someone whom the admin has invited, and their account's id.
-pub fn invited(name: Str, role: Role = :crew) -> (TestClient, Text) {
-  (admin, since) = (signed_in("admin"), checkpoint())
-  user = name.lower_ascii()
-  admin.send(Server.people.invite(name, "{user}@example.com", role))
-  anonymous().send(Server.reset.set_password(mailed_code(user, since), "a-password"))
-  (signed_in(user), id_of(admin, user))
+import ./testing/accounts {
+  accept, id_of, invited, mailed_code, send_crew_invitation, send_invitation, signed_in,
 }
-
-pub fn id_of(staff: TestClient, name: Str) -> Text {
-  everyone = staff.send(Server.people.list())
-  copy (everyone.first_where(it => it.email == "{name}@example.com") else panic("not listed")).id
-}
+import ./testing/desks { Desk, open_desk }
 
 test "a supervisor invites another, demotes them, and disables them" with scenarios, test_tabs {
   play(() => {
@@ -86,23 +75,6 @@ test "a scheduler who isn't on the crew list can't be made a crew member" with s
     expect signed_in("admin").send(Server.people.set_role(id, :crew)) fails e
       and e.message.contains("isn't for anyone on the crew list")
   })
-}
-
-// Returns the code in the link that they're mailed.
-fn send_invitation(sender: TestClient, name: Str, role: Role) -> Text {
-  since = checkpoint()
-  sender.send(Server.people.invite(name, "{name}@example.com", role))
-  mailed_code(name, since)
-}
-
-fn send_crew_invitation(sender: TestClient, name: Str, crew_id: Str) -> Text {
-  since = checkpoint()
-  sender.send(Server.people.invite_crew(crew_id, "{name}@example.com"))
-  mailed_code(name, since)
-}
-
-fn accept(code: Str) {
-  anonymous().send(Server.reset.set_password(code, "a-password"))
 }
 
 fn still_invited(staff: TestClient) -> List<Text> {

@@ -3,10 +3,11 @@ import random
 import test_tabs { BrowserTab, css }
 import server/scenarios { TestClient, becomes_true, wait }
 import ../share/call_terms { Entry }
-import ./calling { Desk, Turn, log_call, open_desk, row_for, step_of }
-import ./crew { revise }
-import ./main { play }
 import ./call_sheet
+import ./calling { Turn }
+import ./main { play }
+import ./testing/desks { Desk, open_desk }
+import ./testing/steps { log_call, revise, row_for, step_of }
 
 with scenarios, test_tabs
 

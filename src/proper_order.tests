@@ -3,10 +3,11 @@
 import server/scenarios { wait }
 import ../share/call_terms { Entry }
 import ./awards
-import ./calling { Desk, log_call, open_desk }
-import ./crew { revise }
 import ./main { play }
-import ./trips { call_off, tuesday_trip }
+import ./trips
+import ./testing/desks { Desk, open_desk }
+import ./testing/samples { tuesday_trip }
+import ./testing/steps { call_off, log_call, revise }
 
 // People are numbered by seniority. Trip 1 overlaps both of the others, which don't overlap.
 type Index = Int where 0 <= it <= 2

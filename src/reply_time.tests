@@ -1,8 +1,7 @@
 import test_tabs
 import server/scenarios
-import ./account { signed_in }
 import ./main { play }
-import ./people { invited }
+import ./testing/accounts { invited, signed_in }
 
 test "a supervisor sets the reply time, and a scheduler isn't offered that"
     with scenarios, test_tabs {

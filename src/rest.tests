@@ -1,14 +1,12 @@
 import test_tabs { css }
-import server/scenarios { TestClient }
-import ./calling { Desk, open_desk }
+import server/scenarios
 import ./main { play }
-import ./trips { tuesday_trip }
+import ./trips
+import ./testing/desks { Desk, open_desk }
+import ./testing/samples { tuesday_trip }
+import ./testing/steps { set_rest }
 
 with scenarios
-
-pub fn set_rest(supervisor: TestClient, wanted: RestHours) {
-  _ = supervisor.send(Server.rest.set(Edit.of(supervisor.send(Server.rest.hours()), wanted)))
-}
 
 test "a supervisor sets the rest, and each trip shows the one that it was opened with"
     with test_tabs {

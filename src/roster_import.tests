@@ -1,9 +1,10 @@
 import test_tabs
 import server/scenarios
 import ../share/wording
-import ./calling { Desk, open_desk }
 import ./main { play }
-import ./rosters { enter, entries_of }
+import ./rosters
+import ./testing/desks { Desk, open_desk }
+import ./testing/steps { enter, entries_of }
 
 with scenarios
 

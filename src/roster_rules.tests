@@ -1,19 +1,8 @@
 // Like state.tests, these break each rule on purpose.
-import ../share/roster_terms { Kind, Span }
 import ./roles { Role }
 import ./roster_entry { Withdrawal }
-import ./state { broken_by, noon, stamp, two_captains }
-
-// An entry for Ann, between two numbers of hours after noon.
-pub fn entry_row(kind: Kind, from: Int, to: Int) -> RosterEntry {
-  span = Span { kind, starts: noon + 1h * from, ends: noon + 1h * to }
-  RosterEntry { crew_id: "ann", span, added: stamp(), version: 1, is_own: false }
-}
-
-pub fn force_entry(edit db: State, entry: RosterEntry) {
-  db.roster_version += 1
-  db.entries.put("e", entry)
-}
+import ./testing/forged { broken_by, entry_row, force_entry, stamp, two_captains }
+import ./testing/samples { noon }
 
 fn withdrawn(entry: RosterEntry) -> RosterEntry {
   RosterEntry { ..entry, withdrawal: Withdrawal { stamp: stamp(), version: 2 } }

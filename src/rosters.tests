@@ -1,36 +1,15 @@
 import tasks
 import test_tabs { css }
-import server/scenarios { TestClient, wait }
+import server/scenarios { wait }
 import ../share/utc
-import ./awards { give }
-import ./calling { Desk, open_desk }
-import ./crew { day }
 import ./main { play }
-import ./own_calls { crew_account }
-import ./people { id_of }
-import ./trips { call_off }
+import ./people
+import ./testing/accounts { crew_account, id_of }
+import ./testing/desks { Desk, open_desk }
+import ./testing/samples { between, day, in_first_week }
+import ./testing/steps { call_off, enter, entries_of, give }
 
 with scenarios
-
-// Reads a time such as "Tue 06:00", in the week that a scene starts in.
-fn in_first_week(text: Str) -> (time.Date, time.TimeOfDay) {
-  days_on = ["Mon", "Tue", "Wed", "Thu", "Fri"].find(text[..3]) else never
-  (day("2027-03-0{days_on + 1}"), time.TimeOfDay.parse(text[4..]) else never)
-}
-
-pub fn between(kind: Kind, from: Str, to: Str) -> NewEntry {
-  ((start_day, start_time), (end_day, end_time)) = (in_first_week(from), in_first_week(to))
-  NewEntry { kind, start_day, start_time, end_day, end_time }
-}
-
-// Returns the entry's id.
-pub fn enter(client: TestClient, crew_id: Str, kind: Kind, from: Str, to: Str) -> Text {
-  client.send(Server.rosters.add(crew_id, between(kind, from, to)))
-}
-
-pub fn entries_of(client: TestClient, crew_id: Str) -> List<ShownEntry> {
-  client.send(Server.own_calls.get(crew_id)).roster.entries
-}
 
 test "current and coming entries are first, and each says who added and withdrew it" {
   play(() => {

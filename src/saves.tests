@@ -4,10 +4,11 @@ import calls { Edit }
 import time
 import server/saved_state
 import ../share/crew_terms { Availability, Position, Qualification, Record }
-import ./crew { Details, day }
+import ./crew { Details }
 import ./fleet
 import ./roles { Role }
 import ./state { State }
+import ./testing/samples { day }
 
 // Each detail has three values, so saves often undo one another.
 type Detail = name | number | position | hired | availability | a320 | e190 | phone

@@ -5,22 +5,14 @@ import ../share/call_terms { Line, Outcome, Standing }
 import ../share/concern_terms { Finding }
 import ../share/crew_terms { Record }
 import ../share/trip_terms { Plan }
-import ./crew { day, volunteer }
+import ./crew
 import ./crew_member { Revision }
-import ./roster_rules { entry_row, force_entry }
-import ./trip { Award, Call, Cancellation }
-
-pub const noon = Moment.from_seconds(1_803_902_400)  // on March 1, 2027
-
-pub fn stamp() -> Stamp { Stamp { by: "sam", at: noon } }
-
-// Returns the rule that Sam would break by making this edit at noon, if there is one.
-pub fn broken_by(role: Role, before: State, make_edit: fn(edit State)) -> Text? {
-  var after = copy before, tx = saved_state.fake_tx("sam", noon, role.rank())
-  make_edit(edit after)
-  saved_state.run_rules(before, after, edit tx)
-  tx.broken_rule.map(error => "{error.text()}")
+import ./trip { Cancellation }
+import ./testing/forged {
+  broken_by, crew_row, entry_row, force_award, force_call, force_entry, line_for, stamp, trip_row,
+  two_captains,
 }
+import ./testing/samples { day, noon, volunteer }
 
 test "only a supervisor names someone else" {
   expect broken_by(:supervisor, State {}, db => db.names.put("ann", "Ann")) is none
@@ -95,11 +87,6 @@ test "no invitation outlives its sender's time as a supervisor, if its sender is
   }
 }
 
-pub fn crew_row(name: Str, number: Int, hired: Str) -> CrewMember {
-  record = volunteer(name, number, hired).record
-  CrewMember { record, history: [Revision { record, stamp: stamp() }] }
-}
-
 fn ruling(finding: Finding) -> Private<Ruling> {
   Private("ann", Ruling { finding, reason: "Checked", stamp: stamp() })
 }
@@ -163,13 +150,6 @@ test "no hire date before 1950 is saved, but one that's already there can stay o
   expect tx.broken_rule is none and after.crew.get("ann")?.record.hired == day("2009-05-17")
 }
 
-// A captain's seat on an A320, between two numbers of hours after noon.
-pub fn trip_row(number: Str, from: Int, to: Int) -> Trip {
-  (starts, ends) = (noon + 1h * from, noon + 1h * to)
-  plan = Plan { number, route: "LHR–LIS", aircraft: "A320", position: :captain, starts, ends }
-  Trip { plan, opened: stamp() }
-}
-
 test "only the desk changes a trip" {
   expect broken_by(:scheduler, State {}, db => db.trips.put("a", trip_row("101", 6, 9))) is none
   expect broken_by(:crew, State {}, db => db.trips.put("a", trip_row("101", 6, 9)))
@@ -217,20 +197,6 @@ test "the same trip is never on the desk twice" {
     == "the same trip is never on the desk twice"
 }
 
-// Ann is senior to Bo, and trip "a" is open.
-pub fn two_captains() -> State {
-  var db = State {}
-  db.crew.put("ann", crew_row("Ann", 200, "2001-06-01"))
-  db.crew.put("bo", crew_row("Bo", 100, "2010-06-01"))
-  db.trips.put("a", trip_row("101", 6, 9))
-  db
-}
-
-pub fn force_call(edit db: State, crew_id: Str, outcome: Outcome, trip_id: Str = "a") {
-  call = Call { crew_id, outcome, stamp: stamp(), roster_version: db.roster_version }
-  expect db.trips.update(trip_id, trip => trip.calls.push(call))
-}
-
 test "people are rung in order, and given their whole reply time" {
   var before = two_captains()
   rule = "people are rung in order, and given their whole reply time"
@@ -260,22 +226,6 @@ test "the call log only grows, and only while the trip is open" {
   expect broken_by(:supervisor, before, db => {
     _ = db.trips.update("a", trip => { trip.calls[0].outcome = :declined })
   }) == rule
-}
-
-pub fn line_for(db: State, crew_id: Str, standing: Standing) -> Line {
-  Record { name, number, hired, .. } = (db.crew.get(crew_id) else never).record
-  Line { id: crew_id, name, number, hired, standing }
-}
-
-pub fn force_award(edit db: State, crew_id: Str, trip_id: Str = "a", skipped: [Line] = []) {
-  award = Award {
-    winner: line_for(db, crew_id, :accepted(noon)),
-    skipped,
-    stamp: stamp(),
-    roster_version: db.roster_version,
-  }
-
-  expect db.trips.update(trip_id, trip => { trip.award = award })
 }
 
 fn rule_against_awarding_bo(anns_call: Outcome, bos_call: Outcome = :accepted) -> Text? {

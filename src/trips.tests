@@ -1,29 +1,12 @@
-import server/scenarios { TestClient, wait }
-import ./crew { day, supervisor_with_fleet }
+import server/scenarios { wait }
 import ./fleet
 import ./main { play }
-import ./people { invited }
+import ./testing/accounts { invited }
+import ./testing/desks { supervisor_with_fleet }
+import ./testing/samples { day, tuesday_trip }
+import ./testing/steps { call_off }
 
 with scenarios
-
-// A captain's seat on an A320, between two hours of Tuesday, March 2. A scene starts the day
-// before.
-pub fn tuesday_trip(number: Code, from: time.Hour, to: time.Hour) -> NewTrip {
-  NewTrip {
-    number,
-    route: "LHR–LIS–LHR",
-    aircraft: "A320",
-    position: :captain,
-    start_day: day("2027-03-02"),
-    start_time: time.TimeOfDay { hour: from, minute: 0, second: 0, ms: 0 },
-    end_day: day("2027-03-02"),
-    end_time: time.TimeOfDay { hour: to, minute: 0, second: 0, ms: 0 },
-  }
-}
-
-pub fn call_off(scheduler: TestClient, id: Str, status: Status) {
-  scheduler.send(Server.trips.cancel(Seen.of(ToCancel { id, status }), "Weather"))
-}
 
 test "a trip whose details can't be right is refused, with the reason" {
   play(() => {
