@@ -12,6 +12,7 @@ import ./testing/desks { Desk, desk_after_award, desk_without_ann, open_desk }
 import ./testing/samples { day, disqualify, qualify, tuesday_trip, volunteer }
 import ./testing/steps {
   backdate_whole, call_off, correct, doubts, give, log_call, put_on_leave, revise, stop_the_clock,
+  verdict_on,
 }
 
 with scenarios
@@ -53,9 +54,8 @@ test "an edit still counts when its trip is canceled and opened again, however o
 
     give(sam, reopened, bo)
     expect doubts(sam, reopened) == ["Ann changed"]
-    sheet = sam.send(Server.call_sheet.get(reopened))
-    expect sheet.award?.verdict == :to_review
-    expect sheet.log.last()?.note
+    expect verdict_on(sam, reopened) == :to_review
+    expect sam.send(Server.call_sheet.get(reopened)).log.last()?.note
       == "It replaces a canceled trip, so it counts as open since 1 Mar 2027 09:00Z."
   })
 }
@@ -68,7 +68,7 @@ test "edits count from the new opening if the trip that's replaced had been awar
     call_off(sam, trip, :covered)
     reopened = sam.send(Server.trips.open(tuesday_trip("101", 6, 14)))
     give(sam, reopened, bo)
-    expect sam.send(Server.call_sheet.get(reopened)).award?.verdict == :in_order
+    expect verdict_on(sam, reopened) == :in_order
   })
 }
 
@@ -290,7 +290,7 @@ test "an ineligible winner raises nothing if nobody else could have had the trip
     trip = sam.send(Server.trips.open(tuesday_trip("202", 15, 20)))
     give(sam, trip, ann)
     correct(supervisor, ann, "2027-02-28", disqualify)
-    expect sam.send(Server.call_sheet.get(trip)).award?.verdict == :in_order
+    expect verdict_on(sam, trip) == :in_order
   })
 }
 
@@ -303,7 +303,7 @@ test "a winner's loss of a qualification only counts once it's backdated, whatev
     revise(supervisor, ann, disqualify)
     wait(1h)
     correct(supervisor, ann, "2027-02-28", record => { record.name = "Anne" })
-    expect sam.send(Server.call_sheet.get(trip)).award?.verdict == :in_order
+    expect verdict_on(sam, trip) == :in_order
     backdate_whole(supervisor, ann, "2027-02-28")
     expect doubts(sam, trip) == ["Bo lost out"]
   })

@@ -1,11 +1,10 @@
 import tasks
 import test_tabs { css }
 import server/scenarios
-import ./call_sheet
 import ./main { play }
 import ./testing/accounts { crew_account, promoted }
 import ./testing/desks { Desk, desk_after_award, open_desk }
-import ./testing/steps { concerns_on, decide, give, log_call }
+import ./testing/steps { concerns_on, decide, give, log_call, verdict_on }
 
 with scenarios
 
@@ -40,7 +39,7 @@ test "only a supervisor rules, and only once" {
     expect decide(sam, concern, :not_passed_over) fails e and e.kind is :forbidden
     decide(supervisor, concern, :not_passed_over)
     expect decide(supervisor, concern, :passed_over) fails e and e.message.contains("that's final")
-    expect sam.send(Server.call_sheet.get(trip)).award?.verdict == :in_order
+    expect verdict_on(sam, trip) == :in_order
   })
 }
 
@@ -100,11 +99,11 @@ test "a supervisor doesn't rule on an award that they won, or on their own conce
       }
     }
 
-    expect supervisor.send(Server.call_sheet.get(trip)).award?.verdict == :to_review
+    expect verdict_on(supervisor, trip) == :to_review
     other = each(supervisor, promoted(supervisor, cy, "cy"))
     expect other.open_tab("/fairness").is_visible("Rule on Ann")
     decide(other, concern, :not_passed_over)
-    expect supervisor.send(Server.call_sheet.get(trip)).award?.verdict == :in_order
+    expect verdict_on(supervisor, trip) == :in_order
   })
 }
 
@@ -129,9 +128,9 @@ test "a crew member questions an award once, and the desk records one complaint,
     [hers, desks] = concerns_on(sam, trip).sorted_by(it => it.by == "sam") else panic("not two")
     expect hers.cause == :complaint("Nobody rang me") and desks.cause == :complaint("Wrong words")
     decide(supervisor, desks, :not_passed_over)
-    expect sam.send(Server.call_sheet.get(trip)).award?.verdict == :to_review
+    expect verdict_on(sam, trip) == :to_review
     decide(supervisor, hers, :not_passed_over)
-    expect sam.send(Server.call_sheet.get(trip)).award?.verdict == :in_order
+    expect verdict_on(sam, trip) == :in_order
   })
 }
 

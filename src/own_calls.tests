@@ -1,14 +1,13 @@
 import test_tabs { css }
-import server/scenarios { anonymous, becomes_true, checkpoint, wait }
+import server/scenarios { becomes_true, checkpoint, wait }
 import ./awards
 import ./call_sheet
 import ./concerns
 import ./main { play }
 import ./people
-import ./reset
 import ./roles { Role }
 import ./trips
-import ./testing/accounts { crew_account, invited, mailed_code, signed_in }
+import ./testing/accounts { accept, crew_account, invited, mailed_code, signed_in }
 import ./testing/desks { Desk, desk_after_award, four_waiting, open_desk }
 import ./testing/samples { tuesday_trip }
 import ./testing/steps { concerns_on, decide, enter, give, log_call, revise }
@@ -23,7 +22,7 @@ test "a crew member is invited, sees why they didn't get a trip, and questions i
     office.click("Invite to sign in")
     office.type("Their email", "ann@example.com")
     office.click("Send the invitation")
-    anonymous().send(Server.reset.set_password(mailed_code("ann", since), "a-password"))
+    accept(mailed_code("ann", since))
 
     tab = signed_in("ann").open_tab("/")
     expect tab.texts(css("nav a")) == ["Your calls"]

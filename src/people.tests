@@ -21,7 +21,7 @@ test "a supervisor invites another, demotes them, and disables them" with scenar
     office.type("Their email", "ann@example.com")
     office.type("Their role", "supervisor")
     office.click("Invite")
-    anonymous().send(Server.reset.set_password(mailed_code("ann", since), "a-password"))
+    accept(mailed_code("ann", since))
 
     ann = signed_in("ann")
     expect ann.send(Server.people.list()).size == 2

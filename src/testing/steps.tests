@@ -1,5 +1,6 @@
 // What people do in a scene, and what it then reads back.
 import calls { Edit, Seen }
+import time
 import server/scenarios { TestClient, move_clock, wait }
 import ../../share/call_terms { Entry, Step }
 import ../../share/concern_terms { Finding, Verdict }
@@ -42,24 +43,26 @@ pub fn decide(client: TestClient, concern: Shown, finding: Finding) {
   )
 }
 
-pub fn revise(supervisor: TestClient, id: Str, make_edit: fn(edit Record)) {
+pub fn revise(
+  supervisor: TestClient,
+  id: Str,
+  make_edit: fn(edit Record),
+  true_since: time.Date? = none,
+  is_whole: Bool = false,
+) {
   was = supervisor.send(Server.crew.details(id))
   var details = copy was
   make_edit(edit details.record)
-  _ = supervisor.send(Server.crew.update(id, Edit.of(was, details)))
+  _ = supervisor.send(Server.crew.update(id, Edit.of(was, details), true_since, is_whole))
 }
 
 // Edits a record, and says that it should have read that way since a day.
 pub fn correct(supervisor: TestClient, id: Str, since: Str, make_edit: fn(edit Record)) {
-  was = supervisor.send(Server.crew.details(id))
-  var details = copy was
-  make_edit(edit details.record)
-  _ = supervisor.send(Server.crew.update(id, Edit.of(was, details), day(since)))
+  revise(supervisor, id, make_edit, true_since: day(since))
 }
 
 pub fn backdate_whole(supervisor: TestClient, id: Str, since: Str) {
-  saved = supervisor.send(Server.crew.details(id))
-  _ = supervisor.send(Server.crew.update(id, Edit.of(saved, saved), day(since), true))
+  revise(supervisor, id, _ => {}, true_since: day(since), is_whole: true)
 }
 
 pub fn put_on_leave(supervisor: TestClient, id: Str) {
