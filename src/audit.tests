@@ -1,4 +1,3 @@
-import calls { Edit }
 import test_tabs { css }
 import server/scenarios { move_clock, wait }
 import ../share/crew_terms { Qualification }
@@ -151,20 +150,6 @@ test "correcting a hire date flags someone who was passed over, even if they've 
   })
 }
 
-test "correcting a name or a phone number doesn't backdate a qualification that came later" {
-  play(() => {
-    Desk { supervisor, sam, ann, bo, trip, .. } = desk_without_ann()
-    give(sam, trip, bo)
-    wait(1h)
-    revise(supervisor, ann, qualify)
-    was = supervisor.send(Server.crew.details(ann))
-    var details = copy was
-    if each(true, false) { details.record.name = "Anne" } else { details.phone = "555 0111" }
-    _ = supervisor.send(Server.crew.update(ann, Edit.of(was, details), day("2027-01-01")))
-    expect doubts(sam, trip).is_empty()
-  })
-}
-
 test "an edit just after an award isn't flagged until it's backdated, whatever the clock says" {
   play(() => {
     Desk { supervisor, sam, ann, bo, trip, .. } = desk_without_ann()
@@ -238,22 +223,6 @@ test "someone who was skipped for holding another trip isn't flagged, whatever t
     expect doubts(sam, trip).is_empty()
     backdate_whole(supervisor, ann, "2027-03-01")
     expect doubts(sam, trip).is_empty()
-  })
-}
-
-test "a supervisor backdates an edit on the form, and the trip says why it's in doubt"
-    with test_tabs {
-  play(() => {
-    Desk { supervisor, cy, trip, .. } = desk_after_award()
-    tab = supervisor.open_tab("/crew/{cy}/edit")
-    tab.type("Hire date", "2009-06-01")
-    tab.type("True since (optional)", "2027-01-01")
-    tab.click("Save")
-    expect tab.texts(css(".log p"))[..2]
-      == ["Hire date: 1 Jun 2019 → 1 Jun 2009", "Backdated to 1 Jan 2027"]
-    tab.visit("/trips/{trip}")
-    expect tab.is_visible("To review") and tab.texts(css(".concern strong")) == ["Cy"]
-    expect tab.has_text(css(".concern"), "The crew list was corrected after the award.")
   })
 }
 

@@ -9,7 +9,7 @@ import ./trips
 import ./testing/accounts { crew_account }
 import ./testing/desks { Desk, open_desk }
 import ./testing/samples { tuesday_trip, volunteer }
-import ./testing/steps { concerns_on, give, log_call, revise, step_of }
+import ./testing/steps { concerns_on, give, log_call, revise }
 
 with scenarios, test_tabs
 
@@ -85,75 +85,6 @@ test "a yes is logged even if an edit has since made them ineligible, and the aw
     wait(16m)
     give(sam, trip, bo)
     expect concerns_on(sam, trip).map(concern => copy concern.crew_name) == ["Ann"]
-  })
-}
-
-test "an answer isn't logged against the next person when a colleague moves the list on" {
-  play(() => {
-    Desk { supervisor, sam, ann, bo, trip, .. } = open_desk()
-    tab = sam.open_tab("/trips/{trip}")
-    log_call(supervisor, trip, ann, :message)
-    expect becomes_true(5s, () => tab.is_visible("Ring Bo"))
-    wait(2s)
-    tab.click("Declined")
-    expect step_of(sam, trip) == :ring(bo)
-    expect tab.has_text(css("body"), "changed")
-  })
-}
-
-test "a note about one person isn't saved with the next one's call" {
-  play(() => {
-    Desk { supervisor, sam, ann, trip, .. } = open_desk()
-    tab = sam.open_tab("/trips/{trip}")
-    tab.type("Note on this call", "In hospital")
-    log_call(supervisor, trip, ann, :message)
-    expect becomes_true(5s, () => tab.is_visible("Ring Bo"))
-
-    // The first press is stopped, since the card has changed.
-    for _ in 0..2 {
-      wait(2s)
-      tab.click("Declined")
-    }
-
-    expect tab.texts(css(".log p"))[0] == "Bo: Declined" and tab.count(css(".log q")) == 0
-  })
-}
-
-type Interruption = call | leave | senior_added | other_award | late_yes | taken_back | hire_date
-
-test "whatever happens during a call, its note stays with that person, and isn't lost" {
-  play(() => {
-    Desk { supervisor, sam, ann, bo, cy, trip } = open_desk()
-    log_call(sam, trip, ann, :message)
-    other = sam.send(Server.trips.open(tuesday_trip("202", 7, 9)))
-    log_call(sam, other, ann, :declined)
-    tab = sam.open_tab("/trips/{trip}")
-    tab.type("Note on this call", "In hospital")
-    match each(Interruption.all) {
-      :call => log_call(supervisor, trip, bo, :message)
-      :leave => revise(supervisor, bo, record => { record.availability = :on_leave })
-      :senior_added => _ = supervisor.send(Server.crew.add(volunteer("Zed", 900, "1999-01-01")))
-      :other_award => give(supervisor, other, bo)
-      :late_yes => log_call(supervisor, trip, ann, :accepted)
-      :taken_back => log_call(supervisor, trip, ann, :reset, note: "Wrong row")
-      :hire_date => revise(supervisor, cy, record => { record.hired.year = 2005 })
-    }
-
-    expect becomes_true(5s, () => not tab.is_visible("Ring Bo"))
-    expect not tab.is_visible("Note on this call") or tab.value("Note on this call") == ""
-    expect tab.has_text(css("body"), "In hospital")
-  })
-}
-
-test "a call is logged once, whatever the network does" {
-  play(() => {
-    Desk { sam, bo, trip, .. } = open_desk()
-    tab = sam.open_tab("/trips/{trip}")
-    tab.set_network(each(:lost_request(1), :lost_reply(1), :repeat(5s)))
-    tab.click("Declined")
-    wait(45s)
-    expect step_of(sam, trip) == :ring(bo)
-      and tab.texts(css(".log p")) == ["Ann: Declined", "Trip opened"]
   })
 }
 

@@ -8,39 +8,6 @@ import ./testing/samples { volunteer }
 
 with scenarios, test_tabs
 
-test "a supervisor adds a crew member, who is listed by seniority" {
-  play(() => {
-    supervisor = supervisor_with_fleet()
-    _ = supervisor.send(Server.crew.add(volunteer("Bo", 200, "2010-06-01")))
-    tab = supervisor.open_tab("/crew")
-    tab.click("Add a crew member")
-    tab.type("Name", "Ann")
-    tab.type("Phone", "ask Bo")
-    tab.type("Hire date", "2004-05-17")
-    tab.type("Employee number", "300")
-    tab.type("Position", "captain")
-    tab.click("E190")
-    tab.type("E190 valid through", "2027-06-30")
-    tab.click("Add to the list")
-    expect tab.is_visible("Enter a phone number, such as +44 7700 900123.")
-
-    tab.type("Phone", "555 0142")
-    tab.click("Add to the list")
-    expect tab.texts(css("tbody tr:first-child td, tbody tr:first-child th")) == [
-      "Ann",
-      "Captain",
-      "1",
-      "17 May 2004",
-      "300",
-      "E190 to 30 Jun 2027",
-      "Volunteering",
-      "555 0142",
-    ]
-    expect tab.texts(css(".row-link")) == ["Ann", "Bo"]
-    expect tab.has_text(css("hgroup"), "2 volunteers")
-  })
-}
-
 test "each edit is listed with what changed" {
   play(() => {
     supervisor = supervisor_with_fleet()

@@ -1,13 +1,17 @@
-// A press on the "Ring" card is only logged for someone whom the scheduler knew to be on it.
+// A press on the "Ring" card is logged once, with its own note, and only for someone whom the
+// scheduler knew to be on the card.
 import random
 import test_tabs { BrowserTab, css }
 import server/scenarios { TestClient, becomes_true, wait }
 import ../share/call_terms { Entry }
 import ./call_sheet
 import ./calling { Turn }
+import ./crew
 import ./main { play }
 import ./testing/desks { Desk, open_desk }
-import ./testing/steps { log_call, revise, row_for, step_of }
+import ./testing/samples { tuesday_trip, volunteer }
+import ./testing/steps { give, log_call, revise, row_for, step_of }
+import ./trips
 
 with scenarios, test_tabs
 
@@ -23,6 +27,19 @@ fn update(tab: BrowserTab, name: Str, entry: Entry) {
   tab.click(css("dialog label", text: entry.label))
   tab.type("Note", "Why")
   tab.click("Log it")
+}
+
+test "an answer isn't logged against the next person when a colleague moves the list on" {
+  play(() => {
+    Desk { supervisor, sam, ann, bo, trip, .. } = open_desk()
+    tab = sam.open_tab("/trips/{trip}")
+    log_call(supervisor, trip, ann, :message)
+    expect becomes_true(5s, () => tab.is_visible("Ring Bo"))
+    wait(2s)
+    tab.click("Declined")
+    expect step_of(sam, trip) == :ring(bo)
+    expect tab.has_text(css("body"), "changed")
+  })
 }
 
 test "a press is stopped once if a colleague's entries took the card through an award and on" {
@@ -100,6 +117,62 @@ test "a press that a colleague's entries overtake is refused, and pressing again
       and tab.has_text(css("body"), "Someone else has just")
     tab.click("Declined")
     expect last_logged(tab) == "Bo: Declined"
+  })
+}
+
+test "a note about one person isn't saved with the next one's call" {
+  play(() => {
+    Desk { supervisor, sam, ann, trip, .. } = open_desk()
+    tab = sam.open_tab("/trips/{trip}")
+    tab.type("Note on this call", "In hospital")
+    log_call(supervisor, trip, ann, :message)
+    expect becomes_true(5s, () => tab.is_visible("Ring Bo"))
+
+    // The first press is stopped, since the card has changed.
+    for _ in 0..2 {
+      wait(2s)
+      tab.click("Declined")
+    }
+
+    expect tab.texts(css(".log p"))[0] == "Bo: Declined" and tab.count(css(".log q")) == 0
+  })
+}
+
+type Interruption = call | leave | senior_added | other_award | late_yes | taken_back | hire_date
+
+test "whatever happens during a call, its note stays with that person, and isn't lost" {
+  play(() => {
+    Desk { supervisor, sam, ann, bo, cy, trip } = open_desk()
+    log_call(sam, trip, ann, :message)
+    other = sam.send(Server.trips.open(tuesday_trip("202", 7, 9)))
+    log_call(sam, other, ann, :declined)
+    tab = sam.open_tab("/trips/{trip}")
+    tab.type("Note on this call", "In hospital")
+    match each(Interruption.all) {
+      :call => log_call(supervisor, trip, bo, :message)
+      :leave => revise(supervisor, bo, record => { record.availability = :on_leave })
+      :senior_added => _ = supervisor.send(Server.crew.add(volunteer("Zed", 900, "1999-01-01")))
+      :other_award => give(supervisor, other, bo)
+      :late_yes => log_call(supervisor, trip, ann, :accepted)
+      :taken_back => log_call(supervisor, trip, ann, :reset, note: "Wrong row")
+      :hire_date => revise(supervisor, cy, record => { record.hired.year = 2005 })
+    }
+
+    expect becomes_true(5s, () => not tab.is_visible("Ring Bo"))
+    expect not tab.is_visible("Note on this call") or tab.value("Note on this call") == ""
+    expect tab.has_text(css("body"), "In hospital")
+  })
+}
+
+test "a call is logged once, whatever the network does" {
+  play(() => {
+    Desk { sam, bo, trip, .. } = open_desk()
+    tab = sam.open_tab("/trips/{trip}")
+    tab.set_network(each(:lost_request(1), :lost_reply(1), :repeat(5s)))
+    tab.click("Declined")
+    wait(45s)
+    expect step_of(sam, trip) == :ring(bo)
+      and tab.texts(css(".log p")) == ["Ann: Declined", "Trip opened"]
   })
 }
 
