@@ -1,7 +1,8 @@
 import test_tabs { BrowserTab, open_tab }
-import server/scenarios { Reply, TestClient, anonymous, as_user, checkpoint }
+import server/scenarios { Reply, TestClient, anonymous, as_user, checkpoint, wait }
 import ./main { play }
-import ./testing/accounts { invited, mailed_code, sign_in_by_form }
+import ./people
+import ./testing/accounts { invited, mailed_code, sign_in_by_form, signed_in }
 
 pub fn joined(name: Str) -> TestClient {
   if not anyone_may_join { return invited(name).0 }
@@ -51,6 +52,25 @@ test "nobody joins without the code that was mailed to their address" with scena
     code = if anyone_may_join { mailed_code("ann", since) } else { "" }
     refusal = if anyone_may_join { "That code is wrong" } else { "You need an invitation" }
     expect post_join("bo", code).contains(refusal)
+    expect anonymous().send(Server.account.sign_in("bo@example.com", "a-password")) fails _
+  })
+}
+
+test "a stranger who asks to join is refused, with or without a code, and isn't mailed"
+    with scenarios {
+  play(() => {
+    (admin, since) = (signed_in("admin"), checkpoint())
+    codes: List<Text?> = [none, "123456"]
+    for code in codes {
+      expect anonymous()
+          .send(Server.account.join("Bo", "bo@example.com", "a-password", code)) fails e
+        and e.kind is :forbidden
+        and e.message == "You need an invitation to join."
+    }
+
+    wait(1m)
+    expect since.outgoing_calls("MAIL").is_empty()
+    expect admin.send(Server.people.list()).map(it => copy it.email) == ["admin@example.com"]
     expect anonymous().send(Server.account.sign_in("bo@example.com", "a-password")) fails _
   })
 }

@@ -1,10 +1,15 @@
 import tasks
 import test_tabs { css }
 import server/scenarios
+import ./call_sheet
 import ./main { play }
+import ./trips
 import ./testing/accounts { crew_account, promoted }
 import ./testing/desks { Desk, desk_after_award, open_desk }
-import ./testing/steps { concerns_on, decide, give, log_call, verdict_on }
+import ./testing/samples { tuesday_trip }
+import ./testing/steps {
+  call_off, concerns_on, decide, give, log_call, open_trip_10, put_on_leave, verdict_on,
+}
 
 with scenarios
 
@@ -156,5 +161,24 @@ test "a complaint is someone's own if it's from any account of theirs, whatever 
     at_work.send(Server.concerns.complain(trip, ann, "Why?"))
     expect at_home.send(Server.concerns.complain(trip, ann, "Why?")) fails e
       and e.message.contains("already questioned")
+  })
+}
+
+test "a trip that's opened again under another number raises nothing, but can be complained of" {
+  play(() => {
+    Desk { supervisor, sam, ann, bo, .. } = open_desk()
+    trip = open_trip_10(sam)
+    log_call(sam, trip, ann, :accepted)
+    put_on_leave(supervisor, ann)
+    call_off(sam, trip, :open)
+    expect sam.send(Server.concerns.complain(trip, ann, "Why?")) fails e
+      and e.message == "That trip hasn't been awarded."
+
+    reopened = sam.send(Server.trips.open(tuesday_trip("10-B", 6, 14)))
+    give(sam, reopened, bo)
+    expect verdict_on(sam, reopened) == :in_order
+    expect sam.send(Server.call_sheet.get(reopened)).log.all(event => event.note.is_empty())
+    sam.send(Server.concerns.complain(reopened, ann, "Why?"))
+    expect verdict_on(sam, reopened) == :to_review
   })
 }

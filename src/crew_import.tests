@@ -41,3 +41,33 @@ test "one bad row is named, and nobody is added" {
     expect supervisor.send(Server.crew.list()).is_empty()
   })
 }
+
+test "a heading isn't a row, but only on the first line" {
+  play(() => {
+    supervisor = supervisor_with_fleet()
+    expect supervisor.send(Server.crew_import.add_rows("NAME\tNumber\n\n")) fails e
+      and e.message == "Paste at least one row."
+      and e.field == "rows"
+    expect supervisor.send(Server.crew_import.add_rows("\nNAME\tNumber\n")) fails e
+      and e.message == "Row 2: It should have 6 columns, and not 2. Nobody was added."
+      and e.field == "rows"
+  })
+}
+
+test "a bad row's number counts the heading and blank lines" {
+  play(() => {
+    supervisor = supervisor_with_fleet()
+    mistakes: List<(Text, Text)> = [
+      ("ask Bo\tA320", "“ask Bo” isn't a phone number."),
+      ("555 0200\tB747", "The B747 isn't in the fleet, so take that qualification off."),
+    ]
+
+    for (last_cells, problem) in mistakes {
+      rows = "Name\tNumber\n{ann}\n\nBo\t200\tCaptain\t2010-06-01\t{last_cells}"
+      expect supervisor.send(Server.crew_import.add_rows(rows)) fails e
+        and e.message == "Row 4: {problem} Nobody was added."
+    }
+
+    expect supervisor.send(Server.crew.list()).is_empty()
+  })
+}

@@ -251,3 +251,20 @@ test "an award that was cleared goes back to review if the late entry was a mist
       and verdict_on(sam, trip) == :to_review
   })
 }
+
+test "of two late Duties, only the second to turn out a mistake sends the award back to review" {
+  play(() => {
+    Desk { supervisor, sam, ann, bo, .. } = open_desk()
+    trip = open_trip_10(sam)
+    first = enter(supervisor, ann, :duty, "Tue 05:00", "Tue 09:00")
+    second = enter(supervisor, ann, :duty, "Tue 10:00", "Tue 18:00")
+    give(sam, trip, bo)
+    expect doubts(sam, trip) == ["Ann rostered"]
+    decide(supervisor, concerns_on(sam, trip)[0], :not_passed_over)
+    supervisor.send(Server.rosters.withdraw(first, true))
+    expect doubts(sam, trip) == ["Ann rostered"] and verdict_on(sam, trip) == :in_order
+    supervisor.send(Server.rosters.withdraw(second, true))
+    expect doubts(sam, trip) == ["Ann rostered", "Ann mistaken"]
+      and verdict_on(sam, trip) == :to_review
+  })
+}

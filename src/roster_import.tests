@@ -3,8 +3,9 @@ import server/scenarios
 import ../share/wording
 import ./main { play }
 import ./rosters
+import ./testing/accounts { crew_account }
 import ./testing/desks { Desk, open_desk }
-import ./testing/steps { enter, entries_of }
+import ./testing/steps { doubts, enter, entries_of, give, open_trip_10 }
 
 with scenarios
 
@@ -77,5 +78,40 @@ test "a paste has up to 10,000 rows" {
       and e.message == "Paste up to 10,000 rows at a time. Nothing was added."
     expect supervisor.send(Server.roster_import.add_rows(row.repeat(10_000)))
       == Pasted { added: 1, skipped: 9_999 }
+  })
+}
+
+test "a heading isn't a row, but only on the first line" {
+  play(() => {
+    supervisor = open_desk().supervisor
+    expect supervisor.send(Server.roster_import.add_rows("EMPLOYEE NUMBER\tKind\n\n")) fails e
+      and e.message == "Paste at least one row."
+      and e.field == "rows"
+    expect supervisor.send(Server.roster_import.add_rows("\nEMPLOYEE NUMBER\tKind\n")) fails e
+      and e.message == "Row 2: It should have 4 columns, and not 2. Nothing was added."
+      and e.field == "rows"
+  })
+}
+
+test "a bad row's number counts the heading and blank lines" {
+  play(() => {
+    Desk { supervisor, ann, .. } = open_desk()
+    rows = "Employee number\tKind\n{anns_duty}\n\n{anns_duty.replace("Duty", "Leave")}"
+    expect supervisor.send(Server.roster_import.add_rows(rows)) fails e
+      and e.message == "Row 4: “Leave” isn't Duty or Away. Nothing was added."
+    expect entries_of(supervisor, ann).is_empty()
+  })
+}
+
+test "a row that repeats someone's own Away is skipped, so it raises no concern for them" {
+  play(() => {
+    Desk { supervisor, sam, ann, cy, .. } = open_desk()
+    trip = open_trip_10(sam)
+    _ = enter(crew_account(supervisor, ann, "ann"), ann, :away, "Tue 00:00", "Wed 00:00")
+    away = "Away\t2027-03-02 00:00\t2027-03-03 00:00"
+    expect supervisor.send(Server.roster_import.add_rows("300\t{away}\n200\t{away}"))
+      == Pasted { added: 1, skipped: 1 }
+    give(sam, trip, cy)
+    expect doubts(sam, trip) == ["Bo rostered"]
   })
 }
