@@ -40,7 +40,7 @@ fn displacement(db: State, trip: Trip, id: Text, winner: CrewMember) -> Cause? {
   claim result == doubt.displacement(db, trip, id)
 
   (made, member) = (try trip.award, try db.crew.get(id))
-  if not was_ever_owed(db, trip, id, member, winner) { return none }
+  if not ever_comes_first(db, trip, id, member, winner) { return none }
   since = rested_by(trip.plan.starts)
   if db.plans_held_by(id, since).any(held => proper_order.are_too_close(held, trip.plan)) {
     return none
@@ -48,7 +48,7 @@ fn displacement(db: State, trip: Trip, id: Text, winner: CrewMember) -> Cause? {
 
   clashes = db.entries_of(id, since)
     .filter(it => it.stands() and proper_order.rules_out(it.span, trip.plan))
-  if clashes.any(entry => not is_late(entry, trip)) { return none }
+  if clashes.any(entry => is_good_reason(entry, trip)) { return none }
   if clashes.is_empty() and not was_cut_short_by_entry(db, trip, made, id) {
     :changed_while_open
   } else {
@@ -56,12 +56,21 @@ fn displacement(db: State, trip: Trip, id: Text, winner: CrewMember) -> Cause? {
   }
 }
 
-// Says whether someone else added an entry once the trip counted as open.
-fn is_late(entry: RosterEntry, trip: Trip) -> Bool {
-  entry.version > trip.roster_version and not entry.is_own
+// Says whether an entry is their own, or was there before the trip counted as open. Any other entry
+// is a late one.
+fn is_good_reason(entry: RosterEntry, trip: Trip) -> Bool {
+  claim result == doubt.is_good_reason(entry, trip)
+
+  entry.version <= trip.roster_version or entry.is_own
 }
 
-fn was_ever_owed(db: State, trip: Trip, id: Text, member: CrewMember, winner: CrewMember) -> Bool {
+fn ever_comes_first(
+  db: State,
+  trip: Trip,
+  id: Text,
+  member: CrewMember,
+  winner: CrewMember,
+) -> Bool {
   claim result == any i in 0..member.history.size {
     member.is_in_force_since(i, trip.edits_count_from()) and any j in 0..winner.history.size {
       winner.is_in_force_since(j, trip.edits_count_from())
@@ -73,7 +82,7 @@ fn was_ever_owed(db: State, trip: Trip, id: Text, member: CrewMember, winner: Cr
     (member.first_in_force(trip.edits_count_from()), winner.first_in_force(trip.edits_count_from()))
   any i in first..member.history.size {
     any j in winners_first..winner.history.size {
-      was_owed(db, trip, id, member.history[i].record, winner.history[j].record)
+      comes_first(db, trip, id, member.history[i].record, winner.history[j].record)
     }
   }
 }
@@ -153,12 +162,14 @@ fn is_missed(db: State, trip_id: Text, trip: Trip, id: Text) -> Bool {
   award = trip.award else return false
   record = db.crew.get(id)?.true_record_at(award.stamp.at) else return false
   winners = db.crew.get(award.winner.id)?.true_record_at(award.stamp.at) else return false
-  was_owed(db, trip, id, record, winners) and not was_excused(db, trip, award, id)
+  comes_first(db, trip, id, record, winners) and not was_excused(db, trip, award, id)
 }
 
 // Says whether the award should have waited for someone who was free, had these been their record
 // and the winner's.
-fn was_owed(db: State, trip: Trip, id: Text, record: Record, winners: Record) -> Bool {
+fn comes_first(db: State, trip: Trip, id: Text, record: Record, winners: Record) -> Bool {
+  claim result == doubt.comes_first(db, trip, id, record, winners)
+
   award = trip.award else return false
   id != award.winner.id
     and proper_order.is_senior(record, winners)
@@ -196,10 +207,10 @@ fn was_cut_short_by_entry(db: State, trip: Trip, award: Award, id: Text) -> Bool
 
   (message, reply_by) = unanswered_message(trip, id) else return false
   db.any_entry(id, rested_by(trip.plan.starts), entry => {
-    is_late(entry, trip)
+    not is_good_reason(entry, trip)
       and entry.version <= award.roster_version
       and entry.added.at < reply_by
-      and outlasted(entry, message)
+      and not was_withdrawn_before(entry, message)
       and proper_order.rules_out(entry.span, trip.plan)
   })
 }
@@ -211,10 +222,12 @@ fn unanswered_message(trip: Trip, id: Text) -> (Call, Moment)? {
   (latest, reply_by)
 }
 
-fn outlasted(entry: RosterEntry, call: Call) -> Bool {
-  withdrawal = entry.withdrawal else return true
-  version = call.roster_version else return withdrawal.stamp.at > call.stamp.at
-  withdrawal.version > version
+fn was_withdrawn_before(entry: RosterEntry, call: Call) -> Bool {
+  claim result == doubt.was_withdrawn_before(entry, call)
+
+  withdrawal = entry.withdrawal else return false
+  version = call.roster_version else return withdrawal.stamp.at <= call.stamp.at
+  withdrawal.version <= version
 }
 
 // Flags the awards that turn out to have missed someone, now that `db` has their entry as a
@@ -238,19 +251,21 @@ fn is_exposed(db: State, trip: Trip, entry: RosterEntry) -> Bool {
 
   award = trip.award else return false
   (id, from, at) = (copy entry.crew_id, trip.edits_count_from(), award.stamp.at)
-  if not counted_against(entry, trip, award) or was_excused(db, trip, award, id) { return false }
+  if not rules_out_at_award(entry, trip, award) or was_excused(db, trip, award, id) { return false }
   member = db.crew.get(id) else return false
   winner = db.crew.get(award.winner.id) else return false
-  if is_late(entry, trip) {
+  if not is_good_reason(entry, trip) {
     record = member.true_record_at(at) else return false
     winners = winner.true_record_at(at) else return false
-    return was_owed(db, trip, id, record, winners) and not had_entry(db, trip, award, id)
+    return comes_first(db, trip, id, record, winners)
+      and not was_rostered_at_award(db, trip, award, id)
   }
 
   // This excused any change that was made while the trip was open, so those count now.
   any i in 0..member.history.size {
     member.true_revision(i, from, at) is some(record) and any j in 0..winner.history.size {
-      winner.true_revision(j, from, at) is some(winners) and was_owed(db, trip, id, record, winners)
+      winner.true_revision(j, from, at) is some(winners)
+        and comes_first(db, trip, id, record, winners)
     }
   }
 }
@@ -309,7 +324,7 @@ fn runner_up(db: State, trip_id: Text) -> Miss? {
   first = try queue.first_where(place => was_free(db, trip, award, place.1))
   prove every place in queue {
     doubt.was_booked(db, trip, award, place.1)
-      or doubt.had_entry(db, trip, award, place.1)
+      or doubt.was_rostered_at_award(db, trip, award, place.1)
       or first <= place
   }
 
@@ -337,35 +352,38 @@ fn place_in_queue(db: State, trip: Trip, id: Text) -> ((Int, Int), Text)? {
 }
 
 fn was_free(db: State, trip: Trip, award: Award, id: Text) -> Bool {
-  not had_entry(db, trip, award, id) and not was_booked(db, trip, award, id)
+  not was_rostered_at_award(db, trip, award, id) and not was_booked(db, trip, award, id)
 }
 
 fn was_excused(db: State, trip: Trip, award: Award, id: Text) -> Bool {
   claim result == doubt.was_excused(db, trip, award, id)
 
   db.any_entry(id, rested_by(trip.plan.starts), entry => {
-    counted_against(entry, trip, award) and not is_late(entry, trip)
+    rules_out_at_award(entry, trip, award) and is_good_reason(entry, trip)
   }) or was_booked(db, trip, award, id)
 }
 
 // Says whether any entry ruled them out at the award, or a late one did in their reply time.
-pub fn was_rostered(db: State, miss: Miss) -> Bool {
-  claim result == doubt.was_rostered(db, miss.trip_id, miss.crew_id)
+pub fn was_rostered_at_award_or_in_reply_time(db: State, miss: Miss) -> Bool {
+  claim result == doubt.was_rostered_at_award_or_in_reply_time(db, miss.trip_id, miss.crew_id)
 
   db.trips.read(miss.trip_id, trip => {
     award = trip.award else return false
-    had_entry(db, trip, award, miss.crew_id)
+    was_rostered_at_award(db, trip, award, miss.crew_id)
       or was_cut_short_by_entry(db, trip, award, miss.crew_id)
   }) == true
 }
 
-fn had_entry(db: State, trip: Trip, award: Award, id: Text) -> Bool {
-  claim result == doubt.had_entry(db, trip, award, id)
+fn was_rostered_at_award(db: State, trip: Trip, award: Award, id: Text) -> Bool {
+  claim result == doubt.was_rostered_at_award(db, trip, award, id)
 
-  db.any_entry(id, rested_by(trip.plan.starts), entry => counted_against(entry, trip, award))
+  db.any_entry(id, rested_by(trip.plan.starts), entry => rules_out_at_award(entry, trip, award))
 }
 
-fn counted_against(entry: RosterEntry, trip: Trip, award: Award) -> Bool {
+// Says whether an entry stood at the award and ruled the trip out, unless it was a mistake.
+fn rules_out_at_award(entry: RosterEntry, trip: Trip, award: Award) -> Bool {
+  claim result == doubt.rules_out_at_award(entry, trip, award)
+
   if entry.version > award.roster_version { return false }
   if entry.withdrawal is some(withdrawal)
       and (withdrawal.is_mistake or withdrawal.version <= award.roster_version) {

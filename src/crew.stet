@@ -175,7 +175,9 @@ fn flag_each_once(db: State, found: Found) -> List<Flag> {
       } else {
         found.missed.has(flag.miss)
           and flag.cause
-            == if doubt.was_rostered(db, flag.miss.trip_id, flag.miss.crew_id) {
+            == if doubt.was_rostered_at_award_or_in_reply_time(
+              db, flag.miss.trip_id, flag.miss.crew_id,
+            ) {
               Cause.corrected_but_rostered
             } else {
               Cause.corrected
@@ -187,7 +189,11 @@ fn flag_each_once(db: State, found: Found) -> List<Flag> {
   found.runners_up.map(miss => Flag { miss, cause: :winner_ineligible })
     + found.missed.filter(miss => not flagged.has(miss)).map(miss => Flag {
       miss,
-      cause: if audit.was_rostered(db, miss) { :corrected_but_rostered } else { :corrected },
+      cause: if audit.was_rostered_at_award_or_in_reply_time(db, miss) {
+        :corrected_but_rostered
+      } else {
+        :corrected
+      },
     })
 }
 
@@ -217,7 +223,7 @@ fn add_revision(edit db: State, id: Text, revision: Revision, phone: Phone) -> F
   // One that an entry still explains is only raised so that the entry doesn't go unnoticed.
   missed = misses_since(db, id, since).filter(miss => {
     db.concerns.count_under((miss.trip_id, miss.crew_id)) == 0
-      or not (known.has(miss) or audit.was_rostered(db, miss))
+      or not (known.has(miss) or audit.was_rostered_at_award_or_in_reply_time(db, miss))
   })
 
   new_wins = wrongly_won_since(db, id, since).filter(trip_id => not known_wins.has(trip_id))

@@ -55,7 +55,7 @@ pub spec fn was_cut_short_by_entry(db: State, trip: Trip, award: Award, id: Text
   }
 }
 
-spec fn was_withdrawn_before(entry: RosterEntry, call: Call) -> Bool {
+pub spec fn was_withdrawn_before(entry: RosterEntry, call: Call) -> Bool {
   withdrawal = entry.withdrawal else return false
   if call.roster_version is some(version) {
     withdrawal.version <= version
@@ -147,29 +147,31 @@ pub spec fn is_missed(db: State, trip_id: Text, id: Text) -> Bool {
 }
 
 // An entry stood at the award, ruled them out of the trip, and hasn't turned out to be a mistake.
-pub spec fn counted_against(entry: RosterEntry, trip: Trip, award: Award) -> Bool {
+pub spec fn rules_out_at_award(entry: RosterEntry, trip: Trip, award: Award) -> Bool {
   entry.version <= award.roster_version
     and not (entry.withdrawal is some(withdrawal)
       and (withdrawal.is_mistake or withdrawal.version <= award.roster_version))
     and proper_order.rules_out(entry.span, trip.plan)
 }
 
-pub spec fn was_rostered(db: State, trip_id: Text, id: Text) -> Bool {
+pub spec fn was_rostered_at_award_or_in_reply_time(db: State, trip_id: Text, id: Text) -> Bool {
   db.trips.row(trip_id) is some(trip)
     and trip.award is some(award)
-    and (had_entry(db, trip, award, id) or was_cut_short_by_entry(db, trip, award, id))
+    and (was_rostered_at_award(db, trip, award, id) or was_cut_short_by_entry(db, trip, award, id))
 }
 
-pub spec fn had_entry(db: State, trip: Trip, award: Award, id: Text) -> Bool {
+pub spec fn was_rostered_at_award(db: State, trip: Trip, award: Award, id: Text) -> Bool {
   any entry: RosterEntry {
-    db.has_entry(id, entry) and counted_against(entry, trip, award)
+    db.has_entry(id, entry) and rules_out_at_award(entry, trip, award)
   }
 }
 
 // There was a good reason to skip them.
 pub spec fn was_excused(db: State, trip: Trip, award: Award, id: Text) -> Bool {
   was_booked(db, trip, award, id) or any entry: RosterEntry {
-    db.has_entry(id, entry) and counted_against(entry, trip, award) and is_good_reason(entry, trip)
+    db.has_entry(id, entry)
+      and rules_out_at_award(entry, trip, award)
+      and is_good_reason(entry, trip)
   }
 }
 
@@ -219,7 +221,7 @@ pub spec fn contender(db: State, trip: Trip, id: Text) -> Record? {
   could_have_had_it = id != award.winner.id
     and proper_order.is_fit_for(record, trip.plan)
     and not was_booked(db, trip, award, id)
-    and not had_entry(db, trip, award, id)
+    and not was_rostered_at_award(db, trip, award, id)
     and not had_fair_turn(db, trip, award, id)
   if could_have_had_it { some(record) } else { none }
 }
@@ -280,7 +282,7 @@ pub spec fn displacement(db: State, trip: Trip, id: Text) -> Cause? {
 pub spec fn flags_the_missed(before: State, after: State, stamp: Stamp) -> Bool {
   every miss: Miss {
     is_due = comes_to_light(before, after, miss) and not has_lost_out(before, after, miss)
-    is_rostered = was_rostered(after, miss.trip_id, miss.crew_id)
+    is_rostered = was_rostered_at_award_or_in_reply_time(after, miss.trip_id, miss.crew_id)
     is_raised(before, after, miss, Concern { cause: :corrected, stamp })
         == (is_due and not is_rostered)
       and is_raised(before, after, miss, Concern { cause: :corrected_but_rostered, stamp })
@@ -317,7 +319,7 @@ pub spec fn comes_to_light(before: State, after: State, miss: Miss) -> Bool {
     and is_missed(after, miss.trip_id, miss.crew_id)
     and (before.concerns.count_under((miss.trip_id, miss.crew_id)) == 0
       or not (is_missed(before, miss.trip_id, miss.crew_id)
-        or was_rostered(after, miss.trip_id, miss.crew_id)))
+        or was_rostered_at_award_or_in_reply_time(after, miss.trip_id, miss.crew_id)))
 }
 
 // Their row has just been given a revision that reaches back to this award.
@@ -350,7 +352,7 @@ pub spec fn is_exposed(db: State, trip: Trip, entry: RosterEntry) -> Bool {
   award = trip.award else return false
   (id, from, at) = (entry.crew_id, trip.edits_count_from(), award.stamp.at)
   (some(member), some(winner)) = (db.crew.row(id), db.crew.row(award.winner.id)) else return false
-  counted_against(entry, trip, award)
+  rules_out_at_award(entry, trip, award)
     and not was_excused(db, trip, award, id)
     and if is_good_reason(entry, trip) {
       any i in 0..member.history.size {
@@ -361,7 +363,7 @@ pub spec fn is_exposed(db: State, trip: Trip, entry: RosterEntry) -> Bool {
         }
       }
     } else {
-      not had_entry(db, trip, award, id)
+      not was_rostered_at_award(db, trip, award, id)
         and member.true_record_at(at) is some(record)
         and winner.true_record_at(at) is some(winners)
         and comes_first(db, trip, id, record, winners)
