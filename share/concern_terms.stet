@@ -1,7 +1,7 @@
 // A concern is a doubt about whether someone was passed over for a trip.
 import ./trip_terms { Reason }
 
-// The server raises all but the first by itself, as src/audit.stet explains.
+// The server raises all but the first by itself, in src/audit.
 pub type Cause =
   | complaint(Reason)
   | changed_while_open

@@ -4,7 +4,7 @@ import server/backend { Tx }
 import ../share/call_terms { Line }
 import ../share/wording
 import ./access
-import ./audit
+import ./audit/at_award
 import ./call_order
 import ./calling
 import ./concern { Concern, ConcernKey }
@@ -22,7 +22,7 @@ export mutation award(edit db: State, edit tx: Tx, trip_id: Text, crew_id: Text)
   var trip = access.trip(db, tx.role, trip_id)
   calling.check_open(db, trip, tx.now)
   trip.award = award_to(db, trip, crew_id, Stamp(db, tx))
-  displaced = audit.displaced_while_open(db, trip_id, trip)
+  displaced = at_award.displaced_while_open(db, trip_id, trip)
   db.trips.put(trip_id, trip)
   concerns.raise(edit db, edit tx, displaced)
   prove every key: ConcernKey {

@@ -6,7 +6,8 @@ import server/private_rows { Private }
 import ../share/concern_terms { Cause }
 import ../share/crew_terms { Phone, Record }
 import ./access
-import ./audit
+import ./audit/correction
+import ./audit/ineligible_winner
 import ./concern { ConcernKey, Flag, Miss }
 import ./concerns
 import ./crew_member { CrewMember, Revision }
@@ -189,7 +190,7 @@ fn flag_each_once(db: State, found: Found) -> List<Flag> {
   found.runners_up.map(miss => Flag { miss, cause: :winner_ineligible })
     + found.missed.filter(miss => not flagged.has(miss)).map(miss => Flag {
       miss,
-      cause: if audit.was_rostered_at_award_or_in_reply_time(db, miss) {
+      cause: if correction.was_rostered_at_award_or_in_reply_time(db, miss) {
         :corrected_but_rostered
       } else {
         :corrected
@@ -223,19 +224,19 @@ fn add_revision(edit db: State, id: Text, revision: Revision, phone: Phone) -> F
   // One that an entry still explains is only raised so that the entry doesn't go unnoticed.
   missed = misses_since(db, id, since).filter(miss => {
     db.concerns.count_under((miss.trip_id, miss.crew_id)) == 0
-      or not (known.has(miss) or audit.was_rostered_at_award_or_in_reply_time(db, miss))
+      or not (known.has(miss) or correction.was_rostered_at_award_or_in_reply_time(db, miss))
   })
 
   new_wins = wrongly_won_since(db, id, since).filter(trip_id => not known_wins.has(trip_id))
-  Found { missed, runners_up: audit.runners_up(db, new_wins) }
+  Found { missed, runners_up: ineligible_winner.runners_up(db, new_wins) }
 }
 
 fn misses_since(db: State, id: Text, since: Moment?) -> List<Miss> {
-  audit.misses_involving(db, id, since else return [])
+  correction.misses_involving(db, id, since else return [])
 }
 
 fn wrongly_won_since(db: State, id: Text, since: Moment?) -> List<Text> {
-  audit.wrongly_won(db, id, since else return [])
+  ineligible_winner.wrongly_won(db, id, since else return [])
 }
 
 // An earlier one is a slip, and would put that person ahead of everyone.

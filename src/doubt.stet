@@ -1,5 +1,5 @@
 // Which awards a change to the crew list or a roster throws in doubt. Only proofs use this. Keep it
-// apart from audit.stet, which finds them, so that one slip can't change both.
+// apart from src/audit, which finds them, so that one slip can't change both.
 import server/private_rows { Private }
 import ../share/concern_terms { Cause }
 import ../share/crew_terms { Record }

@@ -4,7 +4,7 @@ import time
 import server/backend { Tx, User }
 import ../share/roster_terms { Kind, Span, longest_span_days }
 import ./access
-import ./audit
+import ./audit/mistaken_entry
 import ./concerns
 import ./doubt
 import ./names
@@ -123,6 +123,6 @@ export mutation withdraw(edit db: State, edit tx: Tx, id: Text, is_mistake: Bool
   withdrawal = Withdrawal { stamp: Stamp(db, tx), version: db.roster_version, is_mistake }
   db.entries.put(id, RosterEntry { ..entry, withdrawal })
   if is_mistake {
-    concerns.raise(edit db, edit tx, audit.missed_by_mistake(db, entry))
+    concerns.raise(edit db, edit tx, mistaken_entry.missed_by_mistake(db, entry))
   }
 }

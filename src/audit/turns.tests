@@ -3,20 +3,20 @@ import calls { Edit }
 import test_tabs { css }
 import server/saved_state
 import server/scenarios { kill, move_clock, start, wait }
-import ./awards
-import ./crew { Details }
-import ./main { play }
-import ./own_calls
-import ./roles { Role }
-import ./roster_entry { Withdrawal }
-import ./rosters
-import ./stamp { Stamp }
-import ./trip { Call }
-import ./testing/accounts { crew_account }
-import ./testing/desks { Desk, open_desk }
-import ./testing/forged { entry_row, force_call, force_entry, two_captains }
-import ./testing/samples { day, disqualify, noon, qualify }
-import ./testing/steps {
+import ../awards
+import ../crew { Details }
+import ../main { play }
+import ../own_calls
+import ../roles { Role }
+import ../roster_entry { Withdrawal }
+import ../rosters
+import ../stamp { Stamp }
+import ../trip { Call }
+import ../testing/accounts { crew_account }
+import ../testing/desks { Desk, open_desk }
+import ../testing/forged { entry_row, force_call, force_entry, two_captains }
+import ../testing/samples { day, disqualify, noon, qualify }
+import ../testing/steps {
   concerns_on, correct, decide, doubts, enter, give, log_call, revise, stop_the_clock, verdict_on,
 }
 
