@@ -3,14 +3,12 @@ import calls { Edit }
 import time
 import server/backend { Tx, User }
 import server/private_rows { Private }
-import ../share/concern_terms { Cause }
 import ../share/crew_terms { Phone, Record }
 import ./access
 import ./audit/correction
-import ./audit/ineligible_winner
-import ./concern { ConcernKey, Flag, Miss }
+import ./concern { ConcernKey, Miss }
 import ./concerns
-import ./crew_member { CrewMember, Revision }
+import ./crew_member { Revision }
 import ./doubt
 import ./stamp { Stamp }
 import ./state { State }
@@ -146,97 +144,14 @@ fn save(edit db: State, edit tx: Tx, id: Text, revision: Revision, phone: Phone)
     fail calls.invalid("A correction can't begin in the future.", field: "true_since")
   }
 
-  found = add_revision(edit db, id, revision, phone)
+  flags = correction.add_revision(edit db, id, revision)
   spec revised = db
-  prove every miss in found.runners_up { is_lost_trip(db, miss) }
-  prove every miss in found.missed { is_lost_trip(db, miss) }
-  flags = flag_each_once(db, found)
-  prove every flag in flags { is_lost_trip(db, flag.miss) }
+  db.phones.put(id, Private(id, phone))
   concerns.raise(edit db, edit tx, flags)
   prove every miss: Miss {
     doubt.comes_to_light(old db, db, miss) == doubt.comes_to_light(old db, revised, miss)
       and doubt.has_lost_out(old db, db, miss) == doubt.has_lost_out(old db, revised, miss)
   }
-}
-
-spec fn is_lost_trip(db: State, miss: Miss) -> Bool {
-  db.crew.row(miss.crew_id) is not none
-    and db.trips.row(miss.trip_id)?.award is some(award)
-    and award.winner.id != miss.crew_id
-}
-
-// What a revision brings to light. Someone may be in both lists.
-data Found { missed: List<Miss>, runners_up: List<Miss> }
-
-fn flag_each_once(db: State, found: Found) -> List<Flag> {
-  claim every flag: Flag {
-    result.has(flag)
-      == if found.runners_up.has(flag.miss) {
-        flag.cause is :winner_ineligible
-      } else {
-        found.missed.has(flag.miss)
-          and flag.cause
-            == if doubt.was_rostered_at_award_or_in_reply_time(
-              db, flag.miss.trip_id, flag.miss.crew_id,
-            ) {
-              Cause.corrected_but_rostered
-            } else {
-              Cause.corrected
-            }
-      }
-  }
-
-  flagged = Set.of(found.runners_up)
-  found.runners_up.map(miss => Flag { miss, cause: :winner_ineligible })
-    + found.missed.filter(miss => not flagged.has(miss)).map(miss => Flag {
-      miss,
-      cause: if correction.was_rostered_at_award_or_in_reply_time(db, miss) {
-        :corrected_but_rostered
-      } else {
-        :corrected
-      },
-    })
-}
-
-fn add_revision(edit db: State, id: Text, revision: Revision, phone: Phone) -> Found {
-  claim every miss: Miss {
-    result.missed.has(miss) == doubt.comes_to_light(old db, db, miss)
-  }
-
-  claim every miss: Miss {
-    result.runners_up.has(miss) == doubt.has_lost_out(old db, db, miss)
-  }
-
-  claim db.crew.differs_only_at((old db).crew, id)
-  claim crew_member.is_revised((old db).crew.row(id), db.crew.row(id), revision.stamp)
-  claim db.crew.row(id)?.record == revision.record
-  claim db.crew.row(id)?.history.last() == revision
-
-  since = revision.true_since?.start_of_day()
-  known = Set.of(misses_since(db, id, since))
-  known_wins = Set.of(wrongly_won_since(db, id, since))
-  var history = db.crew.get(id)?.history else []
-  history.push(revision)
-  db.crew.put(id, CrewMember { record: revision.record, history })
-  db.phones.put(id, Private(id, phone))
-
-  // A miss can be known and not yet raised, if an edit's stamp was no later than the award's.
-  // One that an entry still explains is only raised so that the entry doesn't go unnoticed.
-  missed = misses_since(db, id, since).filter(miss => {
-    db.concerns.count_under((miss.trip_id, miss.crew_id)) == 0
-      or not (known.has(miss) or correction.was_rostered_at_award_or_in_reply_time(db, miss))
-  })
-
-  new_wins = wrongly_won_since(db, id, since).filter(trip_id => not known_wins.has(trip_id))
-  Found { missed, runners_up: ineligible_winner.runners_up(db, new_wins) }
-}
-
-fn misses_since(db: State, id: Text, since: Moment?) -> List<Miss> {
-  correction.misses_involving(db, id, since else return [])
-}
-
-fn wrongly_won_since(db: State, id: Text, since: Moment?) -> List<Text> {
-  ineligible_winner.wrongly_won(db, id, since else return [])
 }
 
 // An earlier one is a slip, and would put that person ahead of everyone.
