@@ -1,5 +1,6 @@
 // Which awards a change to the crew list or a roster throws in doubt. Only proofs use this. Keep it
-// apart from src/audit, which finds them, so that one slip can't change both.
+// apart from src/audit, which finds them, so that one slip can't change both. Where a function
+// there has the name of one here, it's proved to give the same answer.
 import server/private_rows { Private }
 import ../share/concern_terms { Cause }
 import ../share/crew_terms { Record }
@@ -11,6 +12,8 @@ import ./roster_entry { RosterEntry }
 import ./stamp { Stamp }
 import ./state { State }
 import ./trip { Award, Call, Trip }
+
+// ---- Turns, for src/audit/turns.stet ----
 
 // With these as their record and the winner's, the award would have had to wait for them, unless
 // their roster or another trip ruled them out.
@@ -64,107 +67,7 @@ pub spec fn was_withdrawn_before(entry: RosterEntry, call: Call) -> Bool {
   }
 }
 
-// Edits and entries count against a new trip from when they did for the one that it replaces,
-// unless that was awarded. Otherwise they count from its opening.
-pub spec fn carries_edits_over(before: State, after: State) -> Bool {
-  every id: Text {
-    if before.trips.row(id) is none and after.trips.row(id) is some(trip) {
-      counts_from_the_right_time(before, trip)
-    }
-  }
-}
-
-spec fn counts_from_the_right_time(db: State, trip: Trip) -> Bool {
-  if every id: Text { canceled_at(db, id, trip.plan) is none } {
-    return counts_from(trip) == (trip.opened.at, db.roster_version)
-  }
-
-  any id: Text {
-    is_replaced(db, id, trip.plan)
-      and db.trips.row(id) is some(replaced)
-      and counts_from(trip)
-        == if replaced.award is none {
-          counts_from(replaced)
-        } else {
-          (trip.opened.at, db.roster_version)
-        }
-  }
-}
-
-spec fn counts_from(trip: Trip) -> (Moment, Int) { (trip.edits_count_from(), trip.roster_version) }
-
-pub spec fn is_replaced(db: State, id: Text, plan: Plan) -> Bool {
-  canceled_at(db, id, plan) is some(latest) and every other_id: Text {
-    if canceled_at(db, other_id, plan) is some(at) { at <= latest }
-  }
-}
-
-// When a trip was canceled, if it has this plan's number and position, and overlaps it.
-spec fn canceled_at(db: State, id: Text, plan: Plan) -> Moment? {
-  trip = db.trips.row(id) else return none
-  if trip.plan.number != plan.number or trip.plan.position != plan.position { return none }
-  if trip.plan.overlaps(plan) { trip.cancellation?.stamp.at } else { none }
-}
-
-// They added it themselves, or it was there before the trip began to count as open.
-pub spec fn is_good_reason(entry: RosterEntry, trip: Trip) -> Bool {
-  entry.is_own or entry.version <= trip.roster_version
-}
-
-// There's a good reason to skip them, as things stand.
-pub spec fn is_excused(db: State, trip: Trip, id: Text) -> Bool {
-  proper_order.is_booked(db, id, trip.plan) or any entry: RosterEntry {
-    db.has_entry(id, entry)
-      and entry.stands()
-      and proper_order.rules_out(entry.span, trip.plan)
-      and is_good_reason(entry, trip)
-  }
-}
-
-// They would have come first, but for some of the edits and entries that count against the trip.
-// `trip` has its award, and `db` is as it was just before that.
-pub spec fn is_displaced(db: State, trip: Trip, id: Text) -> Bool {
-  award = trip.award else return false
-  (some(member), some(winner)) = (db.crew.row(id), db.crew.row(award.winner.id)) else return false
-  not is_excused(db, trip, id) and any i in 0..member.history.size {
-    member.is_in_force_since(i, trip.edits_count_from()) and any j in 0..winner.history.size {
-      winner.is_in_force_since(j, trip.edits_count_from())
-        and comes_first(db, trip, id, member.history[i].record, winner.history[j].record)
-    }
-  }
-}
-
-// Going by all that's now known of that time, the award should have waited for them, unless someone
-// else had added to their roster while it was open.
-pub spec fn is_missed(db: State, trip_id: Text, id: Text) -> Bool {
-  opaque
-
-  trip = db.trips.row(trip_id) else return false
-  award = trip.award else return false
-  record = db.crew.row(id)?.true_record_at(award.stamp.at) else return false
-  winners = db.crew.row(award.winner.id)?.true_record_at(award.stamp.at) else return false
-  comes_first(db, trip, id, record, winners) and not was_excused(db, trip, award, id)
-}
-
-// An entry stood at the award, ruled them out of the trip, and hasn't turned out to be a mistake.
-pub spec fn rules_out_at_award(entry: RosterEntry, trip: Trip, award: Award) -> Bool {
-  entry.version <= award.roster_version
-    and not (entry.withdrawal is some(withdrawal)
-      and (withdrawal.is_mistake or withdrawal.version <= award.roster_version))
-    and proper_order.rules_out(entry.span, trip.plan)
-}
-
-pub spec fn was_rostered_at_award_or_in_reply_time(db: State, trip_id: Text, id: Text) -> Bool {
-  db.trips.row(trip_id) is some(trip)
-    and trip.award is some(award)
-    and (was_rostered_at_award(db, trip, award, id) or was_cut_short_by_entry(db, trip, award, id))
-}
-
-pub spec fn was_rostered_at_award(db: State, trip: Trip, award: Award, id: Text) -> Bool {
-  any entry: RosterEntry {
-    db.has_entry(id, entry) and rules_out_at_award(entry, trip, award)
-  }
-}
+// ---- Excuses, for src/audit/excuses.stet ----
 
 // There was a good reason to skip them.
 pub spec fn was_excused(db: State, trip: Trip, award: Award, id: Text) -> Bool {
@@ -173,6 +76,25 @@ pub spec fn was_excused(db: State, trip: Trip, award: Award, id: Text) -> Bool {
       and rules_out_at_award(entry, trip, award)
       and is_good_reason(entry, trip)
   }
+}
+
+// They added it themselves, or it was there before the trip began to count as open.
+pub spec fn is_good_reason(entry: RosterEntry, trip: Trip) -> Bool {
+  entry.is_own or entry.version <= trip.roster_version
+}
+
+pub spec fn was_rostered_at_award(db: State, trip: Trip, award: Award, id: Text) -> Bool {
+  any entry: RosterEntry {
+    db.has_entry(id, entry) and rules_out_at_award(entry, trip, award)
+  }
+}
+
+// An entry stood at the award, ruled them out of the trip, and hasn't turned out to be a mistake.
+pub spec fn rules_out_at_award(entry: RosterEntry, trip: Trip, award: Award) -> Bool {
+  entry.version <= award.roster_version
+    and not (entry.withdrawal is some(withdrawal)
+      and (withdrawal.is_mistake or withdrawal.version <= award.roster_version))
+    and proper_order.rules_out(entry.span, trip.plan)
 }
 
 pub spec fn was_booked(db: State, trip: Trip, award: Award, id: Text) -> Bool {
@@ -189,55 +111,7 @@ pub spec fn was_booked(db: State, trip: Trip, award: Award, id: Text) -> Bool {
     }
 }
 
-// Going by all that the crew list now says of that time, its winner wasn't eligible.
-pub spec fn has_ineligible_winner(db: State, trip_id: Text) -> Bool {
-  opaque
-
-  trip = db.trips.row(trip_id) else return false
-  award = trip.award else return false
-  db.crew.row(award.winner.id)?.true_record_at_win(trip.plan, award.stamp.at) is some(record)
-    and not proper_order.is_fit_for(record, trip.plan)
-}
-
-// They're the most senior of those who could have had the trip in place of its winner. Backdating
-// can give two people the same hire date and number, and then their ids decide.
-pub spec fn is_runner_up(db: State, trip_id: Text, id: Text) -> Bool {
-  opaque
-
-  trip = db.trips.row(trip_id) else return false
-  record = contender(db, trip, id) else return false
-  every other_id: Text {
-    if contender(db, trip, other_id) is some(other) {
-      proper_order.is_senior(record, other)
-        or (not proper_order.is_senior(other, record) and id <= other_id)
-    }
-  }
-}
-
-// Their record at the award, if they were eligible and hadn't had a fair turn.
-pub spec fn contender(db: State, trip: Trip, id: Text) -> Record? {
-  award = trip.award else return none
-  record = db.crew.row(id)?.true_record_at(award.stamp.at) else return none
-  could_have_had_it = id != award.winner.id
-    and proper_order.is_fit_for(record, trip.plan)
-    and not was_booked(db, trip, award, id)
-    and not was_rostered_at_award(db, trip, award, id)
-    and not had_fair_turn(db, trip, award, id)
-  if could_have_had_it { some(record) } else { none }
-}
-
-// The trip was awarded at this moment or later. Every award is made before its report time.
-pub spec fn is_awarded_since(db: State, trip_id: Text, since: Moment) -> Bool {
-  db.trips.row(trip_id) is some(trip)
-    and trip.award is some(award)
-    and since <= award.stamp.at < trip.plan.starts
-}
-
-pub spec fn is_miss_involving(db: State, miss: Miss, crew_id: Text, since: Moment) -> Bool {
-  is_missed(db, miss.trip_id, miss.crew_id)
-    and is_awarded_since(db, miss.trip_id, since)
-    and (miss.crew_id == crew_id or db.trips.row(miss.trip_id)?.award?.winner.id == crew_id)
-}
+// ---- At an award, for src/audit/at_award.stet ----
 
 // A change that awards a trip flags each person who was displaced, and nothing else flags them so.
 // The concern is about their roster if that rules them out, or did in their reply time, and
@@ -277,124 +151,26 @@ pub spec fn displacement(db: State, trip: Trip, id: Text) -> Cause? {
   }
 }
 
-// Backdating someone's record, or the winner's, flags each miss that comes to light. Nothing else
-// flags one as corrected, and nobody is flagged both here and as a runner-up.
-pub spec fn flags_the_missed(before: State, after: State, stamp: Stamp) -> Bool {
-  every miss: Miss {
-    is_due = comes_to_light(before, after, miss) and not has_lost_out(before, after, miss)
-    is_rostered = was_rostered_at_award_or_in_reply_time(after, miss.trip_id, miss.crew_id)
-    is_raised(before, after, miss, Concern { cause: :corrected, stamp })
-        == (is_due and not is_rostered)
-      and is_raised(before, after, miss, Concern { cause: :corrected_but_rostered, stamp })
-        == (is_due and is_rostered)
-      and not is_raised(before, after, miss, Concern { cause: :mistaken_entry, stamp })
-  }
-}
-
-// Backdating that newly shows a winner not to have been eligible flags the runner-up, and nothing
-// else flags anyone so.
-pub spec fn flags_the_runners_up(before: State, after: State, stamp: Stamp) -> Bool {
-  every miss: Miss {
-    is_raised(before, after, miss, Concern { cause: :winner_ineligible, stamp })
-      == has_lost_out(before, after, miss)
-  }
-}
-
-pub spec fn has_lost_out(before: State, after: State, miss: Miss) -> Bool {
-  trip = after.trips.row(miss.trip_id) else return false
+// They would have come first, but for some of the edits and entries that count against the trip.
+// `trip` has its award, and `db` is as it was just before that.
+pub spec fn is_displaced(db: State, trip: Trip, id: Text) -> Bool {
   award = trip.award else return false
-  is_backdated(before.crew.row(award.winner.id), after.crew.row(award.winner.id), award)
-    and award.stamp.at < trip.plan.starts
-    and has_ineligible_winner(after, miss.trip_id)
-    and not has_ineligible_winner(before, miss.trip_id)
-    and is_runner_up(after, miss.trip_id, miss.crew_id)
-}
-
-pub spec fn comes_to_light(before: State, after: State, miss: Miss) -> Bool {
-  trip = after.trips.row(miss.trip_id) else return false
-  award = trip.award else return false
-  (is_backdated(before.crew.row(miss.crew_id), after.crew.row(miss.crew_id), award)
-      or is_backdated(before.crew.row(award.winner.id), after.crew.row(award.winner.id), award))
-    and award.stamp.at < trip.plan.starts
-    and is_missed(after, miss.trip_id, miss.crew_id)
-    and (before.concerns.count_under((miss.trip_id, miss.crew_id)) == 0
-      or not (is_missed(before, miss.trip_id, miss.crew_id)
-        or was_rostered_at_award_or_in_reply_time(after, miss.trip_id, miss.crew_id)))
-}
-
-// Their row has just been given a revision that reaches back to this award.
-spec fn is_backdated(earlier: CrewMember?, later: CrewMember?, award: Award) -> Bool {
-  member = later else return false
-  day = member.history.last()?.true_since else return false
-  not identical(earlier, later) and day.start_of_day() <= award.stamp.at
-}
-
-// Withdrawing an entry as a mistake flags its crew member for each award that this exposes, and
-// withdrawing one flags nothing else.
-pub spec fn flags_the_mistaken(before: State, after: State, entry_id: Text, stamp: Stamp) -> Bool {
-  entry = before.entries.row(entry_id) else return false
-  every miss: Miss {
-    every cause: Cause {
-      is_raised(before, after, miss, Concern { cause, stamp })
-        == (cause is :mistaken_entry
-          and after.entries.row(entry_id)?.withdrawal?.is_mistake == true
-          and miss.crew_id == entry.crew_id
-          and after.trips.row(miss.trip_id) is some(trip)
-          and is_exposed(after, trip, entry))
-    }
-  }
-}
-
-// `entry` is as it was while it stood, and `db` has it as a mistake. If it was the last good reason
-// to skip them, the award is judged as it would have been without it. If it was late, the award was
-// judged so already, and all that's new is if nothing at all ruled them out.
-pub spec fn is_exposed(db: State, trip: Trip, entry: RosterEntry) -> Bool {
-  award = trip.award else return false
-  (id, from, at) = (entry.crew_id, trip.edits_count_from(), award.stamp.at)
   (some(member), some(winner)) = (db.crew.row(id), db.crew.row(award.winner.id)) else return false
-  rules_out_at_award(entry, trip, award)
-    and not was_excused(db, trip, award, id)
-    and if is_good_reason(entry, trip) {
-      any i in 0..member.history.size {
-        any j in 0..winner.history.size {
-          member.true_revision(i, from, at) is some(record)
-            and winner.true_revision(j, from, at) is some(winners)
-            and comes_first(db, trip, id, record, winners)
-        }
-      }
-    } else {
-      not was_rostered_at_award(db, trip, award, id)
-        and member.true_record_at(at) is some(record)
-        and winner.true_record_at(at) is some(winners)
-        and comes_first(db, trip, id, record, winners)
-    }
-}
-
-pub spec fn is_raised(before: State, after: State, miss: Miss, raised: Concern) -> Bool {
-  any key: ConcernKey {
-    key.0 == miss.trip_id and key.1 == miss.crew_id and is_added(before, after, key, raised)
-  }
-}
-
-pub spec fn is_added(before: State, after: State, key: ConcernKey, raised: Concern) -> Bool {
-  before.concerns.row(key) is none
-    and identical(after.concerns.row(key), some(Private(key.1, raised)))
-}
-
-pub spec fn adds_only(before: State, after: State, flags: [Flag], stamp: Stamp) -> Bool {
-  every key: ConcernKey {
-    identical(after.concerns.row(key), before.concerns.row(key)) or any flag in flags {
-      flag.miss == Miss { trip_id: key.0, crew_id: key.1 }
-        and is_added(before, after, key, Concern { cause: flag.cause, stamp })
+  not is_excused(db, trip, id) and any i in 0..member.history.size {
+    member.is_in_force_since(i, trip.edits_count_from()) and any j in 0..winner.history.size {
+      winner.is_in_force_since(j, trip.edits_count_from())
+        and comes_first(db, trip, id, member.history[i].record, winner.history[j].record)
     }
   }
 }
 
-pub spec fn adds_no_complaint(before: State, after: State, stamp: Stamp) -> Bool {
-  every key: ConcernKey {
-    identical(after.concerns.row(key), before.concerns.row(key)) or any cause: Cause {
-      cause is not :complaint(_) and is_added(before, after, key, Concern { cause, stamp })
-    }
+// There's a good reason to skip them, as things stand.
+pub spec fn is_excused(db: State, trip: Trip, id: Text) -> Bool {
+  proper_order.is_booked(db, id, trip.plan) or any entry: RosterEntry {
+    db.has_entry(id, entry)
+      and entry.stands()
+      and proper_order.rules_out(entry.span, trip.plan)
+      and is_good_reason(entry, trip)
   }
 }
 
@@ -411,6 +187,13 @@ pub proof fn no_edit_no_doubt(db: State, trip: Trip, id: Text) {
   }
 
   claim not is_displaced(db, trip, id)
+}
+
+pub spec fn is_settled_by(row: CrewMember?, moment: Moment) -> Bool {
+  row is some(member)
+    and member.history.last() is some(latest)
+    and latest.record == member.record
+    and latest.stamp.at < moment
 }
 
 // An entry never costs someone their turn unnoticed. `without` is the desk as it would be if nobody
@@ -464,9 +247,243 @@ spec fn is_edited_out_at(member: CrewMember, trip: Trip, moment: Moment) -> Bool
     and not proper_order.is_fit_for(member.history[i].record, trip.plan)
 }
 
-pub spec fn is_settled_by(row: CrewMember?, moment: Moment) -> Bool {
-  row is some(member)
-    and member.history.last() is some(latest)
-    and latest.record == member.record
-    and latest.stamp.at < moment
+// ---- After a correction, for src/audit/correction.stet ----
+
+// Backdating someone's record, or the winner's, flags each miss that comes to light. Nothing else
+// flags one as corrected, and nobody is flagged both here and as a runner-up.
+pub spec fn flags_the_missed(before: State, after: State, stamp: Stamp) -> Bool {
+  every miss: Miss {
+    is_due = comes_to_light(before, after, miss) and not has_lost_out(before, after, miss)
+    is_rostered = was_rostered_at_award_or_in_reply_time(after, miss.trip_id, miss.crew_id)
+    is_raised(before, after, miss, Concern { cause: :corrected, stamp })
+        == (is_due and not is_rostered)
+      and is_raised(before, after, miss, Concern { cause: :corrected_but_rostered, stamp })
+        == (is_due and is_rostered)
+      and not is_raised(before, after, miss, Concern { cause: :mistaken_entry, stamp })
+  }
+}
+
+pub spec fn comes_to_light(before: State, after: State, miss: Miss) -> Bool {
+  trip = after.trips.row(miss.trip_id) else return false
+  award = trip.award else return false
+  (is_backdated(before.crew.row(miss.crew_id), after.crew.row(miss.crew_id), award)
+      or is_backdated(before.crew.row(award.winner.id), after.crew.row(award.winner.id), award))
+    and award.stamp.at < trip.plan.starts
+    and is_missed(after, miss.trip_id, miss.crew_id)
+    and (before.concerns.count_under((miss.trip_id, miss.crew_id)) == 0
+      or not (is_missed(before, miss.trip_id, miss.crew_id)
+        or was_rostered_at_award_or_in_reply_time(after, miss.trip_id, miss.crew_id)))
+}
+
+// Their row has just been given a revision that reaches back to this award.
+spec fn is_backdated(earlier: CrewMember?, later: CrewMember?, award: Award) -> Bool {
+  member = later else return false
+  day = member.history.last()?.true_since else return false
+  not identical(earlier, later) and day.start_of_day() <= award.stamp.at
+}
+
+pub spec fn is_miss_involving(db: State, miss: Miss, crew_id: Text, since: Moment) -> Bool {
+  is_missed(db, miss.trip_id, miss.crew_id)
+    and is_awarded_since(db, miss.trip_id, since)
+    and (miss.crew_id == crew_id or db.trips.row(miss.trip_id)?.award?.winner.id == crew_id)
+}
+
+// The trip was awarded at this moment or later. Every award is made before its report time.
+pub spec fn is_awarded_since(db: State, trip_id: Text, since: Moment) -> Bool {
+  db.trips.row(trip_id) is some(trip)
+    and trip.award is some(award)
+    and since <= award.stamp.at < trip.plan.starts
+}
+
+// Going by all that's now known of that time, the award should have waited for them, unless someone
+// else had added to their roster while it was open.
+pub spec fn is_missed(db: State, trip_id: Text, id: Text) -> Bool {
+  opaque
+
+  trip = db.trips.row(trip_id) else return false
+  award = trip.award else return false
+  record = db.crew.row(id)?.true_record_at(award.stamp.at) else return false
+  winners = db.crew.row(award.winner.id)?.true_record_at(award.stamp.at) else return false
+  comes_first(db, trip, id, record, winners) and not was_excused(db, trip, award, id)
+}
+
+pub spec fn was_rostered_at_award_or_in_reply_time(db: State, trip_id: Text, id: Text) -> Bool {
+  db.trips.row(trip_id) is some(trip)
+    and trip.award is some(award)
+    and (was_rostered_at_award(db, trip, award, id) or was_cut_short_by_entry(db, trip, award, id))
+}
+
+// ---- An ineligible winner, for src/audit/ineligible_winner.stet ----
+
+// Backdating that newly shows a winner not to have been eligible flags the runner-up, and nothing
+// else flags anyone so.
+pub spec fn flags_the_runners_up(before: State, after: State, stamp: Stamp) -> Bool {
+  every miss: Miss {
+    is_raised(before, after, miss, Concern { cause: :winner_ineligible, stamp })
+      == has_lost_out(before, after, miss)
+  }
+}
+
+pub spec fn has_lost_out(before: State, after: State, miss: Miss) -> Bool {
+  trip = after.trips.row(miss.trip_id) else return false
+  award = trip.award else return false
+  is_backdated(before.crew.row(award.winner.id), after.crew.row(award.winner.id), award)
+    and award.stamp.at < trip.plan.starts
+    and has_ineligible_winner(after, miss.trip_id)
+    and not has_ineligible_winner(before, miss.trip_id)
+    and is_runner_up(after, miss.trip_id, miss.crew_id)
+}
+
+// Going by all that the crew list now says of that time, its winner wasn't eligible.
+pub spec fn has_ineligible_winner(db: State, trip_id: Text) -> Bool {
+  opaque
+
+  trip = db.trips.row(trip_id) else return false
+  award = trip.award else return false
+  db.crew.row(award.winner.id)?.true_record_at_win(trip.plan, award.stamp.at) is some(record)
+    and not proper_order.is_fit_for(record, trip.plan)
+}
+
+// They're the most senior of those who could have had the trip in place of its winner. Backdating
+// can give two people the same hire date and number, and then their ids decide.
+pub spec fn is_runner_up(db: State, trip_id: Text, id: Text) -> Bool {
+  opaque
+
+  trip = db.trips.row(trip_id) else return false
+  record = contender(db, trip, id) else return false
+  every other_id: Text {
+    if contender(db, trip, other_id) is some(other) {
+      proper_order.is_senior(record, other)
+        or (not proper_order.is_senior(other, record) and id <= other_id)
+    }
+  }
+}
+
+// Their record at the award, if they were eligible and hadn't had a fair turn.
+pub spec fn contender(db: State, trip: Trip, id: Text) -> Record? {
+  award = trip.award else return none
+  record = db.crew.row(id)?.true_record_at(award.stamp.at) else return none
+  could_have_had_it = id != award.winner.id
+    and proper_order.is_fit_for(record, trip.plan)
+    and not was_booked(db, trip, award, id)
+    and not was_rostered_at_award(db, trip, award, id)
+    and not had_fair_turn(db, trip, award, id)
+  if could_have_had_it { some(record) } else { none }
+}
+
+// ---- After a mistaken entry, for src/audit/mistaken_entry.stet ----
+
+// Withdrawing an entry as a mistake flags its crew member for each award that this exposes, and
+// withdrawing one flags nothing else.
+pub spec fn flags_the_mistaken(before: State, after: State, entry_id: Text, stamp: Stamp) -> Bool {
+  entry = before.entries.row(entry_id) else return false
+  every miss: Miss {
+    every cause: Cause {
+      is_raised(before, after, miss, Concern { cause, stamp })
+        == (cause is :mistaken_entry
+          and after.entries.row(entry_id)?.withdrawal?.is_mistake == true
+          and miss.crew_id == entry.crew_id
+          and after.trips.row(miss.trip_id) is some(trip)
+          and is_exposed(after, trip, entry))
+    }
+  }
+}
+
+// `entry` is as it was while it stood, and `db` has it as a mistake. If it was the last good reason
+// to skip them, the award is judged as it would have been without it. If it was late, the award was
+// judged so already, and all that's new is if nothing at all ruled them out.
+pub spec fn is_exposed(db: State, trip: Trip, entry: RosterEntry) -> Bool {
+  award = trip.award else return false
+  (id, from, at) = (entry.crew_id, trip.edits_count_from(), award.stamp.at)
+  (some(member), some(winner)) = (db.crew.row(id), db.crew.row(award.winner.id)) else return false
+  rules_out_at_award(entry, trip, award)
+    and not was_excused(db, trip, award, id)
+    and if is_good_reason(entry, trip) {
+      any i in 0..member.history.size {
+        any j in 0..winner.history.size {
+          member.true_revision(i, from, at) is some(record)
+            and winner.true_revision(j, from, at) is some(winners)
+            and comes_first(db, trip, id, record, winners)
+        }
+      }
+    } else {
+      not was_rostered_at_award(db, trip, award, id)
+        and member.true_record_at(at) is some(record)
+        and winner.true_record_at(at) is some(winners)
+        and comes_first(db, trip, id, record, winners)
+    }
+}
+
+// ---- When a trip counts as open from, for `trips.open` ----
+
+// Edits and entries count against a new trip from when they did for the one that it replaces,
+// unless that was awarded. Otherwise they count from its opening.
+pub spec fn carries_edits_over(before: State, after: State) -> Bool {
+  every id: Text {
+    if before.trips.row(id) is none and after.trips.row(id) is some(trip) {
+      counts_from_the_right_time(before, trip)
+    }
+  }
+}
+
+spec fn counts_from_the_right_time(db: State, trip: Trip) -> Bool {
+  if every id: Text { canceled_at(db, id, trip.plan) is none } {
+    return counts_from(trip) == (trip.opened.at, db.roster_version)
+  }
+
+  any id: Text {
+    is_replaced(db, id, trip.plan)
+      and db.trips.row(id) is some(replaced)
+      and counts_from(trip)
+        == if replaced.award is none {
+          counts_from(replaced)
+        } else {
+          (trip.opened.at, db.roster_version)
+        }
+  }
+}
+
+spec fn counts_from(trip: Trip) -> (Moment, Int) { (trip.edits_count_from(), trip.roster_version) }
+
+pub spec fn is_replaced(db: State, id: Text, plan: Plan) -> Bool {
+  canceled_at(db, id, plan) is some(latest) and every other_id: Text {
+    if canceled_at(db, other_id, plan) is some(at) { at <= latest }
+  }
+}
+
+// When a trip was canceled, if it has this plan's number and position, and overlaps it.
+spec fn canceled_at(db: State, id: Text, plan: Plan) -> Moment? {
+  trip = db.trips.row(id) else return none
+  if trip.plan.number != plan.number or trip.plan.position != plan.position { return none }
+  if trip.plan.overlaps(plan) { trip.cancellation?.stamp.at } else { none }
+}
+
+// ---- What it is to raise a concern, for `concerns.raise` ----
+
+pub spec fn is_raised(before: State, after: State, miss: Miss, raised: Concern) -> Bool {
+  any key: ConcernKey {
+    key.0 == miss.trip_id and key.1 == miss.crew_id and is_added(before, after, key, raised)
+  }
+}
+
+pub spec fn is_added(before: State, after: State, key: ConcernKey, raised: Concern) -> Bool {
+  before.concerns.row(key) is none
+    and identical(after.concerns.row(key), some(Private(key.1, raised)))
+}
+
+pub spec fn adds_only(before: State, after: State, flags: [Flag], stamp: Stamp) -> Bool {
+  every key: ConcernKey {
+    identical(after.concerns.row(key), before.concerns.row(key)) or any flag in flags {
+      flag.miss == Miss { trip_id: key.0, crew_id: key.1 }
+        and is_added(before, after, key, Concern { cause: flag.cause, stamp })
+    }
+  }
+}
+
+pub spec fn adds_no_complaint(before: State, after: State, stamp: Stamp) -> Bool {
+  every key: ConcernKey {
+    identical(after.concerns.row(key), before.concerns.row(key)) or any cause: Cause {
+      cause is not :complaint(_) and is_added(before, after, key, Concern { cause, stamp })
+    }
+  }
 }
