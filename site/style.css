@@ -9,7 +9,6 @@
 .sign-in-again[open] { display: grid; gap: 1rem }
 .sign-in-again > .row { order: -1 }
 .sign-in-again::backdrop { background: var(--background) }
-fieldset[name=code] { display: contents }
 
 /* The frame */
 .shell > header.dark { --background: #0b1c3a; --muted-foreground: #b4c2dc; color: var(--foreground); background: #0b1c3a }

@@ -4,7 +4,6 @@ import server/scenarios { TestClient, anonymous, wait }
 import server/two_worlds
 import ../share/codes { Code }
 import ../share/crew_terms { Position }
-import ./account { joined }
 import ./calling
 import ./concerns
 import ./crew { Details }
@@ -20,8 +19,7 @@ import ./testing/samples { between, tuesday_trip, volunteer }
 import ./testing/steps { backdate_whole, concerns_on, give, log_call, revise, row_for }
 
 // This fails if a user can see or change what's another's, or use what's only for staff. It finds
-// each export by itself, so keep it when you replace the example. If the app is meant to share
-// something, list that here.
+// each export by itself. Those that anyone may call are listed as `:shared`.
 test "each route keeps users apart" with scenarios {
   set_time_limit(5m)
   access_test.run(play_with_fleet, set_up_users, [
@@ -31,8 +29,7 @@ test "each route keeps users apart" with scenarios {
 }
 
 // The test above lets a `:shared` route send anything. This one plays a scene twice, changing only
-// a secret, and fails if any route then sends an outsider something different. Copy it for each
-// thing that your app hides, such as a private title or a bid.
+// a secret, and fails if any route then sends an outsider something different. So do those below.
 test "only a supervisor can tell what someone's email address is" with scenarios {
   set_time_limit(5m)
   two_worlds.run(play, worlds => {
@@ -181,7 +178,7 @@ fn play_with_fleet(scene: fn()) {
 // This is called twice, on one server, and each customer is a crew member. If the test can't make
 // an export work, it prints a line to add here.
 fn set_up_users(name: Str) -> Customer {
-  (signed_out, supervisor) = (joined("old-{name}"), signed_in("admin"))
+  (signed_out, supervisor) = (invited("old-{name}").0, signed_in("admin"))
   expect signed_out.post("/_calls/sign_out", "").status() == 204
   ((scheduler, _), (leaver, leaver_id)) =
     (invited("desk-{name}", :scheduler), invited("left-{name}", :scheduler))
