@@ -1,22 +1,22 @@
 // Adding many crew members at once, from rows that were copied out of a spreadsheet.
-import calls
 import time
-import extra/data_table/clipboard_text
 import server/backend { Tx }
 import server/private_rows { Private }
 import ../share/codes { Code }
-import ../share/crew_terms { CrewName, EmployeeNumber, Phone, Position, Qualification, Record }
+import ../share/crew_terms { CrewName, Phone, Position, Qualification, Record }
 import ./access
 import ./crew { Details }
 import ./crew_member { CrewMember, Revision }
+import ./paste { unreadable }
 import ./stamp { Stamp }
 import ./state { State }
+
+const format = paste.Format { heading: "Name", ending: "Nobody was added." }
 
 // Adds everyone or nobody, and returns how many there were.
 export mutation add_rows(edit db: State, edit tx: Tx, rows: Text) -> Int {
   access.permit(tx.role, :supervise)
-  var added = 0
-  for i, cells in clipboard_text.read(rows) {
+  paste.each_row(rows, format, cells => {
     invariant every id: Text {
       identical(db.crew.row(id), (old db).crew.row(id))
         or crew_member.is_revised((old db).crew.row(id), db.crew.row(id), Stamp(db, tx))
@@ -30,17 +30,8 @@ export mutation add_rows(edit db: State, edit tx: Tx, rows: Text) -> Int {
       }
     }
 
-    is_heading = i == 0 and (cells.first() else "").trim().equals_no_case_ascii("name")
-    if is_heading or cells.all(cell => cell.is_blank()) { continue }
-    add_row(edit db, edit tx, cells) catch problem {
-      fail calls.invalid("Row {i + 1}: {problem.message} Nobody was added.", field: "rows")
-    }
-
-    added += 1
-  }
-
-  if added == 0 { fail calls.invalid("Paste at least one row.", field: "rows") }
-  added
+    add_row(edit db, edit tx, cells)
+  })
 }
 
 fn add_row(edit db: State, edit tx: Tx, cells: [Text]) {
@@ -52,12 +43,11 @@ fn add_row(edit db: State, edit tx: Tx, cells: [Text]) {
 }
 
 fn read_row(cells: [Text]) -> Details {
-  [name, number, position, hired, phone, aircraft] = cells.map(cell => Text(cell.trim()))
-    else fail calls.invalid("It should have 6 columns, and not {cells.size}.")
+  [name, number, position, hired, phone, aircraft] = cells else fail paste.wrong_width(cells, 6)
   Details {
     record: Record {
       name: CrewName.of(name) else fail unreadable(name, "a name"),
-      number: employee_number(number) else fail unreadable(number, "an employee number"),
+      number: paste.employee_number(number),
       position: Position.all.first_where(it => it.label.equals_no_case_ascii(position))
         else fail unreadable(position, "one of the positions"),
       hired: time.Date.parse(hired) else fail unreadable(hired, "a date such as 2009-05-17"),
@@ -67,14 +57,8 @@ fn read_row(cells: [Text]) -> Details {
   }
 }
 
-pub fn employee_number(cell: Str) -> EmployeeNumber? { EmployeeNumber.of(try cell.to_int()) }
-
 fn qualification(word: Str) -> Qualification {
   Qualification {
     aircraft: codes.tidy(Code.of(word) else fail unreadable(word, "an aircraft type")),
   }
-}
-
-pub fn unreadable(cell: Str, wanted: Str) -> calls.CallError {
-  calls.invalid("“{cell.first_bytes(40)}” isn't {wanted}.")
 }

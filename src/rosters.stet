@@ -76,21 +76,27 @@ export mutation add(edit db: State, edit tx: Tx, crew_id: Text, form: NewEntry) 
     fail calls.invalid("That overlaps trip {held.number}, which you hold. Ring the desk.")
   }
 
-  db.roster_version += 1
-  insert(edit db, edit tx, crew_id, span)
+  insert_all(edit db, edit tx, [(crew_id, span)])[0]
 }
 
-pub fn insert(edit db: State, edit tx: Tx, crew_id: Text, span: Span) -> Text {
-  id = tx.new_id()
-  db.entries.insert(id, RosterEntry {
-    crew_id,
-    span,
-    added: Stamp(db, tx),
-    version: db.roster_version,
-    is_own: access.is_account_of(db, tx.user_id, crew_id),
-  })
+// Makes a new version of the rosters, with an entry for each crew id and span. Returns their ids.
+pub fn insert_all(edit db: State, edit tx: Tx, rows: [(Text, Span)]) -> List<Text> {
+  db.roster_version += 1
+  var ids = List<Text>()
+  for (crew_id, span) in rows {
+    id = tx.new_id()
+    db.entries.insert(id, RosterEntry {
+      crew_id,
+      span,
+      added: Stamp(db, tx),
+      version: db.roster_version,
+      is_own: access.is_account_of(db, tx.user_id, crew_id),
+    })
 
-  id
+    ids.push(id)
+  }
+
+  ids
 }
 
 pub fn span_from(form: NewEntry) -> Span {
