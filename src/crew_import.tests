@@ -71,3 +71,17 @@ test "a bad row's number counts the heading and blank lines" {
     expect supervisor.send(Server.crew.list()).is_empty()
   })
 }
+
+test "the form names each column, and keeps a paste that's refused" with test_tabs {
+  play(() => {
+    tab = supervisor_with_fleet().open_tab("/crew/import")
+    expect tab.texts(css(".facts dt"))
+      == ["1. Name", "2. Employee number", "3. Position", "4. Hire date", "5. Phone", "6. Aircraft"]
+    expect tab.is_visible("The positions are: Captain, First officer, Purser, Flight attendant.")
+    tab.type("Rows", "Name")
+    tab.click("Add them all")
+    expect tab.is_visible("Paste at least one row.") and tab.value("Rows") == "Name"
+    tab.click("Cancel")
+    expect tab.address() == "/crew"
+  })
+}

@@ -1,4 +1,4 @@
-import test_tabs
+import test_tabs { css }
 import server/scenarios
 import ../share/wording
 import ./main { play }
@@ -17,10 +17,11 @@ test "a supervisor pastes rows, and the same paste again adds nothing" with test
     Desk { supervisor, ann, bo, .. } = open_desk()
     tab = supervisor.open_tab("/crew")
     tab.click("Paste rosters")
+    expect tab.texts(css(".facts dt")) == ["1. Employee number", "2. Kind", "3. Start", "4. End"]
     for answer in ["Added 2 entries, and skipped 0.", "Added 0 entries, and skipped 2."] {
       tab.type("Rows", "Employee number\tKind\tStart\tEnd\n{anns_duty}\n\n{bos_leave}\n")
       tab.click("Add them")
-      expect tab.is_visible(answer)
+      expect tab.is_visible(answer) and tab.value("Rows") == ""
     }
 
     expect [ann, bo].flat_map(id => entries_of(supervisor, id)).map(it => wording.span(it.span))
