@@ -6,14 +6,14 @@ import ./roster_terms { Span }
 pub type ReplyMinutes = Int where 1 <= it <= 1440, "Choose from 1 to 1,440 minutes, which is a day."
 
 // What a scheduler can log. `reset` takes back a mistake, so that the person has to be rung again.
-pub table Entry | label: Str {
-  message       | "Left a message"
-  declined      | "Declined"
-  accepted      | "Accepted"
-  reset         | "Logged by mistake, so ring them again"
+pub table Choice | label: Str {
+  message        | "Left a message"
+  declined       | "Declined"
+  accepted       | "Accepted"
+  reset          | "Logged by mistake, so ring them again"
 }
 
-// An entry as it's saved.
+// A choice as it's saved.
 pub type Outcome = message(reply_by: Moment) | declined | accepted | reset
 
 // Why someone isn't eligible for a trip. Each text is the number of a trip that they hold. `booked`

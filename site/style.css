@@ -59,7 +59,7 @@ textarea.pasted { min-height: 14rem; max-height: 60dvh; white-space: pre; tab-si
 #roster .withdrawn small { display: block }
 #roster tr:has(.withdrawn) { color: var(--muted-foreground) }
 
-/* A timeline, with the newest entry first */
+/* A timeline, with the newest first */
 .log { list-style: none; margin: 0; padding: 0 }
 .log > li { position: relative; margin: 0; padding: 0 0 1rem 1.25rem; overflow-wrap: anywhere }
 .log > li::before {

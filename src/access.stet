@@ -10,26 +10,26 @@ import ./roster_entry { RosterEntry }
 import ./state { State }
 import ./trip { Trip }
 
-pub type Duty = work_the_desk | supervise
+pub type Permission = work_the_desk | supervise
 
-pub fn may(rank: Int, duty: Duty) -> Bool {
-  match duty {
+pub fn may(rank: Int, permission: Permission) -> Bool {
+  match permission {
     :work_the_desk => rank >= Role.scheduler.rank()
     :supervise => rank >= Role.supervisor.rank()
   }
 }
 
 // A query passes `user.role`. A mutation passes `tx.role`, which is what the store's rules see.
-pub fn permit(rank: Int, duty: Duty) {
-  if may(rank, duty) { return }
-  fail calls.forbidden(match duty {
+pub fn permit(rank: Int, permission: Permission) {
+  if may(rank, permission) { return }
+  fail calls.forbidden(match permission {
     :work_the_desk => "Only the crew desk can do that."
     :supervise => "Only a supervisor can do that."
   })
 }
 
-pub fn crew_member(db: State, rank: Int, id: Str, duty: Duty) -> CrewMember {
-  permit(rank, duty)
+pub fn crew_member(db: State, rank: Int, id: Str, permission: Permission) -> CrewMember {
+  permit(rank, permission)
   db.crew.get(id) else fail calls.not_found("There's no such crew member.")
 }
 

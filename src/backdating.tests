@@ -24,7 +24,7 @@ const whole_box = "Backdate the whole record"
 const nothing_changed = "This changes nothing, so there's nothing to backdate."
 
 fn history_of(client: TestClient, id: Str) -> List<Text> {
-  client.send(Server.crew_history.list(id)).map(entry => entry.changes.join(", "))
+  client.send(Server.crew_history.list(id)).map(revision => revision.changes.join(", "))
 }
 
 // Ann won the trip, and was put on leave an hour later.

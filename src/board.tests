@@ -1,6 +1,6 @@
 import test_tabs { css }
 import server/scenarios { becomes_true, wait }
-import ../share/call_terms { Entry }
+import ../share/call_terms { Choice }
 import ./main { play }
 import ./trips { NewTrip }
 import ./testing/accounts { signed_in }
@@ -31,8 +31,8 @@ test "the board gives each trip's next step, with the earliest first" {
       tuesday_trip("707", 21, 23),
     ].map(details => sam.send(Server.trips.open(details))) else never
     log_call(sam, trip, ann, :declined)
-    for (crew_id, entry) in [(ann, Entry.declined), (bo, Entry.message), (cy, Entry.accepted)] {
-      log_call(sam, held, crew_id, entry)
+    for (crew_id, choice) in [(ann, Choice.declined), (bo, Choice.message), (cy, Choice.accepted)] {
+      log_call(sam, held, crew_id, choice)
     }
 
     log_call(sam, ready, ann, :accepted)

@@ -1,6 +1,6 @@
 // All that the desk sees of one trip.
 import server/backend { Now, User }
-import ../share/call_terms { Entry, Line, Step }
+import ../share/call_terms { Choice, Line, Step }
 import ../share/concern_terms { Verdict }
 import ../share/trip_terms { Plan, Status }
 import ../share/utc
@@ -15,10 +15,10 @@ import ./stamp { Stamp }
 import ./state { State }
 import ./trip { Trip }
 
-pub data Row { key id: Text, line: Line, phone: Text, turn: Turn, choices: List<Entry> }
+pub data Row { key id: Text, line: Line, phone: Text, turn: Turn, choices: List<Choice> }
 
 // The call list of a trip that's still open. `dropped` has those who came off it after being rung.
-// `own_calls` counts the entries that the reader has logged, and `other_calls` the rest.
+// `own_calls` counts the calls that the reader has logged, and `other_calls` the rest.
 pub data Calling {
   step: Step,
   rows: List<Row>,

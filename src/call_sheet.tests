@@ -178,8 +178,8 @@ test "an award says who made it, and counts each reason for a skip" {
   play(() => {
     Desk { supervisor, sam, ann, bo, cy, trip } = open_desk()
     zed = supervisor.send(Server.crew.add(volunteer("Zed", 900, "2026-01-01")))
-    for (id, entry) in [(ann, Entry.declined), (bo, Entry.message), (cy, Entry.declined)] {
-      log_call(sam, trip, id, entry)
+    for (id, choice) in [(ann, Choice.declined), (bo, Choice.message), (cy, Choice.declined)] {
+      log_call(sam, trip, id, choice)
     }
 
     wait(20m)

@@ -1,7 +1,7 @@
 // Logging what happened on the phone.
 import calls { Seen }
 import server/backend { Tx }
-import ../share/call_terms { Entry, Line, Outcome, Step }
+import ../share/call_terms { Choice, Line, Outcome, Step }
 import ../share/trip_terms { Note }
 import ../share/utc
 import ../share/wording
@@ -24,7 +24,7 @@ pub fn turn_of(trip_id: Str, trip: Trip, crew_id: Str) -> Turn {
 
 // What may be logged for someone now. The page offers just these. Once they've been rung, their
 // answer is taken even if they're no longer eligible, since the audit goes by it.
-pub fn choices(trip: Trip, crew_id: Text, step: Step) -> List<Entry> {
+pub fn choices(trip: Trip, crew_id: Text, step: Step) -> List<Choice> {
   claim result.is_empty()
     == not (proper_order.has_been_rung(trip.calls, crew_id) or step == :ring(crew_id))
 
@@ -37,7 +37,8 @@ pub fn choices(trip: Trip, crew_id: Text, step: Step) -> List<Entry> {
   }
 }
 
-export mutation log(edit db: State, edit tx: Tx, seen: Seen<Turn>, entry: Entry, note: Note = "") {
+// The choice is sent as `entry`, a name that callers rely on. Any other entry is a roster's.
+export mutation log(edit db: State, edit tx: Tx, seen: Seen<Turn>, entry: Choice, note: Note = "") {
   Turn { trip_id, crew_id, .. } = seen.value
   var trip = access.trip(db, tx.role, trip_id)
   check_open(db, trip, tx.now)
@@ -69,7 +70,7 @@ export mutation log(edit db: State, edit tx: Tx, seen: Seen<Turn>, entry: Entry,
   db.trips.put(trip_id, trip)
 }
 
-table outcome_of(entry: Entry, reply_by: Moment) -> Outcome {
+table outcome_of(choice: Choice, reply_by: Moment) -> Outcome {
   :message  | _ => :message(reply_by)
   :declined | _ => :declined
   :accepted | _ => :accepted

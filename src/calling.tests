@@ -22,14 +22,14 @@ test "nobody is rung out of turn, or when they aren't eligible" {
   })
 }
 
-test "the server takes just the entries that the sheet offers" {
+test "the server takes just the choices that the sheet offers" {
   play(() => {
     Desk { sam, ann, bo, trip, .. } = open_desk()
-    log_call(sam, trip, ann, each(Entry.message, Entry.declined, Entry.accepted))
+    log_call(sam, trip, ann, each(Choice.message, Choice.declined, Choice.accepted))
     for crew_id in [bo, ann] {
-      for entry in Entry.all {
-        is_offered = row_for(sam, trip, crew_id).choices.has(entry)
-        expect is_offered != (log_call(sam, trip, crew_id, entry, note: "why") fails _)
+      for choice in Choice.all {
+        is_offered = row_for(sam, trip, crew_id).choices.has(choice)
+        expect is_offered != (log_call(sam, trip, crew_id, choice, note: "why") fails _)
       }
     }
   })

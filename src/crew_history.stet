@@ -6,13 +6,13 @@ import ./access
 import ./names
 import ./state { State }
 
-pub data Entry { at: Moment, by: Text, changes: List<Text> }
+pub data ShownRevision { at: Moment, by: Text, changes: List<Text> }
 
 // Gives the newest first.
-export query list(user: User, db: State, id: Text) -> List<Entry> {
+export query list(user: User, db: State, id: Text) -> List<ShownRevision> {
   member = access.crew_member(db, user.role, id, :work_the_desk)
   history = member.history
-  var entries = List<Entry>()
+  var shown = List<ShownRevision>()
   for i, revision in reverse history {
     var changes: List<Text> = if i == 0 {
       ["Added to the crew list"]
@@ -26,10 +26,14 @@ export query list(user: User, db: State, id: Text) -> List<Entry> {
       changes.push("{what} to {utc.date(day)}")
     }
 
-    entries.push(Entry { at: revision.stamp.at, by: names.who_did(db, revision.stamp), changes })
+    shown.push(ShownRevision {
+      at: revision.stamp.at,
+      by: names.who_did(db, revision.stamp),
+      changes,
+    })
   }
 
-  entries
+  shown
 }
 
 fn differences(was: Record, now: Record) -> List<Text> {

@@ -5,7 +5,7 @@ import error
 import random
 import time
 import server/saved_state { Tx }
-import ../share/call_terms { Entry, ReplyMinutes }
+import ../share/call_terms { Choice, ReplyMinutes }
 import ../share/crew_terms { Availability, Position, Qualification, Record }
 import ../share/trip_terms { RestHours }
 import ./awards
@@ -160,15 +160,15 @@ fn Game.open(edit self, seat: Seat) {
 
 fn Game.ring_round(edit self, trip: Int) {
   for person in 0..crew_size {
-    entry = @pick([Entry.message, :message, :message, :declined, :accepted, :accepted, :reset])
-    @log(trip, person, entry)
+    choice = @pick([Choice.message, :message, :message, :declined, :accepted, :accepted, :reset])
+    @log(trip, person, choice)
   }
 }
 
-fn Game.log(edit self, trip: Int, person: Int, entry: Entry) {
+fn Game.log(edit self, trip: Int, person: Int, choice: Choice) {
   turn = Seen.of(calling.turn_of(@trip_ids[trip], @saved(trip), @crew_ids[person]))
-  is_proper = @model.log(trip, person, entry)
-  expect @attempt((edit db, edit tx) => calling.log(edit db, edit tx, turn, entry, "why"))
+  is_proper = @model.log(trip, person, choice)
+  expect @attempt((edit db, edit tx) => calling.log(edit db, edit tx, turn, choice, "why"))
     == is_proper
 }
 

@@ -91,7 +91,7 @@ test "so does every other place that says who did something" {
     [concern] = concerns_on(sam, trip) else never
     expect concern.by == both and concern.ruling?.by == both
     expect entries_of(sam, ann)[0].withdrawn?.by == both
-    expect sam.send(Server.crew_history.list(ann)).map(entry => copy entry.by) == [both, both]
+    expect sam.send(Server.crew_history.list(ann)).map(revision => copy revision.by) == [both, both]
     expect supervisor.send(Server.account.me()).name == "Vera"
   })
 }

@@ -1,6 +1,6 @@
 // A plain model of the desk, written from NOTES.md, for days.tests. It shares no logic with the
 // server. People and trips are numbered, and times are milliseconds since the first day began.
-import ../share/call_terms { Entry }
+import ../share/call_terms { Choice }
 import ../share/crew_terms { Availability }
 
 pub const minute = 60_000
@@ -56,7 +56,7 @@ fn Facts.suits(self, seat: Seat) -> Bool {
 // the award, less any that have turned out to be mistakes. The two `cut_short` fields are set as
 // someone else's change rules them out while their reply time is running.
 pub data Part {
-  entry: Entry = :reset,
+  choice: Choice = :reset,
   deadline: Int = 0,
   versions: List<Facts>,
   at_award: Facts,
@@ -69,10 +69,10 @@ pub data Part {
 }
 
 fn Part.has_passed(self, now: Int) -> Bool {
-  @entry is :declined or (@entry is :message and now >= @deadline)
+  @choice is :declined or (@choice is :message and now >= @deadline)
 }
 
-fn Part.is_awaited(self, now: Int) -> Bool { @entry is :message and now < @deadline }
+fn Part.is_awaited(self, now: Int) -> Bool { @choice is :message and now < @deadline }
 
 fn Part.had_fair_turn(self, now: Int) -> Bool {
   @has_passed(now) and not @is_cut_short_by_edit and not @is_cut_short_by_entry
@@ -194,14 +194,14 @@ pub fn PlainDesk.queue(self, trip: Int) -> List<Int> {
 
 pub fn PlainDesk.next_to_ring(self, trip: Int) -> Int? {
   parts = @trips[trip].parts
-  first = try @queue(trip).first_where(person => parts[person].entry is :reset | :accepted)
-  if parts[first].entry is :reset { some(first) } else { none }
+  first = try @queue(trip).first_where(person => parts[person].choice is :reset | :accepted)
+  if parts[first].choice is :reset { some(first) } else { none }
 }
 
 pub fn PlainDesk.due_to(self, trip: Int) -> Int? {
   parts = @trips[trip].parts
   first = try @queue(trip).first_where(person => not parts[person].has_passed(@now))
-  if parts[first].entry is :accepted { some(first) } else { none }
+  if parts[first].choice is :accepted { some(first) } else { none }
 }
 
 // Returns false if the trip should be refused.
@@ -230,19 +230,19 @@ pub fn PlainDesk.cancel(edit self, trip: Int) -> Bool {
   true
 }
 
-// Returns false if the entry should be refused.
-pub fn PlainDesk.log(edit self, trip: Int, person: Int, entry: Entry) -> Bool {
-  earlier = @trips[trip].parts[person].entry
+// Returns false if the call should be refused.
+pub fn PlainDesk.log(edit self, trip: Int, person: Int, choice: Choice) -> Bool {
+  earlier = @trips[trip].parts[person].choice
   is_proper = if earlier is :reset {
     @next_to_ring(trip) == person
   } else {
     // Whoever has been rung can be heard, whatever has happened to their record since.
-    @is_open(trip) and entry is not :message
+    @is_open(trip) and choice is not :message
   }
 
-  if not is_proper or entry == earlier { return false }
+  if not is_proper or choice == earlier { return false }
   edit part = @trips[trip].parts[person]
-  part.entry = entry
+  part.choice = choice
   part.deadline = @now + @reply_minutes * minute
   part.is_cut_short_by_edit = false
   part.is_cut_short_by_entry = false

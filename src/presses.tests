@@ -3,7 +3,7 @@
 import random
 import test_tabs { BrowserTab, css }
 import server/scenarios { TestClient, becomes_true, wait }
-import ../share/call_terms { Entry }
+import ../share/call_terms { Choice }
 import ./call_sheet
 import ./calling { Turn }
 import ./crew
@@ -22,9 +22,9 @@ fn await_card(tab: BrowserTab, heading: Str) {
 
 fn last_logged(tab: BrowserTab) -> Text { copy tab.texts(css(".log p"))[0] }
 
-fn update(tab: BrowserTab, name: Str, entry: Entry) {
+fn update(tab: BrowserTab, name: Str, choice: Choice) {
   tab.click("Update {name}")
-  tab.click(css("dialog label", text: entry.label))
+  tab.click(css("dialog label", text: choice.label))
   tab.type("Note", "Why")
   tab.click("Log it")
 }
@@ -42,7 +42,7 @@ test "an answer isn't logged against the next person when a colleague moves the 
   })
 }
 
-test "a press is stopped once if a colleague's entries took the card through an award and on" {
+test "a press is stopped once if a colleague's calls took the card through an award and on" {
   play(() => {
     Desk { supervisor, sam, ann, trip, .. } = open_desk()
     tab = sam.open_tab("/trips/{trip}")
@@ -50,7 +50,7 @@ test "a press is stopped once if a colleague's entries took the card through an 
     await_card(tab, "Award it to Ann")
     log_call(supervisor, trip, ann, :declined)
     await_card(tab, "Ring Bo")
-    button = each(Entry.declined, Entry.accepted, Entry.message).label
+    button = each(Choice.declined, Choice.accepted, Choice.message).label
     tab.click(button)
     expect last_logged(tab) == "Ann: Declined" and tab.has_text(css("body"), "changed")
     wait(2s)
@@ -86,7 +86,7 @@ test "a scheduler's own update doesn't stop their next press" {
   })
 }
 
-test "nor do their own entries from another screen" {
+test "nor do their own calls from another screen" {
   play(() => {
     Desk { sam, ann, trip, .. } = open_desk()
     tab = sam.open_tab("/trips/{trip}")
@@ -102,7 +102,7 @@ test "nor do their own entries from another screen" {
   })
 }
 
-test "a press that a colleague's entries overtake is refused, and pressing again goes through" {
+test "a press that a colleague's calls overtake is refused, and pressing again goes through" {
   play(() => {
     Desk { supervisor, sam, ann, trip, .. } = open_desk()
     tab = sam.open_tab("/trips/{trip}")
@@ -111,7 +111,7 @@ test "a press that a colleague's entries overtake is refused, and pressing again
 
     // The page hears of them before the refusal, or after it.
     wait(each(0s, 950ms))
-    for entry in [Entry.accepted, Entry.declined] { log_call(supervisor, trip, ann, entry) }
+    for choice in [Choice.accepted, Choice.declined] { log_call(supervisor, trip, ann, choice) }
     wait(3s)
     expect last_logged(tab) == "Ann: Declined"
       and tab.has_text(css("body"), "Someone else has just")
@@ -196,12 +196,12 @@ test "a press is stopped just when someone else has changed the card since the l
     for _ in 0..14 {
       was = turn_to_ring(sam, trip)
       row = row_for(sam, trip, [ann, bo, cy][dice.below(3)])
-      entry = row.choices.get(dice.below(max(1, row.choices.size)))
+      choice = row.choices.get(dice.below(max(1, row.choices.size)))
       var is_sams = true
-      match (dice.below(8), entry) {
+      match (dice.below(8), choice) {
         (0..=2, _) if was is some(turn) => {
           logged = log_size(sam, trip)
-          tab.click(Entry.all[dice.below(3)].label)
+          tab.click(Choice.all[dice.below(3)].label)
           expect log_size(sam, trip) == if is_due_a_stop { logged } else { logged + 1 }
           expect (row_for(sam, trip, turn.crew_id).turn == turn) == is_due_a_stop
           is_due_a_stop = false

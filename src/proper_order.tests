@@ -1,7 +1,7 @@
 // Plays generated days at the desk against the real server, and compares every attempt to award a
 // trip with a plain model that shares no code with it.
 import server/scenarios { wait }
-import ../share/call_terms { Entry }
+import ../share/call_terms { Choice }
 import ./awards
 import ./main { play }
 import ./trips
@@ -13,14 +13,14 @@ import ./testing/steps { call_off, log_call, revise }
 type Index = Int where 0 <= it <= 2
 
 type Move =
-  | ring_round(trip: Index, first: Entry, second: Entry, third: Entry)
-  | log(trip: Index, person: Index, entry: Entry)
+  | ring_round(trip: Index, first: Choice, second: Choice, third: Choice)
+  | log(trip: Index, person: Index, choice: Choice)
   | wait_eight_minutes
   | switch_leave(person: Index)
   | cancel(trip: Index)
 
 data ModelTrip {
-  entries: [Entry; 3] = [:reset; 3],
+  choices: [Choice; 3] = [:reset; 3],
   logged_at: [Int; 3] = [0; 3],
   holder: Index? = none,
   is_canceled: Bool = false,
@@ -41,36 +41,36 @@ fn Model.is_eligible(self, trip: Index, person: Index) -> Bool {
 }
 
 fn Model.may_award(self, trip: Index, person: Index) -> Bool {
-  ModelTrip { entries, logged_at, holder, is_canceled } = @trips[trip]
+  ModelTrip { choices, logged_at, holder, is_canceled } = @trips[trip]
   for senior in 0..person {
-    is_out_of_time = entries[senior] is :message and @minute >= logged_at[senior] + 15
-    is_done = entries[senior] is :declined or is_out_of_time
+    is_out_of_time = choices[senior] is :message and @minute >= logged_at[senior] + 15
+    is_done = choices[senior] is :declined or is_out_of_time
     if @is_eligible(trip, senior) and not is_done { return false }
   }
 
-  holder is none and not is_canceled and entries[person] is :accepted and @is_eligible(trip, person)
+  holder is none and not is_canceled and choices[person] is :accepted and @is_eligible(trip, person)
 }
 
 data Game { desk: Desk, people: [Text; 3], trips: [Text; 3], model: Model = Model {} }
 
-// The server may refuse an entry as out of turn. The model only follows those that it takes.
-fn Game.log(edit self, trip: Index, person: Index, entry: Entry) {
+// The server may refuse a call as out of turn. The model only follows those that it takes.
+fn Game.log(edit self, trip: Index, person: Index, choice: Choice) {
   if @model.trips[trip].holder is not none or @model.trips[trip].is_canceled { return }
-  log_call(@desk.sam, @trips[trip], @people[person], entry, note: "why") catch refusal {
+  log_call(@desk.sam, @trips[trip], @people[person], choice, note: "why") catch refusal {
     expect refusal.kind is :invalid
     return
   }
 
-  @model.trips[trip].entries[person] = entry
+  @model.trips[trip].choices[person] = choice
   @model.trips[trip].logged_at[person] = @model.minute
 }
 
 fn Game.make(edit self, move: Move) {
   match move {
-    :ring_round(trip, first, second, third) => for person, entry in [first, second, third] {
-      @log(trip, person, entry)
+    :ring_round(trip, first, second, third) => for person, choice in [first, second, third] {
+      @log(trip, person, choice)
     }
-    :log(trip, person, entry) => @log(trip, person, entry)
+    :log(trip, person, choice) => @log(trip, person, choice)
     :wait_eight_minutes => {
       wait(8m)
       @model.minute += 8

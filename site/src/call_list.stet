@@ -110,9 +110,9 @@ view ReplyButton(row: Row, now: Moment) {
         </hgroup>
         <fieldset name="entry">
           <legend>"What has happened since?"</legend>
-          for entry in row.choices {
+          for choice in row.choices {
             <label>
-              <input type="radio" name="entry" value={entry.name} required/>{entry.label}
+              <input type="radio" name="entry" value={choice.name} required/>{choice.label}
             </label>
           }
         </fieldset>

@@ -5,7 +5,7 @@ import widgets/toasts
 import ../../share/utc
 import ../../src/account
 import ../../src/crew
-import ../../src/crew_history { Entry }
+import ../../src/crew_history { ShownRevision }
 import ../../src/own_calls
 import ../../src/people
 import ./layout { Field, Shell }
@@ -44,7 +44,7 @@ view CrewMemberScreen(id: Text) at "/crew/{id}" in Shell {
     <div class="stack">
       <h2>"Trips they were rung or skipped for"</h2><OwnTrips own={@calls} is_for_desk={true}/>
     </div>
-    <History entries={@history}/>
+    <History revisions={@history}/>
   </div>
 }
 
@@ -73,14 +73,14 @@ view InviteButton(crew_id: Text, name: Text) {
   }
 }
 
-view History(entries: List<Entry>) {
+view History(revisions: List<ShownRevision>) {
   <aside class="stack">
     <h2>"Changes to this record"</h2>
     <ol class="log">
-      for i, entry in entries key i {
+      for i, revision in revisions key i {
         <li>
-          for change in entry.changes { <p>{change}</p> }
-          <small>"{utc.full(entry.at)} · {entry.by}"</small>
+          for change in revision.changes { <p>{change}</p> }
+          <small>"{utc.full(revision.at)} · {revision.by}"</small>
         </li>
       }
     </ol>

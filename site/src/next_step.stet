@@ -2,7 +2,7 @@
 import calls { Seen }
 import icons { Icon }
 import widgets/dialog
-import ../../share/call_terms { Entry }
+import ../../share/call_terms { Choice }
 import ../../share/trip_terms { Note }
 import ../../share/utc
 import ../../share/wording
@@ -21,7 +21,7 @@ fn card_for(calling: Calling) -> Card {
 
 // Someone else can put another person on the card while the scheduler is on the phone. This
 // notices, so that an answer isn't logged against the wrong name. `calls.deciding_on` would also
-// stop a scheduler for their own entries. `last` is none until the card has said to ring someone.
+// stop a scheduler for their own calls. `last` is none until the card has said to ring someone.
 data Watch { last: Card? = none, has_changed: Bool = false }
 
 fn Watch.see(edit self, card: Card) {
@@ -93,7 +93,7 @@ view Ring(row: Row, sheet: Sheet, reply_minutes: Int, edit watch: Watch) {
   var typed: TypedNote? = none
   live note: Note = if @typed is some(typed) and typed.crew_id == row.id { typed.text } else { "" }
 
-  fn log(entry: Entry) {
+  fn log(choice: Choice) {
     if @watch.has_changed {
       @watch.has_changed = false
       fail calls.invalid(
@@ -104,7 +104,7 @@ view Ring(row: Row, sheet: Sheet, reply_minutes: Int, edit watch: Watch) {
     turn = copy row.turn
 
     // allow(unchecked-edit): `Watch` has made the check that `deciding_on` would.
-    await Server.calling.log(Seen.of(turn), entry, @note) catch error {
+    await Server.calling.log(Seen.of(turn), choice, @note) catch error {
       if error.code == "changed_elsewhere" { @watch.excuse(turn) }
       fail error
     }

@@ -2,7 +2,7 @@
 import calls { Edit, Seen }
 import time
 import server/scenarios { TestClient, move_clock, wait }
-import ../../share/call_terms { Entry, Step }
+import ../../share/call_terms { Choice, Step }
 import ../../share/concern_terms { Finding, Verdict }
 import ../../share/crew_terms { Record }
 import ../../share/roster_terms { Kind }
@@ -28,8 +28,8 @@ pub fn call_off(scheduler: TestClient, id: Str, status: Status) {
   scheduler.send(Server.trips.cancel(Seen.of(ToCancel { id, status }), "Weather"))
 }
 
-pub fn log_call(client: TestClient, trip: Str, crew_id: Str, entry: Entry, note: Note = "") {
-  client.send(Server.calling.log(Seen.of(row_for(client, trip, crew_id).turn), entry, note))
+pub fn log_call(client: TestClient, trip: Str, crew_id: Str, choice: Choice, note: Note = "") {
+  client.send(Server.calling.log(Seen.of(row_for(client, trip, crew_id).turn), choice, note))
 }
 
 pub fn give(client: TestClient, trip: Str, crew_id: Str) {
