@@ -1,6 +1,7 @@
-// The tests behind `State.rules` for concerns and rulings. They look inside private rows, so
+// The rules in `State.rules` for concerns and rulings. They look inside private rows, so
 // main.stet lets nothing else call them.
 import server/private_rows { Private }
+import server/saved_state { Tx }
 import ../share/concern_terms { Cause }
 import ./access
 import ./concern { Concern, ConcernKey }
@@ -8,12 +9,48 @@ import ./doubt
 import ./stamp { Stamp }
 import ./state { State }
 
-pub fn keeps_old_ones(before: State, after: State) -> Bool {
+pub fn check(before: State, after: State, edit tx: Tx, stamp: Stamp) {
+  concerns_stay =
+    tx.keeps_rule("a concern or a ruling is never changed", keeps_old_ones(before, after))
+  proved require concerns_stay
+
+  concerns_fit = tx.keeps_rule(
+    "a concern is about an award that went to someone else",
+    are_about_lost_trips(before, after),
+  )
+  proved require concerns_fit
+
+  raised_by_right = tx.keeps_rule(
+    "a concern is raised by someone who may, in their own name",
+    are_raised_by_right(before, after, stamp, tx.role),
+  )
+  proved require raised_by_right
+
+  questioned_once = tx.keeps_rule(
+    "each person questions an award once, and the desk once for them",
+    repeats_no_complaint(before, after),
+  )
+  proved require questioned_once
+
+  rulings_fit = tx.keeps_rule(
+    "a ruling answers a concern, in its maker's name",
+    rulings_answer_concerns(before, after, stamp),
+  )
+  proved require rulings_fit
+
+  impartial = tx.keeps_rule(
+    "nobody rules on an award that they won, or on their own concern",
+    rulings_are_impartial(before, after, stamp.by),
+  )
+  proved require impartial
+}
+
+fn keeps_old_ones(before: State, after: State) -> Bool {
   after.concerns.all_old_rows(before.concerns, _ => false)
     and after.rulings.all_old_rows(before.rulings, _ => false)
 }
 
-pub fn are_about_lost_trips(before: State, after: State) -> Bool {
+fn are_about_lost_trips(before: State, after: State) -> Bool {
   after.concerns.all_changes(before.concerns, (key, _, _) => {
     (trip_id, crew_id, _) = key
     after.crew.has(crew_id)
@@ -25,7 +62,7 @@ pub fn are_about_lost_trips(before: State, after: State) -> Bool {
 }
 
 // `stamp` and `rank` are those of whoever made the change.
-pub fn are_raised_by_right(before: State, after: State, stamp: Stamp, rank: Int) -> Bool {
+fn are_raised_by_right(before: State, after: State, stamp: Stamp, rank: Int) -> Bool {
   after.concerns.all_changes(before.concerns, (key, _, stored) => {
     (trip_id, crew_id, _) = key
     raised = opened(key, stored) else return false
@@ -46,7 +83,7 @@ fn is_their_own(db: State, account_id: Str, trip_id: Str, crew_id: Str) -> Bool 
     and db.involves(trip_id, trip, crew_id)
 }
 
-pub fn repeats_no_complaint(before: State, after: State) -> Bool {
+fn repeats_no_complaint(before: State, after: State) -> Bool {
   claim if (any stamp: Stamp { doubt.adds_no_complaint(before, after, stamp) }) { result }
 
   after.concerns.all_changes(before.concerns, (key, _, stored) => {
@@ -90,13 +127,13 @@ fn complaint_kind(db: State, key: ConcernKey, stored: Private<Concern>?) -> Bool
   db.crew_accounts.get(raised.stamp.by) == key.1
 }
 
-pub fn rulings_answer_concerns(before: State, after: State, stamp: Stamp) -> Bool {
+fn rulings_answer_concerns(before: State, after: State, stamp: Stamp) -> Bool {
   after.rulings.all_changes(before.rulings, (key, _, stored) => {
     before.concerns.has(key) and opened(key, stored)?.stamp == stamp
   })
 }
 
-pub fn rulings_are_impartial(before: State, after: State, account_id: Str) -> Bool {
+fn rulings_are_impartial(before: State, after: State, account_id: Str) -> Bool {
   judge = before.crew_accounts.get(account_id) else return true
   after.rulings.all_changes(before.rulings, (key, _, _) => {
     (trip_id, crew_id, _) = key

@@ -1,9 +1,10 @@
-// Like state.tests, these break each rule on purpose.
+// These tests break each rule on purpose. The mutations never do, so nothing else would notice if a
+// rule were weakened or removed.
 import ../share/concern_terms { Cause }
 import ./concern { Ruling }
 import ./roles { Role }
 import ./testing/forged {
-  broken_by, crew_row, force_award, force_call, stamp, trip_row, two_captains,
+  broken_by, crew_row, force_award, force_call, ruling_row, stamp, trip_row, two_captains,
 }
 import ./testing/samples { noon }
 
@@ -132,4 +133,15 @@ test "nobody rules on an award that they won, or on their own concern" {
       expect broken == "nobody rules on an award that they won, or on their own concern"
     }
   }
+}
+
+test "a concern or a ruling is never changed" {
+  var before = State {}
+  key: ConcernKey = ("a", "ann", "1")
+  before.concerns.put(key, Private("ann", Concern { cause: :complaint("Why?"), stamp: stamp() }))
+  before.rulings.put(key, ruling_row(:passed_over))
+  rule = "a concern or a ruling is never changed"
+  expect broken_by(:supervisor, before, db => db.concerns.remove(key)) == rule
+  expect broken_by(:supervisor, before, db => db.rulings.put(key, ruling_row(:not_passed_over)))
+    == rule
 }

@@ -1,12 +1,8 @@
-// Like state.tests, these break each rule on purpose.
-import ./roles { Role }
+// These tests break each rule on purpose. The mutations never do, so nothing else would notice if a
+// rule were weakened or removed.
 import ./roster_entry { Withdrawal }
-import ./testing/forged { broken_by, entry_row, force_entry, stamp, two_captains }
+import ./testing/forged { broken_by, entry_row, force_entry, stamp, two_captains, withdrawn }
 import ./testing/samples { noon }
-
-fn withdrawn(entry: RosterEntry) -> RosterEntry {
-  RosterEntry { ..entry, withdrawal: Withdrawal { stamp: stamp(), version: 2 } }
-}
 
 const history_kept = "a roster entry is never edited or deleted"
 
@@ -53,27 +49,4 @@ test "all that can happen to an entry is to be withdrawn, once" {
 
   force_entry(edit before, withdrawn(entry))
   expect broken_by(:supervisor, before, db => force_entry(edit db, entry)) == history_kept
-}
-
-test "only a supervisor changes a roster, apart from someone's own time away" {
-  var before = two_captains()
-  role = each(Role.crew, Role.scheduler)
-  rule = "only a supervisor changes a roster, apart from someone's own time away"
-  away = entry_row(:away, 1, 2)
-  expect broken_by(role, before, db => force_entry(edit db, away)) == rule
-
-  before.crew_accounts.put("sam", "ann")
-  own = RosterEntry { ..away, is_own: true }
-  own_duty = RosterEntry { ..entry_row(:duty, 1, 2), is_own: true }
-  expect broken_by(role, before, db => force_entry(edit db, own)) is none
-  expect broken_by(role, before, db => force_entry(edit db, own_duty)) == rule
-  force_entry(edit before, away)
-  expect broken_by(role, before, db => force_entry(edit db, withdrawn(away))) == rule
-  before.entries.put("e", own)
-  expect broken_by(role, before, db => force_entry(edit db, withdrawn(own))) is none
-  mistake = Withdrawal { stamp: stamp(), version: 2, is_mistake: true }
-  expect broken_by(role, before, db => force_entry(edit db, RosterEntry {
-    ..own,
-    withdrawal: mistake,
-  })) == rule
 }

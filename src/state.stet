@@ -7,18 +7,20 @@ import ../share/call_terms { ReplyMinutes }
 import ../share/crew_terms { Phone }
 import ../share/roster_terms { Span }
 import ../share/trip_terms { Plan, RestHours }
-import ./access
+import ./account_rules
 import ./concern { Concern, ConcernKey, Ruling }
 import ./concern_rules
 import ./crew_member { CrewIndexes, CrewMember }
+import ./crew_rules
 import ./doubt
 import ./names { Rename }
+import ./role_rules
 import ./roles { Role }
 import ./roster_entry { EntryIndexes, RosterEntry }
 import ./roster_rules
-import ./rules
 import ./stamp { Stamp }
 import ./trip { Trip, TripIndexes }
+import ./trip_rules
 
 // A form shows the message that follows each `where`.
 pub type UserName = Text
@@ -179,8 +181,9 @@ pub State is saved_state.Stored {
   keeps_jobs = true
   staff_role = Role.supervisor.rank()  // The lowest rank for an export that takes `Staff`.
 
-  // This runs after every change, and nothing is saved if a rule is broken. Each `proved require`
-  // has the prover show that no mutation can break its rule, including any that's added later.
+  // This runs after every change, and nothing is saved if a rule is broken. Each `proved require`,
+  // here or in a `check`, has the prover show that no mutation can break its rule, including any
+  // that's added later.
   fn rules(before: State, after: State, edit tx: saved_state.Tx) {
     // A new table won't compile until it's listed here, as a reminder to give it a rule.
     State {
@@ -201,134 +204,12 @@ pub State is saved_state.Stored {
     } = after
 
     stamp = Stamp(before, tx)
-
-    awarded_once = tx.keeps_rule("a trip is never awarded twice", rules.awards_once(before, after))
-    proved require awarded_once
-
-    awarded_in_order = tx.keeps_rule(
-      "nobody eligible and senior is passed over",
-      rules.awards_in_order(before, after, tx.now),
-    )
-    proved require awarded_in_order
-
-    no_overlaps =
-      tx.keeps_rule("nobody holds two trips that overlap", rules.books_nobody_twice(before, after))
-    proved require no_overlaps
-
-    winner_is_free = tx.keeps_rule(
-      "nobody is awarded a trip that clashes with their roster or their rest",
-      rules.awards_only_to_the_free(before, after),
-    )
-    proved require winner_is_free
-
-    true_evidence = tx.keeps_rule(
-      "an award lists every senior person, with the true reason",
-      rules.saves_true_evidence(before, after),
-    )
-    proved require true_evidence
-
-    trip_history = tx.keeps_rule(
-      "a trip's record is never rewritten",
-      rules.keeps_trip_history(before, after, stamp),
-    )
-    proved require trip_history
-
-    called_in_order = tx.keeps_rule(
-      "people are rung in order, and given their whole reply time",
-      rules.calls_in_order(before, after),
-    )
-    proved require called_in_order
-
-    no_twins =
-      tx.keeps_rule("the same trip is never on the desk twice", rules.opens_no_twin(before, after))
-    proved require no_twins
-
-    rest_as_set = tx.keeps_rule(
-      "a trip is opened with the rest that's set",
-      rules.opens_with_the_rest(before, after),
-    )
-    proved require rest_as_set
-
-    crew_history = tx.keeps_rule(
-      "every change to a crew record is kept",
-      rules.keeps_crew_history(before, after, stamp),
-    )
-    proved require crew_history
-
-    hired_since_1950 =
-      tx.keeps_rule("no hire date before 1950 is saved", rules.saves_no_early_hire(before, after))
-    proved require hired_since_1950
-
-    roster_history = tx.keeps_rule(
-      "a roster entry is never edited or deleted",
-      roster_rules.keeps_history(before, after, stamp),
-    )
-    proved require roster_history
-
-    concerns_stay = tx.keeps_rule(
-      "a concern or a ruling is never changed",
-      concern_rules.keeps_old_ones(before, after),
-    )
-    proved require concerns_stay
-
-    concerns_fit = tx.keeps_rule(
-      "a concern is about an award that went to someone else",
-      concern_rules.are_about_lost_trips(before, after),
-    )
-    proved require concerns_fit
-
-    raised_by_right = tx.keeps_rule(
-      "a concern is raised by someone who may, in their own name",
-      concern_rules.are_raised_by_right(before, after, stamp, tx.role),
-    )
-    proved require raised_by_right
-
-    questioned_once = tx.keeps_rule(
-      "each person questions an award once, and the desk once for them",
-      concern_rules.repeats_no_complaint(before, after),
-    )
-    proved require questioned_once
-
-    rulings_fit = tx.keeps_rule(
-      "a ruling answers a concern, in its maker's name",
-      concern_rules.rulings_answer_concerns(before, after, stamp),
-    )
-    proved require rulings_fit
-
-    impartial = tx.keeps_rule(
-      "nobody rules on an award that they won, or on their own concern",
-      concern_rules.rulings_are_impartial(before, after, stamp.by),
-    )
-    proved require impartial
-
-    desk_only = tx.keeps_rule(
-      "only the desk changes a trip",
-      access.may(tx.role, :work_the_desk) or rules.leaves_trips_alone(before, after),
-    )
-    proved require desk_only
-
-    supervisors_only = tx.keeps_rule(
-      "only a supervisor keeps the lists",
-      access.may(tx.role, :supervise) or rules.leaves_lists_alone(before, after),
-    )
-    proved require supervisors_only
-
-    renames_kept =
-      tx.keeps_rule("every rename is kept on record", rules.keeps_renames(before, after, stamp))
-    proved require renames_kept
-
-    own_time_away_only = tx.keeps_rule(
-      "only a supervisor changes a roster, apart from someone's own time away",
-      access.may(tx.role, :supervise)
-        or roster_rules.changes_only_own_time_away(before, after, stamp.by),
-    )
-    proved require own_time_away_only
-
-    // This is only checked, since a proof can't see what a change does to the accounts.
-    tx.guard_rule(
-      "no invitation outlives its sender's time as a supervisor",
-      rules.leaves_no_stray_invitation(after, tx.members),
-    )
+    trip_rules.check(before, after, edit tx, stamp)
+    crew_rules.check(before, after, edit tx, stamp)
+    roster_rules.check(before, after, edit tx, stamp)
+    concern_rules.check(before, after, edit tx, stamp)
+    role_rules.check(before, after, edit tx, stamp)
+    account_rules.check(before, after, edit tx, stamp)
 
     // These are only proved, since checking them would do the whole audit again, or read every
     // stamp.

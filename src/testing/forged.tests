@@ -1,12 +1,16 @@
 // Rows that are written straight into a State, round the mutations, as when a test breaks a rule.
+import server/private_rows { Private }
 import server/saved_state
 import ../../share/call_terms { Line, Outcome, Standing }
+import ../../share/concern_terms { Finding }
 import ../../share/crew_terms { Record }
 import ../../share/roster_terms { Kind, Span }
 import ../../share/trip_terms { Plan }
+import ../concern { Ruling }
 import ../crew_member { CrewMember, Revision }
+import ../names { Rename }
 import ../roles { Role }
-import ../roster_entry { RosterEntry }
+import ../roster_entry { RosterEntry, Withdrawal }
 import ../stamp { Stamp }
 import ../state { State }
 import ../trip { Award, Call, Trip }
@@ -38,6 +42,14 @@ pub fn trip_row(number: Str, from: Int, to: Int) -> Trip {
 pub fn entry_row(kind: Kind, from: Int, to: Int) -> RosterEntry {
   span = Span { kind, starts: noon + 1h * from, ends: noon + 1h * to }
   RosterEntry { crew_id: "ann", span, added: stamp(), version: 1, is_own: false }
+}
+
+pub fn ruling_row(finding: Finding) -> Private<Ruling> {
+  Private("ann", Ruling { finding, reason: "Checked", stamp: stamp() })
+}
+
+pub fn withdrawn(entry: RosterEntry) -> RosterEntry {
+  RosterEntry { ..entry, withdrawal: Withdrawal { stamp: stamp(), version: 2 } }
 }
 
 // Ann is senior to Bo, and trip "a" is open.
@@ -73,4 +85,12 @@ pub fn force_award(edit db: State, crew_id: Str, trip_id: Str = "a", skipped: [L
 pub fn force_entry(edit db: State, entry: RosterEntry) {
   db.roster_version += 1
   db.entries.put("e", entry)
+}
+
+pub fn force_rename(
+  edit db: State,
+  rename: Rename = Rename { from: "Sam", to: "Vera", stamp: stamp() },
+) {
+  db.names.put("sam", "Vera")
+  db.renames.put("sam", [rename])
 }

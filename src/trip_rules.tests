@@ -1,160 +1,15 @@
-// These tests break each rule in `State.rules` on purpose. The mutations never do, so nothing else
-// would notice if a rule were weakened or removed.
-import calls { Edit }
+// These tests break each rule on purpose. The mutations never do, so nothing else would notice if a
+// rule were weakened or removed.
 import ../share/call_terms { Line, Outcome, Standing }
-import ../share/concern_terms { Finding }
 import ../share/crew_terms { Record }
-import ../share/trip_terms { Plan }
-import ./crew
-import ./crew_member { Revision }
-import ./trip { Cancellation }
+import ../share/trip_terms { Plan, RestHours }
+import ./roster_entry { RosterEntry }
+import ./trip { Cancellation, Trip }
 import ./testing/forged {
   broken_by, crew_row, entry_row, force_award, force_call, force_entry, line_for, stamp, trip_row,
   two_captains,
 }
-import ./testing/samples { day, noon, volunteer }
-
-test "only a supervisor names someone else" {
-  expect broken_by(:supervisor, State {}, db => db.names.put("ann", "Ann")) is none
-  expect broken_by(:scheduler, State {}, db => db.names.put("ann", "Ann"))
-    == "only a supervisor keeps the lists"
-}
-
-fn force_rename(
-  edit db: State,
-  rename: Rename = Rename { from: "Sam", to: "Vera", stamp: stamp() },
-) {
-  db.names.put("sam", "Vera")
-  db.renames.put("sam", [rename])
-}
-
-test "every rename is kept on record" {
-  var before = State {}
-  before.names.put("sam", "Sam")
-  rule = "every rename is kept on record"
-  expect broken_by(:supervisor, before, db => db.names.put("sam", "Vera")) == rule
-  true_one = Rename { from: "Sam", to: "Vera", stamp: stamp() }
-  for forged in [
-    Rename { ..true_one, from: "Bo" },
-    Rename { ..true_one, to: "Bo" },
-    Rename { ..true_one, stamp: Stamp { ..stamp(), by: "bo" } },
-    Rename { ..true_one, stamp: Stamp { ..stamp(), renames: 1 } },
-  ] {
-    expect broken_by(:supervisor, before, db => force_rename(edit db, forged)) == rule
-  }
-
-  force_rename(edit before)
-  expect broken_by(:supervisor, before, db => db.renames.remove("sam")) == rule
-}
-
-test "what's saved after a rename can't carry the name from before it" {
-  var before = State {}
-  force_rename(edit before)
-  for renames in 0..3 {
-    trip = Trip { ..trip_row("101", 6, 9), opened: Stamp { ..stamp(), renames } }
-    expect (broken_by(:scheduler, before, db => db.trips.put("a", trip)) is none) == (renames == 1)
-  }
-}
-
-test "only a supervisor can set, change or remove their own name" {
-  var named = State {}
-  named.names.put("sam", "Sam")
-  (role, rule) = (each(Role.crew, Role.scheduler), "only a supervisor keeps the lists")
-  expect broken_by(:supervisor, named, db => force_rename(edit db)) is none
-  expect broken_by(role, named, db => force_rename(edit db)) == rule
-  expect broken_by(role, named, db => db.names.remove("sam")) == rule
-  expect broken_by(role, State {}, db => db.names.put("sam", "Vera")) == rule
-}
-
-test "no invitation outlives its sender's time as a supervisor, if its sender is known" {
-  var db = State {}, tx = saved_state.fake_tx("sam", noon, Role.supervisor.rank())
-  [vic, guest] = ["vic@example.com", "guest@example.com"].map(
-    name => members.add_account(edit tx, name, members.no_password(), database).id
-  ) else never
-  (role, is_disabled, is_known) = (Role.all[each(0..3)], each(false, true), each(false, true))
-  members.set_role(edit tx, vic, role.rank(), members.allowed_by_app(), database)
-  if is_disabled {
-    members.disable(edit tx, vic, members.allowed_by_app(), database)
-  }
-
-  if is_known { db.inviters.put(guest, vic) }
-  saved_state.run_rules(db, db, edit tx)
-  if is_known and (is_disabled or role is not :supervisor) {
-    expect tx.broken_rule.map(error => "{error.text()}")
-      == "no invitation outlives its sender's time as a supervisor"
-  } else {
-    expect tx.broken_rule is none
-  }
-}
-
-fn ruling(finding: Finding) -> Private<Ruling> {
-  Private("ann", Ruling { finding, reason: "Checked", stamp: stamp() })
-}
-
-fn add_to_a_list(edit db: State, list: Str) {
-  match list {
-    "fleet" => db.fleet.put("A320", stamp())
-    "reply time" => db.reply_minutes = 1
-    "rest" => db.rest_hours = 1
-    "rulings" => db.rulings.put(("a", "ann", "1"), ruling(:passed_over))
-    "accounts" => db.crew_accounts.put("sam", "ann")
-    "inviters" => db.inviters.put("ann", "sam")
-    "phones" => db.phones.put("ann", Private<Phone>("ann", "555 0100"))
-    else => db.crew.put("ann", crew_row("Ann", 100, "2001-06-01"))
-  }
-}
-
-test "only a supervisor keeps the lists" {
-  list = each("fleet", "accounts", "inviters", "phones", "reply time", "rest", "rulings", "crew")
-  var before = State {}
-  before.concerns.put(("a", "ann", "1"), Private("ann", Concern {
-    cause: :corrected,
-    stamp: stamp(),
-  }))
-
-  expect broken_by(:supervisor, before, db => add_to_a_list(edit db, list)) is none
-  expect broken_by(:scheduler, before, db => add_to_a_list(edit db, list))
-    == "only a supervisor keeps the lists"
-}
-
-test "every change to a crew record is kept" {
-  var before = State {}, ann = crew_row("Ann", 100, "2001-06-01")
-  before.crew.put("ann", ann)
-  rule = "every change to a crew record is kept"
-  expect broken_by(:supervisor, before, db => db.crew.remove("ann")) == rule
-
-  ann.record.availability = :on_leave
-  expect broken_by(:supervisor, before, db => db.crew.put("ann", ann)) == rule
-  ann.history.push(Revision { record: ann.record, stamp: Stamp { by: "someone else", at: noon } })
-  expect broken_by(:supervisor, before, db => db.crew.put("ann", ann)) == rule
-  ann.history[1].stamp = stamp()
-  expect broken_by(:supervisor, before, db => db.crew.put("ann", ann)) is none
-  _ = ann.history.remove(0)
-  expect broken_by(:supervisor, before, db => db.crew.put("ann", ann)) == rule
-}
-
-test "no hire date before 1950 is saved, but one that's already there can stay or be corrected" {
-  var before = State {}
-  before.crew.put("ann", crew_row("Ann", 100, "0009-05-17"))
-  expect broken_by(:supervisor, before, db => db.crew.put("bo", crew_row("Bo", 200, "1950-01-01")))
-    is none
-  expect broken_by(:supervisor, before, db => db.crew.put("bo", crew_row("Bo", 200, "1949-12-31")))
-    == "no hire date before 1950 is saved"
-
-  change = Edit.of(volunteer("Ann", 100, "0009-05-17"), volunteer("Ann", 100, "2009-05-17"))
-  before.fleet.put("A320", stamp())
-  before.phones.put("ann", Private<Phone>("ann", "555 0100"))
-  var after = copy before, tx = saved_state.fake_tx("sam", noon, Role.supervisor.rank())
-  _ = crew.update(edit after, edit tx, "ann", change, day("2009-05-17"))
-  saved_state.run_rules(before, after, edit tx)
-  expect tx.broken_rule is none and after.crew.get("ann")?.record.hired == day("2009-05-17")
-}
-
-test "only the desk changes a trip" {
-  expect broken_by(:scheduler, State {}, db => db.trips.put("a", trip_row("101", 6, 9))) is none
-  expect broken_by(:crew, State {}, db => db.trips.put("a", trip_row("101", 6, 9)))
-    == "only the desk changes a trip"
-}
+import ./testing/samples { day, noon }
 
 test "a trip's record is never rewritten" {
   var before = State {}
@@ -437,14 +292,4 @@ test "nobody is awarded a trip that clashes with their roster or their rest" {
   force_entry(edit before, each(entry_row(:duty, 14, 16), entry_row(:away, 11, 16)))
   expect broken_by(:scheduler, before, db => force_award(edit db, "ann")) is none
   expect broken_by(:scheduler, before, db => force_award(edit db, "ann", trip_id: "later")) == rule
-}
-
-test "a concern or a ruling is never changed" {
-  var before = State {}
-  key: ConcernKey = ("a", "ann", "1")
-  before.concerns.put(key, Private("ann", Concern { cause: :complaint("Why?"), stamp: stamp() }))
-  before.rulings.put(key, ruling(:passed_over))
-  rule = "a concern or a ruling is never changed"
-  expect broken_by(:supervisor, before, db => db.concerns.remove(key)) == rule
-  expect broken_by(:supervisor, before, db => db.rulings.put(key, ruling(:not_passed_over))) == rule
 }
