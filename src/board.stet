@@ -66,8 +66,7 @@ fn progress(lines: [Line]) -> Text {
 }
 
 fn covered(db: State, id: Str, plan: Plan, award: Award) -> CoveredTrip {
-  holder = db.crew.get(award.winner.id) else panic("crew are never deleted")
-  var record = holder.record
+  var record = db.crew_record(award.winner.id)
 
   // Coming off the volunteer list doesn't give back a trip that's already been taken.
   if record.availability is :not_volunteering { record.availability = :volunteering }

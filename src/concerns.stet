@@ -28,10 +28,14 @@ pub data Shown {
   is_own_case: Bool,
 }
 
+// For a key that's been saved. It fails if the user may not see that concern.
+pub fn get(db: State, user: User, key: ConcernKey) -> Concern {
+  access.concern_row(db, user, db.concerns.get(key) else panic("a concern is never deleted"))
+}
+
 pub fn shown(db: State, user: User, key: ConcernKey) -> Shown {
   (trip_id, crew_id, id) = key
-  stored = db.concerns.get(key) else panic("a concern is never deleted")
-  Concern { cause, stamp } = access.concern_row(db, user, stored)
+  Concern { cause, stamp } = get(db, user, key)
   Shown {
     id,
     trip_id,
@@ -165,8 +169,7 @@ fn has_complaint(db: State, user: User, trip_id: Text, crew_id: Text, is_first_h
   }
 
   db.concerns.all().under((trip_id, crew_id)).keys().any(key => {
-    stored = db.concerns.get(key) else panic("a concern is never deleted")
-    Concern { cause, stamp } = access.concern_row(db, user, stored)
+    Concern { cause, stamp } = get(db, user, key)
     cause is :complaint(_) and access.is_account_of(db, stamp.by, crew_id) == is_first_hand
   })
 }

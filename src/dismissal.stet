@@ -89,8 +89,7 @@ fn waiting_roster_concerns(db: State, user: User) -> List<ConcernKey> {
           and concern_rules.cause_at(db, other) == :rostered_while_open)
     }
 
-    stored = db.concerns.get(key) else panic("a concern is never deleted")
-    if access.concern_row(db, user, stored).cause.is_roster_concern() { found.push(key) }
+    if concerns.get(db, user, key).cause.is_roster_concern() { found.push(key) }
   }
 
   found

@@ -79,7 +79,7 @@ proof fn line_is_true(db: State, it: Candidate, from: Moment, trip: Trip, now: M
 pub fn line_of(db: State, trip: Trip, id: Text, now: Moment) -> Line? {
   claim if result is some(line) { line.id == id and evidence.is_true_line(line, db, trip, now) }
 
-  record = db.crew.get(id)?.record else panic("crew are never deleted")
+  record = db.crew_record(id)
   if not evidence.is_listed(record, trip.plan) { return none }
   call_order.line(candidate(db, id, record, trip.plan.starts), trip.plan, trip.calls, now)
 }
@@ -96,7 +96,7 @@ pub fn dropped(db: State, trip: Trip, now: Moment) -> List<Line> {
       db.crew.row(line.id) is not none and proper_order.has_been_rung(trip.calls, line.id)
     }
 
-    record = db.crew.get(id)?.record else panic("crew are never deleted")
+    record = db.crew_record(id)
     if not evidence.is_listed(record, trip.plan) and proper_order.has_been_rung(trip.calls, id) {
       lines.push(call_order.line(Candidate { id, record }, trip.plan, trip.calls, now))
     }

@@ -4,7 +4,7 @@ import server/private_rows { Private }
 import server/saved_state
 import server/store
 import ../share/call_terms { ReplyMinutes }
-import ../share/crew_terms { Phone }
+import ../share/crew_terms { Phone, Record }
 import ../share/roster_terms { Span }
 import ../share/trip_terms { Plan, RestHours }
 import ./account_rules
@@ -161,9 +161,13 @@ pub fn State.involves(self, trip_id: Str, trip: Trip, crew_id: Str) -> Bool {
     or @concerns.count_under((trip_id, crew_id)) > 0
 }
 
-pub fn State.crew_name(self, id: Str) -> Text {
-  @crew.read(id, member => Text(member.record.name)) else panic("crew are never deleted")
+// For an id that's been saved. This copies only what `pick` does, and not their whole history.
+pub fn State.read_crew<T: Owned>(self, id: Str, pick: pure fn(CrewMember) -> T) -> T {
+  @crew.read(id, pick) else panic("crew are never deleted")
 }
+
+pub fn State.crew_record(self, id: Str) -> Record { @read_crew(id, member => copy member.record) }
+pub fn State.crew_name(self, id: Str) -> Text { @read_crew(id, member => Text(member.record.name)) }
 
 pub const database = saved_state.Database<State>.new()
 

@@ -25,7 +25,7 @@ pub fn displaced_while_open(db: State, trip_id: Text, trip: Trip) -> List<Flag> 
   }
 
   award = trip.award else return []
-  winner = db.crew.get(award.winner.id) else panic("crew are never deleted")
+  winner = db.read_crew(award.winner.id, member => copy member)
   db.crew.all().keys().filter_map(id => {
     some(Flag {
       miss: Miss { trip_id, crew_id: id },
