@@ -1,4 +1,4 @@
-// The sentences that explain a call list. None ends in a period, since most stand alone in a row.
+// The words that explain a call list and its log. None ends in a period, since most stand alone.
 import time
 import ./call_terms { Bar, Line, Outcome, Standing, Step }
 import ./roster_terms { Span }
@@ -62,6 +62,9 @@ pub fn step(next: Step, lines: [Line], now: Moment) -> Text {
 fn name_of(lines: [Line], id: Str) -> Text {
   lines.first_where(line => line.id == id)?.name else panic("a step names someone on its list")
 }
+
+// When something was done, and who did it.
+pub fn signature(at: Moment, by: Str) -> Text { "{utc.full(at)} · {by}" }
 
 // This rounds up, so that it never says that there's no time left while there is.
 pub fn time_left(until: Moment, now: Moment) -> Text {

@@ -3,7 +3,7 @@ import text_search
 import widgets/combobox
 import widgets/dialog
 import ../../share/concern_terms { Cause, Finding, Verdict }
-import ../../share/utc
+import ../../share/wording
 import ../../src/concerns { Shown }
 import ../../src/crew
 
@@ -27,12 +27,12 @@ pub view ConcernCard(concern: Shown, may_rule: Bool, children: view()) {
     </div>
     <div>
       <p>{explanation(concern.cause)}</p>
-      <small>"{utc.full(concern.at)} · {concern.by}"</small>
+      <small>{wording.signature(concern.at, concern.by)}</small>
     </div>
     if concern.ruling is some(ruling) {
       <div class="ruling">
         <p>"Ruling: {ruling.reason}"</p>
-        <small>"{utc.full(ruling.at)} · {ruling.by}"</small>
+        <small>{wording.signature(ruling.at, ruling.by)}</small>
       </div>
     } else if may_rule and concern.is_own_case {
       <p class="muted">{concern_terms.own_case}</p>

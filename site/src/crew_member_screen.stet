@@ -2,7 +2,6 @@
 import icons { Icon }
 import widgets/dialog
 import widgets/toasts
-import ../../share/utc
 import ../../src/account
 import ../../src/crew
 import ../../src/crew_history { ShownRevision }
@@ -12,6 +11,7 @@ import ./layout { Field, Shell }
 import ./own_trips { OwnTrips }
 import ./record_facts { RecordFacts }
 import ./roster { AddButton, RosterTable }
+import ./timeline { Timeline, TimelineItem }
 
 view CrewMemberScreen(id: Text) at "/crew/{id}" in Shell {
   live me = await Server.account.me()
@@ -75,14 +75,12 @@ view InviteButton(crew_id: Text, name: Text) {
 
 view History(revisions: List<ShownRevision>) {
   <aside class="stack">
-    <h2>"Changes to this record"</h2>
-    <ol class="log">
+    <Timeline heading="Changes to this record">
       for i, revision in revisions key i {
-        <li>
+        <TimelineItem at={revision.at} by={revision.by}>
           for change in revision.changes { <p>{change}</p> }
-          <small>"{utc.full(revision.at)} · {revision.by}"</small>
-        </li>
+        </TimelineItem>
       }
-    </ol>
+    </Timeline>
   </aside>
 }

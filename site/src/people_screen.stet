@@ -6,10 +6,10 @@ import icons { Icon }
 import extra/data_table
 import widgets/dialog
 import widgets/menus
-import ../../share/utc
 import ../../src/people { Person }
 import ../../src/roles { Role }
 import ./layout { Field, Shell }
+import ./timeline { Timeline, TimelineItem }
 
 data PersonRow { name: Text, email: Text, role: Role, status: Text, id: Text }
 
@@ -79,15 +79,13 @@ view Renames(everyone: List<Person>) {
 
   if @renames.is_empty() { return }
   <div class="stack">
-    <h2>"Renames"</h2>
-    <ol class="log">
+    <Timeline heading="Renames">
       for i, (email, rename) in @renames key i {
-        <li>
+        <TimelineItem at={rename.at} by={rename.by}>
           <p>"{email}: {rename.from} → {rename.to}"</p>
-          <small>"{utc.full(rename.at)} · {rename.by}"</small>
-        </li>
+        </TimelineItem>
       }
-    </ol>
+    </Timeline>
   </div>
 }
 

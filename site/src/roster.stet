@@ -6,7 +6,7 @@ import widgets/dialog
 import ../../share/roster_terms { Kind }
 import ../../share/utc
 import ../../share/wording
-import ../../src/rosters { Roster, ShownEntry, Signed }
+import ../../src/rosters { Roster, ShownEntry }
 import ./layout { Field }
 
 data EntryRow { id: Text, kind: Text, starts: Text, ends: Text, added: Text }
@@ -19,12 +19,9 @@ fn row_for(entry: ShownEntry) -> EntryRow {
     kind: entry.span.kind.label,
     starts: utc.full(entry.span.starts),
     ends: utc.full(entry.span.ends),
-
-    added: signature(entry.added),
+    added: wording.signature(entry.added.at, entry.added.by),
   }
 }
-
-fn signature(signed: Signed) -> Text { "{utc.full(signed.at)} · {signed.by}" }
 
 fn columns() -> List<data_table.Column> {
   [
@@ -69,7 +66,7 @@ view EntryStatus(entry: ShownEntry, may_mark_mistake: Bool) {
   if entry.withdrawn is some(withdrawn) {
     <div class="withdrawn">
       {if entry.is_mistake { "Entered by mistake" } else { "Withdrawn" }} <small>
-        {signature(withdrawn)}
+        {wording.signature(withdrawn.at, withdrawn.by)}
       </small>
     </div>
   } else {

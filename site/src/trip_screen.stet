@@ -9,6 +9,7 @@ import ./award_record { AwardRecord }
 import ./call_list { CallList }
 import ./layout { Shell }
 import ./next_step { NextStep }
+import ./timeline { Timeline, TimelineItem }
 import ./trip_parts { StatusBadge }
 
 view TripScreen(id: Text) at "/trips/{id}" in Shell {
@@ -62,16 +63,14 @@ view Facts(sheet: Sheet) {
 
 view Log(events: List<Event>) {
   <aside class="stack">
-    <h2>"Log"</h2>
-    <ol class="log">
+    <Timeline heading="Log">
       for i, event in events key i {
-        <li>
+        <TimelineItem at={event.at} by={event.by}>
           <p>{event.what}</p>
           if not event.note.is_blank() { <q>{event.note}</q> }
-          <small>"{utc.full(event.at)} · {event.by}"</small>
-        </li>
+        </TimelineItem>
       }
-    </ol>
+    </Timeline>
   </aside>
 }
 
