@@ -25,50 +25,43 @@ view SettingsScreen() at "/settings" in Shell {
 view ReplyTimeCard(minutes: ReplyMinutes) {
   var draft = Draft.of(minutes)
 
-  <section class="card stack">
-    <hgroup>
-      <h2>"Time to return a call"</h2>
-      <p>
-        "After a message, this is how long someone keeps their place. A change doesn't affect messages that have already been left."
-      </p>
-    </hgroup>
-    <form
-      class="row inline-form"
-      edits={edit @draft}
-      key={1}
-      on.submit={
-        await Server.reply_time.set(form)
-        toasts.show("The reply time has been saved.", kind: :success)
-      }
-    >
-      <Field label="Minutes" type="number" value={edit @draft} required/>
-      <button class="primary">"Save"</button>
-    </form>
-  </section>
+  <SettingCard
+    heading="Time to return a call"
+    about="After a message, this is how long someone keeps their place. A change doesn't affect messages that have already been left."
+    button="Save"
+    edits={edit @draft}
+    key={1}
+    on.submit={
+      await Server.reply_time.set(form)
+      toasts.show("The reply time has been saved.", kind: :success)
+    }
+  >
+    <Field label="Minutes" type="number" value={edit @draft} required/>
+  </SettingCard>
 }
 
 view RestCard(hours: RestHours) {
   var draft = Draft.of(hours)
 
+  <SettingCard
+    heading="Minimum rest"
+    about="This is how long someone needs between a trip and a Duty or another trip. A change doesn't affect trips that have already been opened."
+    button="Save the rest"
+    edits={edit @draft}
+    key={2}
+    on.submit={
+      await Server.rest.set(form)
+      toasts.show("The minimum rest has been saved.", kind: :success)
+    }
+  >
+    <Field label="Hours" type="number" value={edit @draft} required/>
+  </SettingCard>
+}
+
+view SettingCard(heading: Str, about: Str, button: Str, children: view(), ...form) {
   <section class="card stack">
-    <hgroup>
-      <h2>"Minimum rest"</h2>
-      <p>
-        "This is how long someone needs between a trip and a Duty or another trip. A change doesn't affect trips that have already been opened."
-      </p>
-    </hgroup>
-    <form
-      class="row inline-form"
-      edits={edit @draft}
-      key={2}
-      on.submit={
-        await Server.rest.set(form)
-        toasts.show("The minimum rest has been saved.", kind: :success)
-      }
-    >
-      <Field label="Hours" type="number" value={edit @draft} required/>
-      <button class="primary">"Save the rest"</button>
-    </form>
+    <hgroup><h2>{heading}</h2><p>{about}</p></hgroup>
+    <form class="row inline-form" ...>children()<button class="primary">{button}</button></form>
   </section>
 }
 
