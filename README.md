@@ -42,7 +42,7 @@ Any supervisor can demote or disable another. Doing so withdraws each invitation
     stet test --scripts    # runs the tests, some in Chromium, and tries the built server
 
 These are proved for every change that the server can make, and are checked again as each is saved:
-- Calls and awards go in order of seniority, each award's list is complete and true, and nobody is double-booked or left short of rest by an award. That's every rule under "Trips, calls and awards" in NOTES.md but the last.
+- Calls and awards go in order of seniority, each award's list is complete and true, and nobody is double-booked or left short of rest by an award. That's every rule under "Trips, calls and awards" in NOTES.md but the last. For the order of calls, it's each person's first that's proved, and what can be logged after that is only tested.
 - No trip, call, roster entry, crew history, concern, ruling or rename is rewritten or deleted, and each names whoever made it. No hire date before 1950 is saved.
 - Only those who may can change a trip, a roster, the crew list, the settings or an account's name, raise a concern or make a ruling.
 - A concern is about an award that went to someone else, nobody rules on their own case, and a person has at most two complaints about an award: their own, and one that's recorded for them.
@@ -50,7 +50,7 @@ These are proved for every change that the server can make, and are checked agai
 These are proved, and aren't checked again:
 - An award, a correction and a mistaken entry each raise exactly the concerns that NOTES.md describes, counting from when a replaced trip was opened. So nobody loses their turn unnoticed, within the limits that it lists.
 - A call list has everyone in the trip's position who hasn't left, once and by seniority, and each line's reason is true. Which of several reasons it gives is only tested.
-- An award is only called proper if all its concerns have been dismissed, and an upheld one always shows. Gathering the concerns is only tested.
+- An award is only called proper if all its concerns have been dismissed, and an upheld one always shows. Gathering and counting the concerns is only tested.
 - Dismissing in one go rules on just the waiting roster concerns that the request names, apart from the supervisor's own case. That the page names the right ones, that no others are taken for their own case, and the counts are only tested.
 - A crew member who can see an award that went to someone else can always question it once. That the page offers this is only tested.
 - An edit is saved with the date and the "whole record" tick that it was given. Working out from those what a record should have said at an award is only tested.
